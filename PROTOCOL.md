@@ -16,6 +16,21 @@ A device talks to the server in UDP datagrams of at most 1,200 bytes. Any of the
 |-|-|-|-|
 | 1 | hello | a device | Eight zero bytes |
 | 2 | welcome | the server | A ticket of eight bytes |
+| 3 | request | a device | A JSON object |
+| 4 | notice | the server | A JSON object |
 
 ## Joining
 Send a hello, with eight fresh random bytes in place of a session, and repeat it until a welcome comes back with the same eight. The welcome's ticket is good only at the address that it was sent to.
+
+Then send the request `{"type":"join"}`, with the ticket as its session, and repeat it until a cue comes. That ends the member's earlier session, if there was one. Ignore datagrams of any other session. If no cue comes for three seconds, start again with a hello, since the server may have restarted or your address may have changed.
+
+## Cues and clocks
+Ten times a second, the server sends a cue, which says all that the device should be doing. Ignore one whose `stamp` is no later than the last one's.
+
+    {"type":"cue","stamp":5200000,"offset":81000400}
+
+Answer each cue at once, with its stamp and the times at which you received it and replied. Times are in microseconds, from 0 to 2^53, on any steady clock of yours.
+
+    {"type":"echo","stamp":5200000,"received":86210400,"replied":86210450}
+
+After three of these, cues have an `offset`, which is the server's estimate of your clock minus its own. A session ends after 30 seconds with no echo.

@@ -1,30 +1,74 @@
-// Decides whose datagrams are let in.
+// Decides whose datagrams are let in, and where each member's datagrams go.
+import json
 import net
 import sha256
 import ./envelope { Envelope }
+import ./messages { Request }
+import ./rehearsal { Outgoing }
 import ./roster { Person }
 
 const ticket_size = 8
 
-pub type Door { people: List<Person>, secret: List<u8> }
+type Session { id: u64, address: net.Peer }
+
+// Counting a person's sessions makes each ticket good for just one of them.
+type Guest { person: Person, session: Session? = none, sessions_opened: Int = 0 }
+
+pub type Door { guests: List<Guest>, secret: List<u8> }
+
+pub data Datagram { to: net.Peer, bytes: List<u8> }
+
+pub type Arrival =
+  | hello(welcome: Datagram)
+  | request(member: Size, request: Request, opens_session: Bool)
 
 // The secret has to be new at each start, so that no ticket outlives the process.
 pub fn Door.new(people: [Person], secret: [u8]) -> Door {
-  Door { people: copy people, secret: copy secret }
+  Door { guests: people.map(person => Guest { person }), secret: copy secret }
 }
 
-// Returns the reply to a datagram, if it gets one.
-pub fn Door.receive(self, datagram: [u8], sender: net.Peer) -> List<u8>? {
-  opened = try envelope.open(datagram, name => @people.first_where(each => each.name == name)?.key)
-  person = try @people.first_where(each => each.name == opened.name)
+// Returns none for a datagram that should be ignored.
+pub fn Door.admit(edit self, datagram: [u8], sender: net.Peer) -> Arrival? {
+  opened = try envelope.open(datagram, name => @guests[try @find(name)].person.key)
+  member = try @find(opened.name)
+  edit guest = @guests[member]
+  match opened.kind {
+    :hello => :hello(try guest.welcome(@secret, opened, sender))
+    :request => {
+      request = try json.try_decode<Request>(try opened.body.utf8())
+      session = Session { id: opened.session, address: sender }
+      opens_session = guest.session != session
+      if opens_session {
+        if guest.ticket(@secret, sender) != session.id { return none }
+        guest.session = session
+        guest.sessions_opened += 1
+      }
 
-  // The sender's address may be forged, so a welcome is no larger than the hello that it answers.
-  if opened.kind is not :hello or opened.body.size != ticket_size { return none }
-  ticket = (try @ticket(person, sender)).be_bytes()
-  Envelope { ..opened, kind: :welcome, body: copy ticket[..] }.seal(person.key)
+      :request(member, request, opens_session)
+    }
+    :welcome | :notice => none
+  }
+}
+
+pub fn Door.address(self, outgoing: Outgoing) -> Datagram {
+  Guest { person, session, .. } = @guests[outgoing.member]
+  Session { id, address } = session else panic("only a member with a session is sent anything")
+  body = json.encode(outgoing.notice).into_bytes()
+  sealed = Envelope { kind: :notice, session: id, name: person.name, body }.seal(person.key)
+  Datagram { to: address, bytes: sealed }
+}
+
+fn Door.find(self, name: Str) -> Size? { @guests.find_where(guest => guest.person.name == name) }
+
+// The sender's address may be forged, so a welcome is no larger than the hello that it answers.
+fn Guest.welcome(self, secret: [u8], hello: Envelope, sender: net.Peer) -> Datagram? {
+  if hello.body.size != ticket_size { return none }
+  ticket = (try @ticket(secret, sender)).be_bytes()
+  welcome = Envelope { ..hello, kind: :welcome, body: copy ticket[..] }
+  Datagram { to: sender, bytes: welcome.seal(@person.key) }
 }
 
 // A ticket is worked out and not stored, so a hello that someone replays changes nothing.
-fn Door.ticket(self, person: Person, address: net.Peer) -> u64? {
-  sha256.hmac_bytes(@secret, "{try address.endpoint()} {person.name}").be64(0)
+fn Guest.ticket(self, secret: [u8], address: net.Peer) -> u64? {
+  sha256.hmac_bytes(secret, "{@sessions_opened} {try address.endpoint()} {@person.name}").be64(0)
 }

@@ -11,6 +11,8 @@ const signature_size = 16
 pub table Kind | code: u8 {
   hello        | 1
   welcome      | 2
+  request      | 3
+  notice       | 4
 }
 
 pub data Envelope { kind: Kind, session: u64, name: Name, body: List<u8> }

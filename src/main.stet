@@ -6,41 +6,66 @@ import error
 import net
 import serving
 import tasks
-import ./door { Door }
+import ./door { Datagram, Door }
 import ./envelope { max_datagram_size }
-import ./setup
+import ./rehearsal { Rehearsal, tick_interval }
+import ./setup { Setup }
 
 data Options is cli.Cli {
   listen: net.Address,  // where devices send their datagrams
   folder: cli.File,     // the folder that has people.json
 }
 
-// Returns when it's canceled, or when the socket fails.
-fn serve(socket: net.Socket, door: Door) {
-  loop {
+// One task does everything, so the rehearsal's state has one owner. Returns when it's canceled, or
+// when the socket fails.
+fn serve(socket: net.Socket, loaded: Setup) {
+  var door = Door(loaded.people, Random.bytes(32)), state = Rehearsal(loaded.people)
+  var next_tick = 0s
+  began = Clock.monotonic()
+  while not tasks.is_canceled() {
+    now = Clock.monotonic() - began
+    if now >= next_tick {
+      next_tick = now + tick_interval
+      send_all(socket, state.tick(now).map(outgoing => door.address(outgoing)))
+    }
+
     var datagram = List<u8>()
-    match Udp.receive(socket, edit datagram, max_datagram_size) {
-      :ok(_, sender) => if door.receive(datagram, sender) is some(reply) {
-        _ = Udp.reply(socket, sender, reply)
+    patience = if state.is_empty() { forever } else { next_tick - now }
+    match tasks.limit_waits(patience, () => Udp.receive(socket, edit datagram, max_datagram_size)) {
+      :ok(_, sender) => {
+        arrived = Clock.monotonic() - began
+        match door.admit(datagram, sender) else continue {
+          :hello(welcome) => send_all(socket, [welcome])
+          :request(member, request, opens_session) => {
+            if opens_session { state.connect(member, arrived) }
+            state.receive(member, request, arrived)
+          }
+        }
       }
-      :refused | :timed_out => {}
-      :closed | :canceled | :malformed => return
+      :refused | :timed_out | :canceled => {}
+      :closed | :malformed => return
     }
   }
+}
+
+// A datagram that can't be sent in time counts as lost, which the protocol allows for.
+fn send_all(socket: net.Socket, datagrams: [Datagram]) {
+  tasks.limit_waits(tick_interval, () => {
+    for datagram in datagrams { _ = Udp.reply(socket, datagram.to, datagram.bytes) }
+  })
 }
 
 // The exit code is 2 for a bad option or folder, and 1 for any other failure.
 fn main() {
   Options { listen: address, folder } = cli.read<Options>("in-step")
   loaded = setup.load(folder.path())
-  door = Door(loaded.people, Random.bytes(32))
   _serving = serving.begin()
   socket = net.listen_udp(address.host, address.port)
   port = LocalPort.of_socket(socket) else fail error.other("the socket has no port")
   Console.line("listening on {address.line_with_port(port)}")
   was_told_to_stop = tasks.cancel_when(
     () => {
-      serve(socket, door)
+      serve(socket, loaded)
       tasks.is_canceled()
     },
     () => { _ = Signal.wait_for_term() },

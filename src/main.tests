@@ -1,6 +1,10 @@
 // These tests run the real main on a simulated network and clock.
-import server/scenarios { checkpoint, run_command, send_sigterm, udp_connect_to, write_bytes }
+import json
+import server/scenarios {
+  checkpoint, kill, run_command, send_sigterm, start, udp_connect_to, wait, write_bytes,
+}
 import ./envelope { Envelope, Kind }
+import ./messages { Cue, Echo, Notice, Request }
 import ./roster { Key, Name }
 
 with scenarios
@@ -44,6 +48,45 @@ fn ticket_for(name: Name, address: Str) -> u64 {
   welcome.body.be64(0) else panic("a welcome has a ticket")
 }
 
+// One end of a session.
+type Caller { name: Name, address: Text, session: u64 }
+
+fn Caller.new(name: Name, address: Str) -> Caller {
+  Caller { name, address, session: ticket_for(name, address) }
+}
+
+fn Caller.ask(self, request: Str) -> Notice? {
+  reply = try envelope.open(send(@address, sealed(@name, :request, @session, request)), key_of)
+  expect reply.kind == :notice and reply.session == @session and reply.name == @name
+  json.decode<Notice>(reply.body)
+}
+
+fn Caller.join(self) -> Cue? {
+  :cue(cue) = try @ask(`{"type":"join"}`) else return none
+  cue
+}
+
+// Answers a cue, on a clock that's a second ahead of the server's, and returns the next.
+fn Caller.echo(self, cue: Cue) -> Cue {
+  now = cue.stamp + 1_000_000
+  some(:cue(next)) = @ask(json.encode(Request.echo(Echo {
+    stamp: cue.stamp,
+    received: now,
+    replied: now,
+  }))) else panic("no cue came")
+
+  next
+}
+
+// Reads what has piled up at an address. Returns true if nothing more comes after that.
+fn falls_quiet(address: Str) -> Bool {
+  for _ in 0..400 {
+    if send(address, []).is_empty() { return true }
+  }
+
+  false
+}
+
 // Starts the server on a folder that it should refuse, and returns what it printed.
 fn refusal_of(files: [(Str, [u8])]) -> Text {
   var printed = ""
@@ -73,6 +116,58 @@ test "a stranger, a wrong key, a short hello and a reflected welcome get no repl
     expect send("home", sealed("ann", :hello, 1, [])).is_empty()
     expect send("home", send("home", hello("ann"))).is_empty()
     expect send("home", [1]).is_empty()
+  })
+}
+
+test "a device that echoes its cues is told its clock's offset" {
+  with_server(() => {
+    ann = Caller("ann", "home")
+    var cue = ann.join() else panic("no cue came")
+    for _ in 0..3 {
+      expect cue.offset is none
+      cue = ann.echo(cue)
+    }
+
+    // A simulated exchange takes 3 ms. The echoes put it all on the way back, and the server
+    // can only split it evenly.
+    expect cue.offset == 1_000_000 - 1500
+  })
+}
+
+test "a ticket is no good at another address, or for another person" {
+  with_server(() => {
+    ann = Caller("ann", "home")
+    expect Caller { ..ann, address: "victim" }.join() is none
+    expect Caller { ..ann, name: "cleo" }.join() is none
+    expect ann.join() is not none
+    expect Caller { ..ann, address: "victim" }.join() is none
+  })
+}
+
+test "a new session ends the old one, which a replay can't bring back" {
+  with_server(() => {
+    first = Caller("ann", "home")
+    expect first.join() is not none
+    expect Caller("ann", "studio").join() is not none
+    expect falls_quiet("home")
+    expect first.join() is none
+  })
+}
+
+test "a session doesn't outlive 30 seconds of silence, or a restart" {
+  with_server(() => {
+    ann = Caller("ann", "home")
+    expect ann.join() is not none
+    if each(true, false) {
+      wait(31s)
+    } else {
+      kill()
+      start(["--listen", "127.0.0.1:8090", "--folder", "show"])
+    }
+
+    expect falls_quiet("home")
+    expect ann.join() is none
+    expect Caller("ann", "home").join() is not none
   })
 }
 
