@@ -27,10 +27,14 @@ Then send the request `{"type":"join"}`, with the ticket as its session, and rep
 ## Cues and clocks
 Ten times a second, the server sends a cue, which says all that the device should be doing. Ignore one whose `stamp` is no later than the last one's.
 
-    {"type":"cue","stamp":5200000,"offset":81000400}
+    {"type":"cue","stamp":5200000,"offset":81000400,
+     "track":{"id":"5be1c0de5be1c0de","name":"waltz","rate":44100,"channels":2,"frames":7938000}}
 
 Answer each cue at once, with its stamp and the times at which you received it and replied. Times are in microseconds, from 0 to 2^53, on any steady clock of yours.
 
     {"type":"echo","stamp":5200000,"received":86210400,"replied":86210450}
 
 After three of these, cues have an `offset`, which is the server's estimate of your clock minus its own. A session ends after 30 seconds with no echo.
+
+## Tracks
+A cue's `track` is the one being rehearsed. Its samples are signed, have 16 bits and are little-endian, and a *frame* is one sample from each channel. Its `id` changes whenever its sound does.

@@ -13,13 +13,12 @@ import ./setup { Setup }
 
 data Options is cli.Cli {
   listen: net.Address,  // where devices send their datagrams
-  folder: cli.File,     // the folder that has people.json
+  folder: cli.File,     // the folder that has people.json, tracks.json and the music
 }
 
 // One task does everything, so the rehearsal's state has one owner. Returns when it's canceled, or
 // when the socket fails.
-fn serve(socket: net.Socket, loaded: Setup) {
-  var door = Door(loaded.people, Random.bytes(32)), state = Rehearsal(loaded.people)
+fn serve(socket: net.Socket, edit door: Door, edit state: Rehearsal) {
   var next_tick = 0s
   began = Clock.monotonic()
   while not tasks.is_canceled() {
@@ -58,14 +57,15 @@ fn send_all(socket: net.Socket, datagrams: [Datagram]) {
 // The exit code is 2 for a bad option or folder, and 1 for any other failure.
 fn main() {
   Options { listen: address, folder } = cli.read<Options>("in-step")
-  loaded = setup.load(folder.path())
+  Setup { people, tracks } = setup.load(folder.path())
+  var door = Door(people, Random.bytes(32)), state = Rehearsal(people, tracks)
   _serving = serving.begin()
   socket = net.listen_udp(address.host, address.port)
   port = LocalPort.of_socket(socket) else fail error.other("the socket has no port")
   Console.line("listening on {address.line_with_port(port)}")
   was_told_to_stop = tasks.cancel_when(
     () => {
-      serve(socket, loaded)
+      serve(socket, edit door, edit state)
       tasks.is_canceled()
     },
     () => { _ = Signal.wait_for_term() },

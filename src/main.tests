@@ -4,8 +4,9 @@ import server/scenarios {
   checkpoint, kill, run_command, send_sigterm, start, udp_connect_to, wait, write_bytes,
 }
 import ./envelope { Envelope, Kind }
-import ./messages { Cue, Echo, Notice, Request }
+import ./messages { Cue, Echo, Notice, Request, TrackFormat }
 import ./roster { Key, Name }
+import ./samples
 
 with scenarios
 
@@ -17,13 +18,19 @@ const people = """
   ]}
   """
 
+const tracks = `{"tracks": [{"name": "waltz", "file": "waltz.wav"}]}`
+
 fn key_of(name: Name) -> Key { "the secret key of {name}" }
 
 fn with_server(scenario: fn()) {
   scenarios.run(
     main,
     settings: ["--listen", "127.0.0.1:8090", "--folder", "show"],
-    files: [("show/people.json", people)],
+    files: [
+      ("show/people.json", people),
+      ("show/tracks.json", tracks),
+      ("show/waltz.wav", samples.wav(2)),
+    ],
     scenario,
   )
 }
@@ -179,6 +186,29 @@ test "a roster with a mistake is refused" {
     (`"ann"`, `""`, "must have 1 to 32 bytes"),
   )
   expect refusal_of([("show/people.json", people.replace(from, to))]).contains(message)
+}
+
+test "a cue describes the track" {
+  with_server(() => {
+    expect Caller("ann", "home").join()?.track == TrackFormat {
+      id: "10fb737876a4e5fe",
+      name: "waltz",
+      rate: 8000,
+      channels: 1,
+      frames: 16_000,
+    }
+  })
+}
+
+test "a track that can't be loaded is refused" {
+  (from, to, message) = each(
+    ("waltz.wav", "tango.wav", "no such file"),
+    ("waltz.wav", "../waltz.wav", "inside the folder"),
+    ("waltz.wav", "people.json", "track waltz: it isn't a WAV file"),
+  )
+  printed =
+    refusal_of([("show/people.json", people), ("show/tracks.json", tracks.replace(from, to))])
+  expect printed.contains(message)
 }
 
 test "the server stops at once when it's told to" {

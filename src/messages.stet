@@ -14,4 +14,6 @@ pub type Notice = cue(Cue)
 pub Notice is Json { tag = :member("type") }
 
 // All that a device should be doing. It's sent over and over, so it doesn't matter if one is lost.
-pub data Cue { stamp: Int, offset: Int? }
+pub data Cue { stamp: Int, offset: Int?, track: TrackFormat }
+
+pub data TrackFormat { id: Text, name: Text, rate: Int, channels: Int, frames: Int }

@@ -1,7 +1,8 @@
 // The state of a rehearsal. It takes requests and the time, and returns what to send.
 import ./device { Device }
-import ./messages { Cue, Notice, Request }
+import ./messages { Cue, Notice, Request, TrackFormat }
 import ./roster { Name, Person, Role }
+import ./track { Track }
 
 // How often `tick` should be called.
 pub const tick_interval = 10ms
@@ -11,12 +12,14 @@ const cue_interval = 100ms
 type Member { name: Name, role: Role, device: Device? = none }
 
 // Members are named by their positions in the roster.
-pub type Rehearsal { members: List<Member>, next_cue: Duration = 0s }
+pub type Rehearsal { tracks: List<Track>, members: List<Member>, next_cue: Duration = 0s }
+  where tracks.size > 0
 
 pub data Outgoing { member: Size, notice: Notice }
 
-pub fn Rehearsal.new(people: [Person]) -> Rehearsal {
-  Rehearsal { members: people.map(person => Member { name: person.name, role: person.role }) }
+pub fn Rehearsal.new(people: [Person], take tracks: List<Track>) -> Rehearsal {
+  members = people.map(person => Member { name: person.name, role: person.role })
+  Rehearsal { tracks, members }
 }
 
 // Starts afresh with this member, whose new device may have nothing that the last one had.
@@ -48,9 +51,20 @@ fn Rehearsal.cues(self, now: Duration) -> List<Outgoing> {
   var cues = List<Outgoing>()
   for at, member in @members {
     device = member.device else continue
-    cue = Cue { stamp: now.micros(), offset: device.clock.estimate()?.offset.micros() }
+    offset = device.clock.estimate()?.offset.micros()
+    cue = Cue { stamp: now.micros(), offset, track: format_of(@tracks[0]) }
     cues.push(Outgoing { member: at, notice: :cue(cue) })
   }
 
   cues
+}
+
+fn format_of(track: Track) -> TrackFormat {
+  TrackFormat {
+    id: track.id,
+    name: track.name,
+    rate: track.audio.rate,
+    channels: track.audio.channels,
+    frames: track.audio.frames,
+  }
 }

@@ -1,0 +1,30 @@
+// Recordings for other tests to use.
+
+pub fn chunk(id: Str, body: [u8]) -> List<u8> {
+  var bytes = copy id.bytes
+  bytes.put_le32(u32(body.size))
+  bytes.extend(body)
+  if body.size % 2 == 1 { bytes.push(0) }
+  bytes
+}
+
+pub fn format_fields(rate: u32, channels: u16, bits: u16 = 16, encoding: u16 = 1) -> List<u8> {
+  var fields = List<u8>()
+  fields.put_le16(encoding)
+  fields.put_le16(channels)
+  fields.put_le32(rate)
+  fields.put_le32(rate * channels * bits / 8)
+  fields.put_le16(channels * bits / 8)
+  fields.put_le16(bits)
+  fields
+}
+
+pub fn riff(chunks: [u8]) -> List<u8> { chunk("RIFF", concat(["WAVE", chunks])) }
+
+// No two neighboring pieces of this are alike.
+pub fn noise(size: Size) -> List<u8> { List.filled_by(size, i => u8(i % 251)) }
+
+// A mono recording at 8 kHz, which takes 31.25 pieces a second.
+pub fn wav(seconds: Size) -> List<u8> {
+  riff(chunk("fmt ", format_fields(8000, 1)) + chunk("data", noise(16_000 * seconds)))
+}
