@@ -18,7 +18,12 @@ const people = """
   ]}
   """
 
-const tracks = `{"tracks": [{"name": "waltz", "file": "waltz.wav"}]}`
+const tracks = """
+  \{"tracks": [
+    \{"name": "waltz", "file": "waltz.wav", "first_count": 800, "bpm": 120,
+     "changes": [\{"eight": 1, "count": 3, "bpm": 187.5}]}
+  ]}
+  """
 
 fn key_of(name: Name) -> Key { "the secret key of {name}" }
 
@@ -205,9 +210,20 @@ test "a track that can't be loaded is refused" {
     ("waltz.wav", "tango.wav", "no such file"),
     ("waltz.wav", "../waltz.wav", "inside the folder"),
     ("waltz.wav", "people.json", "track waltz: it isn't a WAV file"),
+    ("800", "16000", "it ends before its first count"),
+    ("120", "0", "bpm"),
+    (`"eight": 1`, `"eight": 2`, "a tempo change is past its end"),
+    (
+      "187.5}",
+      `90}, {"eight": 1, "count": 3, "bpm": 80}`,
+      "two tempo changes are on the same count",
+    ),
   )
-  printed =
-    refusal_of([("show/people.json", people), ("show/tracks.json", tracks.replace(from, to))])
+  printed = refusal_of([
+    ("show/people.json", people),
+    ("show/tracks.json", tracks.replace(from, to)),
+    ("show/waltz.wav", samples.wav(2)),
+  ])
   expect printed.contains(message)
 }
 

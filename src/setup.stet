@@ -3,11 +3,20 @@ import io
 import json { Json }
 import settings
 import server/config
-import ./audio
+import ./audio { Frame }
 import ./roster { Name, Person, Roster }
+import ./tempo { Bpm, CountInEight, Eight, TempoMap, count_index }
 import ./track { Track }
 
-data TrackEntry { name: Name, file: Text }
+data TempoChange { eight: Eight, count: CountInEight = 1, bpm: Bpm }
+
+data TrackEntry {
+  name: Name,
+  file: Text,
+  first_count: Frame = 0,
+  bpm: Bpm,
+  changes: List<TempoChange> = [],
+}
 
 data TrackList is Json { tracks: List<TrackEntry> }
   where tracks.size > 0, "has no tracks",
@@ -25,7 +34,19 @@ fn load_track(folder: Path, entry: TrackEntry) -> Track {
   path = folder.inside(entry.file) else refuse(entry, "its file has to be inside the folder")
   file = io.read(path) catch e { refuse(entry, "{e}") }
   recording = audio.read_wav(file) catch problem { refuse(entry, problem.message) }
-  Track(entry.name, recording)
+  map = tempo_map(entry)
+  track = Track.of(entry.name, recording, map) else refuse(entry, "it ends before its first count")
+  if map.changes.any((count, _) => count >= track.grid.counts()) {
+    refuse(entry, "a tempo change is past its end")
+  }
+
+  track
+}
+
+fn tempo_map(entry: TrackEntry) -> TempoMap {
+  changes = Map.of(entry.changes, change => (count_index(change.eight, change.count), change.bpm))
+  if changes.size < entry.changes.size { refuse(entry, "two tempo changes are on the same count") }
+  TempoMap { first_count: entry.first_count, bpm: entry.bpm, changes }
 }
 
 fn refuse(entry: TrackEntry, reason: LogLine) -> never {

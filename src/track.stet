@@ -3,15 +3,24 @@ import codec
 import sha256
 import ./audio { Audio }
 import ./roster { Name }
+import ./tempo { Grid, TempoMap }
 
 const id_size = 8
 
 // The id comes from the samples, so a device never mistakes an earlier edit's pieces for these.
-pub type Track { pub readonly name: Name, pub readonly id: Text, pub readonly audio: Audio }
+pub type Track {
+  pub readonly name: Name,
+  pub readonly id: Text,
+  pub readonly audio: Audio,
+  pub readonly grid: Grid,
+}
+  claim @grid.edges.last() == @audio.frames
 
-pub fn Track.new(name: Name, take audio: Audio) -> Track {
+// Returns none if the recording ends before its first count.
+pub fn Track.of(name: Name, take audio: Audio, tempo: TempoMap) -> Track? {
+  grid = try Grid.of(tempo, audio.rate, audio.frames)
   var hash = sha256.Sha256.new()
   hash.add("{audio.rate} {audio.channels} ")
   hash.add(audio.samples)
-  Track { name, id: codec.hex(hash.digest()[..id_size]), audio }
+  Track { name, id: codec.hex(hash.digest()[..id_size]), audio, grid }
 }
