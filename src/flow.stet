@@ -1,0 +1,117 @@
+// Paces the pieces that go to one device, and measures how fast they get there.
+//
+// The window is how many pieces may be on their way at once. It shrinks when a queue builds up,
+// since a queue also delays cues, but not for a little loss, which is usual on home wireless.
+import ./audio { Piece }
+import ./holdings { Holdings, Span }
+
+const min_window = 4
+const max_window = 1024
+const first_window = 16
+
+// The most pieces that are sent to a device in one tick.
+const max_burst = 32
+
+const min_round = 300ms
+const max_queue_delay = 100ms
+
+// A piece is given this long beyond two round trips, for the device's delay in confirming it.
+const confirmation_delay = 100ms
+
+type Window = Int where min_window <= it <= max_window
+
+// In pieces a second.
+pub type Speed = Size
+
+// What has happened since the window last changed. Only time with pieces to send counts.
+type Round {
+  busy_time: Duration = 0s,
+  delivered: Int = 0,
+  lost: Int = 0,
+  filled_window: Bool = false,
+  quickest_trip: Duration? = none,
+}
+
+pub type Flow {
+  in_flight: Map<Piece, Duration> = Map(),  // when each was sent
+  window: Window = first_window,
+  round: Round = Round {},
+  empty_queue_trip: Duration? = none,
+  busy_since: Duration? = none,
+  pub readonly speed: Speed = 0,
+}
+
+pub fn Flow.new() -> Flow { Flow {} }
+
+pub fn Flow.note_round_trip(edit self, trip: Duration) {
+  @round.quickest_trip = min(trip, @round.quickest_trip else trip)
+  @empty_queue_trip = min(trip, @empty_queue_trip else trip)
+}
+
+// Accounts for the pieces that have been confirmed or lost since the last tick.
+pub fn Flow.settle(edit self, holdings: Holdings, round_trip: Duration, now: Duration) {
+  for piece, sent in copy @in_flight {
+    if not holdings.lacks(piece) {
+      @round.delivered += 1
+    } else if now - sent > round_trip * 2 + confirmation_delay {
+      @round.lost += 1
+    } else {
+      continue
+    }
+
+    @in_flight.swap_remove(piece)
+  }
+
+  if @busy_since.take() is some(since) { @round.busy_time += now - since }
+  if @round.busy_time >= max(round_trip, min_round) { @end_round() }
+}
+
+fn Flow.end_round(edit self) {
+  round = replace(edit @round, Round {})
+  measured = round.speed()
+
+  // Bad news is believed sooner than good.
+  @speed = if measured < @speed { (@speed + 3 * measured) / 4 } else { (@speed + measured + 1) / 2 }
+
+  is_queueing = round.quickest_trip is some(trip)
+    and @empty_queue_trip is some(least)
+    and trip > least + max_queue_delay
+  if is_queueing or round.lost > round.delivered / 4 {
+    // A delay that outlasts the smallest window isn't of our making: the route has changed.
+    if @window == min_window { @empty_queue_trip = round.quickest_trip }
+    @window = max(@window * 3 / 4, min_window)
+  } else if round.filled_window {
+    @window = min(@window * 3 / 2, max_window)
+  }
+}
+
+fn Round.speed(self) -> Speed {
+  require @busy_time >= min_round
+
+  pieces = u32.of(@delivered) else panic("a round has only a few windows' worth of pieces")
+  Int(pieces) * 1000 / @busy_time.ms()
+}
+
+// Returns the pieces that could be sent now, in the order that `wanted` needs them.
+pub fn Flow.offer(edit self, holdings: Holdings, wanted: [Span], now: Duration) -> List<Piece> {
+  claim every piece in result { holdings.lacks(piece) }
+
+  var pieces = List<Piece>()
+  for span in wanted {
+    var from: Size = 0
+    while pieces.size < max_burst and holdings.first_missing(span, from) is some(piece) {
+      @busy_since = now
+      if @in_flight.size + pieces.size >= @window {
+        @round.filled_window = true
+        return pieces
+      }
+
+      if not @in_flight.has(piece) { pieces.push_unique(piece) }
+      from = piece + 1
+    }
+  }
+
+  pieces
+}
+
+pub fn Flow.note_sent(edit self, piece: Piece, now: Duration) { @in_flight[piece] = now }

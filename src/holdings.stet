@@ -1,0 +1,55 @@
+// Which pieces of one track a device has confirmed.
+import bitset { BitSet }
+import ./audio { Frame, Piece, frames_per_piece }
+
+// The frames from `from` up to but not including `to`.
+pub data Span { from: Frame, to: Frame } where from <= to
+
+// `track` is a position in the list of tracks.
+pub type Holdings { pub readonly track: Size, missing: BitSet }
+
+pub spec fn Holdings.has_frame(self, frame: Int) -> Bool {
+  not @missing.has(frame / frames_per_piece)
+}
+
+pub fn Holdings.new(track: Size, piece_count: Piece) -> Holdings {
+  claim result.track == track
+  claim every frame in 0..piece_count * frames_per_piece { not result.has_frame(frame) }
+
+  Holdings { track, missing: BitSet().complement(piece_count) }
+}
+
+// Records that the device has the pieces from `from` up to but not including `to`.
+pub fn Holdings.confirm(edit self, from: Piece, to: Piece) {
+  claim every piece: Int {
+    @lacks(piece) == ((old self).lacks(piece) and not from <= piece < to)
+  }
+
+  var next: Int = from
+  while @missing.first_from(next) is some(found) and found < to {
+    invariant from <= next and (next == from or next <= to)
+    invariant every piece: Int {
+      @lacks(piece) == ((old self).lacks(piece) and not from <= piece < next)
+    }
+
+    @missing.remove(found)
+    next = found + 1
+  }
+}
+
+pub fn Holdings.lacks(self, piece: Int) -> Bool { @missing.has(piece) }
+
+// Returns the first piece that has a frame of the span and isn't confirmed, looking from `from` on.
+pub fn Holdings.first_missing(self, span: Span, from: Size = 0) -> Piece? {
+  if span.from == span.to { return none }
+  piece = try @missing.first_from(max(from, span.from / frames_per_piece))
+  if piece < span.to.ceil_div(frames_per_piece) { piece } else { none }
+}
+
+pub fn Holdings.covers(self, span: Span) -> Bool {
+  claim result == every frame in span.from..span.to { @has_frame(frame) }
+
+  piece = @first_missing(span) else return true
+  prove not @has_frame(max(span.from, piece * frames_per_piece))
+  false
+}
