@@ -18,6 +18,9 @@ A device talks to the server in UDP datagrams of at most 1,200 bytes. Any of the
 | 2 | welcome | the server | A ticket of eight bytes |
 | 3 | request | a device | A JSON object |
 | 4 | notice | the server | A JSON object |
+| 5 | piece | the server | The track's id in 16 characters, the piece's number in 4 bytes, the CRC-32 of its samples in 4, and the samples |
+
+Numbers in bytes are big-endian.
 
 ## Joining
 Send a hello, with eight fresh random bytes in place of a session, and repeat it until a welcome comes back with the same eight. The welcome's ticket is good only at the address that it was sent to.
@@ -38,3 +41,9 @@ After three of these, cues have an `offset`, which is the server's estimate of y
 
 ## Tracks
 A cue's `track` is the one being rehearsed. Its samples are signed, have 16 bits and are little-endian, and a *frame* is one sample from each channel. Its `id` changes whenever its sound does.
+
+Piece `n` has the 256 frames from `256 * n` on, or fewer at the track's end. Check its CRC-32, keep it for the rest of the session, and confirm it within 50 ms, even if you had it already. Each run goes from one piece up to but not including another.
+
+    {"type":"have","track":"5be1c0de5be1c0de","runs":[[0,120],[125,131]]}
+
+Confirmations add up, and a piece is sent again until it's confirmed. Give the whole run that a new piece is in, which makes up for a confirmation that was lost. The server starts from nothing at each new session and each change of track, so then confirm all that you have of that track.

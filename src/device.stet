@@ -1,21 +1,55 @@
 // What the server knows about one connected device.
+import ./audio { Piece }
 import ./clock_sync { DeviceClock, Exchange }
-import ./messages { Echo }
+import ./flow { Flow }
+import ./holdings { Holdings, Span }
+import ./messages { Echo, Run }
 
-// A device that hasn't answered a cue for this long is forgotten.
-const max_silence = 30s
+// A device that hasn't answered a cue for this long is sent nothing but cues.
+const silent_after = 2s
 
-pub type Device { pub readonly clock: DeviceClock }
+// And after this long it's forgotten.
+const gone_after = 30s
 
-pub fn Device.new(now: Duration) -> Device { Device { clock: DeviceClock(now) } }
+pub type Device {
+  pub readonly clock: DeviceClock,
+  pub readonly holdings: Holdings,
+  pub readonly flow: Flow = Flow(),
+  pub readonly last_served: Int = 0,  // the uplink's count of pieces, when it last sent one here
+}
+
+pub fn Device.new(take holdings: Holdings, now: Duration) -> Device {
+  Device { clock: DeviceClock(now), holdings }
+}
 
 pub fn Device.hear_echo(edit self, echo: Echo, now: Duration) {
-  _ = @clock.record(Exchange {
+  exchange = Exchange {
     sent: 1us * echo.stamp,
     received: 1us * echo.received,
     replied: 1us * echo.replied,
     returned: now,
-  })
+  }
+
+  if @clock.record(exchange) is some(round_trip) { @flow.note_round_trip(round_trip) }
 }
 
-pub fn Device.is_gone(self, now: Duration) -> Bool { now - @clock.last_heard > max_silence }
+pub fn Device.confirm(edit self, runs: [Run]) {
+  for (from, to) in runs { @holdings.confirm(from, to) }
+}
+
+pub fn Device.is_silent(self, now: Duration) -> Bool { now - @clock.last_heard > silent_after }
+
+pub fn Device.is_gone(self, now: Duration) -> Bool { now - @clock.last_heard > gone_after }
+
+pub fn Device.settle(edit self, now: Duration) { @flow.settle(@holdings, @clock.round_trip, now) }
+
+// Nothing is offered until the clock is known, so that it's first measured on an empty path.
+pub fn Device.offer(edit self, wanted: [Span], now: Duration) -> List<Piece> {
+  if @is_silent(now) or @clock.estimate() is none { return [] }
+  @flow.offer(@holdings, wanted, now)
+}
+
+pub fn Device.note_sent(edit self, piece: Piece, serial: Int, now: Duration) {
+  @flow.note_sent(piece, now)
+  @last_served = serial
+}

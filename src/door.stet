@@ -2,7 +2,7 @@
 import json
 import net
 import sha256
-import ./envelope { Envelope }
+import ./envelope { Envelope, Kind }
 import ./messages { Request }
 import ./rehearsal { Outgoing }
 import ./roster { Person }
@@ -46,15 +46,19 @@ pub fn Door.admit(edit self, datagram: [u8], sender: net.Peer) -> Arrival? {
 
       :request(member, request, opens_session)
     }
-    :welcome | :notice => none
+    :welcome | :notice | :piece => none
   }
 }
 
 pub fn Door.address(self, outgoing: Outgoing) -> Datagram {
   Guest { person, session, .. } = @guests[outgoing.member]
   Session { id, address } = session else panic("only a member with a session is sent anything")
-  body = json.encode(outgoing.notice).into_bytes()
-  sealed = Envelope { kind: :notice, session: id, name: person.name, body }.seal(person.key)
+  (kind, body) = match outgoing.payload {
+    :notice(notice) => (Kind.notice, json.encode(notice).into_bytes())
+    :piece(parcel) => (Kind.piece, parcel.bytes())
+  }
+
+  sealed = Envelope { kind, session: id, name: person.name, body }.seal(person.key)
   Datagram { to: address, bytes: sealed }
 }
 

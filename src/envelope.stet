@@ -13,6 +13,7 @@ pub table Kind | code: u8 {
   welcome      | 2
   request      | 3
   notice       | 4
+  piece        | 5
 }
 
 pub data Envelope { kind: Kind, session: u64, name: Name, body: List<u8> }

@@ -50,17 +50,17 @@ pub fn Flow.note_round_trip(edit self, trip: Duration) {
 
 // Accounts for the pieces that have been confirmed or lost since the last tick.
 pub fn Flow.settle(edit self, holdings: Holdings, round_trip: Duration, now: Duration) {
-  for piece, sent in copy @in_flight {
+  @in_flight.retain((piece, sent) => {
     if not holdings.lacks(piece) {
       @round.delivered += 1
+      false
     } else if now - sent > round_trip * 2 + confirmation_delay {
       @round.lost += 1
+      false
     } else {
-      continue
+      true
     }
-
-    @in_flight.swap_remove(piece)
-  }
+  })
 
   if @busy_since.take() is some(since) { @round.busy_time += now - since }
   if @round.busy_time >= max(round_trip, min_round) { @end_round() }

@@ -1,4 +1,4 @@
-// in-step --listen HOST:PORT --folder FOLDER
+// in-step --listen HOST:PORT --folder FOLDER [--uplink MEGABITS]
 //
 // Delivers rehearsal music over UDP, and starts, loops or pauses everyone together.
 import cli
@@ -10,10 +10,12 @@ import ./door { Datagram, Door }
 import ./envelope { max_datagram_size }
 import ./rehearsal { Rehearsal, tick_interval }
 import ./setup { Setup }
+import ./uplink { Megabits }
 
 data Options is cli.Cli {
-  listen: net.Address,  // where devices send their datagrams
-  folder: cli.File,     // the folder that has people.json, tracks.json and the music
+  listen: net.Address,    // where devices send their datagrams
+  folder: cli.File,       // the folder that has people.json, tracks.json and the music
+  uplink: Megabits = 50,  // how many megabits a second the server may send
 }
 
 // One task does everything, so the rehearsal's state has one owner. Returns when it's canceled, or
@@ -56,9 +58,9 @@ fn send_all(socket: net.Socket, datagrams: [Datagram]) {
 
 // The exit code is 2 for a bad option or folder, and 1 for any other failure.
 fn main() {
-  Options { listen: address, folder } = cli.read<Options>("in-step")
+  Options { listen: address, folder, uplink: capacity } = cli.read<Options>("in-step")
   Setup { people, tracks } = setup.load(folder.path())
-  var door = Door(people, Random.bytes(32)), state = Rehearsal(people, tracks)
+  var door = Door(people, Random.bytes(32)), state = Rehearsal(people, tracks, capacity)
   _serving = serving.begin()
   socket = net.listen_udp(address.host, address.port)
   port = LocalPort.of_socket(socket) else fail error.other("the socket has no port")

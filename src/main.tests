@@ -67,10 +67,15 @@ fn Caller.new(name: Name, address: Str) -> Caller {
   Caller { name, address, session: ticket_for(name, address) }
 }
 
+// Sends a request, and returns the next notice, passing over any pieces.
 fn Caller.ask(self, request: Str) -> Notice? {
-  reply = try envelope.open(send(@address, sealed(@name, :request, @session, request)), key_of)
-  expect reply.kind == :notice and reply.session == @session and reply.name == @name
-  json.decode<Notice>(reply.body)
+  var datagram = send(@address, sealed(@name, :request, @session, request))
+  loop {
+    reply = try envelope.open(datagram, key_of)
+    expect reply.session == @session and reply.name == @name
+    if reply.kind is :notice { return json.decode<Notice>(reply.body) }
+    datagram = send(@address, [])
+  }
 }
 
 fn Caller.join(self) -> Cue? {
@@ -202,6 +207,20 @@ test "a cue describes the track" {
       channels: 1,
       frames: 16_000,
     }
+  })
+}
+
+test "a piece has its track's id, its number, its checksum and its samples" {
+  with_server(() => {
+    ann = Caller("ann", "home")
+    var cue = ann.join() else panic("no cue came")
+    for _ in 0..2 { cue = ann.echo(cue) }
+    echo = Request.echo(Echo { stamp: cue.stamp, received: cue.stamp, replied: cue.stamp })
+    reply = send("home", sealed("ann", :request, ann.session, json.encode(echo)))
+    piece = envelope.open(reply, key_of) else panic("no piece came")
+    expect piece.kind == :piece and piece.body[..16] == cue.track.id
+    expect piece.body.be32(16) == 0 and piece.body.be32(20) == 0x7d292220
+    expect piece.body[24..] == samples.noise(512)
   })
 }
 

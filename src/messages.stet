@@ -1,14 +1,21 @@
-// What devices and the server say to each other, in JSON (PROTOCOL.md).
+// What devices and the server say to each other, which is all JSON except the music (PROTOCOL.md).
+import crc
 import json { Json }
+import ./audio { Piece }
 
 // A reading of a clock. The limit is the largest integer that every JSON reader keeps exact.
 pub type Micros = Int where 0 <= it <= 1 << 53
 
-pub type Request = join | echo(Echo)
+pub type Request = join | echo(Echo) | have(Have)
 pub Request is Json { tag = :member("type") }
 
 // A device's reply to the cue that had this stamp, with two readings of the device's own clock.
 pub data Echo { stamp: Micros, received: Micros, replied: Micros }
+
+// The pieces from the first up to but not including the second.
+pub type Run = (Piece, Piece)
+
+pub data Have { track: Text, runs: List<Run> }
 
 pub type Notice = cue(Cue)
 pub Notice is Json { tag = :member("type") }
@@ -17,3 +24,14 @@ pub Notice is Json { tag = :member("type") }
 pub data Cue { stamp: Int, offset: Int?, track: TrackFormat }
 
 pub data TrackFormat { id: Text, name: Text, rate: Int, channels: Int, frames: Int }
+
+// One piece of the track that has this id.
+pub data Parcel { track: Text, piece: Piece, samples: List<u8> }
+
+pub fn Parcel.bytes(self) -> List<u8> {
+  var bytes = copy @track.bytes
+  bytes.put_be32(u32(@piece))
+  bytes.put_be32(crc.crc32(0, @samples))
+  bytes.extend(@samples)
+  bytes
+}

@@ -1,30 +1,35 @@
 // The state of a rehearsal. It takes requests and the time, and returns what to send.
 import ./device { Device }
-import ./messages { Cue, Notice, Request, TrackFormat }
-import ./roster { Name, Person, Role }
+import ./holdings { Holdings }
+import ./member { Member }
+import ./messages { Cue, Notice, Parcel, Request }
+import ./roster { Person }
 import ./track { Track }
+import ./uplink { Megabits, Uplink }
 
 // How often `tick` should be called.
 pub const tick_interval = 10ms
 
 const cue_interval = 100ms
 
-type Member { name: Name, role: Role, device: Device? = none }
-
 // Members are named by their positions in the roster.
-pub type Rehearsal { tracks: List<Track>, members: List<Member>, next_cue: Duration = 0s }
-  where tracks.size > 0
+pub type Rehearsal {
+  tracks: List<Track>,
+  members: List<Member>,
+  uplink: Uplink,
+  next_cue: Duration = 0s,
+} where tracks.size > 0
 
-pub data Outgoing { member: Size, notice: Notice }
+pub type Payload = notice(Notice) | piece(Parcel)
+pub data Outgoing { member: Size, payload: Payload }
 
-pub fn Rehearsal.new(people: [Person], take tracks: List<Track>) -> Rehearsal {
-  members = people.map(person => Member { name: person.name, role: person.role })
-  Rehearsal { tracks, members }
+pub fn Rehearsal.new(people: [Person], take tracks: List<Track>, capacity: Megabits) -> Rehearsal {
+  Rehearsal { tracks, members: people.map(person => Member(person)), uplink: Uplink(capacity) }
 }
 
 // Starts afresh with this member, whose new device may have nothing that the last one had.
 pub fn Rehearsal.connect(edit self, member: Size, now: Duration) {
-  @members[member].device = Device(now)
+  @members[member].device = Device(Holdings(0, @tracks[0].audio.piece_count()), now)
 }
 
 pub fn Rehearsal.is_empty(self) -> Bool { @members.all(member => member.device is none) }
@@ -34,17 +39,32 @@ pub fn Rehearsal.receive(edit self, member: Size, request: Request, now: Duratio
   match request {
     :join => {}
     :echo(echo) => device.hear_echo(echo, now)
+    :have(have) => if have.track == @tracks[device.holdings.track].id { device.confirm(have.runs) }
   }
 }
 
 pub fn Rehearsal.tick(edit self, now: Duration) -> List<Outgoing> {
-  if now < @next_cue { return [] }
-  @next_cue = now + cue_interval
   for edit member in @members {
-    if member.device is some(device) and device.is_gone(now) { member.device = none }
+    edit device = member.device else continue
+    device.settle(now)
+    if device.is_gone(now) { member.device = none }
   }
 
-  @cues(now)
+  var outgoing = List<Outgoing>()
+  if now >= @next_cue {
+    @next_cue = now + cue_interval
+    outgoing.append(@cues(now))
+  }
+
+  track = @tracks[0]
+  for delivery in @uplink.share(edit @members, track.whole(), now) {
+    outgoing.push(Outgoing {
+      member: delivery.member,
+      payload: :piece(track.parcel(delivery.piece)),
+    })
+  }
+
+  outgoing
 }
 
 fn Rehearsal.cues(self, now: Duration) -> List<Outgoing> {
@@ -52,19 +72,9 @@ fn Rehearsal.cues(self, now: Duration) -> List<Outgoing> {
   for at, member in @members {
     device = member.device else continue
     offset = device.clock.estimate()?.offset.micros()
-    cue = Cue { stamp: now.micros(), offset, track: format_of(@tracks[0]) }
-    cues.push(Outgoing { member: at, notice: :cue(cue) })
+    cue = Cue { stamp: now.micros(), offset, track: @tracks[0].format() }
+    cues.push(Outgoing { member: at, payload: :notice(:cue(cue)) })
   }
 
   cues
-}
-
-fn format_of(track: Track) -> TrackFormat {
-  TrackFormat {
-    id: track.id,
-    name: track.name,
-    rate: track.audio.rate,
-    channels: track.audio.channels,
-    frames: track.audio.frames,
-  }
 }

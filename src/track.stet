@@ -1,7 +1,9 @@
 // A piece of music that can be rehearsed.
 import codec
 import sha256
-import ./audio { Audio }
+import ./audio { Audio, Piece }
+import ./holdings { Span }
+import ./messages { Parcel, TrackFormat }
 import ./roster { Name }
 import ./tempo { Grid, TempoMap }
 
@@ -23,4 +25,21 @@ pub fn Track.of(name: Name, take audio: Audio, tempo: TempoMap) -> Track? {
   hash.add("{audio.rate} {audio.channels} ")
   hash.add(audio.samples)
   Track { name, id: codec.hex(hash.digest()[..id_size]), audio, grid }
+}
+
+pub fn Track.whole(self) -> Span { Span { from: 0, to: @audio.frames } }
+
+pub fn Track.format(self) -> TrackFormat {
+  TrackFormat {
+    id: @id,
+    name: @name,
+    rate: @audio.rate,
+    channels: @audio.channels,
+    frames: @audio.frames,
+  }
+}
+
+pub fn Track.parcel(self, piece: Piece) -> Parcel {
+  if piece >= @audio.piece_count() { panic("a device can only lack a piece that its track has") }
+  Parcel { track: @id, piece, samples: copy @audio.piece(piece) }
 }

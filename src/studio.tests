@@ -1,0 +1,120 @@
+// A rehearsal with simulated devices, each on a path and a clock of its own. The devices are
+// written from PROTOCOL.md, and share none of the server's arithmetic.
+import random
+import ./audio
+import ./messages { Cue, Echo, Have, Parcel, Request }
+import ./rehearsal { Outgoing, Payload, Rehearsal, tick_interval }
+import ./roster { Name, Person, Role }
+import ./samples
+import ./tempo { TempoMap }
+import ./track { Track }
+import ./uplink { Megabits }
+
+// A path from the server, whose queue holds half a second. The music takes 31.25 pieces a second.
+pub data Link { delay: Duration = 20ms, pieces_per_second: Int = 1000, percent_lost: Int = 0 }
+
+pub const dead = Link { percent_lost: 100 }
+
+pub data Player {
+  link: Link,
+  clock_offset: Duration,
+  luck: random.Rng,
+  busy_until: Duration = 0s,
+  inbound: Deque<(Duration, Payload)> = Deque(),
+  outbound: Deque<(Duration, Request)> = Deque(),
+  cue: Cue? = none,
+  pieces: Set<(Text, Int)> = Set(),
+  received: List<(Duration, Payload)> = [],
+}
+
+fn Player.is_unlucky(edit self) -> Bool { @luck.below(100) < @link.percent_lost }
+
+fn Player.carry(edit self, take payload: Payload, now: Duration) {
+  if @is_unlucky() or @busy_until > now + 500ms { return }
+  @busy_until = max(@busy_until, now)
+  if payload is :piece(_) { @busy_until += 1s / @link.pieces_per_second }
+  @inbound.push_back((@busy_until + @link.delay, payload))
+}
+
+fn Player.send(edit self, take request: Request, now: Duration) {
+  if not @is_unlucky() { @outbound.push_back((now + @link.delay, request)) }
+}
+
+fn Player.hear(edit self, payload: Payload, now: Duration) {
+  @received.push((now, payload))
+  match payload {
+    :notice(:cue(cue)) => {
+      @cue = cue
+      clock = (now + @clock_offset).micros()
+      @send(:echo(Echo { stamp: cue.stamp, received: clock, replied: clock }), now)
+    }
+    :piece(parcel) => @keep(parcel, now)
+  }
+}
+
+// Confirms the piece along with those just before it, which makes up for a lost confirmation.
+fn Player.keep(edit self, parcel: Parcel, now: Duration) {
+  @pieces.add((parcel.track, parcel.piece))
+  var from: Int = parcel.piece
+  while from > parcel.piece - 8 and @pieces.has((parcel.track, from - 1)) { from -= 1 }
+  @send(:have(Have { track: parcel.track, runs: [(from, parcel.piece + 1)] }), now)
+}
+
+// At 120 counts a minute, an eight lasts 4 seconds, or 32,000 frames, or 125 pieces.
+pub fn track_of(name: Name, seconds: Size) -> Track {
+  tempo = TempoMap { first_count: 0, bpm: 120, changes: Map() }
+  recording = audio.read_wav(samples.wav(seconds)) catch _ { panic("the sample is a WAV file") }
+  Track.of(name, recording, tempo) else panic("the sample has counts")
+}
+
+pub const cleo = 0
+pub const ann = 1
+pub const bo = 2
+pub const vic = 3
+
+pub data Studio { server: Rehearsal, players: Map<Int, Player> = Map(), now: Duration = 0s }
+
+// Invites Cleo the choreographer, the dancers Ann and Bo, and Vic the viewer.
+pub fn Studio.new(capacity: Megabits = 50) -> Studio {
+  cast: List<(Name, Role)> = [
+    ("cleo", :choreographer),
+    ("ann", :dancer),
+    ("bo", :dancer),
+    ("vic", :viewer),
+  ]
+  people = cast.map(((name, role)) => Person { name, role, key: "a key that isn't used" })
+  Studio { server: Rehearsal(people, [track_of("waltz", 64), track_of("tango", 10)], capacity) }
+}
+
+pub fn Studio.join(edit self, member: Size, link: Link = Link {}, seed: u64 = 0) {
+  luck = random.new(seed +% u64(member))
+  @players[member] = Player { link, clock_offset: 1h * member + 123ms, luck }
+  @server.connect(member, @now)
+}
+
+pub fn Studio.player(self, member: Size) -> edit Player {
+  @players.get(member) else panic("they haven't joined")
+}
+
+pub fn Studio.run(edit self, time: Duration) {
+  for _ in 0..time / tick_interval {
+    @now += tick_interval
+    for member, edit player in @players {
+      while player.inbound.first() is some((due, payload)) and due <= @now {
+        player.hear(copy payload, due)
+        _ = player.inbound.pop_front()
+      }
+
+      while player.outbound.first() is some((due, request)) and due <= @now {
+        @server.receive(member, request, @now)
+        _ = player.outbound.pop_front()
+      }
+    }
+
+    for outgoing in @server.tick(@now) { @player(outgoing.member).carry(outgoing.payload, @now) }
+  }
+}
+
+pub fn Player.pieces_received(self) -> Int {
+  @received.count(((_, payload)) => payload is :piece(_))
+}

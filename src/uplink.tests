@@ -1,0 +1,57 @@
+import ./messages { Have }
+import ./studio { Link, Studio, ann, bo, dead, track_of, vic }
+
+const waltz_pieces = 2000
+
+test "a device is sent each piece once, on a clear path" {
+  var studio = Studio()
+  studio.join(ann)
+  studio.run(10s)
+  expect studio.player(ann).pieces.size == waltz_pieces
+  expect studio.player(ann).pieces_received() == waltz_pieces
+}
+
+test "the whole track gets through a path that loses a tenth each way" {
+  var studio = Studio()
+  studio.join(ann, Link { delay: 60ms, percent_lost: 10 }, seed: each(u64(1), 2, 3))
+  studio.run(20s)
+  expect studio.player(ann).pieces.size == waltz_pieces
+}
+
+test "a slow path is kept nearly full" {
+  var studio = Studio()
+  studio.join(ann, Link { pieces_per_second: 50 })
+  studio.run(20s)
+  expect studio.player(ann).pieces.size >= 950
+}
+
+test "pieces that a device already has aren't sent, unless they're of another track" {
+  var studio = Studio()
+  studio.join(ann)
+  (track, sent) = each((track_of("waltz", 64), 500), (track_of("waltz", 65), waltz_pieces))
+  studio.server.receive(ann, :have(Have { track: track.id, runs: [(0, 1500)] }), studio.now)
+  studio.run(10s)
+  expect studio.player(ann).pieces_received() == sent
+}
+
+test "dancers share a narrow uplink evenly, and a viewer gets what's left" {
+  var studio = Studio(capacity: 3)
+  for member in [vic, ann, bo] { studio.join(member) }
+  studio.run(10s)
+  expect 1400 <= studio.player(ann).pieces.size <= 1500
+  expect (studio.player(ann).pieces.size - studio.player(bo).pieces.size).abs() <= 1
+  expect studio.player(vic).pieces.is_empty()
+  studio.run(15s)
+  expect studio.player(vic).pieces.size == waltz_pieces
+}
+
+test "delivery carries on after an outage" {
+  var studio = Studio()
+  studio.join(ann)
+  studio.run(1s)
+  studio.player(ann).link = dead
+  studio.run(10s)
+  studio.player(ann).link = Link {}
+  studio.run(10s)
+  expect studio.player(ann).pieces.size == waltz_pieces
+}
