@@ -1,0 +1,123 @@
+// A stretch of a track that has been called, and which frame plays at each point of it.
+import ./audio { Frame, SampleRate }
+import ./holdings { Span }
+import ./tempo { counts_per_eight }
+import ./track { Track }
+
+// A number of frames from the top of a passage, which keeps rising as a loop goes around. The
+// limit is over 20 years of music.
+pub type Position = Int where 0 <= it <= 1 << 47
+
+pub fn position(frames: Int) -> Position {
+  Position.of(frames) else panic("no take lasts for 20 years")
+}
+
+// A phrase starts at the top of the passage, and at each count of one within it. `phrases` has
+// their positions in the first lap.
+pub type Passage {
+  pub readonly track: Size,
+  pub readonly rate: SampleRate,
+  pub readonly from: Frame,
+  pub readonly to: Frame,
+  pub readonly loops: Bool,
+  phrases: List<Frame>,
+} where from < to
+  claim @phrases.first() == 0
+  claim every phrase in @phrases { phrase < @to - @from }
+
+// Returns the passage from the start of one count to the end of another, if the track has them.
+pub fn Passage.of(tracks: [Track], track: Size, first: Size, last: Size, loops: Bool) -> Passage? {
+  require track < tracks.size
+  claim (result is not none) == (first <= last < tracks[track].grid.counts())
+  claim if result is some(passage) {
+    passage.from == tracks[track].grid.edges[first]
+      and passage.to == tracks[track].grid.edges[last + 1]
+      and passage.track == track
+      and passage.rate == tracks[track].audio.rate
+      and passage.loops == loops
+  }
+
+  edges = tracks[track].grid.edges
+  if not (first <= last < edges.size - 1) { return none }
+  from = edges[first]
+  to = edges[last + 1]
+  var phrases: List<Frame> = [0]
+  for count in first + 1..last + 1 {
+    invariant phrases.first() == 0 and every phrase in phrases { phrase < to - from }
+
+    if count % counts_per_eight == 0 { phrases.push(edges[count] - from) }
+  }
+
+  Passage { track, rate: tracks[track].audio.rate, from, to, loops, phrases }
+}
+
+pub fn Passage.length(self) -> Frame { @to - @from }
+
+pub fn Passage.reaches(self, at: Int) -> Bool { @loops or at < @length() }
+
+pub fn Passage.frame_at(self, at: Size) -> Frame {
+  claim @from <= result < @to
+
+  @from + at % @length()
+}
+
+// Each lap plays the same frames in the same order, from the first to the last.
+pub proof fn every_lap_is_the_same(passage: Passage, lap: Size, frame: Frame, at: Size) {
+  require passage.from <= frame < passage.to
+  require at == lap * (passage.to - passage.from) + (frame - passage.from)
+
+  claim passage.frame_at(at) == frame
+}
+
+// Returns how long the music takes to get to a position. It's always worked out from the top of
+// the first lap, so it's never a whole microsecond out, however many laps have gone by.
+pub fn Passage.time_to(self, at: Position) -> Duration {
+  claim result.micros() * @rate <= at * 1_000_000 < (result.micros() + 1) * @rate
+
+  1us * Int(i128(at) * 1_000_000 / @rate)
+}
+
+// Returns the frame that's playing once this much time has passed.
+pub fn Passage.position_after(self, elapsed: Duration) -> Position {
+  claim if elapsed >= 0s {
+    result * 1_000_000 <= elapsed.micros() * @rate < (result + 1) * 1_000_000
+  }
+
+  if elapsed < 0s { return 0 }
+  position(Int(i128(elapsed.micros()) * @rate / 1_000_000))
+}
+
+pub spec fn Passage.is_phrase_start(self, at: Int) -> Bool { @phrases.has(at % @length()) }
+
+// Returns the start of the phrase that a position is in.
+pub fn Passage.phrase_around(self, at: Position) -> Position {
+  claim result <= at and @is_phrase_start(result)
+
+  within_lap = at % @length()
+  phrase = @phrases.last_where(phrase => phrase <= within_lap) else panic("a phrase starts at 0")
+  at - within_lap + phrase
+}
+
+// Returns the first phrase that starts at this position or later.
+pub fn Passage.phrase_from(self, at: Position) -> Position? {
+  claim if result is some(start) { start >= at and @is_phrase_start(start) and @reaches(start) }
+
+  within_lap = at % @length()
+  start = at - within_lap + (@phrases.first_where(phrase => phrase >= within_lap) else @length())
+  if @reaches(start) { position(start) } else { none }
+}
+
+// Returns the frames that play from a position on, in order and with none twice: those up to the
+// end of the passage, and then those after a loop has gone back to the top.
+pub fn Passage.spans(self, start: Position, frames: Frame) -> [Span; 2] {
+  claim every at: Size {
+    if start <= at < start + frames and @reaches(at) {
+      result[0].has(@frame_at(at)) or result[1].has(@frame_at(at))
+    }
+  }
+
+  first = @frame_at(start)
+  before_end = if @reaches(start) { min(frames, @to - first) } else { 0 }
+  after_end = if @loops { min(frames - before_end, first - @from) } else { 0 }
+  [Span { from: first, to: first + before_end }, Span { from: @from, to: @from + after_end }]
+}
