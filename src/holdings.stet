@@ -48,6 +48,11 @@ pub fn Holdings.first_missing(self, span: Span, from: Size = 0) -> Piece? {
   if piece < span.to.ceil_div(frames_per_piece) { piece } else { none }
 }
 
+// Counts the span's missing pieces from `from` up to but not including `to`.
+pub fn Holdings.count_missing(self, span: Span, from: Size, to: Size) -> Int {
+  @missing.count_in(from, min(to, span.to.ceil_div(frames_per_piece)))
+}
+
 pub fn Holdings.covers(self, span: Span) -> Bool {
   claim result == every frame in span.from..span.to { @has_frame(frame) }
 

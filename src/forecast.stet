@@ -1,0 +1,65 @@
+// Whether a device has enough of a passage, and how long it needs to get enough.
+import ./audio { Frame, frames_per_piece }
+import ./flow { Speed }
+import ./holdings { Holdings }
+import ./passage { Passage, Position }
+
+pub const opening_seconds = 4
+
+// A path is counted on for only this much of its measured speed.
+const trusted_percent = 80
+
+// Each piece should be confirmed this long before it plays.
+const safety_margin = 1s
+
+// Missing pieces are counted this many at a time, and all are taken to be due when the first is.
+const batch_size = 32
+
+// The device has confirmed each frame that plays in this stretch.
+pub spec fn has_confirmed(holdings: Holdings, passage: Passage, start: Int, frames: Int) -> Bool {
+  holdings.track == passage.track and every at: Size {
+    if start <= at < start + frames and passage.reaches(at) {
+      holdings.has_frame(passage.frame_at(at))
+    }
+  }
+}
+
+pub fn has_stretch(holdings: Holdings, passage: Passage, start: Position, frames: Frame) -> Bool {
+  claim if result { has_confirmed(holdings, passage, start, frames) }
+
+  [head, tail] = passage.spans(start, frames)
+  holdings.track == passage.track and holdings.covers(head) and holdings.covers(tail)
+}
+
+pub fn has_opening(holdings: Holdings, passage: Passage, start: Position) -> Bool {
+  claim if result { has_confirmed(holdings, passage, start, 4 * passage.rate) }
+
+  has_stretch(holdings, passage, start, opening_seconds * passage.rate)
+}
+
+// Returns how long from now a device could begin at `start`, with the whole opening in hand, and
+// then never run out. Returns none if it lacks something and nothing is getting through.
+pub fn head_start(
+  holdings: Holdings,
+  speed: Speed,
+  passage: Passage,
+  start: Position,
+) -> Duration? {
+  var needed = 0s, time_to_fetch = 0s, before_span = 0s
+  for span in passage.spans(start, passage.length()) {
+    var next: Size = 0
+    while holdings.first_missing(span, next) is some(piece) {
+      if speed == 0 { return none }
+      next = piece + batch_size
+      missing = holdings.count_missing(span, piece, next)
+      time_to_fetch += 1s * missing * 100 / trusted_percent / speed
+      plays = before_span + passage.time_to(max(piece * frames_per_piece - span.from, 0))
+      due = if plays < 1s * opening_seconds { 0s } else { plays }
+      needed = max(needed, time_to_fetch + safety_margin - due)
+    }
+
+    before_span += passage.time_to(span.to - span.from)
+  }
+
+  needed
+}
