@@ -9,6 +9,12 @@ const drift_divisor = 10_000
 // The first exchange on a new path is often slow in one direction only.
 const min_exchanges = 3
 
+// A device that hasn't answered for this long is sent nothing but cues.
+const silent_after = 2s
+
+// And after this long it's forgotten.
+const gone_after = 30s
+
 // A message from the server and the device's reply. The middle two times are on the device's clock.
 pub data Exchange { sent: Duration, received: Duration, replied: Duration, returned: Duration }
 
@@ -46,7 +52,7 @@ pub type DeviceClock {
   bounds: Bounds? = none,
   exchanges: Int = 0,
   last_sent: Duration = -1us,
-  pub readonly last_heard: Duration,
+  last_heard: Duration,
   pub readonly round_trip: Duration = 0s,  // a moving average
 }
 
@@ -84,3 +90,7 @@ pub fn DeviceClock.estimate(self) -> Estimate? {
   offset = low + (high - low) / 2
   Estimate { offset, error: high - offset }
 }
+
+pub fn DeviceClock.is_silent(self, now: Duration) -> Bool { now - @last_heard > silent_after }
+
+pub fn DeviceClock.is_gone(self, now: Duration) -> Bool { now - @last_heard > gone_after }

@@ -5,12 +5,6 @@ import ./flow { Flow }
 import ./holdings { Holdings, Span }
 import ./messages { Echo, Run }
 
-// A device that hasn't answered a cue for this long is sent nothing but cues.
-const silent_after = 2s
-
-// And after this long it's forgotten.
-const gone_after = 30s
-
 pub type Device {
   pub readonly clock: DeviceClock,
   pub readonly holdings: Holdings,
@@ -37,15 +31,11 @@ pub fn Device.confirm(edit self, runs: [Run]) {
   for (from, to) in runs { @holdings.confirm(from, to) }
 }
 
-pub fn Device.is_silent(self, now: Duration) -> Bool { now - @clock.last_heard > silent_after }
-
-pub fn Device.is_gone(self, now: Duration) -> Bool { now - @clock.last_heard > gone_after }
-
 pub fn Device.settle(edit self, now: Duration) { @flow.settle(@holdings, @clock.round_trip, now) }
 
 // Nothing is offered until the clock is known, so that it's first measured on an empty path.
 pub fn Device.offer(edit self, wanted: [Span], now: Duration) -> List<Piece> {
-  if @is_silent(now) or @clock.estimate() is none { return [] }
+  if @clock.is_silent(now) or @clock.estimate() is none { return [] }
   @flow.offer(@holdings, wanted, now)
 }
 

@@ -2,6 +2,17 @@
 import ./device { Device }
 import ./roster { Name, Person, Role }
 
-pub data Member { name: Name, role: Role, device: Device? = none }
+// A start waits for each member who is required.
+pub type Member {
+  pub readonly name: Name,
+  pub readonly role: Role,
+  pub readonly is_required: Bool,
+  pub device: Device? = none,
+}
+  claim not (@is_required and @role is :viewer)
 
-pub fn Member.new(person: Person) -> Member { Member { name: person.name, role: person.role } }
+pub fn Member.new(person: Person) -> Member {
+  claim result.role == person.role and result.is_required == (person.role is :dancer)
+
+  Member { name: person.name, role: person.role, is_required: person.role is :dancer }
+}

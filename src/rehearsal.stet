@@ -47,7 +47,7 @@ pub fn Rehearsal.tick(edit self, now: Duration) -> List<Outgoing> {
   for edit member in @members {
     edit device = member.device else continue
     device.settle(now)
-    if device.is_gone(now) { member.device = none }
+    if device.clock.is_gone(now) { member.device = none }
   }
 
   var outgoing = List<Outgoing>()

@@ -1,0 +1,130 @@
+// Who is ready for a passage, and when everyone can start it.
+import ./device { Device }
+import ./forecast { has_confirmed, has_opening, head_start }
+import ./member { Member }
+import ./passage { Passage, Position }
+
+// The least warning of a start, which lets its cue be sent about ten times.
+pub const count_in = 1s
+
+// A speed is only a guess about the future, so nothing is announced on a longer head start.
+pub const max_head_start = 5s
+
+// `wait` is the soonest that they could start. `head_start` is none if nothing is getting through.
+pub type Readiness =
+  | ready(wait: Duration)
+  | absent
+  | silent
+  | setting_clock
+  | lacks_opening(head_start: Duration?)
+  | too_slow(head_start: Duration?)
+
+pub spec fn has_confirmed_opening(member: Member, passage: Passage, start: Int) -> Bool {
+  member.device is some(device) and has_confirmed(device.holdings, passage, start, 4 * passage.rate)
+}
+
+pub fn readiness_of(
+  device: Device?,
+  passage: Passage,
+  start: Position,
+  now: Duration,
+) -> Readiness {
+  claim if result is :ready(wait) {
+    device is some(it)
+      and has_confirmed(it.holdings, passage, start, 4 * passage.rate)
+      and head_start(it.holdings, it.flow.speed, passage, start) is some(needed)
+      and needed <= wait
+  }
+
+  Device { clock, holdings, flow, .. } = device else return :absent
+  if clock.is_silent(now) { return :silent }
+  if clock.estimate() is none { return :setting_clock }
+  needed = head_start(holdings, flow.speed, passage, start)
+  if not has_opening(holdings, passage, start) { return :lacks_opening(needed) }
+  if needed is some(wait) and wait <= max_head_start {
+    :ready(max(wait, count_in + clock.round_trip * 2))
+  } else {
+    :too_slow(needed)
+  }
+}
+
+// Returns how long from now everyone can start, or none if a required member isn't ready.
+pub fn common_start(
+  members: [Member],
+  passage: Passage,
+  start: Position,
+  now: Duration,
+) -> Duration? {
+  claim if result is some(wait) { wait >= count_in }
+
+  // Nobody who is required is left behind.
+  claim if result is some(wait) {
+    every member in members {
+      if member.is_required {
+        has_confirmed_opening(member, passage, start)
+          and readiness_of(member.device, passage, start, now) is :ready(theirs)
+          and theirs <= wait
+      }
+    }
+  }
+
+  // Only someone who is required holds up the start, or makes it later than the count-in.
+  claim if result is some(wait) {
+    wait == count_in or any member in members {
+      member.is_required and readiness_of(member.device, passage, start, now) == :ready(wait)
+    }
+  } else {
+    any member in members {
+      member.is_required and readiness_of(member.device, passage, start, now) is not :ready(_)
+    }
+  }
+
+  var longest = count_in
+  for member in members {
+    if not member.is_required { continue }
+    :ready(wait) = readiness_of(member.device, passage, start, now) else return none
+    longest = max(longest, wait)
+  }
+
+  longest
+}
+
+// Whatever state the viewers' devices are in, the start is the same.
+pub proof fn viewers_never_move_the_start(
+  members: [Member],
+  others: [Member],
+  passage: Passage,
+  start: Position,
+  now: Duration,
+) {
+  require members.size == others.size
+  require every i in 0..members.size {
+    identical(members[i], others[i]) or (members[i].role is :viewer and others[i].role is :viewer)
+  }
+
+  claim common_start(members, passage, start, now) == common_start(others, passage, start, now)
+
+  prove every i in 0..members.size {
+    if members[i].is_required or others[i].is_required { identical(members[i], others[i]) }
+  }
+
+  fewer_required_start_no_later(members, others, passage, start, now)
+  fewer_required_start_no_later(others, members, passage, start, now)
+}
+
+proof fn fewer_required_start_no_later(
+  members: [Member],
+  others: [Member],
+  passage: Passage,
+  start: Position,
+  now: Duration,
+) {
+  require members.size == others.size
+  require every i in 0..members.size {
+    if members[i].is_required { identical(members[i], others[i]) }
+  }
+
+  claim if common_start(others, passage, start, now) is some(theirs) {
+    common_start(members, passage, start, now) is some(ours) and ours <= theirs
+  }
+}
