@@ -47,3 +47,27 @@ Piece `n` has the 256 frames from `256 * n` on, or fewer at the track's end. Che
     {"type":"have","track":"5be1c0de5be1c0de","runs":[[0,120],[125,131]]}
 
 Confirmations add up, and a piece is sent again until it's confirmed. Give the whole run that a new piece is in, which makes up for a confirmation that was lost. The server starts from nothing at each new session and each change of track, so then confirm all that you have of that track.
+
+## Playing
+While a passage is being counted in or played, each cue has a `play`. When a cue has none, be silent.
+
+    "play":{"number":3,"from":705600,"to":1411200,"loops":true,"zero":6400000,"enter":0}
+
+The passage is the frames from `from` up to but not including `to`. A *position* counts frames from its top, and keeps rising as a loop goes around. At the time `t` on your clock:
+
+    position = floor((t - offset - zero) * rate / 1000000)
+    frame    = from + position mod (to - from)
+
+Play that frame if the position is at least `enter`, and is less than `stop` if there is one. If there's no `enter`, be silent. Work from this formula all the time, and don't add up laps. `offset` moves a little as your clock drifts, so follow it smoothly. `from`, `to`, `loops` and `zero` never change for one `number`, and are the same for everyone.
+
+## Commands
+Only a choreographer may give these. Give each a higher number than the session's last, and repeat it until a cue has an `answer` with that number. The answer has a `refusal` if it wasn't followed.
+
+    {"type":"command","number":1,"action":{"do":"play","track":"waltz","from":{"eight":5},"to":{"eight":8,"count":4},"loops":true}}
+    "answer":{"number":1,"refusal":"no_such_counts"}
+
+| `do` | What it does |
+|-|-|
+| `play` | Plays from the start of one count to the end of another, as soon as everyone required is ready. Eights and counts are numbered from 1, and with no `count` the whole eight is included |
+
+The refusals are `not_allowed`, `invalid`, `no_such_track` and `no_such_counts`.

@@ -3,13 +3,16 @@ import ./audio { Piece }
 import ./clock_sync { DeviceClock, Exchange }
 import ./flow { Flow }
 import ./holdings { Holdings, Span }
-import ./messages { Echo, Run }
+import ./messages { Answer, Command, Echo, Run }
+import ./seat { Seat }
 
 pub type Device {
   pub readonly clock: DeviceClock,
   pub readonly holdings: Holdings,
   pub readonly flow: Flow = Flow(),
   pub readonly last_served: Int = 0,  // the uplink's count of pieces, when it last sent one here
+  pub seat: Seat = :out,
+  pub answer: Answer? = none,  // to its latest command
 }
 
 pub fn Device.new(take holdings: Holdings, now: Duration) -> Device {
@@ -27,8 +30,19 @@ pub fn Device.hear_echo(edit self, echo: Echo, now: Duration) {
   if @clock.record(exchange) is some(round_trip) { @flow.note_round_trip(round_trip) }
 }
 
+pub fn Device.change_track(edit self, take holdings: Holdings) {
+  @holdings = holdings
+  @flow.forget_pieces()
+}
+
 pub fn Device.confirm(edit self, runs: [Run]) {
   for (from, to) in runs { @holdings.confirm(from, to) }
+}
+
+// A command may arrive twice, or after a later one.
+pub fn Device.is_new(self, command: Command) -> Bool {
+  last = @answer else return true
+  command.number > last.number
 }
 
 pub fn Device.settle(edit self, now: Duration) { @flow.settle(@holdings, @clock.round_trip, now) }

@@ -115,3 +115,5 @@ pub fn Flow.offer(edit self, holdings: Holdings, wanted: [Span], now: Duration) 
 }
 
 pub fn Flow.note_sent(edit self, piece: Piece, now: Duration) { @in_flight[piece] = now }
+
+pub fn Flow.forget_pieces(edit self) { @in_flight.clear() }

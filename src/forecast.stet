@@ -46,7 +46,7 @@ pub fn head_start(
   start: Position,
 ) -> Duration? {
   var needed = 0s, time_to_fetch = 0s, before_span = 0s
-  for span in passage.spans(start, passage.length()) {
+  for span in passage.lap_from(start) {
     var next: Size = 0
     while holdings.first_missing(span, next) is some(piece) {
       if speed == 0 { return none }

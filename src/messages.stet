@@ -2,11 +2,12 @@
 import crc
 import json { Json }
 import ./audio { Piece }
+import ./commands { Refusal }
 
 // A reading of a clock. The limit is the largest integer that every JSON reader keeps exact.
 pub type Micros = Int where 0 <= it <= 1 << 53
 
-pub type Request = join | echo(Echo) | have(Have)
+pub type Request = join | echo(Echo) | have(Have) | command(Command)
 pub Request is Json { tag = :member("type") }
 
 // A device's reply to the cue that had this stamp, with two readings of the device's own clock.
@@ -17,11 +18,27 @@ pub type Run = (Piece, Piece)
 
 pub data Have { track: Text, runs: List<Run> }
 
+// The action is read later, so that a mistake in it can be answered.
+pub data Command { number: Int, action: json.RawJson }
+
 pub type Notice = cue(Cue)
 pub Notice is Json { tag = :member("type") }
 
 // All that a device should be doing. It's sent over and over, so it doesn't matter if one is lost.
-pub data Cue { stamp: Int, offset: Int?, track: TrackFormat }
+pub data Cue { stamp: Int, offset: Int?, track: TrackFormat, play: PlayCue?, answer: Answer? }
+
+// Only `enter` differs from one device to the next.
+pub data PlayCue {
+  number: Int,
+  from: Int,
+  to: Int,
+  loops: Bool,
+  zero: Int,
+  enter: Int?,
+  stop: Int?,
+}
+
+pub data Answer { number: Int, refusal: Refusal? }
 
 pub data TrackFormat { id: Text, name: Text, rate: Int, channels: Int, frames: Int }
 

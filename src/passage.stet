@@ -121,3 +121,6 @@ pub fn Passage.spans(self, start: Position, frames: Frame) -> [Span; 2] {
   after_end = if @loops { min(frames - before_end, first - @from) } else { 0 }
   [Span { from: first, to: first + before_end }, Span { from: @from, to: @from + after_end }]
 }
+
+// Returns every frame that's still to play, in order.
+pub fn Passage.lap_from(self, start: Position) -> List<Span> { copy @spans(start, @length())[..] }

@@ -1,9 +1,13 @@
 // The state of a rehearsal. It takes requests and the time, and returns what to send.
+import json
+import ./commands { Action, Refusal }
 import ./device { Device }
 import ./holdings { Holdings }
 import ./member { Member }
-import ./messages { Cue, Notice, Parcel, Request }
-import ./roster { Person }
+import ./messages { Answer, Command, Cue, Notice, Parcel, Request }
+import ./roster { Person, Role }
+import ./seat { next_seat }
+import ./stage { Stage }
 import ./track { Track }
 import ./uplink { Megabits, Uplink }
 
@@ -17,6 +21,7 @@ pub type Rehearsal {
   tracks: List<Track>,
   members: List<Member>,
   uplink: Uplink,
+  stage: Stage = Stage(),
   next_cue: Duration = 0s,
 } where tracks.size > 0
 
@@ -29,7 +34,11 @@ pub fn Rehearsal.new(people: [Person], take tracks: List<Track>, capacity: Megab
 
 // Starts afresh with this member, whose new device may have nothing that the last one had.
 pub fn Rehearsal.connect(edit self, member: Size, now: Duration) {
-  @members[member].device = Device(Holdings(0, @tracks[0].audio.piece_count()), now)
+  @members[member].device = Device(@no_holdings(), now)
+}
+
+fn Rehearsal.no_holdings(self) -> Holdings {
+  Holdings(@stage.track, @tracks[@stage.track].audio.piece_count())
 }
 
 pub fn Rehearsal.is_empty(self) -> Bool { @members.all(member => member.device is none) }
@@ -40,6 +49,23 @@ pub fn Rehearsal.receive(edit self, member: Size, request: Request, now: Duratio
     :join => {}
     :echo(echo) => device.hear_echo(echo, now)
     :have(have) => if have.track == @tracks[device.holdings.track].id { device.confirm(have.runs) }
+    :command(command) => if device.is_new(command) { @answer(member, command) }
+  }
+}
+
+fn Rehearsal.answer(edit self, member: Size, command: Command) {
+  var refusal: Refusal? = none
+  @obey(@members[member].role, command) catch reason { refusal = reason }
+  if edit @members[member].device is some(device) {
+    device.answer = Answer { number: command.number, refusal }
+  }
+}
+
+fn Rehearsal.obey(edit self, role: Role, command: Command) fails Refusal {
+  if role is not :choreographer { fail :not_allowed }
+  action = json.decode_strict<Action>(command.action.text()) catch _ { fail :invalid }
+  match action {
+    :play(play) => @stage.play(play.call(@tracks))
   }
 }
 
@@ -53,11 +79,12 @@ pub fn Rehearsal.tick(edit self, now: Duration) -> List<Outgoing> {
   var outgoing = List<Outgoing>()
   if now >= @next_cue {
     @next_cue = now + cue_interval
+    @review(now)
     outgoing.append(@cues(now))
   }
 
-  track = @tracks[0]
-  for delivery in @uplink.share(edit @members, track.whole(), now) {
+  track = @tracks[@stage.track]
+  for delivery in @uplink.share(edit @members, @stage, track.whole(), now) {
     outgoing.push(Outgoing {
       member: delivery.member,
       payload: :piece(track.parcel(delivery.piece)),
@@ -67,12 +94,31 @@ pub fn Rehearsal.tick(edit self, now: Duration) -> List<Outgoing> {
   outgoing
 }
 
+fn Rehearsal.review(edit self, now: Duration) {
+  @stage.review(@members, now)
+  piece_count = @tracks[@stage.track].audio.piece_count()
+  for edit member in @members {
+    edit device = member.device else continue
+    if device.holdings.track != @stage.track {
+      device.change_track(Holdings(@stage.track, piece_count))
+    }
+
+    if @stage.playback is some(playback) { device.seat = next_seat(device, playback, now) }
+  }
+}
+
 fn Rehearsal.cues(self, now: Duration) -> List<Outgoing> {
   var cues = List<Outgoing>()
   for at, member in @members {
     device = member.device else continue
-    offset = device.clock.estimate()?.offset.micros()
-    cue = Cue { stamp: now.micros(), offset, track: @tracks[0].format() }
+    cue = Cue {
+      stamp: now.micros(),
+      offset: device.clock.estimate()?.offset.micros(),
+      track: @tracks[@stage.track].format(),
+      play: @stage.playback.map(playback => playback.cue(device.seat.entry_in(playback))),
+      answer: device.answer,
+    }
+
     cues.push(Outgoing { member: at, payload: :notice(:cue(cue)) })
   }
 

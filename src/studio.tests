@@ -1,8 +1,9 @@
 // A rehearsal with simulated devices, each on a path and a clock of its own. The devices are
 // written from PROTOCOL.md, and share none of the server's arithmetic.
+import json
 import random
 import ./audio
-import ./messages { Cue, Echo, Have, Parcel, Request }
+import ./messages { Cue, Echo, Have, Parcel, Request, Run, TrackFormat }
 import ./rehearsal { Outgoing, Payload, Rehearsal, tick_interval }
 import ./roster { Name, Person, Role }
 import ./samples
@@ -25,6 +26,10 @@ pub data Player {
   cue: Cue? = none,
   pieces: Set<(Text, Int)> = Set(),
   received: List<(Duration, Payload)> = [],
+  // the frame that was playing at each tick, unless it was silent
+  heard: List<(Duration, Int)> = [],
+  starved: Int = 0,  // how many times it was told to play a frame that it didn't have
+  commands: Int = 0,
 }
 
 fn Player.is_unlucky(edit self) -> Bool { @luck.below(100) < @link.percent_lost }
@@ -44,7 +49,9 @@ fn Player.hear(edit self, payload: Payload, now: Duration) {
   @received.push((now, payload))
   match payload {
     :notice(:cue(cue)) => {
+      is_new_track = @cue?.track != cue.track
       @cue = cue
+      if is_new_track { @confirm_all(cue.track, now) }
       clock = (now + @clock_offset).micros()
       @send(:echo(Echo { stamp: cue.stamp, received: clock, replied: clock }), now)
     }
@@ -58,6 +65,33 @@ fn Player.keep(edit self, parcel: Parcel, now: Duration) {
   var from: Int = parcel.piece
   while from > parcel.piece - 8 and @pieces.has((parcel.track, from - 1)) { from -= 1 }
   @send(:have(Have { track: parcel.track, runs: [(from, parcel.piece + 1)] }), now)
+}
+
+pub fn Player.has(self, piece: Int) -> Bool {
+  @cue is some(cue) and @pieces.has((cue.track.id, piece))
+}
+
+fn Player.confirm_all(edit self, track: TrackFormat, now: Duration) {
+  var runs = List<Run>()
+  for piece in 0..track.frames.ceil_div(256) {
+    if @has(piece) { runs.push((piece, piece + 1)) }
+  }
+
+  @send(:have(Have { track: track.id, runs }), now)
+}
+
+fn Player.frame_to_play(self, now: Duration) -> Int? {
+  cue = try @cue
+  play = try cue.play
+  elapsed = (now + @clock_offset).micros() - (try cue.offset) - play.zero
+  position = (elapsed * cue.track.rate).floor_div(1_000_000)
+  if position < (try play.enter) or (play.stop is some(stop) and position >= stop) { return none }
+  play.from + position % (play.to - play.from)
+}
+
+fn Player.listen(edit self, now: Duration) {
+  frame = @frame_to_play(now) else return
+  if @has(frame / 256) { @heard.push((now, frame)) } else { @starved += 1 }
 }
 
 // At 120 counts a minute, an eight lasts 4 seconds, or 32,000 frames, or 125 pieces.
@@ -109,6 +143,8 @@ pub fn Studio.run(edit self, time: Duration) {
         @server.receive(member, request, @now)
         _ = player.outbound.pop_front()
       }
+
+      player.listen(@now)
     }
 
     for outgoing in @server.tick(@now) { @player(outgoing.member).carry(outgoing.payload, @now) }
@@ -117,4 +153,18 @@ pub fn Studio.run(edit self, time: Duration) {
 
 pub fn Player.pieces_received(self) -> Int {
   @received.count(((_, payload)) => payload is :piece(_))
+}
+
+// A command arrives at once. Without a number, it gets the next.
+pub fn Studio.command(edit self, action: Str, from: Size = cleo, number: Int? = none) {
+  @player(from).commands += 1
+  text = "\{\"type\": \"command\", \"number\": {number else @player(from).commands}, \"action\": {action}}"
+  @server.receive(from, json.decode<Request>(text), @now)
+}
+
+pub fn play(track: Str, from: Int, to: Int, loops: Bool = false) -> Text {
+  """
+    \{"do": "play", "track": "{track}", "loops": {loops},
+     "from": \{"eight": {from}}, "to": \{"eight": {to}}}
+    """
 }

@@ -2,17 +2,25 @@
 import ./audio { Piece }
 import ./holdings { Span }
 import ./member { Member }
+import ./stage { Stage }
 
 // A piece in each tick of 10 ms takes 0.88 Mbit/s, and the rest is left for cues.
 pub type Megabits = Int where 1 <= it <= 100_000
 
 pub data Delivery { member: Size, piece: Piece }
 
-// Each tier gets only what those before it leave.
-type Tier = company | viewers
+// Each tier gets only what those before it leave. The company is everyone but the viewers, and
+// stocking up is sending the rest of the track, for passages that may be called later.
+type Tier = required | company | stocking_up | viewers
 
-fn Tier.wanted(self, member: Member, whole_track: Span) -> List<Span> {
-  if (self is :viewers) == (member.role is :viewer) { [whole_track] } else { [] }
+fn Tier.wanted(self, member: Member, stage: Stage, whole_track: Span, now: Duration) -> List<Span> {
+  if (self is :viewers) != (member.role is :viewer) { return [] }
+  match self {
+    :required => if member.is_required { stage.needed(now) } else { [] }
+    :company => if member.is_required { [] } else { stage.needed(now) }
+    :stocking_up => [whole_track]
+    :viewers => stage.needed(now) + [whole_track]
+  }
 }
 
 data Offer { member: Size, pieces: List<Piece>, last_served: Int }
@@ -27,6 +35,7 @@ pub fn Uplink.new(capacity: Megabits) -> Uplink { Uplink { pieces_per_tick: capa
 pub fn Uplink.share(
   edit self,
   edit members: [Member],
+  stage: Stage,
   whole_track: Span,
   now: Duration,
 ) -> List<Delivery> {
@@ -34,7 +43,7 @@ pub fn Uplink.share(
   for tier in Tier.all {
     var offers = List<Offer>()
     for at, edit member in members {
-      wanted = tier.wanted(member, whole_track)
+      wanted = tier.wanted(member, stage, whole_track, now)
       edit device = member.device else continue
       pieces = device.offer(wanted, now)
       if not pieces.is_empty() {

@@ -1,0 +1,53 @@
+// One playing of a passage, pinned to the server's clock.
+import ./member { Member }
+import ./messages { PlayCue }
+import ./passage { Passage, Position }
+import ./readiness { common_start, has_confirmed_opening }
+
+// A passage, and where in it to begin.
+pub data Call { passage: Passage, opens: Position }
+
+pub data Stop { position: Position, time: Duration }
+
+// `zero` is when position 0 plays, or would have played if the call opens later than that.
+pub type Playback {
+  pub readonly number: Int,
+  pub readonly call: Call,
+  pub readonly zero: Duration,
+  pub readonly stop: Stop?,
+}
+
+// This is the only way to make a Playback. Returns none if someone required isn't ready.
+pub fn Playback.announce(number: Int, call: Call, members: [Member], now: Duration) -> Playback? {
+  claim (result is none) == (common_start(members, call.passage, call.opens, now) is none)
+  claim if result is some(playback) {
+    playback.number == number and playback.call == call and every member in members {
+      if member.is_required { has_confirmed_opening(member, call.passage, call.opens) }
+    }
+  }
+
+  Call { passage, opens } = call
+  zero = now + (try common_start(members, passage, opens, now)) - passage.time_to(opens)
+  end = Stop { position: passage.length(), time: zero + passage.time_to(passage.length()) }
+  Playback { number, call, zero, stop: if passage.loops { none } else { end } }
+}
+
+pub fn Playback.time_of(self, at: Position) -> Duration { @zero + @call.passage.time_to(at) }
+
+// During the count-in, this is where it will open.
+pub fn Playback.position_at(self, now: Duration) -> Position {
+  max(@call.opens, @call.passage.position_after(now - @zero))
+}
+
+pub fn Playback.is_over(self, now: Duration) -> Bool { @stop is some(stop) and now >= stop.time }
+
+pub fn Playback.cue(self, enter: Position?) -> PlayCue {
+  claim result.from == @call.passage.from
+    and result.to == @call.passage.to
+    and result.loops == @call.passage.loops
+    and result.zero == @zero.micros()
+    and result.stop == @stop?.position
+
+  Passage { from, to, loops, .. } = @call.passage
+  PlayCue { number: @number, from, to, loops, zero: @zero.micros(), enter, stop: @stop?.position }
+}

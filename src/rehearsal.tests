@@ -1,0 +1,86 @@
+import ./messages { Have }
+import ./studio { Link, Studio, ann, bo, cleo, dead, play, track_of, vic }
+
+fn studio_with(members: [Size]) -> Studio {
+  var studio = Studio()
+  for member in members { studio.join(member) }
+  studio
+}
+
+test "a start waits for a dancer who is absent, and then for her opening" {
+  var studio = studio_with([cleo, ann])
+  studio.command(play("waltz", 2, 3))
+  studio.run(10s)
+  expect studio.player(ann).cue?.play is none
+
+  studio.join(bo, Link { pieces_per_second: 50 })
+  while studio.player(ann).cue?.play is none { studio.run(10ms) }
+  expect every piece in 125..250 { studio.player(bo).has(piece) }
+  expect studio.player(ann).cue?.play?.from == 32_000
+  expect studio.player(ann).cue?.play?.to == 96_000
+}
+
+test "everyone hears each frame at the same moment, whatever their clocks and paths" {
+  var studio = studio_with([cleo, ann])
+  studio.join(bo, Link { delay: 150ms })
+  studio.command(play("tango", 1, 2))
+  studio.run(15s)
+  heard = studio.player(ann).heard
+  expect heard.size == 800 and heard[0].1 < 80 and heard[799].1 >= 64_000 - 80
+  expect studio.player(bo).heard == heard and studio.player(cleo).heard == heard
+  expect studio.player(ann).cue?.play is none
+}
+
+test "a dancer whose path is slower than the music gets a head start, and never runs out" {
+  var studio = studio_with([cleo, ann])
+  studio.join(bo, Link { pieces_per_second: 20 })
+  studio.command(play("waltz", 1, 6))
+  studio.run(50s)
+  expect studio.player(bo).heard.size == 2400 and studio.player(bo).starved == 0
+  expect studio.player(bo).pieces.size < 1000  // so the wait wasn't for the whole track
+  expect studio.player(bo).heard[0].0 < 25s    // and the passage alone takes 37.5 s to send
+}
+
+test "a loop keeps its boundaries and its pace" {
+  var studio = studio_with([cleo, ann, bo])
+  studio.command(play("waltz", 2, 2, loops: true))
+  studio.run(60s)
+  heard = studio.player(bo).heard
+  expect heard.size > 5000
+  for (time, frame) in heard {
+    expect frame == 32_000 + (heard[0].1 - 32_000 + (time - heard[0].0).ms() * 8) % 32_000
+  }
+}
+
+test "only the choreographer's commands are followed" {
+  var studio = studio_with([cleo, ann, bo, vic])
+  member = each(ann, vic)
+  studio.command(play("waltz", 1, 1), from: member)
+  studio.run(5s)
+  expect studio.player(member).cue?.answer?.refusal == :not_allowed
+  expect studio.player(ann).heard.is_empty()
+}
+
+test "a command that makes no sense is refused with a reason" {
+  var studio = studio_with([cleo])
+  (action, refusal) = each(
+    (play("polka", 1, 1), Refusal.no_such_track),
+    (play("waltz", 1, 17), Refusal.no_such_counts),
+    (play("waltz", 0, 1), Refusal.invalid),
+    (play("waltz", 1, 1).replace("loops", "loop"), Refusal.invalid),
+    (`{"do": "dance"}`, Refusal.invalid),
+  )
+  studio.command(action)
+  studio.run(1s)
+  expect studio.player(cleo).cue?.answer == Answer { number: 1, refusal }
+}
+
+test "a command that's repeated or overtaken is followed once" {
+  var studio = studio_with([cleo, ann, bo])
+  studio.command(play("tango", 1, 1), number: 2)
+  studio.run(8s)
+  studio.command(play("tango", 1, 1), number: each(1, 2))
+  studio.run(8s)
+  expect studio.player(ann).heard.size == 400
+  expect studio.player(cleo).cue?.answer == Answer { number: 2, refusal: none }
+}
