@@ -68,6 +68,8 @@ Only a choreographer may give these. Give each a higher number than the session'
 
 | `do` | What it does |
 |-|-|
-| `play` | Plays from the start of one count to the end of another, as soon as everyone required is ready. Eights and counts are numbered from 1, and with no `count` the whole eight is included |
+| `play` | Plays from the start of one count to the end of another, as soon as everyone required is ready. Eights and counts are numbered from 1, and with no `count` the whole eight is included. Whatever is playing stops first |
+| `pause` | Stops everyone together, or holds a call that hasn't started |
+| `resume` | Starts again from the top of the phrase that was cut off, as soon as everyone required is ready |
 
-The refusals are `not_allowed`, `invalid`, `no_such_track` and `no_such_counts`.
+The refusals are `not_allowed`, `invalid`, `no_such_track`, `no_such_counts` and `nothing_paused`.

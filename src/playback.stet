@@ -16,6 +16,10 @@ pub type Playback {
   pub readonly zero: Duration,
   pub readonly stop: Stop?,
 }
+  // Once it's announced, its frames and their times never move.
+  claim every method {
+    @number == old @number and @call == old @call and @zero == old @zero
+  }
 
 // This is the only way to make a Playback. Returns none if someone required isn't ready.
 pub fn Playback.announce(number: Int, call: Call, members: [Member], now: Duration) -> Playback? {
@@ -40,6 +44,19 @@ pub fn Playback.position_at(self, now: Duration) -> Position {
 }
 
 pub fn Playback.is_over(self, now: Duration) -> Bool { @stop is some(stop) and now >= stop.time }
+
+// Returns the call that would pick it up again, from the top of the phrase that's cut off. Returns
+// none if it was going to stop by then anyway.
+pub fn Playback.stop_at(edit self, time: Duration) -> Call? {
+  claim @is_over(time)
+  claim if old @stop is some(earlier) { @stop is some(stop) and stop.time <= earlier.time }
+
+  if @is_over(time) { return none }
+  position = @position_at(time)
+  @stop = Stop { position, time }
+  passage = @call.passage
+  Call { passage, opens: passage.phrase_around(position % passage.length()) }
+}
 
 pub fn Playback.cue(self, enter: Position?) -> PlayCue {
   claim result.from == @call.passage.from

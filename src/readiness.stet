@@ -7,6 +7,9 @@ import ./passage { Passage, Position }
 // The least warning of a start, which lets its cue be sent about ten times.
 pub const count_in = 1s
 
+// The least warning of any other change, which lets its cue be sent about four times.
+pub const short_notice = 400ms
+
 // A speed is only a guess about the future, so nothing is announced on a longer head start.
 pub const max_head_start = 5s
 
@@ -127,4 +130,29 @@ proof fn fewer_required_start_no_later(
   claim if common_start(others, passage, start, now) is some(theirs) {
     common_start(members, passage, start, now) is some(ours) and ours <= theirs
   }
+}
+
+// Returns how long it takes for a change to reach every required member's device.
+pub fn time_to_tell(members: [Member]) -> Duration {
+  claim result >= short_notice
+  claim every member in members {
+    if member.is_required and member.device is some(device) {
+      result >= short_notice + device.clock.round_trip
+    }
+  }
+
+  claim result == short_notice or any member in members {
+    member.is_required
+      and member.device is some(device)
+      and result == short_notice + device.clock.round_trip
+  }
+
+  var longest = short_notice
+  for member in members {
+    if member.is_required and member.device is some(device) {
+      longest = max(longest, short_notice + device.clock.round_trip)
+    }
+  }
+
+  longest
 }

@@ -49,23 +49,25 @@ pub fn Rehearsal.receive(edit self, member: Size, request: Request, now: Duratio
     :join => {}
     :echo(echo) => device.hear_echo(echo, now)
     :have(have) => if have.track == @tracks[device.holdings.track].id { device.confirm(have.runs) }
-    :command(command) => if device.is_new(command) { @answer(member, command) }
+    :command(command) => if device.is_new(command) { @answer(member, command, now) }
   }
 }
 
-fn Rehearsal.answer(edit self, member: Size, command: Command) {
+fn Rehearsal.answer(edit self, member: Size, command: Command, now: Duration) {
   var refusal: Refusal? = none
-  @obey(@members[member].role, command) catch reason { refusal = reason }
+  @obey(@members[member].role, command, now) catch reason { refusal = reason }
   if edit @members[member].device is some(device) {
     device.answer = Answer { number: command.number, refusal }
   }
 }
 
-fn Rehearsal.obey(edit self, role: Role, command: Command) fails Refusal {
+fn Rehearsal.obey(edit self, role: Role, command: Command, now: Duration) fails Refusal {
   if role is not :choreographer { fail :not_allowed }
   action = json.decode_strict<Action>(command.action.text()) catch _ { fail :invalid }
   match action {
-    :play(play) => @stage.play(play.call(@tracks))
+    :play(play) => @stage.play(play.call(@tracks), @members, now)
+    :pause => @stage.pause(@members, now)
+    :resume => @stage.resume()
   }
 }
 

@@ -1,5 +1,5 @@
 import ./messages { Have }
-import ./studio { Link, Studio, ann, bo, cleo, dead, play, track_of, vic }
+import ./studio { Link, Studio, ann, bo, cleo, dead, pause, play, resume, track_of, vic }
 
 fn studio_with(members: [Size]) -> Studio {
   var studio = Studio()
@@ -14,7 +14,7 @@ test "a start waits for a dancer who is absent, and then for her opening" {
   expect studio.player(ann).cue?.play is none
 
   studio.join(bo, Link { pieces_per_second: 50 })
-  while studio.player(ann).cue?.play is none { studio.run(10ms) }
+  studio.run_until(10s, it => it.player(ann).cue?.play is not none)
   expect every piece in 125..250 { studio.player(bo).has(piece) }
   expect studio.player(ann).cue?.play?.from == 32_000
   expect studio.player(ann).cue?.play?.to == 96_000
@@ -68,6 +68,7 @@ test "a command that makes no sense is refused with a reason" {
     (play("waltz", 1, 17), Refusal.no_such_counts),
     (play("waltz", 0, 1), Refusal.invalid),
     (play("waltz", 1, 1).replace("loops", "loop"), Refusal.invalid),
+    (resume, Refusal.nothing_paused),
     (`{"do": "dance"}`, Refusal.invalid),
   )
   studio.command(action)
@@ -83,4 +84,64 @@ test "a command that's repeated or overtaken is followed once" {
   studio.run(8s)
   expect studio.player(ann).heard.size == 400
   expect studio.player(cleo).cue?.answer == Answer { number: 2, refusal: none }
+}
+
+test "a pause stops everyone together, and they resume from the top of that eight" {
+  var studio = studio_with([cleo, ann])
+  studio.join(bo, Link { delay: 150ms })
+  studio.run(10s)  // Once the track is delivered, no queue adds to the round trips.
+  studio.command(play("waltz", 1, 3, loops: true))
+  studio.run_until(30s, it => it.player(ann).heard.size == 1700)  // 5 s into the second lap
+  studio.command(pause)
+  studio.run(10s)
+  expect studio.player(ann).heard.size == 1700 + 69  // 400 ms and Bo's round trip
+  expect studio.player(bo).heard == studio.player(ann).heard
+
+  studio.command(resume)
+  studio.run(15s)
+  heard = studio.player(ann).heard
+  expect 32_000 <= heard[1769].1 < 32_080 and heard[1769 + 800].1 < 80
+  expect studio.player(bo).heard == heard
+}
+
+test "a pause before the first note plays nothing, until it's resumed" {
+  var studio = studio_with([cleo, ann, bo])
+  studio.command(play("tango", 2, 2))
+  if each(true, false) {
+    studio.run_until(5s, it => it.player(ann).cue?.play is not none)
+  }
+
+  studio.command(pause)
+  studio.command(pause)
+  studio.run(10s)
+  expect studio.player(ann).heard.is_empty()
+
+  studio.command(resume)
+  studio.run(10s)
+  expect studio.player(ann).heard.size == 400
+}
+
+test "a new call stops the music for everyone, even for another track" {
+  var studio = studio_with([cleo, ann, bo])
+  studio.run(10s)
+  studio.command(play("waltz", 9, 12, loops: true))
+  studio.run_until(5s, it => it.player(ann).heard.size == 100)
+  studio.command(play("tango", 1, 1))
+  studio.run(10s)
+  heard = studio.player(ann).heard
+  expect studio.player(ann).cue?.track.name == "tango" and studio.player(ann).starved == 0
+  expect heard.count(((_, frame)) => frame >= 256_000) == 100 + 43 and heard.size == 143 + 400
+  expect studio.player(bo).heard == heard
+}
+
+test "going back to a track doesn't send it again" {
+  var studio = studio_with([cleo, ann, bo])
+  for track in ["waltz", "tango", "waltz"] {
+    studio.command(play(track, 1, 1))
+    studio.run(8s)
+  }
+
+  // A window's worth may leave before the device's list of what it has arrives.
+  expect studio.player(ann).heard.size == 1200
+  expect studio.player(ann).pieces_received() <= 2000 + 313 + 256
 }

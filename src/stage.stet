@@ -1,9 +1,11 @@
 // What's playing, and what the choreographer wants next.
+import ./commands { Refusal }
 import ./holdings { Span }
 import ./member { Member }
 import ./playback { Call, Playback }
+import ./readiness { time_to_tell }
 
-pub type Plan = nothing | waiting(Call)
+pub type Plan = nothing | waiting(Call) | paused(Call)
 
 // `track` is the one that devices are being sent.
 pub type Stage {
@@ -15,7 +17,30 @@ pub type Stage {
 
 pub fn Stage.new() -> Stage { Stage {} }
 
-pub fn Stage.play(edit self, take call: Call) { @plan = :waiting(call) }
+pub fn Stage.play(edit self, take call: Call, members: [Member], now: Duration) {
+  _ = @stop_music(members, now)
+  @plan = :waiting(call)
+}
+
+pub fn Stage.pause(edit self, members: [Member], now: Duration) {
+  interrupted = @stop_music(members, now)
+  if @plan is :waiting(call) {
+    @plan = :paused(call)
+  } else if interrupted is some(call) {
+    @plan = :paused(call)
+  }
+}
+
+pub fn Stage.resume(edit self) fails Refusal {
+  :paused(call) = @plan else fail :nothing_paused
+  @plan = :waiting(call)
+}
+
+// Stops everyone together, as soon as those who are required can all have heard.
+fn Stage.stop_music(edit self, members: [Member], now: Duration) -> Call? {
+  edit playback = @playback else return none
+  playback.stop_at(now + time_to_tell(members))
+}
 
 // Clears a playback that has ended, and announces the next if everyone required is ready for it.
 pub fn Stage.review(edit self, members: [Member], now: Duration) {
@@ -30,7 +55,7 @@ pub fn Stage.review(edit self, members: [Member], now: Duration) {
 
 // Returns the frames that a device needs for the passage at hand, with the most urgent first.
 pub fn Stage.needed(self, now: Duration) -> List<Span> {
-  if @plan is :waiting(call) and call.passage.track == @track {
+  if @plan is :waiting(call) | :paused(call) and call.passage.track == @track {
     return call.passage.lap_from(call.opens)
   }
 

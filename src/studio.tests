@@ -168,3 +168,16 @@ pub fn play(track: Str, from: Int, to: Int, loops: Bool = false) -> Text {
      "from": \{"eight": {from}}, "to": \{"eight": {to}}}
     """
 }
+
+pub const pause = `{"do": "pause"}`
+pub const resume = `{"do": "resume"}`
+
+pub fn Studio.run_until(edit self, limit: Duration, is_done: fn(Studio) -> Bool) {
+  deadline = @now + limit
+  while not is_done(self) {
+    if @now >= deadline { panic("it didn't happen in time") }
+    @run(tick_interval)
+  }
+}
+
+pub fn Player.last_heard(self) -> Int? { @heard.last()?.1 }
