@@ -58,7 +58,7 @@ The passage is the frames from `from` up to but not including `to`. A *position*
     position = floor((t - offset - zero) * rate / 1000000)
     frame    = from + position mod (to - from)
 
-Play that frame if the position is at least `enter`, and is less than `stop` if there is one. If there's no `enter`, be silent. Work from this formula all the time, and don't add up laps. `offset` moves a little as your clock drifts, so follow it smoothly. `from`, `to`, `loops` and `zero` never change for one `number`, and are the same for everyone.
+Play that frame if the position is at least `enter`, and is less than `stop` if there is one. If there's no `enter`, be silent: the server takes it away when you're about to run out of music, and gives you a later one when you've caught up. That cue may come too late, so if you ever lack the frame to play, stay silent until `enter` or `number` changes. Work from this formula all the time, and don't add up laps. `offset` moves a little as your clock drifts, so follow it smoothly. `from`, `to`, `loops` and `zero` never change for one `number`, and are the same for everyone.
 
 ## Commands
 Only a choreographer may give these. Give each a higher number than the session's last, and repeat it until a cue has an `answer` with that number. The answer has a `refusal` if it wasn't followed.

@@ -6,6 +6,11 @@ import ./holdings { Holdings, Span }
 import ./messages { Answer, Command, Echo, Run }
 import ./seat { Seat }
 
+// On a path that's always full, every cue waits behind pieces and the estimate of the clock goes
+// stale. So this often, the path is left empty for long enough to let a cue through.
+const rest_interval = 15s
+const max_rest = 2s
+
 pub type Device {
   pub readonly clock: DeviceClock,
   pub readonly holdings: Holdings,
@@ -49,8 +54,12 @@ pub fn Device.settle(edit self, now: Duration) { @flow.settle(@holdings, @clock.
 
 // Nothing is offered until the clock is known, so that it's first measured on an empty path.
 pub fn Device.offer(edit self, wanted: [Span], now: Duration) -> List<Piece> {
-  if @clock.is_silent(now) or @clock.estimate() is none { return [] }
+  if @clock.is_silent(now) or @clock.estimate() is none or @is_resting(now) { return [] }
   @flow.offer(@holdings, wanted, now)
+}
+
+fn Device.is_resting(self, now: Duration) -> Bool {
+  now.round_up(rest_interval) - now < min(@clock.round_trip + 150ms, max_rest)
 }
 
 pub fn Device.note_sent(edit self, piece: Piece, serial: Int, now: Duration) {

@@ -64,6 +64,7 @@ pub fn Flow.settle(edit self, holdings: Holdings, round_trip: Duration, now: Dur
 
   if @busy_since.take() is some(since) { @round.busy_time += now - since }
   if @round.busy_time >= max(round_trip, min_round) { @end_round() }
+  if not @in_flight.is_empty() { @busy_since = now }
 }
 
 fn Flow.end_round(edit self) {

@@ -1,7 +1,7 @@
 // One playing of a passage, pinned to the server's clock.
 import ./member { Member }
 import ./messages { PlayCue }
-import ./passage { Passage, Position }
+import ./passage { Passage, Position, position }
 import ./readiness { common_start, has_confirmed_opening }
 
 // A passage, and where in it to begin.
@@ -45,17 +45,27 @@ pub fn Playback.position_at(self, now: Duration) -> Position {
 
 pub fn Playback.is_over(self, now: Duration) -> Bool { @stop is some(stop) and now >= stop.time }
 
-// Returns the call that would pick it up again, from the top of the phrase that's cut off. Returns
-// none if it was going to stop by then anyway.
-pub fn Playback.stop_at(edit self, time: Duration) -> Call? {
+// Returns the first phrase that plays at this time or later.
+pub fn Playback.next_phrase(self, time: Duration) -> Position? {
+  claim if result is some(phrase) { @call.passage.is_phrase_start(phrase) }
+
+  at = @position_at(time)
+  phrase = try @call.passage.phrase_from(if @time_of(at) < time { position(at + 1) } else { at })
+  if @stop is some(stop) and stop.position <= phrase { none } else { phrase }
+}
+
+// Returns the call that would pick it up again, from the top of the phrase that plays at this time.
+pub fn Playback.resumption(self, time: Duration) -> Call? {
+  if @is_over(time) { return none }
+  passage = @call.passage
+  Call { passage, opens: passage.phrase_around(@position_at(time) % passage.length()) }
+}
+
+pub fn Playback.stop_by(edit self, time: Duration) {
   claim @is_over(time)
   claim if old @stop is some(earlier) { @stop is some(stop) and stop.time <= earlier.time }
 
-  if @is_over(time) { return none }
-  position = @position_at(time)
-  @stop = Stop { position, time }
-  passage = @call.passage
-  Call { passage, opens: passage.phrase_around(position % passage.length()) }
+  if not @is_over(time) { @stop = Stop { position: @position_at(time), time } }
 }
 
 pub fn Playback.cue(self, enter: Position?) -> PlayCue {

@@ -107,6 +107,8 @@ fn Rehearsal.review(edit self, now: Duration) {
 
     if @stage.playback is some(playback) { device.seat = next_seat(device, playback, now) }
   }
+
+  @stage.hold_if_deserted(@members, now)
 }
 
 fn Rehearsal.cues(self, now: Duration) -> List<Outgoing> {

@@ -1,11 +1,4 @@
-import ./messages { Have }
-import ./studio { Link, Studio, ann, bo, cleo, dead, pause, play, resume, track_of, vic }
-
-fn studio_with(members: [Size]) -> Studio {
-  var studio = Studio()
-  for member in members { studio.join(member) }
-  studio
-}
+import ./studio { Link, Studio, ann, bo, cleo, pause, play, resume, studio_with, vic }
 
 test "a start waits for a dancer who is absent, and then for her opening" {
   var studio = studio_with([cleo, ann])
@@ -36,9 +29,11 @@ test "a dancer whose path is slower than the music gets a head start, and never 
   studio.join(bo, Link { pieces_per_second: 20 })
   studio.command(play("waltz", 1, 6))
   studio.run(50s)
-  expect studio.player(bo).heard.size == 2400 and studio.player(bo).starved == 0
+  [(began, first), .., (ended, last)] = studio.player(bo).heard[..] else panic("he heard it")
+  expect first < 80 and last >= 192_000 - 80 and studio.player(bo).starved == 0
+  expect studio.player(bo).heard.size == (ended - began) / 10ms + 1
   expect studio.player(bo).pieces.size < 1000  // so the wait wasn't for the whole track
-  expect studio.player(bo).heard[0].0 < 25s    // and the passage alone takes 37.5 s to send
+  expect began < 25s                           // and the passage alone takes 37.5 s to send
 }
 
 test "a loop keeps its boundaries and its pace" {

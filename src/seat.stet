@@ -1,23 +1,90 @@
-// Where in a playback each device comes in.
+// Where in a playback each device comes in. One that's about to run out of music sits out, and
+// comes back at the first phrase that it can keep up from.
 import ./device { Device }
-import ./forecast { has_opening }
-import ./passage { Position }
+import ./forecast { has_confirmed, has_opening, has_stretch, head_start }
+import ./passage { Position, position }
 import ./playback { Playback }
+import ./readiness { max_head_start, short_notice }
 
-pub type Seat = out | seated(playback: Int, enter: Position)
+// A device sits out unless it has confirmed this much of what's about to play.
+const min_reserve_ms = 500
+
+// How far ahead to look for a phrase to rejoin at.
+const horizon_seconds = 600
+
+// A device that's aiming is sent the music from that phrase on, but hasn't been told to enter yet.
+// `playback` is the number of the one that the seat is in.
+pub type Seat =
+  | out
+  | aiming(playback: Int, phrase: Position)
+  | seated(playback: Int, enter: Position)
 
 pub fn Seat.entry_in(self, playback: Playback) -> Position? {
   if self is :seated(number, enter) and number == playback.number { enter } else { none }
 }
 
+// Returns the first position that the device is expected to play from now on.
+pub fn Seat.next_position(self, playback: Playback, now: Duration) -> Position? {
+  :aiming(number, at) | :seated(number, at) = self else return none
+  if number == playback.number { max(at, playback.position_at(now)) } else { none }
+}
+
 // Returns the seat that a device should have from now on.
 pub fn next_seat(device: Device, playback: Playback, now: Duration) -> Seat {
-  if device.seat.entry_in(playback) is not none { return device.seat }
-  opens = playback.call.opens
-  is_in_time = now < playback.time_of(opens) and device.clock.estimate() is not none
-  if is_in_time and has_opening(device.holdings, playback.call.passage, opens) {
-    :seated(playback.number, opens)
-  } else {
-    :out
+  // Whoever is newly told to enter has the opening from there, at the top of a phrase.
+  claim if result.entry_in(playback) is some(enter) and device.seat.entry_in(playback) != enter {
+    playback.call.passage.is_phrase_start(enter)
+      and has_confirmed(
+        device.holdings,
+        playback.call.passage,
+        enter,
+        4 * playback.call.passage.rate,
+      )
   }
+
+  passage = playback.call.passage
+  if device.seat.entry_in(playback) is some(enter) {
+    next = max(enter, playback.position_at(now))
+    reserve = passage.rate * min_reserve_ms / 1000
+    return if has_stretch(device.holdings, passage, next, reserve) { device.seat } else { :out }
+  }
+
+  if device.clock.is_silent(now) or device.clock.estimate() is none { return :out }
+  phrase = first_sustainable_phrase(device, playback, now) else return :out
+  is_near = phrase == playback.call.opens or playback.time_of(phrase) - now <= max_head_start
+  if is_near and has_opening(device.holdings, passage, phrase) {
+    :seated(playback.number, phrase)
+  } else {
+    :aiming(playback.number, phrase)
+  }
+}
+
+// A later phrase leaves more time and needs no more music, so this can bisect.
+fn first_sustainable_phrase(device: Device, playback: Playback, now: Duration) -> Position? {
+  claim if result is some(phrase) { playback.call.passage.is_phrase_start(phrase) }
+
+  passage = playback.call.passage
+  var low = try playback.next_phrase(now + short_notice + device.clock.round_trip)
+  if can_sustain(device, playback, low, now) { return low }
+
+  var high: Int = low + horizon_seconds * passage.rate, found: Position? = none
+  if playback.stop is some(stop) { high = min(high, stop.position - 1) }
+  while low <= high {
+    invariant if found is some(phrase) { passage.is_phrase_start(phrase) }
+
+    phrase = passage.phrase_around(position(low + (high - low) / 2))
+    if can_sustain(device, playback, phrase, now) {
+      found = phrase
+      high = phrase - 1
+    } else {
+      low = passage.phrase_from(position(phrase + 1)) else break
+    }
+  }
+
+  found
+}
+
+fn can_sustain(device: Device, playback: Playback, phrase: Position, now: Duration) -> Bool {
+  head_start(device.holdings, device.flow.speed, playback.call.passage, phrase) is some(needed)
+    and needed <= playback.time_of(phrase) - now
 }

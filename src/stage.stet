@@ -4,6 +4,7 @@ import ./holdings { Span }
 import ./member { Member }
 import ./playback { Call, Playback }
 import ./readiness { time_to_tell }
+import ./seat { Seat }
 
 pub type Plan = nothing | waiting(Call) | paused(Call)
 
@@ -36,10 +37,29 @@ pub fn Stage.resume(edit self) fails Refusal {
   @plan = :waiting(call)
 }
 
-// Stops everyone together, as soon as those who are required can all have heard.
+// Stops everyone together, as soon as those who are required can all have heard. Returns the call
+// that would pick it up again.
 fn Stage.stop_music(edit self, members: [Member], now: Duration) -> Call? {
   edit playback = @playback else return none
-  playback.stop_at(now + time_to_tell(members))
+  time = now + time_to_tell(members)
+  interrupted = playback.resumption(time)
+  playback.stop_by(time)
+  interrupted
+}
+
+// There's no point in playing on once every required dancer has dropped out. So this stops the
+// music, to start again from the same phrase when they're ready.
+pub fn Stage.hold_if_deserted(edit self, members: [Member], now: Duration) {
+  playback = @playback else return
+  if @plan is not :nothing or not is_deserted(playback, members) { return }
+  @play(playback.resumption(now) else return, members, now)
+}
+
+fn is_deserted(playback: Playback, members: [Member]) -> Bool {
+  members.any(member => member.is_required)
+    and not members.any(
+      member => member.is_required and member.device?.seat.entry_in(playback) is not none
+    )
 }
 
 // Clears a playback that has ended, and announces the next if everyone required is ready for it.
@@ -54,11 +74,11 @@ pub fn Stage.review(edit self, members: [Member], now: Duration) {
 }
 
 // Returns the frames that a device needs for the passage at hand, with the most urgent first.
-pub fn Stage.needed(self, now: Duration) -> List<Span> {
+pub fn Stage.needed(self, seat: Seat, now: Duration) -> List<Span> {
   if @plan is :waiting(call) | :paused(call) and call.passage.track == @track {
     return call.passage.lap_from(call.opens)
   }
 
   playback = @playback else return []
-  playback.call.passage.lap_from(playback.position_at(now))
+  playback.call.passage.lap_from(seat.next_position(playback, now) else playback.position_at(now))
 }

@@ -28,7 +28,8 @@ pub data Player {
   received: List<(Duration, Payload)> = [],
   // the frame that was playing at each tick, unless it was silent
   heard: List<(Duration, Int)> = [],
-  starved: Int = 0,  // how many times it was told to play a frame that it didn't have
+  starved: Int = 0,                 // how many times it ran out before it was told to sit out
+  lost_entry: (Int, Int?)? = none,  // the `number` and `enter` that it last ran out on
   commands: Int = 0,
 }
 
@@ -91,7 +92,11 @@ fn Player.frame_to_play(self, now: Duration) -> Int? {
 
 fn Player.listen(edit self, now: Duration) {
   frame = @frame_to_play(now) else return
-  if @has(frame / 256) { @heard.push((now, frame)) } else { @starved += 1 }
+  entry = @cue?.play.map(play => (play.number, play.enter))
+  if entry == @lost_entry { return }
+  if @has(frame / 256) { return @heard.push((now, frame)) }
+  @starved += 1
+  @lost_entry = entry
 }
 
 // At 120 counts a minute, an eight lasts 4 seconds, or 32,000 frames, or 125 pieces.
@@ -118,6 +123,12 @@ pub fn Studio.new(capacity: Megabits = 50) -> Studio {
   ]
   people = cast.map(((name, role)) => Person { name, role, key: "a key that isn't used" })
   Studio { server: Rehearsal(people, [track_of("waltz", 64), track_of("tango", 10)], capacity) }
+}
+
+pub fn studio_with(members: [Size]) -> Studio {
+  var studio = Studio()
+  for member in members { studio.join(member) }
+  studio
 }
 
 pub fn Studio.join(edit self, member: Size, link: Link = Link {}, seed: u64 = 0) {
@@ -179,5 +190,3 @@ pub fn Studio.run_until(edit self, limit: Duration, is_done: fn(Studio) -> Bool)
     @run(tick_interval)
   }
 }
-
-pub fn Player.last_heard(self) -> Int? { @heard.last()?.1 }

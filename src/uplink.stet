@@ -15,11 +15,12 @@ type Tier = required | company | stocking_up | viewers
 
 fn Tier.wanted(self, member: Member, stage: Stage, whole_track: Span, now: Duration) -> List<Span> {
   if (self is :viewers) != (member.role is :viewer) { return [] }
+  seat = member.device?.seat else return []
   match self {
-    :required => if member.is_required { stage.needed(now) } else { [] }
-    :company => if member.is_required { [] } else { stage.needed(now) }
+    :required => if member.is_required { stage.needed(seat, now) } else { [] }
+    :company => if member.is_required { [] } else { stage.needed(seat, now) }
     :stocking_up => [whole_track]
-    :viewers => stage.needed(now) + [whole_track]
+    :viewers => stage.needed(seat, now) + [whole_track]
   }
 }
 

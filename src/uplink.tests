@@ -55,3 +55,13 @@ test "delivery carries on after an outage" {
   studio.run(10s)
   expect studio.player(ann).pieces.size == waltz_pieces
 }
+
+test "a path that's full for a minute doesn't skew the device's clock" {
+  var studio = Studio()
+  studio.join(ann, Link { pieces_per_second: 20 })
+  for _ in 0..60 {
+    studio.run(1s)
+    offset = studio.player(ann).cue?.offset else panic("her clock is set")
+    expect (1us * offset - studio.player(ann).clock_offset).abs() < 1ms
+  }
+}

@@ -1,0 +1,97 @@
+import ./studio { Link, Player, Studio, ann, bo, cleo, dead, play, studio_with, vic }
+
+const modest = Link { pieces_per_second: 45 }
+
+// Returns the frame at which each unbroken stretch of a player's music began.
+fn entrances(player: Player) -> List<Int> {
+  var frames = List<Int>()
+  for i, (time, frame) in player.heard {
+    if i == 0 or time > player.heard[i - 1].0 + 10ms { frames.push(frame) }
+  }
+
+  frames
+}
+
+// A tick is 80 frames.
+fn is_top_of_eight(frame: Int) -> Bool { frame % 32_000 <= 80 }
+
+// Whatever the player heard, the other heard at the same tick, to within a millisecond.
+fn is_in_step(player: Player, other: Player, lap: Int) -> Bool {
+  frames = Map.of_pairs(other.heard)
+  player.heard[1..player.heard.size - 1].all(((time, frame)) => {
+    frames.get(time) is some(theirs) and (frame - theirs + 8).floor_mod(lap) <= 16
+  })
+}
+
+test "a dancer who runs out sits out, and rejoins in step at the top of an eight" {
+  var studio = studio_with([cleo, ann])
+  studio.join(bo, modest)
+  studio.command(play("waltz", 1, 12, loops: each(true, false)))
+  studio.run_until(20s, it => it.player(bo).heard.size == 200)
+  studio.player(bo).link = Link { pieces_per_second: 4 }
+  studio.run(15s)
+  expect studio.player(bo).cue?.play is some(play) and play.enter is none
+  studio.player(bo).link = modest
+  studio.run(35s)
+
+  expect entrances(studio.player(ann)).size == 1
+  expect entrances(studio.player(bo))[..] is [_, again] and is_top_of_eight(again)
+  expect is_in_step(studio.player(bo), studio.player(ann), 384_000)
+}
+
+test "a viewer who arrives late comes in at the next eight that there's time for" {
+  var studio = studio_with([cleo, ann, bo])
+  studio.command(play("waltz", 1, 8))
+  studio.run_until(20s, it => it.player(ann).heard.size == 500)
+  studio.join(vic)
+  studio.run(10s)
+  expect entrances(studio.player(vic))[..] is [first] and 64_000 <= first <= 64_080
+}
+
+test "a path that's slower than the music skips ahead to where it can keep up" {
+  var studio = studio_with([cleo, ann, bo])
+  studio.join(vic, Link { pieces_per_second: 20 })
+  studio.command(play("waltz", 1, 12))
+  studio.run(55s)
+  expect entrances(studio.player(vic))[..] is [first] and is_top_of_eight(first)
+  expect studio.player(vic).heard.size >= 2000 and studio.player(vic).starved == 0
+  expect is_in_step(studio.player(vic), studio.player(ann), 384_000)
+}
+
+test "a slow path joins a loop on a later lap, and stays" {
+  var studio = studio_with([cleo, ann, bo])
+  studio.join(vic, Link { pieces_per_second: 10 })
+  studio.command(play("waltz", 3, 4, loops: true))
+  studio.run(60s)
+  expect entrances(studio.player(vic))[..] is [first] and is_top_of_eight(first)
+  expect studio.player(vic).heard.size >= 3000 and studio.player(vic).starved == 0
+}
+
+test "when every dancer has run out, the music waits and starts again from that eight" {
+  var studio = studio_with([cleo])
+  for dancer in [ann, bo] { studio.join(dancer, modest) }
+  studio.command(play("waltz", 1, 12))
+  studio.run_until(20s, it => it.player(ann).heard.size == 200)
+  for dancer in [ann, bo] { studio.player(dancer).link = dead }
+  studio.run(15s)
+  expect studio.player(cleo).cue?.play is none
+  last = studio.player(ann).heard.last()?.1 else panic("she heard something")
+
+  for dancer in [ann, bo] { studio.player(dancer).link = modest }
+  studio.run(15s)
+  expect entrances(studio.player(ann))[..] is [_, again]
+    and is_top_of_eight(again)
+    and last - 40_000 < again <= last
+  expect entrances(studio.player(bo)) == entrances(studio.player(ann))
+}
+
+test "a device that goes quiet with all of the passage isn't made to sit out" {
+  var studio = studio_with([cleo, ann, bo])
+  studio.command(play("tango", 1, 2, loops: true))
+  studio.run(5s)
+  studio.player(bo).link = dead
+  studio.run(10s)
+  studio.player(bo).link = Link {}
+  studio.run(5s)
+  expect entrances(studio.player(bo)).size == 1
+}
