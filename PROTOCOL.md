@@ -71,5 +71,24 @@ Only a choreographer may give these. Give each a higher number than the session'
 | `play` | Plays from the start of one count to the end of another, as soon as everyone required is ready. Eights and counts are numbered from 1, and with no `count` the whole eight is included. Whatever is playing stops first |
 | `pause` | Stops everyone together, or holds a call that hasn't started |
 | `resume` | Starts again from the top of the phrase that was cut off, as soon as everyone required is ready |
+| `excuse`, `require` | Says whether starts wait for the person with this `name`. At first they wait for the dancers, and they never wait for a viewer |
 
-The refusals are `not_allowed`, `invalid`, `no_such_track`, `no_such_counts` and `nothing_paused`.
+The refusals are `not_allowed`, `invalid`, `no_such_track`, `no_such_counts`, `nothing_paused`, `no_such_person` and `is_viewer`.
+
+## The board
+Twice a second, a choreographer is sent a row for each person, four to a page. The `activity` is `idle`, `waiting`, `playing` or `paused`.
+
+    {"type":"board","stamp":5200000,"activity":"waiting","page":1,"pages":1,"rows":[
+      {"name":"bo","required":true,"status":"too_slow","holding_up":true,"percent":24,"wait_ms":17200,"round_trip_ms":140,"clock_error_ms":21}]}
+
+`holding_up` marks those whom the start is waiting for, and `percent` is how much of the passage they've confirmed. Their clock is off by at most `clock_error_ms`.
+
+| `status` | What it means |
+|-|-|
+| `absent`, `silent`, `setting_clock` | They have no session, haven't echoed for two seconds, or have only just joined |
+| `connected` | Nothing has been called |
+| `lacks_opening`, `too_slow` | They haven't confirmed the opening, or they have but would run out later. They could start in about `wait_ms`, if anything is getting through |
+| `ready` | They could start now |
+| `playing` | They're in |
+| `rejoining` | They're expected back in `wait_ms`, in this `eight` |
+| `sitting_out` | There's no phrase left that they could keep up from |

@@ -5,15 +5,28 @@ import ./playback { Call }
 import ./tempo { CountInEight, Eight, count_index, counts_per_eight }
 import ./track { Track }
 
-pub type Action = play(Play) | pause | resume
-pub Action is Json { tag = :member("do") }
+pub type Action = play(Play) | pause | resume | wait_for(Who) | excuse(Who)
+
+pub Action is Json {
+  tag = :member("do")
+  wait_for as "require"
+}
 
 // Without a count, the whole of the eight is included.
 pub data Place { eight: Eight, count: CountInEight? }
 
 pub data Play { track: Text, from: Place, to: Place, loops: Bool = false }
 
-pub type Refusal = not_allowed | invalid | no_such_track | no_such_counts | nothing_paused
+pub data Who { name: Text }
+
+pub type Refusal =
+  | not_allowed
+  | invalid
+  | no_such_track
+  | no_such_counts
+  | nothing_paused
+  | no_such_person
+  | is_viewer
 
 pub fn Play.call(self, tracks: [Track]) -> Call fails Refusal {
   track = tracks.find_where(track => track.name == @track) else fail :no_such_track

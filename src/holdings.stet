@@ -53,6 +53,15 @@ pub fn Holdings.count_missing(self, span: Span, from: Size, to: Size) -> Int {
   @missing.count_in(from, min(to, span.to.ceil_div(frames_per_piece)))
 }
 
+// This is rounded down, so it's 100 only if nothing is missing.
+pub fn Holdings.percent_of(self, span: Span) -> Int {
+  require span.from < span.to
+
+  first = span.from / frames_per_piece
+  end = span.to.ceil_div(frames_per_piece)
+  100 * (end - first - @missing.count_in(first, end)) / (end - first)
+}
+
 pub fn Holdings.covers(self, span: Span) -> Bool {
   claim result == every frame in span.from..span.to { @has_frame(frame) }
 

@@ -1,4 +1,5 @@
 // Someone who is invited, and their device if it's connected.
+import ./commands { Refusal }
 import ./device { Device }
 import ./roster { Name, Person, Role }
 
@@ -15,4 +16,9 @@ pub fn Member.new(person: Person) -> Member {
   claim result.role == person.role and result.is_required == (person.role is :dancer)
 
   Member { name: person.name, role: person.role, is_required: person.role is :dancer }
+}
+
+pub fn Member.set_required(edit self, is_required: Bool) fails Refusal {
+  if is_required and @role is :viewer { fail :is_viewer }
+  @is_required = is_required
 }

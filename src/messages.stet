@@ -2,6 +2,7 @@
 import crc
 import json { Json }
 import ./audio { Piece }
+import ./board
 import ./commands { Refusal }
 
 // A reading of a clock. The limit is the largest integer that every JSON reader keeps exact.
@@ -21,7 +22,7 @@ pub data Have { track: Text, runs: List<Run> }
 // The action is read later, so that a mistake in it can be answered.
 pub data Command { number: Int, action: json.RawJson }
 
-pub type Notice = cue(Cue)
+pub type Notice = cue(Cue) | board(board.Page)
 pub Notice is Json { tag = :member("type") }
 
 // All that a device should be doing. It's sent over and over, so it doesn't matter if one is lost.

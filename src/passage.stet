@@ -53,6 +53,8 @@ pub fn Passage.of(tracks: [Track], track: Size, first: Size, last: Size, loops: 
 
 pub fn Passage.length(self) -> Frame { @to - @from }
 
+pub fn Passage.span(self) -> Span { Span { from: @from, to: @to } }
+
 pub fn Passage.reaches(self, at: Int) -> Bool { @loops or at < @length() }
 
 pub fn Passage.frame_at(self, at: Size) -> Frame {

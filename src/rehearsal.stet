@@ -1,5 +1,6 @@
 // The state of a rehearsal. It takes requests and the time, and returns what to send.
 import json
+import ./board
 import ./commands { Action, Refusal }
 import ./device { Device }
 import ./holdings { Holdings }
@@ -15,6 +16,7 @@ import ./uplink { Megabits, Uplink }
 pub const tick_interval = 10ms
 
 const cue_interval = 100ms
+const board_interval = 500ms
 
 // Members are named by their positions in the roster.
 pub type Rehearsal {
@@ -23,6 +25,7 @@ pub type Rehearsal {
   uplink: Uplink,
   stage: Stage = Stage(),
   next_cue: Duration = 0s,
+  next_board: Duration = 0s,
 } where tracks.size > 0
 
 pub type Payload = notice(Notice) | piece(Parcel)
@@ -68,7 +71,14 @@ fn Rehearsal.obey(edit self, role: Role, command: Command, now: Duration) fails 
     :play(play) => @stage.play(play.call(@tracks), @members, now)
     :pause => @stage.pause(@members, now)
     :resume => @stage.resume()
+    :wait_for(who) => @set_required(who.name, true)
+    :excuse(who) => @set_required(who.name, false)
   }
+}
+
+fn Rehearsal.set_required(edit self, name: Str, is_required: Bool) fails Refusal {
+  edit member = @members.first_where(member => member.name == name) else fail :no_such_person
+  member.set_required(is_required)
 }
 
 pub fn Rehearsal.tick(edit self, now: Duration) -> List<Outgoing> {
@@ -83,6 +93,10 @@ pub fn Rehearsal.tick(edit self, now: Duration) -> List<Outgoing> {
     @next_cue = now + cue_interval
     @review(now)
     outgoing.append(@cues(now))
+    if now >= @next_board {
+      @next_board = now + board_interval
+      outgoing.append(@boards(now))
+    }
   }
 
   track = @tracks[@stage.track]
@@ -127,4 +141,17 @@ fn Rehearsal.cues(self, now: Duration) -> List<Outgoing> {
   }
 
   cues
+}
+
+fn Rehearsal.boards(self, now: Duration) -> List<Outgoing> {
+  pages = board.pages(@stage, @members, @tracks[@stage.track], now)
+  var boards = List<Outgoing>()
+  for at, member in @members {
+    if member.role is not :choreographer or member.device is none { continue }
+    for page in pages {
+      boards.push(Outgoing { member: at, payload: :notice(:board(page)) })
+    }
+  }
+
+  boards
 }

@@ -64,6 +64,7 @@ test "a command that makes no sense is refused with a reason" {
     (play("waltz", 0, 1), Refusal.invalid),
     (play("waltz", 1, 1).replace("loops", "loop"), Refusal.invalid),
     (resume, Refusal.nothing_paused),
+    (`{"do": "excuse", "name": "zed"}`, Refusal.no_such_person),
     (`{"do": "dance"}`, Refusal.invalid),
   )
   studio.command(action)

@@ -66,8 +66,9 @@ fn is_deserted(playback: Playback, members: [Member]) -> Bool {
 pub fn Stage.review(edit self, members: [Member], now: Duration) {
   if @playback is some(playback) and not playback.is_over(now) { return }
   @playback = none
-  :waiting(call) = @plan else return
+  :waiting(call) | :paused(call) = @plan else return
   @track = call.passage.track
+  if @plan is :paused(_) { return }
   @playback = Playback.announce(@playbacks + 1, call, members, now) else return
   @playbacks += 1
   @plan = :nothing

@@ -56,6 +56,7 @@ fn Player.hear(edit self, payload: Payload, now: Duration) {
       clock = (now + @clock_offset).micros()
       @send(:echo(Echo { stamp: cue.stamp, received: clock, replied: clock }), now)
     }
+    :notice(:board(_)) => {}
     :piece(parcel) => @keep(parcel, now)
   }
 }

@@ -71,6 +71,11 @@ pub fn Grid.of(map: TempoMap, rate: SampleRate, frames: Frame) -> Grid? {
 
 pub fn Grid.counts(self) -> Int { @edges.size - 1 }
 
+// Returns the number of the eight that a frame is in, which is 0 during the lead-in.
+pub fn Grid.eight_at(self, frame: Frame) -> Int {
+  @edges.partition_point(edge => edge <= frame).ceil_div(counts_per_eight)
+}
+
 // A count has the tempo of the latest change at or before it.
 spec fn tempo_of(map: TempoMap, count: Int) -> Bpm {
   if count < 0 { map.bpm } else { map.changes.get(count) else tempo_of(map, count - 1) }

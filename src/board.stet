@@ -1,0 +1,113 @@
+// What the choreographer sees: how everyone is doing, and who is holding things up.
+import ./device { Device }
+import ./member { Member }
+import ./passage { Passage }
+import ./playback { Call, Playback }
+import ./readiness { readiness_of }
+import ./stage { Stage }
+import ./track { Track }
+
+// This many rows always fit in a datagram.
+const rows_per_page = 4
+
+pub type Activity = idle | waiting | paused | playing
+
+pub type Status =
+  | absent
+  | silent
+  | setting_clock
+  | connected
+  | lacks_opening
+  | too_slow
+  | ready
+  | playing
+  | rejoining
+  | sitting_out
+
+pub data Row {
+  name: Text,
+  required: Bool,
+  status: Status,
+  holding_up: Bool = false,
+  percent: Int? = none,
+  wait_ms: Int? = none,
+  eight: Int? = none,
+  round_trip_ms: Int? = none,
+  clock_error_ms: Int? = none,
+}
+
+pub data Page { stamp: Int, activity: Activity, page: Int, pages: Int, rows: List<Row> }
+
+// `track` is the stage's.
+pub fn pages(stage: Stage, members: [Member], track: Track, now: Duration) -> List<Page> {
+  (activity, rows) = match (stage.playback, stage.plan) {
+    (some(playback), _) =>
+      (Activity.playing, members.map(each => playing_row(each, playback, track, now)))
+    (none, :waiting(call)) => (Activity.waiting, members.map(each => waiting_row(each, call, now)))
+    (none, :paused(call)) => (Activity.paused, members.map(each => waiting_row(each, call, now)))
+    (none, :nothing) => (Activity.idle, members.map(each => connection_row(each, now)))
+  }
+
+  groups = rows.chunks(rows_per_page).list()
+  List.filled_by(groups.size, at => {
+    Page { stamp: now.micros(), activity, page: at + 1, pages: groups.size, rows: copy groups[at] }
+  })
+}
+
+fn connection_row(member: Member, now: Duration) -> Row {
+  var row = Row { name: member.name, required: member.is_required, status: :absent }
+  clock = member.device?.clock else return row
+  row.status = if clock.is_silent(now) { :silent } else { :setting_clock }
+  estimate = clock.estimate() else return row
+  if row.status is not :silent { row.status = :connected }
+  row.round_trip_ms = clock.round_trip.ms()
+  row.clock_error_ms = estimate.error.round_up(1ms).ms()
+  row
+}
+
+fn waiting_row(member: Member, call: Call, now: Duration) -> Row {
+  // It points at just those whom the start is waiting for.
+  claim result.name == member.name
+  claim result.holding_up
+    == (member.is_required
+      and readiness_of(member.device, call.passage, call.opens, now) is not :ready(_))
+
+  var row = connection_row(member, now)
+  row.percent = member.device.map(device => percent_held(device, call.passage))
+  match readiness_of(member.device, call.passage, call.opens, now) {
+    :absent | :silent | :setting_clock => {}
+    :ready(_) => row.status = :ready
+    :lacks_opening(head_start) => {
+      row.status = :lacks_opening
+      row.wait_ms = head_start?.ms()
+    }
+    :too_slow(head_start) => {
+      row.status = :too_slow
+      row.wait_ms = head_start?.ms()
+    }
+  }
+
+  row.holding_up = member.is_required and row.status is not :ready
+  row
+}
+
+fn playing_row(member: Member, playback: Playback, track: Track, now: Duration) -> Row {
+  var row = connection_row(member, now)
+  device = member.device else return row
+  passage = playback.call.passage
+  row.percent = percent_held(device, passage)
+  if row.status is not :connected { return row }
+
+  next = device.seat.next_position(playback, now) else return Row { ..row, status: :sitting_out }
+  if next == playback.position_at(now) { return Row { ..row, status: :playing } }
+  Row {
+    ..row,
+    status: :rejoining,
+    wait_ms: (playback.time_of(next) - now).ms(),
+    eight: track.grid.eight_at(passage.frame_at(next)),
+  }
+}
+
+fn percent_held(device: Device, passage: Passage) -> Int {
+  device.holdings.percent_of(passage.span())
+}

@@ -1,0 +1,112 @@
+import json
+import ./envelope { Envelope }
+import ./messages { Notice }
+import ./studio { Link, Studio, ann, bo, cleo, dead, pause, play, studio_with, vic }
+
+fn board_of(studio: Studio, member: Size = cleo) -> Page? {
+  studio.player(member).received
+    .filter_map(((_, payload)) => {
+      if payload is :notice(:board(page)) { page } else { none }
+    })
+    .last()
+}
+
+fn row_of(studio: Studio, member: Size) -> Row {
+  board_of(studio)?.rows.get(member) else panic("the choreographer has had no board")
+}
+
+fn holding_up(studio: Studio) -> List<Text> {
+  (board_of(studio)?.rows else []).filter(row => row.holding_up).map(row => row.name)
+}
+
+test "only the choreographer is sent the board" {
+  var studio = studio_with([cleo, ann, vic])
+  studio.run(10s)
+  expect board_of(studio)?.activity == :idle and row_of(studio, bo).status == :absent
+  expect row_of(studio, ann) == Row {
+    name: "ann",
+    required: true,
+    status: :connected,
+    round_trip_ms: 40,
+    clock_error_ms: 20,
+  }
+
+  expect board_of(studio, ann) is none and board_of(studio, vic) is none
+}
+
+test "the board follows a dancer who is holding up the start" {
+  var studio = studio_with([cleo, ann])
+  studio.command(play("waltz", 1, 8))
+  studio.run(5s)
+  expect board_of(studio)?.activity == :waiting and holding_up(studio) == ["bo"]
+  expect row_of(studio, ann).status == :ready and row_of(studio, ann).percent == 100
+
+  studio.join(bo, Link { pieces_per_second: 20 })
+  studio.run(3s)
+  expect row_of(studio, bo).status == :lacks_opening and holding_up(studio) == ["bo"]
+  studio.run(10s)
+  expect row_of(studio, bo).status == :too_slow
+
+  // The passage has 1,000 pieces, and a second's worth may have come since the board was made.
+  held = studio.player(bo).pieces.size
+  expect row_of(studio, bo).percent is some(percent) and (held - 20) / 10 <= percent <= held / 10
+  expect row_of(studio, bo).wait_ms is some(ms) and 10_000 < ms < 25_000
+
+  studio.player(bo).link = dead
+  studio.run(4s)
+  expect row_of(studio, bo).status == :silent and holding_up(studio) == ["bo"]
+}
+
+test "the board says where a struggling device will rejoin" {
+  var studio = studio_with([cleo, ann, bo])
+  studio.join(vic, Link { pieces_per_second: 20 })
+  studio.command(play("waltz", 1, 12))
+  studio.run(10s)
+  expect board_of(studio)?.activity == :playing and holding_up(studio).is_empty()
+  expect row_of(studio, ann).status == :playing and row_of(studio, vic).status == :rejoining
+  eight = row_of(studio, vic).eight else panic("the board names an eight")
+
+  studio.run_until(40s, it => not it.player(vic).heard.is_empty())
+  expect studio.player(vic).heard[0].1 / 32_000 + 1 == eight
+  studio.command(pause)
+  studio.run(2s)
+  expect board_of(studio)?.activity == :paused
+}
+
+test "she can start without a dancer, but can't make anyone wait for a viewer" {
+  var studio = studio_with([cleo, ann])
+  studio.command(play("tango", 1, 1))
+  studio.command(`{"do": "require", "name": "vic"}`)
+  studio.run(3s)
+  expect studio.player(cleo).cue?.answer?.refusal == :is_viewer and holding_up(studio) == ["bo"]
+
+  studio.command(`{"do": "excuse", "name": "bo"}`)
+  studio.run(6s)
+  expect studio.player(ann).heard.size == 400 and not row_of(studio, bo).required
+
+  studio.command(`{"do": "require", "name": "bo"}`)
+  studio.command(play("tango", 1, 1))
+  studio.run(3s)
+  expect holding_up(studio) == ["bo"]
+}
+
+test "the largest page fits in a datagram" {
+  longest = (1us * Int.max_value()).ms()
+  row = Row {
+    name: "\"".repeat(32),
+    required: false,
+    status: :setting_clock,
+    percent: 100,
+    wait_ms: longest,
+    eight: 1_000_000,
+    round_trip_ms: longest,
+    clock_error_ms: longest,
+  }
+
+  rows = List.filled(rows_per_page, row)
+  page = Page { stamp: Int.max_value(), activity: :playing, page: 100, pages: 100, rows }
+  body = json.encode(Notice.board(page)).into_bytes()
+  expect Envelope { kind: :notice, session: 0, name: "n".repeat(32), body }.seal(
+    "sixteen bytes or more"
+  ).size <= 1200
+}
