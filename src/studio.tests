@@ -24,6 +24,7 @@ pub data Player {
   inbound: Deque<(Duration, Payload)> = Deque(),
   outbound: Deque<(Duration, Request)> = Deque(),
   cue: Cue? = none,
+  last_sent: Cue? = none,  // whether or not it arrives
   pieces: Set<(Text, Int)> = Set(),
   received: List<(Duration, Payload)> = [],
   // the frame that was playing at each tick, unless it was silent
@@ -36,6 +37,7 @@ pub data Player {
 fn Player.is_unlucky(edit self) -> Bool { @luck.below(100) < @link.percent_lost }
 
 fn Player.carry(edit self, take payload: Payload, now: Duration) {
+  if payload is :notice(:cue(cue)) { @last_sent = cue }
   if @is_unlucky() or @busy_until > now + 500ms { return }
   @busy_until = max(@busy_until, now)
   if payload is :piece(_) { @busy_until += 1s / @link.pieces_per_second }
