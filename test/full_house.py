@@ -1,0 +1,44 @@
+#!/usr/bin/env python3
+"""The most people that can be invited, an hour-long track, and a viewer who sends rubbish."""
+import json
+import random
+import time
+
+from device import REQUEST, Device, run_until, server
+
+dancers = [f"dancer {n}" for n in range(98)]
+roles = {"cleo": "choreographer", "vic": "viewer", **{name: "dancer" for name in dancers}}
+samples = random.Random(1).randbytes(44100 * 4) * 3600
+luck = random.Random(2)
+
+
+def send_rubbish():
+    huge = luck.choice([0, 1, 2**23, 2**53, 2**63 - 1, -1])
+    request = luck.choice([
+        {"type": "echo", "stamp": luck.choice([huge, vic.cue["stamp"] + 1]), "received": huge, "replied": huge},
+        {"type": "have", "track": vic.cue["track"]["id"], "runs": [[luck.randrange(700_000), huge]] * 20},
+        {"type": "command", "number": huge, "action": {"do": "pause"}},
+    ])
+    vic.send(REQUEST, vic.session, json.dumps(request).encode())
+    vic.send(REQUEST, vic.session, b"[" * luck.randrange(1100))
+    vic.socket.send(luck.randbytes(luck.randrange(2000)))
+
+
+def has_started():
+    send_rubbish()
+    return all(device.play() for device in devices if device is not vic)
+
+
+with server(roles, {"name": "suite", "bpm": 120}, samples, ["--uplink", "300"]) as process:
+    devices = [Device(name) for name in roles]
+    cleo, vic = devices[:2]
+    began = time.monotonic()
+    cleo.command({"do": "play", "track": "suite", "from": {"eight": 900}, "to": {"eight": 900}})
+    run_until(devices, lambda: vic.cue)
+    run_until(devices, has_started, seconds=50)
+    print(f"98 dancers had a start after {time.monotonic() - began:.1f} s")
+
+    for device in devices[2:]:
+        assert device.play()["enter"] == 0
+        assert device.samples(899 * 176_400, 900 * 176_400) == samples[-176_400 * 4:]
+    run_until(devices, lambda: len(cleo.rows) == 100)
