@@ -2,7 +2,7 @@
 import ./audio { Piece }
 import ./clock_sync { DeviceClock, Exchange }
 import ./flow { Flow }
-import ./holdings { Holdings, Span }
+import ./holdings { Holdings, Span, every_frame }
 import ./messages { Answer, Command, Echo, Run }
 import ./seat { Seat }
 
@@ -40,8 +40,22 @@ pub fn Device.change_track(edit self, take holdings: Holdings) {
   @flow.forget_pieces()
 }
 
+// Taking the runs in order means that a datagram costs one pass over the track, however many it
+// has.
 pub fn Device.confirm(edit self, runs: [Run]) {
-  for (from, to) in runs { @holdings.confirm(from, to) }
+  // Nothing counts as held unless the device has said so.
+  claim every piece: Int {
+    if (old @holdings).lacks(piece) and not @holdings.lacks(piece) {
+      any (from, to) in runs { from <= piece < to }
+    }
+  }
+
+  var done: Piece = 0
+  for (from, to) in runs.sorted() {
+    if to <= done { continue }
+    @holdings.confirm(max(from, done), to)
+    done = @holdings.first_missing(every_frame, to) else return
+  }
 }
 
 // A command may arrive twice, or after a later one.

@@ -12,8 +12,10 @@ const trusted_percent = 80
 // Each piece should be confirmed this long before it plays.
 const safety_margin = 1s
 
-// Missing pieces are counted this many at a time, and all are taken to be due when the first is.
-const batch_size = 32
+// Missing pieces are counted in batches, and all of a batch are taken to be due when its first is.
+// A batch reaches a sixteenth further into the music, so even an hour's passage has few of them.
+const min_batch = 32
+const batch_divisor = 16
 
 // The device has confirmed each frame that plays in this stretch.
 pub spec fn has_confirmed(holdings: Holdings, passage: Passage, start: Int, frames: Int) -> Bool {
@@ -50,7 +52,7 @@ pub fn head_start(
     var next: Size = 0
     while holdings.first_missing(span, next) is some(piece) {
       if speed == 0 { return none }
-      next = piece + batch_size
+      next = piece + max(min_batch, (piece - span.from / frames_per_piece) / batch_divisor)
       missing = holdings.count_missing(span, piece, next)
       time_to_fetch += 1s * missing * 100 / trusted_percent / speed
       plays = before_span + passage.time_to(max(piece * frames_per_piece - span.from, 0))

@@ -56,3 +56,10 @@ test "after its head start, a device gets every piece a second before it plays" 
     }
   }
 }
+
+// The 2,000 pieces take 125 s at 80% of 20 a second, and the last of them plays 64 s in.
+test "on a long passage, the head start is never too short, and at most a sixteenth too long" {
+  whole = Passage.of([track_of("waltz", 64)], 0, 0, 127, false) else panic("it has those counts")
+  exact = 125s + 1s - 64s
+  expect head_start(Holdings(0, 2000), 20, whole, 0) is some(wait) and exact <= wait <= exact + 4s
+}

@@ -5,6 +5,8 @@ import ./audio { Frame, Piece, frames_per_piece }
 // The frames from `from` up to but not including `to`.
 pub data Span { from: Frame, to: Frame } where from <= to
 
+pub const every_frame = Span { from: 0, to: 1 << 31 }
+
 pub spec fn Span.has(self, frame: Int) -> Bool { @from <= frame < @to }
 
 // `track` is a position in the list of tracks.

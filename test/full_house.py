@@ -1,7 +1,9 @@
 #!/usr/bin/env python3
 """The most people that can be invited, an hour-long track, and a viewer who sends rubbish."""
+import itertools
 import json
 import random
+import statistics
 import time
 
 from device import REQUEST, Device, run_until, server
@@ -42,3 +44,18 @@ with server(roles, {"name": "suite", "bpm": 120}, samples, ["--uplink", "300"]) 
         assert device.play()["enter"] == 0
         assert device.samples(899 * 176_400, 900 * 176_400) == samples[-176_400 * 4:]
     run_until(devices, lambda: len(cleo.rows) == 100)
+
+# The uplink can't feed all of these viewers, so at each cue the server looks through the whole hour
+# for a phrase that each could rejoin at.
+roles = {"cleo": "choreographer", "ann": "dancer", **{f"viewer {n}": "viewer" for n in range(98)}}
+with server(roles, {"name": "suite", "bpm": 120}, samples):
+    devices = [Device(name) for name in roles]
+    cleo, ann = devices[:2]
+    cleo.command({"do": "play", "track": "suite", "from": {"eight": 1}, "to": {"eight": 900}, "loops": True})
+    run_until(devices, lambda: ann.play().get("enter") == 0)
+
+    stamps = set()
+    run_until(devices, lambda: stamps.add(ann.cue["stamp"]) or len(stamps) > 60)
+    gaps = [later - earlier for earlier, later in itertools.pairwise(sorted(stamps))]
+    print(f"Beside 98 struggling viewers, a dancer's cues come every {statistics.median(gaps) / 1000} ms")
+    assert statistics.median(gaps) < 200_000 and ann.play()["enter"] == 0
