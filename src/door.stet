@@ -51,7 +51,7 @@ pub fn Door.admit(edit self, datagram: [u8], sender: net.Peer) -> Arrival? {
 }
 
 pub fn Door.address(self, outgoing: Outgoing) -> Datagram {
-  Guest { person, session, .. } = @guests[outgoing.member]
+  Guest { person, session, .. } = @guests.get(outgoing.member) else panic("members are guests")
   Session { id, address } = session else panic("only a member with a session is sent anything")
   (kind, body) = match outgoing.payload {
     :notice(notice) => (Kind.notice, json.encode(notice).into_bytes())

@@ -68,6 +68,8 @@ pub fn Flow.settle(edit self, holdings: Holdings, round_trip: Duration, now: Dur
 }
 
 fn Flow.end_round(edit self) {
+  require @round.busy_time >= min_round
+
   round = replace(edit @round, Round {})
   measured = round.speed()
 

@@ -1,6 +1,8 @@
 // in-step --listen HOST:PORT --folder FOLDER [--uplink MEGABITS]
 //
 // Delivers rehearsal music over UDP, and starts, loops or pauses everyone together.
+must only panic explicitly
+
 import cli
 import error
 import net

@@ -32,34 +32,44 @@ pub type Payload = notice(Notice) | piece(Parcel)
 pub data Outgoing { member: Size, payload: Payload }
 
 pub fn Rehearsal.new(people: [Person], take tracks: List<Track>, capacity: Megabits) -> Rehearsal {
+  require tracks.size > 0
+
   Rehearsal { tracks, members: people.map(person => Member(person)), uplink: Uplink(capacity) }
 }
 
-// Starts afresh with this member, whose new device may have nothing that the last one had.
-pub fn Rehearsal.connect(edit self, member: Size, now: Duration) {
-  @members[member].device = Device(@no_holdings(), now)
+fn Rehearsal.member(self, at: Size) -> edit Member {
+  @members.get(at) else panic("the door lets in only those on the roster")
 }
 
-fn Rehearsal.no_holdings(self) -> Holdings {
-  Holdings(@stage.track, @tracks[@stage.track].audio.piece_count())
+// The track that devices are being sent, and that their holdings are of.
+fn Rehearsal.track(self) -> read Track {
+  @tracks.get(@stage.track) else panic("a passage is of one of the tracks")
+}
+
+fn Rehearsal.no_holdings(self) -> Holdings { Holdings(@stage.track, @track().audio.piece_count()) }
+
+// Starts afresh with this member, whose new device may have nothing that the last one had.
+pub fn Rehearsal.connect(edit self, member: Size, now: Duration) {
+  @member(member).device = Device(@no_holdings(), now)
 }
 
 pub fn Rehearsal.is_empty(self) -> Bool { @members.all(member => member.device is none) }
 
 pub fn Rehearsal.receive(edit self, member: Size, request: Request, now: Duration) {
-  edit device = @members[member].device else return
+  if request is :have(have) and have.track != @track().id { return }
+  edit device = @member(member).device else return
   match request {
     :join => {}
     :echo(echo) => device.hear_echo(echo, now)
-    :have(have) => if have.track == @tracks[device.holdings.track].id { device.confirm(have.runs) }
+    :have(have) => device.confirm(have.runs)
     :command(command) => if device.is_new(command) { @answer(member, command, now) }
   }
 }
 
 fn Rehearsal.answer(edit self, member: Size, command: Command, now: Duration) {
   var refusal: Refusal? = none
-  @obey(@members[member].role, command, now) catch reason { refusal = reason }
-  if edit @members[member].device is some(device) {
+  @obey(@member(member).role, command, now) catch reason { refusal = reason }
+  if edit @member(member).device is some(device) {
     device.answer = Answer { number: command.number, refusal }
   }
 }
@@ -99,11 +109,11 @@ pub fn Rehearsal.tick(edit self, now: Duration) -> List<Outgoing> {
     }
   }
 
-  track = @tracks[@stage.track]
-  for delivery in @uplink.share(edit @members, @stage, track.whole(), now) {
+  whole_track = @track().whole()
+  for delivery in @uplink.share(edit @members, @stage, whole_track, now) {
     outgoing.push(Outgoing {
       member: delivery.member,
-      payload: :piece(track.parcel(delivery.piece)),
+      payload: :piece(@track().parcel(delivery.piece)),
     })
   }
 
@@ -112,7 +122,7 @@ pub fn Rehearsal.tick(edit self, now: Duration) -> List<Outgoing> {
 
 fn Rehearsal.review(edit self, now: Duration) {
   @stage.review(@members, now)
-  piece_count = @tracks[@stage.track].audio.piece_count()
+  piece_count = @track().audio.piece_count()
   for edit member in @members {
     edit device = member.device else continue
     if device.holdings.track != @stage.track {
@@ -132,7 +142,7 @@ fn Rehearsal.cues(self, now: Duration) -> List<Outgoing> {
     cue = Cue {
       stamp: now.micros(),
       offset: device.clock.estimate()?.offset.micros(),
-      track: @tracks[@stage.track].format(),
+      track: @track().format(),
       play: @stage.playback.map(playback => playback.cue(device.seat.entry_in(playback))),
       answer: device.answer,
     }
@@ -144,7 +154,7 @@ fn Rehearsal.cues(self, now: Duration) -> List<Outgoing> {
 }
 
 fn Rehearsal.boards(self, now: Duration) -> List<Outgoing> {
-  pages = board.pages(@stage, @members, @tracks[@stage.track], now)
+  pages = board.pages(@stage, @members, @track(), now)
   var boards = List<Outgoing>()
   for at, member in @members {
     if member.role is not :choreographer or member.device is none { continue }

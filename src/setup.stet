@@ -22,7 +22,7 @@ data TrackList is Json { tracks: List<TrackEntry> }
   where tracks.size > 0, "has no tracks",
     Set.of(tracks.map(track => track.name)).size == tracks.size, "two tracks have the same name"
 
-pub data Setup { people: List<Person>, tracks: List<Track> }
+pub data Setup { people: List<Person>, tracks: List<Track> } where tracks.size > 0
 
 pub fn load(folder: Path) -> Setup {
   people = settings.json_file<Roster>("{folder}/people.json").people

@@ -13,7 +13,7 @@ pub type Stage {
   pub readonly track: Size = 0,
   pub readonly playback: Playback? = none,
   pub readonly plan: Plan = :nothing,
-  playbacks: Int = 0,
+  next_number: Int = 1,
 }
 
 pub fn Stage.new() -> Stage { Stage {} }
@@ -69,8 +69,8 @@ pub fn Stage.review(edit self, members: [Member], now: Duration) {
   :waiting(call) | :paused(call) = @plan else return
   @track = call.passage.track
   if @plan is :paused(_) { return }
-  @playback = Playback.announce(@playbacks + 1, call, members, now) else return
-  @playbacks += 1
+  @playback = Playback.announce(@next_number, call, members, now) else return
+  @next_number += 1
   @plan = :nothing
 }
 

@@ -53,7 +53,8 @@ pub fn Uplink.share(
     }
 
     for delivery in in_turns(offers).first_items(max(@pieces_per_tick - deliveries.size, 0)) {
-      edit device = members[delivery.member].device else panic("only a device makes an offer")
+      edit member = members.get(delivery.member) else panic("only a member makes an offer")
+      edit device = member.device else panic("only a device makes an offer")
       @pieces_sent += 1
       device.note_sent(delivery.piece, @pieces_sent, now)
       deliveries.push(delivery)
