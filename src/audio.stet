@@ -17,7 +17,11 @@ pub type Audio {
   pub readonly samples: List<u8>,
 } where frames > 0, samples.size == frames * channels * bytes_per_sample
 
-pub fn Audio.piece_count(self) -> Piece { @frames.ceil_div(frames_per_piece) }
+pub fn Audio.piece_count(self) -> Piece {
+  claim (result - 1) * frames_per_piece < @frames <= result * frames_per_piece
+
+  @frames.ceil_div(frames_per_piece)
+}
 
 // Only the last piece can be short.
 pub fn Audio.piece(self, piece: Piece) -> [u8] {

@@ -56,6 +56,13 @@ pub fn Rehearsal.connect(edit self, member: Size, now: Duration) {
 pub fn Rehearsal.is_empty(self) -> Bool { @members.all(member => member.device is none) }
 
 pub fn Rehearsal.receive(edit self, member: Size, request: Request, now: Duration) {
+  // Only a choreographer changes what plays, or who is waited for.
+  claim if (old @members).get(member)?.role != :choreographer {
+    @stage == old @stage and @members.size == old @members.size and every at in 0..@members.size {
+      @members[at].is_required == (old @members)[at].is_required
+    }
+  }
+
   if request is :have(have) and have.track != @track().id { return }
   edit device = @member(member).device else return
   match request {

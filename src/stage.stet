@@ -3,7 +3,7 @@ import ./commands { Refusal }
 import ./holdings { Span }
 import ./member { Member }
 import ./playback { Call, Playback }
-import ./readiness { time_to_tell }
+import ./readiness { common_start, has_confirmed_opening, time_to_tell }
 import ./seat { Seat }
 
 pub type Plan = nothing | waiting(Call) | paused(Call)
@@ -15,6 +15,10 @@ pub type Stage {
   pub readonly plan: Plan = :nothing,
   next_number: Int = 1,
 }
+  // Only a review starts anything.
+  claim every method except [review] {
+    @playback?.call == old @playback?.call and @playback?.zero == old @playback?.zero
+  }
 
 pub fn Stage.new() -> Stage { Stage {} }
 
@@ -64,6 +68,21 @@ fn is_deserted(playback: Playback, members: [Member]) -> Bool {
 
 // Clears a playback that has ended, and announces the next if everyone required is ready for it.
 pub fn Stage.review(edit self, members: [Member], now: Duration) {
+  // A playback is left as it was, or else it's the call that was waiting and everyone required has
+  // confirmed its opening.
+  claim if @playback is some(playback) and @playback != old @playback {
+    old @plan == :waiting(playback.call) and every member in members {
+      if member.is_required {
+        has_confirmed_opening(member, playback.call.passage, playback.call.opens)
+      }
+    }
+  }
+
+  // A call doesn't wait any longer than it has to.
+  claim if old @playback is none and old @plan is :waiting(call) {
+    (@playback is none) == (common_start(members, call.passage, call.opens, now) is none)
+  }
+
   if @playback is some(playback) and not playback.is_over(now) { return }
   @playback = none
   :waiting(call) | :paused(call) = @plan else return
