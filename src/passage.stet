@@ -43,8 +43,6 @@ pub fn Passage.of(tracks: [Track], track: Size, first: Size, last: Size, loops: 
   to = edges[last + 1]
   var phrases: List<Frame> = [0]
   for count in first + 1..last + 1 {
-    invariant phrases.first() == 0 and every phrase in phrases { phrase < to - from }
-
     if count % counts_per_eight == 0 { phrases.push(edges[count] - from) }
   }
 

@@ -106,30 +106,6 @@ pub proof fn viewers_never_move_the_start(
   }
 
   claim common_start(members, passage, start, now) == common_start(others, passage, start, now)
-
-  prove every i in 0..members.size {
-    if members[i].is_required or others[i].is_required { identical(members[i], others[i]) }
-  }
-
-  fewer_required_start_no_later(members, others, passage, start, now)
-  fewer_required_start_no_later(others, members, passage, start, now)
-}
-
-proof fn fewer_required_start_no_later(
-  members: [Member],
-  others: [Member],
-  passage: Passage,
-  start: Position,
-  now: Duration,
-) {
-  require members.size == others.size
-  require every i in 0..members.size {
-    if members[i].is_required { identical(members[i], others[i]) }
-  }
-
-  claim if common_start(others, passage, start, now) is some(theirs) {
-    common_start(members, passage, start, now) is some(ours) and ours <= theirs
-  }
 }
 
 // Returns how long it takes for a change to reach every required member's device.

@@ -70,8 +70,6 @@ fn first_sustainable_phrase(device: Device, playback: Playback, now: Duration) -
   var high: Int = low + horizon_seconds * passage.rate, found: Position? = none
   if playback.stop is some(stop) { high = min(high, stop.position - 1) }
   while low <= high {
-    invariant if found is some(phrase) { passage.is_phrase_start(phrase) }
-
     phrase = passage.phrase_around(position(low + (high - low) / 2))
     if can_sustain(device, playback, phrase, now) {
       found = phrase

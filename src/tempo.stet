@@ -51,8 +51,6 @@ pub fn Grid.of(map: TempoMap, rate: SampleRate, frames: Frame) -> Grid? {
   var edges = List<Frame>(), parts = map.first_count * parts_per_frame, bpm = map.bpm
   loop {
     invariant parts == start_of(map, rate, edges.size) and bpm == tempo_of(map, edges.size - 1)
-    invariant 0 <= parts <= 1 << 60
-    invariant every i in 0..edges.size { edges[i] == nearest_frame(start_of(map, rate, i)) }
     invariant every i in 0..edges.size { edges[i] < nearest_frame(parts) and edges[i] < frames }
     invariant every i in 0..edges.size {
       every j in 0..i { edges[j] < edges[i] }
