@@ -193,6 +193,12 @@ test "a roster with a mistake is refused" {
     (`"ann"`, `"vic"`, "two people have the same name"),
     ("key of ann", "key of vic", "two people have the same key"),
     ("the secret key of ann", "short", "must have at least 16 bytes"),
+    ("choreographer", "dancer", "has no choreographer"),
+    (
+      "]}",
+      `, {"name": "x", "role": "viewer", "key": "a secret key of x"}`.repeat(98) + "]}",
+      "more than 100 people",
+    ),
     (`"ann"`, `""`, "must have 1 to 32 bytes"),
   )
   expect refusal_of([("show/people.json", people.replace(from, to))]).contains(message)
@@ -229,6 +235,7 @@ test "a track that can't be loaded is refused" {
     ("waltz.wav", "tango.wav", "no such file"),
     ("waltz.wav", "../waltz.wav", "inside the folder"),
     ("waltz.wav", "people.json", "track waltz: it isn't a WAV file"),
+    (tracks, `{"tracks": []}`, "has no tracks"),
     ("800", "16000", "it ends before its first count"),
     ("120", "0", "bpm"),
     (`"eight": 1`, `"eight": 2`, "a tempo change is past its end"),

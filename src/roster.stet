@@ -17,6 +17,7 @@ pub data Person { name: Name, role: Role, key: Key }
 
 pub data Roster { people: List<Person> }
   where people.size <= max_people, "can't have more than 100 people",
+    people.any(person => person.role is :choreographer), "has no choreographer",
     Set.of(people.map(person => person.name)).size == people.size, "two people have the same name",
     Set.of(people.map(person => person.key)).size == people.size, "two people have the same key"
 
