@@ -12,3 +12,19 @@
 5. The counts that I call are the counts that play, whatever the tempo does.
 6. Only the choreographer starts or stops the music, and only the people she invited receive it.
 7. Nothing that arrives over the network stops the rehearsal.
+
+## Other rules
+- A start has a count-in of one second and two of the farthest required dancer's round trips. It's up to five seconds if someone needs a head start, and a call waits unannounced while anyone needs more.
+- A connection is counted on for 80% of its measured speed, and each piece should be confirmed a second before it plays.
+- A dancer who is absent, or has been silent for two seconds, holds up a start until they're back or excused. Being excused lasts until the server restarts.
+- The choreographer's own device is sent the music, but isn't waited for unless she requires herself.
+- A pause falls 0.4 seconds and the farthest required dancer's round trip after it's called, and not on a count.
+- A phrase starts at the top of the passage, and at each count of one within it.
+- A device sits out when it hasn't confirmed the next half second. One that's silent but has the music plays on.
+- When every required dancer is out, the music stops, and starts again by itself from the top of that phrase.
+- A track's last count ends where its audio does, and calling its last eight takes as many counts as there are.
+- When the uplink is full, the passage goes first to those who are required, and then to the rest of the company. They then get the rest of the track, and viewers get only what's left after that.
+- Only the track that was last called is sent, which at first is the first in the list.
+- A person has one device at a time, and a new one replaces the old.
+- There can be 100 people, of whom at least one is a choreographer. Tempos are from 20 to 400, to three decimal places.
+- A mistake in the folder, such as a tempo change that's past the end of its track, stops the server from starting, with exit code 2. Changes to the folder need a restart.
