@@ -17,7 +17,7 @@ import ./uplink { Megabits }
 data Options is cli.Cli {
   listen: net.Address,    // where devices send their datagrams
   folder: cli.File,       // the folder that has people.json, tracks.json and the music
-  uplink: Megabits = 50,  // how many megabits a second the server may send
+  uplink: Megabits = 50,  // how many megabits a second of music to send, at most
 }
 
 // One task does everything, so the rehearsal's state has one owner. Returns when it's canceled, or

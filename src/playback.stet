@@ -30,6 +30,11 @@ pub fn Playback.announce(number: Int, call: Call, members: [Member], now: Durati
     }
   }
 
+  claim if result is some(playback)
+      and common_start(members, call.passage, call.opens, now) is some(wait) {
+    playback.zero == now + wait - call.passage.time_to(call.opens)
+  }
+
   Call { passage, opens } = call
   zero = now + (try common_start(members, passage, opens, now)) - passage.time_to(opens)
   end = Stop { position: passage.length(), time: zero + passage.time_to(passage.length()) }

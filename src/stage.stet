@@ -44,6 +44,9 @@ pub fn Stage.resume(edit self) fails Refusal {
 // Stops everyone together, as soon as those who are required can all have heard. Returns the call
 // that would pick it up again.
 fn Stage.stop_music(edit self, members: [Member], now: Duration) -> Call? {
+  claim @playback?.stop == old @playback?.stop
+    or @playback?.stop?.time == now + time_to_tell(members)
+
   edit playback = @playback else return none
   time = now + time_to_tell(members)
   interrupted = playback.resumption(time)
