@@ -1,27 +1,8 @@
-import ./studio { Link, Player, Studio, ann, bo, cleo, dead, play, studio_with, vic }
+import ./studio {
+  Link, Studio, ann, bo, cleo, dead, entrances, is_in_step, is_top_of_eight, play, studio_with, vic,
+}
 
 const modest = Link { pieces_per_second: 45 }
-
-// Returns the frame at which each unbroken stretch of a player's music began.
-fn entrances(player: Player) -> List<Int> {
-  var frames = List<Int>()
-  for i, (time, frame) in player.heard {
-    if i == 0 or time > player.heard[i - 1].0 + 10ms { frames.push(frame) }
-  }
-
-  frames
-}
-
-// A tick is 80 frames.
-fn is_top_of_eight(frame: Int) -> Bool { frame % 32_000 <= 80 }
-
-// Whatever the player heard, the other heard at the same tick, to within a millisecond.
-fn is_in_step(player: Player, other: Player, lap: Int) -> Bool {
-  frames = Map.of_pairs(other.heard)
-  player.heard[1..player.heard.size - 1].all(((time, frame)) => {
-    frames.get(time) is some(theirs) and (frame - theirs + 8).floor_mod(lap) <= 16
-  })
-}
 
 test "a dancer who runs out sits out, and rejoins in step at the top of an eight" {
   var studio = studio_with([cleo, ann])

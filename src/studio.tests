@@ -16,13 +16,20 @@ pub data Link { delay: Duration = 20ms, pieces_per_second: Int = 1000, percent_l
 
 pub const dead = Link { percent_lost: 100 }
 
+// How far a device has got with opening its latest session.
+pub type Handshake = saying_hello | joining(welcome_due: Duration) | done
+
 pub data Player {
   link: Link,
   clock_offset: Duration,
   luck: random.Rng,
   busy_until: Duration = 0s,
   inbound: Deque<(Duration, Payload)> = Deque(),
-  outbound: Deque<(Duration, Request)> = Deque(),
+  outbound: Deque<(Duration, Int, Request)> = Deque(),  // each with its session
+  session: Int = 0,
+  admitted: Int = 0,  // the session that the server has open
+  handshake: Handshake = :done,
+  waiting_since: Duration,  // for a cue
   cue: Cue? = none,
   last_sent: Cue? = none,  // whether or not it arrives
   pieces: Set<(Text, Int)> = Set(),
@@ -38,23 +45,45 @@ fn Player.is_unlucky(edit self) -> Bool { @luck.below(100) < @link.percent_lost 
 
 fn Player.carry(edit self, take payload: Payload, now: Duration) {
   if payload is :notice(:cue(cue)) { @last_sent = cue }
-  if @is_unlucky() or @busy_until > now + 500ms { return }
+  if @admitted != @session or @is_unlucky() or @busy_until > now + 500ms { return }
   @busy_until = max(@busy_until, now)
   if payload is :piece(_) { @busy_until += 1s / @link.pieces_per_second }
   @inbound.push_back((@busy_until + @link.delay, payload))
 }
 
 fn Player.send(edit self, take request: Request, now: Duration) {
-  if not @is_unlucky() { @outbound.push_back((now + @link.delay, request)) }
+  if not @is_unlucky() { @outbound.push_back((now + @link.delay, @session, request)) }
+}
+
+// After three seconds without a cue, it starts again with a hello.
+fn Player.stay_connected(edit self, now: Duration) {
+  if now - @waiting_since >= 3s {
+    @session += 1
+    @inbound.clear()
+    @handshake = :saying_hello
+    @waiting_since = now
+  }
+
+  if now.ms() % 250 != 0 { return }
+  match @handshake {
+    :saying_hello => if not @is_unlucky() and not @is_unlucky() {
+      @handshake = :joining(now + @link.delay * 2)
+      @waiting_since = now
+    }
+    :joining(welcome_due) => if now >= welcome_due { @send(:join, now) }
+    :done => {}
+  }
 }
 
 fn Player.hear(edit self, payload: Payload, now: Duration) {
   @received.push((now, payload))
   match payload {
     :notice(:cue(cue)) => {
-      is_new_track = @cue?.track != cue.track
+      must_confirm = @cue?.track != cue.track or @handshake is not :done
       @cue = cue
-      if is_new_track { @confirm_all(cue.track, now) }
+      @handshake = :done
+      @waiting_since = now
+      if must_confirm { @confirm_all(cue.track, now) }
       clock = (now + @clock_offset).micros()
       @send(:echo(Echo { stamp: cue.stamp, received: clock, replied: clock }), now)
     }
@@ -136,7 +165,7 @@ pub fn studio_with(members: [Size]) -> Studio {
 
 pub fn Studio.join(edit self, member: Size, link: Link = Link {}, seed: u64 = 0) {
   luck = random.new(seed +% u64(member))
-  @players[member] = Player { link, clock_offset: 1h * member + 123ms, luck }
+  @players[member] = Player { link, clock_offset: 1h * member + 123ms, luck, waiting_since: @now }
   @server.connect(member, @now)
 }
 
@@ -153,16 +182,46 @@ pub fn Studio.run(edit self, time: Duration) {
         _ = player.inbound.pop_front()
       }
 
-      while player.outbound.first() is some((due, request)) and due <= @now {
+      while player.outbound.first() is some((due, session, request)) and due <= @now {
+        if replace(edit player.admitted, session) != session { @server.connect(member, @now) }
         @server.receive(member, request, @now)
         _ = player.outbound.pop_front()
       }
 
+      player.stay_connected(@now)
       player.listen(@now)
     }
 
     for outgoing in @server.tick(@now) { @player(outgoing.member).carry(outgoing.payload, @now) }
   }
+}
+
+// Nothing passes to or from these members for this long.
+pub fn Studio.cut_off(edit self, members: [Size], time: Duration) {
+  links = members.map(member => replace(edit @player(member).link, dead))
+  @run(time)
+  for i, member in members { @player(member).link = links[i] }
+}
+
+// Returns the frame at which each unbroken stretch of a player's music began.
+pub fn entrances(player: Player) -> List<Int> {
+  var frames = List<Int>()
+  for i, (time, frame) in player.heard {
+    if i == 0 or time > player.heard[i - 1].0 + 10ms { frames.push(frame) }
+  }
+
+  frames
+}
+
+// A tick is 80 frames.
+pub fn is_top_of_eight(frame: Int) -> Bool { frame % 32_000 <= 80 }
+
+// Whatever the player heard, the other heard at the same tick, to within a millisecond.
+pub fn is_in_step(player: Player, other: Player, lap: Int) -> Bool {
+  frames = Map.of_pairs(other.heard)
+  player.heard[1..player.heard.size - 1].all(((time, frame)) => {
+    frames.get(time) is some(theirs) and (frame - theirs + 8).floor_mod(lap) <= 16
+  })
 }
 
 pub fn Player.pieces_received(self) -> Int {
