@@ -1,9 +1,5 @@
 # Notes
 
-## Open questions
-- SPEC.md says that the server "pauses everyone together according to who has received enough", and also that "struggling devices rejoin at a later phrase". Should one required dancer who runs out of music pause the rest? Here it doesn't: that dancer sits out and rejoins. Everyone is paused only when no required dancer is left in.
-- SPEC.md gives no length for the opening stretch, or for a phrase. Here the first is four seconds, and the second is one count of eight.
-
 ## Rules that must always hold
 1. A start is announced only when every required dancer has confirmed the opening stretch.
 2. A loop uses exactly the same samples every time around, and never drifts.
@@ -12,6 +8,9 @@
 5. The counts that I call are the counts that play, whatever the tempo does.
 6. Only the choreographer starts or stops the music, and only the people she invited receive it.
 7. Nothing that arrives over the network stops the rehearsal.
+8. A dancer who has the music never loses it, or stops anyone else's, because her connection dropped for under 30 seconds.
+9. Nobody is counted as ready, or told to enter, on the strength of what another device of theirs confirmed.
+10. Replaying old datagrams never takes over or disturbs anyone's session.
 
 ## Other rules
 - A start has a count-in of one second and two of the farthest required dancer's round trips. It's up to five seconds if someone needs a head start, and a call waits unannounced while anyone needs more.
@@ -19,9 +18,10 @@
 - A dancer who is absent, or has been silent for two seconds, holds up a start until they're back or excused. Being excused lasts until the server restarts.
 - The choreographer's own device is sent the music, but isn't waited for unless she requires herself.
 - A pause falls 0.4 seconds and the farthest required dancer's round trip after it's called, and not on a count.
-- A phrase starts at the top of the passage, and at each count of one within it.
+- The opening stretch is four seconds.
+- A phrase is one count of eight. One starts at the top of the passage, and at each count of one within it.
 - A device sits out when it hasn't confirmed the next half second. One that's silent but has the music plays on.
-- When every required dancer is out, the music stops, and starts again by itself from the top of that phrase.
+- One dancer who runs out doesn't pause the rest. When every required dancer is out, the music stops, and starts again by itself from the top of that phrase.
 - A track's last count ends where its audio does, and calling its last eight takes as many counts as there are.
 - When the uplink is full, the passage goes first to those who are required, and then to the rest of the company. They then get the rest of the track, and viewers get only what's left after that.
 - Only the track that was last called is sent, which at first is the first in the list.
