@@ -25,7 +25,23 @@ Numbers in bytes are big-endian.
 ## Joining
 Send a hello, with eight fresh random bytes in place of a session, and repeat it until a welcome comes back with the same eight. The welcome's ticket is good only at the address that it was sent to.
 
-Then send the request `{"type":"join"}`, with the ticket as its session, and repeat it until a cue comes. That ends the member's earlier session, if there was one. Ignore datagrams of any other session. If no cue comes for three seconds, start again with a hello, since the server may have restarted or your address may have changed.
+Then send a join, with the first welcome's ticket as its session. Repeat it until a cue comes, and send no other request before that.
+
+    {"type":"join","instance":"9f86d081884c7d659a2feaa0c55ad015"}
+
+That ends the member's earlier session, if there was one. Ignore datagrams of any other session. If no cue comes for three seconds, start again with a hello, since the server may have restarted or your address may have changed.
+
+## Coming back
+The `instance` lets the server recognize you in a new session. Make it from 16 random bytes when you start, and never save it. If you ever drop a piece, or your clock stops or jumps, make another and start again with a hello.
+
+Once you say hello again, ignore the old session, but play on from its last cue until the new session's first, whatever that one's `stamp`. Repeat the hello, and then the join, at least four times a second. If that last cue has an `enter`, and you haven't lacked a frame since you were given it, say so in the join. Add the runs of pieces that you have of the track, since the outage may have taken your last confirmations. If they don't all fit, give those that hold the passage, in the order that they play.
+
+    {"type":"join","instance":"9f86d081884c7d659a2feaa0c55ad015",
+     "playing":{"number":3,"enter":0,"runs":[[0,5513]]}}
+
+If your connection is back within 30 seconds of your last echo, and no other device of yours has joined meanwhile, the server still has your pieces, your clock and your last command. You keep the `enter` that you gave, unless you're about to run out or the music has been stopped. If you gave none, or something else is playing now, you come in at a later phrase.
+
+A join with another `instance`, or with none, is from a new device. The server starts from nothing with it, and ignores its `playing`.
 
 ## Cues and clocks
 Ten times a second, the server sends a cue, which says all that the device should be doing. Ignore one whose `stamp` is no later than the last one's.
@@ -37,16 +53,16 @@ Answer each cue at once, with its stamp and the times at which you received it a
 
     {"type":"echo","stamp":5200000,"received":86210400,"replied":86210450}
 
-After three of these, cues have an `offset`, which is the server's estimate of your clock minus its own. A session ends after 30 seconds with no echo.
+After three of these, cues have an `offset`, which is the server's estimate of your clock minus its own. A session ends after 30 seconds with no echo, or after 35 if it has an `instance`, which leaves time to come back.
 
 ## Tracks
 A cue's `track` is the one being rehearsed. Its samples are signed, have 16 bits and are little-endian, and a *frame* is one sample from each channel. Its `id` changes whenever its sound does.
 
-Piece `n` has the 256 frames from `256 * n` on, or fewer at the track's end. Check its CRC-32, keep it for the rest of the session, and confirm it within 50 ms, even if you had it already. Each run goes from one piece up to but not including another.
+Piece `n` has the 256 frames from `256 * n` on, or fewer at the track's end. Check its CRC-32, keep it for the rest of the session and for as long as you use the same `instance`, and confirm it within 50 ms, even if you had it already. Each run goes from one piece up to but not including another.
 
     {"type":"have","track":"5be1c0de5be1c0de","runs":[[0,120],[125,131]]}
 
-Confirmations add up, and a piece is sent again until it's confirmed. Give the whole run that a new piece is in, which makes up for a confirmation that was lost. The server starts from nothing at each new session and each change of track, so then confirm all that you have of that track.
+Confirmations add up, and a piece is sent again until it's confirmed. Give the whole run that a new piece is in, which makes up for a confirmation that was lost. The server may start from nothing at a new session, and does at each change of track, so then confirm all that you have of that track.
 
 ## Playing
 While a passage is being counted in or played, each cue has a `play`. When a cue has none, be silent.
@@ -61,7 +77,7 @@ The passage is the frames from `from` up to but not including `to`. A *position*
 Play that frame if the position is at least `enter`, and is less than `stop` if there is one. If there's no `enter`, be silent: the server takes it away when you're about to run out of music, and gives you a later one when you've caught up. That cue may come too late, so if you ever lack the frame to play, stay silent until `enter` or `number` changes. Work from this formula all the time, and don't add up laps. `offset` moves a little as your clock drifts, so follow it smoothly. `from`, `to`, `loops` and `zero` never change for one `number`, and are the same for everyone.
 
 ## Commands
-Only a choreographer may give these. Give each a higher number than the session's last, and repeat it until a cue has an `answer` with that number. The answer has a `refusal` if it wasn't followed.
+Only a choreographer may give these. Give each a higher number than the session's last, and repeat it until a cue has an `answer` with that number. The answer has a `refusal` if it wasn't followed. With an `instance`, keep counting from one session to the next, and go on repeating an unanswered command under its own number, so that it's followed just once.
 
     {"type":"command","number":1,"action":{"do":"play","track":"waltz","from":{"eight":5},"to":{"eight":8,"count":4},"loops":true}}
     "answer":{"number":1,"refusal":"no_such_counts"}

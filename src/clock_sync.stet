@@ -12,9 +12,6 @@ const min_exchanges = 3
 // A device that hasn't answered for this long is sent nothing but cues.
 const silent_after = 2s
 
-// And after this long it's forgotten.
-const gone_after = 30s
-
 // A message from the server and the device's reply. The middle two times are on the device's clock.
 pub data Exchange { sent: Duration, received: Duration, replied: Duration, returned: Duration }
 
@@ -92,5 +89,3 @@ pub fn DeviceClock.estimate(self) -> Estimate? {
 }
 
 pub fn DeviceClock.is_silent(self, now: Duration) -> Bool { now - @last_heard > silent_after }
-
-pub fn DeviceClock.is_gone(self, now: Duration) -> Bool { now - @last_heard > gone_after }

@@ -11,7 +11,16 @@ import ./seat { Seat }
 const rest_interval = 15s
 const max_rest = 2s
 
+// A device that hasn't echoed for this long is forgotten.
+const gone_after = 30s
+
+// One that can be recognized is kept this much longer, since it still has to say hello and join
+// after its connection is back.
+const time_to_rejoin = 5s
+
 pub type Device {
+  pub readonly instance: Text?,
+  last_contact: Duration,  // when it last echoed, or opened a session
   pub readonly clock: DeviceClock,
   pub readonly holdings: Holdings,
   pub readonly flow: Flow = Flow(),
@@ -20,8 +29,18 @@ pub type Device {
   pub answer: Answer? = none,  // to its latest command
 }
 
-pub fn Device.new(take holdings: Holdings, now: Duration) -> Device {
-  Device { clock: DeviceClock(now), holdings }
+pub fn Device.new(take holdings: Holdings, now: Duration, take instance: Text? = none) -> Device {
+  Device { instance, last_contact: now, clock: DeviceClock(now), holdings }
+}
+
+// It may be on another path now, so that's measured afresh.
+pub fn Device.reconnect(edit self, now: Duration) {
+  @last_contact = now
+  @flow = Flow()
+}
+
+pub fn Device.is_gone(self, now: Duration) -> Bool {
+  now - @last_contact > if @instance is none { gone_after } else { gone_after + time_to_rejoin }
 }
 
 pub fn Device.hear_echo(edit self, echo: Echo, now: Duration) {
@@ -32,7 +51,9 @@ pub fn Device.hear_echo(edit self, echo: Echo, now: Duration) {
     returned: now,
   }
 
-  if @clock.record(exchange) is some(round_trip) { @flow.note_round_trip(round_trip) }
+  round_trip = @clock.record(exchange) else return
+  @flow.note_round_trip(round_trip)
+  @last_contact = now
 }
 
 pub fn Device.change_track(edit self, take holdings: Holdings) {

@@ -10,6 +10,7 @@ import serving
 import tasks
 import ./door { Datagram, Door }
 import ./envelope { max_datagram_size }
+import ./messages { Join }
 import ./rehearsal { Rehearsal, tick_interval }
 import ./setup { Setup }
 import ./uplink { Megabits }
@@ -40,7 +41,10 @@ fn serve(socket: net.Socket, edit door: Door, edit state: Rehearsal) {
         match door.admit(datagram, sender) else continue {
           :hello(welcome) => send_all(socket, [welcome])
           :request(member, request, opens_session) => {
-            if opens_session { state.connect(member, arrived) }
+            if opens_session {
+              state.connect(member, if request is :join(join) { join } else { Join {} }, arrived)
+            }
+
             state.receive(member, request, arrived)
           }
         }

@@ -4,12 +4,19 @@ import json { Json }
 import ./audio { Piece }
 import ./board
 import ./commands { Refusal }
+import ./passage { Position }
 
 // A reading of a clock. The limit is the largest integer that every JSON reader keeps exact.
 pub type Micros = Int where 0 <= it <= 1 << 53
 
-pub type Request = join | echo(Echo) | have(Have) | command(Command)
+pub type Request = join(Join) | echo(Echo) | have(Have) | command(Command)
 pub Request is Json { tag = :member("type") }
+
+// A device gives the same instance for as long as it keeps its pieces and its clock.
+pub data Join { instance: Text? = none, playing: Playing? = none }
+
+// The cue that a device has been following without running out, and pieces that it has.
+pub data Playing { number: Int, enter: Position, runs: List<Run> }
 
 // A device's reply to the cue that had this stamp, with two readings of the device's own clock.
 pub data Echo { stamp: Micros, received: Micros, replied: Micros }

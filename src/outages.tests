@@ -1,5 +1,9 @@
 // Rehearsals in which a connection goes dead, and comes back.
-import ./studio { Link, Studio, ann, bo, cleo, entrances, is_in_step, play, studio_with }
+import ./messages { Answer }
+import ./studio {
+  Link, Studio, ann, bo, cleo, dead, entrances, is_in_step, is_top_of_eight, pause, play, resume,
+  studio_with,
+}
 
 const only_ann: List<Size> = [ann]
 const dancers: List<Size> = [ann, bo]
@@ -81,4 +85,101 @@ test "a dancer who has the music keeps it, though the outage took her last confi
   studio.cut_off(only_ann, 1ms * ms)
   studio.run(5s)
   for member in company { expect_unbroken(studio, member) }
+}
+
+test "a dancer who missed a pause is silent from her first cue, and resumes with the rest" {
+  var studio = mid_loop()
+  studio.cut_off(only_ann, 1s)
+  studio.command(pause)
+  studio.cut_off(only_ann, 5s)
+  stamp = studio.player(ann).cue?.stamp
+  studio.run_until(1s, it => it.player(ann).cue?.stamp != stamp)
+  expect studio.player(ann).cue?.play is none
+
+  for member in company { studio.player(member).heard.clear() }
+  studio.command(resume)
+  studio.run(5s)
+  expect entrances(studio.player(bo))[..] is [first] and 32_000 <= first <= 32_080
+  for member in company {
+    expect studio.player(member).cue?.play?.enter == 32_000
+    expect studio.player(member).heard == studio.player(bo).heard
+  }
+}
+
+test "dancers who missed a new call come into it at the top of an eight" {
+  var studio = mid_loop()
+  members = each(only_ann, dancers)
+
+  // A call that comes before they count as silent can start without them.
+  studio.cut_off(members, each(1s, 3s))
+  studio.command(play(each("waltz", "tango"), 1, 2, loops: true))
+  studio.cut_off(members, 6s)
+  studio.run_until(1s, it => it.player(ann).cue?.play?.number != 1)
+  studio.player(ann).heard.clear()
+  studio.run(8s)
+  for member in company { expect studio.player(member).cue?.play?.number == 2 }
+  expect entrances(studio.player(ann))[..] is [first] and is_top_of_eight(first)
+  expect is_in_step(studio.player(ann), studio.player(cleo), 64_000)
+}
+
+test "a dancer who ran out in an outage rejoins at an eight whose opening she has" {
+  var studio = studio_with([cleo, bo])
+  studio.join(ann, Link { pieces_per_second: 45 })
+  studio.command(play("waltz", 1, 8, loops: true))
+  studio.run_until(10s, it => it.player(ann).has(249))  // which ends the first eight seconds
+  studio.player(ann).link = dead
+  studio.run_until(15s, it => it.player(bo).heard.size == 1050)
+  studio.player(ann).link = Link {}
+  studio.run_until(10s, it => it.player(ann).cue?.play?.enter is some(enter) and enter != 0)
+
+  enter = studio.player(ann).cue?.play?.enter else panic("she has just been given one")
+  expect enter % 32_000 == 0 and enter >= 96_000
+  expect every piece in enter / 256..enter / 256 + 125 { studio.player(ann).has(piece) }
+  studio.run(10s)
+  expect entrances(studio.player(ann))[..] is [_, again] and enter <= again <= enter + 80
+  for member in [cleo, bo] { expect_unbroken(studio, member) }
+}
+
+test "a replacement is credited with neither the pieces nor the clock of the old device" {
+  var studio = studio_with([cleo, bo])
+  studio.join(ann, has_instance: each(true, false))
+  studio.run(5s)
+  studio.join(ann, Link { pieces_per_second: 45 }, has_instance: each(true, false))
+  studio.player(ann).clock_offset += 1h
+  studio.command(play("waltz", 1, 8, loops: true))
+  studio.run_until(10s, it => it.player(bo).last_sent?.play is not none)
+  expect every piece in 0..125 { studio.player(ann).has(piece) }
+  studio.run(10s)
+  for member in company { expect_unbroken(studio, member) }
+}
+
+test "a device that gives no instance starts afresh in each session, and rejoins at an eight" {
+  var studio = studio_with([cleo, bo])
+  studio.join(ann, has_instance: false)
+  studio.command(play("tango", 1, 2, loops: true))
+  studio.run(5s)
+  studio.cut_off(only_ann, 3.5s)
+  studio.run(10s)
+  expect entrances(studio.player(ann))[..] is [_, again] and is_top_of_eight(again)
+}
+
+test "a command that's repeated after an outage is followed once" {
+  var studio = mid_loop()
+  studio.cut_off([cleo], 5s)
+  studio.run(1s)
+  expect studio.player(cleo).cue?.answer == Answer { number: 1, refusal: none }
+  studio.command(play("waltz", 1, 8, loops: true), number: 1)
+  studio.run(5s)
+  for member in company { expect_unbroken(studio, member) }
+}
+
+test "a device that never comes back is forgotten" {
+  var studio = Studio()
+  (has_instance, kept_for) = each((true, 35s), (false, 30s))
+  studio.join(ann, has_instance: has_instance)
+  studio.run(1s)
+  studio.cut_off(only_ann, kept_for - 200ms)
+  expect not studio.server.is_empty()
+  studio.cut_off(only_ann, 400ms)
+  expect studio.server.is_empty()
 }

@@ -89,6 +89,12 @@ pub fn Passage.position_after(self, elapsed: Duration) -> Position {
 
 pub spec fn Passage.is_phrase_start(self, at: Int) -> Bool { @phrases.has(at % @length()) }
 
+pub fn Passage.starts_phrase(self, at: Position) -> Bool {
+  claim result == @is_phrase_start(at)
+
+  @phrases.has(at % @length())
+}
+
 // Returns the start of the phrase that a position is in.
 pub fn Passage.phrase_around(self, at: Position) -> Position {
   claim result <= at and @is_phrase_start(result)

@@ -1,13 +1,16 @@
 // The state of a rehearsal. It takes requests and the time, and returns what to send.
 import json
 import ./board
+import ./clock_sync { DeviceClock }
 import ./commands { Action, Refusal }
 import ./device { Device }
 import ./holdings { Holdings }
 import ./member { Member }
-import ./messages { Answer, Command, Cue, Notice, Parcel, Request }
+import ./messages { Answer, Command, Cue, Join, Notice, Parcel, Playing, Request }
+import ./passage { Position }
+import ./playback { Playback }
 import ./roster { Person, Role }
-import ./seat { next_seat }
+import ./seat { next_seat, seat_on_return }
 import ./stage { Stage }
 import ./track { Track }
 import ./uplink { Megabits, Uplink }
@@ -48,9 +51,46 @@ fn Rehearsal.track(self) -> read Track {
 
 fn Rehearsal.no_holdings(self) -> Holdings { Holdings(@stage.track, @track().audio.piece_count()) }
 
-// Starts afresh with this member, whose new device may have nothing that the last one had.
-pub fn Rehearsal.connect(edit self, member: Size, now: Duration) {
-  @member(member).device = Device(@no_holdings(), now)
+// Begins a session. The device that the member had carries on, and any other starts from nothing.
+pub fn Rehearsal.connect(edit self, member: Size, join: Join, now: Duration) {
+  // It changes neither what plays nor anything about anyone else.
+  claim @stage == old @stage
+    and @members.size == old @members.size
+    and every at in 0..@members.size { at == member or identical(@members[at], (old @members)[at]) }
+
+  // Another device is credited with no clock, no seat and none of the track.
+  claim if join.instance is none or join.instance != (old @members)[member].device?.instance {
+    @members[member].device is some(it)
+      and it.clock == DeviceClock(now)
+      and it.seat is :out
+      and every frame in 0..@track().whole().to { not it.holdings.has_frame(frame) }
+  }
+
+  playback = @stage.playback
+  if join.instance is not none
+      and edit @member(member).device is some(device)
+      and device.instance == join.instance {
+    welcome_back(edit device, join.playing, playback, now)
+  } else {
+    @member(member).device = Device(@no_holdings(), now, join.instance)
+  }
+}
+
+fn welcome_back(edit device: Device, playing: Playing?, current: Playback?, now: Duration) {
+  claim device.clock == old device.clock and device.answer == old device.answer
+
+  device.reconnect(now)
+  playback = current else return
+
+  // Until it has echoed, its `number` may be from before the server restarted.
+  if device.clock.estimate() is none { return }
+  var followed: Position? = none
+  if playing is some(Playing { number, enter, runs }) and number == playback.number {
+    device.confirm(runs)
+    followed = enter
+  }
+
+  device.seat = seat_on_return(device, playback, followed, now)
 }
 
 pub fn Rehearsal.is_empty(self) -> Bool { @members.all(member => member.device is none) }
@@ -66,7 +106,7 @@ pub fn Rehearsal.receive(edit self, member: Size, request: Request, now: Duratio
   if request is :have(have) and have.track != @track().id { return }
   edit device = @member(member).device else return
   match request {
-    :join => {}
+    :join(_) => {}
     :echo(echo) => device.hear_echo(echo, now)
     :have(have) => device.confirm(have.runs)
     :command(command) => if device.is_new(command) { @answer(member, command, now) }
@@ -102,7 +142,7 @@ pub fn Rehearsal.tick(edit self, now: Duration) -> List<Outgoing> {
   for edit member in @members {
     edit device = member.device else continue
     device.settle(now)
-    if device.clock.is_gone(now) { member.device = none }
+    if device.is_gone(now) { member.device = none }
   }
 
   var outgoing = List<Outgoing>()

@@ -1,8 +1,10 @@
 // Where in a playback each device comes in. One that's about to run out of music sits out, and
 // comes back at the first phrase that it can keep up from.
+import ./audio { Frame }
 import ./device { Device }
 import ./forecast { has_confirmed, has_opening, has_stretch, head_start }
-import ./passage { Position, position }
+import ./holdings { Holdings }
+import ./passage { Passage, Position, position }
 import ./playback { Playback }
 import ./readiness { max_head_start, short_notice }
 
@@ -29,24 +31,36 @@ pub fn Seat.next_position(self, playback: Playback, now: Duration) -> Position? 
   if number == playback.number { max(at, playback.position_at(now)) } else { none }
 }
 
+fn reserve(passage: Passage) -> Frame { passage.rate * min_reserve_ms / 1000 }
+
+// A phrase starts here, and its first four seconds are confirmed.
+spec fn may_enter(holdings: Holdings, passage: Passage, enter: Int) -> Bool {
+  passage.is_phrase_start(enter) and has_confirmed(holdings, passage, enter, 4 * passage.rate)
+}
+
+spec fn has_all_of(holdings: Holdings, passage: Passage) -> Bool {
+  holdings.track == passage.track
+    and every frame in passage.from..passage.to { holdings.has_frame(frame) }
+}
+
 // Returns the seat that a device should have from now on.
 pub fn next_seat(device: Device, playback: Playback, now: Duration) -> Seat {
   // Whoever is newly told to enter has the opening from there, at the top of a phrase.
   claim if result.entry_in(playback) is some(enter) and device.seat.entry_in(playback) != enter {
-    playback.call.passage.is_phrase_start(enter)
-      and has_confirmed(
-        device.holdings,
-        playback.call.passage,
-        enter,
-        4 * playback.call.passage.rate,
-      )
+    may_enter(device.holdings, playback.call.passage, enter)
+  }
+
+  // Whoever is in and has the music stays in, however long they've been silent.
+  claim if device.seat.entry_in(playback) is not none
+      and has_all_of(device.holdings, playback.call.passage) {
+    result == device.seat
   }
 
   passage = playback.call.passage
   if device.seat.entry_in(playback) is some(enter) {
     next = max(enter, playback.position_at(now))
-    reserve = passage.rate * min_reserve_ms / 1000
-    return if has_stretch(device.holdings, passage, next, reserve) { device.seat } else { :out }
+    has_reserve = has_stretch(device.holdings, passage, next, reserve(passage))
+    return if has_reserve { device.seat } else { :out }
   }
 
   if device.clock.is_silent(now) or device.clock.estimate() is none { return :out }
@@ -57,6 +71,37 @@ pub fn next_seat(device: Device, playback: Playback, now: Duration) -> Seat {
   } else {
     :aiming(playback.number, phrase)
   }
+}
+
+// Returns the seat of a device that's back from an outage. The one that it had is no guide, since
+// only the device knows which cues reached it and whether it ran out. `followed` is the `enter`
+// that it's still playing to.
+pub fn seat_on_return(
+  device: Device,
+  playback: Playback,
+  followed: Position?,
+  now: Duration,
+) -> Seat {
+  claim if result.entry_in(playback) is some(enter) {
+    may_enter(device.holdings, playback.call.passage, enter)
+  }
+
+  // Whoever has played on and has the music keeps their place.
+  claim if followed is some(enter)
+      and playback.call.passage.is_phrase_start(enter)
+      and has_all_of(device.holdings, playback.call.passage) {
+    result.entry_in(playback) == enter
+  }
+
+  passage = playback.call.passage
+  enter = followed else first_sustainable_phrase(device, playback, now) else return :out
+
+  // It may have come to a missing piece while its join was on the way.
+  stretch = min(max(playback.position_at(now) - enter, 0) + reserve(passage), passage.length())
+  can_enter = passage.starts_phrase(enter)
+    and has_opening(device.holdings, passage, enter)
+    and has_stretch(device.holdings, passage, enter, stretch)
+  if can_enter { :seated(playback.number, enter) } else { :out }
 }
 
 // A later phrase leaves more time and needs no more music, so this can bisect.

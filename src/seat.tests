@@ -1,5 +1,7 @@
+import ./playback { Call }
 import ./studio {
-  Link, Studio, ann, bo, cleo, dead, entrances, is_in_step, is_top_of_eight, play, studio_with, vic,
+  Link, Studio, ann, bo, cleo, dead, entrances, is_in_step, is_top_of_eight, play, studio_with,
+  track_of, vic,
 }
 
 const modest = Link { pieces_per_second: 45 }
@@ -75,4 +77,21 @@ test "a device that goes quiet with all of the passage isn't made to sit out" {
   studio.player(bo).link = Link {}
   studio.run(5s)
   expect entrances(studio.player(bo)).size == 1
+}
+
+test "a returning device keeps an entry only at a phrase, and with no piece missing since" {
+  passage = Passage.of([track_of("tango", 10)], 0, 0, 15, true) else panic("it has two eights")
+  playback = Playback.announce(1, Call { passage, opens: 0 }, [], 0s) else panic("nobody waits")
+  var device = Device(Holdings(0, 313), 0s)
+  device.confirm([(0, 200), (201, 250)])  // Piece 200 plays 6.4 seconds in.
+  (enter, elapsed, is_kept) = each(
+    (0, 5.9s, true),
+    (0, 6s, false),
+    (0, 6.5s, false),
+    (256, 5s, false),
+    (32_000, 1s, false),
+    (1 << 47, 5s, false),
+  )
+  seat = seat_on_return(device, playback, enter, playback.zero + elapsed)
+  expect seat == if is_kept { Seat.seated(1, enter) } else { :out }
 }

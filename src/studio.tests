@@ -3,7 +3,7 @@
 import json
 import random
 import ./audio
-import ./messages { Cue, Echo, Have, Parcel, Request, Run, TrackFormat }
+import ./messages { Cue, Echo, Have, Join, Parcel, Playing, Request, Run, TrackFormat }
 import ./rehearsal { Outgoing, Payload, Rehearsal, tick_interval }
 import ./roster { Name, Person, Role }
 import ./samples
@@ -20,6 +20,7 @@ pub const dead = Link { percent_lost: 100 }
 pub type Handshake = saying_hello | joining(welcome_due: Duration) | done
 
 pub data Player {
+  instance: Text?,
   link: Link,
   clock_offset: Duration,
   luck: random.Rng,
@@ -70,7 +71,9 @@ fn Player.stay_connected(edit self, now: Duration) {
       @handshake = :joining(now + @link.delay * 2)
       @waiting_since = now
     }
-    :joining(welcome_due) => if now >= welcome_due { @send(:join, now) }
+    :joining(welcome_due) => if now >= welcome_due {
+      @send(:join(Join { instance: @instance, playing: @playing() }), now)
+    }
     :done => {}
   }
 }
@@ -83,7 +86,10 @@ fn Player.hear(edit self, payload: Payload, now: Duration) {
       @cue = cue
       @handshake = :done
       @waiting_since = now
-      if must_confirm { @confirm_all(cue.track, now) }
+      if must_confirm {
+        @send(:have(Have { track: cue.track.id, runs: @runs(cue.track) }), now)
+      }
+
       clock = (now + @clock_offset).micros()
       @send(:echo(Echo { stamp: cue.stamp, received: clock, replied: clock }), now)
     }
@@ -104,13 +110,20 @@ pub fn Player.has(self, piece: Int) -> Bool {
   @cue is some(cue) and @pieces.has((cue.track.id, piece))
 }
 
-fn Player.confirm_all(edit self, track: TrackFormat, now: Duration) {
+fn Player.runs(self, track: TrackFormat) -> List<Run> {
   var runs = List<Run>()
   for piece in 0..track.frames.ceil_div(256) {
     if @has(piece) { runs.push((piece, piece + 1)) }
   }
 
-  @send(:have(Have { track: track.id, runs }), now)
+  runs
+}
+
+fn Player.playing(self) -> Playing? {
+  cue = try @cue
+  play = try cue.play
+  if (play.number, play.enter) == @lost_entry { return none }
+  Playing { number: play.number, enter: try play.enter, runs: @runs(cue.track) }
 }
 
 fn Player.frame_to_play(self, now: Duration) -> Int? {
@@ -143,7 +156,12 @@ pub const ann = 1
 pub const bo = 2
 pub const vic = 3
 
-pub data Studio { server: Rehearsal, players: Map<Int, Player> = Map(), now: Duration = 0s }
+pub data Studio {
+  server: Rehearsal,
+  players: Map<Int, Player> = Map(),
+  now: Duration = 0s,
+  devices_started: Int = 0,
+}
 
 // Invites Cleo the choreographer, the dancers Ann and Bo, and Vic the viewer.
 pub fn Studio.new(capacity: Megabits = 50) -> Studio {
@@ -163,10 +181,26 @@ pub fn studio_with(members: [Size]) -> Studio {
   studio
 }
 
-pub fn Studio.join(edit self, member: Size, link: Link = Link {}, seed: u64 = 0) {
+// Starts a new device for this member.
+pub fn Studio.join(
+  edit self,
+  member: Size,
+  link: Link = Link {},
+  seed: u64 = 0,
+  has_instance: Bool = true,
+) {
+  @devices_started += 1
+  instance = if has_instance { some("device {@devices_started}") } else { none }
   luck = random.new(seed +% u64(member))
-  @players[member] = Player { link, clock_offset: 1h * member + 123ms, luck, waiting_since: @now }
-  @server.connect(member, @now)
+  @players[member] = Player {
+    instance,
+    link,
+    clock_offset: 1h * member + 123ms,
+    luck,
+    waiting_since: @now,
+  }
+
+  @server.connect(member, Join { instance }, @now)
 }
 
 pub fn Studio.player(self, member: Size) -> edit Player {
@@ -183,7 +217,10 @@ pub fn Studio.run(edit self, time: Duration) {
       }
 
       while player.outbound.first() is some((due, session, request)) and due <= @now {
-        if replace(edit player.admitted, session) != session { @server.connect(member, @now) }
+        if request is :join(join) and replace(edit player.admitted, session) != session {
+          @server.connect(member, join, @now)
+        }
+
         @server.receive(member, request, @now)
         _ = player.outbound.pop_front()
       }
