@@ -2,6 +2,7 @@
 import contextlib
 import hmac
 import json
+import math
 import os
 import random
 import selectors
@@ -15,6 +16,7 @@ import zlib
 
 HELLO, WELCOME, REQUEST, NOTICE, PIECE = 1, 2, 3, 4, 5
 PORT = int(os.environ["PORT"])
+MAX_RUNS = 40  # This many always fit in a datagram.
 
 
 def key_of(name):
@@ -25,17 +27,30 @@ def real_time():
     return time.monotonic_ns() // 1000
 
 
+def runs_of(pieces):
+    runs = []
+    for number in sorted(pieces):
+        if runs and runs[-1][1] == number:
+            runs[-1][1] += 1
+        else:
+            runs.append([number, number + 1])
+    return runs
+
+
 class Device:
-    def __init__(self, name, loss=0.0):
+    def __init__(self, name, loss=0.0, port=PORT):
         self.name, self.loss = name, loss
         self.luck = random.Random(name)
         self.skew = self.luck.randrange(10**12)  # Each device's clock has its own zero.
         self.socket = socket.socket(socket.AF_INET, socket.SOCK_DGRAM)
-        self.socket.connect(("127.0.0.1", PORT))
+        self.socket.connect(("127.0.0.1", port))
         self.socket.setblocking(False)
-        self.nonce, self.session, self.cue = os.urandom(8), None, None
-        self.pieces, self.unconfirmed, self.rows = {}, set(), {}
+        self.instance, self.cue = os.urandom(16).hex(), None
+        self.tracks, self.pieces, self.unconfirmed, self.rows = {}, {}, set(), {}
         self.commands, self.action, self.next_retry = 0, None, 0
+        self.heard = []  # For each entry, the positions that it played from and up to.
+        self.stretch, self.has_run_out = None, False
+        self.start_again()
 
     def sign(self, data):
         return hmac.digest(key_of(self.name).encode(), data, "sha256")[:16]
@@ -52,20 +67,40 @@ class Device:
         self.commands += 1
         self.action = action
 
+    def start_again(self):
+        """Leaves the session, and plays on from its last cue until the next one's first."""
+        self.nonce, self.session, self.has_joined = os.urandom(8), None, False
+        self.waiting_since = real_time()
+
+    def join(self):
+        play, fields = self.play(), {}
+        if "enter" in play and not self.has_run_out:
+            opening = self.frame_at(play["enter"]) // 256
+            runs = [run for run in runs_of(self.pieces) if run[0] * 256 < play["to"] and run[1] * 256 > play["from"]]
+            runs.sort(key=lambda run: run[1] <= opening)
+            fields["playing"] = {"number": play["number"], "enter": play["enter"], "runs": runs[:MAX_RUNS]}
+        self.request(type="join", instance=self.instance, **fields)
+
     def tick(self):
-        """Confirms new pieces, and repeats whatever hasn't been answered."""
-        while self.unconfirmed:
-            batch = [self.unconfirmed.pop() for _ in range(min(len(self.unconfirmed), 40))]
-            self.request(type="have", track=self.cue["track"]["id"], runs=[[n, n + 1] for n in batch])
+        """Plays, confirms new pieces, and repeats whatever hasn't been answered."""
+        self.listen()
+        if real_time() - self.waiting_since >= 3_000_000:
+            self.start_again()
+        if self.has_joined and self.unconfirmed:
+            runs, self.unconfirmed = runs_of(self.unconfirmed), set()
+            for at in range(0, len(runs), MAX_RUNS):
+                self.request(type="have", track=self.cue["track"]["id"], runs=runs[at:at + MAX_RUNS])
         if real_time() < self.next_retry:
             return
         self.next_retry = real_time() + 100_000
         if not self.session:
             self.send(HELLO, self.nonce, bytes(8))
-        elif not self.cue:
-            self.request(type="join")
+        elif not self.has_joined:
+            self.join()
         elif self.action and self.cue.get("answer", {}).get("number") != self.commands:
             self.request(type="command", number=self.commands, action=self.action)
+        else:
+            self.action = None
 
     def receive(self):
         data = self.socket.recv(2000)
@@ -74,24 +109,60 @@ class Device:
         kind, session, body = data[0], data[1:9], data[10 + data[9]:-16]
         if self.luck.random() < self.loss:
             return
-        if kind == WELCOME and session == self.nonce:
-            self.session = self.session or body
-        elif kind == PIECE and session == self.session and self.cue:
+        if kind == WELCOME and session == self.nonce and not self.session:
+            self.session, self.waiting_since = body, real_time()
+        elif kind == PIECE and session == self.session and self.has_joined:
             number, checksum = struct.unpack(">II", body[16:24])
             assert body[:16].decode() == self.cue["track"]["id"] and zlib.crc32(body[24:]) == checksum
-            self.pieces[number] = body[24:]
-            self.unconfirmed.add(number)
+            self.keep(number, body[24:])
         elif kind == NOTICE and session == self.session:
             notice = json.loads(body)
             if notice["type"] == "board":
                 self.rows.update((row["name"], row) for row in notice["rows"])
-            elif not self.cue or notice["stamp"] > self.cue["stamp"]:
-                self.cue = notice
+            elif not self.has_joined or notice["stamp"] > self.cue["stamp"]:
+                self.follow(notice)
                 replied = real_time() + self.skew
                 self.request(type="echo", stamp=notice["stamp"], received=received, replied=replied)
 
+    def keep(self, number, samples):
+        self.pieces[number] = samples
+        self.unconfirmed.add(number)
+
+    def follow(self, cue):
+        if not self.has_joined or cue["track"] != self.cue["track"]:
+            self.pieces = self.tracks.setdefault(cue["track"]["id"], {})
+            self.unconfirmed = set(self.pieces)
+        before = self.play()
+        self.cue, self.has_joined, self.waiting_since = cue, True, real_time()
+        if any(self.play().get(field) != before.get(field) for field in ("number", "enter")):
+            self.stretch, self.has_run_out = None, False
+
     def play(self):
         return (self.cue or {}).get("play", {})
+
+    def position(self):
+        elapsed = real_time() + self.skew - self.cue["offset"] - self.play()["zero"]
+        return elapsed * self.cue["track"]["rate"] // 1_000_000
+
+    def frame_at(self, position):
+        play = self.play()
+        return play["from"] + position % (play["to"] - play["from"])
+
+    def listen(self):
+        """Goes through the frames that have come due, and notes in `heard` those that it would play."""
+        play = self.play()
+        if "enter" not in play or self.has_run_out:
+            return
+        due = min(self.position(), play.get("stop", math.inf))
+        if not self.stretch:
+            self.stretch = [max(due, play["enter"])] * 2
+            self.heard.append(self.stretch)
+        while self.stretch[1] < due:
+            frame = self.frame_at(self.stretch[1])
+            if frame // 256 not in self.pieces:
+                self.has_run_out = True
+                return
+            self.stretch[1] += min(256 - frame % 256, play["to"] - frame, due - self.stretch[1])
 
     def real_time_of(self, position):
         """Returns when this device would play a position, on the machine's own clock."""
@@ -120,8 +191,8 @@ def run_until(devices, is_done, seconds=40):
 
 
 @contextlib.contextmanager
-def server(roles, track, samples, options=()):
-    """Runs the server on one stereo track at 44.1 kHz, and checks that it stops cleanly."""
+def server(roles, track, samples, options=(), port=PORT):
+    """Runs the server on one stereo track at 44.1 kHz, yields its port, and checks that it stops cleanly."""
     with tempfile.TemporaryDirectory() as folder:
         people = [{"name": name, "role": role, "key": key_of(name)} for name, role in roles.items()]
         with open(f"{folder}/people.json", "w") as file:
@@ -132,11 +203,12 @@ def server(roles, track, samples, options=()):
             file.setparams((2, 2, 44100, 0, "NONE", ""))
             file.writeframes(samples)
 
-        command = [os.environ["PROGRAM"], "--listen", f"127.0.0.1:{PORT}", "--folder", folder, *options]
+        command = [os.environ["PROGRAM"], "--listen", f"127.0.0.1:{port}", "--folder", folder, *options]
         process = subprocess.Popen(command, stdout=subprocess.PIPE)
         try:
-            assert process.stdout.readline().startswith(b"listening on")
-            yield process
+            line = process.stdout.readline()
+            assert line.startswith(b"listening on")
+            yield int(line.rpartition(b":")[2])
             process.terminate()
             assert process.wait(10) == 0
         finally:

@@ -31,7 +31,7 @@ def has_started():
     return all(device.play() for device in devices if device is not vic)
 
 
-with server(roles, {"name": "suite", "bpm": 120}, samples, ["--uplink", "300"]) as process:
+with server(roles, {"name": "suite", "bpm": 120}, samples, ["--uplink", "300"]):
     devices = [Device(name) for name in roles]
     cleo, vic = devices[:2]
     began = time.monotonic()

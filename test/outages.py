@@ -1,0 +1,164 @@
+#!/usr/bin/env python3
+"""Connections that go dead and come back. The cases run side by side, each with its own server."""
+import multiprocessing
+import random
+
+from device import Device, real_time, run_until, server
+
+SECOND, EIGHT, PIECES = 44_100, 176_400, 5513
+LOOP = {"do": "play", "track": "waltz", "from": {"eight": 1}, "to": {"eight": 8}, "loops": True}
+roles = {"cleo": "choreographer", "ann": "dancer", "bo": "dancer"}
+samples = random.Random(1).randbytes(32 * SECOND * 4)
+
+
+class Watched(Device):
+    """Remembers what it sends and what it's told to play, and checks each entry that it's given."""
+
+    def __init__(self, name, port, room=PIECES):
+        super().__init__(name, port=port)
+        self.room, self.sent, self.plays = room, [], []
+
+    def send(self, *datagram):
+        self.sent.append(datagram)
+        super().send(*datagram)
+
+    def keep(self, number, samples):
+        if number < self.room:
+            super().keep(number, samples)
+
+    def follow(self, cue):
+        super().follow(cue)
+        play = self.play()
+        if play != (self.plays[-1] if self.plays else {}):
+            self.plays.append(play)
+            if "enter" in play:
+                opening = range(play["enter"], play["enter"] + 4 * SECOND)
+                assert all(self.frame_at(at) // 256 in self.pieces for at in [*opening[::100], opening[-1]])
+
+
+def wait(devices, seconds):
+    end = real_time() + seconds * 1_000_000
+    run_until(devices, lambda: real_time() >= end)
+
+
+def cut_off(devices, dropped, seconds):
+    for device in dropped:
+        device.loss = 1
+    wait(devices, seconds)
+    for device in dropped:
+        device.loss = 0
+
+
+def stocked(port, names=roles):
+    devices = [Watched(name, port) for name in names]
+    run_until(devices, lambda: all(len(device.pieces) == PIECES for device in devices))
+    return devices
+
+
+def mid_loop(devices):
+    cleo = devices[0]
+    cleo.command(LOOP)
+    run_until(devices, lambda: cleo.play() and cleo.position() >= 4.5 * SECOND)
+    return devices
+
+
+def check_unbroken(devices):
+    """They were all told one and the same thing, and have played every frame of it, in step."""
+    for device in devices:
+        assert device.plays == [devices[0].play()] and "stop" not in device.play(), device.plays
+        position = device.position()
+        device.listen()
+        [(first, last)] = device.heard
+        assert first == 0 and last >= position
+    times = [device.real_time_of(0) for device in devices]
+    assert max(times) - min(times) < 20_000
+
+
+def plays_through(port, names, seconds):
+    everyone = mid_loop(stocked(port))
+    cut_off(everyone, [device for device in everyone if device.name in names], seconds)
+    wait(everyone, 10)
+    assert all(device.has_joined for device in everyone)
+    check_unbroken(everyone)
+
+
+def moves_and_is_replayed(port):
+    everyone = _, ann, _ = mid_loop(stocked(port))
+    cut_off(everyone, [ann], 5)
+    replayer = Device("ann", port=port)
+    replayer.socket, ann.socket = ann.socket, replayer.socket
+    run_until(everyone, lambda: ann.has_joined)
+    session = ann.session
+    for datagram in list(ann.sent):
+        replayer.send(*datagram)
+        wait(everyone, 0.001)
+    wait(everyone, 5)
+    assert ann.session == session
+    check_unbroken(everyone)
+
+
+def misses_a_pause(port):
+    everyone = cleo, ann, _ = mid_loop(stocked(port))
+    cut_off(everyone, [ann], 1)
+    cleo.command({"do": "pause"})
+    cut_off(everyone, [ann], 5)
+    run_until(everyone, lambda: ann.has_joined)
+    assert not ann.play()
+    cleo.command({"do": "resume"})
+    run_until(everyone, lambda: all(device.play() and device.position() > EIGHT + SECOND for device in everyone))
+    for device in everyone:
+        assert device.play() == cleo.play() and device.play()["enter"] == EIGHT
+        assert device.heard[-1][0] == EIGHT < device.heard[-1][1]
+
+
+def runs_out(port):
+    cleo, bo = stocked(port, ["cleo", "bo"])
+    ann = Watched("ann", port, room=2 * EIGHT // 256 + 1)
+    everyone = mid_loop([cleo, ann, bo])
+    cut_off(everyone, [ann], 6)
+    assert ann.heard == [[0, ann.room * 256]]
+    ann.room = PIECES
+    run_until(everyone, lambda: ann.play().get("enter"))
+    enter = ann.play()["enter"]
+    assert enter % EIGHT == 0 and enter >= 3 * EIGHT
+    run_until(everyone, lambda: ann.heard[-1][1] > enter + SECOND)
+    assert ann.heard[-1][0] == enter
+    check_unbroken([cleo, bo])
+
+
+def is_replaced(port):
+    cleo, old, bo = stocked(port)
+    ann = Watched("ann", port, room=0)
+    ann.socket, ann.skew = old.socket, old.skew + 3_600_000_000
+    everyone = [cleo, ann, bo]
+    run_until(everyone, lambda: ann.has_joined)
+    assert "offset" not in ann.cue
+    cleo.command(LOOP)
+    run_until(everyone, lambda: cleo.rows["ann"]["holding_up"])
+    wait(everyone, 2)
+    assert not bo.plays and cleo.rows["ann"]["percent"] == 0
+    ann.room = PIECES
+    run_until(everyone, lambda: ann.play() and ann.position() > SECOND)
+    check_unbroken(everyone)
+
+
+def run(case, *arguments):
+    with server(roles, {"name": "waltz", "bpm": 120}, samples, port=0) as port:
+        case(port, *arguments)
+    print(case.__name__, *arguments, flush=True)
+
+
+cases = [
+    (plays_through, ["ann"], 3.5),
+    (plays_through, ["ann"], 25),
+    (plays_through, ["ann", "bo"], 3.5),
+    (plays_through, ["cleo", "ann", "bo"], 10),
+    (moves_and_is_replayed,),
+    (misses_a_pause,),
+    (runs_out,),
+    (is_replaced,),
+]
+
+if __name__ == "__main__":
+    with multiprocessing.Pool(len(cases)) as pool:
+        pool.starmap(run, cases)
