@@ -25,6 +25,8 @@ const tracks = """
   ]}
   """
 
+const have_it_all = `{"type":"have","track":"10fb737876a4e5fe","runs":[[0,63]]}`
+
 fn key_of(name: Name) -> Key { "the secret key of {name}" }
 
 fn with_server(scenario: fn()) {
@@ -50,21 +52,21 @@ fn sealed(name: Name, kind: Kind, session: u64, body: [u8]) -> List<u8> {
   Envelope { kind, session, name, body: copy body }.seal(key_of(name))
 }
 
-fn hello(name: Name) -> List<u8> { sealed(name, :hello, 77, [u8(0); 8]) }
+fn hello(name: Name, nonce: u64 = 77) -> List<u8> { sealed(name, :hello, nonce, [u8(0); 8]) }
 
-fn ticket_for(name: Name, address: Str) -> u64 {
-  reply = send(address, hello(name))
+fn ticket_for(name: Name, address: Str, nonce: u64 = 77) -> u64 {
+  reply = send(address, hello(name, nonce))
   expect reply.size <= hello(name).size
   welcome = envelope.open(reply, key_of) else panic("no welcome came")
-  expect welcome.kind == :welcome and welcome.session == 77 and welcome.name == name
+  expect welcome.kind == :welcome and welcome.session == nonce and welcome.name == name
   welcome.body.be64(0) else panic("a welcome has a ticket")
 }
 
 // One end of a session.
 type Caller { name: Name, address: Text, session: u64 }
 
-fn Caller.new(name: Name, address: Str) -> Caller {
-  Caller { name, address, session: ticket_for(name, address) }
+fn Caller.new(name: Name, address: Str, nonce: u64 = 77) -> Caller {
+  Caller { name, address, session: ticket_for(name, address, nonce) }
 }
 
 // Sends a request, and returns the next notice, passing over any pieces.
@@ -93,6 +95,33 @@ fn Caller.echo(self, cue: Cue) -> Cue {
   }))) else panic("no cue came")
 
   next
+}
+
+// Sends a datagram, and returns the body of the next one of this kind and session, if it comes
+// soon.
+fn send_for(address: Str, datagram: [u8], kind: Kind, session: u64) -> List<u8>? {
+  var reply = send(address, datagram)
+  for _ in 0..400 {
+    opened = try envelope.open(reply, key_of)
+    if opened.kind == kind and opened.session == session { return opened.body }
+    reply = send(address, [])
+  }
+
+  none
+}
+
+// Sets its clock, and returns the number of the first piece that it's sent.
+fn Caller.first_piece(self) -> u32? {
+  echoes = [1, 2, 3].map(stamp => {
+    sealed(@name, :request, @session, json.encode(Request.echo(Echo {
+      stamp,
+      received: 0,
+      replied: 0,
+    })))
+  })
+
+  for echo in echoes[..2] { _ = send(@address, echo) }
+  send_for(@address, echoes[2], :piece, @session)?.be32(16)
 }
 
 // Reads what has piled up at an address. Returns true if nothing more comes after that.
@@ -168,6 +197,26 @@ test "a new session ends the old one, which a replay can't bring back" {
     expect Caller("ann", "studio").join() is not none
     expect falls_quiet("home")
     expect first.join() is none
+  })
+}
+
+test "a replacement isn't credited with a late confirmation from the old device at its address" {
+  with_server(() => {
+    replaced = Caller("ann", "home", nonce: 1)
+    replacement = Caller("ann", "home", nonce: 2)
+    expect replacement.join() is not none
+    _ = send("home", sealed("ann", :request, replaced.session, have_it_all))
+    expect replacement.first_piece() == 0
+  })
+}
+
+test "a join that never arrived can't be used later to take over a session" {
+  with_server(() => {
+    ann = Caller("ann", "home")
+    expect ann.join() is not none
+    abandoned = Caller("ann", "studio")
+    wait(10s)
+    expect abandoned.join() is none
   })
 }
 
