@@ -220,6 +220,60 @@ test "a join that never arrived can't be used later to take over a session" {
   })
 }
 
+type Place = home | studio
+
+// Another device of Ann's gets a ticket, before or after the one that she's using has joined.
+type Fate = joined_before | lost_before | lost_after
+type OtherDevices = List<(Place, Fate)> where it.size <= 4
+
+test "no replay of what her other devices sent disturbs a dancer's session" (others: OtherDevices) {
+  with_server(() => {
+    var recorded = List<List<u8>>()
+    for nonce, (place, fate) in others {
+      if fate is :lost_after { continue }
+      datagrams = attempt_at(place, u64(nonce))
+      if fate is :joined_before { send_each(place, datagrams) }
+      recorded.append(datagrams)
+    }
+
+    ann = ann_at(:home, 77)
+    _ = send("home", sealed("ann", :request, ann.session, `{"type":"join","instance":"hers"}`))
+    for nonce, (place, fate) in others {
+      if fate is :lost_after { recorded.append(attempt_at(place, u64(nonce))) }
+    }
+
+    // Any sooner, and a later device's join would just be one that's slow to arrive.
+    if others.any(((_, fate)) => fate is :lost_after) { wait(10s) }
+    for place in Place.all { send_each(place, recorded) }
+    expect ann.first_piece() == 0
+  })
+}
+
+// Gets a ticket at an address where an earlier session's datagrams may have piled up.
+fn ann_at(place: Place, nonce: u64) -> Caller {
+  welcome = send_for(place.name, hello("ann", nonce), :welcome, nonce)
+  Caller {
+    name: "ann",
+    address: place.name,
+    session: welcome?.be64(0) else panic("no welcome came"),
+  }
+}
+
+// Returns all that a device with the whole track sends as it joins. Only its hello has arrived.
+fn attempt_at(place: Place, nonce: u64) -> List<List<u8>> {
+  session = ann_at(place, nonce).session
+  join = "\{\"type\":\"join\",\"instance\":\"other {nonce}\"}"
+  [
+    hello("ann", nonce),
+    sealed("ann", :request, session, join),
+    sealed("ann", :request, session, have_it_all),
+  ]
+}
+
+fn send_each(place: Place, datagrams: [List<u8>]) {
+  for datagram in datagrams { _ = send(place.name, datagram) }
+}
+
 test "a session doesn't outlive 30 seconds of silence, or a restart" {
   with_server(() => {
     ann = Caller("ann", "home")
