@@ -23,7 +23,7 @@ A device talks to the server in UDP datagrams of at most 1,200 bytes. Any of the
 Numbers in bytes are big-endian.
 
 ## Joining
-Send a hello, with eight fresh random bytes in place of a session, and repeat it until a welcome comes back with the same eight. The welcome's ticket is good only at the address that it was sent to.
+Send a hello, with eight fresh random bytes in place of a session, and repeat it until a welcome comes back with the same eight. The welcome's ticket is good only at the address that it was sent to, and for five to ten seconds.
 
 Then send a join, with the first welcome's ticket as its session. Repeat it until a cue comes, and send no other request before that.
 

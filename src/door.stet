@@ -9,6 +9,14 @@ import ./roster { Person }
 
 const ticket_size = 8
 
+// A ticket ends with a seal of this many bits. The rest is a tag that comes from the hello, so
+// that two devices at one address don't share a session.
+const seal_bits = 40
+
+// A ticket is good for the period that it's made in and the next, so that a join which was lost
+// can't be replayed later.
+const ticket_period = 5s
+
 type Session { id: u64, address: net.Peer }
 
 // Counting a person's sessions makes each ticket good for just one of them.
@@ -28,18 +36,18 @@ pub fn Door.new(people: [Person], secret: [u8]) -> Door {
 }
 
 // Returns none for a datagram that should be ignored.
-pub fn Door.admit(edit self, datagram: [u8], sender: net.Peer) -> Arrival? {
+pub fn Door.admit(edit self, datagram: [u8], sender: net.Peer, now: Duration) -> Arrival? {
   opened = try envelope.open(datagram, name => @guests[try @find(name)].person.key)
   member = try @find(opened.name)
   edit guest = @guests[member]
   match opened.kind {
-    :hello => :hello(try guest.welcome(@secret, opened, sender))
+    :hello => :hello(try guest.welcome(@secret, opened, sender, now))
     :request => {
       request = try json.try_decode<Request>(try opened.body.utf8())
       session = Session { id: opened.session, address: sender }
       opens_session = guest.session != session
       if opens_session {
-        if guest.ticket(@secret, sender) != session.id { return none }
+        if not guest.has_ticket_for(@secret, session, now) { return none }
         guest.session = session
         guest.sessions_opened += 1
       }
@@ -65,14 +73,31 @@ pub fn Door.address(self, outgoing: Outgoing) -> Datagram {
 fn Door.find(self, name: Str) -> Size? { @guests.find_where(guest => guest.person.name == name) }
 
 // The sender's address may be forged, so a welcome is no larger than the hello that it answers.
-fn Guest.welcome(self, secret: [u8], hello: Envelope, sender: net.Peer) -> Datagram? {
+fn Guest.welcome(
+  self,
+  secret: [u8],
+  hello: Envelope,
+  sender: net.Peer,
+  now: Duration,
+) -> Datagram? {
   if hello.body.size != ticket_size { return none }
-  ticket = (try @ticket(secret, sender)).be_bytes()
+  tag = tag_of(try sha256.hmac_bytes(secret, hello.session.be_bytes()).be64(0))
+  ticket = (try @ticket(secret, sender, tag, now)).be_bytes()
   welcome = Envelope { ..hello, kind: :welcome, body: copy ticket[..] }
   Datagram { to: sender, bytes: welcome.seal(@person.key) }
 }
 
+fn Guest.has_ticket_for(self, secret: [u8], session: Session, now: Duration) -> Bool {
+  [now, now - ticket_period].any(
+    made => @ticket(secret, session.address, tag_of(session.id), made) == session.id
+  )
+}
+
+fn tag_of(bits: u64) -> u64 { (bits >> seal_bits) << seal_bits }
+
 // A ticket is worked out and not stored, so a hello that someone replays changes nothing.
-fn Guest.ticket(self, secret: [u8], address: net.Peer) -> u64? {
-  sha256.hmac_bytes(secret, "{@sessions_opened} {try address.endpoint()} {@person.name}").be64(0)
+fn Guest.ticket(self, secret: [u8], address: net.Peer, tag: u64, made: Duration) -> u64? {
+  period = made / ticket_period
+  terms = "{tag} {period} {@sessions_opened} {try address.endpoint()} {@person.name}"
+  tag | ((try sha256.hmac_bytes(secret, terms).be64(0)) >> (64 - seal_bits))
 }

@@ -38,7 +38,7 @@ fn serve(socket: net.Socket, edit door: Door, edit state: Rehearsal) {
     match tasks.limit_waits(patience, () => Udp.receive(socket, edit datagram, max_datagram_size)) {
       :ok(_, sender) => {
         arrived = Clock.monotonic() - began
-        match door.admit(datagram, sender) else continue {
+        match door.admit(datagram, sender, arrived) else continue {
           :hello(welcome) => send_all(socket, [welcome])
           :request(member, request, opens_session) => {
             if opens_session {

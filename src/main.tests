@@ -190,6 +190,15 @@ test "a ticket is no good at another address, or for another person" {
   })
 }
 
+test "a ticket is still good after nearly five seconds, whenever it was made" {
+  with_server(() => {
+    wait(1s * each(0..5))
+    ann = Caller("ann", "home")
+    wait(4.9s)
+    expect ann.join() is not none
+  })
+}
+
 test "a new session ends the old one, which a replay can't bring back" {
   with_server(() => {
     first = Caller("ann", "home")
