@@ -1,5 +1,5 @@
 // Rehearsals in which a connection goes dead, and comes back.
-import ./messages { Answer }
+import ./messages { Answer, Join, Playing }
 import ./studio {
   Link, Studio, ann, bo, cleo, dead, entrances, is_in_step, is_top_of_eight, pause, play, resume,
   studio_with,
@@ -151,6 +151,17 @@ test "a replacement is credited with neither the pieces nor the clock of the old
   expect every piece in 0..125 { studio.player(ann).has(piece) }
   studio.run(10s)
   for member in company { expect_unbroken(studio, member) }
+}
+
+test "what a device was playing before the server restarted gives it no entry" {
+  var studio = mid_loop()
+  studio.join(ann, dead)
+  playing = Playing { number: 1, enter: 0, runs: [(0, 2000)] }
+  for _ in 0..2 {
+    studio.server.connect(ann, Join { instance: "from before", playing }, studio.now)
+    studio.run(200ms)
+    expect studio.player(ann).last_sent?.play is some(it) and it.enter is none
+  }
 }
 
 test "a device that gives no instance starts afresh in each session, and rejoins at an eight" {

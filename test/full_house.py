@@ -59,3 +59,15 @@ with server(roles, {"name": "suite", "bpm": 120}, samples):
     gaps = [later - earlier for earlier, later in itertools.pairwise(sorted(stamps))]
     print(f"Beside 98 struggling viewers, a dancer's cues come every {statistics.median(gaps) / 1000} ms")
     assert statistics.median(gaps) < 200_000 and ann.play()["enter"] == 0
+
+    # They all come back from an outage at once.
+    playing = ann.play()
+    for device in devices:
+        device.loss = 1
+    run_until(devices, lambda: not any(device.has_joined for device in devices))
+    for device in devices:
+        device.loss = 0
+    began = time.monotonic()
+    run_until(devices, lambda: all(device.has_joined for device in devices))
+    print(f"100 devices were back after {time.monotonic() - began:.1f} s")
+    assert ann.play() == playing and not ann.has_run_out
