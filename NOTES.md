@@ -1,5 +1,8 @@
 # Notes
 
+## Open questions
+- While a dancer is cut off, the server knows only what she has confirmed. If an outage takes the last confirmations of every required dancer, it looks as though they've all run out, and the music stops, against rule 8. Should it play on instead whenever they're all silent, even if they really have run out? Here it stops.
+
 ## Rules that must always hold
 1. A start is announced only when every required dancer has confirmed the opening stretch.
 2. A loop uses exactly the same samples every time around, and never drifts.
@@ -25,6 +28,7 @@
 - A track's last count ends where its audio does, and calling its last eight takes as many counts as there are.
 - When the uplink is full, the passage goes first to those who are required, and then to the rest of the company. They then get the rest of the track, and viewers get only what's left after that.
 - Only the track that was last called is sent, which at first is the first in the list.
-- A person has one device at a time, and a new one replaces the old.
+- A person has one device at a time, and a new one replaces the old. A new device's join may arrive up to ten seconds late and still do that.
+- A device that missed the cue for its entry, in an outage that made it say hello again, comes in at the next phrase that it can.
 - There can be 100 people, of whom at least one is a choreographer. Tempos are from 20 to 400, to three decimal places.
 - A mistake in the folder, such as a tempo change that's past the end of its track, stops the server from starting, with exit code 2. Changes to the folder need a restart.

@@ -1,6 +1,6 @@
 # Rehearsal Tracks in Step
 
-A UDP server that delivers rehearsal music to dancers in different places, and starts, loops or pauses everyone together. The choreographer calls passages by counts of eight, and sees who is holding things up. A device that falls behind sits out, and rejoins at a later phrase.
+A UDP server that delivers rehearsal music to dancers in different places, and starts, loops or pauses everyone together. The choreographer calls passages by counts of eight, and sees who is holding things up. A device that falls behind sits out, and rejoins at a later phrase. One that has the music plays straight through an outage of under 30 seconds.
 
 This is the server alone. PROTOCOL.md says how a device talks to it, and test/device.py is a small one that makes no sound.
 
@@ -37,9 +37,10 @@ Datagrams are signed but not encrypted. All of the tracks are kept in memory, an
 - **Loops.** Every lap has the same frames, and the time of any position is right to a microsecond, however many laps have gone by. Once a start is decided, its boundaries and its time never move. Playing to them is up to the device.
 - **Viewers.** A viewer can't be required, and the state of a viewer's device has no effect on when a start is picked or how soon a pause falls. That viewers take no bandwidth or processor time from the dancers is only tested.
 - **Rejoining.** A device is only told to enter at the top of a phrase whose first four seconds it has confirmed. Finding a track's phrases is only tested.
+- **Outages.** A device that's in, and has confirmed the whole passage, isn't made to sit out, and keeps the entry that it's known to be playing to when it comes back. Opening a session changes nothing about anyone else. With another `instance`, or none, it starts with no clock, no pieces and no entry. Remembering a device for long enough, recognizing it and reading its entry from its join are only tested, and so is the result that nobody hears a gap.
 - **Counts.** Each count is at the frame nearest to where the tempo map puts it, and a passage runs from the start of its first count to the end of its last. Reading a command into those two counts is only tested.
 - **Control.** No request changes what plays, or who is required, unless it's a choreographer's. Telling whose it is, by signatures and sessions, is only tested.
 - **Crashes.** No index or arithmetic in this program's own code can fail. A few assumptions, each written as a `panic`, are checked as it runs.
 
 ## What's only tested
-Besides those named above: estimating clocks, pacing and resending, sitting out and holding the music, the board, and reading files. The tests run simulated devices on slow, lossy and dead paths, and compare what each would hear. One checks that the dancers get the very same datagrams whatever happens to a viewer. The scripts in test/ run the built server with 100 devices and an hour-long track, on one machine. It hasn't been tried over real home connections.
+Besides those named above: estimating clocks, pacing and resending, sitting out and holding the music, replayed datagrams, the board, and reading files. The tests run simulated devices on slow, lossy and dead paths, and compare what each would hear. One checks that the dancers get the very same datagrams whatever happens to a viewer. The scripts in test/ run the built server through outages, and with 100 devices and an hour-long track, on one machine. It hasn't been tried over real home connections.
