@@ -28,7 +28,38 @@ pub type Refusal =
   | no_such_person
   | is_viewer
 
+// How many of the track's counts come before the call's first.
+spec fn Play.counts_before(self) -> Int { 8 * (@from.eight - 1) + (@from.count else 1) - 1 }
+
+// How many of the track's counts have gone by when the call ends.
+spec fn Play.counts_through(self, track: Track) -> Int {
+  count = @to.count else return min(8 * @to.eight, track.grid.counts())
+  8 * (@to.eight - 1) + count
+}
+
+// The call isn't backward, and the track has each eight and count that it names.
+spec fn Play.fits(self, track: Track) -> Bool {
+  max(@counts_before(), 8 * (@to.eight - 1)) < @counts_through(track) <= track.grid.counts()
+}
+
+pub spec fn Play.asks_for(self, call: Call, tracks: [Track]) -> Bool {
+  tracks.get(call.passage.track) is some(track)
+    and track.name == @track
+    and @fits(track)
+    and call.passage.from == track.grid.edges[@counts_before()]
+    and call.passage.to == track.grid.edges[@counts_through(track)]
+    and call.passage.rate == track.audio.rate
+    and call.passage.loops == @loops
+    and call.opens == 0
+}
+
 pub fn Play.call(self, tracks: [Track]) -> Call fails Refusal {
+  claim if succeeds { @asks_for(result, tracks) }
+  claim match tracks.first_where(track => track.name == @track) {
+    some(track) => if @fits(track) { succeeds } else { fails :no_such_counts }
+    none => fails :no_such_track
+  }
+
   track = tracks.find_where(track => track.name == @track) else fail :no_such_track
   first = count_index(@from.eight, @from.count else 1)
   var last = count_index(@to.eight, @to.count else counts_per_eight)

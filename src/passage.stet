@@ -24,6 +24,9 @@ pub type Passage {
 } where from < to
   claim @phrases.first() == 0
   claim every phrase in @phrases { phrase < @to - @from }
+  claim every i in 0..@phrases.size {
+    every j in 0..i { @phrases[j] < @phrases[i] }
+  }
 
 // Returns the passage from the start of one count to the end of another, if the track has them.
 pub fn Passage.of(tracks: [Track], track: Size, first: Size, last: Size, loops: Bool) -> Passage? {
@@ -35,6 +38,14 @@ pub fn Passage.of(tracks: [Track], track: Size, first: Size, last: Size, loops: 
       and passage.track == track
       and passage.rate == tracks[track].audio.rate
       and passage.loops == loops
+  }
+
+  // Its phrases start at its top and at each count of one, and nowhere else.
+  claim if result is some(passage) {
+    every frame in passage.from..passage.to {
+      passage.is_phrase_start(frame - passage.from)
+        == (frame == passage.from or tracks[track].grid.starts_an_eight(frame))
+    }
   }
 
   edges = tracks[track].grid.edges
@@ -98,6 +109,7 @@ pub fn Passage.starts_phrase(self, at: Position) -> Bool {
 // Returns the start of the phrase that a position is in.
 pub fn Passage.phrase_around(self, at: Position) -> Position {
   claim result <= at and @is_phrase_start(result)
+  claim every later in result + 1..at + 1 { not @is_phrase_start(later) }
 
   within_lap = at % @length()
   phrase = @phrases.last_where(phrase => phrase <= within_lap) else panic("a phrase starts at 0")
@@ -107,6 +119,11 @@ pub fn Passage.phrase_around(self, at: Position) -> Position {
 // Returns the first phrase that starts at this position or later.
 pub fn Passage.phrase_from(self, at: Position) -> Position? {
   claim if result is some(start) { start >= at and @is_phrase_start(start) and @reaches(start) }
+  claim every other: Size {
+    if other >= at and @is_phrase_start(other) and @reaches(other) {
+      result is some(start) and start <= other
+    }
+  }
 
   within_lap = at % @length()
   start = at - within_lap + (@phrases.first_where(phrase => phrase >= within_lap) else @length())

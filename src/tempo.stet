@@ -69,6 +69,11 @@ pub fn Grid.of(map: TempoMap, rate: SampleRate, frames: Frame) -> Grid? {
 
 pub fn Grid.counts(self) -> Int { @edges.size - 1 }
 
+// A count of one falls on this frame.
+pub spec fn Grid.starts_an_eight(self, frame: Int) -> Bool {
+  any count in 0..@counts() { count % 8 == 0 and @edges[count] == frame }
+}
+
 // Returns the number of the eight that a frame is in, which is 0 during the lead-in.
 pub fn Grid.eight_at(self, frame: Frame) -> Int {
   @edges.partition_point(edge => edge <= frame).ceil_div(counts_per_eight)
