@@ -22,14 +22,23 @@ pub type Stage {
 
 pub fn Stage.new() -> Stage { Stage {} }
 
+// Nothing more will start until the choreographer says so.
+pub spec fn Stage.is_held(self, now: Duration) -> Bool {
+  @plan is :paused(_) or (@plan is :nothing and @playback?.is_over(now) != false)
+}
+
 pub fn Stage.play(edit self, take call: Call, members: [Member], now: Duration) {
   _ = @stop_music(members, now)
   @plan = :waiting(call)
 }
 
 pub fn Stage.pause(edit self, members: [Member], now: Duration) {
-  interrupted = @stop_music(members, now)
-  if @plan is :waiting(call) {
+  claim @is_held(now)
+  claim if old @plan is :waiting(call) | :paused(call) { @plan == :paused(call) }
+
+  // A passage that will end before the pause falls is held too, or it could start again by itself.
+  interrupted = @stop_music(members, now) else @playback?.resumption(now)
+  if @plan is :waiting(call) | :paused(call) {
     @plan = :paused(call)
   } else if interrupted is some(call) {
     @plan = :paused(call)
@@ -57,6 +66,8 @@ fn Stage.stop_music(edit self, members: [Member], now: Duration) -> Call? {
 // There's no point in playing on once every required dancer has dropped out. So this stops the
 // music, to start again from the same phrase when they're ready.
 pub fn Stage.hold_if_deserted(edit self, members: [Member], now: Duration) {
+  claim if (old self).is_held(now) { self == old self }
+
   playback = @playback else return
   if @plan is not :nothing or not is_deserted(playback, members) { return }
   @play(playback.resumption(now) else return, members, now)
@@ -85,6 +96,8 @@ pub fn Stage.review(edit self, members: [Member], now: Duration) {
   claim if old @playback is none and old @plan is :waiting(call) {
     (@playback is none) == (common_start(members, call.passage, call.opens, now) is none)
   }
+
+  claim if (old self).is_held(now) { @is_held(now) and @plan == old @plan }
 
   if @playback is some(playback) and not playback.is_over(now) { return }
   @playback = none

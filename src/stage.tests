@@ -1,0 +1,29 @@
+import ./studio { Link, ann, bo, cleo, pause, play, resume, studio_with }
+
+test "a pause in a passage's last moments holds, though every dancer then drops out" {
+  var studio = studio_with([cleo, ann, bo])
+  studio.command(play("tango", 1, 1))
+  studio.run_until(10s, it => it.player(cleo).heard.size == 370)  // of 400
+  studio.command(pause)
+  for dancer in [ann, bo] { studio.join(dancer) }
+  studio.run(10s)
+  expect studio.player(cleo).heard.size == 400
+
+  studio.command(resume)
+  studio.run(10s)
+  expect studio.player(cleo).heard.size == 800
+}
+
+test "a second pause that falls sooner than the first keeps the call that's held" {
+  var studio = studio_with([cleo, ann])
+  studio.join(bo, Link { delay: 300ms })
+  studio.command(play("waltz", 1, 2, loops: true))
+  studio.run_until(20s, it => it.player(cleo).heard.size == 100)
+  for action in [play("waltz", 5, 5), pause, `{"do": "excuse", "name": "bo"}`, pause, resume] {
+    studio.command(action)
+    studio.run(100ms)
+  }
+
+  studio.run_until(10s, it => it.player(cleo).cue?.play?.number == 2)
+  expect studio.player(cleo).cue?.play?.from == 128_000
+}
