@@ -29,6 +29,6 @@
 - When the uplink is full, the passage goes first to those who are required, and then to the rest of the company. They then get the rest of the track, and viewers get only what's left after that.
 - Only the track that was last called is sent, which at first is the first in the list.
 - A person has one device at a time, and a new one replaces the old. A new device's join may arrive up to ten seconds late and still do that.
-- A device that missed the cue for its entry, in an outage that made it say hello again, comes in at the next phrase that it can.
+- A device that missed the cue for its entry, in an outage that made it say hello again, comes in at the next phrase that it can. If none is left it stays silent, but as long as it has the music it doesn't count as out.
 - There can be 100 people, of whom at least one is a choreographer. Tempos are from 20 to 400, to three decimal places.
 - A mistake in the folder, such as a tempo change that's past the end of its track, stops the server from starting, with exit code 2. Changes to the folder need a restart.

@@ -15,14 +15,21 @@ const min_reserve_ms = 500
 const horizon_seconds = 600
 
 // A device that's aiming is sent the music from that phrase on, but hasn't been told to enter yet.
+// One that's too late has the music, but an outage kept its entry from it until no phrase was left.
 // `playback` is the number of the one that the seat is in.
 pub type Seat =
   | out
   | aiming(playback: Int, phrase: Position)
   | seated(playback: Int, enter: Position)
+  | too_late(playback: Int)
 
 pub fn Seat.entry_in(self, playback: Playback) -> Position? {
   if self is :seated(number, enter) and number == playback.number { enter } else { none }
+}
+
+// It hasn't dropped out, so the music goes on for it.
+pub fn Seat.is_in(self, playback: Playback) -> Bool {
+  self is :seated(number, _) | :too_late(number) and number == playback.number
 }
 
 // Returns the first position that the device is expected to play from now on.
@@ -51,11 +58,11 @@ pub fn next_seat(device: Device, playback: Playback, now: Duration) -> Seat {
   }
 
   // Whoever is in and has the music stays in, however long they've been silent.
-  claim if device.seat.entry_in(playback) is not none
-      and has_all_of(device.holdings, playback.call.passage) {
+  claim if device.seat.is_in(playback) and has_all_of(device.holdings, playback.call.passage) {
     result == device.seat
   }
 
+  if device.seat == :too_late(playback.number) { return device.seat }
   passage = playback.call.passage
   if device.seat.entry_in(playback) is some(enter) {
     next = max(enter, playback.position_at(now))
@@ -93,8 +100,18 @@ pub fn seat_on_return(
     result.entry_in(playback) == enter
   }
 
+  // Whoever was in and has the music is still in, even if no cue told them so.
+  claim if followed is none
+      and device.seat.is_in(playback)
+      and has_all_of(device.holdings, playback.call.passage) {
+    result.is_in(playback)
+  }
+
   passage = playback.call.passage
-  enter = followed else first_sustainable_phrase(device, playback, now) else return :out
+  enter = followed else first_sustainable_phrase(device, playback, now) else {
+    has_rest = has_stretch(device.holdings, passage, playback.position_at(now), passage.length())
+    return if device.seat.is_in(playback) and has_rest { :too_late(playback.number) } else { :out }
+  }
 
   // It may have come to a missing piece while its join was on the way.
   stretch = min(max(playback.position_at(now) - enter, 0) + reserve(passage), passage.length())

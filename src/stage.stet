@@ -76,7 +76,7 @@ pub fn Stage.hold_if_deserted(edit self, members: [Member], now: Duration) {
 fn is_deserted(playback: Playback, members: [Member]) -> Bool {
   members.any(member => member.is_required)
     and not members.any(
-      member => member.is_required and member.device?.seat.entry_in(playback) is not none
+      member => member.is_required and member.device?.seat.is_in(playback) == true
     )
 }
 

@@ -1,4 +1,4 @@
-import ./studio { Link, ann, bo, cleo, pause, play, resume, studio_with }
+import ./studio { Link, ann, bo, cleo, entrances, pause, play, resume, studio_with }
 
 test "a pause in a passage's last moments holds, though every dancer then drops out" {
   var studio = studio_with([cleo, ann, bo])
@@ -26,4 +26,28 @@ test "a second pause that falls sooner than the first keeps the call that's held
 
   studio.run_until(10s, it => it.player(cleo).cue?.play?.number == 2)
   expect studio.player(cleo).cue?.play?.from == 128_000
+}
+
+test "dancers who have the music, but missed its start, don't stop it by coming back" {
+  var studio = studio_with([cleo, ann, bo])
+  studio.run(5s)
+  studio.cut_off([ann, bo], 1s)
+  studio.command(play("waltz", 1, 2, loops: each(true, false)))
+  studio.cut_off([ann, bo], 1s * each(3..10))
+  studio.run(10s)
+  expect entrances(studio.player(cleo)).size == 1 and studio.player(cleo).heard.size >= 800
+}
+
+test "a dancer who comes back with no phrase left sits out, and is in for the next call" {
+  var studio = studio_with([cleo, ann, bo])
+  studio.run(5s)
+  studio.cut_off([ann], 1s)
+  studio.command(play("waltz", 1, 2))
+  studio.cut_off([ann], 6s)
+  studio.run(1s)
+  expect studio.player(ann).cue?.play is some(it) and it.enter is none
+
+  studio.command(play("waltz", 1, 1))
+  studio.run(10s)
+  expect studio.player(ann).heard.size == 400
 }
