@@ -27,14 +27,22 @@ pub spec fn has_confirmed(holdings: Holdings, passage: Passage, start: Int, fram
 }
 
 pub fn has_stretch(holdings: Holdings, passage: Passage, start: Position, frames: Frame) -> Bool {
-  claim if result { has_confirmed(holdings, passage, start, frames) }
+  claim result == has_confirmed(holdings, passage, start, frames)
 
   [head, tail] = passage.spans(start, frames)
+  prove every frame: Frame {
+    if has_confirmed(holdings, passage, start, frames) and (head.has(frame) or tail.has(frame)) {
+      holdings.has_frame(frame)
+    }
+  } by {
+    prove holdings.has_frame(passage.frame_at(passage.next_playing(frame, start)))
+  }
+
   holdings.track == passage.track and holdings.covers(head) and holdings.covers(tail)
 }
 
 pub fn has_opening(holdings: Holdings, passage: Passage, start: Position) -> Bool {
-  claim if result { has_confirmed(holdings, passage, start, 4 * passage.rate) }
+  claim result == has_confirmed(holdings, passage, start, 4 * passage.rate)
 
   has_stretch(holdings, passage, start, opening_seconds * passage.rate)
 }

@@ -130,12 +130,25 @@ pub fn Passage.phrase_from(self, at: Position) -> Position? {
   if @reaches(start) { position(start) } else { none }
 }
 
+// The first position from `start` on that has this frame.
+pub spec fn Passage.next_playing(self, frame: Int, start: Position) -> Int {
+  ahead = frame - @frame_at(start)
+  start + if ahead < 0 { ahead + @length() } else { ahead }
+}
+
 // Returns the frames that play from a position on, in order and with none twice: those up to the
 // end of the passage, and then those after a loop has gone back to the top.
 pub fn Passage.spans(self, start: Position, frames: Frame) -> [Span; 2] {
   claim every at: Size {
     if start <= at < start + frames and @reaches(at) {
       result[0].has(@frame_at(at)) or result[1].has(@frame_at(at))
+    }
+  }
+
+  claim every frame: Frame {
+    if result[0].has(frame) or result[1].has(frame) {
+      at = @next_playing(frame, start)
+      start <= at < start + frames and @reaches(at) and @frame_at(at) == frame
     }
   }
 

@@ -35,6 +35,16 @@ pub fn Playback.announce(number: Int, call: Call, members: [Member], now: Durati
     playback.zero == now + wait - call.passage.time_to(call.opens)
   }
 
+  // A loop has no end, and anything else ends with its last frame.
+  claim if result is some(playback) {
+    match playback.stop {
+      some(stop) => not call.passage.loops
+        and stop.position == call.passage.to - call.passage.from
+        and stop.time == playback.time_of(stop.position)
+      none => call.passage.loops
+    }
+  }
+
   Call { passage, opens } = call
   zero = now + (try common_start(members, passage, opens, now)) - passage.time_to(opens)
   end = Stop { position: passage.length(), time: zero + passage.time_to(passage.length()) }
@@ -59,8 +69,19 @@ pub fn Playback.next_phrase(self, time: Duration) -> Position? {
   if @stop is some(stop) and stop.position <= phrase { none } else { phrase }
 }
 
+// The call opens at the latest phrase to have started by this time.
+pub spec fn Playback.is_resumed_by(self, call: Call, time: Duration) -> Bool {
+  reached = @position_at(time) % @call.passage.length()
+  call.passage == @call.passage and call.opens <= reached and every at in call.opens..reached + 1 {
+    call.passage.is_phrase_start(at) == (at == call.opens)
+  }
+}
+
 // Returns the call that would pick it up again, from the top of the phrase that plays at this time.
 pub fn Playback.resumption(self, time: Duration) -> Call? {
+  claim (result is none) == @is_over(time)
+  claim if result is some(call) { @is_resumed_by(call, time) }
+
   if @is_over(time) { return none }
   passage = @call.passage
   Call { passage, opens: passage.phrase_around(@position_at(time) % passage.length()) }
@@ -69,6 +90,12 @@ pub fn Playback.resumption(self, time: Duration) -> Call? {
 pub fn Playback.stop_by(edit self, time: Duration) {
   claim @is_over(time)
   claim if old @stop is some(earlier) { @stop is some(stop) and stop.time <= earlier.time }
+  claim @stop
+    == if (old self).is_over(time) {
+      old @stop
+    } else {
+      Stop { position: @position_at(time), time }
+    }
 
   if not @is_over(time) { @stop = Stop { position: @position_at(time), time } }
 }

@@ -92,6 +92,12 @@ pub fn common_start(
   longest
 }
 
+pub spec fn differ_only_in_viewers(members: [Member], others: [Member]) -> Bool {
+  members.size == others.size and every i in 0..members.size {
+    identical(members[i], others[i]) or (members[i].role is :viewer and others[i].role is :viewer)
+  }
+}
+
 // Whatever state the viewers' devices are in, the start is the same.
 pub proof fn viewers_never_move_the_start(
   members: [Member],
@@ -100,10 +106,7 @@ pub proof fn viewers_never_move_the_start(
   start: Position,
   now: Duration,
 ) {
-  require members.size == others.size
-  require every i in 0..members.size {
-    identical(members[i], others[i]) or (members[i].role is :viewer and others[i].role is :viewer)
-  }
+  require differ_only_in_viewers(members, others)
 
   claim common_start(members, passage, start, now) == common_start(others, passage, start, now)
 }

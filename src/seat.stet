@@ -50,6 +50,11 @@ spec fn has_all_of(holdings: Holdings, passage: Passage) -> Bool {
     and every frame in passage.from..passage.to { holdings.has_frame(frame) }
 }
 
+spec fn has_half_second(holdings: Holdings, playback: Playback, enter: Int, now: Duration) -> Bool {
+  passage = playback.call.passage
+  has_confirmed(holdings, passage, max(enter, playback.position_at(now)), passage.rate / 2)
+}
+
 // Returns the seat that a device should have from now on.
 pub fn next_seat(device: Device, playback: Playback, now: Duration) -> Seat {
   // Whoever is newly told to enter has the opening from there, at the top of a phrase.
@@ -60,6 +65,12 @@ pub fn next_seat(device: Device, playback: Playback, now: Duration) -> Seat {
   // Whoever is in and has the music stays in, however long they've been silent.
   claim if device.seat.is_in(playback) and has_all_of(device.holdings, playback.call.passage) {
     result == device.seat
+  }
+
+  // A device sits out just when it hasn't confirmed the next half second.
+  claim if device.seat.entry_in(playback) is some(enter) {
+    result
+      == if has_half_second(device.holdings, playback, enter, now) { device.seat } else { :out }
   }
 
   if device.seat == :too_late(playback.number) { return device.seat }

@@ -3,7 +3,7 @@ import ./commands { Refusal }
 import ./holdings { Span }
 import ./member { Member }
 import ./playback { Call, Playback }
-import ./readiness { common_start, has_confirmed_opening, time_to_tell }
+import ./readiness { common_start, differ_only_in_viewers, has_confirmed_opening, time_to_tell }
 import ./seat { Seat }
 
 pub type Plan = nothing | waiting(Call) | paused(Call)
@@ -24,17 +24,36 @@ pub fn Stage.new() -> Stage { Stage {} }
 
 // Nothing more will start until the choreographer says so.
 pub spec fn Stage.is_held(self, now: Duration) -> Bool {
-  @plan is :paused(_) or (@plan is :nothing and @playback?.is_over(now) != false)
+  @plan is :paused(_) or (@plan is :nothing and @is_silent_by(now))
+}
+
+pub spec fn Stage.is_silent_by(self, time: Duration) -> Bool {
+  playback = @playback else return true
+  playback.stop is some(stop) and stop.time <= time
+}
+
+// Someone is required, and each one who is has dropped out of this playback.
+pub spec fn are_all_out(members: [Member], playback: Playback) -> Bool {
+  (any member in members { member.is_required }) and every member in members {
+    if member.is_required and member.device is some(device) { not device.seat.is_in(playback) }
+  }
 }
 
 pub fn Stage.play(edit self, take call: Call, members: [Member], now: Duration) {
+  claim @plan == :waiting(call) and @is_silent_by(now + time_to_tell(members))
+
   _ = @stop_music(members, now)
   @plan = :waiting(call)
 }
 
 pub fn Stage.pause(edit self, members: [Member], now: Duration) {
-  claim @is_held(now)
+  claim @is_held(now) and @is_silent_by(now + time_to_tell(members))
   claim if old @plan is :waiting(call) | :paused(call) { @plan == :paused(call) }
+  claim if old @plan is :nothing
+      and old @playback is some(playback)
+      and not playback.is_over(now + time_to_tell(members)) {
+    @plan is :paused(call) and playback.is_resumed_by(call, now + time_to_tell(members))
+  }
 
   // A passage that will end before the pause falls is held too, or it could start again by itself.
   interrupted = @stop_music(members, now) else @playback?.resumption(now)
@@ -46,6 +65,12 @@ pub fn Stage.pause(edit self, members: [Member], now: Duration) {
 }
 
 pub fn Stage.resume(edit self) fails Refusal {
+  claim if old @plan is :paused(call) {
+    succeeds and @plan == :waiting(call)
+  } else {
+    fails and self == old self
+  }
+
   :paused(call) = @plan else fail :nothing_paused
   @plan = :waiting(call)
 }
@@ -67,6 +92,16 @@ fn Stage.stop_music(edit self, members: [Member], now: Duration) -> Call? {
 // music, to start again from the same phrase when they're ready.
 pub fn Stage.hold_if_deserted(edit self, members: [Member], now: Duration) {
   claim if (old self).is_held(now) { self == old self }
+  claim if old @playback is some(playback)
+      and not playback.is_over(now)
+      and old @plan is :nothing
+      and are_all_out(members, playback) {
+    @is_silent_by(now + time_to_tell(members))
+      and @plan is :waiting(call)
+      and playback.is_resumed_by(call, now)
+  } else {
+    self == old self
+  }
 
   playback = @playback else return
   if @plan is not :nothing or not is_deserted(playback, members) { return }
@@ -78,6 +113,21 @@ fn is_deserted(playback: Playback, members: [Member]) -> Bool {
     and not members.any(
       member => member.is_required and member.device?.seat.is_in(playback) == true
     )
+}
+
+// Whatever state the viewers' devices are in, the music is held, or not, in just the same way.
+pub fn viewers_never_stop_the_music(
+  stage: Stage,
+  members: [Member],
+  others: [Member],
+  now: Duration,
+) -> Bool {
+  claim if differ_only_in_viewers(members, others) { result }
+
+  var ours = copy stage, theirs = copy stage
+  ours.hold_if_deserted(members, now)
+  theirs.hold_if_deserted(others, now)
+  ours == theirs
 }
 
 // Clears a playback that has ended, and announces the next if everyone required is ready for it.
@@ -97,7 +147,9 @@ pub fn Stage.review(edit self, members: [Member], now: Duration) {
     (@playback is none) == (common_start(members, call.passage, call.opens, now) is none)
   }
 
+  // It neither ends a pause nor cuts the music short.
   claim if (old self).is_held(now) { @is_held(now) and @plan == old @plan }
+  claim if not (old self).is_silent_by(now) { self == old self }
 
   if @playback is some(playback) and not playback.is_over(now) { return }
   @playback = none
