@@ -20,7 +20,7 @@ const time_to_rejoin = 5s
 
 pub type Device {
   pub readonly instance: Text?,
-  last_contact: Duration,  // when it last echoed, or opened a session
+  pub readonly last_contact: Duration,  // when it last echoed, or opened a session
   pub readonly clock: DeviceClock,
   pub readonly holdings: Holdings,
   pub readonly flow: Flow = Flow(),
@@ -64,15 +64,16 @@ pub fn Device.change_track(edit self, take holdings: Holdings) {
 // Taking the runs in order means that a datagram costs one pass over the track, however many it
 // has.
 pub fn Device.confirm(edit self, runs: [Run]) {
-  // Nothing counts as held unless the device has said so.
-  claim every piece: Int {
-    if (old @holdings).lacks(piece) and not @holdings.lacks(piece) {
-      any (from, to) in runs { from <= piece < to }
-    }
-  }
+  claim @holdings.adds_to(old @holdings, runs)
 
   var done: Piece = 0
-  for (from, to) in runs.sorted() {
+  in_order = runs.sorted()
+  for at, (from, to) in in_order {
+    invariant @holdings.adds_to(old @holdings, in_order[..at])
+    invariant every piece in (if at == 0 { 0 } else { in_order[at - 1].0 })..done {
+      not @holdings.lacks(piece)
+    }
+
     if to <= done { continue }
     @holdings.confirm(max(from, done), to)
     done = @holdings.first_missing(every_frame, to) else return

@@ -26,6 +26,11 @@ pub spec fn has_confirmed(holdings: Holdings, passage: Passage, start: Int, fram
   }
 }
 
+pub spec fn has_all_of(holdings: Holdings, passage: Passage) -> Bool {
+  holdings.track == passage.track
+    and every frame in passage.from..passage.to { holdings.has_frame(frame) }
+}
+
 pub fn has_stretch(holdings: Holdings, passage: Passage, start: Position, frames: Frame) -> Bool {
   claim result == has_confirmed(holdings, passage, start, frames)
 
@@ -55,6 +60,8 @@ pub fn head_start(
   passage: Passage,
   start: Position,
 ) -> Duration? {
+  claim if has_all_of(holdings, passage) { result == 0s }
+
   var needed = 0s, time_to_fetch = 0s, before_span = 0s
   for span in passage.lap_from(start) {
     var next: Size = 0

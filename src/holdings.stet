@@ -16,6 +16,13 @@ pub spec fn Holdings.has_frame(self, frame: Int) -> Bool {
   not @missing.has(frame / frames_per_piece)
 }
 
+// These are the earlier holdings, with the pieces in the runs and no others.
+pub spec fn Holdings.adds_to(self, earlier: Holdings, runs: [(Piece, Piece)]) -> Bool {
+  @track == earlier.track and every piece: Int {
+    @lacks(piece) == (earlier.lacks(piece) and not any (from, to) in runs { from <= piece < to })
+  }
+}
+
 pub fn Holdings.new(track: Size, piece_count: Piece) -> Holdings {
   claim result.track == track
   claim every frame in 0..piece_count * frames_per_piece { not result.has_frame(frame) }
@@ -45,6 +52,11 @@ pub fn Holdings.lacks(self, piece: Int) -> Bool { @missing.has(piece) }
 
 // Returns the first piece that has a frame of the span and isn't confirmed, looking from `from` on.
 pub fn Holdings.first_missing(self, span: Span, from: Size = 0) -> Piece? {
+  claim if result is some(piece) {
+    frame = max(span.from, piece * frames_per_piece)
+    span.has(frame) and not @has_frame(frame)
+  }
+
   if span.from == span.to { return none }
   piece = try @missing.first_from(max(from, span.from / frames_per_piece))
   if piece < span.to.ceil_div(frames_per_piece) { piece } else { none }
@@ -67,7 +79,5 @@ pub fn Holdings.percent_of(self, span: Span) -> Int {
 pub fn Holdings.covers(self, span: Span) -> Bool {
   claim result == every frame in span.from..span.to { @has_frame(frame) }
 
-  piece = @first_missing(span) else return true
-  prove not @has_frame(max(span.from, piece * frames_per_piece))
-  false
+  @first_missing(span) is none
 }

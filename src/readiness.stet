@@ -1,6 +1,6 @@
 // Who is ready for a passage, and when everyone can start it.
 import ./device { Device }
-import ./forecast { has_confirmed, has_opening, head_start }
+import ./forecast { has_all_of, has_confirmed, has_opening, head_start }
 import ./member { Member }
 import ./passage { Passage, Position }
 
@@ -37,6 +37,14 @@ pub fn readiness_of(
       and has_confirmed(it.holdings, passage, start, 4 * passage.rate)
       and head_start(it.holdings, it.flow.speed, passage, start) is some(needed)
       and needed <= wait
+  }
+
+  // A device that's answering and has the whole passage never holds anything up.
+  claim if device is some(it)
+      and not it.clock.is_silent(now)
+      and it.clock.estimate() is not none
+      and has_all_of(it.holdings, passage) {
+    result is :ready(_)
   }
 
   Device { clock, holdings, flow, .. } = device else return :absent

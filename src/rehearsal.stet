@@ -4,6 +4,7 @@ import ./board
 import ./clock_sync { DeviceClock }
 import ./commands { Action, Refusal }
 import ./device { Device }
+import ./forecast { has_all_of }
 import ./holdings { Holdings }
 import ./member { Member }
 import ./messages { Answer, Command, Cue, Join, Notice, Parcel, Playing, Request }
@@ -30,6 +31,10 @@ pub type Rehearsal {
   next_cue: Duration = 0s,
   next_board: Duration = 0s,
 } where tracks.size > 0
+  // What a device has confirmed is always of the track that's being rehearsed.
+  claim every member in @members {
+    if member.device is some(device) { device.holdings.track == @stage.track }
+  }
 
 pub type Payload = notice(Notice) | piece(Parcel)
 pub data Outgoing { member: Size, payload: Payload }
@@ -45,11 +50,26 @@ fn Rehearsal.member(self, at: Size) -> edit Member {
 }
 
 // The track that devices are being sent, and that their holdings are of.
-fn Rehearsal.track(self) -> read Track {
-  @tracks.get(@stage.track) else panic("a passage is of one of the tracks")
+fn Rehearsal.track(self) -> read Track { track_at(@tracks, @stage.track) }
+
+fn track_at(tracks: [Track], at: Size) -> read Track {
+  tracks.get(at) else panic("a passage is of one of the tracks")
 }
 
 fn Rehearsal.no_holdings(self) -> Holdings { Holdings(@stage.track, @track().audio.piece_count()) }
+
+// The member's device, if this join is from it.
+spec fn Rehearsal.returning(self, member: Int, join: Join) -> Device? {
+  device = try @members.get(member)?.device
+  if join.instance is not none and join.instance == device.instance { device } else { none }
+}
+
+// What a returning device says that it's playing, if that's this server's current playback.
+spec fn believed(join: Join, device: Device, stage: Stage) -> Playing? {
+  is_current =
+    device.clock.estimate() is not none and join.playing?.number == stage.playback?.number
+  if is_current { join.playing } else { none }
+}
 
 // Begins a session. The device that the member had carries on, and any other starts from nothing.
 pub fn Rehearsal.connect(edit self, member: Size, join: Join, now: Duration) {
@@ -65,6 +85,38 @@ pub fn Rehearsal.connect(edit self, member: Size, join: Join, now: Duration) {
       and it.seat is :out
       and every frame in 0..@track().whole().to { not it.holdings.has_frame(frame) }
   }
+
+  // The same device keeps its clock, its last command and its pieces. It gains those that it lists
+  // only if they're for what's playing now.
+  claim if (old self).returning(member, join) is some(was) {
+    @members[member].device is some(it)
+      and it.clock == was.clock
+      and it.answer == was.answer
+      and it.holdings.adds_to(was.holdings, believed(join, was, @stage)?.runs else [])
+  }
+
+  // If it has played on and has the passage, it keeps its entry.
+  claim if (old self).returning(member, join) is some(was)
+      and believed(join, was, @stage) is some(playing)
+      and @stage.playback is some(current)
+      and current.call.passage.is_phrase_start(playing.enter)
+      and @members[member].device is some(it)
+      and has_all_of(it.holdings, current.call.passage) {
+    it.seat.entry_in(current) == playing.enter
+  }
+
+  // If it was in and has the passage, it's still in though it missed the start.
+  claim if (old self).returning(member, join) is some(was)
+      and believed(join, was, @stage) is none
+      and @stage.playback is some(current)
+      and was.seat.is_in(current)
+      and has_all_of(was.holdings, current.call.passage) {
+    @members[member].device is some(it) and it.seat.is_in(current)
+  }
+
+  claim @members[member].device is some(it)
+    and it.instance == join.instance
+    and it.last_contact == now
 
   playback = @stage.playback
   if join.instance is not none
@@ -101,6 +153,26 @@ pub fn Rehearsal.receive(edit self, member: Size, request: Request, now: Duratio
     @stage == old @stage and @members.size == old @members.size and every at in 0..@members.size {
       @members[at].is_required == (old @members)[at].is_required
     }
+  }
+
+  // No request touches anyone else's device, or anyone's seat.
+  claim @members.size == old @members.size and every at in 0..@members.size {
+    (was, it) = ((old @members)[at].device, @members[at].device)
+    if at == member {
+      it?.seat == was?.seat and it?.instance == was?.instance
+    } else {
+      identical(it, was)
+    }
+  }
+
+  // Its sender gains just the pieces that it lists, and only if they're of the track that it names.
+  claim if (old @members).get(member)?.device is some(was) {
+    @members[member].device is some(it)
+      and if request is :have(have) and have.track == @tracks.get(was.holdings.track)?.id {
+        it.holdings.adds_to(was.holdings, have.runs)
+      } else {
+        identical(it.holdings, was.holdings)
+      }
   }
 
   if request is :have(have) and have.track != @track().id { return }
@@ -169,7 +241,7 @@ pub fn Rehearsal.tick(edit self, now: Duration) -> List<Outgoing> {
 
 fn Rehearsal.review(edit self, now: Duration) {
   @stage.review(@members, now)
-  piece_count = @track().audio.piece_count()
+  piece_count = track_at(@tracks, @stage.track).audio.piece_count()
   for edit member in @members {
     edit device = member.device else continue
     if device.holdings.track != @stage.track {

@@ -2,7 +2,7 @@
 // comes back at the first phrase that it can keep up from.
 import ./audio { Frame }
 import ./device { Device }
-import ./forecast { has_confirmed, has_opening, has_stretch, head_start }
+import ./forecast { has_all_of, has_confirmed, has_opening, has_stretch, head_start }
 import ./holdings { Holdings }
 import ./passage { Passage, Position, position }
 import ./playback { Playback }
@@ -43,11 +43,6 @@ fn reserve(passage: Passage) -> Frame { passage.rate * min_reserve_ms / 1000 }
 // A phrase starts here, and its first four seconds are confirmed.
 spec fn may_enter(holdings: Holdings, passage: Passage, enter: Int) -> Bool {
   passage.is_phrase_start(enter) and has_confirmed(holdings, passage, enter, 4 * passage.rate)
-}
-
-spec fn has_all_of(holdings: Holdings, passage: Passage) -> Bool {
-  holdings.track == passage.track
-    and every frame in passage.from..passage.to { holdings.has_frame(frame) }
 }
 
 spec fn has_half_second(holdings: Holdings, playback: Playback, enter: Int, now: Duration) -> Bool {

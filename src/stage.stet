@@ -15,6 +15,8 @@ pub type Stage {
   pub readonly plan: Plan = :nothing,
   next_number: Int = 1,
 }
+  claim if @playback is some(playback) { playback.call.passage.track == @track }
+
   // Only a review starts anything.
   claim every method except [review] {
     @playback?.call == old @playback?.call and @playback?.zero == old @playback?.zero
