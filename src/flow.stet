@@ -3,7 +3,7 @@
 // The window is how many pieces may be on their way at once. It shrinks when a queue builds up,
 // since a queue also delays cues, but not for a little loss, which is usual on home wireless.
 import ./audio { Piece }
-import ./holdings { Holdings, Span }
+import ./holdings { Holdings, Span, any_touches }
 
 const min_window = 4
 const max_window = 1024
@@ -95,14 +95,38 @@ fn Round.speed(self) -> Speed {
   Int(pieces) * 1000 / @busy_time.ms()
 }
 
+// How many more pieces the path can take in this tick.
+pub spec fn Flow.room(self) -> Int { min(max_burst, @window - @in_flight.size) }
+
+pub spec fn Flow.carries(self, piece: Piece) -> Bool { @in_flight.has(piece) }
+
 // Returns the pieces that could be sent now, in the order that `wanted` needs them.
 pub fn Flow.offer(edit self, holdings: Holdings, wanted: [Span], now: Duration) -> List<Piece> {
-  claim every piece in result { holdings.lacks(piece) }
+  claim every piece in result {
+    holdings.lacks(piece) and any_touches(wanted, piece) and not @carries(piece)
+  }
+
+  claim result.size >= @room() or every piece: Piece {
+    if any_touches(wanted, piece) and holdings.lacks(piece) { @carries(piece) or result.has(piece) }
+  }
 
   var pieces = List<Piece>()
-  for span in wanted {
+  for at, span in wanted {
+    invariant pieces.size >= max_burst or every other: Piece {
+      if any_touches(wanted[..at], other) and holdings.lacks(other) {
+        @carries(other) or pieces.has(other)
+      }
+    }
+
     var from: Size = 0
     while pieces.size < max_burst and holdings.first_missing(span, from) is some(piece) {
+      invariant pieces.size >= max_burst or every other: Piece {
+        if (any_touches(wanted[..at], other) or (span.touches(other) and other < from))
+            and holdings.lacks(other) {
+          @carries(other) or pieces.has(other)
+        }
+      }
+
       @busy_since = now
       if @in_flight.size + pieces.size >= @window {
         @round.filled_window = true

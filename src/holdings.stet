@@ -9,6 +9,15 @@ pub const every_frame = Span { from: 0, to: 1 << 31 }
 
 pub spec fn Span.has(self, frame: Int) -> Bool { @from <= frame < @to }
 
+// One of the piece's frames is in the span.
+pub spec fn Span.touches(self, piece: Int) -> Bool {
+  max(@from, piece * frames_per_piece) < min(@to, (piece + 1) * frames_per_piece)
+}
+
+pub spec fn any_touches(spans: [Span], piece: Int) -> Bool {
+  any span in spans { span.touches(piece) }
+}
+
 // `track` is a position in the list of tracks.
 pub type Holdings { pub readonly track: Size, missing: BitSet }
 

@@ -1,6 +1,6 @@
 // A stretch of a track that has been called, and which frame plays at each point of it.
-import ./audio { Frame, SampleRate }
-import ./holdings { Span }
+import ./audio { Frame, Piece, SampleRate }
+import ./holdings { Span, any_touches }
 import ./tempo { counts_per_eight }
 import ./track { Track }
 
@@ -158,5 +158,14 @@ pub fn Passage.spans(self, start: Position, frames: Frame) -> [Span; 2] {
   [Span { from: first, to: first + before_end }, Span { from: @from, to: @from + after_end }]
 }
 
+// Some of the piece plays at this position or later.
+pub spec fn Passage.will_play(self, piece: Int, start: Position) -> Bool {
+  Span { from: if @loops { @from } else { min(@from + start, @to) }, to: @to }.touches(piece)
+}
+
 // Returns every frame that's still to play, in order.
-pub fn Passage.lap_from(self, start: Position) -> List<Span> { copy @spans(start, @length())[..] }
+pub fn Passage.lap_from(self, start: Position) -> List<Span> {
+  claim every piece: Piece { any_touches(result, piece) == @will_play(piece, start) }
+
+  copy @spans(start, @length())[..]
+}

@@ -1,10 +1,11 @@
 // What's playing, and what the choreographer wants next.
 import ./commands { Refusal }
-import ./holdings { Span }
+import ./holdings { Span, any_touches }
 import ./member { Member }
 import ./playback { Call, Playback }
 import ./readiness { common_start, differ_only_in_viewers, has_confirmed_opening, time_to_tell }
 import ./seat { Seat }
+import ./audio
 
 pub type Plan = nothing | waiting(Call) | paused(Call)
 
@@ -163,8 +164,23 @@ pub fn Stage.review(edit self, members: [Member], now: Duration) {
   @plan = :nothing
 }
 
+// A device in this seat has yet to play some of this piece, in the passage at hand.
+pub spec fn Stage.needs(self, seat: Seat, piece: Int, now: Duration) -> Bool {
+  if @plan is :waiting(call) | :paused(call) and call.passage.track == @track {
+    return call.passage.will_play(piece, call.opens)
+  }
+
+  playback = @playback else return false
+  playback.call.passage.will_play(
+    piece,
+    seat.next_position(playback, now) else playback.position_at(now),
+  )
+}
+
 // Returns the frames that a device needs for the passage at hand, with the most urgent first.
 pub fn Stage.needed(self, seat: Seat, now: Duration) -> List<Span> {
+  claim every piece: audio.Piece { any_touches(result, piece) == @needs(seat, piece, now) }
+
   if @plan is :waiting(call) | :paused(call) and call.passage.track == @track {
     return call.passage.lap_from(call.opens)
   }
