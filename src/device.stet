@@ -88,10 +88,13 @@ pub fn Device.is_new(self, command: Command) -> Bool {
 
 pub fn Device.settle(edit self, now: Duration) { @flow.settle(@holdings, @clock.round_trip, now) }
 
-// Nothing is offered until the clock is known, so that it's first measured on an empty path.
 pub fn Device.offer(edit self, wanted: [Span], now: Duration) -> List<Piece> {
-  if @clock.is_silent(now) or @clock.estimate() is none or @is_resting(now) { return [] }
-  @flow.offer(@holdings, wanted, now)
+  if @takes_pieces(now) { @flow.offer(@holdings, wanted, now) } else { [] }
+}
+
+// Nothing is offered until the clock is known, so that it's first measured on an empty path.
+pub fn Device.takes_pieces(self, now: Duration) -> Bool {
+  not @clock.is_silent(now) and @clock.estimate() is not none and not @is_resting(now)
 }
 
 fn Device.is_resting(self, now: Duration) -> Bool {

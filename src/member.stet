@@ -18,6 +18,20 @@ pub fn Member.new(person: Person) -> Member {
   Member { name: person.name, role: person.role, is_required: person.role is :dancer }
 }
 
+// Nothing about them has changed, except for the record of what's on its way to their device.
+pub spec fn Member.was_only_sent_pieces(self, before: Member) -> Bool {
+  @role == before.role and @is_required == before.is_required and match (@device, before.device) {
+    (some(it), some(was)) => it.instance == was.instance
+      and it.last_contact == was.last_contact
+      and it.clock == was.clock
+      and identical(it.holdings, was.holdings)
+      and it.seat == was.seat
+      and it.answer == was.answer
+    (none, none) => true
+    else => false
+  }
+}
+
 pub fn Member.set_required(edit self, is_required: Bool) fails Refusal {
   if is_required and @role is :viewer { fail :is_viewer }
   @is_required = is_required

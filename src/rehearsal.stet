@@ -14,7 +14,7 @@ import ./roster { Person, Role }
 import ./seat { next_seat, seat_on_return }
 import ./stage { Stage }
 import ./track { Track }
-import ./uplink { Megabits, Uplink }
+import ./uplink { Demand, Megabits, Uplink }
 
 // How often `tick` should be called.
 pub const tick_interval = 10ms
@@ -228,8 +228,8 @@ pub fn Rehearsal.tick(edit self, now: Duration) -> List<Outgoing> {
     }
   }
 
-  whole_track = @track().whole()
-  for delivery in @uplink.share(edit @members, @stage, whole_track, now) {
+  demand = Demand { stage: @stage, whole_track: @track().whole(), now }
+  for delivery in @uplink.share(edit @members, demand) {
     outgoing.push(Outgoing {
       member: delivery.member,
       payload: :piece(@track().parcel(delivery.piece)),

@@ -1,4 +1,6 @@
 // Shares the server's own connection among the devices.
+part uplink_rules
+
 import ./audio { Piece }
 import ./holdings { Span }
 import ./member { Member }
@@ -9,11 +11,15 @@ pub type Megabits = Int where 1 <= it <= 100_000
 
 pub data Delivery { member: Size, piece: Piece }
 
+// What decides which pieces are wanted in a tick.
+pub data Demand { stage: read Stage, whole_track: Span, now: Duration }
+
 // Each tier gets only what those before it leave. The company is everyone but the viewers, and
 // stocking up is sending the rest of the track, for passages that may be called later.
 type Tier = required | company | stocking_up | viewers
 
-fn Tier.wanted(self, member: Member, stage: Stage, whole_track: Span, now: Duration) -> List<Span> {
+fn Tier.wanted(self, member: Member, demand: Demand) -> List<Span> {
+  Demand { stage, whole_track, now } = demand
   if (self is :viewers) != (member.role is :viewer) { return [] }
   seat = member.device?.seat else return []
   match self {
@@ -33,43 +39,135 @@ pub type Uplink { pieces_per_tick: Megabits, pieces_sent: Int = 0 }
 pub fn Uplink.new(capacity: Megabits) -> Uplink { Uplink { pieces_per_tick: capacity } }
 
 // Chooses the pieces to send in this tick, and records that they're on their way.
-pub fn Uplink.share(
-  edit self,
-  edit members: [Member],
-  stage: Stage,
-  whole_track: Span,
-  now: Duration,
-) -> List<Delivery> {
-  var deliveries = List<Delivery>()
-  for tier in Tier.all {
-    var offers = List<Offer>()
-    for at, edit member in members {
-      wanted = tier.wanted(member, stage, whole_track, now)
-      edit device = member.device else continue
-      pieces = device.offer(wanted, now)
-      if not pieces.is_empty() {
-        offers.push(Offer { member: at, pieces, last_served: device.last_served })
+pub fn Uplink.share(edit self, edit members: [Member], demand: Demand) -> List<Delivery> {
+  claim result.size <= @pieces_per_tick and were_sent(members, old members, result)
+  claim Tier.viewers.covers(result, old members, demand)
+
+  // A tier goes short only if it and those before it have filled the uplink.
+  claim every tier: Tier {
+    tier.is_served(result, old members, demand)
+      or (result.size == @pieces_per_tick and tier.covers(result, old members, demand))
+  }
+
+  // No viewer is sent a piece while anyone else could have taken one more.
+  claim if any delivery in result { members[delivery.member].role is :viewer } {
+    every at, member in old members {
+      member.role is :viewer or count_for(result, at) >= room_of(member) or every piece: Piece {
+        if demand.whole_track.touches(piece) and awaits(member, piece, demand.now) {
+          result.has(Delivery { member: at, piece })
+        }
       }
     }
+  }
 
-    for delivery in in_turns(offers).first_items(max(@pieces_per_tick - deliveries.size, 0)) {
-      edit member = members.get(delivery.member) else panic("only a member makes an offer")
-      edit device = member.device else panic("only a device makes an offer")
-      @pieces_sent += 1
-      device.note_sent(delivery.piece, @pieces_sent, now)
-      deliveries.push(delivery)
+  var deliveries = List<Delivery>()
+  for done, tier in Tier.all {
+    invariant deliveries.size <= @pieces_per_tick
+    invariant were_sent(members, old members, deliveries)
+    invariant every later: Tier {
+      later.rank() < done - 1 or later.covers(deliveries, old members, demand)
     }
+
+    invariant every earlier: Tier {
+      earlier.rank() >= done
+        or earlier.is_served(deliveries, old members, demand)
+        or (deliveries.size == @pieces_per_tick and earlier.covers(deliveries, old members, demand))
+    }
+
+    deliveries.append(@serve(tier, @pieces_per_tick - deliveries.size, edit members, demand))
   }
 
   deliveries
 }
 
+// `room` is how many pieces the tiers before this one have left.
+fn Uplink.serve(
+  edit self,
+  tier: Tier,
+  room: Size,
+  edit members: [Member],
+  demand: Demand,
+) -> List<Delivery> {
+  claim result.size <= room and were_sent(members, old members, result)
+  claim tier.covers(result, old members, demand)
+  claim result.size == room or tier.is_served(result, old members, demand)
+
+  var deliveries = in_turns(tier.offers(edit members, demand))
+  deliveries.truncate(room)
+  @record(deliveries, edit members, demand.now)
+  deliveries
+}
+
+fn Tier.offers(self, edit members: [Member], demand: Demand) -> List<Offer> {
+  claim were_sent(members, old members, [])
+  claim every offer in result {
+    (old members).get(offer.member) is some(member)
+      and every piece in offer.pieces { @is_owed(piece, member, demand) }
+  }
+
+  claim every at, member in old members {
+    @is_enough([], member, demand) or any offer in result {
+      offer.member == at and @is_enough(offer.pieces, member, demand)
+    }
+  }
+
+  var offers = List<Offer>()
+  for at, edit member in members {
+    if @offer(edit member, at, demand) is some(offer) { offers.push(offer) }
+  }
+
+  offers
+}
+
+fn Tier.offer(self, edit member: Member, at: Size, demand: Demand) -> Offer? {
+  claim was_sent(member, old member, at, [])
+  claim @is_enough(result?.pieces else [], old member, demand)
+  claim if result is some(offer) {
+    offer.member == at and every piece in offer.pieces { @is_owed(piece, old member, demand) }
+  }
+
+  wanted = @wanted(member, demand)
+  edit device = member.device else return none
+  pieces = device.offer(wanted, demand.now)
+  if pieces.is_empty() {
+    none
+  } else {
+    Offer { member: at, pieces, last_served: device.last_served }
+  }
+}
+
+fn Uplink.record(edit self, deliveries: [Delivery], edit members: [Member], now: Duration) {
+  claim were_sent(members, old members, deliveries)
+
+  for done, delivery in deliveries {
+    invariant were_sent(members, old members, deliveries[..done])
+
+    edit member = members.get(delivery.member) else panic("only a member makes an offer")
+    edit device = member.device else panic("only a device makes an offer")
+    @pieces_sent += 1
+    device.note_sent(delivery.piece, @pieces_sent, now)
+  }
+}
+
 // Takes one piece from each offer in turn, starting with whoever has waited longest.
 fn in_turns(offers: [Offer]) -> List<Delivery> {
+  claim every delivery in result {
+    any offer in offers {
+      offer.member == delivery.member and offer.pieces.has(delivery.piece)
+    }
+  }
+
+  claim every offer in offers { has_taken(result, offer, offer.pieces.size) }
+
   queue = offers.sorted_by(offer => offer.last_served)
   var deliveries = List<Delivery>()
   for turn in 0..(queue.map(offer => offer.pieces.size).max() else 0) {
-    for offer in queue {
+    invariant every offer in queue { has_taken(deliveries, offer, turn) }
+
+    for at, offer in queue {
+      invariant every other in queue { has_taken(deliveries, other, turn) }
+      invariant every other in queue[..at] { has_taken(deliveries, other, turn + 1) }
+
       if offer.pieces.get(turn) is some(piece) {
         deliveries.push(Delivery { member: offer.member, piece })
       }

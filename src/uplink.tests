@@ -1,5 +1,5 @@
 import ./messages { Have }
-import ./studio { Link, Studio, ann, bo, dead, track_of, vic }
+import ./studio { Link, Studio, ann, bo, cleo, dead, play, track_of, vic }
 
 const waltz_pieces = 2000
 
@@ -43,6 +43,33 @@ test "dancers share a narrow uplink evenly, and a viewer gets what's left" {
   expect studio.player(vic).pieces.is_empty()
   studio.run(15s)
   expect studio.player(vic).pieces.size == waltz_pieces
+}
+
+// Returns when the first and the last of these pieces reached a member.
+fn arrivals(studio: Studio, member: Size, is_counted: fn(Piece) -> Bool) -> (Duration, Duration) {
+  times = studio.player(member).received.filter_map(((time, payload)) => {
+    if payload is :piece(parcel) and is_counted(parcel.piece) { time } else { none }
+  })
+
+  [first, .., last] = times[..] else panic("they were sent those pieces")
+  (first, last)
+}
+
+fn is_in_second_eight(piece: Piece) -> Bool { 125 <= piece < 250 }
+
+test "a full uplink sends the passage to dancers, then to the company, then the rest, then to viewers" {
+  var studio = Studio(capacity: 1)
+  for member in [vic, cleo, ann] { studio.join(member) }
+  studio.command(play("tango", 2, 2))
+  studio.run(12s)
+  turns = [
+    arrivals(studio, ann, is_in_second_eight),
+    arrivals(studio, cleo, is_in_second_eight),
+    arrivals(studio, each(ann, cleo), piece => not is_in_second_eight(piece)),
+    arrivals(studio, vic, is_in_second_eight),
+    arrivals(studio, vic, piece => not is_in_second_eight(piece)),
+  ]
+  for i in 1..turns.size { expect turns[i - 1].1 < turns[i].0 }
 }
 
 test "delivery carries on after an outage" {
