@@ -1,4 +1,6 @@
 // The state of a rehearsal. It takes requests and the time, and returns what to send.
+part rehearsal_rules
+
 import json
 import ./board
 import ./clock_sync { DeviceClock }
@@ -7,11 +9,11 @@ import ./device { Device }
 import ./forecast { has_all_of }
 import ./holdings { Holdings }
 import ./member { Member }
-import ./messages { Answer, Command, Cue, Join, Notice, Parcel, Playing, Request }
+import ./messages { Answer, Command, Cue, Join, Notice, Parcel, PlayCue, Playing, Request }
 import ./passage { Position }
 import ./playback { Playback }
 import ./roster { Person, Role }
-import ./seat { next_seat, seat_on_return }
+import ./seat { Seat, next_seat, seat_on_return }
 import ./stage { Stage }
 import ./track { Track }
 import ./uplink { Demand, Megabits, Uplink }
@@ -57,19 +59,6 @@ fn track_at(tracks: [Track], at: Size) -> read Track {
 }
 
 fn Rehearsal.no_holdings(self) -> Holdings { Holdings(@stage.track, @track().audio.piece_count()) }
-
-// The member's device, if this join is from it.
-spec fn Rehearsal.returning(self, member: Int, join: Join) -> Device? {
-  device = try @members.get(member)?.device
-  if join.instance is not none and join.instance == device.instance { device } else { none }
-}
-
-// What a returning device says that it's playing, if that's this server's current playback.
-spec fn believed(join: Join, device: Device, stage: Stage) -> Playing? {
-  is_current =
-    device.clock.estimate() is not none and join.playing?.number == stage.playback?.number
-  if is_current { join.playing } else { none }
-}
 
 // Begins a session. The device that the member had carries on, and any other starts from nothing.
 pub fn Rehearsal.connect(edit self, member: Size, join: Join, now: Duration) {
@@ -211,6 +200,15 @@ fn Rehearsal.set_required(edit self, name: Str, is_required: Bool) fails Refusal
 }
 
 pub fn Rehearsal.tick(edit self, now: Duration) -> List<Outgoing> {
+  claim every outgoing in result { is_right(outgoing, @members, @stage, @tracks, now) }
+
+  // Every device is sent a cue, ten times a second.
+  claim if now >= old @next_cue {
+    @next_cue == now + 100ms and cues_everyone(result, @members)
+  } else {
+    @next_cue == old @next_cue
+  }
+
   for edit member in @members {
     edit device = member.device else continue
     device.settle(now)
@@ -228,14 +226,7 @@ pub fn Rehearsal.tick(edit self, now: Duration) -> List<Outgoing> {
     }
   }
 
-  demand = Demand { stage: @stage, whole_track: @track().whole(), now }
-  for delivery in @uplink.share(edit @members, demand) {
-    outgoing.push(Outgoing {
-      member: delivery.member,
-      payload: :piece(@track().parcel(delivery.piece)),
-    })
-  }
-
+  outgoing.append(@pieces(now))
   outgoing
 }
 
@@ -255,6 +246,9 @@ fn Rehearsal.review(edit self, now: Duration) {
 }
 
 fn Rehearsal.cues(self, now: Duration) -> List<Outgoing> {
+  claim every outgoing in result { is_right(outgoing, @members, @stage, @tracks, now) }
+  claim cues_everyone(result, @members)
+
   var cues = List<Outgoing>()
   for at, member in @members {
     device = member.device else continue
@@ -273,6 +267,8 @@ fn Rehearsal.cues(self, now: Duration) -> List<Outgoing> {
 }
 
 fn Rehearsal.boards(self, now: Duration) -> List<Outgoing> {
+  claim every outgoing in result { is_right(outgoing, @members, @stage, @tracks, now) }
+
   pages = board.pages(@stage, @members, @track(), now)
   var boards = List<Outgoing>()
   for at, member in @members {
@@ -283,4 +279,15 @@ fn Rehearsal.boards(self, now: Duration) -> List<Outgoing> {
   }
 
   boards
+}
+
+fn Rehearsal.pieces(edit self, now: Duration) -> List<Outgoing> {
+  claim every outgoing in result { is_right(outgoing, @members, @stage, @tracks, now) }
+  claim @members.size == old @members.size
+    and every at, member in @members { member.was_only_sent_pieces((old @members)[at]) }
+
+  demand = Demand { stage: @stage, whole_track: @track().whole(), now }
+  @uplink.share(edit @members, demand).map(delivery => {
+    Outgoing { member: delivery.member, payload: :piece(@track().parcel(delivery.piece)) }
+  })
 }
