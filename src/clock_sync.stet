@@ -52,6 +52,7 @@ pub type DeviceClock {
   last_heard: Duration,
   pub readonly round_trip: Duration = 0s,  // a moving average
 }
+  claim @round_trip >= 0s
 
 pub fn DeviceClock.new(now: Duration) -> DeviceClock { DeviceClock { last_heard: now } }
 

@@ -6,6 +6,7 @@ import ./readiness { common_start, has_confirmed_opening }
 
 // A passage, and where in it to begin.
 pub data Call { passage: Passage, opens: Position }
+  where opens < passage.length(), passage.starts_phrase(opens)
 
 pub data Stop { position: Position, time: Duration }
 
@@ -60,9 +61,15 @@ pub fn Playback.position_at(self, now: Duration) -> Position {
 
 pub fn Playback.is_over(self, now: Duration) -> Bool { @stop is some(stop) and now >= stop.time }
 
+// It wasn't stopped before its first frame.
+pub spec fn Playback.plays_anything(self) -> Bool {
+  if @stop is some(stop) { stop.position > @call.opens }
+}
+
 // Returns the first phrase that plays at this time or later.
 pub fn Playback.next_phrase(self, time: Duration) -> Position? {
   claim if result is some(phrase) { @call.passage.is_phrase_start(phrase) }
+  claim if time <= @time_of(@call.opens) and @plays_anything() { result == @call.opens }
 
   at = @position_at(time)
   phrase = try @call.passage.phrase_from(if @time_of(at) < time { position(at + 1) } else { at })

@@ -36,7 +36,8 @@ pub fn readiness_of(
     device is some(it)
       and has_confirmed(it.holdings, passage, start, 4 * passage.rate)
       and head_start(it.holdings, it.flow.speed, passage, start) is some(needed)
-      and needed <= wait
+      and needed <= 5s
+      and wait == max(needed, 1s + it.clock.round_trip * 2)
   }
 
   // A device that's answering and has the whole passage never holds anything up.

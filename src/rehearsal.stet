@@ -11,10 +11,11 @@ import ./holdings { Holdings }
 import ./member { Member }
 import ./messages { Answer, Command, Cue, Join, Notice, Parcel, PlayCue, Playing, Request }
 import ./passage { Position }
-import ./playback { Playback }
+import ./playback { Call, Playback }
+import ./readiness { has_confirmed_opening }
 import ./roster { Person, Role }
-import ./seat { Seat, next_seat, seat_on_return }
-import ./stage { Stage }
+import ./seat { Seat, can_open, is_uptime, may_enter, next_seat, seat_on_return }
+import ./stage { Stage, are_all_out }
 import ./track { Track }
 import ./uplink { Demand, Megabits, Uplink }
 
@@ -33,9 +34,8 @@ pub type Rehearsal {
   next_cue: Duration = 0s,
   next_board: Duration = 0s,
 } where tracks.size > 0
-  // What a device has confirmed is always of the track that's being rehearsed.
   claim every member in @members {
-    if member.device is some(device) { device.holdings.track == @stage.track }
+    if member.device is some(device) { is_current(device, @stage) }
   }
 
 pub type Payload = notice(Notice) | piece(Parcel)
@@ -209,12 +209,25 @@ pub fn Rehearsal.tick(edit self, now: Duration) -> List<Outgoing> {
     @next_cue == old @next_cue
   }
 
-  for edit member in @members {
-    edit device = member.device else continue
-    device.settle(now)
-    if device.is_gone(now) { member.device = none }
+  claim if now >= old @next_cue {
+    may_become(old @stage, @stage, @members, now)
+  } else {
+    @stage == old @stage
   }
 
+  // The music goes on as long as one required dancer is in, has it, and has been heard from in the
+  // last 30 seconds.
+  claim if old @stage.playback is some(playback)
+      and not playback.is_over(now)
+      and any member in old @members { member.is_required and can_play_on(member, playback, now) } {
+    @stage == old @stage
+  }
+
+  claim @members.size == old @members.size and every at, member in @members {
+    carries_on(member, (old @members)[at], @stage, @tracks, now)
+  }
+
+  @settle(now)
   var outgoing = List<Outgoing>()
   if now >= @next_cue {
     @next_cue = now + cue_interval
@@ -230,19 +243,54 @@ pub fn Rehearsal.tick(edit self, now: Duration) -> List<Outgoing> {
   outgoing
 }
 
-fn Rehearsal.review(edit self, now: Duration) {
-  @stage.review(@members, now)
-  piece_count = track_at(@tracks, @stage.track).audio.piece_count()
+fn Rehearsal.settle(edit self, now: Duration) {
+  claim @members.size == old @members.size and every at, member in @members {
+    before = (old @members)[at]
+    if before.device is some(was) and is_remembered(was, now) {
+      member.differs_only_in_flow(before)
+    } else {
+      member.device is none
+        and member.role == before.role
+        and member.is_required == before.is_required
+    }
+  }
+
   for edit member in @members {
     edit device = member.device else continue
-    if device.holdings.track != @stage.track {
-      device.change_track(Holdings(@stage.track, piece_count))
+    device.settle(now)
+    if device.is_gone(now) { member.device = none }
+  }
+}
+
+fn Rehearsal.review(edit self, now: Duration) {
+  claim may_become(old @stage, @stage, @members, now)
+  claim @members.size == old @members.size
+    and every at, member in @members { follows(member, (old @members)[at], @stage, @tracks) }
+
+  @stage.review(@members, now)
+  for done, edit member in @members {
+    invariant every at in 0..done {
+      follows(@members[at], (old @members)[at], @stage, @tracks)
+        and opens_if_ready(@members[at], (old @members)[at], @stage, now)
     }
 
-    if @stage.playback is some(playback) { device.seat = next_seat(device, playback, now) }
+    follow_stage(edit member, @stage, @tracks, now)
   }
 
   @stage.hold_if_deserted(@members, now)
+}
+
+fn follow_stage(edit member: Member, stage: Stage, tracks: [Track], now: Duration) {
+  proved require if member.device is some(device) { device.seat.is_before(stage.next_number) }
+  claim follows(member, old member, stage, tracks)
+  claim opens_if_ready(member, old member, stage, now)
+
+  edit device = member.device else return
+  if device.holdings.track != stage.track {
+    device.change_track(Holdings(stage.track, track_at(tracks, stage.track).audio.piece_count()))
+  }
+
+  if stage.playback is some(playback) { device.seat = next_seat(device, playback, now) }
 }
 
 fn Rehearsal.cues(self, now: Duration) -> List<Outgoing> {
@@ -284,7 +332,7 @@ fn Rehearsal.boards(self, now: Duration) -> List<Outgoing> {
 fn Rehearsal.pieces(edit self, now: Duration) -> List<Outgoing> {
   claim every outgoing in result { is_right(outgoing, @members, @stage, @tracks, now) }
   claim @members.size == old @members.size
-    and every at, member in @members { member.was_only_sent_pieces((old @members)[at]) }
+    and every at, member in @members { member.differs_only_in_flow((old @members)[at]) }
 
   demand = Demand { stage: @stage, whole_track: @track().whole(), now }
   @uplink.share(edit @members, demand).map(delivery => {

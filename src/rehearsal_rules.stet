@@ -1,6 +1,12 @@
 // The terms that the claims about a rehearsal use.
 part of rehearsal
 
+// Its pieces are of the track that's being rehearsed, and its seat can't pass for one in a later
+// playback.
+spec fn is_current(device: Device, stage: Stage) -> Bool {
+  device.holdings.track == stage.track and device.seat.is_before(stage.next_number)
+}
+
 // The member's device, if this join is from it.
 spec fn Rehearsal.returning(self, member: Int, join: Join) -> Device? {
   device = try @members.get(member)?.device
@@ -9,9 +15,8 @@ spec fn Rehearsal.returning(self, member: Int, join: Join) -> Device? {
 
 // What a returning device says that it's playing, if that's this server's current playback.
 spec fn believed(join: Join, device: Device, stage: Stage) -> Playing? {
-  is_current =
-    device.clock.estimate() is not none and join.playing?.number == stage.playback?.number
-  if is_current { join.playing } else { none }
+  is_ours = device.clock.estimate() is not none and join.playing?.number == stage.playback?.number
+  if is_ours { join.playing } else { none }
 }
 
 // It's for a member who is connected, and is just what that member should be sent.
@@ -59,4 +64,97 @@ spec fn cues_everyone(sent: [Outgoing], members: [Member]) -> Bool {
       outgoing.member == at and outgoing.payload is :notice(:cue(_))
     }
   }
+}
+
+// How the stage may change with no command. `members` are as they are afterward.
+spec fn may_become(before: Stage, after: Stage, members: [Member], now: Duration) -> Bool {
+  // Music that's playing is left alone, unless every required dancer is out.
+  if before.playback is some(playback) and not playback.is_over(now) {
+    if before.plan is not :nothing or not are_all_out(members, playback) { return after == before }
+    return after.playback is some(stopping)
+      and stopping.number == playback.number
+      and stopping.call == playback.call
+      and stopping.zero == playback.zero
+      and stopping.stop is not none
+      and after.plan is :waiting(call)
+      and playback.is_resumed_by(call, now)
+  }
+
+  // Only a call that was waiting starts. Every required dancer has confirmed its opening, and is in
+  // from its first frame.
+  started = after.playback else return after.plan == before.plan
+  Call { passage, opens } = started.call
+  before.plan == :waiting(started.call)
+    and (every member in members {
+      if member.is_required { has_confirmed_opening(member, passage, opens) }
+    })
+    and if is_uptime(now) {
+      after.plan is :nothing and every member in members {
+        if member.is_required { member.device?.seat == :seated(started.number, opens) }
+      }
+    }
+}
+
+spec fn can_play_on(member: Member, playback: Playback, now: Duration) -> Bool {
+  member.device is some(device)
+    and device.seat.is_in(playback)
+    and has_all_of(device.holdings, playback.call.passage)
+    and now - device.last_contact <= 30s
+}
+
+spec fn is_remembered(device: Device, now: Duration) -> Bool {
+  now - device.last_contact <= if device.instance is none { 30s } else { 35s }
+}
+
+// A device is forgotten when its time is up, and no sooner.
+spec fn carries_on(
+  member: Member,
+  before: Member,
+  stage: Stage,
+  tracks: [Track],
+  now: Duration,
+) -> Bool {
+  if before.device is some(was) and is_remembered(was, now) {
+    return follows(member, before, stage, tracks)
+  }
+
+  member.device is none and member.role == before.role and member.is_required == before.is_required
+}
+
+// They're the same member with the same device, which has been brought up to date with the stage.
+spec fn follows(member: Member, before: Member, stage: Stage, tracks: [Track]) -> Bool {
+  if member.role != before.role or member.is_required != before.is_required { return false }
+  was = before.device else return member.device is none
+  member.device is some(it)
+    and it.instance == was.instance
+    and it.last_contact == was.last_contact
+    and it.clock == was.clock
+    and it.answer == was.answer
+    and is_current(it, stage)
+    and keeps_pieces(it, was, stage, tracks)
+    and is_fairly_seated(it, was, stage)
+}
+
+spec fn opens_if_ready(member: Member, before: Member, stage: Stage, now: Duration) -> Bool {
+  if before.device is some(was)
+      and stage.playback is some(playback)
+      and can_open(was, playback, now) {
+    member.device?.seat == :seated(playback.number, playback.call.opens)
+  }
+}
+
+// It keeps all of its pieces, unless the track has changed, when it's credited with none.
+spec fn keeps_pieces(it: Device, was: Device, stage: Stage, tracks: [Track]) -> Bool {
+  if was.holdings.track == stage.track { return identical(it.holdings, was.holdings) }
+  tracks.get(stage.track) is some(track)
+    and every frame in 0..track.audio.frames { not it.holdings.has_frame(frame) }
+}
+
+// It keeps its seat if it has the music, and gets a new entry only where it may enter.
+spec fn is_fairly_seated(it: Device, was: Device, stage: Stage) -> Bool {
+  playback = stage.playback else return true
+  passage = playback.call.passage
+  if was.seat.is_in(playback) and has_all_of(was.holdings, passage) { return it.seat == was.seat }
+  enter = it.seat.entry_in(playback) else return true
+  enter == was.seat.entry_in(playback) or may_enter(it.holdings, passage, enter)
 }

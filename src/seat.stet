@@ -6,7 +6,7 @@ import ./forecast { has_all_of, has_confirmed, has_opening, has_stretch, head_st
 import ./holdings { Holdings }
 import ./passage { Passage, Position, position }
 import ./playback { Playback }
-import ./readiness { max_head_start, short_notice }
+import ./readiness { max_head_start, readiness_of, short_notice }
 
 // A device sits out unless it has confirmed this much of what's about to play.
 const min_reserve_ms = 500
@@ -32,6 +32,12 @@ pub fn Seat.is_in(self, playback: Playback) -> Bool {
   self is :seated(number, _) | :too_late(number) and number == playback.number
 }
 
+// It isn't in the playback with this number, or in a later one.
+pub spec fn Seat.is_before(self, later: Int) -> Bool {
+  :aiming(number, _) | :seated(number, _) | :too_late(number) = self else return true
+  number < later
+}
+
 // Returns the first position that the device is expected to play from now on.
 pub fn Seat.next_position(self, playback: Playback, now: Duration) -> Position? {
   :aiming(number, at) | :seated(number, at) = self else return none
@@ -41,8 +47,20 @@ pub fn Seat.next_position(self, playback: Playback, now: Duration) -> Position? 
 fn reserve(passage: Passage) -> Frame { passage.rate * min_reserve_ms / 1000 }
 
 // A phrase starts here, and its first four seconds are confirmed.
-spec fn may_enter(holdings: Holdings, passage: Passage, enter: Int) -> Bool {
+pub spec fn may_enter(holdings: Holdings, passage: Passage, enter: Int) -> Bool {
   passage.is_phrase_start(enter) and has_confirmed(holdings, passage, enter, 4 * passage.rate)
+}
+
+// The server has run for no more than 10,000 years. Far beyond that, sums of times are clamped.
+pub spec fn is_uptime(now: Duration) -> Bool { 0s <= now <= 24h * 365 * 10_000 }
+
+// The playback is new to the device, and opens no sooner than the device is ready.
+pub spec fn can_open(device: Device, playback: Playback, now: Duration) -> Bool {
+  device.seat.is_before(playback.number)
+    and readiness_of(device, playback.call.passage, playback.call.opens, now) is :ready(wait)
+    and is_uptime(now)
+    and now + wait <= playback.time_of(playback.call.opens)
+    and playback.plays_anything()
 }
 
 spec fn has_half_second(holdings: Holdings, playback: Playback, enter: Int, now: Duration) -> Bool {
@@ -60,6 +78,10 @@ pub fn next_seat(device: Device, playback: Playback, now: Duration) -> Seat {
   // Whoever is in and has the music stays in, however long they've been silent.
   claim if device.seat.is_in(playback) and has_all_of(device.holdings, playback.call.passage) {
     result == device.seat
+  }
+
+  claim if can_open(device, playback, now) {
+    result == :seated(playback.number, playback.call.opens)
   }
 
   // A device sits out just when it hasn't confirmed the next half second.
@@ -130,6 +152,7 @@ pub fn seat_on_return(
 // A later phrase leaves more time and needs no more music, so this can bisect.
 fn first_sustainable_phrase(device: Device, playback: Playback, now: Duration) -> Position? {
   claim if result is some(phrase) { playback.call.passage.is_phrase_start(phrase) }
+  claim if can_open(device, playback, now) { result == playback.call.opens }
 
   passage = playback.call.passage
   var low = try playback.next_phrase(now + short_notice + device.clock.round_trip)

@@ -14,9 +14,11 @@ pub type Stage {
   pub readonly track: Size = 0,
   pub readonly playback: Playback? = none,
   pub readonly plan: Plan = :nothing,
-  next_number: Int = 1,
+  pub readonly next_number: Int = 1,
 }
-  claim if @playback is some(playback) { playback.call.passage.track == @track }
+  claim if @playback is some(playback) {
+    playback.call.passage.track == @track and playback.number < @next_number
+  }
 
   // Only a review starts anything.
   claim every method except [review] {
@@ -143,6 +145,12 @@ pub fn Stage.review(edit self, members: [Member], now: Duration) {
         has_confirmed_opening(member, playback.call.passage, playback.call.opens)
       }
     }
+  }
+
+  // No two playbacks have the same number.
+  claim @next_number >= old @next_number
+  claim if @playback is some(playback) and (old self).is_silent_by(now) {
+    playback.number == old @next_number
   }
 
   // A call doesn't wait any longer than it has to.

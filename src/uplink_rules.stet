@@ -72,7 +72,7 @@ spec fn has_taken(deliveries: [Delivery], offer: Offer, turns: Int) -> Bool {
 
 // All that has changed is that the member's own deliveries are on their way.
 spec fn was_sent(member: Member, before: Member, at: Size, deliveries: [Delivery]) -> Bool {
-  member.was_only_sent_pieces(before)
+  member.differs_only_in_flow(before)
     and if member.device is some(it) and before.device is some(was) {
       it.flow.room() + count_for(deliveries, at) >= was.flow.room() and every piece: Piece {
         it.flow.carries(piece)
