@@ -27,6 +27,10 @@ fn Exchange.bounds(self) -> Bounds {
   Bounds { low: @replied - @returned, high: @received - @sent }
 }
 
+spec fn Exchange.is_possible(self) -> Bool {
+  @received <= @replied and @replied - @returned <= @received - @sent
+}
+
 spec fn Bounds.has(self, offset: Duration) -> Bool { @low <= offset <= @high }
 
 fn Bounds.widened(self, by: Duration) -> Bounds { Bounds { low: @low - by, high: @high + by } }
@@ -48,17 +52,35 @@ fn Bounds.narrowed(self, newer: Bounds) -> Bounds {
 pub type DeviceClock {
   bounds: Bounds? = none,
   exchanges: Int = 0,
-  last_sent: Duration = -1us,
+  pub readonly last_sent: Duration = -1us,
   last_heard: Duration,
   pub readonly round_trip: Duration = 0s,  // a moving average
 }
   claim @round_trip >= 0s
+
+spec fn DeviceClock.allows(self, offset: Duration, now: Duration) -> Bool {
+  drift = (now - @last_heard) / 10_000
+  if @bounds is some(known) { known.low - drift <= offset <= known.high + drift }
+}
 
 pub fn DeviceClock.new(now: Duration) -> DeviceClock { DeviceClock { last_heard: now } }
 
 // Returns how long the exchange spent on the network. Returns none, and ignores it, if it's
 // impossible or no newer than one that has been recorded.
 pub fn DeviceClock.record(edit self, exchange: Exchange) -> Duration? {
+  claim (result is not none) == (exchange.sent > old @last_sent and exchange.is_possible())
+  claim if result is none { self == old self } else { @last_sent == exchange.sent }
+
+  // An offset that fits this exchange, and has drifted no faster than is allowed for since the
+  // last, is still within the bounds.
+  claim every offset: Duration {
+    if result is not none
+        and exchange.bounds().has(offset)
+        and (old self).allows(offset, exchange.returned) {
+      @bounds is some(bounds) and bounds.has(offset)
+    }
+  }
+
   measured = exchange.bounds()
   round_trip = measured.high - measured.low
   if exchange.sent <= @last_sent or exchange.replied < exchange.received or round_trip < 0s {
@@ -83,6 +105,14 @@ pub data Estimate { offset: Duration, error: Duration }
 
 // Returns none until there have been enough exchanges.
 pub fn DeviceClock.estimate(self) -> Estimate? {
+  claim if result is some(estimate)
+      and @bounds is some(bounds)
+      and bounds.high - bounds.low < forever {
+    every offset: Duration {
+      if bounds.has(offset) { (offset - estimate.offset).abs() <= estimate.error }
+    }
+  }
+
   if @exchanges < min_exchanges { return none }
   Bounds { low, high } = try @bounds
   offset = low + (high - low) / 2

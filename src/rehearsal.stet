@@ -164,6 +164,26 @@ pub fn Rehearsal.receive(edit self, member: Size, request: Request, now: Duratio
       }
   }
 
+  // A join, an echo or a command that's heard again, or after a later one, changes nothing.
+  claim if (old @members).get(member)?.device is some(was) and is_stale(request, was) {
+    identical(self, old self)
+  }
+
+  // A new command is answered, and is followed unless the answer refuses it.
+  claim if (old @members).get(member)?.device is some(was)
+      and request is :command(command)
+      and not is_stale(request, was) {
+    @members[member].device?.answer is some(answer)
+      and answer.number == command.number
+      and if answer.refusal is none {
+        has_followed(command, old @stage, @stage, @tracks, now)
+      } else {
+        @stage == old @stage
+      }
+  }
+
+  claim if request is not :command(_) { @stage == old @stage }
+
   if request is :have(have) and have.track != @track().id { return }
   edit device = @member(member).device else return
   match request {
@@ -183,15 +203,24 @@ fn Rehearsal.answer(edit self, member: Size, command: Command, now: Duration) {
 }
 
 fn Rehearsal.obey(edit self, role: Role, command: Command, now: Duration) fails Refusal {
+  claim if succeeds {
+    has_followed(command, old @stage, @stage, @tracks, now)
+  } else {
+    @stage == old @stage
+  }
+
   if role is not :choreographer { fail :not_allowed }
-  action = json.decode_strict<Action>(command.action.text()) catch _ { fail :invalid }
-  match action {
+  match action_of(command) else fail :invalid {
     :play(play) => @stage.play(play.call(@tracks), @members, now)
     :pause => @stage.pause(@members, now)
     :resume => @stage.resume()
     :wait_for(who) => @set_required(who.name, true)
     :excuse(who) => @set_required(who.name, false)
   }
+}
+
+fn action_of(command: Command) -> Action? {
+  json.decode_strict<Action>(command.action.text()) catch _ { return none }
 }
 
 fn Rehearsal.set_required(edit self, name: Str, is_required: Bool) fails Refusal {

@@ -19,6 +19,35 @@ spec fn believed(join: Join, device: Device, stage: Stage) -> Playing? {
   if is_ours { join.playing } else { none }
 }
 
+spec fn is_stale(request: Request, device: Device) -> Bool {
+  match request {
+    :join(_) => true
+    :echo(echo) => echo.stamp <= device.clock.last_sent.micros()
+    :have(_) => false
+    :command(command) => device.answer is some(last) and command.number <= last.number
+  }
+}
+
+spec fn has_followed(
+  command: Command,
+  before: Stage,
+  after: Stage,
+  tracks: [Track],
+  now: Duration,
+) -> Bool {
+  action = action_of(command) else return false
+  match action {
+    :play(play) => after.plan is :waiting(call) and play.asks_for(call, tracks) and is_ending(after)
+    :pause => after.is_held(now) and is_ending(after)
+    :resume => before.plan is :paused(call) and after.plan == :waiting(call)
+    :wait_for(_) | :excuse(_) => after == before
+  }
+}
+
+spec fn is_ending(stage: Stage) -> Bool {
+  stage.playback is none or stage.playback?.stop is not none
+}
+
 // It's for a member who is connected, and is just what that member should be sent.
 spec fn is_right(
   outgoing: Outgoing,
