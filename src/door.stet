@@ -2,9 +2,9 @@
 import json
 import net
 import sha256
-import ./envelope { Envelope, Kind }
+import ./envelope { Envelope, Kind, is_signed }
 import ./messages { Request }
-import ./rehearsal { Outgoing }
+import ./rehearsal { Outgoing, Payload }
 import ./roster { Person }
 
 const ticket_size = 8
@@ -37,6 +37,38 @@ pub fn Door.new(people: [Person], secret: [u8]) -> Door {
 
 // Returns none for a datagram that should be ignored.
 pub fn Door.admit(edit self, datagram: [u8], sender: net.Peer, now: Duration) -> Arrival? {
+  // A request is let in only under its member's own key, and in their one session. That's either
+  // the one that they had, or one that they have a ticket for, which is then used up.
+  claim if result is some(:request(member, _, opens_session)) {
+    (was, guest) = ((old @guests)[member], @guests[member])
+    is_signed(datagram, guest.person.key)
+      and datagram[0] == 3
+      and guest.session is some(session)
+      and session.id == datagram.be64(1)
+      and session.address == sender
+      and opens_session == (was.session != session)
+      and if opens_session {
+        was.has_ticket_for(@secret, session, now)
+          and guest.sessions_opened == was.sessions_opened + 1
+      }
+  }
+
+  // Nothing else changes anyone's session.
+  claim @guests.size == old @guests.size and every at, was in old @guests {
+    if result is some(:request(member, _, true)) and member == at {
+      @guests[at].person == was.person
+    } else {
+      @guests[at] == was
+    }
+  }
+
+  // Only someone who is invited gets a welcome, and it's no larger than their hello.
+  claim if result is some(:hello(welcome)) {
+    welcome.to == sender
+      and welcome.bytes.size <= datagram.size
+      and any guest in @guests { is_signed(datagram, guest.person.key) }
+  }
+
   opened = try envelope.open(datagram, name => @guests[try @find(name)].person.key)
   member = try @find(opened.name)
   edit guest = @guests[member]
@@ -58,7 +90,23 @@ pub fn Door.admit(edit self, datagram: [u8], sender: net.Peer, now: Duration) ->
   }
 }
 
+// Besides its session and its signature, the datagram has just the name and the payload.
+spec fn carries(datagram: [u8], name: Str, payload: Payload) -> Bool {
+  body = datagram.slice(10 + name.size, datagram.size - 16) else return false
+  datagram[9] == name.size and appears_at(datagram, name, 10) and match payload {
+    :notice(notice) => datagram[0] == 4 and body == json.encode(notice).bytes
+    :piece(parcel) => datagram[0] == 5 and parcel.is_laid_out_in(body)
+  }
+}
+
 pub fn Door.address(self, outgoing: Outgoing) -> Datagram {
+  claim @guests.get(outgoing.member) is some(guest)
+    and guest.session is some(session)
+    and result.to == session.address
+    and result.bytes.be64(1) == session.id
+    and is_signed(result.bytes, guest.person.key)
+    and carries(result.bytes, guest.person.name, outgoing.payload)
+
   Guest { person, session, .. } = @guests.get(outgoing.member) else panic("members are guests")
   Session { id, address } = session else panic("only a member with a session is sent anything")
   (kind, body) = match outgoing.payload {

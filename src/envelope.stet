@@ -18,7 +18,19 @@ pub table Kind | code: u8 {
 
 pub data Envelope { kind: Kind, session: u64, name: Name, body: List<u8> }
 
+// It ends with the first half of the HMAC of the rest.
+pub spec fn is_signed(datagram: [u8], key: Key) -> Bool {
+  end = datagram.size - 16
+  end >= 0 and datagram[end..] == sha256.hmac_bytes(key, datagram[..end])[..16]
+}
+
 pub fn Envelope.seal(self, key: Key) -> List<u8> {
+  claim is_signed(result, key)
+
+  // The key goes into nothing but the signature.
+  claim result[..result.size - 16]
+    == [@kind.code] + big_endian_bytes(@session, 8) + [u8(@name.size)] + @name.bytes + @body
+
   var datagram: List<u8> = [@kind.code]
   datagram.put_be64(@session)
   datagram.push(u8(@name.size))

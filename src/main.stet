@@ -24,6 +24,23 @@ data Options is cli.Cli {
 // One task does everything, so the rehearsal's state has one owner. Returns when it's canceled, or
 // when the socket fails.
 fn serve(socket: net.Socket, edit door: Door, edit state: Rehearsal) {
+  // The rehearsal hears only what the door has just let in, as coming from the member it named.
+  claim before Rehearsal.receive(_, member, request, _) {
+    last Door.admit returned some(:request(sender, admitted, _))
+      and sender == member
+      and identical(admitted, request)
+  }
+
+  claim before Rehearsal.connect(_, member, join, _) {
+    last Door.admit returned some(:request(sender, request, true))
+      and sender == member
+      and (request == :join(join) or (request is not :join(_) and join.instance is none))
+  }
+
+  claim after Door.admit returned some(:request(member, _, true)) {
+    Rehearsal.connect(member: member) called
+  }
+
   var next_tick = 0s
   began = Clock.monotonic()
   while not tasks.is_canceled() {
@@ -57,6 +74,10 @@ fn serve(socket: net.Socket, edit door: Door, edit state: Rehearsal) {
 
 // A datagram that can't be sent in time counts as lost, which the protocol allows for.
 fn send_all(socket: net.Socket, datagrams: [Datagram]) {
+  claim before Udp.reply(_, to, bytes) {
+    any datagram in datagrams { datagram.to == to and datagram.bytes == bytes }
+  }
+
   tasks.limit_waits(tick_interval, () => {
     for datagram in datagrams { _ = Udp.reply(socket, datagram.to, datagram.bytes) }
   })

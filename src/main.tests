@@ -165,6 +165,35 @@ test "a stranger, a wrong key, a short hello and a reflected welcome get no repl
   })
 }
 
+test "a dancer can't give a command in the choreographer's session, even from her address" {
+  with_server(() => {
+    cleo = Caller("cleo", "home")
+    expect cleo.join() is not none
+    (name, signer) = each(("cleo", "cleo"), ("cleo", "ann"), ("ann", "ann"))
+    body = copy `{"type":"command","number":1,"action":{"do":"pause"}}`.bytes
+    _ = send(
+      "home",
+      Envelope { kind: :request, session: cleo.session, name, body }.seal(key_of(signer)),
+    )
+
+    var was_answered = false
+    for _ in 0..4 {
+      if cleo.join()?.answer is not none { was_answered = true }
+    }
+
+    expect was_answered == (signer == "cleo")
+  })
+}
+
+test "a session that's opened by something other than a join starts from nothing" {
+  with_server(() => {
+    first = Caller("ann", "home")
+    _ = first.ask(`{"type":"join","instance":"hers"}`)
+    _ = first.ask(have_it_all)
+    expect Caller("ann", "studio").first_piece() == 0
+  })
+}
+
 test "a device that echoes its cues is told its clock's offset" {
   with_server(() => {
     ann = Caller("ann", "home")

@@ -53,6 +53,11 @@ pub data TrackFormat { id: Text, name: Text, rate: Int, channels: Int, frames: I
 // One piece of the track that has this id.
 pub data Parcel { track: Text, piece: Piece, samples: List<u8> }
 
+pub spec fn Parcel.is_laid_out_in(self, body: [u8]) -> Bool {
+  checksum = crc.crc32(0, @samples)
+  body == @track.bytes + big_endian_bytes(@piece, 4) + big_endian_bytes(checksum, 4) + @samples
+}
+
 pub fn Parcel.bytes(self) -> List<u8> {
   var bytes = copy @track.bytes
   bytes.put_be32(u32(@piece))

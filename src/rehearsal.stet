@@ -47,6 +47,21 @@ pub fn Rehearsal.new(people: [Person], take tracks: List<Track>, capacity: Megab
   Rehearsal { tracks, members: people.map(person => Member(person)), uplink: Uplink(capacity) }
 }
 
+// A rehearsal never learns anyone's key, so no cue, refusal or board can give one away.
+pub proof fn keys_are_left_at_the_door(
+  people: [Person],
+  others: [Person],
+  tracks: List<Track>,
+  capacity: Megabits,
+) {
+  require tracks.size > 0, people.size == others.size
+  require every at, person in people {
+    person.name == others[at].name and person.role == others[at].role
+  }
+
+  claim identical(Rehearsal(people, tracks, capacity), Rehearsal(others, tracks, capacity))
+}
+
 fn Rehearsal.member(self, at: Size) -> edit Member {
   @members.get(at) else panic("the door lets in only those on the roster")
 }
