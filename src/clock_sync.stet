@@ -12,6 +12,10 @@ const min_exchanges = 3
 // A device that hasn't answered for this long is sent nothing but cues.
 const silent_after = 2s
 
+// No device could join over a slower path. So an echo that takes longer was held up, replayed or
+// made up, and counts for only this much, or it could put off a start or a pause without limit.
+const max_round_trip = 3s
+
 // A message from the server and the device's reply. The middle two times are on the device's clock.
 pub data Exchange { sent: Duration, received: Duration, replied: Duration, returned: Duration }
 
@@ -56,7 +60,7 @@ pub type DeviceClock {
   last_heard: Duration,
   pub readonly round_trip: Duration = 0s,  // a moving average
 }
-  claim @round_trip >= 0s
+  claim 0s <= @round_trip <= 3s
 
 spec fn DeviceClock.allows(self, offset: Duration, now: Duration) -> Bool {
   drift = (now - @last_heard) / 10_000
@@ -87,12 +91,13 @@ pub fn DeviceClock.record(edit self, exchange: Exchange) -> Duration? {
     return none
   }
 
+  counted = min(round_trip, max_round_trip)
   if @bounds is some(known) {
     @bounds = known.widened((exchange.returned - @last_heard) / drift_divisor).narrowed(measured)
-    @round_trip += (round_trip - @round_trip) / 4
+    @round_trip += (counted - @round_trip) / 4
   } else {
     @bounds = measured
-    @round_trip = round_trip
+    @round_trip = counted
   }
 
   @exchanges += 1

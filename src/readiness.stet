@@ -67,7 +67,7 @@ pub fn common_start(
   start: Position,
   now: Duration,
 ) -> Duration? {
-  claim if result is some(wait) { wait >= count_in }
+  claim if result is some(wait) { count_in <= wait <= 7s }
 
   // Nobody who is required is left behind.
   claim if result is some(wait) {
@@ -122,7 +122,7 @@ pub proof fn viewers_never_move_the_start(
 
 // Returns how long it takes for a change to reach every required member's device.
 pub fn time_to_tell(members: [Member]) -> Duration {
-  claim result >= short_notice
+  claim short_notice <= result <= 3.4s
   claim every member in members {
     if member.is_required and member.device is some(device) {
       result >= short_notice + device.clock.round_trip

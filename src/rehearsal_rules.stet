@@ -37,15 +37,13 @@ spec fn has_followed(
 ) -> Bool {
   action = action_of(command) else return false
   match action {
-    :play(play) => after.plan is :waiting(call) and play.asks_for(call, tracks) and is_ending(after)
-    :pause => after.is_held(now) and is_ending(after)
+    :play(play) => after.plan is :waiting(call)
+      and play.asks_for(call, tracks)
+      and after.is_silent_by(now + 3.4s)
+    :pause => after.is_held(now) and after.is_silent_by(now + 3.4s)
     :resume => before.plan is :paused(call) and after.plan == :waiting(call)
     :wait_for(_) | :excuse(_) => after == before
   }
-}
-
-spec fn is_ending(stage: Stage) -> Bool {
-  stage.playback is none or stage.playback?.stop is not none
 }
 
 // It's for a member who is connected, and is just what that member should be sent.

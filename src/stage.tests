@@ -1,3 +1,4 @@
+import ./messages { Echo }
 import ./studio { Link, ann, bo, cleo, entrances, pause, play, resume, studio_with }
 
 test "a pause in a passage's last moments holds, though every dancer then drops out" {
@@ -50,4 +51,20 @@ test "a dancer who comes back with no phrase left sits out, and is in for the ne
   studio.command(play("waltz", 1, 1))
   studio.run(10s)
   expect studio.player(ann).heard.size == 400
+}
+
+test "a lost echo that's replayed long afterward hardly puts off a pause" {
+  var studio = studio_with([cleo, ann, bo])
+  studio.command(play("tango", 1, 2, loops: true))
+  studio.run(5s)
+  studio.cut_off([ann], 100ms)
+  stamp = studio.player(ann).last_sent?.stamp else panic("she's sent cues")
+  studio.cut_off([ann], 25s)
+  clock = stamp + studio.player(ann).clock_offset.micros() + 20_000
+  studio.server.receive(ann, :echo(Echo { stamp, received: clock, replied: clock }), studio.now)
+
+  called = studio.now
+  studio.command(pause)
+  studio.run(10s)
+  expect studio.player(bo).heard.last() is some((time, _)) and time - called <= 1.2s
 }
