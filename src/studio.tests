@@ -130,7 +130,7 @@ fn Player.frame_to_play(self, now: Duration) -> Int? {
   cue = try @cue
   play = try cue.play
   elapsed = (now + @clock_offset).micros() - (try cue.offset) - play.zero
-  position = (elapsed * cue.track.rate).floor_div(1_000_000)
+  position = Int((i128(elapsed) * cue.track.rate).floor_div(1_000_000))
   if position < (try play.enter) or (play.stop is some(stop) and position >= stop) { return none }
   play.from + position % (play.to - play.from)
 }
