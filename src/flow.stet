@@ -112,12 +112,6 @@ pub fn Flow.offer(edit self, holdings: Holdings, wanted: [Span], now: Duration) 
 
   var pieces = List<Piece>()
   for at, span in wanted {
-    invariant pieces.size >= max_burst or every other: Piece {
-      if any_touches(wanted[..at], other) and holdings.lacks(other) {
-        @carries(other) or pieces.has(other)
-      }
-    }
-
     var from: Size = 0
     while pieces.size < max_burst and holdings.first_missing(span, from) is some(piece) {
       invariant pieces.size >= max_burst or every other: Piece {

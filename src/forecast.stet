@@ -35,6 +35,8 @@ pub fn has_stretch(holdings: Holdings, passage: Passage, start: Position, frames
   claim result == has_confirmed(holdings, passage, start, frames)
 
   [head, tail] = passage.spans(start, frames)
+
+  // The spans ask for nothing extra, since each of their frames plays in the stretch.
   prove every frame: Frame {
     if has_confirmed(holdings, passage, start, frames) and (head.has(frame) or tail.has(frame)) {
       holdings.has_frame(frame)

@@ -313,6 +313,7 @@ fn Rehearsal.review(edit self, now: Duration) {
 
   @stage.review(@members, now)
   for done, edit member in @members {
+    // Everyone who was waited for gets a seat here, so a new playback isn't taken to be deserted.
     invariant every at in 0..done {
       follows(@members[at], (old @members)[at], @stage, @tracks)
         and opens_if_ready(@members[at], (old @members)[at], @stage, now)

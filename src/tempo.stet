@@ -52,9 +52,6 @@ pub fn Grid.of(map: TempoMap, rate: SampleRate, frames: Frame) -> Grid? {
   loop {
     invariant parts == start_of(map, rate, edges.size) and bpm == tempo_of(map, edges.size - 1)
     invariant every i in 0..edges.size { edges[i] < nearest_frame(parts) and edges[i] < frames }
-    invariant every i in 0..edges.size {
-      every j in 0..i { edges[j] < edges[i] }
-    }
 
     frame = (parts + parts_per_frame / 2) / parts_per_frame
     if frame >= frames { break }

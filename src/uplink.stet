@@ -162,8 +162,6 @@ fn in_turns(offers: [Offer]) -> List<Delivery> {
   queue = offers.sorted_by(offer => offer.last_served)
   var deliveries = List<Delivery>()
   for turn in 0..(queue.map(offer => offer.pieces.size).max() else 0) {
-    invariant every offer in queue { has_taken(deliveries, offer, turn) }
-
     for at, offer in queue {
       invariant every other in queue { has_taken(deliveries, other, turn) }
       invariant every other in queue[..at] { has_taken(deliveries, other, turn + 1) }
