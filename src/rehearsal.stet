@@ -82,6 +82,9 @@ pub fn Rehearsal.connect(edit self, member: Size, join: Join, now: Duration) {
     and @members.size == old @members.size
     and every at in 0..@members.size { at == member or identical(@members[at], (old @members)[at]) }
 
+  claim @members[member].role == (old @members)[member].role
+    and @members[member].is_required == (old @members)[member].is_required
+
   // Another device is credited with no clock, no seat and none of the track.
   claim if join.instance is none or join.instance != (old @members)[member].device?.instance {
     @members[member].device is some(it)
@@ -199,6 +202,11 @@ pub fn Rehearsal.receive(edit self, member: Size, request: Request, now: Duratio
 
   claim if request is not :command(_) { @stage == old @stage }
 
+  // Each echo that's believed starts the time again for which a device is remembered.
+  claim if (old @members).get(member)?.device is some(was) and @members[member].device is some(it) {
+    it.last_contact == if it.clock == was.clock { was.last_contact } else { now }
+  }
+
   if request is :have(have) and have.track != @track().id { return }
   edit device = @member(member).device else return
   match request {
@@ -222,6 +230,11 @@ fn Rehearsal.obey(edit self, role: Role, command: Command, now: Duration) fails 
     has_followed(command, old @stage, @stage, @tracks, now)
   } else {
     @stage == old @stage
+  }
+
+  // Her pause is never refused, and nor is a call of counts that the track has.
+  claim if role is :choreographer and action_of(command) is some(action) {
+    if action is :pause or (action is :play(play) and play.call(@tracks) returns _) { succeeds }
   }
 
   if role is not :choreographer { fail :not_allowed }

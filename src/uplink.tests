@@ -57,7 +57,7 @@ fn arrivals(studio: Studio, member: Size, is_counted: fn(Piece) -> Bool) -> (Dur
 
 fn is_in_second_eight(piece: Piece) -> Bool { 125 <= piece < 250 }
 
-test "a full uplink sends the passage to dancers, then to the company, then the rest, then to viewers" {
+test "a full uplink finishes each tier before it starts on the next" {
   var studio = Studio(capacity: 1)
   for member in [vic, cleo, ann] { studio.join(member) }
   studio.command(play("tango", 2, 2))
