@@ -2,6 +2,7 @@
 
 ## Open questions
 - While a dancer is cut off, the server knows only what she has confirmed. If an outage takes the last confirmations of every required dancer, it looks as though they've all run out, and the music stops, against rule 8. Should it play on instead whenever they're all silent, even if they really have run out? Here it stops.
+- An echo that was lost, and is replayed while its device is still cut off, can't be told from one that was slow. For two seconds the device then isn't silent, so a start can be announced without it, and the round trip that's allowed for grows by up to 0.75 seconds for each such echo. Is that too much for rule 10, so that late echoes should be ignored? Here they count.
 
 ## Rules that must always hold
 1. A start is announced only when every required dancer has confirmed the opening stretch.
