@@ -46,7 +46,7 @@ Each proof is about one request or one tick, from any state that the server can 
 - **Outages.** A device with an `instance` is remembered for 35 seconds after its last echo. If it comes back in that time, it keeps its pieces, its clock and its last command. One that's in, and has confirmed the whole passage, isn't made to sit out meanwhile, and if it's required the music doesn't stop by itself. When it's back it keeps the entry that it has been playing to, or still counts as in if it missed the start. Opening a session changes nothing about anyone else. With another `instance`, or none, it starts with no clock, no pieces and no entry. The result, that nobody hears a gap, is only tested.
 - **Counts.** A call is read into just the counts that it names, and is refused only if there's no such track, the track lacks them or they're backward. Each count is at the frame nearest to where the tempo map puts it, and a passage runs from the start of its first count to the end of its last. Its phrases start at its top and at each count of one, and nowhere else. Reading the command's JSON is only tested.
 - **Control.** No request changes what plays, or who is required, unless it's a choreographer's. A request counts as a member's only if it's signed with their key, and is in their session or opens one with a ticket. Only a hello that's signed by someone invited is answered. A member's cues and pieces are addressed to their own session, and no key goes into them except through the signature.
-- **Replays.** A hello changes nothing. Nor does a join, an echo or a command that's heard again in its session. That a ticket is good only once, at one address and for ten seconds at most, is only tested.
+- **Replays.** A hello changes nothing. Nor does a repeat, in its own session, of a join, an echo or a command that was accepted. That a ticket is good only once, at one address and for ten seconds at most, is only tested.
 - **Clocks.** If a clock's true offset was within the known bounds, and has drifted by no more than 100 parts in a million, it's within them after the next echo too. The estimate's error covers those bounds. That they get narrow is only tested.
 - **Crashes.** No index or arithmetic in this program's own code can fail. A few assumptions, each written as a `panic`, are checked as it runs, and one that failed would end the server. That no request can break one is only tested.
 
