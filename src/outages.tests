@@ -140,6 +140,20 @@ test "a dancer who ran out in an outage rejoins at an eight whose opening she ha
   for member in [cleo, bo] { expect_unbroken(studio, member) }
 }
 
+test "a dancer who ran out, and has only the ending, doesn't sit out until the ending" {
+  var studio = studio_with([cleo, bo])
+  studio.join(ann, Link { pieces_per_second: 45 })
+  studio.command(play("waltz", 16, 16))
+  studio.run(4s)
+  studio.command(play("waltz", 1, 16))
+  studio.run(8s)
+  studio.cut_off(only_ann, 10s)  // which ends in the fourth eight
+  studio.player(ann).link = Link {}
+  studio.player(ann).heard.clear()
+  studio.run(10s)
+  expect entrances(studio.player(ann))[..] is [again] and is_top_of_eight(again) and again < 192_000
+}
+
 test "a replacement is credited with neither the pieces nor the clock of the old device" {
   var studio = studio_with([cleo, bo])
   studio.join(ann, has_instance: each(true, false))
