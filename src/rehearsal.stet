@@ -14,7 +14,7 @@ import ./passage { Position }
 import ./playback { Call, Playback }
 import ./readiness { has_confirmed_opening }
 import ./roster { Person, Role }
-import ./seat { Seat, can_open, is_uptime, may_enter, next_seat, seat_on_return }
+import ./seat { Seat, can_open, is_soon, is_uptime, may_enter, next_seat, seat_on_return }
 import ./stage { Stage, are_all_out }
 import ./track { Track }
 import ./uplink { Demand, Megabits, Uplink }
@@ -110,6 +110,15 @@ pub fn Rehearsal.connect(edit self, member: Size, join: Join, now: Duration) {
       and @members[member].device is some(it)
       and has_all_of(it.holdings, current.call.passage) {
     it.seat.entry_in(current) == playing.enter
+  }
+
+  // Any entry is at a phrase whose opening it has, and is either the one that it gave or soon.
+  claim if @stage.playback is some(current)
+      and @members[member].device is some(it)
+      and it.clock.estimate() is not none
+      and it.seat.entry_in(current) is some(enter) {
+    may_enter(it.holdings, current.call.passage, enter)
+      and (join.playing?.enter == enter or is_soon(enter, it, current, now))
   }
 
   // If it was in and has the passage, it's still in though it missed the start.

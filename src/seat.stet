@@ -51,6 +51,15 @@ pub spec fn may_enter(holdings: Holdings, passage: Passage, enter: Int) -> Bool 
   passage.is_phrase_start(enter) and has_confirmed(holdings, passage, enter, 4 * passage.rate)
 }
 
+// An entry is never brought forward, so a distant one could keep a device out of music that it
+// gets meanwhile. This one is at the start, within five seconds, or at the first phrase that
+// there's time to tell it of.
+pub spec fn is_soon(enter: Int, device: Device, playback: Playback, now: Duration) -> Bool {
+  enter == playback.call.opens
+    or playback.time_of(enter) - now <= 5s
+    or playback.next_phrase(now + 400ms + device.clock.round_trip) == enter
+}
+
 // The server has run for no more than 10,000 years. Far beyond that, sums of times are clamped.
 pub spec fn is_uptime(now: Duration) -> Bool { 0s <= now <= 24h * 365 * 10_000 }
 
@@ -70,9 +79,10 @@ spec fn has_half_second(holdings: Holdings, playback: Playback, enter: Int, now:
 
 // Returns the seat that a device should have from now on.
 pub fn next_seat(device: Device, playback: Playback, now: Duration) -> Seat {
-  // Whoever is newly told to enter has the opening from there, at the top of a phrase.
+  // Whoever is newly told to enter has the opening from there, at the top of a phrase that's soon.
   claim if result.entry_in(playback) is some(enter) and device.seat.entry_in(playback) != enter {
     may_enter(device.holdings, playback.call.passage, enter)
+      and is_soon(enter, device, playback, now)
   }
 
   // Whoever is in and has the music stays in, however long they've been silent.
@@ -119,6 +129,7 @@ pub fn seat_on_return(
 ) -> Seat {
   claim if result.entry_in(playback) is some(enter) {
     may_enter(device.holdings, playback.call.passage, enter)
+      and (followed == enter or is_soon(enter, device, playback, now))
   }
 
   // Whoever has played on and has the music keeps their place.
