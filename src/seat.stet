@@ -147,7 +147,7 @@ pub fn seat_on_return(
   }
 
   passage = playback.call.passage
-  enter = followed else first_sustainable_phrase(device, playback, now) else {
+  enter = followed else phrase_in_hand(device, playback, now) else {
     has_rest = has_stretch(device.holdings, passage, playback.position_at(now), passage.length())
     return if device.seat.is_in(playback) and has_rest { :too_late(playback.number) } else { :out }
   }
@@ -160,13 +160,24 @@ pub fn seat_on_return(
   if can_enter { :seated(playback.number, enter) } else { :out }
 }
 
+// A returning device's path hasn't been measured, so it's too early to tell which later phrase it
+// could keep up from.
+fn phrase_in_hand(device: Device, playback: Playback, now: Duration) -> Position? {
+  phrase = try soonest_phrase(device, playback, now)
+  if can_sustain(device, playback, phrase, now) { phrase } else { none }
+}
+
+fn soonest_phrase(device: Device, playback: Playback, now: Duration) -> Position? {
+  playback.next_phrase(now + short_notice + device.clock.round_trip)
+}
+
 // A later phrase leaves more time and needs no more music, so this can bisect.
 fn first_sustainable_phrase(device: Device, playback: Playback, now: Duration) -> Position? {
   claim if result is some(phrase) { playback.call.passage.is_phrase_start(phrase) }
   claim if can_open(device, playback, now) { result == playback.call.opens }
 
   passage = playback.call.passage
-  var low = try playback.next_phrase(now + short_notice + device.clock.round_trip)
+  var low = try soonest_phrase(device, playback, now)
   if can_sustain(device, playback, low, now) { return low }
 
   var high: Int = low + horizon_seconds * passage.rate, found: Position? = none
