@@ -1,12 +1,15 @@
 #!/usr/bin/env python3
 """However many runs a confirmation has, it costs the server about one pass over an hour-long track."""
+import itertools
 import json
+import random
 import time
 
 from device import HELLO, REQUEST, WELCOME, Device, run_until, server
 
 PIECES = 620_157
 roles = {"cleo": "choreographer", "vic": "viewer"}
+luck = random.Random(1)
 
 
 def cost_of(port, held, runs):
@@ -41,3 +44,9 @@ def check(port, held, runs):
 
 with server(roles, {"name": "suite", "bpm": 120}, bytes(3600 * 44100 * 4)) as port:
     check(port, [[200, PIECES]], [[200, end] for end in range(1, 111)])
+
+    # Runs may overlap, repeat, or be empty or backward, and start or end on either side of a gap.
+    regions = [0, 300, 600]
+    for held_from, start, end, order in itertools.product(regions, regions, regions, [list, sorted]):
+        starts, ends = (order(low + luck.randrange(300) for _ in range(110)) for low in (start, end))
+        check(port, [[held_from, PIECES]], list(zip(starts, ends)))
