@@ -74,8 +74,9 @@ pub fn Device.confirm(edit self, runs: [Run]) {
       not @holdings.lacks(piece)
     }
 
-    if to <= done { continue }
-    @holdings.confirm(max(from, done), to)
+    first = max(from, done)
+    if to <= first { continue }
+    @holdings.confirm(first, to)
     done = @holdings.first_missing(every_frame, to) else return
   }
 }
