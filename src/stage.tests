@@ -68,3 +68,19 @@ test "a lost echo that's replayed long afterward hardly puts off a pause" {
   studio.run(10s)
   expect studio.player(bo).heard.last() is some((time, _)) and time - called <= 1.2s
 }
+
+test "a lost echo that's replayed long afterward doesn't start the music without its dancer" {
+  var studio = studio_with([cleo, ann, bo])
+  studio.run(5s)
+  studio.cut_off([ann], 100ms)
+  stamp = studio.player(ann).last_sent?.stamp else panic("she's sent cues")
+  studio.cut_off([ann], 10s)
+  studio.command(play("waltz", 1, 2))
+  clock = stamp + studio.player(ann).clock_offset.micros() + 20_000
+  studio.server.receive(ann, :echo(Echo { stamp, received: clock, replied: clock }), studio.now)
+  studio.cut_off([ann], 5s)
+  expect studio.player(bo).heard.is_empty()
+
+  studio.run(12s)
+  expect studio.player(ann).heard.size == 800
+}
