@@ -196,6 +196,12 @@ pub fn Rehearsal.receive(edit self, member: Size, request: Request, now: Duratio
     identical(self, old self)
   }
 
+  // Only an answer to a cue of the last three seconds shows that a device is there, or how far off.
+  claim if (old @members).get(member)?.device is some(was)
+      and @members[member].device?.clock != was.clock {
+    request is :echo(echo) and now - 1us * echo.stamp <= 3s
+  }
+
   // A new command is answered, and is followed unless the answer refuses it.
   claim if (old @members).get(member)?.device is some(was)
       and request is :command(command)
