@@ -2,7 +2,7 @@
 
 ## Open questions
 - While a dancer is cut off, the server knows only what she has confirmed. If an outage takes the last confirmations of every required dancer, it looks as though they've all run out, and the music stops, against rule 8. Should it play on instead whenever they're all silent, even if they really have run out? Here it stops.
-- An echo that was lost, and is replayed while its device is still cut off, can't be told from one that was slow. For two seconds the device then isn't silent, so a start can be announced without it, and the round trip that's allowed for grows by up to 0.75 seconds for each such echo. Is that too much for rule 10, so that late echoes should be ignored? Here they count.
+- A datagram that was lost, and is replayed soon enough, can't be told from one that was slow. An echo counts for three seconds after its cue, so a replay can make a dancer look present for five seconds of an outage instead of two, and a call can start without her. A new device's join counts for ten, and replaces her old device. Is that too much for rule 10? Shorter limits would shut out the slowest connections.
 
 ## Rules that must always hold
 1. A start is announced only when every required dancer has confirmed the opening stretch.
@@ -22,7 +22,7 @@
 - A dancer who is absent, or has been silent for two seconds, holds up a start until they're back or excused. Being excused lasts until the server restarts.
 - The choreographer's own device is sent the music, but isn't waited for unless she requires herself.
 - A pause falls 0.4 seconds and the farthest required dancer's round trip after it's called, and not on a count. If the passage ends before that, it's still paused, and resumes from the phrase that was playing. A second pause doesn't change what will resume.
-- A round trip counts as three seconds at most. So however late an echo is, a pause falls within 3.4 seconds, and a count-in lasts no more than seven.
+- A round trip of over three seconds counts as an outage. So a pause falls within 3.4 seconds, and a count-in lasts no more than seven.
 - The opening stretch is four seconds.
 - A phrase is one count of eight. One starts at the top of the passage, and at each count of one within it.
 - A device sits out when it hasn't confirmed the next half second. One that's silent but has the music plays on.
@@ -30,7 +30,7 @@
 - A track's last count ends where its audio does, and calling its last eight takes as many counts as there are.
 - When the uplink is full, the passage goes first to those who are required, and then to the rest of the company. They then get the rest of the track, and viewers get only what's left after that.
 - Only the track that was last called is sent, which at first is the first in the list.
-- A person has one device at a time, and a new one replaces the old. A new device's join may arrive up to ten seconds late and still do that.
+- A person has one device at a time, and a new one replaces the old.
 - A device that missed the cue for its entry, in an outage that made it say hello again, comes in at the next phrase that it can. If none is left it stays silent, but as long as it has the music it doesn't count as out.
 - There can be 100 people, of whom at least one is a choreographer. Tempos are from 20 to 400, to three decimal places.
 - A mistake in the folder, such as a tempo change that's past the end of its track, stops the server from starting, with exit code 2. Changes to the folder need a restart.

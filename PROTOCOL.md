@@ -53,7 +53,7 @@ Answer each cue at once, with its stamp and the times at which you received it a
 
     {"type":"echo","stamp":5200000,"received":86210400,"replied":86210450}
 
-After three of these, cues have an `offset`, which is the server's estimate of your clock minus its own. A session ends after 30 seconds with no echo, or after 35 if it has an `instance`, which leaves time to come back.
+An echo that arrives more than three seconds after its cue was sent is ignored. After three that count, cues have an `offset`, which is the server's estimate of your clock minus its own. A session ends after 30 seconds with no echo, or after 35 if it has an `instance`, which leaves time to come back.
 
 ## Tracks
 A cue's `track` is the one being rehearsed. Its samples are signed, have 16 bits and are little-endian, and a *frame* is one sample from each channel. Its `id` changes whenever its sound does.

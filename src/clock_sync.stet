@@ -13,7 +13,7 @@ const min_exchanges = 3
 const silent_after = 2s
 
 // No device could join over a slower path. So an echo that takes longer was held up, replayed or
-// made up, and counts for only this much, or it could put off a start or a pause without limit.
+// made up, and doesn't show that the device is still there.
 const max_round_trip = 3s
 
 // A message from the server and the device's reply. The middle two times are on the device's clock.
@@ -70,9 +70,12 @@ spec fn DeviceClock.allows(self, offset: Duration, now: Duration) -> Bool {
 pub fn DeviceClock.new(now: Duration) -> DeviceClock { DeviceClock { last_heard: now } }
 
 // Returns how long the exchange spent on the network. Returns none, and ignores it, if it's
-// impossible or no newer than one that has been recorded.
+// impossible, too slow, or no newer than one that has been recorded.
 pub fn DeviceClock.record(edit self, exchange: Exchange) -> Duration? {
-  claim (result is not none) == (exchange.sent > old @last_sent and exchange.is_possible())
+  claim (result is not none)
+    == (exchange.sent > old @last_sent
+      and exchange.returned - exchange.sent <= 3s
+      and exchange.is_possible())
   claim if result is none { self == old self } else { @last_sent == exchange.sent }
 
   // An offset that fits this exchange, and has drifted no faster than is allowed for since the
@@ -85,19 +88,19 @@ pub fn DeviceClock.record(edit self, exchange: Exchange) -> Duration? {
     }
   }
 
+  if exchange.returned - exchange.sent > max_round_trip { return none }
   measured = exchange.bounds()
   round_trip = measured.high - measured.low
   if exchange.sent <= @last_sent or exchange.replied < exchange.received or round_trip < 0s {
     return none
   }
 
-  counted = min(round_trip, max_round_trip)
   if @bounds is some(known) {
     @bounds = known.widened((exchange.returned - @last_heard) / drift_divisor).narrowed(measured)
-    @round_trip += (counted - @round_trip) / 4
+    @round_trip += (round_trip - @round_trip) / 4
   } else {
     @bounds = measured
-    @round_trip = counted
+    @round_trip = round_trip
   }
 
   @exchanges += 1

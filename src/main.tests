@@ -112,16 +112,17 @@ fn send_for(address: Str, datagram: [u8], kind: Kind, session: u64) -> List<u8>?
 
 // Sets its clock, and returns the number of the first piece that it's sent.
 fn Caller.first_piece(self) -> u32? {
-  echoes = [1, 2, 3].map(stamp => {
-    sealed(@name, :request, @session, json.encode(Request.echo(Echo {
-      stamp,
-      received: 0,
-      replied: 0,
-    })))
-  })
+  var datagram = List<u8>()
+  for _ in 0..400 {
+    reply = try envelope.open(send(@address, replace(edit datagram, [])), key_of)
+    if reply.session != @session { continue }
+    if reply.kind is :piece { return reply.body.be32(16) }
+    :cue(Cue { stamp, .. }) = json.decode<Notice>(reply.body) else continue
+    echo = Request.echo(Echo { stamp, received: stamp, replied: stamp })
+    datagram = sealed(@name, :request, @session, json.encode(echo))
+  }
 
-  for echo in echoes[..2] { _ = send(@address, echo) }
-  send_for(@address, echoes[2], :piece, @session)?.be32(16)
+  none
 }
 
 // Reads what has piled up at an address. Returns true if nothing more comes after that.
@@ -190,7 +191,9 @@ test "a session that's opened by something other than a join starts from nothing
     first = Caller("ann", "home")
     _ = first.ask(`{"type":"join","instance":"hers"}`)
     _ = first.ask(have_it_all)
-    expect Caller("ann", "studio").first_piece() == 0
+    second = Caller("ann", "studio")
+    _ = second.ask(`{"type":"echo","stamp":1,"received":0,"replied":0}`)
+    expect second.first_piece() == 0
   })
 }
 
