@@ -87,6 +87,18 @@ test "a dancer who has the music keeps it, though the outage took her last confi
   for member in company { expect_unbroken(studio, member) }
 }
 
+test "the music doesn't stop when an outage takes the only dancer's last confirmation" {
+  var studio = studio_with([cleo, bo])
+  studio.join(ann, Link { pieces_per_second: 45 })
+  studio.command(`{"do": "excuse", "name": "bo"}`)
+  studio.command(play("tango", 1, 2, loops: true))
+  studio.run_until(10s, it => it.player(ann).has(249))
+  studio.player(ann).outbound.clear()
+  studio.cut_off(only_ann, 10s)
+  studio.run(5s)
+  for member in company { expect_unbroken(studio, member) }
+}
+
 test "a dancer who missed a pause is silent from her first cue, and resumes with the rest" {
   var studio = mid_loop()
   studio.cut_off(only_ann, 1s)
