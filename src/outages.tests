@@ -74,15 +74,27 @@ test "no outages of under 30 seconds cost anyone a frame of music that they have
   for member in company { expect_unbroken(studio, member) }
 }
 
-test "a dancer who has the music keeps it, though the outage took her last confirmations" (
+// Any faster, and the whole passage could be confirmed before its start is announced.
+type ModestSpeed = Int where 20 <= it <= 45
+type LastPiece = Int where 246 <= it <= 249
+
+test "dancers who have the music keep it, though the outage took their last confirmations" (
   ms: OutageMs,
+  is_only_ann: Bool,
+  pieces_per_second: ModestSpeed,
+  first_unconfirmed: LastPiece,
 ) {
   set_time_limit(120s)
-  var studio = studio_with([cleo, bo])
-  studio.join(ann, Link { pieces_per_second: 45 })
+  members = if is_only_ann { only_ann } else { dancers }
+  var studio = studio_with(company)
+  for member in members { studio.player(member).link = Link { pieces_per_second } }
   studio.command(play("tango", 1, 2, loops: true))
-  studio.run_until(10s, it => it.player(ann).has(249))
-  studio.cut_off(only_ann, 1ms * ms)
+  for piece in first_unconfirmed..250 {
+    studio.run_until(20s, it => it.player(ann).has(piece))
+    for member in members { studio.player(member).outbound.clear() }
+  }
+
+  studio.cut_off(members, 1ms * ms)
   studio.run(5s)
   for member in company { expect_unbroken(studio, member) }
 }
