@@ -1,7 +1,6 @@
 # Notes
 
 ## Open questions
-- While a dancer is cut off, the server knows only what she has confirmed. If an outage takes the last confirmations of every required dancer, it looks as though they've all run out, and the music stops, against rule 8. Should it play on instead whenever they're all silent, even if they really have run out? Here it stops.
 - A datagram that was lost, and is replayed soon enough, can't be told from one that was slow. An echo counts for three seconds after its cue, so a replay can make a dancer look present for five seconds of an outage instead of two, and a call can start without her. A new device's join counts for ten, and replaces her old device. Is that too much for rule 10? Shorter limits would shut out the slowest connections.
 
 ## Rules that must always hold
@@ -25,7 +24,7 @@
 - A round trip of over three seconds counts as an outage. So a pause falls within 3.4 seconds, and a count-in lasts no more than seven.
 - The opening stretch is four seconds.
 - A phrase is one count of eight. One starts at the top of the passage, and at each count of one within it.
-- A device sits out when it hasn't confirmed the next half second. One that's silent but has the music plays on.
+- A device sits out when it hasn't confirmed the next half second. One that's silent but has the music plays on. Since confirmations can be lost, it only counts as out once it has answered the cue that says so, or that half second has a piece that it was never sent.
 - One dancer who runs out doesn't pause the rest. When every required dancer is out, the music stops, and starts again by itself from the top of that phrase.
 - A track's last count ends where its audio does, and calling its last eight takes as many counts as there are.
 - When the uplink is full, the passage goes first to those who are required, and then to the rest of the company. They then get the rest of the track, and viewers get only what's left after that.

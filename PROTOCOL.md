@@ -39,6 +39,8 @@ Once you say hello again, ignore the old session, but play on from its last cue 
     {"type":"join","instance":"9f86d081884c7d659a2feaa0c55ad015",
      "playing":{"number":3,"enter":0,"runs":[[0,5513]]}}
 
+Lost confirmations can make the server think that you're running out. So if a cue's `play` changes only by losing its `enter`, though you haven't lacked a frame and you have all that plays in the next four seconds, neither follow nor answer it. Say hello again, and join as above. Do that only if you have an `instance`, and never for a session's first cue. A device that follows such a cue sits out until a later phrase.
+
 If your connection is back within 30 seconds of your last echo, and no other device of yours has joined meanwhile, the server still has your pieces, your clock and your last command. You keep the `enter` that you gave, unless you're about to run out or the music has been stopped. If you gave none, or something else is playing now, you come in at a later phrase.
 
 A join with another `instance`, or with none, is from a new device. The server starts from nothing with it, and ignores its `playing`.

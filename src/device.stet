@@ -1,5 +1,5 @@
 // What the server knows about one connected device.
-import ./audio { Piece }
+import ./audio { Piece, frames_per_piece }
 import ./clock_sync { DeviceClock, Exchange }
 import ./flow { Flow }
 import ./holdings { Holdings, Span, every_frame }
@@ -79,6 +79,27 @@ pub fn Device.confirm(edit self, runs: [Run]) {
     @holdings.confirm(first, to)
     done = @holdings.first_missing(every_frame, to) else return
   }
+}
+
+// A piece that was sent may have arrived, though its confirmation didn't.
+pub spec fn Device.may_have_frame(self, frame: Int) -> Bool {
+  @holdings.has_frame(frame) or @flow.has_sent(frame / frames_per_piece)
+}
+
+pub fn Device.may_have(self, span: Span) -> Bool {
+  claim result == every frame in span.from..span.to { @may_have_frame(frame) }
+
+  var next: Size = 0
+  while @holdings.first_missing(span, next) is some(piece) {
+    invariant every frame in span.from..min(span.to, next * frames_per_piece) {
+      @may_have_frame(frame)
+    }
+
+    if not @flow.has_sent(piece) { return false }
+    next = piece + 1
+  }
+
+  true
 }
 
 // A command may arrive twice, or after a later one.

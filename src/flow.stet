@@ -2,6 +2,7 @@
 //
 // The window is how many pieces may be on their way at once. It shrinks when a queue builds up,
 // since a queue also delays cues, but not for a little loss, which is usual on home wireless.
+import bitset { BitSet }
 import ./audio { Piece }
 import ./holdings { Holdings, Span, any_touches }
 
@@ -34,6 +35,7 @@ type Round {
 
 pub type Flow {
   in_flight: Map<Piece, Duration> = Map(),  // when each was sent
+  ever_sent: BitSet = BitSet(),
   window: Window = first_window,
   round: Round = Round {},
   empty_queue_trip: Duration? = none,
@@ -135,6 +137,14 @@ pub fn Flow.offer(edit self, holdings: Holdings, wanted: [Span], now: Duration) 
   pieces
 }
 
-pub fn Flow.note_sent(edit self, piece: Piece, now: Duration) { @in_flight[piece] = now }
+pub fn Flow.note_sent(edit self, piece: Piece, now: Duration) {
+  @in_flight[piece] = now
+  @ever_sent.add(piece)
+}
 
-pub fn Flow.forget_pieces(edit self) { @in_flight.clear() }
+pub fn Flow.has_sent(self, piece: Int) -> Bool { @ever_sent.has(piece) }
+
+pub fn Flow.forget_pieces(edit self) {
+  @in_flight.clear()
+  @ever_sent.clear()
+}

@@ -111,6 +111,25 @@ test "the music doesn't stop when an outage takes the only dancer's last confirm
   for member in company { expect_unbroken(studio, member) }
 }
 
+test "dancers whose last pieces were sent, but never came, start again together once they're back" {
+  var studio = studio_with([cleo])
+  has_instance = each(true, false)
+  for member in dancers {
+    studio.join(member, Link { pieces_per_second: 20 }, has_instance: has_instance)
+  }
+
+  studio.command(play("tango", 1, 2, loops: true))
+  studio.run_until(20s, it => it.player(ann).has(247))
+  for member in dancers { studio.player(member).inbound.clear() }
+  studio.cut_off(dancers, 6s)
+  expect studio.player(ann).starved == 1 and studio.player(cleo).cue?.play?.number == 1
+  studio.run(8s)
+  for member in company {
+    expect entrances(studio.player(member))[..] is [_, again] and is_top_of_eight(again)
+    expect studio.player(member).heard.last() == studio.player(cleo).heard.last()
+  }
+}
+
 test "a dancer who missed a pause is silent from her first cue, and resumes with the rest" {
   var studio = mid_loop()
   studio.cut_off(only_ann, 1s)

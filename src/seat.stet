@@ -16,25 +16,33 @@ const horizon_seconds = 600
 
 // A device that's aiming is sent the music from that phrase on, but hasn't been told to enter yet.
 // One that's too late has the music, but an outage kept its entry from it until no phrase was left.
+// One that's in doubt has been told to sit out, but may have the music, and hasn't answered yet.
 // `playback` is the number of the one that the seat is in.
 pub type Seat =
   | out
   | aiming(playback: Int, phrase: Position)
   | seated(playback: Int, enter: Position)
   | too_late(playback: Int)
+  | in_doubt(playback: Int, since: Duration)
 
 pub fn Seat.entry_in(self, playback: Playback) -> Position? {
   if self is :seated(number, enter) and number == playback.number { enter } else { none }
 }
 
-// It hasn't dropped out, so the music goes on for it.
+// It hasn't dropped out.
 pub fn Seat.is_in(self, playback: Playback) -> Bool {
   self is :seated(number, _) | :too_late(number) and number == playback.number
 }
 
+// It isn't known to have dropped out, so the music goes on for it.
+pub fn Seat.may_be_in(self, playback: Playback) -> Bool {
+  @is_in(playback) or (self is :in_doubt(number, _) and number == playback.number)
+}
+
 // It isn't in the playback with this number, or in a later one.
 pub spec fn Seat.is_before(self, later: Int) -> Bool {
-  :aiming(number, _) | :seated(number, _) | :too_late(number) = self else return true
+  :aiming(number, _) | :seated(number, _) | :too_late(number) | :in_doubt(number, _) =
+    self else return true
   number < later
 }
 
@@ -77,6 +85,22 @@ spec fn has_half_second(holdings: Holdings, playback: Playback, enter: Int, now:
   has_confirmed(holdings, passage, max(enter, playback.position_at(now)), passage.rate / 2)
 }
 
+// Each piece of the next half second has been confirmed, or at least sent.
+fn may_have_reserve(device: Device, playback: Playback, now: Duration) -> Bool {
+  passage = playback.call.passage
+  [head, tail] = passage.spans(playback.position_at(now), reserve(passage))
+  device.may_have(head) and device.may_have(tail)
+}
+
+spec fn may_have_half_second(device: Device, playback: Playback, now: Duration) -> Bool {
+  (passage, start) = (playback.call.passage, playback.position_at(now))
+  every at: Size {
+    if start <= at < start + passage.rate / 2 and passage.reaches(at) {
+      device.may_have_frame(passage.frame_at(at))
+    }
+  }
+}
+
 // Returns the seat that a device should have from now on.
 pub fn next_seat(device: Device, playback: Playback, now: Duration) -> Seat {
   // Whoever is newly told to enter has the opening from there, at the top of a phrase that's soon.
@@ -97,15 +121,40 @@ pub fn next_seat(device: Device, playback: Playback, now: Duration) -> Seat {
   // A device sits out just when it hasn't confirmed the next half second.
   claim if device.seat.entry_in(playback) is some(enter) {
     result
-      == if has_half_second(device.holdings, playback, enter, now) { device.seat } else { :out }
+      == if has_half_second(device.holdings, playback, enter, now) {
+        device.seat
+      } else if may_have_half_second(device, playback, now) {
+        :in_doubt(playback.number, now)
+      } else {
+        :out
+      }
+  }
+
+  // It then counts as out just when it has answered a cue that says so, or can't have the music.
+  claim if device.seat is :in_doubt(number, since) and number == playback.number {
+    is_out = device.clock.last_sent >= since or not may_have_half_second(device, playback, now)
+    result == if is_out { Seat.out } else { device.seat }
   }
 
   if device.seat == :too_late(playback.number) { return device.seat }
   passage = playback.call.passage
   if device.seat.entry_in(playback) is some(enter) {
     next = max(enter, playback.position_at(now))
-    has_reserve = has_stretch(device.holdings, passage, next, reserve(passage))
-    return if has_reserve { device.seat } else { :out }
+    if has_stretch(device.holdings, passage, next, reserve(passage)) { return device.seat }
+    return if may_have_reserve(device, playback, now) {
+      :in_doubt(playback.number, now)
+    } else {
+      :out
+    }
+  }
+
+  if device.seat is :in_doubt(number, since) and number == playback.number {
+    has_answered = device.clock.last_sent >= since
+    return if has_answered or not may_have_reserve(device, playback, now) {
+      :out
+    } else {
+      device.seat
+    }
   }
 
   if device.clock.is_silent(now) or device.clock.estimate() is none { return :out }

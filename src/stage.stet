@@ -37,10 +37,10 @@ pub spec fn Stage.is_silent_by(self, time: Duration) -> Bool {
   playback.stop is some(stop) and stop.time <= time
 }
 
-// Someone is required, and each one who is has dropped out of this playback.
+// Someone is required, and each of them is known to have dropped out of this playback.
 pub spec fn are_all_out(members: [Member], playback: Playback) -> Bool {
   (any member in members { member.is_required }) and every member in members {
-    if member.is_required and member.device is some(device) { not device.seat.is_in(playback) }
+    if member.is_required and member.device is some(device) { not device.seat.may_be_in(playback) }
   }
 }
 
@@ -116,7 +116,7 @@ pub fn Stage.hold_if_deserted(edit self, members: [Member], now: Duration) {
 fn is_deserted(playback: Playback, members: [Member]) -> Bool {
   members.any(member => member.is_required)
     and not members.any(
-      member => member.is_required and member.device?.seat.is_in(playback) == true
+      member => member.is_required and member.device?.seat.may_be_in(playback) == true
     )
 }
 

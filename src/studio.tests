@@ -3,7 +3,7 @@
 import json
 import random
 import ./audio
-import ./messages { Cue, Echo, Have, Join, Parcel, Playing, Request, Run, TrackFormat }
+import ./messages { Cue, Echo, Have, Join, Parcel, PlayCue, Playing, Request, Run, TrackFormat }
 import ./rehearsal { Outgoing, Payload, Rehearsal, tick_interval }
 import ./roster { Name, Person, Role }
 import ./samples
@@ -56,15 +56,16 @@ fn Player.send(edit self, take request: Request, now: Duration) {
   if not @is_unlucky() { @outbound.push_back((now + @link.delay, @session, request)) }
 }
 
+fn Player.start_again(edit self, now: Duration) {
+  @session += 1
+  @inbound.clear()
+  @handshake = :saying_hello
+  @waiting_since = now
+}
+
 // After three seconds without a cue, it starts again with a hello.
 fn Player.stay_connected(edit self, now: Duration) {
-  if now - @waiting_since >= 3s {
-    @session += 1
-    @inbound.clear()
-    @handshake = :saying_hello
-    @waiting_since = now
-  }
-
+  if now - @waiting_since >= 3s { @start_again(now) }
   if now.ms() % 250 != 0 { return }
   match @handshake {
     :saying_hello => if not @is_unlucky() and not @is_unlucky() {
@@ -78,10 +79,24 @@ fn Player.stay_connected(edit self, now: Duration) {
   }
 }
 
+// The cue takes away its entry, though it has the next four seconds.
+fn Player.disputes(self, cue: Cue, now: Duration) -> Bool {
+  last = @cue?.play else return false
+  if @instance is none or @handshake is not :done { return false }
+  if cue.play != PlayCue { ..last, enter: none } or @playing() is none { return false }
+  start = @position(now) else return false
+  for at in start..min(start + 4 * cue.track.rate, last.stop else Int.max_value()) {
+    if not @has((last.from + at % (last.to - last.from)) / 256) { return false }
+  }
+
+  true
+}
+
 fn Player.hear(edit self, payload: Payload, now: Duration) {
   @received.push((now, payload))
   match payload {
     :notice(:cue(cue)) => {
+      if @disputes(cue, now) { return @start_again(now) }
       must_confirm = @cue?.track != cue.track or @handshake is not :done
       @cue = cue
       @handshake = :done
@@ -126,11 +141,15 @@ fn Player.playing(self) -> Playing? {
   Playing { number: play.number, enter: try play.enter, runs: @runs(cue.track) }
 }
 
-fn Player.frame_to_play(self, now: Duration) -> Int? {
+fn Player.position(self, now: Duration) -> Int? {
   cue = try @cue
-  play = try cue.play
-  elapsed = (now + @clock_offset).micros() - (try cue.offset) - play.zero
-  position = Int((i128(elapsed) * cue.track.rate).floor_div(1_000_000))
+  elapsed = (now + @clock_offset).micros() - (try cue.offset) - (try cue.play).zero
+  Int((i128(elapsed) * cue.track.rate).floor_div(1_000_000))
+}
+
+fn Player.frame_to_play(self, now: Duration) -> Int? {
+  play = try @cue?.play
+  position = try @position(now)
   if position < (try play.enter) or (play.stop is some(stop) and position >= stop) { return none }
   play.from + position % (play.to - play.from)
 }

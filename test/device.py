@@ -120,9 +120,20 @@ class Device:
             if notice["type"] == "board":
                 self.rows.update((row["name"], row) for row in notice["rows"])
             elif not self.has_joined or notice["stamp"] > self.cue["stamp"]:
+                if self.disputes(notice):
+                    return self.start_again()
                 self.follow(notice)
                 replied = real_time() + self.skew
                 self.request(type="echo", stamp=notice["stamp"], received=received, replied=replied)
+
+    def disputes(self, cue):
+        """The cue takes away its entry, though it has the next four seconds."""
+        play = dict(self.play())
+        if not self.has_joined or self.has_run_out or play.pop("enter", None) is None or cue.get("play") != play:
+            return False
+        start = self.position()
+        ahead = range(start, min(start + 4 * cue["track"]["rate"], play.get("stop", math.inf)))
+        return all(self.frame_at(at) // 256 in self.pieces for at in ahead)
 
     def keep(self, number, samples):
         self.pieces[number] = samples

@@ -126,6 +126,22 @@ def runs_out(port):
     check_unbroken([cleo, bo])
 
 
+def loses_confirmations(port, seconds):
+    class Unheard(Watched):
+        """Has every piece, but its confirmations of the passage's last are lost."""
+
+        def keep(self, number, samples):
+            super().keep(number, samples)
+            self.unconfirmed.discard(2 * EIGHT // 256)
+
+    everyone = cleo, ann, bo = [*stocked(port, ["cleo"]), Unheard("ann", port), Unheard("bo", port)]
+    cleo.command({**LOOP, "to": {"eight": 2}})
+    run_until(everyone, lambda: cleo.play() and cleo.position() >= 6 * SECOND)
+    cut_off(everyone, [ann, bo], seconds)
+    wait(everyone, 5)
+    check_unbroken(everyone)
+
+
 def is_replaced(port):
     cleo, old, bo = stocked(port)
     ann = Watched("ann", port, room=0)
@@ -156,6 +172,8 @@ cases = [
     (moves_and_is_replayed,),
     (misses_a_pause,),
     (runs_out,),
+    (loses_confirmations, 2),
+    (loses_confirmations, 10),
     (is_replaced,),
 ]
 
