@@ -73,6 +73,17 @@ test "the board says where a struggling device will rejoin" {
   expect board_of(studio)?.activity == :paused
 }
 
+test "the board doesn't show someone as playing during a count-in that they aren't ready for" {
+  var studio = studio_with([cleo, ann])
+  studio.join(bo, Link { pieces_per_second: 20 })  // whose head start makes it a long one
+  studio.command(play("waltz", 1, 6))
+  studio.run_until(60s, it => it.player(cleo).cue?.play is not none)
+  studio.join(vic, Link { pieces_per_second: 100 })
+  studio.run(1.5s)
+  expect studio.player(vic).last_sent?.play is some(it) and it.enter is none
+  expect row_of(studio, vic).status == :rejoining and row_of(studio, vic).eight == 1
+}
+
 test "she can start without a dancer, but can't make anyone wait for a viewer" {
   var studio = studio_with([cleo, ann])
   studio.command(play("tango", 1, 1))
