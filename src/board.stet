@@ -92,6 +92,12 @@ fn waiting_row(member: Member, call: Call, now: Duration) -> Row {
 }
 
 fn playing_row(member: Member, playback: Playback, track: Track, now: Duration) -> Row {
+  // It shows as playing just those who are answering, and have been told to enter by this point.
+  claim (result.status is :playing)
+    == (connection_row(member, now).status is :connected
+      and member.device?.seat.entry_in(playback) is some(enter)
+      and enter <= playback.position_at(now))
+
   var row = connection_row(member, now)
   device = member.device else return row
   passage = playback.call.passage
