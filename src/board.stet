@@ -105,7 +105,10 @@ fn playing_row(member: Member, playback: Playback, track: Track, now: Duration) 
   if row.status is not :connected { return row }
 
   next = device.seat.next_position(playback, now) else return Row { ..row, status: :sitting_out }
-  if next == playback.position_at(now) { return Row { ..row, status: :playing } }
+  if device.seat.is_in(playback) and next == playback.position_at(now) {
+    return Row { ..row, status: :playing }
+  }
+
   Row {
     ..row,
     status: :rejoining,
