@@ -171,6 +171,19 @@ pub fn Rehearsal.receive(edit self, member: Size, request: Request, now: Duratio
     }
   }
 
+  // Who is required changes just as a new command says, unless its answer refuses it.
+  claim @members.size == old @members.size and every at, was in old @members {
+    @members[at].is_required
+      == if request is :command(command)
+          and (old @members).get(member)?.device is some(sender)
+          and not is_stale(request, sender)
+          and @members[member].device?.answer?.refusal is none {
+            is_required_after(command, old @members, at)
+          } else {
+            was.is_required
+          }
+  }
+
   // No request touches anyone else's device, or anyone's seat.
   claim @members.size == old @members.size and every at in 0..@members.size {
     (was, it) = ((old @members)[at].device, @members[at].device)
@@ -245,6 +258,11 @@ fn Rehearsal.obey(edit self, role: Role, command: Command, now: Duration) fails 
     has_followed(command, old @stage, @stage, @tracks, now)
   } else {
     @stage == old @stage
+  }
+
+  claim @members.size == old @members.size and every at, was in old @members {
+    @members[at].is_required
+      == if succeeds { is_required_after(command, old @members, at) } else { was.is_required }
   }
 
   // Her pause is never refused, and nor is a call of counts that the track has.

@@ -46,6 +46,14 @@ spec fn has_followed(
   }
 }
 
+spec fn is_required_after(command: Command, members: [Member], at: Int) -> Bool {
+  match action_of(command) {
+    some(:wait_for(who)) if members.find_where(member => member.name == who.name) == at => true
+    some(:excuse(who)) if members.find_where(member => member.name == who.name) == at => false
+    else => members.get(at)?.is_required == true
+  }
+}
+
 // It's for a member who is connected, and is just what that member should be sent.
 spec fn is_right(
   outgoing: Outgoing,
