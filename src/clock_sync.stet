@@ -78,6 +78,11 @@ pub fn DeviceClock.record(edit self, exchange: Exchange) -> Duration? {
       and exchange.is_possible())
   claim if result is none { self == old self } else { @last_sent == exchange.sent }
 
+  // The device then counts as answering for just two seconds.
+  claim every now: Duration {
+    if result is not none { @is_silent(now) == (now - exchange.returned > 2s) }
+  }
+
   // An offset that fits this exchange, and has drifted no faster than is allowed for since the
   // last, is still within the bounds.
   claim every offset: Duration {

@@ -305,6 +305,19 @@ pub fn Rehearsal.tick(edit self, now: Duration) -> List<Outgoing> {
     @stage == old @stage
   }
 
+  // Nobody else delays dancers who are answering and have the passage. It starts at the next cue,
+  // with a count-in that only their own round trips lengthen.
+  claim if now >= old @next_cue
+      and (old @stage).is_silent_by(now)
+      and old @stage.plan is :waiting(call)
+      and every member in old @members { not member.is_required or is_all_set(member, call, now) } {
+    @stage.starts_after(call, 1s, now) or any member in old @members {
+      member.is_required
+        and member.device is some(device)
+        and @stage.starts_after(call, 1s + device.clock.round_trip * 2, now)
+    }
+  }
+
   // The music goes on as long as one required dancer is in, has it, and has been heard from in the
   // last 30 seconds.
   claim if old @stage.playback is some(playback)
@@ -354,6 +367,7 @@ fn Rehearsal.settle(edit self, now: Duration) {
 
 fn Rehearsal.review(edit self, now: Duration) {
   claim may_become(old @stage, @stage, @members, now)
+  claim @stage.starts_on_time(old @stage, old @members, now)
   claim @members.size == old @members.size
     and every at, member in @members { follows(member, (old @members)[at], @stage, @tracks) }
 

@@ -130,6 +130,14 @@ spec fn may_become(before: Stage, after: Stage, members: [Member], now: Duration
     }
 }
 
+spec fn is_all_set(member: Member, call: Call, now: Duration) -> Bool {
+  member.device is some(device)
+    and is_remembered(device, now)
+    and not device.clock.is_silent(now)
+    and device.clock.estimate() is not none
+    and has_all_of(device.holdings, call.passage)
+}
+
 spec fn can_play_on(member: Member, playback: Playback, now: Duration) -> Bool {
   member.device is some(device)
     and device.seat.is_in(playback)

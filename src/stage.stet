@@ -37,6 +37,22 @@ pub spec fn Stage.is_silent_by(self, time: Duration) -> Bool {
   playback.stop is some(stop) and stop.time <= time
 }
 
+// If a call was waiting in silence, it has started just when those who are required allow.
+pub spec fn Stage.starts_on_time(self, before: Stage, members: [Member], now: Duration) -> Bool {
+  if before.is_silent_by(now) and before.plan is :waiting(call) {
+    match common_start(members, call.passage, call.opens, now) {
+      some(wait) => @starts_after(call, wait, now)
+      none => @playback is none
+    }
+  }
+}
+
+pub spec fn Stage.starts_after(self, call: Call, wait: Duration, now: Duration) -> Bool {
+  @playback is some(playback)
+    and playback.call == call
+    and playback.zero == now + wait - call.passage.time_to(call.opens)
+}
+
 // Someone is required, and each of them is known to have dropped out of this playback.
 pub spec fn are_all_out(members: [Member], playback: Playback) -> Bool {
   (any member in members { member.is_required }) and every member in members {
@@ -154,9 +170,7 @@ pub fn Stage.review(edit self, members: [Member], now: Duration) {
   }
 
   // A call doesn't wait any longer than it has to.
-  claim if old @playback is none and old @plan is :waiting(call) {
-    (@playback is none) == (common_start(members, call.passage, call.opens, now) is none)
-  }
+  claim @starts_on_time(old self, members, now)
 
   // It neither ends a pause nor cuts the music short.
   claim if (old self).is_held(now) { @is_held(now) and @plan == old @plan }
