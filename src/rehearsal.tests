@@ -1,4 +1,4 @@
-import ./studio { Link, Studio, ann, bo, cleo, pause, play, resume, studio_with, vic }
+import ./studio { Link, Studio, ann, bo, cleo, entrances, pause, play, resume, studio_with, vic }
 
 test "a start waits for a dancer who is absent, and then for her opening" {
   var studio = studio_with([cleo, ann])
@@ -34,6 +34,27 @@ test "a dancer whose path is slower than the music gets a head start, and never 
   expect studio.player(bo).heard.size == (ended - began) / 10ms + 1
   expect studio.player(bo).pieces.size < 1000  // so the wait wasn't for the whole track
   expect began < 25s                           // and the passage alone takes 37.5 s to send
+}
+
+// Neither dancer runs out, or is told to sit out.
+fn expect_sustained(links: [Link; 2], capacity: Megabits) {
+  var studio = Studio(capacity)
+  studio.join(cleo)
+  for at, dancer in [ann, bo] { studio.join(dancer, links[at]) }
+  studio.command(play("waltz", 1, 4))
+  studio.run_until(90s, it => it.player(cleo).cue?.play is not none)
+  studio.run(22s)
+  for dancer in [ann, bo] {
+    player = studio.player(dancer)
+    expect entrances(player).size == 1 and player.starved == 0 and player.cue?.play is none
+    for (_, payload) in player.received {
+      if payload is :notice(:cue(cue)) and cue.play is some(playing) { expect playing.enter == 0 }
+    }
+  }
+}
+
+test "dancers on steady paths at a third of the music's speed hear all of a passage" {
+  expect_sustained([Link { pieces_per_second: 10, delay: 1ms }; 2], 1)
 }
 
 test "a loop keeps its boundaries and its pace" {
