@@ -1,3 +1,4 @@
+import arrays
 import ./studio { Link, Studio, ann, bo, cleo, entrances, pause, play, resume, studio_with, vic }
 
 test "a start waits for a dancer who is absent, and then for her opening" {
@@ -46,7 +47,7 @@ fn expect_sustained(links: [Link; 2], capacity: Megabits) {
   studio.run(22s)
   for dancer in [ann, bo] {
     player = studio.player(dancer)
-    expect entrances(player).size == 1 and player.starved == 0 and player.cue?.play is none
+    expect entrances(player).size == 1 and player.starved == 0 and player.last_sent?.play is none
     for (_, payload) in player.received {
       if payload is :notice(:cue(cue)) and cue.play is some(playing) { expect playing.enter == 0 }
     }
@@ -55,6 +56,19 @@ fn expect_sustained(links: [Link; 2], capacity: Megabits) {
 
 test "dancers on steady paths at a third of the music's speed hear all of a passage" {
   expect_sustained([Link { pieces_per_second: 10, delay: 1ms }; 2], 1)
+}
+
+type SteadySpeed = Int where 10 <= it <= 60
+type DelayMs = Int where 0 <= it <= 300
+
+test "a start can be sustained on any steady paths" (
+  paths: [(SteadySpeed, DelayMs); 2],
+  is_uplink_narrow: Bool,
+) {
+  set_time_limit(120s)
+  links =
+    arrays.map(paths, ((pieces_per_second, ms)) => Link { pieces_per_second, delay: 1ms * ms })
+  expect_sustained(links, if is_uplink_narrow { 1 } else { 50 })
 }
 
 test "a loop keeps its boundaries and its pace" {
