@@ -85,8 +85,11 @@ fn Flow.end_round(edit self) {
     // A delay that outlasts the smallest window isn't of our making: the route has changed.
     if @window == min_window { @empty_queue_trip = round.quickest_trip }
     @window = max(@window * 3 / 4, min_window)
-  } else if round.filled_window {
-    @window = min(@window * 3 / 2, max_window)
+  } else if round.filled_window and round.quickest_trip is some(trip) {
+    // A full queue drops cues, and its losses show only rounds later. So the window grows only
+    // after an echo, and only to twice what the measured speed needs.
+    ample = ((@empty_queue_trip else trip) + confirmation_delay) * measured * 2 / 1s
+    @window = ample.clamp(@window, min(@window * 3 / 2, max_window))
   }
 }
 
