@@ -1,6 +1,9 @@
 # Notes
 
 ## Open questions
+- If a person leaves two devices running, each takes the session back from the other every three seconds or so, and starts from nothing. If she's the only required dancer, the music stops and starts again for everyone each time. Should a replaced device be kept out while its replacement is answering? She'd then have to restart it, or close the other, to go back to it. Here the latest to join wins.
+- If an outage of under three seconds hides the cue for a dancer's entry, she comes in as soon as a cue reaches her, in step but partway through the phrase. Should she wait for the next phrase, as rule 4 has it, though she has the music (rule 8)? Here she comes in at once.
+- A start allows for a connection's speed, but not for the same piece being lost several times. In simulation, a dancer whose connection is slower than the music, and loses 15% each way, misses part of about one passage in six. Should lossy connections get a longer head start, which everyone would wait for? Here they don't.
 - A datagram that was lost, and is replayed soon enough, can't be told from one that was slow. An echo counts for three seconds after its cue, so a replay can make a dancer look present for five seconds of an outage instead of two, and a call can start without her. A new device's join counts for ten, and replaces her old device. Is that too much for rule 10? Shorter limits would shut out the slowest connections.
 
 ## Rules that must always hold
@@ -24,7 +27,7 @@
 - A round trip of over three seconds counts as an outage. So a pause falls within 3.4 seconds, and a count-in lasts no more than seven.
 - The opening stretch is four seconds.
 - A phrase is one count of eight. One starts at the top of the passage, and at each count of one within it.
-- A device sits out when it hasn't confirmed the next half second. One that's silent but has the music plays on. Since confirmations can be lost, it only counts as out once it has answered the cue that says so, or that half second has a piece that it was never sent.
+- A device sits out when it hasn't confirmed the next half second. One that's silent but has the music plays on. Since confirmations can be lost, it only counts as out once it has answered the cue that says so, or that half second has a piece that it was never sent. So if all of the rest was sent and lost, the music goes on until it's back or forgotten.
 - One dancer who runs out doesn't pause the rest. When every required dancer is out, the music stops, and starts again by itself from the top of that phrase.
 - A track's last count ends where its audio does, and calling its last eight takes as many counts as there are.
 - When the uplink is full, the passage goes first to those who are required, and then to the rest of the company. They then get the rest of the track, and viewers get only what's left after that.

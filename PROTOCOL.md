@@ -79,7 +79,7 @@ The passage is the frames from `from` up to but not including `to`. A *position*
 Play that frame if the position is at least `enter`, and is less than `stop` if there is one. If there's no `enter`, be silent: the server takes it away when you're about to run out of music, and gives you a later one when you've caught up. That cue may come too late, so if you ever lack the frame to play, stay silent until `enter` or `number` changes. Work from this formula all the time, and don't add up laps. `offset` moves a little as your clock drifts, so follow it smoothly. `from`, `to`, `loops` and `zero` never change for one `number`, and are the same for everyone.
 
 ## Commands
-Only a choreographer may give these. Give each a higher number than the session's last, and repeat it until a cue has an `answer` with that number. The answer has a `refusal` if it wasn't followed. With an `instance`, keep counting from one session to the next, and go on repeating an unanswered command under its own number, so that it's followed just once.
+Only a choreographer may give these. Give each a higher number than the session's last, and repeat it until a cue has an `answer` with that number. The answer has a `refusal` if it wasn't followed. With an `instance`, keep counting from one session to the next, and go on repeating an unanswered command under its own number, so that it's followed just once. After an outage of over 30 seconds, the server may have forgotten it, and follow it again.
 
     {"type":"command","number":1,"action":{"do":"play","track":"waltz","from":{"eight":5},"to":{"eight":8,"count":4},"loops":true}}
     "answer":{"number":1,"refusal":"no_such_counts"}
@@ -108,5 +108,5 @@ Twice a second, a choreographer is sent a row for each person, four to a page. T
 | `lacks_opening`, `too_slow` | They haven't confirmed the opening, or they have but would run out later. They could start in about `wait_ms`, if anything is getting through |
 | `ready` | They could start now |
 | `playing` | They're in |
-| `rejoining` | They're expected back in `wait_ms`, in this `eight` |
+| `rejoining` | They're expected to enter in `wait_ms`, in this `eight` |
 | `sitting_out` | There's no phrase left that they could keep up from |

@@ -36,19 +36,19 @@ Datagrams are signed but not encrypted. All of the tracks are kept in memory, an
 Each proof is about one request or one tick, from any state that the server can be in. Whether a datagram arrives, and what a device then plays, is beyond all of them.
 
 - **Cues.** At each round of cues, every connected device gets one. They all have the same track, passage, start and stop, and each has that device's own entry, clock offset and answer. A piece has the samples that its number says. Only a choreographer is sent the board.
-- **Starts.** Only a call that was waiting starts, and only when every required dancer's device has confirmed the first four seconds. Each of them is then told to enter at its first frame. It's no sooner than the forecast says that each can keep up, and a device that's answering, with its clock set and the whole passage, never makes a call wait. That the forecast is right is only tested.
-- **Stops.** With no command, music stops early only when someone is required and every required dancer is out. It then waits to start again from the top of that phrase. At a cue, a device loses its entry just when it hasn't confirmed the next half second. A pause or a new call stops the music within 3.4 seconds, and after a pause nothing starts without another command.
+- **Starts.** Only a call that was waiting starts, and only when every required dancer's device has confirmed the first four seconds. Each of them is then told to enter at its first frame. It's no sooner than the forecast says that each can keep up, and a device that's answering, with its clock set and the whole passage, never makes a call wait. If every required one is like that, the call is announced at the first cue at which nothing is playing. That the forecast is right is only tested, on paths that lose nothing.
+- **Stops.** With no command, music stops early only when someone is required and every required dancer is out. It then waits to start again from the top of that phrase. At a cue, a device loses its entry just when it hasn't confirmed the next half second. It's out just when it has answered such a cue, or that half second has a piece that's neither confirmed nor on record as sent. Keeping that record is only tested. A pause or a new call stops the music within 3.4 seconds, and after a pause nothing starts without another command.
 - **Loops.** Every lap has the same frames, and the time of any position is right to a microsecond, however many laps have gone by. Once a start is decided, its boundaries and its time never move.
 - **Viewers.** A viewer can't be required, and the state of a viewer's device has no effect on when a start is picked, how soon a pause falls or whether the music stops.
 - **The uplink.** A tick sends no more pieces than the uplink allows. The passage goes first to those who are required, and then to the rest of the company. The rest of the track comes next, and viewers last. Each of these gets all that its devices' paths have room for, unless it and those before it have filled the uplink. How much room a path is given, even shares among equals, and that viewers cost the dancers nothing in later ticks or in processor time, are only tested.
 - **Confirmations.** One adds exactly the pieces that it lists, for its sender alone, and only if it names the track that's being rehearsed. At a change of track, everyone starts with none.
-- **Rejoining.** A device is only told to enter at the top of a phrase whose first four seconds it has confirmed. That it's the earliest one that it can keep up from is only tested.
+- **Rejoining.** A device is only told to enter at the top of a phrase whose first four seconds it has confirmed. A new entry is at the start, at the next phrase that there's time for, or within five seconds. That it can keep up from there, and that it gets an entry at all, are only tested, and the phrase isn't always the earliest that would do.
 - **Outages.** A device with an `instance` is remembered for 35 seconds after its last echo. If it comes back in that time, it keeps its pieces, its clock and its last command. One that's in, and has confirmed the whole passage, isn't made to sit out meanwhile, and if it's required the music doesn't stop by itself. When it's back it keeps the entry that it has been playing to, or still counts as in if it missed the start. Opening a session changes nothing about anyone else. With another `instance`, or none, it starts with no clock, no pieces and no entry. The result, that nobody hears a gap, is only tested.
 - **Counts.** A call is read into just the counts that it names, and is refused only if there's no such track, the track lacks them or they're backward. Each count is at the frame nearest to where the tempo map puts it, and a passage runs from the start of its first count to the end of its last. Its phrases start at its top and at each count of one, and nowhere else. Reading the command's JSON is only tested.
-- **Control.** No request changes what plays, or who is required, unless it's a choreographer's. A request counts as a member's only if it's signed with their key, and is in their session or opens one with a ticket. Only a hello that's signed by someone invited is answered. A member's cues and pieces are addressed to their own session, and no key goes into them except through the signature.
-- **Replays.** A hello changes nothing. Nor does a repeat, in its own session, of a join, an echo or a command that was accepted. That a ticket is good only once, at one address and for ten seconds at most, is only tested.
-- **Clocks.** If a clock's true offset was within the known bounds, and has drifted by no more than 100 parts in a million, it's within them after the next echo too. The estimate's error covers those bounds. That they get narrow is only tested.
-- **Crashes.** No index or arithmetic in this program's own code can fail. A few assumptions, each written as a `panic`, are checked as it runs, and one that failed would end the server. That no request can break one is only tested.
+- **Control.** No request changes what plays, or who is required, unless it's a choreographer's. Who is required changes just as her accepted `excuse` or `require` says. A request counts as a member's only if it's signed with their key, and is in their session or opens one with a ticket. Only a hello that's signed by someone invited is answered. A member's cues and pieces are addressed to their own session, and no key goes into them except through the signature.
+- **Replays.** A hello changes nothing. Nor does a repeat, in its own session, of a join, an echo or a command that was accepted. An echo that comes over three seconds after its cue changes neither what's known of a clock nor who is answering. That a ticket is good only once, at one address and for ten seconds at most, is only tested.
+- **Clocks.** If a clock's true offset was within the known bounds, and has drifted by no more than 100 parts in a million, it's within them after the next echo too. The estimate's error covers those bounds. That they get narrow, and that an echo's times are passed on rightly, are only tested.
+- **Crashes.** No index or arithmetic in this program's own code can fail, except that a counter could overflow after 2^63 steps. A few assumptions, each written as a `panic`, are checked as it runs, and one that failed would end the server. That no request can break one is only tested.
 
 ## What's only tested
-Besides those named above: that the main loop ticks on time and sends what each tick returns, JSON's field names, resending, what the board shows other than who is holding up a start, excusing and requiring, and reading files. The tests run simulated devices on slow, lossy and dead paths, and compare what each would hear. One checks that the dancers get the very same datagrams whatever happens to a viewer, and another has a dancer or a viewer send requests that no real device would. The scripts in test/ run the built server through outages, and with 100 devices and an hour-long track, on one machine. It hasn't been tried over real home connections.
+Besides those named above: that the main loop ticks on time and sends what each tick returns, JSON's field names, resending, the board (except that a row is proved to say rightly who is holding up a start, and who is playing), and reading files. The tests run simulated devices on slow, lossy and dead paths, and compare what each would hear. One checks that the dancers get the very same datagrams whatever happens to a viewer, and another has a dancer or a viewer send requests that no real device would. The scripts in test/ run the built server through outages, and with 100 devices and an hour-long track, on one machine, and time what a confirmation can cost it. It hasn't been tried over real home connections.

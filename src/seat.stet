@@ -220,7 +220,8 @@ fn soonest_phrase(device: Device, playback: Playback, now: Duration) -> Position
   playback.next_phrase(now + short_notice + device.clock.round_trip)
 }
 
-// A later phrase leaves more time and needs no more music, so this can bisect.
+// A later phrase leaves more time and needs no more music, so this bisects. But its opening is due
+// all at once, so the search can miss a phrase that would do, until that's the soonest.
 fn first_sustainable_phrase(device: Device, playback: Playback, now: Duration) -> Position? {
   claim if result is some(phrase) { playback.call.passage.is_phrase_start(phrase) }
   claim if can_open(device, playback, now) { result == playback.call.opens }
