@@ -3,7 +3,7 @@
 ## Open questions
 - If a person leaves two devices running, each takes the session back from the other every three seconds or so, and starts from nothing. If she's the only required dancer, the music stops and starts again for everyone each time. Should a replaced device be kept out while its replacement is answering? She'd then have to restart it, or close the other, to go back to it. Here the latest to join wins.
 - If an outage of under three seconds hides the cue for a dancer's entry, she comes in as soon as a cue reaches her, in step but partway through the phrase. Should she wait for the next phrase, as rule 4 has it, though she has the music (rule 8)? Here she comes in at once.
-- A start allows for a connection's speed, but not for the same piece being lost several times. In simulation, a dancer whose connection is slower than the music, and loses 15% each way, misses part of about one passage in six. Should lossy connections get a longer head start, which everyone would wait for? Here they don't.
+- A start allows for a connection's speed, but not for the same piece being lost several times. In simulation, a dancer whose connection is slower than the music, and loses 15% each way, misses part of about one passage in seven. Should lossy connections get a longer head start, which everyone would wait for? Here they don't.
 - A datagram that was lost, and is replayed soon enough, can't be told from one that was slow. An echo counts for three seconds after its cue, so a replay can make a dancer look present for five seconds of an outage instead of two, and a call can start without her. A new device's join counts for ten, and replaces her old device. Is that too much for rule 10? Shorter limits would shut out the slowest connections.
 
 ## Rules that must always hold
