@@ -1,4 +1,3 @@
-import arrays
 import ./studio { Link, Studio, ann, bo, cleo, entrances, pause, play, resume, studio_with, vic }
 
 test "a start waits for a dancer who is absent, and then for her opening" {
@@ -38,7 +37,7 @@ test "a dancer whose path is slower than the music gets a head start, and never 
 }
 
 // Neither dancer runs out, or is told to sit out.
-fn expect_sustained(links: [Link; 2], capacity: Megabits) {
+fn expect_sustained(links: [Link], capacity: Megabits) {
   var studio = Studio(capacity)
   studio.join(cleo)
   for at, dancer in [ann, bo] { studio.join(dancer, links[at]) }
@@ -66,8 +65,7 @@ test "a start can be sustained on any steady paths" (
   is_uplink_narrow: Bool,
 ) {
   set_time_limit(120s)
-  links =
-    arrays.map(paths, ((pieces_per_second, ms)) => Link { pieces_per_second, delay: 1ms * ms })
+  links = paths.map(((pieces_per_second, ms)) => Link { pieces_per_second, delay: 1ms * ms })
   expect_sustained(links, if is_uplink_narrow { 1 } else { 50 })
 }
 
