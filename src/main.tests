@@ -4,9 +4,11 @@ import server/scenarios {
   checkpoint, kill, run_command, send_sigterm, start, udp_connect_to, wait, write_bytes,
 }
 import ./envelope { Envelope, Kind }
+import ./homes { key_of, server_port }
 import ./messages { Cue, Echo, Notice, Request, TrackFormat }
-import ./roster { Key, Name }
+import ./roster { Name, Roster }
 import ./samples
+import ./studio { track_of }
 
 with scenarios
 
@@ -27,8 +29,6 @@ const tracks = """
 
 const have_it_all = `{"type":"have","track":"10fb737876a4e5fe","runs":[[0,63]]}`
 
-fn key_of(name: Name) -> Key { "the secret key of {name}" }
-
 fn with_server(scenario: fn()) {
   scenarios.run(
     main,
@@ -39,6 +39,20 @@ fn with_server(scenario: fn()) {
       ("show/waltz.wav", samples.wav(2)),
     ],
     scenario,
+  )
+}
+
+// Runs just the loop, for a test that has `with fake_net`. A scene takes 100 ms over each datagram,
+// which is too slow for several devices at once.
+pub fn while_serving(scenario: fn()) {
+  Roster { people: invited } = json.decode<Roster>(people)
+  socket = net.listen_udp("127.0.0.1", server_port)
+  tasks.cancel_when(
+    () => scenario(),
+    () => {
+      var door = Door(invited, "a secret"), state = Rehearsal(invited, [track_of("waltz", 4)], 50)
+      serve(socket, edit door, edit state)
+    },
   )
 }
 
