@@ -161,7 +161,10 @@ pub fn Homes.cut_off(edit self, at: Size, time: Duration) {
 // All that `recorded` sent comes again from this device's address, and all that it got goes there.
 // The latest go first, while their tickets are still fresh.
 pub fn Homes.replay(edit self, at: Size, recorded: Client) {
+  from_the_server = @devices[at].given
   for datagram in recorded.received { @devices[at].hear(datagram, @now) }
+  @devices[at].given = from_the_server
+
   latest_first = recorded.sent.reversed()
   for datagrams in latest_first.chunks(50) {
     for datagram in datagrams { _ = Udp.write(@sockets[at], datagram) }
