@@ -1,7 +1,7 @@
 # Notes
 
 ## Open questions
-- If a person leaves two devices running, each takes the session back from the other every three seconds or so, and starts from nothing. If she's the only required dancer, the music stops and starts again for everyone each time. Should a replaced device be kept out while its replacement is answering? She'd then have to restart it, or close the other, to go back to it. Here the latest to join wins.
+- Does a device count as replaced if it had already been forgotten when she started the next? Say her laptop's connection dies, she starts her phone a minute later, and then the laptop comes back. Here it does, so the phone stays, as the device that she started last.
 - If an outage of under three seconds hides the cue for a dancer's entry, she comes in as soon as a cue reaches her, in step but partway through the phrase. Should she wait for the next phrase, as rule 4 has it, though she has the music (rule 8)? Here she comes in at once.
 - A start allows for a connection's speed, but not for the same piece being lost several times. In simulation, a dancer whose connection is slower than the music, and loses 15% each way, misses part of about one passage in seven. Should lossy connections get a longer head start, which everyone would wait for? Here they don't.
 - A datagram that was lost, and is replayed soon enough, can't be told from one that was slow. An echo counts for three seconds after its cue, so a replay can make a dancer look present for five seconds of an outage instead of two, and a call can start without her. A new device's join counts for ten, and replaces her old device. Is that too much for rule 10? Shorter limits would shut out the slowest connections.
@@ -17,6 +17,9 @@
 8. A dancer who has the music never loses it, or stops anyone else's, because her connection dropped for under 30 seconds.
 9. Nobody is counted as ready, or told to enter, on the strength of what another device of theirs confirmed.
 10. Replaying old datagrams never takes over or disturbs anyone's session.
+11. A device that has been replaced never disturbs the one that replaced it, or anyone else's music.
+12. Only a device that really was replaced is ever silenced for it, whatever is replayed.
+13. Nobody is ever locked out: a freshly started device always gets in.
 
 ## Other rules
 - A start has a count-in of one second and two of the farthest required dancer's round trips. It's up to five seconds if someone needs a head start, and a call waits unannounced while anyone needs more.
@@ -32,7 +35,9 @@
 - A track's last count ends where its audio does, and calling its last eight takes as many counts as there are.
 - When the uplink is full, the passage goes first to those who are required, and then to the rest of the company. They then get the rest of the track, and viewers get only what's left after that.
 - Only the track that was last called is sent, which at first is the first in the list.
-- A person has one device at a time, and a new one replaces the old.
+- A person has one device at a time, and the one that she started last stays. Devices count as started in the order that their first joins arrive.
+- When her current device is forgotten, the first replaced one to try gets in, and the rest stay out. If the one that she started last then comes back, it takes over again.
+- A device that doesn't know `replaced` goes on repeating an unanswered command while it's kept out, so that's followed if it later gets in.
 - A device that missed the cue for its entry, in an outage that made it say hello again, comes in at the next phrase that it can. If none is left it stays silent, but as long as it has the music it doesn't count as out.
 - There can be 100 people, of whom at least one is a choreographer. Tempos are from 20 to 400, to three decimal places.
 - A mistake in the folder, such as a tempo change that's past the end of its track, stops the server from starting, with exit code 2. Changes to the folder need a restart.

@@ -25,11 +25,11 @@ Numbers in bytes are big-endian.
 ## Joining
 Send a hello, with eight fresh random bytes in place of a session, and repeat it until a welcome comes back with the same eight. The welcome's ticket is good only at the address that it was sent to, and for five to ten seconds.
 
-Then send a join, with the first welcome's ticket as its session. Repeat it until a cue comes, and send no other request before that.
+Then send a join, with the first welcome's ticket as its session. Repeat it until a cue comes, and send no other request before that, since only a join opens a session.
 
     {"type":"join","instance":"9f86d081884c7d659a2feaa0c55ad015"}
 
-That ends the member's earlier session, if there was one. Ignore datagrams of any other session. If no cue comes for three seconds, start again with a hello, since the server may have restarted or your address may have changed.
+That ends the member's earlier session, if there was one, unless you've been replaced (see below). Ignore datagrams of any other session. If no cue comes for three seconds, start again with a hello, since the server may have restarted or your address may have changed.
 
 ## Coming back
 The `instance` lets the server recognize you in a new session. Make it from 16 random bytes when you start, and never save it. If you ever drop a piece, or your clock stops or jumps, make another and start again with a hello.
@@ -44,6 +44,16 @@ Lost confirmations can make the server think that you're running out. So if a cu
 If your connection is back within 30 seconds of your last echo, and no other device of yours has joined meanwhile, the server still has your pieces, your clock and your last command. You keep the `enter` that you gave, unless you're about to run out or the music has been stopped. If you gave none, or something else is playing now, you come in at a later phrase.
 
 A join with another `instance`, or with none, is from a new device. The server starts from nothing with it, and ignores its `playing`.
+
+## Being replaced
+A person has one device at a time, and a freshly started one replaces the one before it. The old one gets no more cues, so after three seconds it says hello and joins again. If it has an `instance`, and the server still remembers another device as her current one, that join opens no session. Each is answered with one cue, whose session is the join's ticket:
+
+    {"type":"cue","stamp":9400000,"replaced":true,
+     "track":{"id":"5be1c0de5be1c0de","name":"waltz","rate":44100,"channels":2,"frames":7938000}}
+
+It has no `play`, so be silent. While it's your latest cue, show her that another of her devices has taken over, and that she can restart this one to come back to it. You needn't answer it, and any echo, confirmation or command is ignored. Give up any unanswered command, or it would be followed whenever you next get in.
+
+Go on saying hello after every three seconds without a cue. Once her current device's session has ended for want of echoes, your join gets in as a new device's, and its cues have no `replaced`. Until then keep your `instance`, even if you drop a piece or your clock stops or jumps, since a new one would take over.
 
 ## Cues and clocks
 Ten times a second, the server sends a cue, which says all that the device should be doing. Ignore one whose `stamp` is no later than the last one's.

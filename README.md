@@ -32,6 +32,13 @@ Then start it. `--uplink` is how many megabits a second of music it may send in 
 
 Datagrams are signed but not encrypted. All of the tracks are kept in memory, and nothing is saved.
 
+## Changing devices
+If a person has several devices running, the one that she started last stays. The others are told that they were replaced, and fall silent. To go back to one, she restarts it. If her current device doesn't answer for 35 seconds (30 if it has no `instance`), it's forgotten, and a replaced one that's still trying gets in.
+
+## Limits
+- The server remembers a person's last eight replaced devices, until it restarts. Any other counts as freshly started, and takes over.
+- A device with no `instance` can't be recognized, so it takes over whenever it joins.
+
 ## What's proved
 Each proof is about one request or one tick, from any state that the server can be in. Whether a datagram arrives, and what a device then plays, is beyond all of them.
 

@@ -3,8 +3,8 @@ import json
 import net
 import sha256
 import ./envelope { Envelope, Kind, is_signed }
-import ./messages { Request }
-import ./rehearsal { Outgoing, Payload }
+import ./messages { Join, Request }
+import ./rehearsal { Outgoing, Payload, Rehearsal }
 import ./roster { Person }
 
 const ticket_size = 8
@@ -28,7 +28,9 @@ pub data Datagram { to: net.Peer, bytes: List<u8> }
 
 pub type Arrival =
   | hello(welcome: Datagram)
-  | request(member: Size, request: Request, opens_session: Bool)
+  | joined(member: Size, join: Join)  // which has opened a session
+  | kept_out(dismissal: Datagram)
+  | request(member: Size, request: Request)
 
 // The secret has to be new at each start, so that no ticket outlives the process.
 pub fn Door.new(people: [Person], secret: [u8]) -> Door {
@@ -36,10 +38,17 @@ pub fn Door.new(people: [Person], secret: [u8]) -> Door {
 }
 
 // Returns none for a datagram that should be ignored.
-pub fn Door.admit(edit self, datagram: [u8], sender: net.Peer, now: Duration) -> Arrival? {
+pub fn Door.admit(
+  edit self,
+  datagram: [u8],
+  sender: net.Peer,
+  state: Rehearsal,
+  now: Duration,
+) -> Arrival? {
   // A request is let in only under its member's own key, and in their one session. That's either
   // the one that they had, or one that they have a ticket for, which is then used up.
-  claim if result is some(:request(member, _, opens_session)) {
+  claim if result is some(:request(member, _) | :joined(member, _)) {
+    opens_session = result is some(:joined(_, _))
     (was, guest) = ((old @guests)[member], @guests[member])
     is_signed(datagram, guest.person.key)
       and datagram[0] == 3
@@ -55,7 +64,7 @@ pub fn Door.admit(edit self, datagram: [u8], sender: net.Peer, now: Duration) ->
 
   // Nothing else changes anyone's session.
   claim @guests.size == old @guests.size and every at, was in old @guests {
-    if result is some(:request(member, _, true)) and member == at {
+    if result is some(:joined(member, _)) and member == at {
       @guests[at].person == was.person
     } else {
       @guests[at] == was
@@ -77,14 +86,18 @@ pub fn Door.admit(edit self, datagram: [u8], sender: net.Peer, now: Duration) ->
     :request => {
       request = try json.try_decode<Request>(try opened.body.utf8())
       session = Session { id: opened.session, address: sender }
-      opens_session = guest.session != session
-      if opens_session {
-        if not guest.has_ticket_for(@secret, session, now) { return none }
-        guest.session = session
-        guest.sessions_opened += 1
+      if guest.session == session { return :request(member, request) }
+
+      // Only a join says which device it's from. Anything else may be from one that's kept out.
+      :join(join) = request else return none
+      if not guest.has_ticket_for(@secret, session, now) { return none }
+      if state.keeps_out(member, join) {
+        return :kept_out(session.datagram(guest.person, state.dismissal(now)))
       }
 
-      :request(member, request, opens_session)
+      guest.session = session
+      guest.sessions_opened += 1
+      :joined(member, join)
     }
     :welcome | :notice | :piece => none
   }
@@ -107,15 +120,19 @@ pub fn Door.address(self, outgoing: Outgoing) -> Datagram {
     and is_signed(result.bytes, guest.person.key)
     and carries(result.bytes, guest.person.name, outgoing.payload)
 
-  Guest { person, session, .. } = @guests.get(outgoing.member) else panic("members are guests")
-  Session { id, address } = session else panic("only a member with a session is sent anything")
-  (kind, body) = match outgoing.payload {
+  guest = @guests.get(outgoing.member) else panic("members are guests")
+  session = guest.session else panic("only a member with a session is sent anything")
+  session.datagram(guest.person, outgoing.payload)
+}
+
+fn Session.datagram(self, person: Person, payload: Payload) -> Datagram {
+  (kind, body) = match payload {
     :notice(notice) => (Kind.notice, json.encode(notice).into_bytes())
     :piece(parcel) => (Kind.piece, parcel.bytes())
   }
 
-  sealed = Envelope { kind, session: id, name: person.name, body }.seal(person.key)
-  Datagram { to: address, bytes: sealed }
+  sealed = Envelope { kind, session: @id, name: person.name, body }.seal(person.key)
+  Datagram { to: @address, bytes: sealed }
 }
 
 fn Door.find(self, name: Str) -> Size? { @guests.find_where(guest => guest.person.name == name) }

@@ -26,18 +26,18 @@ data Options is cli.Cli {
 fn serve(socket: net.Socket, edit door: Door, edit state: Rehearsal) {
   // The rehearsal hears only what the door has just let in, as coming from the member it named.
   claim before Rehearsal.receive(_, member, request, _) {
-    last Door.admit returned some(:request(sender, admitted, _))
+    last Door.admit returned some(:request(sender, admitted))
       and sender == member
       and identical(admitted, request)
   }
 
   claim before Rehearsal.connect(_, member, join, _) {
-    last Door.admit returned some(:request(sender, request, true))
+    last Door.admit returned some(:joined(sender, admitted))
       and sender == member
-      and (request == :join(join) or (request is not :join(_) and join.instance is none))
+      and admitted == join
   }
 
-  claim after Door.admit returned some(:request(member, _, true)) {
+  claim after Door.admit returned some(:joined(member, _)) {
     Rehearsal.connect(member: member) called
   }
 
@@ -55,15 +55,10 @@ fn serve(socket: net.Socket, edit door: Door, edit state: Rehearsal) {
     match tasks.limit_waits(patience, () => Udp.receive(socket, edit datagram, max_datagram_size)) {
       :ok(_, sender) => {
         arrived = Clock.monotonic() - began
-        match door.admit(datagram, sender, arrived) else continue {
-          :hello(welcome) => send_all(socket, [welcome])
-          :request(member, request, opens_session) => {
-            if opens_session {
-              state.connect(member, if request is :join(join) { join } else { Join {} }, arrived)
-            }
-
-            state.receive(member, request, arrived)
-          }
+        match door.admit(datagram, sender, state, arrived) else continue {
+          :hello(reply) | :kept_out(reply) => send_all(socket, [reply])
+          :joined(member, join) => state.connect(member, join, arrived)
+          :request(member, request) => state.receive(member, request, arrived)
         }
       }
       :refused | :timed_out | :canceled => {}

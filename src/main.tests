@@ -200,13 +200,19 @@ test "a dancer can't give a command in the choreographer's session, even from he
   })
 }
 
-test "a session that's opened by something other than a join starts from nothing" {
+test "nothing but a join opens a session, or uses up a ticket" {
   with_server(() => {
     first = Caller("ann", "home")
     _ = first.ask(`{"type":"join","instance":"hers"}`)
     _ = first.ask(have_it_all)
     second = Caller("ann", "studio")
-    _ = second.ask(`{"type":"echo","stamp":1,"received":0,"replied":0}`)
+    request = each(
+      `{"type":"echo","stamp":1,"received":0,"replied":0}`,
+      `{"type":"command","number":1,"action":{"do":"pause"}}`,
+      have_it_all,
+    )
+    expect second.ask(request) is none
+    expect second.join() is not none
     expect second.first_piece() == 0
   })
 }

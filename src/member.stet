@@ -2,6 +2,7 @@
 import ./commands { Refusal }
 import ./device { Device }
 import ./roster { Name, Person, Role }
+import ./succession { Succession }
 
 // A start waits for each member who is required.
 pub type Member {
@@ -9,6 +10,7 @@ pub type Member {
   pub readonly role: Role,
   pub readonly is_required: Bool,
   pub device: Device? = none,
+  pub readonly succession: Succession = Succession(),
 }
   claim not (@is_required and @role is :viewer)
 
@@ -30,6 +32,11 @@ pub spec fn Member.differs_only_in_flow(self, before: Member) -> Bool {
     (none, none) => true
     else => false
   }
+}
+
+pub fn Member.change_device(edit self, take device: Device) {
+  @succession.record(device.instance, @device?.instance)
+  @device = device
 }
 
 pub fn Member.set_required(edit self, is_required: Bool) fails Refusal {

@@ -33,7 +33,14 @@ pub type Notice = cue(Cue) | board(board.Page)
 pub Notice is Json { tag = :member("type") }
 
 // All that a device should be doing. It's sent over and over, so it doesn't matter if one is lost.
-pub data Cue { stamp: Int, offset: Int?, track: TrackFormat, play: PlayCue?, answer: Answer? }
+pub data Cue {
+  stamp: Int,
+  offset: Int?,
+  track: TrackFormat,
+  play: PlayCue?,
+  answer: Answer?,
+  replaced: Bool? = none,  // left out unless it's true
+}
 
 // Only `enter` differs from one device to the next.
 pub data PlayCue {

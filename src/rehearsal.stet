@@ -75,6 +75,21 @@ fn track_at(tracks: [Track], at: Size) -> read Track {
 
 fn Rehearsal.no_holdings(self) -> Holdings { Holdings(@stage.track, @track().audio.piece_count()) }
 
+// A device that has been replaced is kept out for as long as another of the member's is remembered.
+pub fn Rehearsal.keeps_out(self, member: Size, join: Join) -> Bool {
+  Member { device, succession, .. } = @member(member)
+  device is some(it) and it.instance != join.instance and succession.was_replaced(join.instance)
+}
+
+// The answer to a join that's kept out. It's a cue with no `play`, so that it silences even a
+// device that has never heard of `replaced`.
+pub fn Rehearsal.dismissal(self, now: Duration) -> Payload {
+  claim result is :notice(:cue(cue)) and cue.replaced == true and cue.play is none
+
+  (stamp, track) = (now.micros(), @track().format())
+  :notice(:cue(Cue { stamp, offset: none, track, play: none, answer: none, replaced: true }))
+}
+
 // Begins a session. The device that the member had carries on, and any other starts from nothing.
 pub fn Rehearsal.connect(edit self, member: Size, join: Join, now: Duration) {
   // It changes neither what plays nor anything about anyone else.
@@ -140,7 +155,8 @@ pub fn Rehearsal.connect(edit self, member: Size, join: Join, now: Duration) {
       and device.instance == join.instance {
     welcome_back(edit device, join.playing, playback, now)
   } else {
-    @member(member).device = Device(@no_holdings(), now, join.instance)
+    device = Device(@no_holdings(), now, join.instance)
+    @member(member).change_device(device)
   }
 }
 
