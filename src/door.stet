@@ -71,6 +71,23 @@ pub fn Door.admit(
     }
   }
 
+  // A join with a ticket gets in, unless its device is kept out. Only then is anyone dismissed, and
+  // that's in the join's own session, which isn't the member's.
+  claim if (old self).join_with_ticket(datagram, sender, now) is some((member, join)) {
+    person = @guests[member].person
+    if state.keeps_out(member, join) {
+      result is some(:kept_out(reply))
+        and reply.to == sender
+        and reply.bytes.be64(1) == datagram.be64(1)
+        and is_signed(reply.bytes, person.key)
+        and carries(reply.bytes, person.name, state.dismissal(now))
+    } else {
+      result == :joined(member, join)
+    }
+  } else {
+    result is not some(:joined(_, _) | :kept_out(_))
+  }
+
   // Only someone who is invited gets a welcome, and it's no larger than their hello.
   claim if result is some(:hello(welcome)) {
     welcome.to == sender
@@ -101,6 +118,21 @@ pub fn Door.admit(
     }
     :welcome | :notice | :piece => none
   }
+}
+
+// The member and their join, if that's what this is, and it has a ticket for a new session.
+spec fn Door.join_with_ticket(
+  self,
+  datagram: [u8],
+  sender: net.Peer,
+  now: Duration,
+) -> (Size, Join)? {
+  opened = try envelope.open(datagram, name => @guests[try @find(name)].person.key)
+  member = try @find(opened.name)
+  (guest, session) = (@guests[member], Session { id: opened.session, address: sender })
+  if opened.kind is not :request or guest.session == session { return none }
+  :join(join) = try json.try_decode<Request>(try opened.body.utf8()) else return none
+  if guest.has_ticket_for(@secret, session, now) { (member, join) } else { none }
 }
 
 // Besides its session and its signature, the datagram has just the name and the payload.

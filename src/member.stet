@@ -22,6 +22,7 @@ pub fn Member.new(person: Person) -> Member {
 
 // Nothing about them has changed, except for the record of what's on its way to their device.
 pub spec fn Member.differs_only_in_flow(self, before: Member) -> Bool {
+  if @succession != before.succession { return false }
   @role == before.role and @is_required == before.is_required and match (@device, before.device) {
     (some(it), some(was)) => it.instance == was.instance
       and it.last_contact == was.last_contact

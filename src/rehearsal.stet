@@ -77,6 +77,14 @@ fn Rehearsal.no_holdings(self) -> Holdings { Holdings(@stage.track, @track().aud
 
 // A device that has been replaced is kept out for as long as another of the member's is remembered.
 pub fn Rehearsal.keeps_out(self, member: Size, join: Join) -> Bool {
+  // Nobody is locked out. Her current device gets in, as does any that isn't on record as replaced,
+  // and any at all if she has none. No other does.
+  claim @members.get(member) is some(her)
+    and (not result)
+      == (her.device is none
+        or join.instance == her.device?.instance
+        or every other in her.succession.replaced { join.instance != other })
+
   Member { device, succession, .. } = @member(member)
   device is some(it) and it.instance != join.instance and succession.was_replaced(join.instance)
 }
@@ -149,6 +157,14 @@ pub fn Rehearsal.connect(edit self, member: Size, join: Join, now: Duration) {
     and it.instance == join.instance
     and it.last_contact == now
 
+  // Only another device's getting in puts one on record as replaced.
+  claim if (old self).returning(member, join) is none {
+    was = (old @members)[member]
+    @members[member].succession.follows(was.succession, join.instance, was.device?.instance)
+  } else {
+    @members[member].succession == (old @members)[member].succession
+  }
+
   playback = @stage.playback
   if join.instance is not none
       and edit @member(member).device is some(device)
@@ -209,6 +225,9 @@ pub fn Rehearsal.receive(edit self, member: Size, request: Request, now: Duratio
       identical(it, was)
     }
   }
+
+  claim @members.size == old @members.size
+    and every at, was in old @members { @members[at].succession == was.succession }
 
   // Its sender gains just the pieces that it lists, and only if they're of the track that it names.
   claim if (old @members).get(member)?.device is some(was) {
@@ -371,6 +390,7 @@ fn Rehearsal.settle(edit self, now: Duration) {
       member.device is none
         and member.role == before.role
         and member.is_required == before.is_required
+        and member.succession == before.succession
     }
   }
 

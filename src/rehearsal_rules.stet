@@ -69,6 +69,7 @@ spec fn is_right(
     :notice(:cue(cue)) => cue.stamp == now.micros()
       and cue.offset == device.clock.estimate()?.offset.micros()
       and cue.answer == device.answer
+      and cue.replaced is none
       and track.is_described_by(cue.track)
       and tells_of(cue.play, stage.playback, device.seat)
     :notice(:board(_)) => member.role is :choreographer
@@ -161,12 +162,16 @@ spec fn carries_on(
     return follows(member, before, stage, tracks)
   }
 
-  member.device is none and member.role == before.role and member.is_required == before.is_required
+  member.device is none
+    and member.role == before.role
+    and member.is_required == before.is_required
+    and member.succession == before.succession
 }
 
 // They're the same member with the same device, which has been brought up to date with the stage.
 spec fn follows(member: Member, before: Member, stage: Stage, tracks: [Track]) -> Bool {
   if member.role != before.role or member.is_required != before.is_required { return false }
+  if member.succession != before.succession { return false }
   was = before.device else return member.device is none
   member.device is some(it)
     and it.instance == was.instance

@@ -37,6 +37,12 @@ pub fn Succession.record(edit self, entrant: Text?, ousted: Text?) {
 }
 
 fn Succession.note_replaced(edit self, instance: Text?) {
+  // It goes first, and no other falls back by more than one place, or is dropped before it's ninth.
+  claim if instance is none { @replaced == old @replaced } else { @replaced.first() == instance }
+  claim every at, other in old @replaced {
+    at >= 7 or other == instance or @replaced.get(at) == other or @replaced.get(at + 1) == other
+  }
+
   it = instance else return
   if @replaced.find(it) is some(at) { _ = @replaced.remove(at) }
   @replaced.insert(0, it)
