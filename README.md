@@ -55,7 +55,7 @@ Each proof is about one request or one tick, from any state that the server can 
 - **Counts.** A call is read into just the counts that it names, and is refused only if there's no such track, the track lacks them or they're backward. Each count is at the frame nearest to where the tempo map puts it, and a passage runs from the start of its first count to the end of its last. Its phrases start at its top and at each count of one, and nowhere else. Reading the command's JSON is only tested.
 - **Control.** No request changes what plays, or who is required, unless it's a choreographer's. Who is required changes just as her accepted `excuse` or `require` says. A request counts as a member's only if it's signed with their key, and is in their session or is a join that opens one with a ticket. Only a hello that's signed by someone invited is answered. A member's cues and pieces are addressed to their own session, and no key goes into them except through the signature.
 - **Replays.** A hello changes nothing. Nor does a repeat, in its own session, of a join, an echo or a command that was accepted. An echo that comes over three seconds after its cue changes neither what's known of a clock nor who is answering. That a ticket is good only once, at one address and for ten seconds at most, is only tested.
-- **Clocks.** If a clock's true offset was within the known bounds, and has drifted by no more than 100 parts in a million, it's within them after the next echo too. The estimate's error covers those bounds. That they get narrow, and that an echo's times are passed on rightly, are only tested.
+- **Clocks.** If a clock's true offset was within the known bounds, and has drifted by no more than 100 parts in a million, it's within them after the next echo too. An echo that counts rules out every offset by which it, or its cue, would have arrived before it was sent. The estimate's error covers those bounds. That they get narrow is only tested.
 - **Crashes.** No index or arithmetic in this program's own code can fail, except that a counter could overflow after 2^63 steps. A few assumptions, each written as a `panic`, are checked as it runs, and one that failed would end the server. That no request can break one is only tested.
 
 ## What's only tested

@@ -62,7 +62,7 @@ pub type DeviceClock {
 }
   claim 0s <= @round_trip <= 3s
 
-spec fn DeviceClock.allows(self, offset: Duration, now: Duration) -> Bool {
+pub spec fn DeviceClock.allows(self, offset: Duration, now: Duration) -> Bool {
   drift = (now - @last_heard) / 10_000
   if @bounds is some(known) { known.low - drift <= offset <= known.high + drift }
 }

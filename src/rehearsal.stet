@@ -9,7 +9,7 @@ import ./device { Device }
 import ./forecast { has_all_of }
 import ./holdings { Holdings }
 import ./member { Member }
-import ./messages { Answer, Command, Cue, Join, Notice, Parcel, PlayCue, Playing, Request }
+import ./messages { Answer, Command, Cue, Echo, Join, Notice, Parcel, PlayCue, Playing, Request }
 import ./passage { Position }
 import ./playback { Call, Playback }
 import ./readiness { has_confirmed_opening }
@@ -248,6 +248,20 @@ pub fn Rehearsal.receive(edit self, member: Size, request: Request, now: Duratio
   claim if (old @members).get(member)?.device is some(was)
       and @members[member].device?.clock != was.clock {
     request is :echo(echo) and now - 1us * echo.stamp <= 3s
+  }
+
+  // An echo that's believed rules out just the offsets that don't fit its times.
+  claim if request is :echo(echo)
+      and (old @members).get(member)?.device is some(was)
+      and @members[member].device is some(it)
+      and it.clock != was.clock {
+    every offset: Duration {
+      if fits(offset, echo, now) {
+        it.clock.allows(offset, now) or not was.clock.allows(offset, now)
+      } else {
+        not it.clock.allows(offset, now)
+      }
+    }
   }
 
   // A new command is answered, and is followed unless the answer refuses it.

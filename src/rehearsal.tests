@@ -1,4 +1,6 @@
-import ./studio { Link, Studio, ann, bo, cleo, entrances, pause, play, resume, studio_with, vic }
+import ./studio {
+  Link, Studio, ann, bo, cleo, duet, entrances, pause, play, resume, studio_with, vic,
+}
 
 test "a start waits for a dancer who is absent, and then for her opening" {
   var studio = studio_with([cleo, ann])
@@ -22,6 +24,19 @@ test "everyone hears each frame at the same moment, whatever their clocks and pa
   expect heard.size == 800 and heard[0].1 < 80 and heard[799].1 >= 64_000 - 80
   expect studio.player(bo).heard == heard and studio.player(cleo).heard == heard
   expect studio.player(ann).cue?.play is none
+}
+
+test "a device that takes 200 ms to answer each cue plays in step with one that answers at once" {
+  var studio = duet()
+  studio.player(ann).time_to_answer = 200ms
+  studio.command(play("waltz", 1, 8))
+  studio.run_until(10s, it => it.player(cleo).heard.size == 50)
+  first_frames = [cleo, ann].map(member => {
+    (time, frame) = studio.player(member).heard[0]
+    time - 1s * frame / 44_100
+  })
+
+  expect (first_frames[0] - first_frames[1]).abs() <= 5ms
 }
 
 test "a dancer whose path is slower than the music gets a head start, and never runs out" {

@@ -28,6 +28,11 @@ spec fn is_stale(request: Request, device: Device) -> Bool {
   }
 }
 
+// With this offset, neither the echo nor its cue arrived before it was sent.
+spec fn fits(offset: Duration, echo: Echo, arrived: Duration) -> Bool {
+  1us * echo.replied - arrived <= offset <= 1us * echo.received - 1us * echo.stamp
+}
+
 spec fn has_followed(
   command: Command,
   before: Stage,

@@ -24,7 +24,8 @@ pub fn riff(chunks: [u8]) -> List<u8> { chunk("RIFF", concat(["WAVE", chunks])) 
 // No two neighboring pieces of this are alike.
 pub fn noise(size: Size) -> List<u8> { List.filled_by(size, i => u8(i % 251)) }
 
-// A mono recording at 8 kHz, which takes 31.25 pieces a second.
-pub fn wav(seconds: Size) -> List<u8> {
-  riff(chunk("fmt ", format_fields(8000, 1)) + chunk("data", noise(16_000 * seconds)))
+// At 8 kHz, a recording takes 31.25 pieces a second.
+pub fn wav(seconds: Size, rate: u32 = 8000, channels: u16 = 1) -> List<u8> {
+  size: Int = 2 * seconds * rate * channels
+  riff(chunk("fmt ", format_fields(rate, channels)) + chunk("data", noise(size)))
 }

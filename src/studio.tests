@@ -24,6 +24,8 @@ pub data Player {
   link: Link,
   clock_offset: Duration,
   luck: random.Rng,
+  time_to_answer: Duration = 0s,
+  unanswered: Deque<(Duration, Int)> = Deque(),  // when each cue came, and its stamp
   busy_until: Duration = 0s,
   inbound: Deque<(Duration, Payload)> = Deque(),
   outbound: Deque<(Duration, Int, Request)> = Deque(),  // each with its session
@@ -59,6 +61,7 @@ fn Player.send(edit self, take request: Request, now: Duration) {
 fn Player.start_again(edit self, now: Duration) {
   @session += 1
   @inbound.clear()
+  @unanswered.clear()
   @handshake = :saying_hello
   @waiting_since = now
 }
@@ -105,11 +108,19 @@ fn Player.hear(edit self, payload: Payload, now: Duration) {
         @send(:have(Have { track: cue.track.id, runs: @runs(cue.track) }), now)
       }
 
-      clock = (now + @clock_offset).micros()
-      @send(:echo(Echo { stamp: cue.stamp, received: clock, replied: clock }), now)
+      @unanswered.push_back((now, cue.stamp))
+      @answer_cues(now)
     }
     :notice(:board(_)) => {}
     :piece(parcel) => @keep(parcel, now)
+  }
+}
+
+fn Player.answer_cues(edit self, now: Duration) {
+  while @unanswered.first() is some((came, stamp)) and came + @time_to_answer <= now {
+    (received, replied) = ((came + @clock_offset).micros(), (now + @clock_offset).micros())
+    @send(:echo(Echo { stamp, received, replied }), now)
+    _ = @unanswered.pop_front()
   }
 }
 
@@ -164,9 +175,12 @@ fn Player.listen(edit self, now: Duration) {
 }
 
 // At 120 counts a minute, an eight lasts 4 seconds, or 32,000 frames, or 125 pieces.
-pub fn track_of(name: Name, seconds: Size) -> Track {
+pub fn track_of(name: Name, seconds: Size, rate: u32 = 8000, channels: u16 = 1) -> Track {
   tempo = TempoMap { first_count: 0, bpm: 120, changes: Map() }
-  recording = audio.read_wav(samples.wav(seconds)) catch _ { panic("the sample is a WAV file") }
+  recording = audio.read_wav(samples.wav(seconds, rate, channels)) catch _ {
+    panic("the sample is a WAV file")
+  }
+
   Track.of(name, recording, tempo) else panic("the sample has counts")
 }
 
@@ -183,7 +197,7 @@ pub data Studio {
 }
 
 // Invites Cleo the choreographer, the dancers Ann and Bo, and Vic the viewer.
-pub fn Studio.new(capacity: Megabits = 50) -> Studio {
+fn studio_of(take tracks: List<Track>, capacity: Megabits) -> Studio {
   cast: List<(Name, Role)> = [
     ("cleo", :choreographer),
     ("ann", :dancer),
@@ -191,7 +205,19 @@ pub fn Studio.new(capacity: Megabits = 50) -> Studio {
     ("vic", :viewer),
   ]
   people = cast.map(((name, role)) => Person { name, role, key: "a key that isn't used" })
-  Studio { server: Rehearsal(people, [track_of("waltz", 64), track_of("tango", 10)], capacity) }
+  Studio { server: Rehearsal(people, tracks, capacity) }
+}
+
+pub fn Studio.new(capacity: Megabits = 50) -> Studio {
+  studio_of([track_of("waltz", 64), track_of("tango", 10)], capacity)
+}
+
+// Cleo and Ann alone, with two tracks of 32 seconds at CD quality, which takes 172 pieces a second.
+pub fn duet() -> Studio {
+  var studio = studio_of([track_of("waltz", 32, 44_100, 2), track_of("tango", 32, 44_100, 2)], 50)
+  for member in [cleo, ann] { studio.join(member) }
+  studio.command(`{"do": "excuse", "name": "bo"}`)
+  studio
 }
 
 pub fn studio_with(members: [Size]) -> Studio {
@@ -244,6 +270,7 @@ pub fn Studio.run(edit self, time: Duration) {
         _ = player.outbound.pop_front()
       }
 
+      player.answer_cues(@now)
       player.stay_connected(@now)
       player.listen(@now)
     }
