@@ -44,7 +44,7 @@ Each proof is about one request or one tick, from any state that the server can 
 
 - **Cues.** At each round of cues, every connected device gets one. They all have the same track, passage, start and stop, and each has that device's own entry, clock offset and answer. A piece has the samples that its number says. Only a choreographer is sent the board.
 - **Starts.** Only a call that was waiting starts, and only when every required dancer's device has confirmed the first four seconds. Each of them is then told to enter at its first frame. It's no sooner than the forecast says that each can keep up, and a device that's answering, with its clock set and the whole passage, never makes a call wait. If every required one is like that, the call is announced at the first cue at which nothing is playing. That the forecast is right is only tested, on paths that lose nothing.
-- **Stops.** With no command, music stops early only when someone is required and every required dancer is out. It then waits to start again from the top of that phrase. At a cue, a device loses its entry just when it hasn't confirmed the next half second. It's out just when it has answered such a cue, or that half second has a piece that's neither confirmed nor on record as sent. Keeping that record is only tested. A pause or a new call stops the music within 3.4 seconds, and after a pause nothing starts without another command.
+- **Stops.** With no command, music stops early only when someone is required and every required dancer is out. It then waits to start again from the top of that phrase. At a cue, a device loses its entry just when it hasn't confirmed the next half second. It's out just when it has answered such a cue, or that half second has a piece that's neither confirmed nor on record as sent. A change of track empties that record. The rest of keeping it is only tested. A pause or a new call stops the music within 3.4 seconds, and after a pause nothing starts without another command.
 - **Loops.** Every lap has the same frames, and the time of any position is right to a microsecond, however many laps have gone by. Once a start is decided, its boundaries and its time never move.
 - **Viewers.** A viewer can't be required, and the state of a viewer's device has no effect on when a start is picked, how soon a pause falls or whether the music stops.
 - **The uplink.** A tick sends no more pieces than the uplink allows. The passage goes first to those who are required, and then to the rest of the company. The rest of the track comes next, and viewers last. Each of these gets all that its devices' paths have room for, unless it and those before it have filled the uplink. How much room a path is given, even shares among equals, and that viewers cost the dancers nothing in later ticks or in processor time, are only tested.

@@ -440,6 +440,13 @@ fn follow_stage(edit member: Member, stage: Stage, tracks: [Track], now: Duratio
   claim follows(member, old member, stage, tracks)
   claim opens_if_ready(member, old member, stage, now)
 
+  // What was sent of one track doesn't count as sent of another, where it could hide running out.
+  claim if old member.device is some(was) and member.device is some(it) {
+    every piece: Int {
+      it.flow.has_sent(piece) == (was.flow.has_sent(piece) and was.holdings.track == stage.track)
+    }
+  }
+
   edit device = member.device else return
   if device.holdings.track != stage.track {
     device.change_track(Holdings(stage.track, track_at(tracks, stage.track).audio.piece_count()))

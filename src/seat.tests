@@ -1,7 +1,7 @@
 import ./playback { Call }
 import ./studio {
-  Link, Studio, ann, bo, cleo, dead, entrances, is_in_step, is_top_of_eight, play, studio_with,
-  track_of, vic,
+  Link, Studio, ann, bo, cleo, dead, duet, entrances, is_in_step, is_top_of_eight, play,
+  studio_with, track_of, vic,
 }
 
 const modest = Link { pieces_per_second: 45 }
@@ -66,6 +66,22 @@ test "when every dancer has run out, the music waits and starts again from that 
     and is_top_of_eight(again)
     and last - 40_000 < again <= last
   expect entrances(studio.player(bo)) == entrances(studio.player(ann))
+}
+
+test "the music stops when the only dancer runs out, though she was sent all of another track" {
+  var studio = duet()
+  studio.run_until(20s, it => [cleo, ann].all(member => it.player(member).pieces.size == 5513))
+  studio.player(ann).link = Link { pieces_per_second: 283 }  // 2.5 megabits a second
+  studio.command(play("tango", 1, 8))
+  studio.run_until(20s, it => it.player(ann).heard.size == 100)
+  studio.cut_off([ann], 12s)
+  (ran_out, frame) = studio.player(ann).heard.last() else panic("she heard something")
+  expect studio.player(ann).starved == 1 and 6 * 44_100 < frame < 10 * 44_100
+  expect studio.player(cleo).heard.last() is some((stopped, _)) and (stopped - ran_out).abs() <= 2s
+  expect studio.player(cleo).cue?.play is none
+
+  studio.run(10s)
+  for member in [cleo, ann] { expect entrances(studio.player(member)).size == 2 }
 }
 
 test "a device that goes quiet with all of the passage isn't made to sit out" {

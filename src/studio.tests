@@ -177,10 +177,9 @@ fn Player.listen(edit self, now: Duration) {
 // At 120 counts a minute, an eight lasts 4 seconds, or 32,000 frames, or 125 pieces.
 pub fn track_of(name: Name, seconds: Size, rate: u32 = 8000, channels: u16 = 1) -> Track {
   tempo = TempoMap { first_count: 0, bpm: 120, changes: Map() }
-  recording = audio.read_wav(samples.wav(seconds, rate, channels)) catch _ {
-    panic("the sample is a WAV file")
-  }
-
+  var wav = samples.wav(seconds, rate, channels)
+  wav[wav.size - 1] = name[0]  // so that tracks of one length have different ids
+  recording = audio.read_wav(wav) catch _ { panic("the sample is a WAV file") }
   Track.of(name, recording, tempo) else panic("the sample has counts")
 }
 
