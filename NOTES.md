@@ -2,28 +2,25 @@
 
 ## Open questions
 - Does a device count as replaced if it had already been forgotten when she started the next? Say her laptop's connection dies, she starts her phone a minute later, and then the laptop comes back. Here it does, so the phone stays, as the device that she started last.
-- If an outage of under three seconds hides the cue for a dancer's entry, she comes in as soon as a cue reaches her, in step but partway through the phrase. Should she wait for the next phrase, as rule 4 has it, though she has the music (rule 8)? Here she comes in at once.
-- A start allows for a connection's speed, but not for the same piece being lost several times. In simulation, a dancer whose connection is slower than the music, and loses 15% each way, misses part of about one passage in seven. Should lossy connections get a longer head start, which everyone would wait for? Here they don't.
-- A datagram that was lost, and is replayed soon enough, can't be told from one that was slow. An echo counts for three seconds after its cue, so a replay can make a dancer look present for five seconds of an outage instead of two, and a call can start without her. A new device's join counts for ten, and replaces her old device. Is that too much for rule 10? Shorter limits would shut out the slowest connections.
 
 ## Rules that must always hold
 1. A start is announced only when every required dancer has confirmed the opening stretch.
 2. A loop uses exactly the same samples every time around, and never drifts.
 3. A viewer's poor connection never delays the dancers.
-4. Everyone who hears the music hears the same count at the same moment. Someone who drops out comes back at the top of a phrase, in step.
+4. Everyone who hears the music hears the same count at the same moment. Someone who drops out comes back at the top of a phrase, in step. A dancer whose entry was hidden by an outage of under three seconds comes in at once, in step.
 5. The counts that I call are the counts that play, whatever the tempo does.
 6. Only the choreographer starts or stops the music, and only the people she invited receive it.
 7. Nothing that arrives over the network stops the rehearsal.
 8. A dancer who has the music never loses it, or stops anyone else's, because her connection dropped for under 30 seconds.
 9. Nobody is counted as ready, or told to enter, on the strength of what another device of theirs confirmed.
-10. Replaying old datagrams never takes over or disturbs anyone's session.
+10. Replaying old datagrams never takes over or disturbs anyone's session. A lost one that's replayed within three seconds for an echo, or ten for a new device's join, counts as a slow one.
 11. A device that has been replaced never disturbs the one that replaced it, or anyone else's music.
 12. Only a device that really was replaced is ever silenced for it, whatever is replayed.
 13. Nobody is ever locked out: a freshly started device always gets in.
 
 ## Other rules
 - A start has a count-in of one second and two of the farthest required dancer's round trips. It's up to five seconds if someone needs a head start, and a call waits unannounced while anyone needs more.
-- A connection is counted on for 80% of its measured speed, and each piece should be confirmed a second before it plays.
+- A connection is counted on for 80% of its measured speed, and each piece should be confirmed a second before it plays. A lossy one gets no longer a head start: the company doesn't wait for it, and if she runs out she rejoins at a phrase.
 - A dancer who is absent, or has been silent for two seconds, holds up a start until they're back or excused. Being excused lasts until the server restarts.
 - The choreographer's own device is sent the music, but isn't waited for unless she requires herself.
 - A pause falls 0.4 seconds and the farthest required dancer's round trip after it's called, and not on a count. If the passage ends before that, it's still paused, and resumes from the phrase that was playing. A second pause doesn't change what will resume.

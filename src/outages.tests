@@ -165,6 +165,18 @@ test "dancers who missed a new call come into it at the top of an eight" {
   expect is_in_step(studio.player(ann), studio.player(cleo), 64_000)
 }
 
+test "a dancer whose entry was hidden by a short outage comes in at once, in step" {
+  var studio = studio_with(company)
+  studio.run(5s)
+  studio.command(play("waltz", 1, 8))
+  studio.cut_off(only_ann, each(1.5s, 2.7s))
+  back = studio.now
+  studio.run(5s)
+  expect studio.player(bo).heard[0].0 < back and studio.player(ann).heard[0].0 <= back + 120ms
+  expect entrances(studio.player(ann))[..] is [first] and not is_top_of_eight(first)
+  expect is_in_step(studio.player(ann), studio.player(bo), 256_000)
+}
+
 test "a dancer who ran out in an outage rejoins at an eight whose opening she has" {
   var studio = studio_with([cleo, bo])
   studio.join(ann, Link { pieces_per_second: 45 })
