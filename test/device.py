@@ -123,6 +123,9 @@ class Device:
                 if self.disputes(notice):
                     return self.start_again()
                 self.follow(notice)
+                if self.is_replaced():
+                    self.action, self.unconfirmed = None, set()
+                    return
                 replied = real_time() + self.skew
                 self.request(type="echo", stamp=notice["stamp"], received=received, replied=replied)
 
@@ -147,6 +150,9 @@ class Device:
         self.cue, self.has_joined, self.waiting_since = cue, True, real_time()
         if any(self.play().get(field) != before.get(field) for field in ("number", "enter")):
             self.stretch, self.has_run_out = None, False
+
+    def is_replaced(self):
+        return self.cue.get("replaced", False)
 
     def play(self):
         return (self.cue or {}).get("play", {})

@@ -38,7 +38,7 @@ class Watched(Device):
 
 def wait(devices, seconds):
     end = real_time() + seconds * 1_000_000
-    run_until(devices, lambda: real_time() >= end)
+    run_until(devices, lambda: real_time() >= end, seconds + 10)
 
 
 def cut_off(devices, dropped, seconds):
