@@ -53,7 +53,7 @@ Each proof is about one request or one tick, from any state that the server can 
 - **Confirmations.** One adds exactly the pieces that it lists, for its sender alone, and only if it names the track that's being rehearsed. At a change of track, everyone starts with none.
 - **Rejoining.** A device is only told to enter at the top of a phrase whose first four seconds it has confirmed. A new entry is at the start, at the next phrase that there's time for, or within five seconds. That it can keep up from there, and that it gets an entry at all, are only tested, and the phrase isn't always the earliest that would do.
 - **Outages.** A device with an `instance` is remembered for 35 seconds after its last echo. If it comes back in that time, and hasn't been replaced, it keeps its pieces, its clock and its last command. One that's in, and has confirmed the whole passage, isn't made to sit out meanwhile, and if it's required the music doesn't stop by itself. When it's back it keeps the entry that it has been playing to, or still counts as in if it missed the start. Opening a session changes nothing about anyone else. With another `instance`, or none, it starts with no clock, no pieces and no entry. The result, that nobody hears a gap, is only tested.
-- **Replaced devices.** A device goes on record as replaced when another of that person's gets in after it, and in no other way. A join with a ticket is turned away just when its device is on that record and another is her current one, so a freshly started device never is. It then changes nothing, and is answered with a cue that has `replaced` and no `play`. No cue in a member's session has `replaced`. The record keeps the latest eight. That devices then fall silent, or get back in, on time is only tested.
+- **Replaced devices.** A device goes on record as replaced when another of that person's takes over from it, or is the next that she starts, and in no other way. A join with a ticket is turned away just when its device is on that record and another is her current one, so a freshly started device never is. It then changes nothing, and is answered with a cue that has `replaced` and no `play`. No cue in a member's session has `replaced`. The record keeps the latest eight. That devices then fall silent, or get back in, on time is only tested.
 - **Counts.** A call is read into just the counts that it names, and is refused only if there's no such track, the track lacks them or they're backward. Each count is at the frame nearest to where the tempo map puts it, and a passage runs from the start of its first count to the end of its last. Its phrases start at its top and at each count of one, and nowhere else. Reading the command's JSON is only tested.
 - **Control.** No request changes what plays, or who is required, unless it's a choreographer's. Who is required changes just as her accepted `excuse` or `require` says. A request counts as a member's only if it's signed with their key, and is in their session or is a join that opens one with a ticket. Only a hello that's signed by someone invited is answered. A member's cues and pieces are addressed to their own session, and no key goes into them except through the signature.
 - **Replays.** A hello changes nothing. Nor does a repeat, in its own session, of a join, an echo or a command that was accepted. An echo that comes over three seconds after its cue changes neither what's known of a clock nor who is answering. That a ticket is good only once, at one address and for ten seconds at most, is only tested.
