@@ -39,7 +39,7 @@ If a person has several devices running, the one that she started last stays. Th
 - The server remembers a person's last eight replaced devices, until it restarts. Any other counts as freshly started, and takes over.
 - A device with no `instance` can't be recognized, so it takes over whenever it joins.
 - A head start allows for a connection's speed, but not for its losses. In simulation, a dancer whose connection is slower than the music, and loses 15% each way, misses part of about one passage in seven. She rejoins at a phrase.
-- A lost datagram that's replayed soon enough counts as a slow one. For an echo that's three seconds from its cue, so a dancer can look present for five seconds of an outage instead of two, and a call can start without her. For a new device's join it's ten seconds, and it replaces her old device.
+- A lost datagram that's replayed soon enough counts as a slow one. For an echo that's three seconds from its cue, so a dancer can look present for five seconds of an outage instead of two, and a call can start without her. For a new device's join it's ten seconds, and it replaces her old device, which stays out until she restarts it or the new one is forgotten.
 
 ## What's proved
 Each proof is about one request or one tick, from any state that the server can be in. Whether a datagram arrives, and what a device then plays, is beyond all of them.
