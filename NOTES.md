@@ -1,10 +1,10 @@
 # Notes
 
 ## Open questions
-- Does a device count as replaced if it had already been forgotten when she started the next? Say her laptop's connection dies, she starts her phone a minute later, and then the laptop comes back. Here it does, so the phone stays, as the device that she started last.
+None.
 
 ## Rules that must always hold
-1. A start is announced only when every required dancer has confirmed the opening stretch.
+1. A start is announced only when every required dancer has confirmed all that she'll hear in its first four seconds.
 2. A loop uses exactly the same samples every time around, and never drifts.
 3. A viewer's poor connection never delays the dancers.
 4. Everyone who hears the music hears the same count at the same moment. Someone who drops out comes back at the top of a phrase, in step. A dancer whose entry was hidden by an outage of under three seconds comes in at once, in step.
@@ -17,6 +17,10 @@
 11. A device that has been replaced never disturbs the one that replaced it, or anyone else's music.
 12. Only a device that really was replaced is ever silenced for it, whatever is replayed.
 13. Nobody is ever locked out: a freshly started device always gets in.
+14. At any speed, and through any build, everyone who hears the music hears the same count at the same moment. Each lap has exactly the called frames, and its time is within a tenth of a millisecond of exact, however long it loops.
+15. A device that can't change speed never plays out of step with the rest.
+
+These hold at every speed, and throughout a build. All seconds, here and below, are seconds on the clock.
 
 ## Other rules
 - A start has a count-in of one second and two of the farthest required dancer's round trips. It's up to five seconds if someone needs a head start, and a call waits unannounced while anyone needs more.
@@ -25,7 +29,10 @@
 - The choreographer's own device is sent the music, but isn't waited for unless she requires herself.
 - A pause falls 0.4 seconds and the farthest required dancer's round trip after it's called, and not on a count. If the passage ends before that, it's still paused, and resumes from the phrase that was playing. A second pause doesn't change what will resume.
 - A round trip of over three seconds counts as an outage. So a pause falls within 3.4 seconds, and a count-in lasts no more than seven.
-- The opening stretch is four seconds.
+- A speed is a whole percentage from 50 to 120. One that's written as `80.0` is `invalid`, and so is a `speed` or a `build` of `null`.
+- A phrase that's cut off starts again at the speed of the lap that it was in, and builds on from there. So a pause that's called late in one lap, and falls in the next, resumes at the next one's speed.
+- A `resume` with a speed ends the build, even if it's the speed that the phrase had. The call keeps that speed through later pauses.
+- A device that can't change speed is out of the whole of a build, even its laps at 100. It's still sent the music. Whether it can is as the join that opened its latest session says.
 - A phrase is one count of eight. One starts at the top of the passage, and at each count of one within it.
 - A device sits out when it hasn't confirmed the next half second. One that's silent but has the music plays on. Since confirmations can be lost, it only counts as out once it has answered the cue that says so, or that half second has a piece that it was never sent. So if all of the rest was sent and lost, the music goes on until it's back or forgotten.
 - One dancer who runs out doesn't pause the rest. When every required dancer is out, the music stops, and starts again by itself from the top of that phrase.
@@ -33,6 +40,7 @@
 - When the uplink is full, the passage goes first to those who are required, and then to the rest of the company. They then get the rest of the track, and viewers get only what's left after that.
 - Only the track that was last called is sent, which at first is the first in the list.
 - A person has one device at a time, and the one that she started last stays. Devices count as started in the order that their first joins arrive.
+- A device that had been forgotten before she started her next one counts as replaced too.
 - When her current device is forgotten, the first replaced one to try gets in, and the rest stay out. If the one that she started last then comes back, it takes over again.
 - A device that doesn't know `replaced` goes on repeating an unanswered command while it's kept out, so that's followed if it later gets in.
 - A device that missed the cue for its entry, in an outage that made it say hello again, comes in at the next phrase that it can. If none is left it stays silent, but as long as it has the music it doesn't count as out.
