@@ -1,6 +1,7 @@
 // A stretch of a track that has been called, and which frame plays at each point of it.
 import ./audio { Frame, Piece, SampleRate }
 import ./holdings { Span, any_touches }
+import ./pace { Pace, Timing, is_within }
 import ./tempo { counts_per_eight }
 import ./track { Track }
 
@@ -20,6 +21,7 @@ pub type Passage {
   pub readonly from: Frame,
   pub readonly to: Frame,
   pub readonly loops: Bool,
+  pub readonly pace: Pace = Pace {},
   phrases: List<Frame>,
 } where from < to
   claim @phrases.first() == 0
@@ -60,6 +62,8 @@ pub fn Passage.of(tracks: [Track], track: Size, first: Size, last: Size, loops: 
   Passage { track, rate: tracks[track].audio.rate, from, to, loops, phrases }
 }
 
+pub fn Passage.at_pace(self, pace: Pace) -> Passage { Passage { ..self, pace } }
+
 pub fn Passage.length(self) -> Frame { @to - @from }
 
 pub fn Passage.span(self) -> Span { Span { from: @from, to: @to } }
@@ -80,22 +84,30 @@ pub proof fn every_lap_is_the_same(passage: Passage, lap: Size, frame: Frame, at
   claim passage.frame_at(at) == frame
 }
 
-// Returns how long the music takes to get to a position. It's always worked out from the top of
-// the first lap, so it's never a whole microsecond out, however many laps have gone by.
-pub fn Passage.time_to(self, at: Position) -> Duration {
-  claim result.micros() * @rate <= at * 1_000_000 < (result.micros() + 1) * @rate
+pub fn Passage.timing(self) -> Timing { Timing { lap: @length(), rate: @rate, pace: @pace } }
 
-  1us * Int(i128(at) * 1_000_000 / @rate)
+// Returns how long the music takes to get to a position.
+pub fn Passage.time_to(self, at: Position) -> Duration {
+  // However many laps have gone by, it's right to a tenth of a millisecond, and with no build to a
+  // microsecond.
+  claim is_within(result.micros(), 100, @timing().exact_time(at, 0))
+  claim if @pace.build is none {
+    step = @rate * @pace.speed
+    result.micros() * step <= at * 100_000_000 < (result.micros() + 1) * step
+  }
+
+  @timing().time_to(at)
 }
 
 // Returns the frame that's playing once this much time has passed.
 pub fn Passage.position_after(self, elapsed: Duration) -> Position {
-  claim if elapsed >= 0s {
-    result * 1_000_000 <= elapsed.micros() * @rate < (result + 1) * 1_000_000
+  claim if elapsed >= 0s { result == @timing().played_at(elapsed.micros()) }
+  claim if elapsed >= 0s and @pace.build is none {
+    result * 100_000_000 <= elapsed.micros() * (@rate * @pace.speed) < (result + 1) * 100_000_000
   }
 
   if elapsed < 0s { return 0 }
-  position(Int(i128(elapsed.micros()) * @rate / 1_000_000))
+  position(@timing().distance_after(elapsed))
 }
 
 pub spec fn Passage.is_phrase_start(self, at: Int) -> Bool { @phrases.has(at % @length()) }
