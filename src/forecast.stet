@@ -4,7 +4,7 @@ import ./flow { Speed }
 import ./holdings { Holdings }
 import ./passage { Passage, Position }
 
-pub const opening_seconds = 4
+const opening = 4s
 
 // A path is counted on for only this much of its measured speed.
 const trusted_percent = 80
@@ -21,6 +21,15 @@ const batch_divisor = 16
 pub spec fn has_confirmed(holdings: Holdings, passage: Passage, start: Int, frames: Int) -> Bool {
   holdings.track == passage.track and every at: Size {
     if start <= at < start + frames and passage.reaches(at) {
+      holdings.has_frame(passage.frame_at(at))
+    }
+  }
+}
+
+// The device has confirmed all that it would play in this much time, from `start` on.
+pub spec fn can_play_for(holdings: Holdings, passage: Passage, start: Int, time: Duration) -> Bool {
+  holdings.track == passage.track and every at: Size {
+    if passage.comes_within(at, start, time) and passage.reaches(at) {
       holdings.has_frame(passage.frame_at(at))
     }
   }
@@ -49,9 +58,9 @@ pub fn has_stretch(holdings: Holdings, passage: Passage, start: Position, frames
 }
 
 pub fn has_opening(holdings: Holdings, passage: Passage, start: Position) -> Bool {
-  claim result == has_confirmed(holdings, passage, start, 4 * passage.rate)
+  claim result == can_play_for(holdings, passage, start, 4s)
 
-  has_stretch(holdings, passage, start, opening_seconds * passage.rate)
+  has_stretch(holdings, passage, start, passage.frames_in(start, opening))
 }
 
 // Returns how long from now a device could begin at `start`, with the whole opening in hand, and
@@ -64,20 +73,22 @@ pub fn head_start(
 ) -> Duration? {
   claim if has_all_of(holdings, passage) { result == 0s }
 
-  var needed = 0s, time_to_fetch = 0s, before_span = 0s
-  for span in passage.lap_from(start) {
+  [head, tail] = passage.spans(start, passage.length())
+  begins = passage.time_to(start)
+  var needed = 0s, time_to_fetch = 0s
+  for span in [head, tail] {
+    before_span = if span == head { 0 } else { head.to - head.from }
     var next: Size = 0
     while holdings.first_missing(span, next) is some(piece) {
       if speed == 0 { return none }
       next = piece + max(min_batch, (piece - span.from / frames_per_piece) / batch_divisor)
       missing = holdings.count_missing(span, piece, next)
       time_to_fetch += 1s * missing * 100 / trusted_percent / speed
-      plays = before_span + passage.time_to(max(piece * frames_per_piece - span.from, 0))
-      due = if plays < 1s * opening_seconds { 0s } else { plays }
+      into_span = max(piece * frames_per_piece - span.from, 0)
+      plays = passage.time_to(start + before_span + into_span) - begins
+      due = if plays < opening { 0s } else { plays }
       needed = max(needed, time_to_fetch + safety_margin - due)
     }
-
-    before_span += passage.time_to(span.to - span.from)
   }
 
   needed

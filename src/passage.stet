@@ -1,7 +1,7 @@
 // A stretch of a track that has been called, and which frame plays at each point of it.
 import ./audio { Frame, Piece, SampleRate }
 import ./holdings { Span, any_touches }
-import ./pace { Pace, Timing, is_within }
+import ./pace { Distance, Pace, Timing, frames_come_in_order, is_within, positions_play_on_time }
 import ./tempo { counts_per_eight }
 import ./track { Track }
 
@@ -87,7 +87,7 @@ pub proof fn every_lap_is_the_same(passage: Passage, lap: Size, frame: Frame, at
 pub fn Passage.timing(self) -> Timing { Timing { lap: @length(), rate: @rate, pace: @pace } }
 
 // Returns how long the music takes to get to a position.
-pub fn Passage.time_to(self, at: Position) -> Duration {
+pub fn Passage.time_to(self, at: Distance) -> Duration {
   // However many laps have gone by, it's right to a tenth of a millisecond, and with no build to a
   // microsecond.
   claim is_within(result.micros(), 100, @timing().exact_time(at, 0))
@@ -95,6 +95,8 @@ pub fn Passage.time_to(self, at: Position) -> Duration {
     step = @rate * @pace.speed
     result.micros() * step <= at * 100_000_000 < (result.micros() + 1) * step
   }
+
+  claim result.micros() == @timing().micros_to(at) and 0 <= result.micros() <= 250 * at
 
   @timing().time_to(at)
 }
@@ -108,6 +110,29 @@ pub fn Passage.position_after(self, elapsed: Duration) -> Position {
 
   if elapsed < 0s { return 0 }
   position(@timing().distance_after(elapsed))
+}
+
+// The music gets to this position less than `time` after `start`, by the clock.
+pub spec fn Passage.comes_within(self, at: Int, start: Int, time: Duration) -> Bool {
+  start <= at and @timing().micros_to(at) - @timing().micros_to(start) < time.micros()
+}
+
+// Returns how many frames begin in this much time, from a position on.
+pub fn Passage.frames_in(self, start: Position, time: Duration) -> Frame {
+  require 0s < time <= 1h
+  claim every at: Size {
+    @comes_within(at, start, time) == (start <= at < start + result)
+  } by {
+    frames_come_in_order(@timing(), min(at, start + result), max(at, start + result))
+    frames_come_in_order(@timing(), min(at, start + result - 1), max(at, start + result - 1))
+  }
+
+  end = @time_to(start) + time
+  last = @timing().distance_after(end)
+  proof positions_play_on_time(@timing(), end.micros())
+  proof frames_come_in_order(@timing(), min(start, last + 1), max(start, last + 1))
+  proof frames_come_in_order(@timing(), start, last)
+  if @time_to(last) < end { last + 1 - start } else { last - start }
 }
 
 pub spec fn Passage.is_phrase_start(self, at: Int) -> Bool { @phrases.has(at % @length()) }

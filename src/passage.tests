@@ -1,3 +1,4 @@
+import ./pace { Build }
 import ./studio { track_of }
 
 // A count is 4,000 frames. This has counts 7 and 8 of the first eight, all of the second, and
@@ -60,4 +61,18 @@ test "the hundred thousandth lap starts on time" {
   passage = Passage { track: 0, rate: 44_100, from: 7, to: 44_108, loops: true, phrases: [0] }
   expect passage.time_to(100_000 * 44_101) == 100_002_267_573us
   expect passage.frame_at(passage.position_after(100_002_267_574us)) == 7
+}
+
+test "four seconds have as many frames as the speed says, however far on they start" {
+  passage = Passage { track: 0, rate: 44_100, from: 7, to: 44_108, loops: true, phrases: [0] }
+  (speed, frames) = each((50, 88_200), (100, 176_400), (120, 211_680))
+  expect passage.at_pace(Pace { speed }).frames_in(each(0, 1, 44_100, 1 << 47), 4s) == frames
+}
+
+test "seconds that run into a faster lap have more frames" {
+  passage = pickup(true).at_pace(Pace { speed: 50, build: Build { by: 50, to: 120 } })
+  expect passage.frames_in(0, 4s) == 16_000
+  expect passage.frames_in(40_000, 4s) == 4000 + 3 * 8000
+  expect passage.frames_in(84_000, 4s) == 4000 + 33_600
+  expect passage.frames_in(1 << 47, 4s) == 38_400
 }

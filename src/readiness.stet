@@ -1,6 +1,6 @@
 // Who is ready for a passage, and when everyone can start it.
 import ./device { Device }
-import ./forecast { has_all_of, has_confirmed, has_opening, head_start }
+import ./forecast { can_play_for, has_all_of, has_opening, head_start }
 import ./member { Member }
 import ./passage { Passage, Position }
 
@@ -23,7 +23,7 @@ pub type Readiness =
   | too_slow(head_start: Duration?)
 
 pub spec fn has_confirmed_opening(member: Member, passage: Passage, start: Int) -> Bool {
-  member.device is some(device) and has_confirmed(device.holdings, passage, start, 4 * passage.rate)
+  member.device is some(device) and can_play_for(device.holdings, passage, start, 4s)
 }
 
 pub fn readiness_of(
@@ -34,7 +34,7 @@ pub fn readiness_of(
 ) -> Readiness {
   claim if result is :ready(wait) {
     device is some(it)
-      and has_confirmed(it.holdings, passage, start, 4 * passage.rate)
+      and can_play_for(it.holdings, passage, start, 4s)
       and head_start(it.holdings, it.flow.speed, passage, start) is some(needed)
       and needed <= 5s
       and wait == max(needed, 1s + it.clock.round_trip * 2)

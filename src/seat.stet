@@ -1,18 +1,17 @@
 // Where in a playback each device comes in. One that's about to run out of music sits out, and
 // comes back at the first phrase that it can keep up from.
-import ./audio { Frame }
 import ./device { Device }
-import ./forecast { has_all_of, has_confirmed, has_opening, has_stretch, head_start }
+import ./forecast { can_play_for, has_all_of, has_opening, has_stretch, head_start }
 import ./holdings { Holdings }
 import ./passage { Passage, Position, position }
 import ./playback { Playback }
 import ./readiness { max_head_start, readiness_of, short_notice }
 
 // A device sits out unless it has confirmed this much of what's about to play.
-const min_reserve_ms = 500
+const reserve = 500ms
 
 // How far ahead to look for a phrase to rejoin at.
-const horizon_seconds = 600
+const horizon = 10m
 
 // A device that's aiming is sent the music from that phrase on, but hasn't been told to enter yet.
 // One that's too late has the music, but an outage kept its entry from it until no phrase was left.
@@ -52,11 +51,9 @@ pub fn Seat.next_position(self, playback: Playback, now: Duration) -> Position? 
   if number == playback.number { max(at, playback.position_at(now)) } else { none }
 }
 
-fn reserve(passage: Passage) -> Frame { passage.rate * min_reserve_ms / 1000 }
-
 // A phrase starts here, and its first four seconds are confirmed.
 pub spec fn may_enter(holdings: Holdings, passage: Passage, enter: Int) -> Bool {
-  passage.is_phrase_start(enter) and has_confirmed(holdings, passage, enter, 4 * passage.rate)
+  passage.is_phrase_start(enter) and can_play_for(holdings, passage, enter, 4s)
 }
 
 // An entry is never brought forward, so a distant one could keep a device out of music that it
@@ -81,21 +78,21 @@ pub spec fn can_open(device: Device, playback: Playback, now: Duration) -> Bool 
 }
 
 spec fn has_half_second(holdings: Holdings, playback: Playback, enter: Int, now: Duration) -> Bool {
-  passage = playback.call.passage
-  has_confirmed(holdings, passage, max(enter, playback.position_at(now)), passage.rate / 2)
+  can_play_for(holdings, playback.call.passage, max(enter, playback.position_at(now)), 500ms)
 }
 
 // Each piece of the next half second has been confirmed, or at least sent.
 fn may_have_reserve(device: Device, playback: Playback, now: Duration) -> Bool {
   passage = playback.call.passage
-  [head, tail] = passage.spans(playback.position_at(now), reserve(passage))
+  start = playback.position_at(now)
+  [head, tail] = passage.spans(start, passage.frames_in(start, reserve))
   device.may_have(head) and device.may_have(tail)
 }
 
 spec fn may_have_half_second(device: Device, playback: Playback, now: Duration) -> Bool {
   (passage, start) = (playback.call.passage, playback.position_at(now))
   every at: Size {
-    if start <= at < start + passage.rate / 2 and passage.reaches(at) {
+    if passage.comes_within(at, start, 500ms) and passage.reaches(at) {
       device.may_have_frame(passage.frame_at(at))
     }
   }
@@ -140,7 +137,10 @@ pub fn next_seat(device: Device, playback: Playback, now: Duration) -> Seat {
   passage = playback.call.passage
   if device.seat.entry_in(playback) is some(enter) {
     next = max(enter, playback.position_at(now))
-    if has_stretch(device.holdings, passage, next, reserve(passage)) { return device.seat }
+    if has_stretch(device.holdings, passage, next, passage.frames_in(next, reserve)) {
+      return device.seat
+    }
+
     return if may_have_reserve(device, playback, now) {
       :in_doubt(playback.number, now)
     } else {
@@ -202,7 +202,8 @@ pub fn seat_on_return(
   }
 
   // It may have come to a missing piece while its join was on the way.
-  stretch = min(max(playback.position_at(now) - enter, 0) + reserve(passage), passage.length())
+  next = max(enter, playback.position_at(now))
+  stretch = min(next - enter + passage.frames_in(next, reserve), passage.length())
   can_enter = passage.starts_phrase(enter)
     and has_opening(device.holdings, passage, enter)
     and has_stretch(device.holdings, passage, enter, stretch)
@@ -230,7 +231,7 @@ fn first_sustainable_phrase(device: Device, playback: Playback, now: Duration) -
   var low = try soonest_phrase(device, playback, now)
   if can_sustain(device, playback, low, now) { return low }
 
-  var high: Int = low + horizon_seconds * passage.rate, found: Position? = none
+  var high: Int = low + passage.frames_in(low, horizon), found: Position? = none
   if playback.stop is some(stop) { high = min(high, stop.position - 1) }
   while low <= high {
     phrase = passage.phrase_around(position(low + (high - low) / 2))

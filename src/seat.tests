@@ -1,3 +1,4 @@
+import ./pace { Build, Pace }
 import ./playback { Call }
 import ./studio {
   Link, Studio, ann, bo, cleo, dead, duet, entrances, is_in_step, is_top_of_eight, play,
@@ -110,4 +111,20 @@ test "a returning device keeps an entry only at a phrase, and with no piece miss
   )
   seat = seat_on_return(device, playback, enter, playback.zero + elapsed)
   expect seat == if is_kept { Seat.seated(1, enter) } else { :out }
+}
+
+test "a device sits out half a second, on the clock, before a piece that it lacks" {
+  recorded = Passage.of([track_of("tango", 10)], 0, 0, 15, true) else panic("it has two eights")
+  (pace, due) = each(
+    (Pace { speed: 50 }, 12.8s),
+    (Pace { speed: 120 }, 5.333s),
+    (Pace { speed: 50, build: Build { by: 30, to: 100 } }, 16s + 8s),
+  )
+  call = Call { passage: recorded.at_pace(pace), opens: 0 }
+  playback = Playback.announce(1, call, [], 0s) else panic("nobody waits")
+  var device = Device(Holdings(0, 313), 0s)
+  device.confirm([(0, 200), (201, 250)])
+  device.seat = :seated(1, 0)
+  expect next_seat(device, playback, playback.zero + due - 501ms) == device.seat
+  expect next_seat(device, playback, playback.zero + due - 499ms) == :out
 }
