@@ -81,12 +81,34 @@ While a passage is being counted in or played, each cue has a `play`. When a cue
 
     "play":{"number":3,"from":705600,"to":1411200,"loops":true,"zero":6400000,"enter":0}
 
-The passage is the frames from `from` up to but not including `to`. A *position* counts frames from its top, and keeps rising as a loop goes around. At the time `t` on your clock:
+The passage is the frames from `from` up to but not including `to`. A *position* counts frames from its top, and keeps rising as a loop goes around. With no `speed` or `build` (see below), at the time `t` on your clock:
 
     position = floor((t - offset - zero) * rate / 1000000)
     frame    = from + position mod (to - from)
 
-Play that frame if the position is at least `enter`, and is less than `stop` if there is one. If there's no `enter`, be silent: the server takes it away when you're about to run out of music, and gives you a later one when you've caught up. That cue may come too late, so if you ever lack the frame to play, stay silent until `enter` or `number` changes. Work from this formula all the time, and don't add up laps. `offset` moves a little as your clock drifts, so follow it smoothly. `from`, `to`, `loops` and `zero` never change for one `number`, and are the same for everyone.
+Play that frame if the position is at least `enter`, and is less than `stop` if there is one. If there's no `enter`, be silent: the server takes it away when you're about to run out of music, and gives you a later one when you've caught up. That cue may come too late, so if you ever lack the frame to play, stay silent until `enter` or `number` changes. Work from this formula all the time, and don't add up laps. `offset` moves a little as your clock drifts, so follow it smoothly. `from`, `to`, `loops`, `speed`, `build` and `zero` never change for one `number`, and are the same for everyone.
+
+## Speeds
+A `play` has a `speed`, which is its first lap's as a percentage, unless that's 100. It has a `build` if later laps are faster: at the top of each new lap the speed rises by `by` points, but never past the build's `to`.
+
+    "play":{"number":4,"from":0,"to":176400,"loops":true,"speed":50,"build":{"by":30,"to":100},"zero":6400000,"enter":0}
+
+The pieces are the same at any speed, so stretch the sound yourself. Positions, `enter` and `stop` still count the track's frames, and only the formula for the position changes:
+
+    elapsed = t - offset - zero
+    top     = 0
+    s       = speed, or 100 if there's none
+    while there's a build, and s < build.to:
+        lap = floor((to - from) * 100000000 / (rate * s))
+        if elapsed < lap: leave the loop
+        elapsed = elapsed - lap
+        top     = top + (to - from)
+        s       = min(s + build.by, build.to)
+    position = top + floor(elapsed * rate * s / 100000000)
+
+Work in whole numbers. The last product can pass 2^53 in minutes, and 2^63 in days. Only the laps of a build are added up, and there are at most 70, so every lap begins within 71 microseconds of its exact time. At 44,100 frames a second, the laps above begin at 0, 8, 13 and 17 seconds, and at 10.5 seconds the position is 264,600.
+
+One cue tells you the whole build, so go on following it through an outage. Seconds in this protocol are always seconds on the clock, so "the next four seconds" are two of the track's at 50, and 4.8 at 120.
 
 ## Commands
 Only a choreographer may give these. Give each a higher number than the session's last, and repeat it until a cue has an `answer` with that number. The answer has a `refusal` if it wasn't followed. With an `instance`, keep counting from one session to the next, and go on repeating an unanswered command under its own number, so that it's followed just once. After an outage of over 30 seconds, the server may have forgotten it, and follow it again.
@@ -100,6 +122,10 @@ Only a choreographer may give these. Give each a higher number than the session'
 | `pause` | Stops everyone together, or holds a call that hasn't started |
 | `resume` | Starts again from the top of the phrase that was cut off, as soon as everyone required is ready |
 | `excuse`, `require` | Says whether starts wait for the person with this `name`. At first they wait for the dancers, and they never wait for a viewer |
+
+A `play` may have a `speed` from 50 to 120, which is 100 if it has none. One that loops may have a `build`, whose `by` is from 1 to 50, and whose `to` is above the speed and at most 120. These are whole numbers, written with no point. Any other value, even `null`, or a `build` on anything else, is `invalid`.
+
+    {"do":"play","track":"waltz","from":{"eight":1},"to":{"eight":1},"loops":true,"speed":50,"build":{"by":30,"to":100}}
 
 The refusals are `not_allowed`, `invalid`, `no_such_track`, `no_such_counts`, `nothing_paused`, `no_such_person` and `is_viewer`.
 

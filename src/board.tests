@@ -11,11 +11,11 @@ fn board_of(studio: Studio, member: Size = cleo) -> Page? {
     .last()
 }
 
-fn row_of(studio: Studio, member: Size) -> Row {
+pub fn row_of(studio: Studio, member: Size) -> Row {
   board_of(studio)?.rows.get(member) else panic("the choreographer has had no board")
 }
 
-fn holding_up(studio: Studio) -> List<Text> {
+pub fn holding_up(studio: Studio) -> List<Text> {
   (board_of(studio)?.rows else []).filter(row => row.holding_up).map(row => row.name)
 }
 

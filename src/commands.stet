@@ -1,5 +1,6 @@
 // What the choreographer can ask for.
 import json { Json }
+import ./pace { Build, Pace, Percent, full_speed }
 import ./passage { Passage }
 import ./playback { Call }
 import ./tempo { CountInEight, Eight, count_index, counts_per_eight }
@@ -15,7 +16,16 @@ pub Action is Json {
 // Without a count, the whole of the eight is included.
 pub data Place { eight: Eight, count: CountInEight? }
 
-pub data Play { track: Text, from: Place, to: Place, loops: Bool = false }
+pub data Play {
+  track: Text,
+  from: Place,
+  to: Place,
+  loops: Bool = false,
+  speed: Percent = full_speed,
+  build: Build? = none,
+} where if build is some(it) { loops and speed < it.to } else { true }
+
+pub Play is Json { null_is_none = false }
 
 pub data Who { name: Text }
 
@@ -50,6 +60,8 @@ pub spec fn Play.asks_for(self, call: Call, tracks: [Track]) -> Bool {
     and call.passage.to == track.grid.edges[@counts_through(track)]
     and call.passage.rate == track.audio.rate
     and call.passage.loops == @loops
+    and call.passage.pace.speed == @speed
+    and call.passage.pace.build == @build
     and call.opens == 0
 }
 
@@ -69,5 +81,5 @@ pub fn Play.call(self, tracks: [Track]) -> Call fails Refusal {
   if @to.count is none and count_index(@to.eight, 1) <= final_count < last { last = final_count }
 
   passage = Passage.of(tracks, track, first, last, @loops) else fail :no_such_counts
-  Call { passage, opens: 0 }
+  Call { passage: passage.at_pace(Pace { speed: @speed, build: @build }), opens: 0 }
 }

@@ -4,6 +4,7 @@ import json { Json }
 import ./audio { Piece }
 import ./board
 import ./commands { Refusal }
+import ./pace { Build }
 import ./passage { Position }
 
 // A reading of a clock. The limit is the largest integer that every JSON reader keeps exact.
@@ -48,6 +49,8 @@ pub data PlayCue {
   from: Int,
   to: Int,
   loops: Bool,
+  speed: Int?,  // the first lap's, unless that's 100
+  build: Build?,
   zero: Int,
   enter: Int?,
   stop: Int?,

@@ -1,6 +1,7 @@
 // One playing of a passage, pinned to the server's clock.
 import ./member { Member }
 import ./messages { PlayCue }
+import ./pace { full_speed }
 import ./passage { Passage, Position, position }
 import ./readiness { common_start, has_confirmed_opening }
 
@@ -114,6 +115,16 @@ pub fn Playback.cue(self, enter: Position?) -> PlayCue {
     and result.zero == @zero.micros()
     and result.stop == @stop?.position
 
-  Passage { from, to, loops, .. } = @call.passage
-  PlayCue { number: @number, from, to, loops, zero: @zero.micros(), enter, stop: @stop?.position }
+  Passage { from, to, loops, pace, .. } = @call.passage
+  PlayCue {
+    number: @number,
+    from,
+    to,
+    loops,
+    speed: if pace.speed == full_speed { none } else { pace.speed },
+    build: pace.build,
+    zero: @zero.micros(),
+    enter,
+    stop: @stop?.position,
+  }
 }

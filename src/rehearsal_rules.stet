@@ -82,7 +82,7 @@ spec fn is_right(
   }
 }
 
-// The passage, start and stop are the playback's, and so are everyone's. The entry is the seat's.
+// All but the entry is the playback's, and so is everyone's. The entry is the seat's.
 spec fn tells_of(play: PlayCue?, current: Playback?, seat: Seat) -> Bool {
   playback = current else return play is none
   play is some(cue)
@@ -90,6 +90,9 @@ spec fn tells_of(play: PlayCue?, current: Playback?, seat: Seat) -> Bool {
     and cue.from == playback.call.passage.from
     and cue.to == playback.call.passage.to
     and cue.loops == playback.call.passage.loops
+    and (cue.speed else 100) == playback.call.passage.pace.speed
+    and cue.speed != 100
+    and cue.build == playback.call.passage.pace.build
     and cue.zero == playback.zero.micros()
     and cue.stop == playback.stop?.position
     and if seat is :seated(number, enter) and number == playback.number {

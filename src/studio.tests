@@ -36,6 +36,7 @@ pub data Player {
   cue: Cue? = none,
   last_sent: Cue? = none,  // whether or not it arrives
   pieces: Set<(Text, Int)> = Set(),
+  never_gets: Int? = none,  // a piece that's lost each time it's sent
   received: List<(Duration, Payload)> = [],
   // the frame that was playing at each tick, unless it was silent
   heard: List<(Duration, Int)> = [],
@@ -88,7 +89,8 @@ fn Player.disputes(self, cue: Cue, now: Duration) -> Bool {
   if @instance is none or @handshake is not :done { return false }
   if cue.play != PlayCue { ..last, enter: none } or @playing() is none { return false }
   start = @position(now) else return false
-  for at in start..min(start + 4 * cue.track.rate, last.stop else Int.max_value()) {
+  end = @position(now + 4s) else return false
+  for at in start..min(end, last.stop else Int.max_value()) {
     if not @has((last.from + at % (last.to - last.from)) / 256) { return false }
   }
 
@@ -126,6 +128,7 @@ fn Player.answer_cues(edit self, now: Duration) {
 
 // Confirms the piece along with those just before it, which makes up for a lost confirmation.
 fn Player.keep(edit self, parcel: Parcel, now: Duration) {
+  if parcel.piece == @never_gets { return }
   @pieces.add((parcel.track, parcel.piece))
   var from: Int = parcel.piece
   while from > parcel.piece - 8 and @pieces.has((parcel.track, from - 1)) { from -= 1 }
@@ -152,10 +155,20 @@ fn Player.playing(self) -> Playing? {
   Playing { number: play.number, enter: try play.enter, runs: @runs(cue.track) }
 }
 
-fn Player.position(self, now: Duration) -> Int? {
+pub fn Player.position(self, now: Duration) -> Int? {
   cue = try @cue
-  elapsed = (now + @clock_offset).micros() - (try cue.offset) - (try cue.play).zero
-  Int((i128(elapsed) * cue.track.rate).floor_div(1_000_000))
+  play = try cue.play
+  var elapsed = (now + @clock_offset).micros() - (try cue.offset) - play.zero
+  var speed = play.speed else 100, top = 0
+  while play.build is some(build) and speed < build.to {
+    lap = (play.to - play.from) * 100_000_000 / (cue.track.rate * speed)
+    if elapsed < lap { break }
+    elapsed -= lap
+    top += play.to - play.from
+    speed = min(speed + build.by, build.to)
+  }
+
+  top + Int((i128(elapsed) * cue.track.rate * speed).floor_div(100_000_000))
 }
 
 fn Player.frame_to_play(self, now: Duration) -> Int? {
@@ -211,9 +224,14 @@ pub fn Studio.new(capacity: Megabits = 50) -> Studio {
   studio_of([track_of("waltz", 64), track_of("tango", 10)], capacity)
 }
 
-// Cleo and Ann alone, with two tracks of 32 seconds at CD quality, which takes 172 pieces a second.
+// Two tracks of 32 seconds at CD quality, which takes 172 pieces a second.
+pub fn cd_studio() -> Studio {
+  studio_of([track_of("waltz", 32, 44_100, 2), track_of("tango", 32, 44_100, 2)], 50)
+}
+
+// Cleo and Ann alone, at CD quality.
 pub fn duet() -> Studio {
-  var studio = studio_of([track_of("waltz", 32, 44_100, 2), track_of("tango", 32, 44_100, 2)], 50)
+  var studio = cd_studio()
   for member in [cleo, ann] { studio.join(member) }
   studio.command(`{"do": "excuse", "name": "bo"}`)
   studio
@@ -301,8 +319,9 @@ pub fn is_top_of_eight(frame: Int) -> Bool { frame % 32_000 <= 80 }
 // Whatever the player heard, the other heard at the same tick, to within a millisecond.
 pub fn is_in_step(player: Player, other: Player, lap: Int) -> Bool {
   frames = Map.of_pairs(other.heard)
+  slack = (player.cue?.track.rate else panic("it has had a cue")) / 1000
   player.heard[1..player.heard.size - 1].all(((time, frame)) => {
-    frames.get(time) is some(theirs) and (frame - theirs + 8).floor_mod(lap) <= 16
+    frames.get(time) is some(theirs) and (frame - theirs + slack).floor_mod(lap) <= 2 * slack
   })
 }
 
@@ -323,6 +342,9 @@ pub fn play(track: Str, from: Int, to: Int, loops: Bool = false) -> Text {
      "from": \{"eight": {from}}, "to": \{"eight": {to}}}
     """
 }
+
+// Adds fields, such as `"speed": 80`, to an action.
+pub fn adding(fields: Str, action: Str) -> Text { "\{{fields}, {action.trim_prefix("\{")}" }
 
 pub const pause = `{"do": "pause"}`
 pub const resume = `{"do": "resume"}`

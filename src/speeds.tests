@@ -1,0 +1,196 @@
+// Rehearsals at other speeds than the recording's, and builds up to it.
+import json
+import ./board { row_of }
+import ./messages { Notice, PlayCue }
+import ./studio {
+  Link, Studio, adding, ann, bo, cd_studio, cleo, duet, entrances, is_in_step, pause, play,
+  studio_with, vic,
+}
+
+const eight = 176_400
+const pieces = 5513
+const everyone: List<Size> = [cleo, ann, bo, vic]
+const building = `"speed": 50, "build": {"by": 30, "to": 100}`
+
+// Everyone has all of the waltz, at CD quality.
+fn stocked() -> Studio {
+  var studio = cd_studio()
+  for member in everyone { studio.join(member) }
+  studio.run_until(20s, it => everyone.all(member => it.player(member).pieces.size == pieces))
+  studio.run(1s)
+  studio
+}
+
+fn told(studio: Studio, member: Size) -> PlayCue {
+  studio.player(member).cue?.play else panic("their cue has no `play`")
+}
+
+fn cue_text(studio: Studio) -> Text {
+  json.encode(Notice.cue(studio.player(cleo).cue else panic("she has had a cue")))
+}
+
+// Runs until Cleo hears of this start, and returns what she's told.
+fn await_start(edit studio: Studio, number: Int) -> PlayCue {
+  studio.run_until(60s, it => it.player(cleo).cue?.play?.number == number)
+  told(studio, cleo)
+}
+
+// These helpers' times are from the `zero` of what's playing, which needn't be on a tick.
+fn zero_of(studio: Studio) -> Duration { 1us * told(studio, cleo).zero }
+
+fn run_to(edit studio: Studio, time: Duration) {
+  studio.run(zero_of(studio).round_up(10ms) + time - studio.now)
+}
+
+fn position_of(studio: Studio, member: Size, time: Duration) -> Int? {
+  studio.player(member).position(zero_of(studio) + time)
+}
+
+// Returns when a member came in or went back to the top, to within a tick.
+fn lap_times(studio: Studio, member: Size) -> List<Duration> {
+  var times = List<Duration>(), last = Int.max_value()
+  for (time, frame) in studio.player(member).heard {
+    if frame < replace(edit last, frame) { times.push((time - zero_of(studio)).round_down(10ms)) }
+  }
+
+  times
+}
+
+test "a loop at 80 has the same frames and pieces, and a restarted device rejoins it at an eight" {
+  var studio = stocked()
+  studio.command(adding(`"speed": 80`, play("waltz", 3, 4, loops: true)))
+  cue = await_start(edit studio, 1)
+  expect cue.from == 352_800 and cue.to == 705_600 and cue.speed == 80 and cue.build is none
+  run_to(edit studio, 25s)
+  for member in everyone {
+    player = studio.player(member)
+    expect told(studio, member) == cue and player.pieces_received() == pieces
+    expect lap_times(studio, member) == [0s, 10s, 20s]
+    expect position_of(studio, member, 25s) == 882_000
+    expect position_of(studio, member, 10_000s) == 1000 * 352_800
+    expect player.heard.last() is some((_, frame)) and 529_200 <= frame <= 529_200 + 352
+  }
+
+  studio.join(bo)
+  run_to(edit studio, 35s)
+  expect told(studio, bo).enter == 6 * eight and lap_times(studio, bo) == [30s]
+  expect studio.player(bo).heard.size == 501
+
+  // His clock's offset is still being measured, on a path that's full of pieces.
+  expect is_in_step(studio.player(bo), studio.player(ann), 2 * eight)
+}
+
+test "one cue takes a dancer through a whole build, even in an outage" {
+  var studio = stocked()
+  studio.command(adding(building, play("waltz", 1, 1, loops: true)))
+  cue = await_start(edit studio, 1)
+  expect cue_text(studio).contains(`"speed":50,"build":{"by":30,"to":100}`)
+  run_to(edit studio, 5s)
+  studio.cut_off([ann], 20s)
+  run_to(edit studio, 28s)
+  expect studio.player(ann).handshake is :done
+  for member in everyone {
+    expect told(studio, member) == cue and studio.player(member).heard == studio.player(cleo).heard
+  }
+
+  expect lap_times(studio, ann) == [0s, 8s, 13s, 17s, 21s, 25s]
+  expect entrances(studio.player(ann)).size == 1 and position_of(studio, ann, 10.5s) == 264_600
+}
+
+test "a cue leaves out a speed of 100, even in a build" {
+  var studio = studio_with([cleo, ann, bo])
+  (fields, expected) = each(
+    (`"speed": 100`, `"loops":true,"zero"`),
+    (`"build": {"by": 50, "to": 101}`, `"loops":true,"build":{"by":50,"to":101},"zero"`),
+  )
+  studio.command(adding(fields, play("tango", 1, 1, loops: true)))
+  _ = await_start(edit studio, 1)
+  expect cue_text(studio).contains(expected)
+}
+
+test "a speed or a build that isn't allowed is refused, and the loop plays on" {
+  var studio = studio_with([cleo, ann, bo])
+  looping = play("tango", 1, 2, loops: true)
+  studio.command(looping)
+  cue = await_start(edit studio, 1)
+  speeds = ["49", "121", "75.5", "80.0", "null", `"80"`, "-80", "99999999999999999999"]
+  builds = [
+    `{"by": 0, "to": 100}`,
+    `{"by": 51, "to": 100}`,
+    `{"by": 1.5, "to": 100}`,
+    `{"by": 10, "to": 80}`,
+    `{"by": 10, "to": 79}`,
+    `{"by": 10, "to": 121}`,
+    `{"by": 10}`,
+    `{"to": 100}`,
+    `{"by": 10, "to": 100, "every": 2}`,
+    "null",
+  ]
+
+  var actions = speeds.map(speed => adding("\"speed\": {speed}", looping))
+  for build in builds {
+    actions.push(adding("\"speed\": 80, \"build\": {build}", looping))
+  }
+
+  for action in [play("tango", 1, 2), pause] {
+    actions.push(adding(`"speed": 80, "build": {"by": 10, "to": 100}`, action))
+  }
+
+  for action in actions {
+    studio.command(action)
+    studio.run(200ms)
+    expect studio.player(cleo).cue?.answer?.refusal == :invalid and told(studio, ann) == cue
+  }
+}
+
+// Returns how long after the call the music began, having checked that Ann heard all of it.
+fn wait_on_a_slow_path(speed: Int) -> Duration {
+  var studio = duet()
+  studio.run_until(20s, it => it.player(ann).pieces.size == pieces)
+  studio.player(ann).link = Link { pieces_per_second: 136 }  // 1.2 megabits a second
+  studio.run(1s)
+  called = studio.now
+  studio.command(adding("\"speed\": {speed}", play("tango", 1, 8)))
+  cue = await_start(edit studio, 1)
+  expect cue.stop == 1_411_200
+  studio.run_until(80s, it => it.player(ann).cue?.play is none and it.now > 1us * cue.zero)
+  expect entrances(studio.player(ann)).size == 1 and studio.player(ann).starved == 0
+  expect studio.player(ann).heard.size == (3200 * 100).ceil_div(speed)
+  1us * cue.zero - called
+}
+
+test "a slow path waits less for slow music, and longer for fast, and keeps up with both" {
+  set_time_limit(120s)
+  (slow, full, fast) = (wait_on_a_slow_path(50), wait_on_a_slow_path(100), wait_on_a_slow_path(120))
+  expect slow <= 8s and slow < full < fast
+}
+
+test "a start needs just the pieces of its first four seconds on the clock" {
+  (speed, withheld, is_in_opening) =
+    each((120, 826, true), (120, 827, false), (50, 344, true), (50, 345, false))
+
+  var studio = duet()
+  studio.player(ann).never_gets = withheld
+  studio.command(adding("\"speed\": {speed}", play("tango", 1, 8)))
+  studio.run_until(20s, it => {
+    it.player(ann).pieces.size == pieces - 1 or it.player(ann).cue?.play is not none
+  })
+
+  studio.run(1s)
+  expect (studio.player(cleo).cue?.play is none) == is_in_opening
+  expect (row_of(studio, ann).status is :lacks_opening) == is_in_opening
+}
+
+test "the board's wait for a rejoin is by the clock" {
+  var studio = studio_with([cleo, ann, bo])
+  studio.command(adding(building, play("tango", 1, 1, loops: true)))
+  _ = await_start(edit studio, 1)
+  run_to(edit studio, 8s)
+  studio.join(vic)
+  run_to(edit studio, 10s)
+
+  // The board is up to half a second old.
+  expect row_of(studio, vic).wait_ms is some(ms) and 3000 < ms <= 3500
+  run_to(edit studio, 14s)
+  expect lap_times(studio, vic) == [13s]
+}
