@@ -29,7 +29,9 @@ Then send a join, with the first welcome's ticket as its session. Repeat it unti
 
     {"type":"join","instance":"9f86d081884c7d659a2feaa0c55ad015"}
 
-That ends the member's earlier session, if there was one, unless you've been replaced (see below). Ignore datagrams of any other session. If no cue comes for three seconds, start again with a hello, since the server may have restarted or your address may have changed.
+Add `"speeds":true` if you can play at other speeds (see Speeds).
+
+A join ends the member's earlier session, if there was one, unless you've been replaced (see below). Ignore datagrams of any other session. If no cue comes for three seconds, start again with a hello, since the server may have restarted or your address may have changed.
 
 ## Coming back
 The `instance` lets the server recognize you in a new session. Make it from 16 random bytes when you start, and never save it. If you ever drop a piece, or your clock stops or jumps, make another and start again with a hello.
@@ -110,6 +112,12 @@ Work in whole numbers. The last product can pass 2^53 in minutes, and 2^63 in da
 
 One cue tells you the whole build, so go on following it through an outage. Seconds in this protocol are always seconds on the clock, so "the next four seconds" are two of the track's at 50, and 4.8 at 120.
 
+If you can follow both fields, say so in every join, including when you come back:
+
+    {"type":"join","instance":"9f86d081884c7d659a2feaa0c55ad015","speeds":true}
+
+Any other device is sent the same pieces and cues, but is never given an `enter` in a `play` that has either field. It counts as out of such a call, and holds up its start if she's required.
+
 ## Commands
 Only a choreographer may give these. Give each a higher number than the session's last, and repeat it until a cue has an `answer` with that number. The answer has a `refusal` if it wasn't followed. With an `instance`, keep counting from one session to the next, and go on repeating an unanswered command under its own number, so that it's followed just once. After an outage of over 30 seconds, the server may have forgotten it, and follow it again.
 
@@ -141,6 +149,7 @@ Twice a second, a choreographer is sent a row for each person, four to a page. T
 |-|-|
 | `absent`, `silent`, `setting_clock` | They have no session, haven't echoed for two seconds, or have only just joined |
 | `connected` | Nothing has been called |
+| `full_speed_only` | The call has a `speed` or a `build`, and their device can't follow it |
 | `lacks_opening`, `too_slow` | They haven't confirmed the opening, or they have but would run out later. They could start in about `wait_ms`, if anything is getting through |
 | `ready` | They could start now |
 | `playing` | They're in |

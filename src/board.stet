@@ -17,6 +17,7 @@ pub type Status =
   | silent
   | setting_clock
   | connected
+  | full_speed_only
   | lacks_opening
   | too_slow
   | ready
@@ -71,11 +72,13 @@ fn waiting_row(member: Member, call: Call, now: Duration) -> Row {
   claim result.holding_up
     == (member.is_required
       and readiness_of(member.device, call.passage, call.opens, now) is not :ready(_))
+  claim if result.status is :full_speed_only { result.wait_ms is none and result.eight is none }
 
   var row = connection_row(member, now)
   row.percent = member.device.map(device => percent_held(device, call.passage))
   match readiness_of(member.device, call.passage, call.opens, now) {
     :absent | :silent | :setting_clock => {}
+    :full_speed_only => row.status = :full_speed_only
     :ready(_) => row.status = :ready
     :lacks_opening(head_start) => {
       row.status = :lacks_opening
@@ -95,14 +98,17 @@ fn playing_row(member: Member, playback: Playback, track: Track, now: Duration) 
   // It shows as playing just those who are answering, and have been told to enter by this point.
   claim (result.status is :playing)
     == (connection_row(member, now).status is :connected
+      and member.device?.can_follow(playback.call.passage.pace) == true
       and member.device?.seat.entry_in(playback) is some(enter)
       and enter <= playback.position_at(now))
+  claim if result.status is :full_speed_only { result.wait_ms is none and result.eight is none }
 
   var row = connection_row(member, now)
   device = member.device else return row
   passage = playback.call.passage
   row.percent = percent_held(device, passage)
   if row.status is not :connected { return row }
+  if not device.can_follow(passage.pace) { return Row { ..row, status: :full_speed_only } }
 
   next = device.seat.next_position(playback, now) else return Row { ..row, status: :sitting_out }
   if device.seat.is_in(playback) and next == playback.position_at(now) {

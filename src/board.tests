@@ -114,7 +114,9 @@ test "the largest page fits in a datagram" {
     clock_error_ms: longest,
   }
 
-  rows = List.filled(rows_per_page, row)
+  // The one status that's longer never comes with a wait or an eight.
+  unable = Row { ..row, status: :full_speed_only, wait_ms: none, eight: none }
+  rows = List.filled(rows_per_page, each(row, unable))
   page = Page { stamp: Int.max_value(), activity: :playing, page: 100, pages: 100, rows }
   body = json.encode(Notice.board(page)).into_bytes()
   expect Envelope { kind: :notice, session: 0, name: "n".repeat(32), body }.seal(

@@ -4,6 +4,7 @@ import ./clock_sync { DeviceClock, Exchange }
 import ./flow { Flow }
 import ./holdings { Holdings, Span, every_frame }
 import ./messages { Answer, Command, Echo, Run }
+import ./pace { Pace }
 import ./seat { Seat }
 
 // On a path that's always full, every cue waits behind pieces and the estimate of the clock goes
@@ -25,6 +26,7 @@ pub type Device {
   pub readonly holdings: Holdings,
   pub readonly flow: Flow = Flow(),
   pub readonly last_served: Int = 0,  // the uplink's count of pieces, when it last sent one here
+  pub changes_speed: Bool = false,
   pub seat: Seat = :out,
   pub answer: Answer? = none,  // to its latest command
 }
@@ -41,6 +43,12 @@ pub fn Device.reconnect(edit self, now: Duration) {
 
 pub fn Device.is_gone(self, now: Duration) -> Bool {
   now - @last_contact > if @instance is none { gone_after } else { gone_after + time_to_rejoin }
+}
+
+pub fn Device.can_follow(self, pace: Pace) -> Bool {
+  claim result == (@changes_speed or (pace.speed == 100 and pace.build is none))
+
+  @changes_speed or pace == Pace {}
 }
 
 pub fn Device.hear_echo(edit self, echo: Echo, now: Duration) {

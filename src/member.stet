@@ -25,6 +25,7 @@ pub spec fn Member.differs_only_in_flow(self, before: Member) -> Bool {
   if @succession != before.succession { return false }
   @role == before.role and @is_required == before.is_required and match (@device, before.device) {
     (some(it), some(was)) => it.instance == was.instance
+      and it.changes_speed == was.changes_speed
       and it.last_contact == was.last_contact
       and it.clock == was.clock
       and identical(it.holdings, was.holdings)

@@ -13,8 +13,9 @@ pub type Micros = Int where 0 <= it <= 1 << 53
 pub type Request = join(Join) | echo(Echo) | have(Have) | command(Command)
 pub Request is Json { tag = :member("type") }
 
-// A device gives the same instance for as long as it keeps its pieces and its clock.
-pub data Join { instance: Text? = none, playing: Playing? = none }
+// A device gives the same instance for as long as it keeps its pieces and its clock. `speeds` is
+// true if it can follow a cue's speed and build.
+pub data Join { instance: Text? = none, playing: Playing? = none, speeds: Bool? = none }
 
 // The cue that a device has been following without running out, and pieces that it has.
 pub data Playing { number: Int, enter: Position, runs: List<Run> }

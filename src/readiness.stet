@@ -19,6 +19,7 @@ pub type Readiness =
   | absent
   | silent
   | setting_clock
+  | full_speed_only
   | lacks_opening(head_start: Duration?)
   | too_slow(head_start: Duration?)
 
@@ -34,23 +35,28 @@ pub fn readiness_of(
 ) -> Readiness {
   claim if result is :ready(wait) {
     device is some(it)
+      and it.can_follow(passage.pace)
       and can_play_for(it.holdings, passage, start, 4s)
       and head_start(it.holdings, it.flow.speed, passage, start) is some(needed)
       and needed <= 5s
       and wait == max(needed, 1s + it.clock.round_trip * 2)
   }
 
-  // A device that's answering and has the whole passage never holds anything up.
+  // A device that's answering, has the whole passage and can play it at its pace never holds
+  // anything up.
   claim if device is some(it)
       and not it.clock.is_silent(now)
       and it.clock.estimate() is not none
+      and it.can_follow(passage.pace)
       and has_all_of(it.holdings, passage) {
     result is :ready(_)
   }
 
-  Device { clock, holdings, flow, .. } = device else return :absent
+  present = device else return :absent
+  Device { clock, holdings, flow, .. } = present
   if clock.is_silent(now) { return :silent }
   if clock.estimate() is none { return :setting_clock }
+  if not present.can_follow(passage.pace) { return :full_speed_only }
   needed = head_start(holdings, flow.speed, passage, start)
   if not has_opening(holdings, passage, start) { return :lacks_opening(needed) }
   if needed is some(wait) and wait <= max_head_start {

@@ -125,12 +125,13 @@ pub fn Rehearsal.connect(edit self, member: Size, join: Join, now: Duration) {
       and it.holdings.adds_to(was.holdings, believed(join, was, @stage)?.runs else [])
   }
 
-  // If it has played on and has the passage, it keeps its entry.
+  // If it has played on, has the passage and can follow its pace, it keeps its entry.
   claim if (old self).returning(member, join) is some(was)
       and believed(join, was, @stage) is some(playing)
       and @stage.playback is some(current)
       and current.call.passage.is_phrase_start(playing.enter)
       and @members[member].device is some(it)
+      and it.can_follow(current.call.passage.pace)
       and has_all_of(it.holdings, current.call.passage) {
     it.seat.entry_in(current) == playing.enter
   }
@@ -144,17 +145,20 @@ pub fn Rehearsal.connect(edit self, member: Size, join: Join, now: Duration) {
       and (join.playing?.enter == enter or is_soon(enter, it, current, now))
   }
 
-  // If it was in and has the passage, it's still in though it missed the start.
+  // If it was in and has the passage, it's still in though it missed the start, unless it now says
+  // that it can't change speed.
   claim if (old self).returning(member, join) is some(was)
       and believed(join, was, @stage) is none
       and @stage.playback is some(current)
       and was.seat.is_in(current)
       and has_all_of(was.holdings, current.call.passage) {
-    @members[member].device is some(it) and it.seat.is_in(current)
+    @members[member].device is some(it)
+      and it.seat.is_in(current) == it.can_follow(current.call.passage.pace)
   }
 
   claim @members[member].device is some(it)
     and it.instance == join.instance
+    and it.changes_speed == (join.speeds == true)
     and it.last_contact == now
 
   // Only another device's getting in puts one on record as replaced.
@@ -169,23 +173,29 @@ pub fn Rehearsal.connect(edit self, member: Size, join: Join, now: Duration) {
   if join.instance is not none
       and edit @member(member).device is some(device)
       and device.instance == join.instance {
-    welcome_back(edit device, join.playing, playback, now)
+    welcome_back(edit device, join, playback, now)
   } else {
-    device = Device(@no_holdings(), now, join.instance)
+    var device = Device(@no_holdings(), now, join.instance)
+    device.changes_speed = join.speeds == true
     @member(member).change_device(device)
   }
 }
 
-fn welcome_back(edit device: Device, playing: Playing?, current: Playback?, now: Duration) {
+fn welcome_back(edit device: Device, join: Join, current: Playback?, now: Duration) {
   claim device.clock == old device.clock and device.answer == old device.answer
 
   device.reconnect(now)
+  device.changes_speed = join.speeds == true
   playback = current else return
+  if not device.can_follow(playback.call.passage.pace) {
+    device.seat = :out
+    return
+  }
 
   // Until it has echoed, its `number` may be from before the server restarted.
   if device.clock.estimate() is none { return }
   var followed: Position? = none
-  if playing is some(Playing { number, enter, runs }) and number == playback.number {
+  if join.playing is some(Playing { number, enter, runs }) and number == playback.number {
     device.confirm(runs)
     followed = enter
   }
@@ -220,7 +230,9 @@ pub fn Rehearsal.receive(edit self, member: Size, request: Request, now: Duratio
   claim @members.size == old @members.size and every at in 0..@members.size {
     (was, it) = ((old @members)[at].device, @members[at].device)
     if at == member {
-      it?.seat == was?.seat and it?.instance == was?.instance
+      it?.seat == was?.seat
+        and it?.instance == was?.instance
+        and it?.changes_speed == was?.changes_speed
     } else {
       identical(it, was)
     }
@@ -340,6 +352,16 @@ fn Rehearsal.set_required(edit self, name: Str, is_required: Bool) fails Refusal
 
 pub fn Rehearsal.tick(edit self, now: Duration) -> List<Outgoing> {
   claim every outgoing in result { is_right(outgoing, @members, @stage, @tracks, now) }
+
+  // A device that can't change speed is never told to enter a `play` that has a speed or a build.
+  claim every outgoing in result {
+    if outgoing.payload is :notice(:cue(cue))
+        and cue.play is some(play)
+        and play.enter is not none
+        and (play.speed is not none or play.build is not none) {
+      @members.get(outgoing.member)?.device?.changes_speed == true
+    }
+  }
 
   // Every device is sent a cue, ten times a second.
   claim if now >= old @next_cue {

@@ -2,9 +2,13 @@
 part of rehearsal
 
 // Its pieces are of the track that's being rehearsed, and its seat can't pass for one in a later
-// playback.
+// playback. It's out of any that it can't follow.
 spec fn is_current(device: Device, stage: Stage) -> Bool {
-  device.holdings.track == stage.track and device.seat.is_before(stage.next_number)
+  device.holdings.track == stage.track
+    and device.seat.is_before(stage.next_number)
+    and if stage.playback is some(playback) and device.seat.may_be_in(playback) {
+      device.can_follow(playback.call.passage.pace)
+    }
 }
 
 // The member's device, if this join is from it.
@@ -144,6 +148,7 @@ spec fn is_all_set(member: Member, call: Call, now: Duration) -> Bool {
     and is_remembered(device, now)
     and not device.clock.is_silent(now)
     and device.clock.estimate() is not none
+    and device.can_follow(call.passage.pace)
     and has_all_of(device.holdings, call.passage)
 }
 
@@ -183,6 +188,7 @@ spec fn follows(member: Member, before: Member, stage: Stage, tracks: [Track]) -
   was = before.device else return member.device is none
   member.device is some(it)
     and it.instance == was.instance
+    and it.changes_speed == was.changes_speed
     and it.last_contact == was.last_contact
     and it.clock == was.clock
     and it.answer == was.answer

@@ -100,6 +100,10 @@ spec fn may_have_half_second(device: Device, playback: Playback, now: Duration) 
 
 // Returns the seat that a device should have from now on.
 pub fn next_seat(device: Device, playback: Playback, now: Duration) -> Seat {
+  // One that can't follow the pace is out, whatever it has. The other rules are for those that can.
+  spec can_follow = device.can_follow(playback.call.passage.pace)
+  claim can_follow or result is :out
+
   // Whoever is newly told to enter has the opening from there, at the top of a phrase that's soon.
   claim if result.entry_in(playback) is some(enter) and device.seat.entry_in(playback) != enter {
     may_enter(device.holdings, playback.call.passage, enter)
@@ -107,7 +111,9 @@ pub fn next_seat(device: Device, playback: Playback, now: Duration) -> Seat {
   }
 
   // Whoever is in and has the music stays in, however long they've been silent.
-  claim if device.seat.is_in(playback) and has_all_of(device.holdings, playback.call.passage) {
+  claim if can_follow
+      and device.seat.is_in(playback)
+      and has_all_of(device.holdings, playback.call.passage) {
     result == device.seat
   }
 
@@ -116,7 +122,7 @@ pub fn next_seat(device: Device, playback: Playback, now: Duration) -> Seat {
   }
 
   // A device sits out just when it hasn't confirmed the next half second.
-  claim if device.seat.entry_in(playback) is some(enter) {
+  claim if can_follow and device.seat.entry_in(playback) is some(enter) {
     result
       == if has_half_second(device.holdings, playback, enter, now) {
         device.seat
@@ -128,13 +134,14 @@ pub fn next_seat(device: Device, playback: Playback, now: Duration) -> Seat {
   }
 
   // It then counts as out just when it has answered a cue that says so, or can't have the music.
-  claim if device.seat is :in_doubt(number, since) and number == playback.number {
+  claim if can_follow and device.seat is :in_doubt(number, since) and number == playback.number {
     is_out = device.clock.last_sent >= since or not may_have_half_second(device, playback, now)
     result == if is_out { Seat.out } else { device.seat }
   }
 
-  if device.seat == :too_late(playback.number) { return device.seat }
   passage = playback.call.passage
+  if not device.can_follow(passage.pace) { return :out }
+  if device.seat == :too_late(playback.number) { return device.seat }
   if device.seat.entry_in(playback) is some(enter) {
     next = max(enter, playback.position_at(now))
     if has_stretch(device.holdings, passage, next, passage.frames_in(next, reserve)) {

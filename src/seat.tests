@@ -124,6 +124,7 @@ test "a device sits out half a second, on the clock, before a piece that it lack
   playback = Playback.announce(1, call, [], 0s) else panic("nobody waits")
   var device = Device(Holdings(0, 313), 0s)
   device.confirm([(0, 200), (201, 250)])
+  device.changes_speed = true
   device.seat = :seated(1, 0)
   expect next_seat(device, playback, playback.zero + due - 501ms) == device.seat
   expect next_seat(device, playback, playback.zero + due - 499ms) == :out

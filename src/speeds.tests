@@ -1,6 +1,6 @@
 // Rehearsals at other speeds than the recording's, and builds up to it.
 import json
-import ./board { row_of }
+import ./board { holding_up, row_of }
 import ./messages { Notice, PlayCue }
 import ./studio {
   Link, Studio, adding, ann, bo, cd_studio, cleo, duet, entrances, is_in_step, pause, play,
@@ -12,10 +12,13 @@ const pieces = 5513
 const everyone: List<Size> = [cleo, ann, bo, vic]
 const building = `"speed": 50, "build": {"by": 30, "to": 100}`
 
-// Everyone has all of the waltz, at CD quality.
-fn stocked() -> Studio {
+// Everyone has all of the waltz, at CD quality. The devices of `older` can't change speed.
+fn stocked(older: [Size] = []) -> Studio {
   var studio = cd_studio()
-  for member in everyone { studio.join(member) }
+  for member in everyone {
+    studio.join(member, speeds: if older.has(member) { none } else { some(true) })
+  }
+
   studio.run_until(20s, it => everyone.all(member => it.player(member).pieces.size == pieces))
   studio.run(1s)
   studio
@@ -193,4 +196,89 @@ test "the board's wait for a rejoin is by the clock" {
   expect row_of(studio, vic).wait_ms is some(ms) and 3000 < ms <= 3500
   run_to(edit studio, 14s)
   expect lap_times(studio, vic) == [13s]
+}
+
+test "devices that can't change speed stay silent at 80, and enter with the rest at 100" {
+  var studio = stocked(older: [bo, vic])
+  looping = play("waltz", 1, 2, loops: true)
+  studio.command(adding(`"speed": 80`, looping))
+  studio.run(5s)
+  expect studio.player(cleo).cue?.play is none and holding_up(studio) == ["bo"]
+  for member in [bo, vic] { expect row_of(studio, member).status == :full_speed_only }
+
+  studio.command(`{"do": "excuse", "name": "bo"}`)
+  _ = await_start(edit studio, 1)
+  run_to(edit studio, 12s)
+  for member in [cleo, ann] { expect lap_times(studio, member) == [0s, 10s] }
+  for member in [bo, vic] {
+    expect studio.player(member).heard.is_empty()
+    expect row_of(studio, member).status == :full_speed_only
+  }
+
+  studio.command(adding(`"speed": 100`, looping))
+  cue = await_start(edit studio, 2)
+  expect cue.speed is none and cue.build is none and cue.enter == 0
+  run_to(edit studio, 1s)
+  for member in everyone { expect told(studio, member) == cue }
+  for member in [bo, vic] { expect lap_times(studio, member) == [0s] }
+}
+
+test "the music stops when the only dancer moves to an older device, and starts again at 80" {
+  var studio = stocked()
+  studio.command(`{"do": "excuse", "name": "bo"}`)
+  studio.command(adding(`"speed": 80`, play("waltz", 1, 2, loops: true)))
+  _ = await_start(edit studio, 1)
+  run_to(edit studio, 7s)
+  studio.join(ann, speeds: none)
+  studio.run_until(20s, it => it.player(ann).pieces.size == pieces)
+  studio.run(5s)
+  expect studio.player(ann).received.all(((_, payload)) => {
+    not (payload is :notice(:cue(cue)) and cue.play?.enter is not none)
+  })
+
+  expect studio.player(cleo).cue?.play is none
+  expect row_of(studio, ann).status == :full_speed_only and holding_up(studio) == ["ann"]
+
+  studio.join(ann)
+  cue = await_start(edit studio, 2)
+  studio.run(1s)
+  expect cue.speed == 80 and cue.enter == eight and told(studio, ann) == cue
+}
+
+test "a device that can't change speed is out of a build, even in its laps at 100" {
+  var studio = studio_with([cleo, ann, bo])
+  studio.join(vic, speeds: each(none, some(false)))
+  fields = each(building, `"build": {"by": 10, "to": 120}`)
+  studio.command(adding(fields, play("tango", 1, 1, loops: true)))
+  studio.run(30s)
+  expect entrances(studio.player(ann)).size == 1 and studio.player(vic).heard.is_empty()
+}
+
+test "the board says first that an older device is setting its clock, or is silent" {
+  var studio = studio_with([cleo, ann])
+  if each(true, false) { studio.join(bo) }
+  studio.command(adding(building, play("tango", 1, 1, loops: true)))
+  studio.run(5s)
+  studio.join(vic, Link { delay: 500ms }, speeds: none)
+  studio.run(800ms)
+  expect row_of(studio, vic).status == :setting_clock
+  studio.run(2s)
+  expect row_of(studio, vic).status == :full_speed_only
+  studio.cut_off([vic], 4s)
+  expect row_of(studio, vic).status == :silent
+}
+
+test "a device that comes back is taken at its latest word about speeds" {
+  var studio = studio_with([cleo, ann, bo])
+  studio.command(adding(building, play("tango", 1, 1, loops: true)))
+  studio.run(5s)
+  studio.player(ann).speeds = none
+  studio.cut_off([ann], 4s)
+  studio.run(1.5s)  // for her hello, her join, an echo and the next board
+  expect told(studio, ann).enter is none and row_of(studio, ann).status == :full_speed_only
+
+  studio.player(ann).speeds = true
+  studio.cut_off([ann], 4s)
+  studio.run(1s)
+  expect told(studio, ann).enter is some(enter) and enter > 0
 }

@@ -21,6 +21,7 @@ pub type Handshake = saying_hello | joining(welcome_due: Duration) | done
 
 pub data Player {
   instance: Text?,
+  speeds: Bool?,  // Without this, it has never heard of a cue's `speed` or `build`.
   link: Link,
   clock_offset: Duration,
   luck: random.Rng,
@@ -77,7 +78,7 @@ fn Player.stay_connected(edit self, now: Duration) {
       @waiting_since = now
     }
     :joining(welcome_due) => if now >= welcome_due {
-      @send(:join(Join { instance: @instance, playing: @playing() }), now)
+      @send(:join(Join { instance: @instance, playing: @playing(), speeds: @speeds }), now)
     }
     :done => {}
   }
@@ -157,7 +158,8 @@ fn Player.playing(self) -> Playing? {
 
 pub fn Player.position(self, now: Duration) -> Int? {
   cue = try @cue
-  play = try cue.play
+  var play = try cue.play
+  if @speeds != true { play = PlayCue { ..play, speed: none, build: none } }
   var elapsed = (now + @clock_offset).micros() - (try cue.offset) - play.zero
   var speed = play.speed else 100, top = 0
   while play.build is some(build) and speed < build.to {
@@ -250,19 +252,21 @@ pub fn Studio.join(
   link: Link = Link {},
   seed: u64 = 0,
   has_instance: Bool = true,
+  speeds: Bool? = true,
 ) {
   @devices_started += 1
   instance = if has_instance { some("device {@devices_started}") } else { none }
   luck = random.new(seed +% u64(member))
   @players[member] = Player {
     instance,
+    speeds,
     link,
     clock_offset: 1h * member + 123ms,
     luck,
     waiting_since: @now,
   }
 
-  @server.connect(member, Join { instance }, @now)
+  @server.connect(member, Join { instance, speeds }, @now)
 }
 
 pub fn Studio.player(self, member: Size) -> edit Player {
