@@ -135,6 +135,10 @@ A `play` may have a `speed` from 50 to 120, which is 100 if it has none. One tha
 
     {"do":"play","track":"waltz","from":{"eight":1},"to":{"eight":1},"loops":true,"speed":50,"build":{"by":30,"to":100}}
 
+A `resume` starts at the speed that the cut-off phrase had, and builds on from there, as does music that starts again by itself. With a `speed`, it plays at that, and stops building.
+
+    {"do":"resume","speed":60}
+
 The refusals are `not_allowed`, `invalid`, `no_such_track`, `no_such_counts`, `nothing_paused`, `no_such_person` and `is_viewer`.
 
 ## The board

@@ -6,7 +6,7 @@ import ./playback { Call }
 import ./tempo { CountInEight, Eight, count_index, counts_per_eight }
 import ./track { Track }
 
-pub type Action = play(Play) | pause | resume | wait_for(Who) | excuse(Who)
+pub type Action = play(Play) | pause | resume(Resume) | wait_for(Who) | excuse(Who)
 
 pub Action is Json {
   tag = :member("do")
@@ -26,6 +26,11 @@ pub data Play {
 } where if build is some(it) { loops and speed < it.to } else { true }
 
 pub Play is Json { null_is_none = false }
+
+// Without a speed, the call goes on at the pace that it had.
+pub data Resume { speed: Percent? }
+
+pub Resume is Json { null_is_none = false }
 
 pub data Who { name: Text }
 

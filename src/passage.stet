@@ -64,6 +64,10 @@ pub fn Passage.of(tracks: [Track], track: Size, first: Size, last: Size, loops: 
 
 pub fn Passage.at_pace(self, pace: Pace) -> Passage { Passage { ..self, pace } }
 
+pub spec fn Passage.differs_only_in_pace(self, other: Passage) -> Bool {
+  Passage { ..self, pace: other.pace } == other
+}
+
 pub fn Passage.length(self) -> Frame { @to - @from }
 
 pub fn Passage.span(self) -> Span { Span { from: @from, to: @to } }

@@ -1,13 +1,19 @@
 // One playing of a passage, pinned to the server's clock.
 import ./member { Member }
 import ./messages { PlayCue }
-import ./pace { full_speed }
+import ./pace { Pace, Percent, full_speed }
 import ./passage { Passage, Position, position }
 import ./readiness { common_start, has_confirmed_opening }
 
 // A passage, and where in it to begin.
 pub data Call { passage: Passage, opens: Position }
   where opens < passage.length(), passage.starts_phrase(opens)
+
+// It's the same call, except that a speed, if there's one, takes the place of its speed and build.
+pub spec fn Call.resumes(self, held: Call, speed: Percent?) -> Bool {
+  pace = if speed is some(it) { Pace { speed: it, build: none } } else { held.passage.pace }
+  @opens == held.opens and @passage.differs_only_in_pace(held.passage) and @passage.pace == pace
+}
 
 pub data Stop { position: Position, time: Duration }
 
@@ -77,12 +83,16 @@ pub fn Playback.next_phrase(self, time: Duration) -> Position? {
   if @stop is some(stop) and stop.position <= phrase { none } else { phrase }
 }
 
-// The call opens at the latest phrase to have started by this time.
+// The call opens at the latest phrase to have started by this time, and at that lap's speed.
 pub spec fn Playback.is_resumed_by(self, call: Call, time: Duration) -> Bool {
   reached = @position_at(time) % @call.passage.length()
-  call.passage == @call.passage and call.opens <= reached and every at in call.opens..reached + 1 {
-    call.passage.is_phrase_start(at) == (at == call.opens)
-  }
+  lap = @position_at(time) / @call.passage.length()
+  call.passage.differs_only_in_pace(@call.passage)
+    and call.passage.pace.continues(@call.passage.pace, lap)
+    and call.opens <= reached
+    and every at in call.opens..reached + 1 {
+      call.passage.is_phrase_start(at) == (at == call.opens)
+    }
 }
 
 // Returns the call that would pick it up again, from the top of the phrase that plays at this time.
@@ -92,7 +102,11 @@ pub fn Playback.resumption(self, time: Duration) -> Call? {
 
   if @is_over(time) { return none }
   passage = @call.passage
-  Call { passage, opens: passage.phrase_around(@position_at(time) % passage.length()) }
+  reached = @position_at(time)
+  Call {
+    passage: passage.at_pace(passage.pace.after(reached / passage.length())),
+    opens: passage.phrase_around(reached % passage.length()),
+  }
 }
 
 pub fn Playback.stop_by(edit self, time: Duration) {

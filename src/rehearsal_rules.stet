@@ -50,7 +50,9 @@ spec fn has_followed(
       and play.asks_for(call, tracks)
       and after.is_silent_by(now + 3.4s)
     :pause => after.is_held(now) and after.is_silent_by(now + 3.4s)
-    :resume => before.plan is :paused(call) and after.plan == :waiting(call)
+    :resume(resume) => before.plan is :paused(held)
+      and after.plan is :waiting(call)
+      and call.resumes(held, resume.speed)
     :wait_for(_) | :excuse(_) => after == before
   }
 }

@@ -2,8 +2,9 @@
 import json
 import ./board { holding_up, row_of }
 import ./messages { Notice, PlayCue }
+import ./pace { Build }
 import ./studio {
-  Link, Studio, adding, ann, bo, cd_studio, cleo, duet, entrances, is_in_step, pause, play,
+  Link, Studio, adding, ann, bo, cd_studio, cleo, duet, entrances, is_in_step, pause, play, resume,
   studio_with, vic,
 }
 
@@ -281,4 +282,84 @@ test "a device that comes back is taken at its latest word about speeds" {
   studio.cut_off([ann], 4s)
   studio.run(1s)
   expect told(studio, ann).enter is some(enter) and enter > 0
+}
+
+// Its laps begin at 0, 16 and 26 seconds, and it's paused at 22, in the second eight at 80.
+fn paused_in_a_build() -> Studio {
+  var studio = stocked()
+  studio.command(adding(building, play("waltz", 1, 2, loops: true)))
+  _ = await_start(edit studio, 1)
+  run_to(edit studio, 22s)
+  expect lap_times(studio, ann) == [0s, 16s]
+  called = studio.now
+  studio.command(pause)
+  studio.run(2s)
+  last = studio.player(cleo).heard.last() else panic("she heard it")
+  expect 400ms <= last.0 - called <= 500ms
+  for member in everyone { expect studio.player(member).heard.last() == last }
+  studio
+}
+
+test "a build resumes at the speed of the phrase that was cut off, and builds on" {
+  var studio = paused_in_a_build()
+  studio.player(ann).heard.clear()
+  studio.command(resume)
+  cue = await_start(edit studio, 2)
+  expect cue.speed == 80 and cue.build == Build { by: 30, to: 100 } and cue.enter == eight
+  run_to(edit studio, 12s)
+  expect lap_times(studio, ann) == [5s, 10s]
+  expect position_of(studio, ann, 11s) == 2 * eight + 44_100
+  for member in everyone { expect told(studio, member) == cue }
+
+  studio.command(pause)
+  studio.command(resume)
+  again = await_start(edit studio, 3)
+  expect again.speed is none and again.build is none and again.enter == 0
+}
+
+test "a resume with a speed plays at that, and stops building, through later pauses too" {
+  var studio = paused_in_a_build()
+  speed = each(60, 80, 100)
+  studio.command(adding("\"speed\": {speed}", resume))
+  for number in [2, 3] {
+    cue = await_start(edit studio, number)
+    expect (cue.speed else 100) == speed and cue.build is none and cue.enter == eight
+    studio.command(pause)
+    studio.command(resume)
+  }
+}
+
+test "a resume with a speed that isn't allowed, or with a build, leaves the call paused" {
+  var studio = paused_in_a_build()
+  for fields in [`"speed": 121`, `"speed": 49`, `"speed": 75.5`, `"speed": null`, building] {
+    studio.command(adding(fields, resume))
+    studio.run(200ms)
+    expect studio.player(cleo).cue?.answer?.refusal == :invalid
+    expect studio.player(cleo).cue?.play is none
+  }
+
+  studio.command(resume)
+  expect await_start(edit studio, 2).speed == 80
+}
+
+test "a pause near the end of a lap resumes at the speed of the lap that it fell in" {
+  var studio = studio_with([cleo, ann, bo])
+  studio.command(adding(building, play("tango", 1, 2, loops: true)))
+  _ = await_start(edit studio, 1)
+  (called, speed, enter) = each((15.5s, 50, 32_000), (15.6s, 80, 0))
+  run_to(edit studio, called)
+  studio.command(pause)
+  studio.command(resume)
+  cue = await_start(edit studio, 2)
+  expect cue.speed == speed and cue.enter == enter
+}
+
+test "a build that every dancer drops out of starts again from the speed that it had reached" {
+  var studio = studio_with([cleo, ann, bo])
+  studio.command(adding(building, play("tango", 1, 2, loops: true)))
+  _ = await_start(edit studio, 1)
+  run_to(edit studio, 22s)
+  for dancer in [ann, bo] { studio.join(dancer) }
+  cue = await_start(edit studio, 2)
+  expect cue.speed == 80 and cue.build == Build { by: 30, to: 100 } and cue.enter == 32_000
 }

@@ -2,6 +2,7 @@
 import ./commands { Refusal }
 import ./holdings { Span, any_touches }
 import ./member { Member }
+import ./pace { Pace, Percent }
 import ./playback { Call, Playback }
 import ./readiness { common_start, differ_only_in_viewers, has_confirmed_opening, time_to_tell }
 import ./seat { Seat }
@@ -85,15 +86,16 @@ pub fn Stage.pause(edit self, members: [Member], now: Duration) {
   }
 }
 
-pub fn Stage.resume(edit self) fails Refusal {
+pub fn Stage.resume(edit self, speed: Percent?) fails Refusal {
   claim if old @plan is :paused(call) {
-    succeeds and @plan == :waiting(call)
+    succeeds and @plan is :waiting(next) and next.resumes(call, speed)
   } else {
     fails and self == old self
   }
 
   :paused(call) = @plan else fail :nothing_paused
-  @plan = :waiting(call)
+  pace = if speed is some(it) { Pace { speed: it } } else { call.passage.pace }
+  @plan = :waiting(Call { ..call, passage: call.passage.at_pace(pace) })
 }
 
 // Stops everyone together, as soon as those who are required can all have heard. Returns the call
