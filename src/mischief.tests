@@ -1,7 +1,7 @@
 // Generated rehearsals, in which someone who is invited sends requests that no real device would.
 import ./messages { Echo, Have, Join, Micros, Playing, Run }
 import ./passage { Position }
-import ./studio { Studio, ann, bo, cleo, pause, play, resume, studio_with, vic }
+import ./studio { Practice, Studio, ann, bo, cleo, paced, pause, play, resume, studio_with, vic }
 
 // Only an entry at the top of an eight is believed, so those are drawn as well.
 type Eights = Int where 0 <= it <= (1 << 47) / 32_000
@@ -49,16 +49,17 @@ fn Trick.apply(self, edit studio: Studio, member: Size) {
       }
 
       playing = Playing { number: 1, enter, runs }
-      studio.server.connect(member, Join { instance: studio.player(member).instance, playing }, now)
+      join = Join { instance: studio.player(member).instance, playing, speeds: true }
+      studio.server.connect(member, join, now)
     }
     :join(join) => studio.server.connect(member, join, now)
     :command(order, number) => studio.command(order.action(), from: member, number: number)
   }
 }
 
-fn expect_no_harm(tricks: [Trick], sender: Size, loops: Bool) {
+fn expect_no_harm(tricks: [Trick], sender: Size, loops: Bool, practice: Practice?) {
   var calm = studio_with([cleo, ann, bo, vic])
-  calm.command(play("tango", 1, 2, loops))
+  calm.command(paced(practice, play("tango", 1, 2, loops)))
   calm.run_until(10s, it => it.player(bo).heard.size == 200)
   var troubled = copy calm
   for trick in tricks {
@@ -70,7 +71,7 @@ fn expect_no_harm(tricks: [Trick], sender: Size, loops: Bool) {
   calm.run(troubled.now - calm.now)
   for member in [cleo, bo] {
     expect troubled.player(member).heard == calm.player(member).heard
-    expect troubled.player(member).heard.size >= 800
+    expect troubled.player(member).heard.size >= 800 * 100 / max(practice?.speeds.0 else 100, 100)
   }
 }
 
@@ -78,9 +79,10 @@ test "nothing that one dancer or a viewer sends costs the others a frame" (
   tricks: Tricks,
   is_viewer: Bool,
   loops: Bool,
+  practice: Practice?,
 ) {
   set_time_limit(120s)
-  expect_no_harm(tricks, if is_viewer { vic } else { ann }, loops)
+  expect_no_harm(tricks, if is_viewer { vic } else { ann }, loops, practice)
 }
 
 test "a clock or an entry that's decades ahead costs the others nothing" {
@@ -89,5 +91,6 @@ test "a clock or an entry that's decades ahead costs the others nothing" {
     :echo(0, 1 << 53, 0),
     :come_back(:after_eights((1 << 47) / 32_000), []),
   )
-  expect_no_harm([trick], each(ann, vic), each(true, false))
+  practice = each(none, some(Practice { speeds: (50, 120), by: 1 }))
+  expect_no_harm([trick], each(ann, vic), each(true, false), practice)
 }

@@ -1,5 +1,6 @@
 import ./studio {
-  Link, Studio, ann, bo, cleo, duet, entrances, pause, play, resume, studio_with, vic,
+  Link, Practice, Studio, ann, bo, cleo, duet, entrances, paced, pause, play, resume, studio_with,
+  vic,
 }
 
 test "a start waits for a dancer who is absent, and then for her opening" {
@@ -82,6 +83,24 @@ test "a start can be sustained on any steady paths" (
   set_time_limit(120s)
   links = paths.map(((pieces_per_second, ms)) => Link { pieces_per_second, delay: 1ms * ms })
   expect_sustained(links, if is_uplink_narrow { 1 } else { 50 })
+}
+
+test "a build that's resumed late in a lap can be sustained on any steady path" (
+  path: (SteadySpeed, DelayMs),
+  practice: Practice,
+) {
+  set_time_limit(120s)
+  var studio = studio_with([cleo, ann, bo])
+  studio.command(paced(practice, play("waltz", 1, 4, loops: true)))
+  studio.run_until(40s, it => it.player(cleo).heard.last() is some((_, frame)) and frame > 96_000)
+  studio.command(pause)
+  studio.run(1s)
+  studio.join(ann, Link { pieces_per_second: path.0, delay: 1ms * path.1 })
+  studio.command(resume)
+  studio.run_until(90s, it => it.player(ann).cue?.play is not none)
+  studio.run(40s)
+  player = studio.player(ann)
+  expect entrances(player).size == 1 and player.starved == 0 and player.cue?.play?.enter == 96_000
 }
 
 test "a loop keeps its boundaries and its pace" {

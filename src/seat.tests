@@ -1,7 +1,7 @@
 import ./pace { Build, Pace }
 import ./playback { Call }
 import ./studio {
-  Link, Studio, ann, bo, cleo, dead, duet, entrances, is_in_step, is_top_of_eight, play,
+  Link, Studio, adding, ann, bo, cleo, dead, duet, entrances, is_in_step, is_top_of_eight, play,
   studio_with, track_of, vic,
 }
 
@@ -40,6 +40,22 @@ test "a path that's slower than the music skips ahead to where it can keep up" {
   expect entrances(studio.player(vic))[..] is [first] and is_top_of_eight(first)
   expect studio.player(vic).heard.size >= 2000 and studio.player(vic).starved == 0
   expect is_in_step(studio.player(vic), studio.player(ann), 384_000)
+}
+
+test "a slow path rejoins slow music at an earlier eight than fast, and keeps up with each" {
+  entries = [50, 100, 120].map(speed => {
+    var studio = studio_with([cleo, ann, bo])
+    studio.join(vic, Link { pieces_per_second: 20 })
+    studio.command(adding("\"speed\": {speed}", play("waltz", 1, 16)))
+    studio.run(135s)
+    viewer = studio.player(vic)
+    [first] = entrances(viewer)[..] else panic("he comes in once")
+    expect viewer.starved == 0 and is_in_step(viewer, studio.player(ann), 512_000)
+    expect viewer.heard.last() is some((_, last)) and last >= 512_000 - 80 * speed / 100
+    first / 32_000
+  })
+
+  expect entries[0] < entries[1] < entries[2]
 }
 
 test "a slow path joins a loop on a later lap, and stays" {

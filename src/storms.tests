@@ -1,5 +1,8 @@
 // Generated rehearsals, in which paths come and go while the choreographer keeps calling.
-import ./studio { Link, Studio, ann, bo, cleo, dead, pause, play, resume, studio_with, vic }
+import ./pace { Percent }
+import ./studio {
+  Link, Practice, Studio, adding, ann, bo, cleo, dead, paced, pause, play, resume, studio_with, vic,
+}
 
 type Weather = clear | far | narrow | lossy | down
 
@@ -18,9 +21,10 @@ type Eight = Int where 1 <= it <= 3
 type Track = waltz | tango
 
 type Event =
-  | call(Track, Eight, Eight, loops: Bool)
+  | call(Track, Eight, Eight, loops: Bool, practice: Practice?)
   | pause
   | resume
+  | resume_at(Percent)
   | weather(Who, Weather)
   | restart(Who, Weather)
   | lull
@@ -29,9 +33,11 @@ type Events = List<Event> where it.size <= 10
 
 fn Event.apply(self, edit studio: Studio, seed: u64) {
   match self {
-    :call(track, a, b, loops) => studio.command(play(track.name, min(a, b), max(a, b), loops))
+    :call(track, a, b, loops, practice) =>
+      studio.command(paced(practice, play(track.name, min(a, b), max(a, b), loops)))
     :pause => studio.command(pause)
     :resume => studio.command(resume)
+    :resume_at(speed) => studio.command(adding("\"speed\": {speed}", resume))
     :weather(who, weather) => studio.player(who).link = weather.link()
     :restart(who, weather) => studio.join(who, weather.link(), seed)
     :lull => {}
@@ -49,10 +55,14 @@ fn weather_out(edit studio: Studio, events: [Event], seed: u64, watch: fn(Studio
   }
 }
 
-test "nothing is announced until both dancers really have its opening" (events: Events, seed: u64) {
+test "nothing is announced until both dancers really have its opening" (
+  events: Events,
+  seed: u64,
+  practice: Practice?,
+) {
   set_time_limit(120s)
   var studio = studio_with([cleo, ann, bo, vic]), announced = 0
-  studio.command(play("waltz", 2, 3, loops: true))
+  studio.command(paced(practice, play("waltz", 2, 3, loops: true)))
   weather_out(edit studio, events + [:lull], seed, it => {
     number = it.player(cleo).last_sent?.play?.number else return
     if replace(edit announced, number) == number { return }
@@ -60,9 +70,18 @@ test "nothing is announced until both dancers really have its opening" (events: 
       cue = it.player(dancer).last_sent else panic("each dancer is sent cues")
       playback = cue.play else panic("each dancer is sent each start")
       enter = playback.enter else panic("each dancer is in from the start")
-      for position in enter..min(enter + 32_000, playback.stop else Int.max_value()) by 100 {
-        piece = (playback.from + position % (playback.to - playback.from)) / 256
+      length = playback.to - playback.from
+      var position = enter, nanos = 0
+      while nanos < 4_000_000_000 and position < (playback.stop else Int.max_value()) {
+        piece = (playback.from + position % length) / 256
         expect it.player(dancer).pieces.has((cue.track.id, piece))
+        var speed = playback.speed else 100
+        if playback.build is some(build) {
+          speed = min(speed + position / length * build.by, build.to)
+        }
+
+        position += 100
+        nanos += (12_500_000 * 100).ceil_div(speed)
       }
     }
   })
@@ -90,12 +109,16 @@ test "whatever happens to the viewer, the dancers get the same datagrams at the 
   }
 }
 
-test "once the weather clears, everyone ends up playing in step" (events: Events, seed: u64) {
+test "once the weather clears, everyone ends up playing in step" (
+  events: Events,
+  seed: u64,
+  practice: Practice?,
+) {
   set_time_limit(120s)
   var studio = studio_with([cleo, ann, bo, vic])
   weather_out(edit studio, events, seed, _ => {})
   for who in [ann, bo, vic] { studio.player(who).link = Link {} }
-  studio.command(play("tango", 1, 2, loops: true))
+  studio.command(paced(practice, play("tango", 1, 2, loops: true)))
   studio.run(20s)
 
   (time, frame) = studio.player(cleo).heard.last() else panic("the music is playing")

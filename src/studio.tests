@@ -4,6 +4,7 @@ import json
 import random
 import ./audio
 import ./messages { Cue, Echo, Have, Join, Parcel, PlayCue, Playing, Request, Run, TrackFormat }
+import ./pace { Percent, Rise }
 import ./rehearsal { Outgoing, Payload, Rehearsal, tick_interval }
 import ./roster { Name, Person, Role }
 import ./samples
@@ -349,6 +350,16 @@ pub fn play(track: Str, from: Int, to: Int, loops: Bool = false) -> Text {
 
 // Adds fields, such as `"speed": 80`, to an action.
 pub fn adding(fields: Str, action: Str) -> Text { "\{{fields}, {action.trim_prefix("\{")}" }
+
+// A pace for a test to draw. It builds from the lower speed to the higher, if the call loops.
+pub data Practice { speeds: (Percent, Percent), by: Rise }
+
+pub fn paced(practice: Practice?, call: Str) -> Text {
+  Practice { speeds: (one, other), by } = practice else return call
+  if one == other or call.contains(`"loops": false`) { return adding("\"speed\": {one}", call) }
+  build = "\{\"by\": {by}, \"to\": {max(one, other)}}"
+  adding("\"speed\": {min(one, other)}, \"build\": {build}", call)
+}
 
 pub const pause = `{"do": "pause"}`
 pub const resume = `{"do": "resume"}`
