@@ -38,6 +38,8 @@ def runs_of(pieces):
 
 
 class Device:
+    abilities = {"speeds": True}
+
     def __init__(self, name, loss=0.0, port=PORT):
         self.name, self.loss = name, loss
         self.luck = random.Random(name)
@@ -79,7 +81,7 @@ class Device:
             runs = [run for run in runs_of(self.pieces) if run[0] * 256 < play["to"] and run[1] * 256 > play["from"]]
             runs.sort(key=lambda run: run[1] <= opening)
             fields["playing"] = {"number": play["number"], "enter": play["enter"], "runs": runs[:MAX_RUNS]}
-        self.request(type="join", instance=self.instance, **fields)
+        self.request(type="join", instance=self.instance, **self.abilities, **fields)
 
     def tick(self):
         """Plays, confirms new pieces, and repeats whatever hasn't been answered."""
@@ -135,7 +137,7 @@ class Device:
         if not self.has_joined or self.has_run_out or play.pop("enter", None) is None or cue.get("play") != play:
             return False
         start = self.position()
-        ahead = range(start, min(start + 4 * cue["track"]["rate"], play.get("stop", math.inf)))
+        ahead = range(start, min(self.four_seconds_after(start), play.get("stop", math.inf)))
         return all(self.frame_at(at) // 256 in self.pieces for at in ahead)
 
     def keep(self, number, samples):
@@ -157,9 +159,32 @@ class Device:
     def play(self):
         return (self.cue or {}).get("play", {})
 
+    def speeds(self):
+        """Returns each speed that plays, after the position and the time from `zero` at which it begins."""
+        play = self.play()
+        length, build = play["to"] - play["from"], play.get("build")
+        top, began, speed = 0, 0, play.get("speed", 100)
+        found = [(top, began, speed)]
+        while build and speed < build["to"]:
+            top += length
+            began += length * 100_000_000 // (self.cue["track"]["rate"] * speed)
+            speed = min(speed + build["by"], build["to"])
+            found.append((top, began, speed))
+        return found
+
+    def position_after(self, elapsed):
+        top, began, speed = max(each for each in self.speeds() if each[1] <= max(elapsed, 0))
+        return top + (elapsed - began) * self.cue["track"]["rate"] * speed // 100_000_000
+
+    def time_to(self, position):
+        top, began, speed = max(each for each in self.speeds() if each[0] <= max(position, 0))
+        return began + (position - top) * 100_000_000 // (self.cue["track"]["rate"] * speed)
+
+    def four_seconds_after(self, position):
+        return self.position_after(self.time_to(position) + 4_000_000)
+
     def position(self):
-        elapsed = real_time() + self.skew - self.cue["offset"] - self.play()["zero"]
-        return elapsed * self.cue["track"]["rate"] // 1_000_000
+        return self.position_after(real_time() + self.skew - self.cue["offset"] - self.play()["zero"])
 
     def frame_at(self, position):
         play = self.play()
@@ -183,8 +208,7 @@ class Device:
 
     def real_time_of(self, position):
         """Returns when this device would play a position, on the machine's own clock."""
-        elapsed = position * 1_000_000 // self.cue["track"]["rate"]
-        return self.play()["zero"] + elapsed + self.cue["offset"] - self.skew
+        return self.play()["zero"] + self.time_to(position) + self.cue["offset"] - self.skew
 
     def samples(self, start, end):
         size = 2 * self.cue["track"]["channels"]
