@@ -80,6 +80,8 @@ pub fn head_start(
     before_span = if span == head { 0 } else { head.to - head.from }
     var next: Size = 0
     while holdings.first_missing(span, next) is some(piece) {
+      decreases (1 << 24) - next
+
       if speed == 0 { return none }
       next = piece + max(min_batch, (piece - span.from / frames_per_piece) / batch_divisor)
       missing = holdings.count_missing(span, piece, next)

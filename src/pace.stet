@@ -98,6 +98,8 @@ fn Timing.micros_for(self, frames: Distance, speed: Percent) -> Int {
 // microsecond, and there are at most 70. The rest is worked out from the top of the first lap at
 // the final speed, so it never drifts.
 pub fn Timing.time_to(self, at: Distance) -> Duration {
+  claim never panics
+  claim terminates
   claim result.micros() == @micros_to(at) and 0 <= result.micros() <= 250 * at
   claim is_within(result.micros(), 71, @exact_time(at, 0)) by {
     rounding_adds_up(self, @pace, at, 0)
@@ -119,6 +121,8 @@ pub fn Timing.time_to(self, at: Distance) -> Duration {
 // Returns how far the music has got once this much time has passed.
 pub fn Timing.distance_after(self, elapsed: Duration) -> Int {
   require elapsed >= 0s
+  claim never panics
+  claim terminates
   claim result == @played_at(elapsed.micros())
 
   var pace = @pace, left = elapsed.micros(), frames = 0

@@ -62,7 +62,11 @@ pub fn Passage.of(tracks: [Track], track: Size, first: Size, last: Size, loops: 
   Passage { track, rate: tracks[track].audio.rate, from, to, loops, phrases }
 }
 
-pub fn Passage.at_pace(self, pace: Pace) -> Passage { Passage { ..self, pace } }
+pub fn Passage.at_pace(self, pace: Pace) -> Passage {
+  claim result.differs_only_in_pace(self) and result.pace == pace
+
+  Passage { ..self, pace }
+}
 
 pub spec fn Passage.differs_only_in_pace(self, other: Passage) -> Bool {
   Passage { ..self, pace: other.pace } == other
@@ -124,6 +128,8 @@ pub spec fn Passage.comes_within(self, at: Int, start: Int, time: Duration) -> B
 // Returns how many frames begin in this much time, from a position on.
 pub fn Passage.frames_in(self, start: Position, time: Duration) -> Frame {
   require 0s < time <= 1h
+  claim never panics
+  claim terminates
   claim every at: Size {
     @comes_within(at, start, time) == (start <= at < start + result)
   } by {

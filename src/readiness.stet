@@ -33,6 +33,9 @@ pub fn readiness_of(
   start: Position,
   now: Duration,
 ) -> Readiness {
+  claim never panics
+  claim terminates
+
   claim if result is :ready(wait) {
     device is some(it)
       and it.can_follow(passage.pace)

@@ -187,10 +187,8 @@ fn welcome_back(edit device: Device, join: Join, current: Playback?, now: Durati
   device.reconnect(now)
   device.changes_speed = join.speeds == true
   playback = current else return
-  if not device.can_follow(playback.call.passage.pace) {
-    device.seat = :out
-    return
-  }
+  can_follow = device.can_follow(playback.call.passage.pace)
+  if not can_follow { device.seat = :out }
 
   // Until it has echoed, its `number` may be from before the server restarted.
   if device.clock.estimate() is none { return }
@@ -200,7 +198,9 @@ fn welcome_back(edit device: Device, join: Join, current: Playback?, now: Durati
     followed = enter
   }
 
-  device.seat = seat_on_return(device, playback, followed, now)
+  if can_follow {
+    device.seat = seat_on_return(device, playback, followed, now)
+  }
 }
 
 pub fn Rehearsal.is_empty(self) -> Bool { @members.all(member => member.device is none) }
@@ -458,7 +458,7 @@ fn Rehearsal.review(edit self, now: Duration) {
 }
 
 fn follow_stage(edit member: Member, stage: Stage, tracks: [Track], now: Duration) {
-  proved require if member.device is some(device) { device.seat.is_before(stage.next_number) }
+  proved require if member.device is some(device) { has_valid_seat(device, stage) }
   claim follows(member, old member, stage, tracks)
   claim opens_if_ready(member, old member, stage, now)
 

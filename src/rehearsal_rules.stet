@@ -1,11 +1,14 @@
 // The terms that the claims about a rehearsal use.
 part of rehearsal
 
-// Its pieces are of the track that's being rehearsed, and its seat can't pass for one in a later
-// playback. It's out of any that it can't follow.
+// Its pieces are of the track that's being rehearsed.
 spec fn is_current(device: Device, stage: Stage) -> Bool {
-  device.holdings.track == stage.track
-    and device.seat.is_before(stage.next_number)
+  device.holdings.track == stage.track and has_valid_seat(device, stage)
+}
+
+// Its seat can't pass for one in a later playback, and it's out of any that it can't follow.
+spec fn has_valid_seat(device: Device, stage: Stage) -> Bool {
+  device.seat.is_before(stage.next_number)
     and if stage.playback is some(playback) and device.seat.may_be_in(playback) {
       device.can_follow(playback.call.passage.pace)
     }
