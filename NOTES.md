@@ -32,7 +32,7 @@ These hold at every speed, and throughout a build. All seconds, here and below, 
 - A speed is a whole percentage from 50 to 120. One that's written as `80.0` is `invalid`, and so is a `speed` or a `build` of `null`.
 - A phrase that's cut off starts again at the speed of the lap that it was in, and builds on from there. So a pause that's called late in one lap, and falls in the next, resumes at the next one's speed.
 - A `resume` with a speed ends the build, even if it's the speed that the phrase had. The call keeps that speed through later pauses.
-- A device that can't change speed is out of the whole of a build, even its laps at 100. It's still sent the music. Whether it can is as the join that opened its latest session says.
+- A device that can't change speed is out of the whole of a build, even its laps at 100. It's still sent the music. Whether it can is as the join that opened its latest session says, and a join whose `speeds` isn't `true`, `false` or `null` is ignored.
 - A phrase is one count of eight. One starts at the top of the passage, and at each count of one within it.
 - A device sits out when it hasn't confirmed the next half second. One that's silent but has the music plays on. Since confirmations can be lost, it only counts as out once it has answered the cue that says so, or that half second has a piece that it was never sent. So if all of the rest was sent and lost, the music goes on until it's back or forgotten.
 - One dancer who runs out doesn't pause the rest. When every required dancer is out, the music stops, and starts again by itself from the top of that phrase.

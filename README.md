@@ -1,6 +1,6 @@
 # Rehearsal Tracks in Step
 
-A UDP server that delivers rehearsal music to dancers in different places, and starts, loops or pauses everyone together. The choreographer calls passages by counts of eight, and sees who is holding things up. A device that falls behind sits out, and rejoins at a later phrase. One that has the music plays straight through an outage of under 30 seconds.
+A UDP server that delivers rehearsal music to dancers in different places, and starts, loops or pauses everyone together. The choreographer calls passages by counts of eight, at any speed from half to a fifth faster, and sees who is holding things up. A device that falls behind sits out, and rejoins at a later phrase. One that has the music plays straight through an outage of under 30 seconds.
 
 This is the server alone. PROTOCOL.md says how a device talks to it, and test/device.py is a small one that makes no sound.
 
@@ -32,6 +32,18 @@ Then start it. `--uplink` is how many megabits a second of music it may send in 
 
 Datagrams are signed but not encrypted. All of the tracks are kept in memory, and nothing is saved.
 
+## Practicing slowly
+A call can have a `speed`, which is a whole percentage from 50 to 120, and a loop can also `build`. This one plays its laps at 60, 70, 80 and 90, and then stays at 100:
+
+    {"do":"play","track":"waltz","from":{"eight":3},"to":{"eight":4},"loops":true,
+     "speed":60,"build":{"by":10,"to":100}}
+
+After a pause, `{"do":"resume"}` builds on from the speed that it had reached, and `{"do":"resume","speed":70}` stays at 70.
+
+Devices stretch the sound themselves, so nothing is sent again. One that hasn't joined with `"speeds":true` is silent in such a call, and the board shows it as `full_speed_only`. If she's required, the call waits until she's excused or changes device.
+
+A slow connection waits less for slow music. In simulation, 32 seconds at CD quality over 1.2 megabits a second starts after about 4 seconds at 50, 19 at 100 and 22 at 120.
+
 ## Changing devices
 If a person has several devices running, the one that she started last stays. The others are told that they were replaced, and fall silent. To go back to one, she restarts it. If her current device doesn't answer for 35 seconds (30 if it has no `instance`), it's forgotten, and a replaced one that's still trying gets in.
 
@@ -42,17 +54,18 @@ If a person has several devices running, the one that she started last stays. Th
 - A lost datagram that's replayed soon enough counts as a slow one. For an echo that's three seconds from its cue, so a dancer can look present for five seconds of an outage instead of two, and a call can start without her. For a new device's join it's ten seconds, and it replaces her old device, which stays out until she restarts it or the new one is forgotten.
 
 ## What's proved
-Each proof is about one request or one tick, from any state that the server can be in. Whether a datagram arrives, and what a device then plays, is beyond all of them.
+Each proof is about one request or one tick, from any state that the server can be in. Whether a datagram arrives, and what a device then plays, is beyond all of them. They hold at every speed and throughout a build, and their seconds are seconds on the clock.
 
-- **Cues.** At each round of cues, every connected device gets one. They all have the same track, passage, start and stop, and each has that device's own entry, clock offset and answer. A piece has the samples that its number says. Only a choreographer is sent the board.
-- **Starts.** Only a call that was waiting starts, and only when every required dancer's device has confirmed the first four seconds. Each of them is then told to enter at its first frame. It's no sooner than the forecast says that each can keep up, and a device that's answering, with its clock set and the whole passage, never makes a call wait. If every required one is like that, the call is announced at the first cue at which nothing is playing. That the forecast is right is only tested, on paths that lose nothing.
+- **Cues.** At each round of cues, every connected device gets one. They all have the same track, passage, speed, build, start and stop, and each has that device's own entry, clock offset and answer. A piece has the samples that its number says. Only a choreographer is sent the board.
+- **Starts.** Only a call that was waiting starts, and only when every required dancer's device has confirmed the first four seconds. Each of them is then told to enter at its first frame. It's no sooner than the forecast says that each can keep up, and a device that's answering, with its clock set and the whole passage, never makes a call wait if it can play at the call's speed. If every required one is like that, the call is announced at the first cue at which nothing is playing. That the forecast is right is only tested, on paths that lose nothing.
 - **Stops.** With no command, music stops early only when someone is required and every required dancer is out. It then waits to start again from the top of that phrase. At a cue, a device loses its entry just when it hasn't confirmed the next half second. It's out just when it has answered such a cue, or that half second has a piece that's neither confirmed nor on record as sent. A change of track empties that record. The rest of keeping it is only tested. A pause or a new call stops the music within 3.4 seconds, and after a pause nothing starts without another command.
-- **Loops.** Every lap has the same frames, and the time of any position is right to a microsecond, however many laps have gone by. Once a start is decided, its boundaries and its time never move.
+- **Loops.** Every lap has the same frames, and the time of any position is right to a microsecond, or in a build to 71, however many laps have gone by. Once a start is decided, its boundaries, its speeds and its time never move.
+- **Speeds.** A call has just the speed and build that it names, and the server works out positions by PROTOCOL.md's formula. Four seconds, or half of one, are just the frames that begin in that time, even if it runs into a faster lap. Music that's paused, or stops by itself, is held at the speed of the cut-off phrase, with the rest of its build. A `resume` with a speed has that, and no build. A device whose join didn't have `"speeds":true` is never told to enter a `play` that has either field. It's never ready for such a call, and counts as out of it. Which values are refused, that the board shows such a device as `full_speed_only`, and that head starts and rejoins suit the speed are only tested.
 - **Viewers.** A viewer can't be required, and the state of a viewer's device has no effect on when a start is picked, how soon a pause falls or whether the music stops.
 - **The uplink.** A tick sends no more pieces than the uplink allows. The passage goes first to those who are required, and then to the rest of the company. The rest of the track comes next, and viewers last. Each of these gets all that its devices' paths have room for, unless it and those before it have filled the uplink. How much room a path is given, even shares among equals, and that viewers cost the dancers nothing in later ticks or in processor time, are only tested.
 - **Confirmations.** One adds exactly the pieces that it lists, for its sender alone, and only if it names the track that's being rehearsed. At a change of track, everyone starts with none.
 - **Rejoining.** A device is only told to enter at the top of a phrase whose first four seconds it has confirmed. A new entry is at the start, at the next phrase that there's time for, or within five seconds. That it can keep up from there, and that it gets an entry at all, are only tested, and the phrase isn't always the earliest that would do.
-- **Outages.** A device with an `instance` is remembered for 35 seconds after its last echo. If it comes back in that time, and hasn't been replaced, it keeps its pieces, its clock and its last command. One that's in, and has confirmed the whole passage, isn't made to sit out meanwhile, and if it's required the music doesn't stop by itself. When it's back it keeps the entry that it has been playing to, or still counts as in if it missed the start. Opening a session changes nothing about anyone else. With another `instance`, or none, it starts with no clock, no pieces and no entry. The result, that nobody hears a gap, is only tested.
+- **Outages.** A device with an `instance` is remembered for 35 seconds after its last echo. If it comes back in that time, and hasn't been replaced, it keeps its pieces, its clock and its last command. One that's in, and has confirmed the whole passage, isn't made to sit out meanwhile, and if it's required the music doesn't stop by itself. When it's back, unless it now says that it can't follow the speed, it keeps the entry that it has been playing to, or still counts as in if it missed the start. Opening a session changes nothing about anyone else. With another `instance`, or none, it starts with no clock, no pieces and no entry. The result, that nobody hears a gap, is only tested.
 - **Replaced devices.** A device goes on record as replaced when another of that person's takes over from it, or is the next that she starts, and in no other way. A join with a ticket is turned away just when its device is on that record and another is her current one, so a freshly started device never is. It then changes nothing, and is answered with a cue that has `replaced` and no `play`. No cue in a member's session has `replaced`. The record keeps the latest eight. That devices then fall silent, or get back in, on time is only tested.
 - **Counts.** A call is read into just the counts that it names, and is refused only if there's no such track, the track lacks them or they're backward. Each count is at the frame nearest to where the tempo map puts it, and a passage runs from the start of its first count to the end of its last. Its phrases start at its top and at each count of one, and nowhere else. Reading the command's JSON is only tested.
 - **Control.** No request changes what plays, or who is required, unless it's a choreographer's. Who is required changes just as her accepted `excuse` or `require` says. A request counts as a member's only if it's signed with their key, and is in their session or is a join that opens one with a ticket. Only a hello that's signed by someone invited is answered. A member's cues and pieces are addressed to their own session, and no key goes into them except through the signature.
@@ -61,4 +74,4 @@ Each proof is about one request or one tick, from any state that the server can 
 - **Crashes.** No index or arithmetic in this program's own code can fail, except that a counter could overflow after 2^63 steps. A few assumptions, each written as a `panic`, are checked as it runs, and one that failed would end the server. That no request can break one is only tested.
 
 ## What's only tested
-Besides those named above: that the main loop ticks on time and sends what each tick returns, JSON's field names, resending, the board (except that a row is proved to say rightly who is holding up a start, and who is playing), and reading files. The tests run simulated devices on slow, lossy and dead paths, and compare what each would hear. One checks that the dancers get the very same datagrams whatever happens to a viewer, and another has a dancer or a viewer send requests that no real device would. The scripts in test/ run the built server through outages and changes of device, and with 100 devices and an hour-long track, on one machine, and time what a confirmation can cost it. It hasn't been tried over real home connections.
+Besides those named above: that the main loop ticks on time and sends what each tick returns, JSON's field names, resending, the board (except that a row is proved to say rightly who is holding up a start, and who is playing), and reading files. The tests run simulated devices on slow, lossy and dead paths, and compare what each would hear. One checks that the dancers get the very same datagrams whatever happens to a viewer, and another has a dancer or a viewer send requests that no real device would. The scripts in test/ run the built server through outages, changes of device and a build, and with 100 devices and an hour-long track, on one machine, and time what a confirmation can cost it. It hasn't been tried over real home connections, or with a device that really stretches sound.
