@@ -1,7 +1,7 @@
 # Notes
 
 ## Open questions
-None.
+- **Should a hurried call start before a required dancer has its first four seconds?** The ticket says that it doesn't wait for a slow connection, and leaves `lacks_opening` out of those who hold it up. But it doesn't lift rule 1, which SPEC.md gives too, so that's kept: she holds up a hurried call until she has the opening, and the board says so. On 1 megabit a second, hurrying music that she has none of still waits about eight seconds. Without the rule, she'd be told to enter with nothing to play.
 
 ## Rules that must always hold
 1. A start is announced only when every required dancer has confirmed all that she'll hear in its first four seconds.
@@ -19,11 +19,16 @@ None.
 13. Nobody is ever locked out: a freshly started device always gets in.
 14. At any speed, and through any build, everyone who hears the music hears the same count at the same moment. Each lap has exactly the called frames, and its time is within a tenth of a millisecond of exact, however long it loops.
 15. A device that can't change speed never plays out of step with the rest.
+16. Hurrying never makes a start later, and never changes which counts play or at what speed.
+17. A start that I didn't hurry is never hurried.
 
 These hold at every speed, and throughout a build. All seconds, here and below, are seconds on the clock.
 
 ## Other rules
-- A start has a count-in of one second and two of the farthest required dancer's round trips. It's up to five seconds if someone needs a head start, and a call waits unannounced while anyone needs more.
+- A start has a count-in of one second and two of the farthest required dancer's round trips. Unless it's hurried, it's up to five seconds if someone needs a head start, and a call waits unannounced while anyone needs more.
+- Someone who becomes required, or comes back, during a hurried count-in also enters at its first frame, if she has the opening, has no later entry and can be told in time.
+- A `resume` can't hurry a call that's already waiting: it's refused as `nothing_paused`. Call it again, or pause first.
+- The board's `wait_ms` is the head start that someone would need to hear it all, even in a hurried call.
 - A connection is counted on for 80% of its measured speed, and each piece should be confirmed a second before it plays. A lossy one gets no longer a head start: the company doesn't wait for it, and if she runs out she rejoins at a phrase.
 - A dancer who is absent, or has been silent for two seconds, holds up a start until they're back or excused. Being excused lasts until the server restarts.
 - The choreographer's own device is sent the music, but isn't waited for unless she requires herself.
