@@ -3,7 +3,7 @@ import ./device { Device }
 import ./member { Member }
 import ./passage { Passage }
 import ./playback { Call, Playback }
-import ./readiness { readiness_of }
+import ./readiness { readiness_of, wait_for }
 import ./stage { Stage }
 import ./track { Track }
 
@@ -69,9 +69,7 @@ fn connection_row(member: Member, now: Duration) -> Row {
 fn waiting_row(member: Member, call: Call, now: Duration) -> Row {
   // It points at just those whom the start is waiting for.
   claim result.name == member.name
-  claim result.holding_up
-    == (member.is_required
-      and readiness_of(member.device, call.passage, call.opens, now) is not :ready(_))
+  claim result.holding_up == (member.is_required and wait_for(member.device, call, now) is none)
   claim if result.status is :full_speed_only { result.wait_ms is none and result.eight is none }
 
   var row = connection_row(member, now)
@@ -90,7 +88,7 @@ fn waiting_row(member: Member, call: Call, now: Duration) -> Row {
     }
   }
 
-  row.holding_up = member.is_required and row.status is not :ready
+  row.holding_up = member.is_required and wait_for(member.device, call, now) is none
   row
 }
 

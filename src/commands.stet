@@ -23,6 +23,7 @@ pub data Play {
   loops: Bool = false,
   speed: Percent = full_speed,
   build: Build? = none,
+  hurry: Bool = false,
 } where if build is some(it) { loops and speed < it.to } else { true }
 
 pub Play is Json { null_is_none = false }
@@ -68,6 +69,7 @@ pub spec fn Play.asks_for(self, call: Call, tracks: [Track]) -> Bool {
     and call.passage.pace.speed == @speed
     and call.passage.pace.build == @build
     and call.opens == 0
+    and call.is_hurried == @hurry
 }
 
 pub fn Play.call(self, tracks: [Track]) -> Call fails Refusal {
@@ -86,5 +88,6 @@ pub fn Play.call(self, tracks: [Track]) -> Call fails Refusal {
   if @to.count is none and count_index(@to.eight, 1) <= final_count < last { last = final_count }
 
   passage = Passage.of(tracks, track, first, last, @loops) else fail :no_such_counts
-  Call { passage: passage.at_pace(Pace { speed: @speed, build: @build }), opens: 0 }
+  pace = Pace { speed: @speed, build: @build }
+  Call { passage: passage.at_pace(pace), opens: 0, is_hurried: @hurry }
 }

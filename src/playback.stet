@@ -5,8 +5,8 @@ import ./pace { Pace, Percent, full_speed }
 import ./passage { Passage, Position, position }
 import ./readiness { common_start, has_confirmed_opening }
 
-// A passage, and where in it to begin.
-pub data Call { passage: Passage, opens: Position }
+// A passage, and where in it to begin. A hurried call gives nobody a head start.
+pub data Call { passage: Passage, opens: Position, is_hurried: Bool = false }
   where opens < passage.length(), passage.starts_phrase(opens)
 
 // It's the same call, except that a speed, if there's one, takes the place of its speed and build.
@@ -29,17 +29,16 @@ pub type Playback {
     @number == old @number and @call == old @call and @zero == old @zero
   }
 
-// This is the only way to make a Playback. Returns none if someone required isn't ready.
+// This is the only way to make a Playback. Returns none if someone required holds it up.
 pub fn Playback.announce(number: Int, call: Call, members: [Member], now: Duration) -> Playback? {
-  claim (result is none) == (common_start(members, call.passage, call.opens, now) is none)
+  claim (result is none) == (common_start(members, call, now) is none)
   claim if result is some(playback) {
     playback.number == number and playback.call == call and every member in members {
       if member.is_required { has_confirmed_opening(member, call.passage, call.opens) }
     }
   }
 
-  claim if result is some(playback)
-      and common_start(members, call.passage, call.opens, now) is some(wait) {
+  claim if result is some(playback) and common_start(members, call, now) is some(wait) {
     playback.zero == now + wait - call.passage.time_to(call.opens)
   }
 
@@ -53,8 +52,8 @@ pub fn Playback.announce(number: Int, call: Call, members: [Member], now: Durati
     }
   }
 
-  Call { passage, opens } = call
-  zero = now + (try common_start(members, passage, opens, now)) - passage.time_to(opens)
+  Call { passage, opens, .. } = call
+  zero = now + (try common_start(members, call, now)) - passage.time_to(opens)
   end = Stop { position: passage.length(), time: zero + passage.time_to(passage.length()) }
   Playback { number, call, zero, stop: if passage.loops { none } else { end } }
 }

@@ -3,6 +3,7 @@ import ./device { Device }
 import ./forecast { can_play_for, has_all_of, has_opening, head_start }
 import ./member { Member }
 import ./passage { Passage, Position }
+import ./playback { Call }
 
 // The least warning of a start, which lets its cue be sent about ten times.
 pub const count_in = 1s
@@ -63,27 +64,34 @@ pub fn readiness_of(
   needed = head_start(holdings, flow.speed, passage, start)
   if not has_opening(holdings, passage, start) { return :lacks_opening(needed) }
   if needed is some(wait) and wait <= max_head_start {
-    :ready(max(wait, count_in + clock.round_trip * 2))
+    :ready(max(wait, count_in_for(present)))
   } else {
     :too_slow(needed)
   }
 }
 
-// Returns how long from now everyone can start, or none if a required member isn't ready.
-pub fn common_start(
-  members: [Member],
-  passage: Passage,
-  start: Position,
-  now: Duration,
-) -> Duration? {
+fn count_in_for(device: Device) -> Duration { count_in + device.clock.round_trip * 2 }
+
+// Returns how long a call waits for a required member's device, or none if that holds it up. Even a
+// hurried call waits for the opening.
+pub fn wait_for(device: Device?, call: Call, now: Duration) -> Duration? {
+  match readiness_of(device, call.passage, call.opens, now) {
+    :ready(_) | :too_slow(_) if call.is_hurried => count_in_for(try device)
+    :ready(wait) => wait
+    else => none
+  }
+}
+
+// Returns how long from now everyone can start, or none if a required member holds it up.
+pub fn common_start(members: [Member], call: Call, now: Duration) -> Duration? {
   claim if result is some(wait) { count_in <= wait <= 7s }
 
   // Nobody who is required is left behind.
   claim if result is some(wait) {
     every member in members {
       if member.is_required {
-        has_confirmed_opening(member, passage, start)
-          and readiness_of(member.device, passage, start, now) is :ready(theirs)
+        has_confirmed_opening(member, call.passage, call.opens)
+          and wait_for(member.device, call, now) is some(theirs)
           and theirs <= wait
       }
     }
@@ -92,19 +100,18 @@ pub fn common_start(
   // Only someone who is required holds up the start, or makes it later than the count-in.
   claim if result is some(wait) {
     wait == count_in or any member in members {
-      member.is_required and readiness_of(member.device, passage, start, now) == :ready(wait)
+      member.is_required and wait_for(member.device, call, now) == wait
     }
   } else {
     any member in members {
-      member.is_required and readiness_of(member.device, passage, start, now) is not :ready(_)
+      member.is_required and wait_for(member.device, call, now) is none
     }
   }
 
   var longest = count_in
   for member in members {
     if not member.is_required { continue }
-    :ready(wait) = readiness_of(member.device, passage, start, now) else return none
-    longest = max(longest, wait)
+    longest = max(longest, try wait_for(member.device, call, now))
   }
 
   longest
@@ -120,13 +127,12 @@ pub spec fn differ_only_in_viewers(members: [Member], others: [Member]) -> Bool 
 pub proof fn viewers_never_move_the_start(
   members: [Member],
   others: [Member],
-  passage: Passage,
-  start: Position,
+  call: Call,
   now: Duration,
 ) {
   require differ_only_in_viewers(members, others)
 
-  claim common_start(members, passage, start, now) == common_start(others, passage, start, now)
+  claim common_start(members, call, now) == common_start(others, call, now)
 }
 
 // Returns how long it takes for a change to reach every required member's device.

@@ -40,7 +40,7 @@ test "the start leaves time for the farthest dancer to hear of it" {
     member_with(:dancer, device_with(250, round_trip: 50ms)),
     member_with(:viewer, device_with(250, round_trip: 900ms)),
   ]
-  expect common_start(members, two_eights(), 0, 1s) == 1.6s
+  expect common_start(members, Call { passage: two_eights(), opens: 0 }, 1s) == 1.6s
 }
 
 test "only a dancer who isn't ready holds up the start" {
@@ -49,5 +49,6 @@ test "only a dancer who isn't ready holds up the start" {
     member_with(:dancer, device_with(250)),
     member_with(role, each(none, some(device_with(0)))),
   ]
-  expect (common_start(members, two_eights(), 0, 1s) is none) == (role is :dancer)
+  expect (common_start(members, Call { passage: two_eights(), opens: 0 }, 1s) is none)
+    == (role is :dancer)
 }

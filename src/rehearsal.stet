@@ -474,7 +474,9 @@ fn follow_stage(edit member: Member, stage: Stage, tracks: [Track], now: Duratio
     device.change_track(Holdings(stage.track, track_at(tracks, stage.track).audio.piece_count()))
   }
 
-  if stage.playback is some(playback) { device.seat = next_seat(device, playback, now) }
+  if stage.playback is some(playback) {
+    device.seat = next_seat(device, member.is_required, playback, now)
+  }
 }
 
 fn Rehearsal.cues(self, now: Duration) -> List<Outgoing> {

@@ -136,7 +136,7 @@ spec fn may_become(before: Stage, after: Stage, members: [Member], now: Duration
   // Only a call that was waiting starts. Every required dancer has confirmed its opening, and is in
   // from its first frame.
   started = after.playback else return after.plan == before.plan
-  Call { passage, opens } = started.call
+  Call { passage, opens, .. } = started.call
   before.plan == :waiting(started.call)
     and (every member in members {
       if member.is_required { has_confirmed_opening(member, passage, opens) }
@@ -205,7 +205,7 @@ spec fn follows(member: Member, before: Member, stage: Stage, tracks: [Track]) -
 spec fn opens_if_ready(member: Member, before: Member, stage: Stage, now: Duration) -> Bool {
   if before.device is some(was)
       and stage.playback is some(playback)
-      and can_open(was, playback, now) {
+      and can_open(was, before.is_required, playback, now) {
     member.device?.seat == :seated(playback.number, playback.call.opens)
   }
 }

@@ -4,8 +4,8 @@ import ./device { Device }
 import ./forecast { can_play_for, has_all_of, has_opening, has_stretch, head_start }
 import ./holdings { Holdings }
 import ./passage { Passage, Position, position }
-import ./playback { Playback }
-import ./readiness { max_head_start, readiness_of, short_notice }
+import ./playback { Call, Playback }
+import ./readiness { max_head_start, readiness_of, short_notice, wait_for }
 
 // A device sits out unless it has confirmed this much of what's about to play.
 const reserve = 500ms
@@ -68,10 +68,12 @@ pub spec fn is_soon(enter: Int, device: Device, playback: Playback, now: Duratio
 // The server has run for no more than 10,000 years. Far beyond that, sums of times are clamped.
 pub spec fn is_uptime(now: Duration) -> Bool { 0s <= now <= 24h * 365 * 10_000 }
 
-// The playback is new to the device, and opens no sooner than the device is ready.
-pub spec fn can_open(device: Device, playback: Playback, now: Duration) -> Bool {
+// The playback is new to the device, and has waited long enough for it. Only those who are required
+// are hurried.
+pub spec fn can_open(device: Device, is_required: Bool, playback: Playback, now: Duration) -> Bool {
+  call = Call { ..playback.call, is_hurried: playback.call.is_hurried and is_required }
   device.seat.is_before(playback.number)
-    and readiness_of(device, playback.call.passage, playback.call.opens, now) is :ready(wait)
+    and wait_for(device, call, now) is some(wait)
     and is_uptime(now)
     and now + wait <= playback.time_of(playback.call.opens)
     and playback.plays_anything()
@@ -99,7 +101,7 @@ spec fn may_have_half_second(device: Device, playback: Playback, now: Duration) 
 }
 
 // Returns the seat that a device should have from now on.
-pub fn next_seat(device: Device, playback: Playback, now: Duration) -> Seat {
+pub fn next_seat(device: Device, is_required: Bool, playback: Playback, now: Duration) -> Seat {
   // One that can't follow the pace is out, whatever it has. The other rules are for those that can.
   spec can_follow = device.can_follow(playback.call.passage.pace)
   claim can_follow or result is :out
@@ -117,7 +119,7 @@ pub fn next_seat(device: Device, playback: Playback, now: Duration) -> Seat {
     result == device.seat
   }
 
-  claim if can_open(device, playback, now) {
+  claim if can_open(device, is_required, playback, now) {
     result == :seated(playback.number, playback.call.opens)
   }
 
@@ -165,6 +167,10 @@ pub fn next_seat(device: Device, playback: Playback, now: Duration) -> Seat {
   }
 
   if device.clock.is_silent(now) or device.clock.estimate() is none { return :out }
+  if is_required and can_hurry_in(device, playback, now) {
+    return :seated(playback.number, playback.call.opens)
+  }
+
   phrase = first_sustainable_phrase(device, playback, now) else return :out
   is_near = phrase == playback.call.opens or playback.time_of(phrase) - now <= max_head_start
   if is_near and has_opening(device.holdings, passage, phrase) {
@@ -172,6 +178,14 @@ pub fn next_seat(device: Device, playback: Playback, now: Duration) -> Seat {
   } else {
     :aiming(playback.number, phrase)
   }
+}
+
+// A hurried start needs only the opening and time to hear of it, however soon the device runs out.
+fn can_hurry_in(device: Device, playback: Playback, now: Duration) -> Bool {
+  Call { passage, opens, is_hurried } = playback.call
+  is_hurried
+    and soonest_phrase(device, playback, now) == opens
+    and has_opening(device.holdings, passage, opens)
 }
 
 // Returns the seat of a device that's back from an outage. The one that it had is no guide, since
@@ -232,7 +246,7 @@ fn soonest_phrase(device: Device, playback: Playback, now: Duration) -> Position
 // all at once, so the search can miss a phrase that would do, until that's the soonest.
 fn first_sustainable_phrase(device: Device, playback: Playback, now: Duration) -> Position? {
   claim if result is some(phrase) { playback.call.passage.is_phrase_start(phrase) }
-  claim if can_open(device, playback, now) { result == playback.call.opens }
+  claim if can_open(device, false, playback, now) { result == playback.call.opens }
 
   passage = playback.call.passage
   var low = try soonest_phrase(device, playback, now)

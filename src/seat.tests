@@ -1,5 +1,4 @@
 import ./pace { Build, Pace }
-import ./playback { Call }
 import ./studio {
   Link, Studio, adding, ann, bo, cleo, dead, duet, entrances, is_in_step, is_top_of_eight, play,
   studio_with, track_of, vic,
@@ -142,6 +141,6 @@ test "a device sits out half a second, on the clock, before a piece that it lack
   device.confirm([(0, 200), (201, 250)])
   device.changes_speed = true
   device.seat = :seated(1, 0)
-  expect next_seat(device, playback, playback.zero + due - 501ms) == device.seat
-  expect next_seat(device, playback, playback.zero + due - 499ms) == :out
+  expect next_seat(device, true, playback, playback.zero + due - 501ms) == device.seat
+  expect next_seat(device, true, playback, playback.zero + due - 499ms) == :out
 }

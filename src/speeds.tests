@@ -4,8 +4,8 @@ import ./board { holding_up, row_of }
 import ./messages { Notice, PlayCue }
 import ./pace { Build }
 import ./studio {
-  Link, Studio, adding, ann, bo, cd_studio, cleo, duet, entrances, is_in_step, pause, play, resume,
-  studio_with, vic,
+  Link, Studio, adding, ann, await_start, bo, cd_studio, cleo, duet, entrances, is_in_step, pause,
+  play, resume, studio_with, told, vic,
 }
 
 const eight = 176_400
@@ -25,18 +25,8 @@ fn stocked(older: [Size] = []) -> Studio {
   studio
 }
 
-fn told(studio: Studio, member: Size) -> PlayCue {
-  studio.player(member).cue?.play else panic("their cue has no `play`")
-}
-
 fn cue_text(studio: Studio) -> Text {
   json.encode(Notice.cue(studio.player(cleo).cue else panic("she has had a cue")))
-}
-
-// Runs until Cleo hears of this start, and returns what she's told.
-fn await_start(edit studio: Studio, number: Int) -> PlayCue {
-  studio.run_until(60s, it => it.player(cleo).cue?.play?.number == number)
-  told(studio, cleo)
 }
 
 // These helpers' times are from the `zero` of what's playing, which needn't be on a tick.

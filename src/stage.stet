@@ -41,7 +41,7 @@ pub spec fn Stage.is_silent_by(self, time: Duration) -> Bool {
 // If a call was waiting in silence, it has started just when those who are required allow.
 pub spec fn Stage.starts_on_time(self, before: Stage, members: [Member], now: Duration) -> Bool {
   if before.is_silent_by(now) and before.plan is :waiting(call) {
-    match common_start(members, call.passage, call.opens, now) {
+    match common_start(members, call, now) {
       some(wait) => @starts_after(call, wait, now)
       none => @playback is none
     }
@@ -70,7 +70,10 @@ pub fn Stage.play(edit self, take call: Call, members: [Member], now: Duration) 
 
 pub fn Stage.pause(edit self, members: [Member], now: Duration) {
   claim @is_held(now) and @is_silent_by(now + time_to_tell(members))
-  claim if old @plan is :waiting(call) | :paused(call) { @plan == :paused(call) }
+  claim if old @plan is :waiting(call) | :paused(call) {
+    @plan == :paused(Call { ..call, is_hurried: false })
+  }
+
   claim if old @plan is :nothing
       and old @playback is some(playback)
       and not playback.is_over(now + time_to_tell(members)) {
@@ -79,11 +82,9 @@ pub fn Stage.pause(edit self, members: [Member], now: Duration) {
 
   // A passage that will end before the pause falls is held too, or it could start again by itself.
   interrupted = @stop_music(members, now) else @playback?.resumption(now)
-  if @plan is :waiting(call) | :paused(call) {
-    @plan = :paused(call)
-  } else if interrupted is some(call) {
-    @plan = :paused(call)
-  }
+  var held = if @plan is :waiting(call) | :paused(call) { call } else { interrupted else return }
+  held.is_hurried = false
+  @plan = :paused(held)
 }
 
 pub fn Stage.resume(edit self, speed: Percent?) fails Refusal {
@@ -153,7 +154,7 @@ pub fn viewers_never_stop_the_music(
   ours == theirs
 }
 
-// Clears a playback that has ended, and announces the next if everyone required is ready for it.
+// Clears a playback that has ended, and announces the next unless someone required holds it up.
 pub fn Stage.review(edit self, members: [Member], now: Duration) {
   // A playback is left as it was, or else it's the call that was waiting and everyone required has
   // confirmed its opening.

@@ -371,3 +371,13 @@ pub fn Studio.run_until(edit self, limit: Duration, is_done: fn(Studio) -> Bool)
     @run(tick_interval)
   }
 }
+
+pub fn told(studio: Studio, member: Size) -> PlayCue {
+  studio.player(member).cue?.play else panic("their cue has no `play`")
+}
+
+// Runs until Cleo hears of this start, and returns what she's told.
+pub fn await_start(edit studio: Studio, number: Int) -> PlayCue {
+  studio.run_until(60s, it => it.player(cleo).cue?.play?.number == number)
+  told(studio, cleo)
+}

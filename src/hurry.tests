@@ -1,0 +1,183 @@
+// Starts that don't wait for a slow connection.
+import ./board { holding_up, row_of }
+import ./studio {
+  Link, Studio, adding, ann, await_start, bo, cd_studio, cleo, dead, entrances, is_in_step, pause,
+  play, resume, studio_with, told, vic,
+}
+
+const eight = 176_400
+const tick = 441
+const pieces = 5513
+const everyone: List<Size> = [cleo, ann, bo, vic]
+const excuse_bo = `{"do": "excuse", "name": "bo"}`
+
+fn hurried(action: Str) -> Text { adding(`"hurry": true`, action) }
+
+fn whole_tango() -> Text { play("tango", 1, 8) }
+
+// Everyone has all of the waltz, at CD quality, and none of the tango.
+fn with_slow_paths() -> Studio {
+  var studio = cd_studio()
+  for member in everyone { studio.join(member) }
+  studio.run_until(20s, it => everyone.all(member => it.player(member).pieces.size == pieces))
+  studio.player(ann).link = Link { pieces_per_second: 113 }  // 1 megabit a second
+  studio.player(vic).link = Link { pieces_per_second: 34 }
+  studio.run(1s)
+  studio
+}
+
+fn expect_waiting_for_ann(studio: Studio) {
+  expect studio.player(cleo).cue?.play is none
+  expect row_of(studio, ann).status == :too_slow and holding_up(studio) == ["ann"]
+}
+
+// The tango was called ten seconds ago, with no hurry.
+fn kept_waiting() -> Studio {
+  var studio = with_slow_paths()
+  studio.command(whole_tango())
+  studio.run(10s)
+  expect_waiting_for_ann(studio)
+  studio
+}
+
+// The first music starts within two seconds of this command, with Ann in.
+fn expect_prompt_start(edit studio: Studio, action: Str) {
+  called = studio.now
+  studio.command(action)
+  cue = await_start(edit studio, 1)
+  expect 1us * cue.zero - called <= 2s
+  studio.run_until(2s, it => it.now >= 1us * cue.zero)
+  expect told(studio, ann).enter == 0
+}
+
+test "a hurried call starts with the slow dancer in, and plays on when she runs out" {
+  var studio = kept_waiting()
+  expect_prompt_start(edit studio, hurried(whole_tango()))
+  for member in [cleo, ann, bo] {
+    expect told(studio, member).enter == 0 and told(studio, member).stop == 1_411_200
+  }
+
+  expect told(studio, vic).enter != 0
+  studio.run(33s)
+  for member in [cleo, bo] { expect studio.player(member).heard.size == 3200 }
+  player = studio.player(ann)
+  expect player.heard[0].1 <= tick and player.heard[800].0 - player.heard[0].0 == 8s
+  expect is_in_step(player, studio.player(bo), 8 * eight) and row_of(studio, ann).required
+}
+
+test "hurried music that stops by itself waits as long as the dancer needs to start again" {
+  var studio = kept_waiting()
+  studio.command(excuse_bo)
+  expect_prompt_start(edit studio, hurried(whole_tango()))
+  studio.run_until(30s, it => it.player(ann).cue?.play is none)
+  (_, reached) = studio.player(ann).heard.last() else panic("she was in")
+  top = reached.round_down(eight)
+  studio.player(ann).heard.clear()
+  expect await_start(edit studio, 2).enter == top
+  studio.run(40s)
+  expect entrances(studio.player(ann))[..] is [first] and top <= first <= top + tick
+  expect studio.player(ann).heard.size == (8 * eight - top) / tick
+}
+
+fn held_up_by_an_older_device() -> Studio {
+  var studio = kept_waiting()
+  studio.join(bo, speeds: none)
+  studio.run_until(20s, it => it.player(bo).pieces.size == pieces)
+  studio.command(hurried(adding(`"speed": 120`, whole_tango())))
+  studio.run(1s)
+  expect studio.player(cleo).cue?.play is none and holding_up(studio) == ["bo"]
+  expect row_of(studio, bo).status == :full_speed_only and row_of(studio, ann).status == :too_slow
+  studio
+}
+
+test "a device that can't change speed holds up a hurried call, which is still hurried afterward" {
+  var studio = held_up_by_an_older_device()
+  expect_prompt_start(edit studio, excuse_bo)
+  studio.run(5s)
+  expect told(studio, ann).speed == 120 and studio.player(bo).heard.is_empty()
+}
+
+test "a pause or another call ends the hurry of a call that's waiting" {
+  var studio = held_up_by_an_older_device()
+  call = adding(`"speed": 120`, whole_tango())
+  actions: List<Text> = each([pause, excuse_bo, resume], [call, excuse_bo])
+  for action in actions { studio.command(action) }
+  studio.run(2s)
+  expect_waiting_for_ann(studio)
+}
+
+test "a call whose `hurry` is false goes on waiting, and the slow dancer hears all of it" {
+  var studio = kept_waiting()
+  first_called = studio.now - 10s
+  studio.command(adding(`"hurry": false`, whole_tango()))
+  cue = await_start(edit studio, 1)
+  expect 26s <= 1us * cue.zero - first_called <= 28s
+  studio.run(38s)
+  expect studio.player(ann).heard.size == 3200
+}
+
+// Eight 1 of the waltz, which everyone has.
+fn building_loop() -> Text {
+  adding(`"speed": 50, "build": {"by": 30, "to": 100}`, play("waltz", 1, 1, loops: true))
+}
+
+test "hurrying music that everyone has changes nothing that's sent" {
+  var plain = with_slow_paths()
+  var hasty = copy plain
+  plain.command(building_loop())
+  hasty.command(hurried(building_loop()))
+  plain.run(20s)
+  hasty.run(20s)
+  expect told(hasty, ann).speed == 50 and told(hasty, ann).enter == 0
+  for member in everyone {
+    expect hasty.player(member).received == plain.player(member).received
+  }
+}
+
+test "a hurried call waits for the opening, and no longer" {
+  var studio = with_slow_paths()
+  studio.command(hurried(whole_tango()))
+  studio.run(3s)
+  expect row_of(studio, ann).status == :lacks_opening and holding_up(studio) == ["ann"]
+  studio.run_until(5s, it => it.player(ann).has(eight / 256))
+  expect studio.player(ann).last_sent?.play is none
+  studio.run(300ms)
+  expect told(studio, ann).enter == 0
+}
+
+test "a dancer who is absent, silent or setting her clock holds up a hurried call" {
+  var studio = studio_with([cleo, ann])
+  studio.command(hurried(play("waltz", 1, 2)))
+  studio.run(3s)
+  expect row_of(studio, bo).status == :absent and holding_up(studio) == ["bo"]
+  studio.join(bo, dead)
+  studio.run(1s)
+  expect row_of(studio, bo).status == :setting_clock and holding_up(studio) == ["bo"]
+  studio.run(2s)
+  expect row_of(studio, bo).status == :silent and holding_up(studio) == ["bo"]
+  expect studio.player(ann).heard.is_empty()
+}
+
+test "a hurried count-in leaves out even a short head start" {
+  var plain = kept_waiting()
+  plain.command(pause)
+  plain.run_until(20s, it => it.now.ms() % 500 == 0 and row_of(it, ann).status is :ready)
+  var hasty = copy plain
+  called = plain.now
+  plain.command(whole_tango())
+  expect 1us * await_start(edit plain, 1).zero - called > 3s
+  expect_prompt_start(edit hasty, hurried(whole_tango()))
+}
+
+test "a slow dancer is hurried in only if she's required while there's time to tell her" {
+  var studio = kept_waiting()
+  studio.command(`{"do": "excuse", "name": "ann"}`)
+  studio.command(hurried(whole_tango()))
+  _ = await_start(edit studio, 1)
+  (delay, is_in_time) = each((200ms, true), (700ms, false))
+  studio.run(delay)
+  expect told(studio, ann).enter is none
+  studio.command(`{"do": "require", "name": "ann"}`)
+  studio.run(33s)
+  expect entrances(studio.player(ann)).first() is some(first) and (first <= tick) == is_in_time
+}
