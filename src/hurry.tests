@@ -65,6 +65,22 @@ test "a hurried call starts with the slow dancer in, and plays on when she runs 
   expect is_in_step(player, studio.player(bo), 8 * eight) and row_of(studio, ann).required
 }
 
+// A megabit is 110 to 116 pieces a second, depending on whether headers and cues are counted.
+test "a hurried dancer who runs out comes back in step, though the forecast gives up on her" {
+  set_time_limit(120s)
+  var studio = with_slow_paths()
+  studio.player(ann).link.pieces_per_second = each(110, 113, 116)
+  studio.run(each(0s, 6s, 12s))  // Her path rests at a different point in each.
+  studio.command(whole_tango())
+  studio.run(10s)
+  expect_prompt_start(edit studio, hurried(whole_tango()))
+  studio.run(33s)
+  player = studio.player(ann)
+  expect entrances(player)[..] is [_, again] and again > 2 * eight and again % eight <= tick
+  expect player.heard.last() is some((_, last)) and last >= 8 * eight - tick
+  expect player.starved == 0 and is_in_step(player, studio.player(bo), 8 * eight)
+}
+
 test "hurried music that stops by itself waits as long as the dancer needs to start again" {
   var studio = kept_waiting()
   studio.command(excuse_bo)

@@ -213,3 +213,20 @@ pub fn Stage.needed(self, seat: Seat, now: Duration) -> List<Span> {
   playback = @playback else return []
   playback.call.passage.lap_from(seat.next_position(playback, now) else playback.position_at(now))
 }
+
+// A dancer who was hurried in can run out so late that the forecast, which is cautious, finds her
+// no phrase. She can't catch what's playing, but may still get the last phrase in time. So this
+// returns its frames, to be sent ahead of the others that she needs.
+pub fn Stage.last_chance(self, seat: Seat, now: Duration) -> List<Span> {
+  claim every piece: audio.Piece {
+    if any_touches(result, piece) { @needs(seat, piece, now) }
+  }
+
+  claim result.is_empty() or @playback?.call.is_hurried == true
+
+  playback = @playback else return []
+  Call { passage, is_hurried, .. } = playback.call
+  if not is_hurried or passage.loops or seat is not :out or @plan is not :nothing { return [] }
+  last = passage.phrase_around(passage.length() - 1)
+  if playback.position_at(now) < last { passage.lap_from(last) } else { [] }
+}

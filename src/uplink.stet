@@ -23,7 +23,11 @@ fn Tier.wanted(self, member: Member, demand: Demand) -> List<Span> {
   if (self is :viewers) != (member.role is :viewer) { return [] }
   seat = member.device?.seat else return []
   match self {
-    :required => if member.is_required { stage.needed(seat, now) } else { [] }
+    :required => if member.is_required {
+      stage.last_chance(seat, now) + stage.needed(seat, now)
+    } else {
+      []
+    }
     :company => if member.is_required { [] } else { stage.needed(seat, now) }
     :stocking_up => [whole_track]
     :viewers => stage.needed(seat, now) + [whole_track]
