@@ -29,7 +29,7 @@ pub data Play {
 pub Play is Json { null_is_none = false }
 
 // Without a speed, the call goes on at the pace that it had.
-pub data Resume { speed: Percent? }
+pub data Resume { speed: Percent?, hurry: Bool = false }
 
 pub Resume is Json { null_is_none = false }
 

@@ -1,5 +1,6 @@
 // Starts that don't wait for a slow connection.
 import ./board { holding_up, row_of }
+import ./commands { Refusal }
 import ./studio {
   Link, Studio, adding, ann, await_start, bo, cd_studio, cleo, dead, entrances, is_in_step, pause,
   play, resume, studio_with, told, vic,
@@ -81,6 +82,20 @@ test "a hurried dancer who runs out comes back in step, though the forecast give
   expect player.starved == 0 and is_in_step(player, studio.player(bo), 8 * eight)
 }
 
+test "a resume can be hurried, and the next one waits again" {
+  var studio = kept_waiting()
+  studio.command(pause)
+  (action, speed) = each((copy resume, 100), (adding(`"speed": 110`, resume), 110))
+  expect_prompt_start(edit studio, hurried(action))
+  expect (told(studio, ann).speed else 100) == speed
+  studio.run(1s)
+  studio.command(pause)
+  studio.run_until(1s, it => it.player(cleo).cue?.play is none)
+  studio.command(resume)
+  studio.run(2s)
+  expect_waiting_for_ann(studio)
+}
+
 test "hurried music that stops by itself waits as long as the dancer needs to start again" {
   var studio = kept_waiting()
   studio.command(excuse_bo)
@@ -147,6 +162,27 @@ test "hurrying music that everyone has changes nothing that's sent" {
   expect told(hasty, ann).speed == 50 and told(hasty, ann).enter == 0
   for member in everyone {
     expect hasty.player(member).received == plain.player(member).received
+  }
+}
+
+test "a hurry that isn't allowed is refused, and the loop plays on" {
+  var studio = with_slow_paths()
+  studio.command(hurried(building_loop()))
+  cue = await_start(edit studio, 1)
+  var attempts: List<(Size, Text, Refusal)> = [
+    (ann, hurried(whole_tango()), :not_allowed),
+    (cleo, hurried(resume), :nothing_paused),
+  ]
+  for value in ["1", `"yes"`, `"true"`, "null"] {
+    for action in [whole_tango(), resume] {
+      attempts.push((cleo, adding("\"hurry\": {value}", action), :invalid))
+    }
+  }
+
+  for (sender, action, refusal) in attempts {
+    studio.command(action, from: sender)
+    studio.run(500ms)
+    expect studio.player(sender).cue?.answer?.refusal == refusal and told(studio, ann) == cue
   }
 }
 

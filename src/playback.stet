@@ -9,7 +9,7 @@ import ./readiness { common_start, has_confirmed_opening }
 pub data Call { passage: Passage, opens: Position, is_hurried: Bool = false }
   where opens < passage.length(), passage.starts_phrase(opens)
 
-// It's the same call, except that a speed, if there's one, takes the place of its speed and build.
+// It's the same music, except that a speed, if there's one, takes the place of its speed and build.
 pub spec fn Call.resumes(self, held: Call, speed: Percent?) -> Bool {
   pace = if speed is some(it) { Pace { speed: it, build: none } } else { held.passage.pace }
   @opens == held.opens and @passage.differs_only_in_pace(held.passage) and @passage.pace == pace

@@ -335,7 +335,7 @@ fn Rehearsal.obey(edit self, role: Role, command: Command, now: Duration) fails 
   match action_of(command) else fail :invalid {
     :play(play) => @stage.play(play.call(@tracks), @members, now)
     :pause => @stage.pause(@members, now)
-    :resume(resume) => @stage.resume(resume.speed)
+    :resume(resume) => @stage.resume(resume.speed, resume.hurry)
     :wait_for(who) => @set_required(who.name, true)
     :excuse(who) => @set_required(who.name, false)
   }

@@ -56,6 +56,7 @@ spec fn has_followed(
     :resume(resume) => before.plan is :paused(held)
       and after.plan is :waiting(call)
       and call.resumes(held, resume.speed)
+      and call.is_hurried == resume.hurry
     :wait_for(_) | :excuse(_) => after == before
   }
 }

@@ -87,16 +87,19 @@ pub fn Stage.pause(edit self, members: [Member], now: Duration) {
   @plan = :paused(held)
 }
 
-pub fn Stage.resume(edit self, speed: Percent?) fails Refusal {
+pub fn Stage.resume(edit self, speed: Percent?, is_hurried: Bool) fails Refusal {
   claim if old @plan is :paused(call) {
-    succeeds and @plan is :waiting(next) and next.resumes(call, speed)
+    succeeds
+      and @plan is :waiting(next)
+      and next.resumes(call, speed)
+      and next.is_hurried == is_hurried
   } else {
     fails and self == old self
   }
 
   :paused(call) = @plan else fail :nothing_paused
   pace = if speed is some(it) { Pace { speed: it } } else { call.passage.pace }
-  @plan = :waiting(Call { ..call, passage: call.passage.at_pace(pace) })
+  @plan = :waiting(Call { ..call, passage: call.passage.at_pace(pace), is_hurried })
 }
 
 // Stops everyone together, as soon as those who are required can all have heard. Returns the call
