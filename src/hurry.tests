@@ -2,8 +2,8 @@
 import ./board { holding_up, row_of }
 import ./commands { Refusal }
 import ./studio {
-  Link, Studio, adding, ann, await_start, bo, cd_studio, cleo, dead, entrances, is_in_step, pause,
-  play, resume, studio_with, told, vic,
+  Link, Studio, adding, ann, await_start, bo, cd_studio, cleo, dead, entrances, hurried, is_in_step,
+  pause, play, resume, studio_with, told, vic,
 }
 
 const eight = 176_400
@@ -11,8 +11,6 @@ const tick = 441
 const pieces = 5513
 const everyone: List<Size> = [cleo, ann, bo, vic]
 const excuse_bo = `{"do": "excuse", "name": "bo"}`
-
-fn hurried(action: Str) -> Text { adding(`"hurry": true`, action) }
 
 fn whole_tango() -> Text { play("tango", 1, 8) }
 

@@ -1,7 +1,8 @@
 // Generated rehearsals, in which paths come and go while the choreographer keeps calling.
 import ./pace { Percent }
 import ./studio {
-  Link, Practice, Studio, adding, ann, bo, cleo, dead, paced, pause, play, resume, studio_with, vic,
+  Link, Practice, Studio, adding, ann, bo, cleo, dead, hurried, paced, pause, play, resume,
+  studio_with, vic,
 }
 
 type Weather = clear | far | narrow | lossy | down
@@ -21,10 +22,10 @@ type Eight = Int where 1 <= it <= 3
 type Track = waltz | tango
 
 type Event =
-  | call(Track, Eight, Eight, loops: Bool, practice: Practice?)
+  | call(Track, Eight, Eight, loops: Bool, practice: Practice?, hurry: Bool)
   | pause
-  | resume
-  | resume_at(Percent)
+  | resume(hurry: Bool)
+  | resume_at(Percent, hurry: Bool)
   | weather(Who, Weather)
   | restart(Who, Weather)
   | lull
@@ -33,11 +34,11 @@ type Events = List<Event> where it.size <= 10
 
 fn Event.apply(self, edit studio: Studio, seed: u64) {
   match self {
-    :call(track, a, b, loops, practice) =>
-      studio.command(paced(practice, play(track.name, min(a, b), max(a, b), loops)))
+    :call(track, a, b, loops, practice, hurry) =>
+      studio.command(hurried(paced(practice, play(track.name, min(a, b), max(a, b), loops)), hurry))
     :pause => studio.command(pause)
-    :resume => studio.command(resume)
-    :resume_at(speed) => studio.command(adding("\"speed\": {speed}", resume))
+    :resume(hurry) => studio.command(hurried(resume, hurry))
+    :resume_at(speed, hurry) => studio.command(hurried(adding("\"speed\": {speed}", resume), hurry))
     :weather(who, weather) => studio.player(who).link = weather.link()
     :restart(who, weather) => studio.join(who, weather.link(), seed)
     :lull => {}

@@ -351,6 +351,10 @@ pub fn play(track: Str, from: Int, to: Int, loops: Bool = false) -> Text {
 // Adds fields, such as `"speed": 80`, to an action.
 pub fn adding(fields: Str, action: Str) -> Text { "\{{fields}, {action.trim_prefix("\{")}" }
 
+pub fn hurried(action: Str, hurry: Bool = true) -> Text {
+  if hurry { adding(`"hurry": true`, action) } else { action }
+}
+
 // A pace for a test to draw. It builds from the lower speed to the higher, if the call loops.
 pub data Practice { speeds: (Percent, Percent), by: Rise }
 
