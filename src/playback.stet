@@ -82,12 +82,14 @@ pub fn Playback.next_phrase(self, time: Duration) -> Position? {
   if @stop is some(stop) and stop.position <= phrase { none } else { phrase }
 }
 
-// The call opens at the latest phrase to have started by this time, and at that lap's speed.
+// The call opens at the latest phrase to have started by this time, and at that lap's speed. It
+// isn't hurried, even if this playback was.
 pub spec fn Playback.is_resumed_by(self, call: Call, time: Duration) -> Bool {
   reached = @position_at(time) % @call.passage.length()
   lap = @position_at(time) / @call.passage.length()
   call.passage.differs_only_in_pace(@call.passage)
     and call.passage.pace.continues(@call.passage.pace, lap)
+    and not call.is_hurried
     and call.opens <= reached
     and every at in call.opens..reached + 1 {
       call.passage.is_phrase_start(at) == (at == call.opens)

@@ -75,6 +75,27 @@ fn count_in_for(device: Device) -> Duration { count_in + device.clock.round_trip
 // Returns how long a call waits for a required member's device, or none if that holds it up. Even a
 // hurried call waits for the opening.
 pub fn wait_for(device: Device?, call: Call, now: Duration) -> Duration? {
+  // A call that isn't hurried waits until the device is ready, and gives it all of its head start.
+  claim if not call.is_hurried {
+    match readiness_of(device, call.passage, call.opens, now) {
+      :ready(wait) => result == wait
+      else => result is none
+    }
+  }
+
+  // A connection's speed has no part in a hurried one.
+  claim if call.is_hurried {
+    if device is some(it)
+        and not it.clock.is_silent(now)
+        and it.clock.estimate() is not none
+        and it.can_follow(call.passage.pace)
+        and can_play_for(it.holdings, call.passage, call.opens, 4s) {
+      result == 1s + it.clock.round_trip * 2
+    } else {
+      result is none
+    }
+  }
+
   match readiness_of(device, call.passage, call.opens, now) {
     :ready(_) | :too_slow(_) if call.is_hurried => count_in_for(try device)
     :ready(wait) => wait
@@ -115,6 +136,14 @@ pub fn common_start(members: [Member], call: Call, now: Duration) -> Duration? {
   }
 
   longest
+}
+
+// Whenever a call could start, the same call could start as soon if it were hurried.
+pub proof fn hurrying_never_delays_a_start(members: [Member], call: Call, now: Duration) {
+  claim if common_start(members, call, now) is some(wait) {
+    common_start(members, Call { ..call, is_hurried: true }, now) is some(hurried)
+      and hurried <= wait
+  }
 }
 
 pub spec fn differ_only_in_viewers(members: [Member], others: [Member]) -> Bool {

@@ -376,8 +376,8 @@ pub fn Rehearsal.tick(edit self, now: Duration) -> List<Outgoing> {
     @stage == old @stage
   }
 
-  // Nobody else delays dancers who are answering and have the passage. It starts at the next cue,
-  // with a count-in that only their own round trips lengthen.
+  // Nobody else delays dancers who are answering and have the passage, or just its opening if it's
+  // hurried. It starts at the next cue, with a count-in that only their own round trips lengthen.
   claim if now >= old @next_cue
       and (old @stage).is_silent_by(now)
       and old @stage.plan is :waiting(call)

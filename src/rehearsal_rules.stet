@@ -155,7 +155,8 @@ spec fn is_all_set(member: Member, call: Call, now: Duration) -> Bool {
     and not device.clock.is_silent(now)
     and device.clock.estimate() is not none
     and device.can_follow(call.passage.pace)
-    and has_all_of(device.holdings, call.passage)
+    and (has_all_of(device.holdings, call.passage)
+      or (call.is_hurried and has_confirmed_opening(member, call.passage, call.opens)))
 }
 
 spec fn can_play_on(member: Member, playback: Playback, now: Duration) -> Bool {

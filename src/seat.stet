@@ -1,5 +1,6 @@
 // Where in a playback each device comes in. One that's about to run out of music sits out, and
 // comes back at the first phrase that it can keep up from.
+import ./audio { Frame }
 import ./device { Device }
 import ./forecast { can_play_for, has_all_of, has_opening, has_stretch, head_start }
 import ./holdings { Holdings }
@@ -85,9 +86,21 @@ spec fn has_half_second(holdings: Holdings, playback: Playback, enter: Int, now:
 
 // Each piece of the next half second has been confirmed, or at least sent.
 fn may_have_reserve(device: Device, playback: Playback, now: Duration) -> Bool {
+  claim result == may_have_half_second(device, playback, now)
+
   passage = playback.call.passage
   start = playback.position_at(now)
   [head, tail] = passage.spans(start, passage.frames_in(start, reserve))
+
+  // The spans ask for nothing extra, since each of their frames plays in the half second.
+  prove every frame: Frame {
+    if may_have_half_second(device, playback, now) and (head.has(frame) or tail.has(frame)) {
+      device.may_have_frame(frame)
+    }
+  } by {
+    prove device.may_have_frame(passage.frame_at(passage.next_playing(frame, start)))
+  }
+
   device.may_have(head) and device.may_have(tail)
 }
 
@@ -110,6 +123,12 @@ pub fn next_seat(device: Device, is_required: Bool, playback: Playback, now: Dur
   claim if result.entry_in(playback) is some(enter) and device.seat.entry_in(playback) != enter {
     may_enter(device.holdings, playback.call.passage, enter)
       and is_soon(enter, device, playback, now)
+  }
+
+  // The forecast says that they can keep up, unless they're required and it's a hurried start.
+  claim if result.entry_in(playback) is some(enter) and device.seat.entry_in(playback) != enter {
+    (is_required and playback.call.is_hurried and enter == playback.call.opens)
+      or can_sustain(device, playback, enter, now)
   }
 
   // Whoever is in and has the music stays in, however long they've been silent.
@@ -246,6 +265,7 @@ fn soonest_phrase(device: Device, playback: Playback, now: Duration) -> Position
 // all at once, so the search can miss a phrase that would do, until that's the soonest.
 fn first_sustainable_phrase(device: Device, playback: Playback, now: Duration) -> Position? {
   claim if result is some(phrase) { playback.call.passage.is_phrase_start(phrase) }
+  claim if result is some(phrase) { can_sustain(device, playback, phrase, now) }
   claim if can_open(device, false, playback, now) { result == playback.call.opens }
 
   passage = playback.call.passage

@@ -21,6 +21,9 @@ pub type Stage {
     playback.call.passage.track == @track and playback.number < @next_number
   }
 
+  // No hurry outlasts a pause.
+  claim if @plan is :paused(call) { not call.is_hurried }
+
   // Only a review starts anything.
   claim every method except [review] {
     @playback?.call == old @playback?.call and @playback?.zero == old @playback?.zero
