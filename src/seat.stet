@@ -97,8 +97,6 @@ fn may_have_reserve(device: Device, playback: Playback, now: Duration) -> Bool {
     if may_have_half_second(device, playback, now) and (head.has(frame) or tail.has(frame)) {
       device.may_have_frame(frame)
     }
-  } by {
-    prove device.may_have_frame(passage.frame_at(passage.next_playing(frame, start)))
   }
 
   device.may_have(head) and device.may_have(tail)
