@@ -27,6 +27,7 @@ These hold at every speed, and throughout a build. All seconds, here and below, 
 ## Other rules
 - A start has a count-in of one second and two of the farthest required dancer's round trips. Unless it's hurried, it's up to five seconds if someone needs a head start, and a call waits unannounced while anyone needs more.
 - Someone who becomes required, or comes back, during a hurried count-in also enters at its first frame, if she has the opening, has no later entry and can be told in time.
+- In hurried music that doesn't loop, a required dancer who is out, with no phrase that she's expected to keep up from, is sent the last phrase first. She comes in there if it arrives in time.
 - A `resume` can't hurry a call that's already waiting: it's refused as `nothing_paused`. Call it again, or pause first.
 - The board's `wait_ms` is the head start that someone would need to hear it all, even in a hurried call.
 - A connection is counted on for 80% of its measured speed, and each piece should be confirmed a second before it plays. A lossy one gets no longer a head start: the company doesn't wait for it, and if she runs out she rejoins at a phrase.

@@ -139,6 +139,10 @@ A `resume` starts at the speed that the cut-off phrase had, and builds on from t
 
     {"do":"resume","speed":60}
 
+A `play` or a `resume` may have `"hurry":true`. `false` is the same as leaving it out, and any other value, even `null`, is `invalid`. A hurried call gives nobody a head start, and doesn't wait for someone who is `too_slow`. Everyone required is told to enter at its first frame, so it does still wait for one who `lacks_opening`. The hurry is for that one start, and a pause or another call ends it. Cues don't mention it.
+
+    {"do":"resume","hurry":true}
+
 The refusals are `not_allowed`, `invalid`, `no_such_track`, `no_such_counts`, `nothing_paused`, `no_such_person` and `is_viewer`.
 
 ## The board
@@ -147,7 +151,7 @@ Twice a second, a choreographer is sent a row for each person, four to a page. T
     {"type":"board","stamp":5200000,"activity":"waiting","page":1,"pages":1,"rows":[
       {"name":"bo","required":true,"status":"too_slow","holding_up":true,"percent":24,"wait_ms":17200,"round_trip_ms":140,"clock_error_ms":21}]}
 
-`holding_up` marks those whom the start is waiting for, and `percent` is how much of the passage they've confirmed. Their clock is off by at most `clock_error_ms`.
+`holding_up` marks those whom the start is waiting for, which in a hurried call leaves out those who are `too_slow`. `percent` is how much of the passage they've confirmed. Their clock is off by at most `clock_error_ms`.
 
 | `status` | What it means |
 |-|-|

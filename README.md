@@ -44,6 +44,17 @@ Devices stretch the sound themselves, so nothing is sent again. One that hasn't 
 
 A slow connection waits less for slow music. In simulation, 32 seconds at CD quality over 1.2 megabits a second starts after about 4 seconds at 50, 19 at 100 and 22 at 120.
 
+## Hurrying a start
+To get going without waiting for a slow connection, add `"hurry":true` to a `play` or a `resume`:
+
+    {"do":"play","track":"waltz","from":{"eight":1},"to":{"eight":8},"hurry":true}
+
+Nobody gets a head start. Every required dancer enters at the first frame, and one who then runs out sits out, and rejoins at a later phrase if she can. To hurry a call that's already waiting, make it again with `hurry`.
+
+It still waits until each required dancer has the first four seconds, and for one who is absent, silent, setting her clock or unable to play at its speed. The board marks just those as holding up. In simulation, 32 seconds of new music at CD quality over 1 megabit a second starts after about 27 seconds, or 8 if it's hurried. Once she has the opening, a hurried call starts within 2.
+
+A hurry is for that one start, and a pause or another call ends it. So a plain `resume` waits as usual, and so does music that starts again by itself.
+
 ## Changing devices
 If a person has several devices running, the one that she started last stays. The others are told that they were replaced, and fall silent. To go back to one, she restarts it. If her current device doesn't answer for 35 seconds (30 if it has no `instance`), it's forgotten, and a replaced one that's still trying gets in.
 
@@ -57,10 +68,11 @@ If a person has several devices running, the one that she started last stays. Th
 Each proof is about one request or one tick, from any state that the server can be in. Whether a datagram arrives, and what a device then plays, is beyond all of them. They hold at every speed and throughout a build, and their seconds are seconds on the clock.
 
 - **Cues.** At each round of cues, every connected device gets one. They all have the same track, passage, speed, build, start and stop, and each has that device's own entry, clock offset and answer. A piece has the samples that its number says. Only a choreographer is sent the board.
-- **Starts.** Only a call that was waiting starts, and only when every required dancer's device has confirmed the first four seconds. Each of them is then told to enter at its first frame. It's no sooner than the forecast says that each can keep up, and a device that's answering, with its clock set and the whole passage, never makes a call wait if it can play at the call's speed. If every required one is like that, the call is announced at the first cue at which nothing is playing. That the forecast is right is only tested, on paths that lose nothing.
+- **Starts.** Only a call that was waiting starts, and only when every required dancer's device has confirmed the first four seconds. Each of them is then told to enter at its first frame. Unless it's hurried, it's no sooner than the forecast says that each can keep up. A device that's answering, with its clock set and the whole passage, never makes a call wait if it can play at the call's speed. If every required one is like that, the call is announced at the first cue at which nothing is playing. That the forecast is right is only tested, on paths that lose nothing.
 - **Stops.** With no command, music stops early only when someone is required and every required dancer is out. It then waits to start again from the top of that phrase. At a cue, a device loses its entry just when it hasn't confirmed the next half second. It's out just when it has answered such a cue, or that half second has a piece that's neither confirmed nor on record as sent. A change of track empties that record. The rest of keeping it is only tested. A pause or a new call stops the music within 3.4 seconds, and after a pause nothing starts without another command.
 - **Loops.** Every lap has the same frames, and the time of any position is right to a microsecond, or in a build to 71, however many laps have gone by. Once a start is decided, its boundaries, its speeds and its time never move.
 - **Speeds.** A call has just the speed and build that it names, and the server works out positions by PROTOCOL.md's formula. Four seconds, or half of one, are just the frames that begin in that time, even if it runs into a faster lap. Music that's paused, or stops by itself, is held at the speed of the cut-off phrase, with the rest of its build. A `resume` with a speed has that, and no build. A device whose join didn't have `"speeds":true` is never told to enter a `play` that has either field. It's never ready for such a call, and counts as out of it. Which values are refused, that the board shows such a device as `full_speed_only`, and that head starts and rejoins suit the speed are only tested.
+- **Hurrying.** A call is hurried just when its `play` or `resume` says so, and has the same counts, speed and build either way. It stays hurried while it waits. A paused call never is, and nor is music that starts again by itself. A hurried call is announced at the first cue at which nothing is playing and every required dancer's device is answering, has its clock set, can play at its speed and has confirmed the first four seconds. The count-in is then a second and two of the farthest one's round trips, and each is told to enter at the first frame. Whenever a plain call could be announced, a hurried one could too, with no longer a count-in. At a cue, nobody is given an entry that the forecast says she can't keep up from, except a required dancer at the first frame of a hurried call. Which values are refused, the board's statuses, and that a hurried dancer who runs out gets back in are only tested.
 - **Viewers.** A viewer can't be required, and the state of a viewer's device has no effect on when a start is picked, how soon a pause falls or whether the music stops.
 - **The uplink.** A tick sends no more pieces than the uplink allows. The passage goes first to those who are required, and then to the rest of the company. The rest of the track comes next, and viewers last. Each of these gets all that its devices' paths have room for, unless it and those before it have filled the uplink. How much room a path is given, even shares among equals, and that viewers cost the dancers nothing in later ticks or in processor time, are only tested.
 - **Confirmations.** One adds exactly the pieces that it lists, for its sender alone, and only if it names the track that's being rehearsed. At a change of track, everyone starts with none.
@@ -74,4 +86,4 @@ Each proof is about one request or one tick, from any state that the server can 
 - **Crashes.** No index or arithmetic in this program's own code can fail, except that a counter could overflow after 2^63 steps. A few assumptions, each written as a `panic`, are checked as it runs, and one that failed would end the server. That no request can break one is only tested.
 
 ## What's only tested
-Besides those named above: that the main loop ticks on time and sends what each tick returns, JSON's field names, resending, the board (except that a row is proved to say rightly who is holding up a start, and who is playing), and reading files. The tests run simulated devices on slow, lossy and dead paths, and compare what each would hear. One checks that the dancers get the very same datagrams whatever happens to a viewer, and another has a dancer or a viewer send requests that no real device would. The scripts in test/ run the built server through outages, changes of device and a build, and with 100 devices and an hour-long track, on one machine, and time what a confirmation can cost it. It hasn't been tried over real home connections, or with a device that really stretches sound.
+Besides those named above: that the main loop ticks on time and sends what each tick returns, JSON's field names, resending, the board (except that a row is proved to say rightly who is holding up a start, and who is playing), and reading files. The tests run simulated devices on slow, lossy and dead paths, and compare what each would hear. One checks that the dancers get the very same datagrams whatever happens to a viewer, and another has a dancer or a viewer send requests that no real device would. The scripts in test/ run the built server through outages, changes of device, a build and a hurried start, and with 100 devices and an hour-long track, on one machine, and time what a confirmation can cost it. It hasn't been tried over real home connections, or with a device that really stretches sound.

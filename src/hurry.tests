@@ -186,6 +186,7 @@ test "a hurry that isn't allowed is refused, and the loop plays on" {
 
 test "a hurried call waits for the opening, and no longer" {
   var studio = with_slow_paths()
+  called = studio.now
   studio.command(hurried(whole_tango()))
   studio.run(3s)
   expect row_of(studio, ann).status == :lacks_opening and holding_up(studio) == ["ann"]
@@ -193,6 +194,9 @@ test "a hurried call waits for the opening, and no longer" {
   expect studio.player(ann).last_sent?.play is none
   studio.run(300ms)
   expect told(studio, ann).enter == 0
+
+  // The opening alone takes over six seconds to send, and then there's the count-in.
+  expect 7.5s <= 1us * told(studio, ann).zero - called < 8.5s
 }
 
 test "a dancer who is absent, silent or setting her clock holds up a hurried call" {
