@@ -65,25 +65,90 @@ If a person has several devices running, the one that she started last stays. Th
 - A lost datagram that's replayed soon enough counts as a slow one. For an echo that's three seconds from its cue, so a dancer can look present for five seconds of an outage instead of two, and a call can start without her. For a new device's join it's ten seconds, and it replaces her old device, which stays out until she restarts it or the new one is forgotten.
 
 ## What's proved
-Each proof is about one request or one tick, from any state that the server can be in. Whether a datagram arrives, and what a device then plays, is beyond all of them. They hold at every speed and throughout a build, and their seconds are seconds on the clock.
+A *cue* tells a device what to play, ten times a second, and its *entry* is where that device comes in. The device answers with an *echo*, and *confirms* each *piece* of music that it gets. The *forecast* is the server's guess at how long a head start a connection needs. PROTOCOL.md has the other terms.
 
-- **Cues.** At each round of cues, every connected device gets one. They all have the same track, passage, speed, build, start and stop, and each has that device's own entry, clock offset and answer. A piece has the samples that its number says. Only a choreographer is sent the board.
-- **Starts.** Only a call that was waiting starts, and only when every required dancer's device has confirmed the first four seconds. Each of them is then told to enter at its first frame. Unless it's hurried, it's no sooner than the forecast says that each can keep up. A device that's answering, with its clock set and the whole passage, never makes a call wait if it can play at the call's speed. If every required one is like that, the call is announced at the first cue at which nothing is playing. That the forecast is right is only tested, on paths that lose nothing.
-- **Stops.** With no command, music stops early only when someone is required and every required dancer is out. It then waits to start again from the top of that phrase. At a cue, a device loses its entry just when it hasn't confirmed the next half second. It's out just when it has answered such a cue, or that half second has a piece that's neither confirmed nor on record as sent. A change of track empties that record. The rest of keeping it is only tested. A pause or a new call stops the music within 3.4 seconds, and after a pause nothing starts without another command.
-- **Loops.** Every lap has the same frames, and the time of any position is right to a microsecond, or in a build to 71, however many laps have gone by. Once a start is decided, its boundaries, its speeds and its time never move.
-- **Speeds.** A call has just the speed and build that it names, and the server works out positions by PROTOCOL.md's formula. Four seconds, or half of one, are just the frames that begin in that time, even if it runs into a faster lap. Music that's paused, or stops by itself, is held at the speed of the cut-off phrase, with the rest of its build. A `resume` with a speed has that, and no build. A device whose join didn't have `"speeds":true` is never told to enter a `play` that has either field. It's never ready for such a call, and counts as out of it. Which values are refused, that the board shows such a device as `full_speed_only`, and that head starts and rejoins suit the speed are only tested.
-- **Hurrying.** A call is hurried just when its `play` or `resume` says so, and has the same counts, speed and build either way. It stays hurried while it waits. A paused call never is, and nor is music that starts again by itself. A hurried call is announced at the first cue at which nothing is playing and every required dancer's device is answering, has its clock set, can play at its speed and has confirmed the first four seconds. The count-in is then a second and two of the farthest one's round trips, and each is told to enter at the first frame. Whenever a plain call could be announced, a hurried one could too, with no longer a count-in. At a cue, nobody is given an entry that the forecast says she can't keep up from, except a required dancer at the first frame of a hurried call. Which values are refused, the board's statuses, and that a hurried dancer who runs out gets back in are only tested.
-- **Viewers.** A viewer can't be required, and the state of a viewer's device has no effect on when a start is picked, how soon a pause falls or whether the music stops.
-- **The uplink.** A tick sends no more pieces than the uplink allows. The passage goes first to those who are required, and then to the rest of the company. The rest of the track comes next, and viewers last. Each of these gets all that its devices' paths have room for, unless it and those before it have filled the uplink. How much room a path is given, even shares among equals, and that viewers cost the dancers nothing in later ticks or in processor time, are only tested.
-- **Confirmations.** One adds exactly the pieces that it lists, for its sender alone, and only if it names the track that's being rehearsed. At a change of track, everyone starts with none.
-- **Rejoining.** A device is only told to enter at the top of a phrase whose first four seconds it has confirmed. A new entry is at the start, at the next phrase that there's time for, or within five seconds. That it can keep up from there, and that it gets an entry at all, are only tested, and the phrase isn't always the earliest that would do.
-- **Outages.** A device with an `instance` is remembered for 35 seconds after its last echo. If it comes back in that time, and hasn't been replaced, it keeps its pieces, its clock and its last command. One that's in, and has confirmed the whole passage, isn't made to sit out meanwhile, and if it's required the music doesn't stop by itself. When it's back, unless it now says that it can't follow the speed, it keeps the entry that it has been playing to, or still counts as in if it missed the start. Opening a session changes nothing about anyone else. With another `instance`, or none, it starts with no clock, no pieces and no entry. The result, that nobody hears a gap, is only tested.
-- **Replaced devices.** A device goes on record as replaced when another of that person's takes over from it, or is the next that she starts, and in no other way. A join with a ticket is turned away just when its device is on that record and another is her current one, so a freshly started device never is. It then changes nothing, and is answered with a cue that has `replaced` and no `play`. No cue in a member's session has `replaced`. The record keeps the latest eight. That devices then fall silent, or get back in, on time is only tested.
-- **Counts.** A call is read into just the counts that it names, and is refused only if there's no such track, the track lacks them or they're backward. Each count is at the frame nearest to where the tempo map puts it, and a passage runs from the start of its first count to the end of its last. Its phrases start at its top and at each count of one, and nowhere else. Reading the command's JSON is only tested.
-- **Control.** No request changes what plays, or who is required, unless it's a choreographer's. Who is required changes just as her accepted `excuse` or `require` says. A request counts as a member's only if it's signed with their key, and is in their session or is a join that opens one with a ticket. Only a hello that's signed by someone invited is answered. A member's cues and pieces are addressed to their own session, and no key goes into them except through the signature.
-- **Replays.** A hello changes nothing. Nor does a repeat, in its own session, of a join, an echo or a command that was accepted. An echo that comes over three seconds after its cue changes neither what's known of a clock nor who is answering. That a ticket is good only once, at one address and for ten seconds at most, is only tested.
-- **Clocks.** If a clock's true offset was within the known bounds, and has drifted by no more than 100 parts in a million, it's within them after the next echo too. An echo that counts rules out every offset by which it, or its cue, would have arrived before it was sent. The estimate's error covers those bounds. That they get narrow is only tested.
-- **Crashes.** No index or arithmetic in this program's own code can fail, except that a counter could overflow after 2^63 steps. A few assumptions, each written as a `panic`, are checked as it runs, and one that failed would end the server. That no request can break one is only tested.
+The rules hold at every speed and throughout a build, and their seconds are seconds on the clock. They share these gaps:
+- Each proof is about one step of the server, from any state that it can be in. Whether a datagram arrives, and what a device then plays, is beyond all of them.
+- The forecast isn't proved right, so neither is that anyone can keep up. It's only tested, on paths that lose nothing, and it can be wrong after a change from a mono track to a stereo one (see REVIEWS.md).
+- The rules marked † are proved of the code that makes the decision. That the running server always asks that code, with the right facts, and acts on its answer is only tested.
+
+**Cues.** At each round of cues, every connected device gets one. All have the same track, passage, speed, build, start and stop, and each has that device's own entry, clock offset and answer. A piece has the samples that its number says. Only a choreographer is sent the board.
+
+**Starts.**
+- Only a call that was waiting starts, and only when every required dancer has confirmed its first four seconds. Each of them is told to enter at its first frame.
+- Unless it's hurried, it starts no sooner than the forecast says that each of them can keep up.
+- A device never makes a call wait if it's answering, has its clock set, can play at that speed and has the whole passage. If every required one is like that, the call is announced at the first cue at which nothing is playing.
+
+**Hurrying.**
+- A call is hurried just when its `play` or `resume` says so, and stays hurried while it waits. A paused call never is, and nor is music that starts again by itself.
+- It has the same counts, speed and build either way. Whenever a plain call could be announced, a hurried one could too, with no longer a count-in.
+- It's announced at the first cue at which nothing is playing and every required device is answering, has its clock set, can play at that speed and has the first four seconds. The count-in is a second and two of the farthest one's round trips.
+- Only tested: which values are refused.
+
+**Stops.**
+- A pause or a new call stops the music within 3.4 seconds. After a pause, nothing starts without another command.
+- With no command, music stops early only when someone is required and every required dancer is out. It then waits to start again from the top of that phrase.
+- At a cue, a device loses its entry just when it hasn't confirmed the next half second. It then counts as out once it has answered a cue that says so, or if an unconfirmed piece of that half second isn't on record as sent. †
+- Only tested: keeping the record of what was sent, except that a change of track empties it.
+
+**Rejoining.**
+- A device is only told to enter at the top of a phrase whose first four seconds it has confirmed.
+- A new entry is at the start, at the next phrase that there's time for, or within five seconds. It isn't always the earliest that would do. †
+- At a cue, nobody is given a new entry that the forecast says she can't keep up from, except a required dancer at the first frame of a hurried call. †
+- Only tested: that someone who runs out gets back in at all, hurried or not.
+
+**Counts.**
+- A call has just the counts that it names. A choreographer's well-formed call is refused only if there's no such track, the track lacks those counts or they're backward.
+- Each count is at the frame nearest to where the tempo map puts it. †
+- A passage runs from the start of its first count to the end of its last. Its phrases start at its top and at each count of one, and nowhere else.
+- Only tested: reading the command's JSON.
+
+**Loops.** Every lap has the same frames. However many laps have gone by, the server's time for any position is right to a microsecond, or in a build to 71 microseconds. Once a start is decided, its boundaries, its speeds and its time never move.
+
+**Speeds.**
+- A call has just the speed and build that it names, and the server works out positions by PROTOCOL.md's formula. Four seconds, or half of one, are measured by the clock even if they run into a faster lap.
+- Music that's paused, or stops by itself, is held at the speed of the cut-off phrase, with the rest of its build. A `resume` with a speed has that speed, and no build.
+- A device that didn't join with `"speeds":true` is never told to enter a call with another speed or a build. It's never ready for such a call, and counts as out of it.
+- Only tested: which values are refused, and that head starts and rejoins suit the speed.
+
+**Viewers.** A viewer can't be required. The state of a viewer's device has no effect on when a start is picked, how soon a pause falls or whether the music stops.
+
+**The uplink.**
+- Each hundredth of a second has a limit on how many pieces are sent. It counts pieces and not bytes, so a mono track fills it at about half of `--uplink` (see REVIEWS.md). †
+- The passage goes first to those who are required, and then to the rest of the company. The rest of the track comes next, and viewers last. Until the limit is reached, each of these gets all that its connections have room for. †
+- Only tested: turning `--uplink` into that limit, how much room a connection is given, which of a passage's pieces go first, even shares among equals, and that viewers cost the dancers nothing later on or in processor time.
+
+**Confirmations.** A confirmation adds exactly the pieces that it lists, for its sender alone, and only if it names the track that's being rehearsed. At a change of track, everyone starts with none.
+
+**Outages.**
+- A device with an `instance` is remembered for 35 seconds after its last echo. If it's back in that time, and hasn't been replaced, it keeps its pieces, its clock and its last command.
+- Meanwhile, one that's in and has confirmed the whole passage isn't made to sit out. If it's required, the music doesn't stop by itself.
+- When it's back, it keeps the entry that it has been playing to, unless it now says that it can't follow the speed. If it missed the start it still counts as in, so the music doesn't start again for it.
+- With another `instance`, or none, a device starts with no clock, no pieces and no entry. Joining changes nothing about anyone else, but the music then stops if that leaves every required dancer out.
+- Only tested: the result, that nobody hears a gap.
+
+**Replaced devices.**
+- A device goes on record as replaced only when another of that person's takes over from it, or is the next that she starts. The record keeps her latest eight.
+- A valid join is turned away just when its device is on that record and another is her current one. So a freshly started device never is.
+- Such a join changes nothing, and is answered with a cue that has `replaced` and no `play`. Her current device is never sent `replaced`.
+- Only tested: that devices then fall silent, or get back in, on time.
+
+**Control.**
+- Only a choreographer's request changes what's called or who is required. Who is required changes just as her accepted `excuse` or `require` says.
+- A request counts as a member's only if it's signed with their key, and is either in their session or a join with a ticket for a new one. Only a hello that's signed by someone invited is answered.
+- A member's cues and pieces are addressed to their own session, and no key goes into them except through the signature.
+
+**Replays.**
+- A hello changes nothing. Nor does repeating, in its own session, a join, an echo or a command that was accepted.
+- An echo that comes over three seconds after its cue changes neither what's known of a clock nor who is answering.
+- Only tested: that a ticket is good only once, at one address and for ten seconds at most.
+
+**Clocks.**
+- The server keeps a range for how far each device's clock is from its own, and the error that it gives covers that range. If the truth was in the range, and the clock drifts by no more than 100 parts in a million, it's still there after the next echo.
+- An echo that counts rules out every offset by which it, or its cue, would have arrived before it was sent.
+- Only tested: that the range gets narrow, and so how closely devices are in step. A start doesn't wait for that.
+
+**Crashes.** No index or arithmetic in this program's own code can fail, except that a counter could overflow after 2^63 steps. A few assumptions, each written as a `panic`, are checked as it runs, and one that failed would end the server. That no request can break one is only tested.
 
 ## What's only tested
 Besides those named above: that the main loop ticks on time and sends what each tick returns, JSON's field names, resending, the board (except that a row is proved to say rightly who is holding up a start, and who is playing), and reading files. The tests run simulated devices on slow, lossy and dead paths, and compare what each would hear. One checks that the dancers get the very same datagrams whatever happens to a viewer, and another has a dancer or a viewer send requests that no real device would. The scripts in test/ run the built server through outages, changes of device, a build and a hurried start, and with 100 devices and an hour-long track, on one machine, and time what a confirmation can cost it. It hasn't been tried over real home connections, or with a device that really stretches sound.
