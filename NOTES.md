@@ -1,10 +1,10 @@
 # Notes
 
 ## Open questions
-- **Should a hurried call start before a required dancer has its first four seconds?** The ticket says that it doesn't wait for a slow connection, and leaves `lacks_opening` out of those who hold it up. But it doesn't lift rule 1, which SPEC.md gives too, so that's kept: she holds up a hurried call until she has the opening, and the board says so. On 1 megabit a second, hurrying music that she has none of still waits about eight seconds. Without the rule, she'd be told to enter with nothing to play.
+None.
 
 ## Rules that must always hold
-1. A start is announced only when every required dancer has confirmed all that she'll hear in its first four seconds.
+1. A start is announced only when every required dancer has confirmed all that she'll hear in its first four seconds, even if it's hurried.
 2. A loop uses exactly the same samples every time around, and never drifts.
 3. A viewer's poor connection never delays the dancers.
 4. Everyone who hears the music hears the same count at the same moment. Someone who drops out comes back at the top of a phrase, in step. A dancer whose entry was hidden by an outage of under three seconds comes in at once, in step.
