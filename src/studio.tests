@@ -12,8 +12,28 @@ import ./tempo { TempoMap }
 import ./track { Track }
 import ./uplink { Megabits }
 
-// A path from the server, whose queue holds half a second. The music takes 31.25 pieces a second.
-pub data Link { delay: Duration = 20ms, pieces_per_second: Int = 1000, percent_lost: Int = 0 }
+// An extra delay on the way to a device, which keeps datagrams in order. One that's rising or
+// falling begins again after each period, and a random one is drawn for each datagram.
+pub type Wander =
+  | steady
+  | rising(most: Duration, period: Duration)
+  | falling(most: Duration, period: Duration)
+  | random(most: Duration)
+
+// A path from the server. Its speed is in stereo pieces, of which the music takes 31.25 a second.
+pub data Link {
+  delay: Duration = 20ms,
+  pieces_per_second: Int = 1000,
+  percent_lost: Int = 0,
+  queue: Duration = 500ms,
+  wander: Wander = :steady,
+}
+
+// The bytes that go with a piece's samples, counting those of UDP and IP.
+const overhead = 81
+
+// A path with a round trip of 20 ms.
+pub fn megabits(speed: Int) -> Link { Link { delay: 10ms, pieces_per_second: 113 * speed } }
 
 pub const dead = Link { percent_lost: 100 }
 
@@ -28,6 +48,8 @@ pub data Player {
   luck: random.Rng,
   time_to_answer: Duration = 0s,
   unanswered: Deque<(Duration, Int)> = Deque(),  // when each cue came, and its stamp
+  confirms_late: Bool = false,                   // only every 50 ms, as the protocol allows
+  unconfirmed: List<Have> = [],
   busy_until: Duration = 0s,
   inbound: Deque<(Duration, Payload)> = Deque(),
   outbound: Deque<(Duration, Int, Request)> = Deque(),  // each with its session
@@ -38,8 +60,8 @@ pub data Player {
   cue: Cue? = none,
   last_sent: Cue? = none,  // whether or not it arrives
   pieces: Set<(Text, Int)> = Set(),
-  never_gets: Int? = none,  // a piece that's lost each time it's sent
-  received: List<(Duration, Payload)> = [],
+  never_gets: Int? = none,                   // a piece that's lost each time it's sent
+  received: List<(Duration, Payload)> = [],  // without the samples, which would fill memory
   // the frame that was playing at each tick, unless it was silent
   heard: List<(Duration, Int)> = [],
   starved: Int = 0,                 // how many times it ran out before it was told to sit out
@@ -51,10 +73,24 @@ fn Player.is_unlucky(edit self) -> Bool { @luck.below(100) < @link.percent_lost 
 
 fn Player.carry(edit self, take payload: Payload, now: Duration) {
   if payload is :notice(:cue(cue)) { @last_sent = cue }
-  if @admitted != @session or @is_unlucky() or @busy_until > now + 500ms { return }
+  if @admitted != @session or @is_unlucky() or @busy_until > now + @link.queue { return }
   @busy_until = max(@busy_until, now)
-  if payload is :piece(_) { @busy_until += 1s / @link.pieces_per_second }
-  @inbound.push_back((@busy_until + @link.delay, payload))
+  if payload is :piece(parcel) {
+    @busy_until += 1s * (parcel.samples.size + overhead) / (1024 + overhead)
+      / @link.pieces_per_second
+  }
+
+  due = @busy_until + @link.delay + @extra_delay(now)
+  @inbound.push_back((max(due, @inbound.last()?.0 else due), payload))
+}
+
+fn Player.extra_delay(edit self, now: Duration) -> Duration {
+  match @link.wander {
+    :steady => 0s
+    :rising(most, period) => most * (now.ms() % period.ms()) / period.ms()
+    :falling(most, period) => most - most * (now.ms() % period.ms()) / period.ms()
+    :random(most) => 1ms * @luck.below(most.ms() + 1)
+  }
 }
 
 fn Player.send(edit self, take request: Request, now: Duration) {
@@ -100,7 +136,12 @@ fn Player.disputes(self, cue: Cue, now: Duration) -> Bool {
 }
 
 fn Player.hear(edit self, payload: Payload, now: Duration) {
-  @received.push((now, payload))
+  if payload is :piece(Parcel { track, piece, .. }) {
+    @received.push((now, :piece(Parcel { track, piece, samples: [] })))
+  } else {
+    @received.push((now, payload))
+  }
+
   match payload {
     :notice(:cue(cue)) => {
       if @disputes(cue, now) { return @start_again(now) }
@@ -109,7 +150,7 @@ fn Player.hear(edit self, payload: Payload, now: Duration) {
       @handshake = :done
       @waiting_since = now
       if must_confirm {
-        @send(:have(Have { track: cue.track.id, runs: @runs(cue.track) }), now)
+        @confirm(Have { track: cue.track.id, runs: @runs(cue.track) }, now)
       }
 
       @unanswered.push_back((now, cue.stamp))
@@ -134,7 +175,16 @@ fn Player.keep(edit self, parcel: Parcel, now: Duration) {
   @pieces.add((parcel.track, parcel.piece))
   var from: Int = parcel.piece
   while from > parcel.piece - 8 and @pieces.has((parcel.track, from - 1)) { from -= 1 }
-  @send(:have(Have { track: parcel.track, runs: [(from, parcel.piece + 1)] }), now)
+  @confirm(Have { track: parcel.track, runs: [(from, parcel.piece + 1)] }, now)
+}
+
+fn Player.confirm(edit self, take have: Have, now: Duration) {
+  if @confirms_late { @unconfirmed.push(have) } else { @send(:have(have), now) }
+}
+
+fn Player.send_late_confirmations(edit self, now: Duration) {
+  if now.ms() % 50 != 0 { return }
+  for have in replace(edit @unconfirmed, []) { @send(:have(have), now) }
 }
 
 pub fn Player.has(self, piece: Int) -> Bool {
@@ -191,7 +241,7 @@ fn Player.listen(edit self, now: Duration) {
 }
 
 // At 120 counts a minute, an eight lasts 4 seconds, or 32,000 frames, or 125 pieces.
-pub fn track_of(name: Name, seconds: Size, rate: u32 = 8000, channels: u16 = 1) -> Track {
+pub fn track_of(name: Name, seconds: Size, rate: u32 = 8000, channels: u16 = 2) -> Track {
   tempo = TempoMap { first_count: 0, bpm: 120, changes: Map() }
   var wav = samples.wav(seconds, rate, channels)
   wav[wav.size - 1] = name[0]  // so that tracks of one length have different ids
@@ -209,16 +259,19 @@ pub data Studio {
   players: Map<Int, Player> = Map(),
   now: Duration = 0s,
   devices_started: Int = 0,
+  music_sent: List<Int> = [],  // the bytes of samples in each tick
 }
 
-// Invites Cleo the choreographer, the dancers Ann and Bo, and Vic the viewer.
-fn studio_of(take tracks: List<Track>, capacity: Megabits) -> Studio {
-  cast: List<(Name, Role)> = [
+// Invites Cleo the choreographer, the dancers Ann and Bo, Vic the viewer, and then any more
+// dancers.
+pub fn studio_of(take tracks: List<Track>, capacity: Megabits, dancers: Size = 2) -> Studio {
+  var cast: List<(Name, Role)> = [
     ("cleo", :choreographer),
     ("ann", :dancer),
     ("bo", :dancer),
     ("vic", :viewer),
   ]
+  for number in 3..=dancers { cast.push(("dancer {number}", :dancer)) }
   people = cast.map(((name, role)) => Person { name, role, key: "a key that isn't used" })
   Studio { server: Rehearsal(people, tracks, capacity) }
 }
@@ -293,11 +346,18 @@ pub fn Studio.run(edit self, time: Duration) {
       }
 
       player.answer_cues(@now)
+      player.send_late_confirmations(@now)
       player.stay_connected(@now)
       player.listen(@now)
     }
 
-    for outgoing in @server.tick(@now) { @player(outgoing.member).carry(outgoing.payload, @now) }
+    var bytes = 0
+    for outgoing in @server.tick(@now) {
+      if outgoing.payload is :piece(parcel) { bytes += parcel.samples.size }
+      @player(outgoing.member).carry(outgoing.payload, @now)
+    }
+
+    @music_sent.push(bytes)
   }
 }
 
