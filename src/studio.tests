@@ -445,3 +445,42 @@ pub fn await_start(edit studio: Studio, number: Int) -> PlayCue {
   studio.run_until(60s, it => it.player(cleo).cue?.play?.number == number)
   told(studio, cleo)
 }
+
+// Ann, Bo and those who are invited after Vic.
+pub fn first_dancers(count: Size) -> List<Size> {
+  List.filled_by(count, at => if at < 2 { ann + at } else { vic + at - 1 })
+}
+
+// Cleo and the dancers have just connected, on 30 megabits each, and have none of this track.
+pub fn company_for(take track: Track, dancers: Size, capacity: Megabits = 50) -> Studio {
+  var studio = studio_of([track_of("intro", 1), track], capacity, dancers)
+  for member in [cleo] + first_dancers(dancers) { studio.join(member, megabits(30)) }
+  studio.run(500ms)
+  studio
+}
+
+// Makes a call, and runs until its first frame. Returns how long that took.
+pub fn Studio.start(edit self, call: Str) -> Duration {
+  (called, earlier) = (@now, @player(cleo).cue?.play?.number)
+  @command(call)
+  @run_until(10m, it => it.player(cleo).cue?.play is some(play) and play.number != earlier)
+  zero = 1us * told(self, cleo).zero
+  for _, edit player in @players { player.heard.clear() }
+  @run(zero - @now)
+  zero - called
+}
+
+pub fn Studio.play_out(edit self) { @run_until(1h, it => it.player(cleo).cue?.play is none) }
+
+// They heard this much of the latest start, with no gap.
+pub fn Studio.heard_all(self, member: Size, length: Duration) -> Bool {
+  player = @player(member)
+  entrances(player).size == 1
+    and (tick_interval * player.heard.size - length).abs() <= tick_interval
+}
+
+// The most bits of music that were sent in any one second.
+pub fn Studio.busiest_second(self) -> Int {
+  seconds = List.filled_by(@music_sent.size, at => @music_sent[at..].first_items(100).sum())
+  8 * (seconds.max() else 0)
+}

@@ -1,5 +1,7 @@
 import ./messages { Have }
-import ./studio { Link, Studio, ann, bo, cleo, dead, play, track_of, vic }
+import ./studio {
+  Link, Studio, ann, bo, cleo, company_for, dead, first_dancers, play, track_of, vic,
+}
 
 const waltz_pieces = 2000
 
@@ -91,4 +93,14 @@ test "a path that's full for a minute doesn't skew the device's clock" {
     offset = studio.player(ann).cue?.offset else panic("her clock is set")
     expect (1us * offset - studio.player(ann).clock_offset).abs() < 1ms
   }
+}
+
+test "seven dancers start as soon on a mono track as on a stereo one with as many bytes" {
+  set_time_limit(120s)
+  (rate, channels) = each((u32(44_100), u16(1)), (22_050, 2))
+  var studio = company_for(track_of("dance", 240, rate, channels), dancers: 7, capacity: 10)
+  expect studio.start(play("dance", 1, 60)) <= 6s
+  studio.play_out()
+  for dancer in first_dancers(7) { expect studio.heard_all(dancer, 240s) }
+  expect studio.busiest_second() <= 10_000_000
 }
