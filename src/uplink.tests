@@ -1,6 +1,9 @@
+import ./audio { Channels, SampleRate }
 import ./messages { Have }
+import ./roster { Name }
 import ./studio {
-  Link, Studio, ann, bo, cleo, company_for, dead, first_dancers, play, track_of, vic,
+  Link, Studio, ann, bo, cleo, company_for, dead, first_dancers, megabits, play, studio_of,
+  track_of, vic,
 }
 
 const waltz_pieces = 2000
@@ -103,4 +106,28 @@ test "seven dancers start as soon on a mono track as on a stereo one with as man
   studio.play_out()
   for dancer in first_dancers(7) { expect studio.heard_all(dancer, 240s) }
   expect studio.busiest_second() <= 10_000_000
+}
+
+type FewMegabits = Int where 1 <= it <= 12
+
+test "a full uplink carries four fifths to all of its megabits, whatever the tracks" (
+  capacity: FewMegabits,
+  formats: [(SampleRate, Channels); 2],
+) {
+  set_time_limit(120s)
+  names: List<Name> = ["waltz", "tango"]
+  tracks = List.filled_by(2, at => {
+    (rate, channels) = formats[at]
+    track_of(names[at], 1 + 100_000 * capacity / rate, u32(rate), u16(channels))
+  })
+
+  var studio = studio_of(tracks, capacity)
+  for member in [cleo, ann, bo] { studio.join(member, megabits(30)) }
+  for name in names {
+    studio.command(play(name, 1, 1))
+    studio.run(2.5s)
+    expect 8 * studio.music_sent.last_items(100).sum() >= 800_000 * capacity
+  }
+
+  expect studio.busiest_second() <= 1_000_000 * capacity
 }
