@@ -114,7 +114,7 @@ The rules hold at every speed and throughout a build, and their seconds are seco
 **Viewers.** A viewer can't be required. The state of a viewer's device has no effect on when a start is picked, how soon a pause falls or whether the music stops.
 
 **The uplink.**
-- Each hundredth of a second has a limit on how many pieces are sent. It counts pieces and not bytes, so a mono track fills it at about half of `--uplink` (see REVIEWS.md). †
+- Each hundredth of a second has a limit on how many pieces are sent, which is twice as many in mono. †
 - The passage goes first to those who are required, and then to the rest of the company. The rest of the track comes next, and viewers last. Until the limit is reached, each of these gets all that its connections have room for. †
 - Only tested: turning `--uplink` into that limit, how much room a connection is given, which of a passage's pieces go first, even shares among equals, and that viewers cost the dancers nothing later on or in processor time.
 

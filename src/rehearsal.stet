@@ -520,7 +520,8 @@ fn Rehearsal.pieces(edit self, now: Duration) -> List<Outgoing> {
   claim @members.size == old @members.size
     and every at, member in @members { member.differs_only_in_flow((old @members)[at]) }
 
-  demand = Demand { stage: @stage, whole_track: @track().whole(), now }
+  (whole_track, channels) = (@track().whole(), @track().audio.channels)
+  demand = Demand { stage: @stage, whole_track, channels, now }
   @uplink.share(edit @members, demand).map(delivery => {
     Outgoing { member: delivery.member, payload: :piece(@track().parcel(delivery.piece)) }
   })

@@ -1,25 +1,26 @@
 // Shares the server's own connection among the devices.
 part uplink_rules
 
-import ./audio { Piece }
+import ./audio { Channels, Piece }
 import ./holdings { Span }
 import ./member { Member }
 import ./stage { Stage }
 
-// A piece in each tick of 10 ms takes 0.88 Mbit/s, and the rest is left for cues.
+// A megabit a second is one stereo piece, or two mono ones, in each tick of 10 ms. That's 0.82 of
+// music, and the rest is left for headers and cues.
 pub type Megabits = Int where 1 <= it <= 100_000
 
 pub data Delivery { member: Size, piece: Piece }
 
 // What decides which pieces are wanted in a tick.
-pub data Demand { stage: read Stage, whole_track: Span, now: Duration }
+pub data Demand { stage: read Stage, whole_track: Span, channels: Channels, now: Duration }
 
 // Each tier gets only what those before it leave. The company is everyone but the viewers, and
 // stocking up is sending the rest of the track, for passages that may be called later.
 type Tier = required | company | stocking_up | viewers
 
 fn Tier.wanted(self, member: Member, demand: Demand) -> List<Span> {
-  Demand { stage, whole_track, now } = demand
+  Demand { stage, whole_track, now, .. } = demand
   if (self is :viewers) != (member.role is :viewer) { return [] }
   seat = member.device?.seat else return []
   match self {
@@ -38,19 +39,22 @@ data Offer { member: Size, pieces: List<Piece>, last_served: Int }
 
 // Room that's unused in one tick isn't saved for the next, so what the viewers take is never
 // missed by the dancers.
-pub type Uplink { pieces_per_tick: Megabits, pieces_sent: Int = 0 }
+pub type Uplink { pub readonly capacity: Megabits, pieces_sent: Int = 0 }
 
-pub fn Uplink.new(capacity: Megabits) -> Uplink { Uplink { pieces_per_tick: capacity } }
+pub fn Uplink.new(capacity: Megabits) -> Uplink { Uplink { capacity } }
+
+fn Uplink.pieces_per_tick(self, channels: Channels) -> Size { @capacity * 2 / channels }
 
 // Chooses the pieces to send in this tick, and records that they're on their way.
 pub fn Uplink.share(edit self, edit members: [Member], demand: Demand) -> List<Delivery> {
-  claim result.size <= @pieces_per_tick and were_sent(members, old members, result)
+  spec full = (old self).pieces_per_tick(demand.channels)
+  claim result.size <= full and were_sent(members, old members, result)
   claim Tier.viewers.covers(result, old members, demand)
 
   // A tier goes short only if it and those before it have filled the uplink.
   claim every tier: Tier {
     tier.is_served(result, old members, demand)
-      or (result.size == @pieces_per_tick and tier.covers(result, old members, demand))
+      or (result.size == full and tier.covers(result, old members, demand))
   }
 
   // No viewer is sent a piece while anyone else could have taken one more.
@@ -64,9 +68,10 @@ pub fn Uplink.share(edit self, edit members: [Member], demand: Demand) -> List<D
     }
   }
 
+  limit = @pieces_per_tick(demand.channels)
   var deliveries = List<Delivery>()
   for done, tier in Tier.all {
-    invariant deliveries.size <= @pieces_per_tick
+    invariant deliveries.size <= limit
     invariant were_sent(members, old members, deliveries)
     invariant every later: Tier {
       later.rank() < done - 1 or later.covers(deliveries, old members, demand)
@@ -75,10 +80,10 @@ pub fn Uplink.share(edit self, edit members: [Member], demand: Demand) -> List<D
     invariant every earlier: Tier {
       earlier.rank() >= done
         or earlier.is_served(deliveries, old members, demand)
-        or (deliveries.size == @pieces_per_tick and earlier.covers(deliveries, old members, demand))
+        or (deliveries.size == limit and earlier.covers(deliveries, old members, demand))
     }
 
-    deliveries.append(@serve(tier, @pieces_per_tick - deliveries.size, edit members, demand))
+    deliveries.append(@serve(tier, limit - deliveries.size, edit members, demand))
   }
 
   deliveries

@@ -11,7 +11,7 @@ spec fn awaits(member: Member, piece: Piece, now: Duration) -> Bool {
 
 // The tier that a piece is in for this member, or none if they shouldn't be sent it.
 spec fn tier_of(piece: Piece, member: Member, demand: Demand) -> Tier? {
-  Demand { stage, whole_track, now } = demand
+  Demand { stage, whole_track, now, .. } = demand
   is_needed = stage.needs(try member.device?.seat, piece, now)
   if not awaits(member, piece, now) or not (is_needed or whole_track.touches(piece)) { return none }
   if member.role is :viewer { return :viewers }
