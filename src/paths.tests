@@ -1,5 +1,5 @@
 // A dancer hears all that her path can carry, whatever was called before.
-import ./studio { Link, Studio, ann, bo, cleo, megabits, play, studio_of, track_of }
+import ./studio { Link, Studio, ann, bo, cleo, hurried, megabits, play, studio_of, track_of }
 
 const cd = 44_100
 
@@ -37,4 +37,46 @@ test "a head start suits a far, slow dancer who has part of the track from an ea
     var attempt = copy studio
     expect call_again(edit attempt, 100ms * tenths, 1) <= 30s
   }
+}
+
+type SlowSpeed = Int where 40 <= it <= 250
+type DelayMs = Int where 0 <= it <= 400
+
+data SteadyPath { speed: SlowSpeed, delay: DelayMs, has_deep_queue: Bool, confirms_late: Bool }
+
+fn SteadyPath.connect(self, edit studio: Studio, member: Size) {
+  queue = if @has_deep_queue { 5s } else { 500ms }
+  studio.join(member, Link { pieces_per_second: @speed, delay: 1ms * @delay, queue })
+  studio.player(member).confirms_late = @confirms_late
+}
+
+table Tune | eights: Size | channels: u16 {
+  warm     | 3            | 1
+  bow      | 1            | 2
+  dance    | 8            | 2
+}
+
+type Tenths = Int where 0 <= it <= 150
+
+data EarlierCall { tune: Tune, hurry: Bool, tenths: Tenths }
+type EarlierCalls = List<EarlierCall> where it.size <= 4
+
+test "dancers on any steady paths hear all of a plain call, whatever was called before" (
+  paths: [SteadyPath; 2],
+  earlier: EarlierCalls,
+  is_uplink_narrow: Bool,
+) {
+  set_time_limit(120s)
+  tracks = Tune.all.map(tune => track_of(tune.name, 4 * tune.eights, cd, tune.channels))
+  var studio = studio_of(tracks, if is_uplink_narrow { 2 } else { 50 })
+  studio.join(cleo)
+  for at, dancer in [ann, bo] { paths[at].connect(edit studio, dancer) }
+  for call in [EarlierCall { tune: :dance, hurry: false, tenths: 100 }] + earlier {
+    studio.command(hurried(play(call.tune.name, 1, call.tune.eights), call.hurry))
+    studio.run(100ms * call.tenths)
+  }
+
+  _ = studio.start(play("dance", 1, 8))
+  studio.play_out()
+  for dancer in [ann, bo] { expect studio.heard_all(dancer, 32s) }
 }

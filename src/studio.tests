@@ -461,9 +461,9 @@ pub fn company_for(take track: Track, dancers: Size, capacity: Megabits = 50) ->
 
 // Makes a call, and runs until its first frame. Returns how long that took.
 pub fn Studio.start(edit self, call: Str) -> Duration {
-  (called, earlier) = (@now, @player(cleo).cue?.play?.number)
+  (called, earlier) = (@now, @player(cleo).last_sent?.play?.number else 0)
   @command(call)
-  @run_until(10m, it => it.player(cleo).cue?.play is some(play) and play.number != earlier)
+  @run_until(10m, it => it.player(cleo).cue?.play is some(play) and play.number > earlier)
   zero = 1us * told(self, cleo).zero
   for _, edit player in @players { player.heard.clear() }
   @run(zero - @now)
