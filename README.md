@@ -69,7 +69,7 @@ A *cue* tells a device what to play, ten times a second, and its *entry* is wher
 
 The rules hold at every speed and throughout a build, and their seconds are seconds on the clock. They share these gaps:
 - Each proof is about one step of the server, from any state that it can be in. Whether a datagram arrives, and what a device then plays, is beyond all of them.
-- The forecast isn't proved right, so neither is that anyone can keep up. It's only tested, on paths that lose nothing, and it can be wrong after a change from a mono track to a stereo one (see REVIEWS.md).
+- The forecast isn't proved right, so neither is that anyone can keep up. It's only tested, on paths that lose nothing.
 - The rules marked † are proved of the code that makes the decision. That the running server always asks that code, with the right facts, and acts on its answer is only tested.
 
 **Cues.** At each round of cues, every connected device gets one. All have the same track, passage, speed, build, start and stop, and each has that device's own entry, clock offset and answer. A piece has the samples that its number says. Only a choreographer is sent the board.

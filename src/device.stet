@@ -1,5 +1,5 @@
 // What the server knows about one connected device.
-import ./audio { Piece, frames_per_piece }
+import ./audio { Channels, Piece, frames_per_piece }
 import ./clock_sync { DeviceClock, Exchange }
 import ./flow { Flow }
 import ./holdings { Holdings, Span, every_frame }
@@ -64,17 +64,18 @@ pub fn Device.hear_echo(edit self, echo: Echo, now: Duration) {
   @last_contact = now
 }
 
-pub fn Device.change_track(edit self, take holdings: Holdings) {
+pub fn Device.change_track(edit self, take holdings: Holdings, from: Channels, to: Channels) {
   @holdings = holdings
-  @flow.forget_pieces()
+  @flow.change_track(@holdings, from, to)
 }
 
 // Taking the runs in order means that a datagram costs one pass over the track, however many it
-// has.
+// has. A device that lists a piece that it wasn't sent is saying what it had already, which may
+// include some that are still on their way.
 pub fn Device.confirm(edit self, runs: [Run]) {
   claim @holdings.adds_to(old @holdings, runs)
 
-  var done: Piece = 0
+  var done: Piece = 0, had_some = false
   in_order = runs.sorted()
   for at, (from, to) in in_order {
     invariant @holdings.adds_to(old @holdings, in_order[..at])
@@ -84,9 +85,13 @@ pub fn Device.confirm(edit self, runs: [Run]) {
 
     first = max(from, done)
     if to <= first { continue }
+    run = Span { from: first * frames_per_piece, to: to * frames_per_piece }
+    had_some = had_some or not @may_have(run)
     @holdings.confirm(first, to)
-    done = @holdings.first_missing(every_frame, to) else return
+    done = @holdings.first_missing(every_frame, to) else break
   }
+
+  if had_some { @flow.measure_afresh(@holdings) }
 }
 
 // A piece that was sent may have arrived, though its confirmation didn't.

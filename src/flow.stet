@@ -3,7 +3,7 @@
 // The window is how many pieces may be on their way at once. It shrinks when a queue builds up,
 // since a queue also delays cues, but not for a little loss, which is usual on home wireless.
 import bitset { BitSet }
-import ./audio { Piece }
+import ./audio { Channels, Piece }
 import ./holdings { Holdings, Span, any_touches }
 
 const min_window = 4
@@ -21,7 +21,7 @@ const confirmation_delay = 100ms
 
 type Window = Int where min_window <= it <= max_window
 
-// In pieces a second.
+// In pieces a second, of the track that's being sent.
 pub type Speed = Size
 
 // What has happened since the window last changed. Only time with pieces to send counts.
@@ -147,7 +147,18 @@ pub fn Flow.note_sent(edit self, piece: Piece, now: Duration) {
 
 pub fn Flow.has_sent(self, piece: Int) -> Bool { @ever_sent.has(piece) }
 
-pub fn Flow.forget_pieces(edit self) {
+// Forgets the speed, and gives the path no credit for what has been confirmed so far.
+pub fn Flow.measure_afresh(edit self, holdings: Holdings) {
+  @in_flight.retain((piece, _) => holdings.lacks(piece))
+  @round = Round {}
+  @speed = 0
+}
+
+// The window keeps its size in bytes. The speed was of other pieces, and of another share of the
+// uplink.
+pub fn Flow.change_track(edit self, holdings: Holdings, from: Channels, to: Channels) {
   @in_flight.clear()
   @ever_sent.clear()
+  @window = (@window * from / to).clamp(min_window, max_window)
+  @measure_afresh(holdings)
 }

@@ -471,7 +471,9 @@ fn follow_stage(edit member: Member, stage: Stage, tracks: [Track], now: Duratio
 
   edit device = member.device else return
   if device.holdings.track != stage.track {
-    device.change_track(Holdings(stage.track, track_at(tracks, stage.track).audio.piece_count()))
+    last = track_at(tracks, device.holdings.track).audio
+    next = track_at(tracks, stage.track).audio
+    device.change_track(Holdings(stage.track, next.piece_count()), last.channels, next.channels)
   }
 
   if stage.playback is some(playback) {
