@@ -1,5 +1,7 @@
 // A dancer hears all that her path can carry, whatever was called before.
-import ./studio { Link, Studio, ann, bo, cleo, hurried, megabits, play, studio_of, track_of }
+import ./studio {
+  Link, Studio, Wander, ann, bo, cleo, company_for, hurried, megabits, play, studio_of, track_of,
+}
 
 const cd = 44_100
 
@@ -79,4 +81,39 @@ test "dancers on any steady paths hear all of a plain call, whatever was called 
   _ = studio.start(play("dance", 1, 8))
   studio.play_out()
   for dancer in [ann, bo] { expect studio.heard_all(dancer, 32s) }
+}
+
+// Ann joins on this path, and the whole track is called as soon as her clock is set.
+fn call_with_ann_on(edit studio: Studio, link: Link, eights: Int, seed: u64 = 0) -> Duration {
+  studio.join(ann, link, seed)
+  studio.run_until(5s, it => it.player(ann).cue?.offset is not none)
+  studio.start(play("dance", 1, eights))
+}
+
+test "a fast path whose delay wanders starts promptly, and carries it all" {
+  set_time_limit(120s)
+  var studio = company_for(track_of("dance", 180, cd), dancers: 2)
+  wander = each(Wander.rising(300ms, 4s), :random(300ms))
+  expect call_with_ann_on(edit studio, Link { ..megabits(20), wander }, 45) <= 8s
+  studio.play_out()
+  for dancer in [ann, bo] { expect studio.heard_all(dancer, 180s) }
+}
+
+// The longest round trip that the board has shown for Ann, who was never shown as silent.
+fn longest_round_trip(studio: Studio) -> Duration {
+  var longest = 0s
+  for (_, payload) in studio.player(cleo).received {
+    :notice(:board(page)) = payload else continue
+    expect page.rows[ann].status is not :silent
+    longest = max(longest, 1ms * (page.rows[ann].round_trip_ms else continue))
+  }
+
+  longest
+}
+
+test "a slow path with a deep queue isn't flooded" {
+  var studio = company_for(track_of("dance", 32, cd), dancers: 2)
+  expect 26s <= call_with_ann_on(edit studio, Link { ..megabits(1), queue: 5s }, 8) <= 28s
+  studio.play_out()
+  expect studio.heard_all(ann, 32s) and longest_round_trip(studio) <= 500ms
 }
