@@ -117,3 +117,48 @@ test "a slow path with a deep queue isn't flooded" {
   studio.play_out()
   expect studio.heard_all(ann, 32s) and longest_round_trip(studio) <= 500ms
 }
+
+type FastSpeed = Int where 5 <= it <= 30
+type WanderMs = Int where 0 <= it <= 300
+type PeriodMs = Int where 200 <= it <= 20_000
+type Shape = rising | falling | random
+
+data Wandering { shape: Shape, most: WanderMs, period: PeriodMs }
+
+fn Wandering.wander(self) -> Wander {
+  match @shape {
+    :rising => :rising(1ms * @most, 1ms * @period)
+    :falling => :falling(1ms * @most, 1ms * @period)
+    :random => :random(1ms * @most)
+  }
+}
+
+test "a fast path that wanders by up to 300 ms serves about as well as one that's always late" (
+  speed: FastSpeed,
+  wandering: Wandering,
+  joins_after: Tenths,
+  seed: u64,
+) {
+  set_time_limit(120s)
+  var studio = company_for(track_of("dance", 60, cd), dancers: 2)
+  studio.run(100ms * joins_after)
+  var steady = copy studio
+  usual = call_with_ann_on(edit steady, Link { ..megabits(speed), delay: 160ms }, 15)
+  link = Link { ..megabits(speed), wander: wandering.wander() }
+  expect call_with_ann_on(edit studio, link, 15, seed) <= usual + 4s
+  studio.play_out()
+  expect studio.heard_all(ann, 60s)
+}
+
+test "a slow path isn't flooded, and carries it all, however its delay wanders" (
+  speed: SlowSpeed,
+  wandering: Wandering,
+  seed: u64,
+) {
+  set_time_limit(120s)
+  var studio = company_for(track_of("dance", 32, cd), dancers: 2)
+  link = Link { delay: 10ms, pieces_per_second: speed, queue: 5s, wander: wandering.wander() }
+  _ = call_with_ann_on(edit studio, link, 8, seed)
+  studio.play_out()
+  expect studio.heard_all(ann, 32s) and longest_round_trip(studio) <= 1s
+}
