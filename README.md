@@ -62,6 +62,7 @@ If a person has several devices running, the one that she started last stays. Th
 - The server remembers a person's last eight replaced devices, until it restarts. Any other counts as freshly started, and takes over.
 - A device with no `instance` can't be recognized, so it takes over whenever it joins.
 - A head start allows for a connection's speed, but not for its losses. In simulation, a dancer whose connection is slower than the music, and loses 15% each way, misses part of about one passage in seven. She rejoins at a phrase.
+- A connection's delay may wander by up to 300 ms. With much more, a fast one is treated as slow. In simulation, 20 megabits that wanders by 300 ms starts a call in about 4 seconds, and took over 8 once in 800 calls that came just as she joined. A slow one that wanders is allowed a longer queue, so its round trip can reach 1.3 seconds, where a steady megabit's stays near 0.2.
 - A lost datagram that's replayed soon enough counts as a slow one. For an echo that's three seconds from its cue, so a dancer can look present for five seconds of an outage instead of two, and a call can start without her. For a new device's join it's ten seconds, and it replaces her old device, which stays out until she restarts it or the new one is forgotten.
 
 ## What's proved

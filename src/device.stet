@@ -60,7 +60,7 @@ pub fn Device.hear_echo(edit self, echo: Echo, now: Duration) {
   }
 
   round_trip = @clock.record(exchange) else return
-  @flow.note_round_trip(round_trip)
+  @flow.note_round_trip(exchange.sent, round_trip, now)
   @last_contact = now
 }
 
@@ -134,6 +134,7 @@ pub fn Device.takes_pieces(self, now: Duration) -> Bool {
 
 fn Device.is_resting(self, now: Duration) -> Bool {
   now.round_up(rest_interval) - now < min(@clock.round_trip + 150ms, max_rest)
+    or now < @flow.delay.probe_ends
 }
 
 pub fn Device.note_sent(edit self, piece: Piece, serial: Int, now: Duration) {

@@ -4,6 +4,7 @@
 // since a queue also delays cues, but not for a little loss, which is usual on home wireless.
 import bitset { BitSet }
 import ./audio { Channels, Piece }
+import ./delay { PathDelay }
 import ./holdings { Holdings, Span, any_touches }
 
 const min_window = 4
@@ -14,7 +15,6 @@ const first_window = 16
 const max_burst = 32
 
 const min_round = 300ms
-const max_queue_delay = 100ms
 
 // A piece is given this long beyond two round trips, for the device's delay in confirming it.
 const confirmation_delay = 100ms
@@ -31,6 +31,7 @@ type Round {
   lost: Int = 0,
   filled_window: Bool = false,
   quickest_trip: Duration? = none,
+  slowest_trip: Duration = 0s,
 }
 
 pub type Flow {
@@ -38,25 +39,29 @@ pub type Flow {
   ever_sent: BitSet = BitSet(),
   window: Window = first_window,
   round: Round = Round {},
-  empty_queue_trip: Duration? = none,
+  pub readonly delay: PathDelay = PathDelay(),
+  // the quickest of each of the last rounds, if they showed a queue
+  queued_trips: List<Duration> = [],
   busy_since: Duration? = none,
   pub readonly speed: Speed = 0,
 }
 
 pub fn Flow.new() -> Flow { Flow {} }
 
-pub fn Flow.note_round_trip(edit self, trip: Duration) {
+pub fn Flow.note_round_trip(edit self, sent: Duration, trip: Duration, now: Duration) {
   @round.quickest_trip = min(trip, @round.quickest_trip else trip)
-  @empty_queue_trip = min(trip, @empty_queue_trip else trip)
+  @round.slowest_trip = max(trip, @round.slowest_trip)
+  @delay.note_round_trip(sent, trip, now)
 }
 
 // Accounts for the pieces that have been confirmed or lost since the last tick.
 pub fn Flow.settle(edit self, holdings: Holdings, round_trip: Duration, now: Duration) {
+  patience = round_trip * 2 + confirmation_delay + @delay.wander()
   @in_flight.retain((piece, sent) => {
     if not holdings.lacks(piece) {
       @round.delivered += 1
       false
-    } else if now - sent > round_trip * 2 + confirmation_delay {
+    } else if now - sent > patience {
       @round.lost += 1
       false
     } else {
@@ -65,32 +70,54 @@ pub fn Flow.settle(edit self, holdings: Holdings, round_trip: Duration, now: Dur
   })
 
   if @busy_since.take() is some(since) { @round.busy_time += now - since }
-  if @round.busy_time >= max(round_trip, min_round) { @end_round() }
+  if @round.busy_time >= max(round_trip, min_round) { @end_round(now) }
   if not @in_flight.is_empty() { @busy_since = now }
 }
 
-fn Flow.end_round(edit self) {
+fn Flow.end_round(edit self, now: Duration) {
   require @round.busy_time >= min_round
 
   round = replace(edit @round, Round {})
   measured = round.speed()
+  wander = @delay.wander()
 
-  // Bad news is believed sooner than good.
-  @speed = if measured < @speed { (@speed + 3 * measured) / 4 } else { (@speed + measured + 1) / 2 }
+  // Bad news is believed sooner than good. That's more so with wander, which bunches pieces up.
+  if measured < @speed {
+    @speed = (@speed + 3 * measured) / 4
+  } else {
+    @speed += (measured - @speed).ceil_div(2 + wander / 100ms)
+  }
 
-  is_queueing = round.quickest_trip is some(trip)
-    and @empty_queue_trip is some(least)
-    and trip > least + max_queue_delay
+  is_queueing = @watch_queue(round.quickest_trip, now)
   if is_queueing or round.lost > round.delivered / 4 {
     // A delay that outlasts the smallest window isn't of our making: the route has changed.
-    if @window == min_window { @empty_queue_trip = round.quickest_trip }
+    if @window == min_window { @delay.change_route(round.quickest_trip) }
     @window = max(@window * 3 / 4, min_window)
   } else if round.filled_window and round.quickest_trip is some(trip) {
     // A full queue drops cues, and its losses show only rounds later. So the window grows only
     // after an echo, and only to twice what the measured speed needs.
-    ample = ((@empty_queue_trip else trip) + confirmation_delay) * measured * 2 / 1s
+    ample_trip = ((@delay.least else trip) + confirmation_delay) * 2 + wander
+
+    // Wander can make one round's trip look quick and its speed high, though there's a queue.
+    if wander > 0s and round.slowest_trip > ample_trip { return }
+    ample = ample_trip * measured / 1s
     @window = ample.clamp(@window, min(@window * 3 / 2, max_window))
   }
+}
+
+// Returns whether a round's quickest trip shows a queue. A cut in the window takes two rounds to
+// shorten one, so a delay that has hardly fallen by then may be the path's own.
+fn Flow.watch_queue(edit self, quickest_trip: Duration?, now: Duration) -> Bool {
+  trip = quickest_trip else return false
+  earlier = replace(edit @queued_trips, [])
+  if not @delay.shows_queue(trip) { return false }
+  if @delay.may_wander_more() or (earlier[..] is [_, last] and trip > last * 7 / 8) {
+    @delay.probe(trip, now)
+  } else {
+    @queued_trips = earlier.last_items(1) + [trip]
+  }
+
+  true
 }
 
 fn Round.speed(self) -> Speed {
@@ -143,6 +170,7 @@ pub fn Flow.offer(edit self, holdings: Holdings, wanted: [Span], now: Duration) 
 pub fn Flow.note_sent(edit self, piece: Piece, now: Duration) {
   @in_flight[piece] = now
   @ever_sent.add(piece)
+  @delay.note_piece(now)
 }
 
 pub fn Flow.has_sent(self, piece: Int) -> Bool { @ever_sent.has(piece) }

@@ -13,7 +13,7 @@ fn Sender.tick(edit self, wanted: [Span] = [everything]) -> List<Piece> {
 
 fn Sender.run(edit self, ticks: Int, round_trip: Duration, arrives: fn(Piece) -> Bool) {
   for _ in 0..ticks {
-    @flow.note_round_trip(round_trip)
+    @flow.note_round_trip(@now - round_trip, round_trip, @now)
     for piece in @tick() {
       if arrives(piece) { @holdings.confirm(piece, piece + 1) }
     }

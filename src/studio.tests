@@ -472,11 +472,21 @@ pub fn Studio.start(edit self, call: Str) -> Duration {
 
 pub fn Studio.play_out(edit self) { @run_until(1h, it => it.player(cleo).cue?.play is none) }
 
-// They heard this much of the latest start, with no gap.
+// They heard this much of the latest start, from its top and with no gap. Where the delay wanders,
+// their clock is set less exactly, and the music lasts that much longer or shorter.
 pub fn Studio.heard_all(self, member: Size, length: Duration) -> Bool {
   player = @player(member)
-  entrances(player).size == 1
-    and (tick_interval * player.heard.size - length).abs() <= tick_interval
+  var number = 0, offsets: List<Int> = [player.clock_offset.micros()]
+  for (_, payload) in reverse player.received {
+    :notice(:cue(Cue { play: some(play), offset: some(offset), .. })) = payload else continue
+    if play.number < number { break }
+    if play.enter != 0 or player.lost_entry?.0 == play.number { return false }
+    number = play.number
+    offsets.push(offset)
+  }
+
+  error = 1us * ((offsets.max() else 0) - (offsets.min() else 0))
+  (tick_interval * player.heard.size - length).abs() <= tick_interval + error
 }
 
 // The most bits of music that were sent in any one second.
