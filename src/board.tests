@@ -4,11 +4,11 @@ import ./messages { Notice }
 import ./studio { Link, Studio, ann, bo, cleo, dead, pause, play, studio_with, vic }
 
 fn board_of(studio: Studio, member: Size = cleo) -> Page? {
-  studio.player(member).received
-    .filter_map(((_, payload)) => {
-      if payload is :notice(:board(page)) { page } else { none }
-    })
-    .last()
+  for (_, payload) in reverse studio.player(member).received {
+    if payload is :notice(:board(page)) { return page }
+  }
+
+  none
 }
 
 pub fn row_of(studio: Studio, member: Size) -> Row {

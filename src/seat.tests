@@ -1,7 +1,8 @@
+import ./board { row_of }
 import ./pace { Build, Pace }
 import ./studio {
   Link, Studio, adding, ann, bo, cleo, dead, duet, entrances, is_in_step, is_top_of_eight, play,
-  studio_with, track_of, vic,
+  studio_of, studio_with, track_of, vic,
 }
 
 const modest = Link { pieces_per_second: 45 }
@@ -143,4 +144,25 @@ test "a device sits out half a second, on the clock, before a piece that it lack
   device.seat = :seated(1, 0)
   expect next_seat(device, true, playback, playback.zero + due - 501ms) == device.seat
   expect next_seat(device, true, playback, playback.zero + due - 499ms) == :out
+}
+
+// The paths and the uplink are to this music as 1 and 50 megabits are to a CD's. So the company
+// takes all of the uplink for the first three minutes.
+test "a slow viewer is rejoining for a quarter of an hour, and then hears the rest" {
+  set_time_limit(120s)
+  var studio = studio_of([track_of("intro", 1), track_of("suite", 1800)], 9)
+  for member in [cleo, ann, bo] { studio.join(member) }
+  studio.join(vic, Link { pieces_per_second: 21 })
+  _ = studio.start(play("suite", 1, 450))
+  studio.run(1m)
+  studio.run_until(15m, it => {
+    expect row_of(it, vic).status == :rejoining
+    not it.player(vic).heard.is_empty()
+  })
+
+  studio.play_out()
+  viewer = studio.player(vic)
+  expect entrances(viewer)[..] is [first] and is_top_of_eight(first)
+  expect viewer.heard.last()?.0 == studio.player(ann).heard.last()?.0
+  expect is_in_step(viewer, studio.player(ann), 450 * 32_000)
 }
