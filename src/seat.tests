@@ -1,4 +1,7 @@
+import random
+import ./audio { Piece }
 import ./board { row_of }
+import ./messages { Echo }
 import ./pace { Build, Pace }
 import ./studio {
   Link, Studio, adding, ann, bo, cleo, dead, duet, entrances, is_in_step, is_top_of_eight, play,
@@ -165,4 +168,44 @@ test "a slow viewer is rejoining for a quarter of an hour, and then hears the re
   expect entrances(viewer)[..] is [first] and is_top_of_eight(first)
   expect viewer.heard.last()?.0 == studio.player(ann).heard.last()?.0
   expect is_in_step(viewer, studio.player(ann), 450 * 32_000)
+}
+
+// It has none of a track of this many pieces, and its path has been measured at about this speed.
+fn measured_device(piece_count: Piece, speed: Int, now: Duration) -> Device {
+  var device = Device(Holdings(0, piece_count + 1000), 0s)
+  for stamp in 0..3 {
+    device.hear_echo(Echo { stamp: now.micros() - 3 + stamp, received: 0, replied: 0 }, now)
+  }
+
+  for sent in 0..3 * speed {
+    (piece, time) = (piece_count + sent, 1s * sent / speed)
+    device.note_sent(piece, sent, time)
+    device.settle(time)
+    device.confirm([(piece, piece + 1)])
+  }
+
+  device
+}
+
+// It draws its own cases, so that the hour-long track is made just once.
+test "a device aims for the first phrase that it could keep up from, however far off that is" {
+  set_time_limit(120s)
+  tracks = [track_of("suite", 3600, channels: 1)]
+  var luck = random.new(1)
+  for _ in 0..200 {
+    (eights, path_speed) = (1 + luck.below(900), 1 + luck.below(40))
+    (speed, loops) = (50 + luck.below(71), luck.below(2) == 0)
+    passage = Passage.of(tracks, 0, 0, 8 * eights - 1, loops) else panic("it has 900 eights")
+    call = Call { passage: passage.at_pace(Pace { speed }), opens: 0 }
+    playback = Playback.announce(1, call, [], 5s) else panic("nobody waits")
+    var device = measured_device(900 * 125, path_speed, 5s)
+    device.changes_speed = true
+    var phrase = 0
+    while passage.reaches(phrase) and not can_sustain(device, playback, phrase, 5s) {
+      phrase += 32_000
+    }
+
+    expect next_seat(device, false, playback, 5s)
+      == if passage.reaches(phrase) { Seat.aiming(1, phrase) } else { :out }
+  }
 }
