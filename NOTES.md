@@ -1,7 +1,7 @@
 # Notes
 
 ## Open questions
-None.
+- **What should the board show for a viewer who is waiting for the uplink?** The company takes about three minutes to get a new half-hour track, and until then she's sent nothing, so nobody knows where she could keep up from. The ticket has her `rejoining` from the first minute, so she's shown as rejoining at the last phrase until she has been measured. If the uplink never has room, she doesn't come in there after all. A loop has no last phrase, so there she's `sitting_out` until her turn.
 
 ## Rules that must always hold
 1. A start is announced only when every required dancer has confirmed all that she'll hear in its first four seconds, even if it's hurried.
@@ -42,6 +42,7 @@ These hold at every speed, and throughout a build. All seconds, here and below, 
 - A device that can't change speed is out of the whole of a build, even its laps at 100. It's still sent the music. Whether it can is as the join that opened its latest session says, and a join whose `speeds` isn't `true`, `false` or `null` is ignored.
 - A phrase is one count of eight. One starts at the top of the passage, and at each count of one within it.
 - A device sits out when it hasn't confirmed the next half second. One that's silent but has the music plays on. Since confirmations can be lost, it only counts as out once it has answered the cue that says so, or that half second has a piece that it was never sent. So if all of the rest was sent and lost, the music goes on until it's back or forgotten.
+- A device that's out is sent the music from the first phrase that it could keep up from, however far off that is, and in whichever lap.
 - One dancer who runs out doesn't pause the rest. When every required dancer is out, the music stops, and starts again by itself from the top of that phrase.
 - A track's last count ends where its audio does, and calling its last eight takes as many counts as there are.
 - When the uplink is full, the passage goes first to those who are required, and then to the rest of the company. They then get the rest of the track, and viewers get only what's left after that.

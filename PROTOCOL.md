@@ -161,5 +161,5 @@ Twice a second, a choreographer is sent a row for each person, four to a page. T
 | `lacks_opening`, `too_slow` | They haven't confirmed the opening, or they have but would run out later. They could start in about `wait_ms`, if anything is getting through |
 | `ready` | They could start now |
 | `playing` | They're in |
-| `rejoining` | They're expected to enter in `wait_ms`, in this `eight` |
+| `rejoining` | They're expected to enter in `wait_ms`, in this `eight`, however far off that is. While the uplink has no room for them, it's the last phrase, unless the passage loops |
 | `sitting_out` | There's no phrase left that they could keep up from |

@@ -1,7 +1,7 @@
 // What the choreographer sees: how everyone is doing, and who is holding things up.
 import ./device { Device }
 import ./member { Member }
-import ./passage { Passage }
+import ./passage { Passage, Position }
 import ./playback { Call, Playback }
 import ./readiness { readiness_of, wait_for }
 import ./stage { Stage }
@@ -108,7 +108,8 @@ fn playing_row(member: Member, playback: Playback, track: Track, now: Duration) 
   if row.status is not :connected { return row }
   if not device.can_follow(passage.pace) { return Row { ..row, status: :full_speed_only } }
 
-  next = device.seat.next_position(playback, now) else return Row { ..row, status: :sitting_out }
+  expected = device.seat.next_position(playback, now) else last_hope(device, playback, now)
+  next = expected else return Row { ..row, status: :sitting_out }
   if device.seat.is_in(playback) and next == playback.position_at(now) {
     return Row { ..row, status: :playing }
   }
@@ -119,6 +120,11 @@ fn playing_row(member: Member, playback: Playback, track: Track, now: Duration) 
     wait_ms: (playback.time_of(next) - now).ms(),
     eight: track.grid.eight_at(passage.frame_at(next)),
   }
+}
+
+// A device that's waiting its turn for the uplink can't be measured yet, so it isn't written off.
+fn last_hope(device: Device, playback: Playback, now: Duration) -> Position? {
+  if device.flow.is_crowded_out { playback.last_phrase_after(now) } else { none }
 }
 
 fn percent_held(device: Device, passage: Passage) -> Int {

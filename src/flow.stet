@@ -44,6 +44,8 @@ pub type Flow {
   queued_trips: List<Duration> = [],
   busy_since: Duration? = none,
   pub readonly speed: Speed = 0,
+  // The uplink has had no room for it lately, so its speed says nothing about its path.
+  pub readonly is_crowded_out: Bool = false,
 }
 
 pub fn Flow.new() -> Flow { Flow {} }
@@ -80,6 +82,8 @@ fn Flow.end_round(edit self, now: Duration) {
   round = replace(edit @round, Round {})
   measured = round.speed()
   wander = @delay.wander()
+  is_untried = round.delivered == 0 and round.lost == 0
+  @is_crowded_out = is_untried and (@is_crowded_out or @in_flight.is_empty())
 
   // Bad news is believed sooner than good. That's more so with wander, which bunches pieces up.
   if measured < @speed {

@@ -75,7 +75,7 @@ pub fn head_start(
 
   [head, tail] = passage.spans(start, passage.length())
   begins = passage.time_to(start)
-  var needed = 0s, time_to_fetch = 0s
+  var needed = 0s, fetched = 0s
   for span in [head, tail] {
     before_span = if span == head { 0 } else { head.to - head.from }
     var next: Size = 0
@@ -85,13 +85,26 @@ pub fn head_start(
       if speed == 0 { return none }
       next = piece + max(min_batch, (piece - span.from / frames_per_piece) / batch_divisor)
       missing = holdings.count_missing(span, piece, next)
-      time_to_fetch += 1s * missing * 100 / trusted_percent / speed
+      fetched += time_to_fetch(missing, speed)
       into_span = max(piece * frames_per_piece - span.from, 0)
       plays = passage.time_to(start + before_span + into_span) - begins
       due = if plays < opening { 0s } else { plays }
-      needed = max(needed, time_to_fetch + safety_margin - due)
+      needed = max(needed, fetched + safety_margin - due)
     }
   }
 
   needed
+}
+
+// Returns a head start that's enough from anywhere in the passage, since it fetches all of it.
+pub fn longest_head_start(holdings: Holdings, speed: Speed, passage: Passage) -> Duration? {
+  if speed == 0 { return none }
+  (first, end) = (passage.from / frames_per_piece, passage.to.ceil_div(frames_per_piece))
+  time_to_fetch(holdings.count_missing(passage.span(), first, end), speed) + safety_margin
+}
+
+fn time_to_fetch(pieces: Int, speed: Speed) -> Duration {
+  require speed > 0
+
+  1s * pieces * 100 / trusted_percent / speed
 }

@@ -82,6 +82,13 @@ pub fn Playback.next_phrase(self, time: Duration) -> Position? {
   if @stop is some(stop) and stop.position <= phrase { none } else { phrase }
 }
 
+// Returns the passage's last phrase, if that's still to come and the music will end with it.
+pub fn Playback.last_phrase_after(self, now: Duration) -> Position? {
+  passage = @call.passage
+  last = passage.phrase_around(passage.length() - 1)
+  if @stop?.position == passage.length() and @position_at(now) < last { last } else { none }
+}
+
 // The call opens at the latest phrase to have started by this time, and at that lap's speed. It
 // isn't hurried, even if this playback was.
 pub spec fn Playback.is_resumed_by(self, call: Call, time: Duration) -> Bool {

@@ -2,7 +2,9 @@
 // comes back at the first phrase that it can keep up from.
 import ./audio { Frame }
 import ./device { Device }
-import ./forecast { can_play_for, has_all_of, has_opening, has_stretch, head_start }
+import ./forecast {
+  can_play_for, has_all_of, has_opening, has_stretch, head_start, longest_head_start,
+}
 import ./holdings { Holdings }
 import ./passage { Passage, Position, position }
 import ./playback { Call, Playback }
@@ -10,9 +12,6 @@ import ./readiness { max_head_start, readiness_of, short_notice, wait_for }
 
 // A device sits out unless it has confirmed this much of what's about to play.
 const reserve = 500ms
-
-// How far ahead to look for a phrase to rejoin at.
-const horizon = 10m
 
 // A device that's aiming is sent the music from that phrase on, but hasn't been told to enter yet.
 // One that's too late has the music, but an outage kept its entry from it until no phrase was left.
@@ -270,7 +269,10 @@ fn first_sustainable_phrase(device: Device, playback: Playback, now: Duration) -
   var low = try soonest_phrase(device, playback, now)
   if can_sustain(device, playback, low, now) { return low }
 
-  var high: Int = low + passage.frames_in(low, horizon), found: Position? = none
+  // Even a loop needn't be searched beyond the lap after the device could have all of it.
+  has_it_all = now + (longest_head_start(device.holdings, device.flow.speed, passage) else 0s)
+  var high: Int = max(low, playback.position_at(has_it_all)) + passage.length()
+  var found: Position? = none
   if playback.stop is some(stop) { high = min(high, stop.position - 1) }
   while low <= high {
     phrase = passage.phrase_around(position(low + (high - low) / 2))

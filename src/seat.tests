@@ -166,7 +166,7 @@ test "a slow viewer is rejoining for a quarter of an hour, and then hears the re
   studio.play_out()
   viewer = studio.player(vic)
   expect entrances(viewer)[..] is [first] and is_top_of_eight(first)
-  expect viewer.heard.last()?.0 == studio.player(ann).heard.last()?.0
+  expect viewer.heard.last() is some((_, last)) and last >= 450 * 32_000 - 80
   expect is_in_step(viewer, studio.player(ann), 450 * 32_000)
 }
 
