@@ -1,6 +1,7 @@
 // Those who aren't waited for hear what the uplink can carry, at no cost to those who are.
+import ./pace { Percent }
 import ./studio {
-  Studio, ann, cleo, company_for, entrances, first_dancers, megabits, play, track_of,
+  Link, Studio, adding, ann, cleo, company_for, entrances, first_dancers, megabits, play, track_of,
 }
 
 const cd = 44_100
@@ -44,4 +45,74 @@ test "while a slow dancer gets her head start, the choreographer gets the music 
   expect 47s <= studio.start(play("dance", 1, 15)) <= 49s
   studio.play_out()
   for member in [cleo] + first_dancers(6) { expect studio.heard_all(member, 60s) }
+}
+
+type Required = Int where 1 <= it <= 4
+type Excused = Int where 0 <= it <= 3
+type AnySpeed = Int where 100 <= it <= 400
+type DelayMs = Int where 0 <= it <= 300
+
+// Ann is required, and may have a slower path than the rest.
+data Cast { required: Required, excused: Excused, anns_path: (AnySpeed, DelayMs)? }
+
+fn Cast.waited_for(self) -> List<Size> { first_dancers(@required) }
+
+// Bo is always invited, so he's here if Ann alone is required.
+fn Cast.others(self) -> List<Size> {
+  [cleo] + first_dancers(max(@required + @excused, 2))[@required..]
+}
+
+fn Cast.size(self) -> Size { @required + @others().size }
+
+fn Cast.gather(self, capacity: Int) -> Studio {
+  var studio = company_for(track_of("dance", 60, cd), @size() - 1, capacity)
+  if @anns_path is some((pieces_per_second, ms)) {
+    studio.join(ann, Link { pieces_per_second, delay: 1ms * ms })
+  }
+
+  for member in @others()[1..] {
+    name = if member == 2 { "bo" } else { "dancer {member - 1}" }
+    studio.command("\{\"do\": \"excuse\", \"name\": \"{name}\"}")
+  }
+
+  studio.run(1s)
+  studio
+}
+
+type SpareMegabits = Int where 0 <= it <= 20
+
+test "the whole company is soon in, if the uplink has room for each with some to spare" (
+  cast: Cast,
+  spare: SpareMegabits,
+  speed: Percent,
+) {
+  set_time_limit(120s)
+  var studio = cast.gather((3 * cast.size() * speed).ceil_div(100) + spare)
+  _ = studio.start(adding("\"speed\": {speed}", play("dance", 1, 15)))
+  studio.play_out()
+  for dancer in cast.waited_for() { expect studio.heard_all(dancer, 60s * 100 / speed) }
+  for member in cast.others() { expect_soon_in(studio, member, 15) }
+}
+
+type FewMegabits = Int where 2 <= it <= 14
+
+test "however narrow the uplink, the others cost a required dancer no music, and no wait" (
+  cast: Cast,
+  capacity: FewMegabits,
+  speed: Percent,
+) {
+  set_time_limit(120s)
+  call = adding("\"speed\": {speed}", play("dance", 1, 15))
+  var studio = cast.gather(capacity)
+
+  // Here the others have the track already, so they take none of the uplink.
+  var unshared = copy studio
+  id = track_of("dance", 60, cd).id
+  for member in cast.others() {
+    for piece in 0..(15 * eight).ceil_div(256) { unshared.player(member).pieces.add((id, piece)) }
+  }
+
+  expect studio.start(call) <= unshared.start(call) + 500ms
+  studio.play_out()
+  for dancer in cast.waited_for() { expect studio.heard_all(dancer, 60s * 100 / speed) }
 }
