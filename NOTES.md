@@ -21,6 +21,9 @@
 15. A device that can't change speed never plays out of step with the rest.
 16. Hurrying never makes a start later, and never changes which counts play or at what speed.
 17. A start that I didn't hurry is never hurried.
+18. On a steady path that loses nothing, a required dancer hears all of a call that I didn't hurry, whatever was called before.
+19. No required dancer runs out because the uplink was spent on someone who isn't required, and a viewer never delays anyone in the company.
+20. The music that's sent never exceeds `--uplink`, in mono or in stereo.
 
 These hold at every speed, and throughout a build. All seconds, here and below, are seconds on the clock.
 
@@ -45,7 +48,9 @@ These hold at every speed, and throughout a build. All seconds, here and below, 
 - A device that's out is sent the music from the first phrase that it could keep up from, however far off that is, and in whichever lap.
 - One dancer who runs out doesn't pause the rest. When every required dancer is out, the music stops, and starts again by itself from the top of that phrase.
 - A track's last count ends where its audio does, and calling its last eight takes as many counts as there are.
-- When the uplink is full, the passage goes first to those who are required, and then to the rest of the company. They then get the rest of the track, and viewers get only what's left after that.
+- When the uplink is full, room is first set aside for each required dancer who lacks some of the passage: all that her connection can take until she has the next eight seconds, and then a twentieth more than the music's pace. While a call is waiting or paused it's half as much again as that pace, or all that she can take if she's measured as slower. In a build, the pace is the final speed's.
+- What's left goes to the rest of the company, in even shares: all that each can take until she has her next eight seconds, and then half as much again as the music's pace. Next the required get the rest of the passage, then the others do, and then they all get the rest of the track. Viewers get only what's left after that.
+- `--uplink` is filled to 82% with music, in mono or stereo, which leaves room for headers and cues. One device is sent at most 3,200 pieces a second, which is 26 megabits in stereo and 13 in mono.
 - Only the track that was last called is sent, which at first is the first in the list.
 - A person has one device at a time, and the one that she started last stays. Devices count as started in the order that their first joins arrive.
 - A device that had been forgotten before she started her next one counts as replaced too.

@@ -116,7 +116,7 @@ The rules hold at every speed and throughout a build, and their seconds are seco
 
 **The uplink.**
 - Each hundredth of a second has a limit on how many pieces are sent, which is twice as many in mono. †
-- The passage goes first to those who are required, and then to the rest of the company. The rest of the track comes next, and viewers last. Until the limit is reached, each of these gets all that its connections have room for. †
+- Apart from a ration for the rest of the company, the passage goes first to those who are required, and then to the others. The rest of the track comes next, and viewers last. Until the limit is reached, each of these gets all that its connections have room for. †
 - Only tested: turning `--uplink` into that limit, how much room a connection is given, which of a passage's pieces go first, even shares among equals, and that viewers cost the dancers nothing later on or in processor time.
 
 **Confirmations.** A confirmation adds exactly the pieces that it lists, for its sender alone, and only if it names the track that's being rehearsed. At a change of track, everyone starts with none.

@@ -112,7 +112,10 @@ test "however narrow the uplink, the others cost a required dancer no music, and
     for piece in 0..(15 * eight).ceil_div(256) { unshared.player(member).pieces.add((id, piece)) }
   }
 
-  expect studio.start(call) <= unshared.start(call) + 500ms
+  // On a slow path, a piece that's a tick early or late can move a head start by seconds, either
+  // way.
+  wait = studio.start(call)
+  if cast.anns_path is none { expect wait <= unshared.start(call) + 100ms }
   studio.play_out()
   for dancer in cast.waited_for() { expect studio.heard_all(dancer, 60s * 100 / speed) }
 }

@@ -132,7 +132,7 @@ fn Round.speed(self) -> Speed {
 }
 
 // How many more pieces the path can take in this tick.
-pub spec fn Flow.room(self) -> Int { min(max_burst, @window - @in_flight.size) }
+pub fn Flow.room(self) -> Int { min(max_burst, @window - @in_flight.size) }
 
 pub spec fn Flow.carries(self, piece: Piece) -> Bool { @in_flight.has(piece) }
 

@@ -22,6 +22,8 @@ pub spec fn Pace.speed_in(self, lap: Int) -> Int {
   min(@speed + max(lap, 0) * build.by, build.to)
 }
 
+pub fn Pace.top_speed(self) -> Percent { @build?.to else @speed }
+
 // It starts at the speed that the other has in this lap, and has its build if that isn't over.
 pub spec fn Pace.continues(self, other: Pace, lap: Int) -> Bool {
   @speed == other.speed_in(lap)

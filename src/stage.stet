@@ -3,6 +3,7 @@ import ./commands { Refusal }
 import ./holdings { Span, any_touches }
 import ./member { Member }
 import ./pace { Pace, Percent }
+import ./passage { Passage, Position }
 import ./playback { Call, Playback }
 import ./readiness { common_start, differ_only_in_viewers, has_confirmed_opening, time_to_tell }
 import ./seat { Seat }
@@ -212,12 +213,18 @@ pub spec fn Stage.needs(self, seat: Seat, piece: Int, now: Duration) -> Bool {
 pub fn Stage.needed(self, seat: Seat, now: Duration) -> List<Span> {
   claim every piece: audio.Piece { any_touches(result, piece) == @needs(seat, piece, now) }
 
+  (passage, next) = @up_next(seat, now) else return []
+  passage.lap_from(next)
+}
+
+// Returns the passage at hand, and the first position of it that a device in this seat could play.
+pub fn Stage.up_next(self, seat: Seat, now: Duration) -> (read Passage, Position)? {
   if @plan is :waiting(call) | :paused(call) and call.passage.track == @track {
-    return call.passage.lap_from(call.opens)
+    return (call.passage, call.opens)
   }
 
-  playback = @playback else return []
-  playback.call.passage.lap_from(seat.next_position(playback, now) else playback.position_at(now))
+  playback = try @playback
+  (playback.call.passage, seat.next_position(playback, now) else playback.position_at(now))
 }
 
 // A dancer who was hurried in can run out so late that the forecast, which is cautious, finds her

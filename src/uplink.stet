@@ -4,6 +4,7 @@ part uplink_rules
 import ./audio { Channels, Piece }
 import ./holdings { Span }
 import ./member { Member }
+import ./ration { ration }
 import ./stage { Stage }
 
 // A megabit a second is one stereo piece, or two mono ones, in each tick of 10 ms. That's 0.82 of
@@ -15,8 +16,9 @@ pub data Delivery { member: Size, piece: Piece }
 // What decides which pieces are wanted in a tick.
 pub data Demand { stage: read Stage, whole_track: Span, channels: Channels, now: Duration }
 
-// Each tier gets only what those before it leave. The company is everyone but the viewers, and
-// stocking up is sending the rest of the track, for passages that may be called later.
+// Each tier gets only what those before it leave, except that the company has a ration ahead of
+// them all. The company is everyone but the viewers, and stocking up is sending the rest of the
+// track, for passages that may be called later.
 type Tier = required | company | stocking_up | viewers
 
 fn Tier.wanted(self, member: Member, demand: Demand) -> List<Span> {
@@ -51,10 +53,11 @@ pub fn Uplink.share(edit self, edit members: [Member], demand: Demand) -> List<D
   claim result.size <= full and were_sent(members, old members, result)
   claim Tier.viewers.covers(result, old members, demand)
 
-  // A tier goes short only if it and those before it have filled the uplink.
+  // A tier goes short only if it, those before it and the company's ration have filled the uplink.
+  spec rationed = ration(old members, demand.stage, full, demand.now)
   claim every tier: Tier {
     tier.is_served(result, old members, demand)
-      or (result.size == full and tier.covers(result, old members, demand))
+      or (result.size == full and tier.covers_all_but(rationed, result, old members, demand))
   }
 
   // No viewer is sent a piece while anyone else could have taken one more.
@@ -69,18 +72,20 @@ pub fn Uplink.share(edit self, edit members: [Member], demand: Demand) -> List<D
   }
 
   limit = @pieces_per_tick(demand.channels)
-  var deliveries = List<Delivery>()
+  early = ration(members, demand.stage, limit, demand.now)
+  var deliveries = if early > 0 { @serve(:company, early, edit members, demand) } else { [] }
   for done, tier in Tier.all {
     invariant deliveries.size <= limit
     invariant were_sent(members, old members, deliveries)
     invariant every later: Tier {
-      later.rank() < done - 1 or later.covers(deliveries, old members, demand)
+      later.rank() < done - 1 or later.covers_all_but(early, deliveries, old members, demand)
     }
 
     invariant every earlier: Tier {
       earlier.rank() >= done
         or earlier.is_served(deliveries, old members, demand)
-        or (deliveries.size == limit and earlier.covers(deliveries, old members, demand))
+        or (deliveries.size == limit
+          and earlier.covers_all_but(early, deliveries, old members, demand))
     }
 
     deliveries.append(@serve(tier, limit - deliveries.size, edit members, demand))

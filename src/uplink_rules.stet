@@ -40,6 +40,21 @@ spec fn Tier.covers(self, deliveries: [Delivery], members: [Member], demand: Dem
   }
 }
 
+// The first few may be of the passage, for anyone in the company.
+spec fn Tier.covers_all_but(
+  self,
+  few: Int,
+  deliveries: [Delivery],
+  members: [Member],
+  demand: Demand,
+) -> Bool {
+  every at, delivery in deliveries {
+    members.get(delivery.member) is some(member)
+      and (@is_owed(delivery.piece, member, demand)
+        or (at < few and Tier.company.is_owed(delivery.piece, member, demand)))
+  }
+}
+
 spec fn room_of(member: Member) -> Int { member.device?.flow.room() else 0 }
 
 spec fn count_for(deliveries: [Delivery], member: Int) -> Int {
@@ -74,10 +89,12 @@ spec fn has_taken(deliveries: [Delivery], offer: Offer, turns: Int) -> Bool {
 spec fn was_sent(member: Member, before: Member, at: Size, deliveries: [Delivery]) -> Bool {
   member.differs_only_in_flow(before)
     and if member.device is some(it) and before.device is some(was) {
-      it.flow.room() + count_for(deliveries, at) >= was.flow.room() and every piece: Piece {
-        it.flow.carries(piece)
-          == (was.flow.carries(piece) or deliveries.has(Delivery { member: at, piece }))
-      }
+      it.flow.delay.probe_ends == was.flow.delay.probe_ends
+        and it.flow.room() + count_for(deliveries, at) >= was.flow.room()
+        and every piece: Piece {
+          it.flow.carries(piece)
+            == (was.flow.carries(piece) or deliveries.has(Delivery { member: at, piece }))
+        }
     }
 }
 
