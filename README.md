@@ -26,7 +26,7 @@ show/tracks.json, where `first_count` is the frame that the first count falls on
        "changes": [{"eight": 5, "bpm": 96.5}, {"eight": 9, "count": 5, "bpm": 132}]}
     ]}
 
-Then start it. `--uplink` is how many megabits a second of music it may send in all, which is 50 if you don't say. A device needs about 2 to keep up with CD-quality music.
+Then start it. `--uplink` is how many megabits a second of music it may send in all, in mono or stereo, which is 50 if you don't say. It fills about four fifths of that with music, and leaves the rest for headers and cues. A device needs about 2 to keep up with CD-quality music.
 
     tmp/main --listen 0.0.0.0:9000 --folder show --uplink 20
 
@@ -62,6 +62,7 @@ If a person has several devices running, the one that she started last stays. Th
 - The server remembers a person's last eight replaced devices, until it restarts. Any other counts as freshly started, and takes over.
 - A device with no `instance` can't be recognized, so it takes over whenever it joins.
 - A head start allows for a connection's speed, but not for its losses. In simulation, a dancer whose connection is slower than the music, and loses 15% each way, misses part of about one passage in seven. She rejoins at a phrase.
+- The choreographer and excused dancers aren't waited for, so they can miss the top of music that's new to them. In simulation, with six dancers and four minutes at CD quality, she comes in at eight 2 with the default `--uplink`, eight 3 at 20 and eight 7 at 13. With less than that there isn't room for all seven, and she misses half or more.
 - A connection's delay may wander by up to 300 ms. With much more, a fast one is treated as slow. In simulation, 20 megabits that wanders by 300 ms starts a call in about 4 seconds, and took over 8 once in 800 calls that came just as she joined. A slow one that wanders is allowed a longer queue, so its round trip can reach 1.3 seconds, where a steady megabit's stays near 0.2.
 - A lost datagram that's replayed soon enough counts as a slow one. For an echo that's three seconds from its cue, so a dancer can look present for five seconds of an outage instead of two, and a call can start without her. For a new device's join it's ten seconds, and it replaces her old device, which stays out until she restarts it or the new one is forgotten.
 
@@ -70,7 +71,7 @@ A *cue* tells a device what to play, ten times a second, and its *entry* is wher
 
 The rules hold at every speed and throughout a build, and their seconds are seconds on the clock. They share these gaps:
 - Each proof is about one step of the server, from any state that it can be in. Whether a datagram arrives, and what a device then plays, is beyond all of them.
-- The forecast isn't proved right, so neither is that anyone can keep up. It's only tested, on paths that lose nothing.
+- The forecast isn't proved right, so neither is that anyone can keep up. It's only tested, on paths that lose nothing: steady ones after any run of earlier calls, and ones whose delay wanders.
 - The rules marked † are proved of the code that makes the decision. That the running server always asks that code, with the right facts, and acts on its answer is only tested.
 
 **Cues.** At each round of cues, every connected device gets one. All have the same track, passage, speed, build, start and stop, and each has that device's own entry, clock offset and answer. A piece has the samples that its number says. Only a choreographer is sent the board.
@@ -96,7 +97,7 @@ The rules hold at every speed and throughout a build, and their seconds are seco
 - A device is only told to enter at the top of a phrase whose first four seconds it has confirmed.
 - A new entry is at the start, at the next phrase that there's time for, or within five seconds. It isn't always the earliest that would do. †
 - At a cue, nobody is given a new entry that the forecast says she can't keep up from, except a required dancer at the first frame of a hurried call. †
-- Only tested: that someone who runs out gets back in at all, hurried or not.
+- Only tested: that someone who runs out gets back in at all, hurried or not, and that a phrase is found for her however far off it is.
 
 **Counts.**
 - A call has just the counts that it names. A choreographer's well-formed call is refused only if there's no such track, the track lacks those counts or they're backward.
@@ -115,9 +116,11 @@ The rules hold at every speed and throughout a build, and their seconds are seco
 **Viewers.** A viewer can't be required. The state of a viewer's device has no effect on when a start is picked, how soon a pause falls or whether the music stops.
 
 **The uplink.**
-- Each hundredth of a second has a limit on how many pieces are sent, which is twice as many in mono. †
-- Apart from a ration for the rest of the company, the passage goes first to those who are required, and then to the others. The rest of the track comes next, and viewers last. Until the limit is reached, each of these gets all that its connections have room for. †
-- Only tested: turning `--uplink` into that limit, how much room a connection is given, which of a passage's pieces go first, even shares among equals, and that viewers cost the dancers nothing later on or in processor time.
+- The music in one tick is never more than a hundredth of a second's worth of `--uplink`, in mono or stereo.
+- Those in the company who aren't required, such as the choreographer, have a *ration* of each tick. It always leaves room to send each required dancer who lacks some of the passage a twentieth more than the music's pace, or all that her connection can take if she lacks some of the next eight seconds. If there isn't that much room, there's no ration. A device isn't counted while nothing can be sent to it. †
+- The ration is enough for half as much again as the music's pace for each of the others, or all that one can take if she lacks her next eight seconds. Or else it's all that the required can spare, as NOTES.md measures that. †
+- Apart from that ration, the passage goes first to those who are required, and then to the rest of the company. The rest of the track comes next, and viewers last. Until the tick is full, each of these gets all that its connections have room for. No viewer is sent a piece while anyone else could take one. †
+- Only tested: that the ration is sent, so that the others soon come in, and that no required dancer runs out or waits for it. So too that there are at most 100 ticks a second, that a full one carries four fifths of `--uplink`, how much room a connection is given, which of a passage's pieces go first, even shares among equals, and that viewers cost the dancers nothing later on or in processor time.
 
 **Confirmations.** A confirmation adds exactly the pieces that it lists, for its sender alone, and only if it names the track that's being rehearsed. At a change of track, everyone starts with none.
 

@@ -3,9 +3,11 @@
 // This goes by how fast the music plays, and not by the forecast, since a measured speed depends on
 // the share that was given. So a required dancer is never held below the music's own pace, and one
 // whose path is slower than that isn't held back at all.
+part ration_rules
+
 import ./audio { frames_per_piece }
 import ./device { Device }
-import ./forecast { has_stretch }
+import ./forecast { can_play_for, has_confirmed, has_stretch }
 import ./member { Member }
 import ./stage { Stage }
 
@@ -20,19 +22,47 @@ const to_get_in = 150
 
 // Returns how many of a tick's pieces may go to the rest of the company first.
 pub fn ration(members: [Member], stage: Stage, limit: Size, now: Duration) -> Size {
-  wanted = members.sum(member => {
-    if member.is_required or member.role is :viewer { 0 } else { frames_due(member, stage, now) }
-  })
+  claim result <= limit
+
+  // It leaves enough to send each required dancer the music faster than it plays, and all that she
+  // can take if she's about to need it.
+  claim result == 0
+    or 256 * (limit - result) >= members.sum(each => least_reserved(each, stage, now))
+
+  // It has as much for the rest of the company, or else all that those who are required can spare.
+  claim 256 * result >= members.sum(each => least_wanted(each, stage, now))
+    or 256 * (limit - result - 1) < members.sum(each => most_reserved(each, stage, now))
+
+  var wanted = 0, reserved = 0
+  for at, member in members {
+    invariant wanted == members[..at].sum(each => least_wanted(each, stage, now))
+
+    if not member.is_required and member.role is not :viewer {
+      wanted += frames_due(member, stage, now)
+    }
+  }
 
   if wanted == 0 { return 0 }
-  reserved =
-    members.sum(member => if member.is_required { frames_due(member, stage, now) } else { 0 })
+  for at, member in members {
+    invariant reserved >= members[..at].sum(each => least_reserved(each, stage, now))
+    invariant reserved <= members[..at].sum(each => most_reserved(each, stage, now))
+
+    if member.is_required { reserved += frames_due(member, stage, now) }
+  }
+
   spare = limit - reserved.ceil_div(frames_per_piece)
   max(min(wanted.ceil_div(frames_per_piece), spare), 0)
 }
 
 // Returns how many frames should be set aside for a member in a tick of 10 ms.
 fn frames_due(member: Member, stage: Stage, now: Duration) -> Int {
+  claim 0 <= result <= 32 * 256
+  claim if member.is_required {
+    least_reserved(member, stage, now) <= result <= most_reserved(member, stage, now)
+  } else {
+    member.role is :viewer or result == least_wanted(member, stage, now)
+  }
+
   device = member.device else return 0
   (passage, next) = stage.up_next(device.seat, now) else return 0
   Device { holdings, flow, .. } = device

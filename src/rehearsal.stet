@@ -43,6 +43,7 @@ pub data Outgoing { member: Size, payload: Payload }
 
 pub fn Rehearsal.new(people: [Person], take tracks: List<Track>, capacity: Megabits) -> Rehearsal {
   require tracks.size > 0
+  claim result.uplink.capacity == capacity
 
   Rehearsal { tracks, members: people.map(person => Member(person)), uplink: Uplink(capacity) }
 }
@@ -353,6 +354,10 @@ fn Rehearsal.set_required(edit self, name: Str, is_required: Bool) fails Refusal
 pub fn Rehearsal.tick(edit self, now: Duration) -> List<Outgoing> {
   claim every outgoing in result { is_right(outgoing, @members, @stage, @tracks, now) }
 
+  // A hundred ticks like this one would carry no more music than `--uplink` allows in a second.
+  claim @uplink.capacity == old @uplink.capacity
+  claim 100 * 8 * result.sum(outgoing => music_bytes(outgoing)) <= 1_000_000 * @uplink.capacity
+
   // A device that can't change speed is never told to enter a `play` that has a speed or a build.
   claim every outgoing in result {
     if outgoing.payload is :notice(:cue(cue))
@@ -413,6 +418,7 @@ pub fn Rehearsal.tick(edit self, now: Duration) -> List<Outgoing> {
     }
   }
 
+  prove every each in outgoing { music_bytes(each) == 0 }
   outgoing.append(@pieces(now))
   outgoing
 }
@@ -483,6 +489,7 @@ fn follow_stage(edit member: Member, stage: Stage, tracks: [Track], now: Duratio
 
 fn Rehearsal.cues(self, now: Duration) -> List<Outgoing> {
   claim every outgoing in result { is_right(outgoing, @members, @stage, @tracks, now) }
+  claim every outgoing in result { outgoing.payload is :notice(_) }
   claim cues_everyone(result, @members)
 
   var cues = List<Outgoing>()
@@ -504,6 +511,7 @@ fn Rehearsal.cues(self, now: Duration) -> List<Outgoing> {
 
 fn Rehearsal.boards(self, now: Duration) -> List<Outgoing> {
   claim every outgoing in result { is_right(outgoing, @members, @stage, @tracks, now) }
+  claim every outgoing in result { outgoing.payload is :notice(_) }
 
   pages = board.pages(@stage, @members, @track(), now)
   var boards = List<Outgoing>()
@@ -521,6 +529,15 @@ fn Rehearsal.pieces(edit self, now: Duration) -> List<Outgoing> {
   claim every outgoing in result { is_right(outgoing, @members, @stage, @tracks, now) }
   claim @members.size == old @members.size
     and every at, member in @members { member.differs_only_in_flow((old @members)[at]) }
+
+  claim @uplink.capacity == old @uplink.capacity
+  claim result.sum(outgoing => music_bytes(outgoing)) <= 1024 * @uplink.capacity by {
+    prove if @track().audio.channels == 1 {
+      every outgoing in result { music_bytes(outgoing) <= 512 }
+    }
+
+    prove every outgoing in result { music_bytes(outgoing) <= 1024 }
+  }
 
   (whole_track, channels) = (@track().whole(), @track().audio.channels)
   demand = Demand { stage: @stage, whole_track, channels, now }

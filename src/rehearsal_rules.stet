@@ -92,6 +92,10 @@ spec fn is_right(
   }
 }
 
+spec fn music_bytes(outgoing: Outgoing) -> Int {
+  if outgoing.payload is :piece(parcel) { parcel.samples.size } else { 0 }
+}
+
 // All but the entry is the playback's, and so is everyone's. The entry is the seat's.
 spec fn tells_of(play: PlayCue?, current: Playback?, seat: Seat) -> Bool {
   playback = current else return play is none

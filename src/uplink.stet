@@ -81,6 +81,7 @@ pub fn Uplink.share(edit self, edit members: [Member], demand: Demand) -> List<D
       later.rank() < done - 1 or later.covers_all_but(early, deliveries, old members, demand)
     }
 
+    invariant Tier.viewers.covers(deliveries, old members, demand)
     invariant every earlier: Tier {
       earlier.rank() >= done
         or earlier.is_served(deliveries, old members, demand)
@@ -88,7 +89,11 @@ pub fn Uplink.share(edit self, edit members: [Member], demand: Demand) -> List<D
           and earlier.covers_all_but(early, deliveries, old members, demand))
     }
 
-    deliveries.append(@serve(tier, limit - deliveries.size, edit members, demand))
+    spec so_far = deliveries
+    spec between = members
+    more = @serve(tier, limit - deliveries.size, edit members, demand)
+    proof serving_adds_up(tier, so_far, more, old members, between, demand)
+    deliveries.append(more)
   }
 
   deliveries

@@ -102,3 +102,20 @@ spec fn were_sent(members: [Member], before: [Member], deliveries: [Delivery]) -
   members.size == before.size
     and every at, member in members { was_sent(member, before[at], at, deliveries) }
 }
+
+// More deliveries undo no tier's service, and one that they serve from then on is served in all.
+proof fn serving_adds_up(
+  tier: Tier,
+  first: [Delivery],
+  more: [Delivery],
+  before: [Member],
+  between: [Member],
+  demand: Demand,
+) {
+  require were_sent(between, before, first)
+
+  claim if tier.is_served(more, between, demand) { tier.is_served(first + more, before, demand) }
+  claim every other: Tier {
+    if other.is_served(first, before, demand) { other.is_served(first + more, before, demand) }
+  }
+}
