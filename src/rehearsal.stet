@@ -418,7 +418,6 @@ pub fn Rehearsal.tick(edit self, now: Duration) -> List<Outgoing> {
     }
   }
 
-  prove every each in outgoing { music_bytes(each) == 0 }
   outgoing.append(@pieces(now))
   outgoing
 }

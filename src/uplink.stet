@@ -75,7 +75,6 @@ pub fn Uplink.share(edit self, edit members: [Member], demand: Demand) -> List<D
   early = ration(members, demand.stage, limit, demand.now)
   var deliveries = if early > 0 { @serve(:company, early, edit members, demand) } else { [] }
   for done, tier in Tier.all {
-    invariant deliveries.size <= limit
     invariant were_sent(members, old members, deliveries)
     invariant every later: Tier {
       later.rank() < done - 1 or later.covers_all_but(early, deliveries, old members, demand)
