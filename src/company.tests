@@ -119,3 +119,16 @@ test "however narrow the uplink, the others cost a required dancer no music, and
   studio.play_out()
   for dancer in cast.waited_for() { expect studio.heard_all(dancer, 60s * 100 / speed) }
 }
+
+test "a slow dancer who is excused keeps her place, while the rest are still being sent theirs" {
+  set_time_limit(120s)
+  var studio = company_for(track_of("dance", 240, cd), dancers: 6, capacity: 15)
+  studio.join(ann, megabits(1))
+  studio.command(`{"do": "excuse", "name": "ann"}`)
+  _ = studio.start(play("dance", 1, 60))
+  studio.play_out()
+  expect_soon_in(studio, cleo, 60)
+  player = studio.player(ann)
+  expect entrances(player)[..] is [first] and first <= 30 * eight
+  expect player.heard.last() is some((_, last)) and last >= 60 * eight - 2 * tick
+}

@@ -162,3 +162,13 @@ test "a slow path isn't flooded, and carries it all, however its delay wanders" 
   studio.play_out()
   expect studio.heard_all(ann, 32s) and longest_round_trip(studio) <= 1s
 }
+
+test "a path that begins to wander in the middle of a passage still carries it all" {
+  set_time_limit(120s)
+  var studio = company_for(track_of("dance", 180, cd), dancers: 2)
+  _ = call_with_ann_on(edit studio, megabits(3), 45)
+  studio.run(2s)
+  studio.player(ann).link.wander = each(Wander.rising(300ms, 4s), :random(300ms))
+  studio.play_out()
+  expect studio.heard_all(ann, 180s)
+}
