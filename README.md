@@ -155,4 +155,4 @@ The rules hold at every speed and throughout a build, and their seconds are seco
 **Crashes.** No index or arithmetic in this program's own code can fail, except that a counter could overflow after 2^63 steps. A few assumptions, each written as a `panic`, are checked as it runs, and one that failed would end the server. That no request can break one is only tested.
 
 ## What's only tested
-Besides those named above: that the main loop ticks on time and sends what each tick returns, JSON's field names, resending, the board (except that a row is proved to say rightly who is holding up a start, and who is playing), and reading files. The tests run simulated devices on slow, lossy and dead paths, and compare what each would hear. One checks that the dancers get the very same datagrams whatever happens to a viewer, and another has a dancer or a viewer send requests that no real device would. The scripts in test/ run the built server through outages, changes of device, a build and a hurried start, and with 100 devices and an hour-long track, on one machine, and time what a confirmation can cost it. It hasn't been tried over real home connections, or with a device that really stretches sound.
+Besides those named above: that the main loop ticks on time and sends what each tick returns, JSON's field names, resending, the board (except that a row is proved to say rightly who is holding up a start, and who is playing), and reading files. The tests run simulated devices on slow, lossy, wandering and dead paths, and compare what each would hear. One checks that the dancers get the very same datagrams whatever happens to a viewer, and another has a dancer or a viewer send requests that no real device would. The scripts in test/ run the built server through outages, changes of device, a build and a hurried start, and with 100 devices and an hour-long track, on one machine, and time what a confirmation can cost it. slow/connections.py, which takes about an hour, plays whole passages through it over slow and wandering paths and narrow uplinks. It hasn't been tried over real home connections, or with a device that really stretches sound.

@@ -105,7 +105,9 @@ class Device:
             self.action = None
 
     def receive(self):
-        data = self.socket.recv(2000)
+        self.take_in(self.socket.recv(2000))
+
+    def take_in(self, data):
         received = real_time() + self.skew
         assert len(data) <= 1200 and data[-16:] == self.sign(data[:-16])
         kind, session, body = data[0], data[1:9], data[10 + data[9]:-16]
@@ -231,18 +233,24 @@ def run_until(devices, is_done, seconds=40):
                 device.tick()
 
 
-@contextlib.contextmanager
 def server(roles, track, samples, options=(), port=PORT):
-    """Runs the server on one stereo track at 44.1 kHz, yields its port, and checks that it stops cleanly."""
+    """Runs the server on one stereo track at 44.1 kHz."""
+    return server_of(roles, [(track, 2, 44100, samples)], options, port)
+
+
+@contextlib.contextmanager
+def server_of(roles, recordings, options=(), port=PORT):
+    """Runs the server on each (track, channels, rate, samples), yields its port, and checks that it stops cleanly."""
     with tempfile.TemporaryDirectory() as folder:
         people = [{"name": name, "role": role, "key": key_of(name)} for name, role in roles.items()]
         with open(f"{folder}/people.json", "w") as file:
             json.dump({"people": people}, file)
         with open(f"{folder}/tracks.json", "w") as file:
-            json.dump({"tracks": [{**track, "file": "music.wav"}]}, file)
-        with wave.open(f"{folder}/music.wav", "wb") as file:
-            file.setparams((2, 2, 44100, 0, "NONE", ""))
-            file.writeframes(samples)
+            json.dump({"tracks": [{**track, "file": f"{track['name']}.wav"} for track, *_ in recordings]}, file)
+        for track, channels, rate, samples in recordings:
+            with wave.open(f"{folder}/{track['name']}.wav", "wb") as file:
+                file.setparams((channels, 2, rate, 0, "NONE", ""))
+                file.writeframes(samples)
 
         command = [os.environ["PROGRAM"], "--listen", f"127.0.0.1:{port}", "--folder", folder, *options]
         process = subprocess.Popen(command, stdout=subprocess.PIPE)
