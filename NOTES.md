@@ -35,6 +35,7 @@ These hold at every speed, and throughout a build. All seconds, here and below, 
 - The board's `wait_ms` is the head start that someone would need to hear it all, even in a hurried call.
 - A connection is counted on for 80% of its measured speed, and each piece should be confirmed a second before it plays. A lossy one gets no longer a head start: the company doesn't wait for it, and if she runs out she rejoins at a phrase.
 - A connection's speed is measured afresh at each change of track, and whenever its device confirms music that it wasn't sent. A plain call waits for that, unless she has the whole passage.
+- A connection that seems to wander may be sent no music for up to a second, so that its own delay can be measured.
 - A dancer who is absent, or has been silent for two seconds, holds up a start until they're back or excused. Being excused lasts until the server restarts.
 - The choreographer's own device is sent the music, but isn't waited for unless she requires herself.
 - A pause falls 0.4 seconds and the farthest required dancer's round trip after it's called, and not on a count. If the passage ends before that, it's still paused, and resumes from the phrase that was playing. A second pause doesn't change what will resume.

@@ -40,10 +40,9 @@ pub type Flow {
   window: Window = first_window,
   round: Round = Round {},
   pub readonly delay: PathDelay = PathDelay(),
-  // the quickest of each of the last rounds, if they showed a queue
-  queued_trips: List<Duration> = [],
   busy_since: Duration? = none,
   pub readonly speed: Speed = 0,
+  best_speed: Speed = 0,
   // The uplink has had no room for it lately, so its speed says nothing about its path.
   pub readonly is_crowded_out: Bool = false,
 }
@@ -89,9 +88,10 @@ fn Flow.end_round(edit self, now: Duration) {
   if measured < @speed {
     @speed = (@speed + 3 * measured) / 4
   } else {
-    @speed += (measured - @speed).ceil_div(2 + wander / 100ms)
+    @speed += max(round.speed(wander) - @speed, 0).ceil_div(2 + wander / 200ms)
   }
 
+  @best_speed = max(@best_speed, @speed)
   is_queueing = @watch_queue(round.quickest_trip, now)
   if is_queueing or round.lost > round.delivered / 4 {
     // A delay that outlasts the smallest window isn't of our making: the route has changed.
@@ -101,34 +101,39 @@ fn Flow.end_round(edit self, now: Duration) {
     // A full queue drops cues, and its losses show only rounds later. So the window grows only
     // after an echo, and only to twice what the measured speed needs.
     ample_trip = ((@delay.least else trip) + confirmation_delay) * 2 + wander
+    var ample = ample_trip * measured / 1s
 
-    // Wander can make one round's trip look quick and its speed high, though there's a queue.
-    if wander > 0s and round.slowest_trip > ample_trip { return }
-    ample = ample_trip * measured / 1s
+    // Wander can make a round's speed look high, and one trip quick, though there's a queue.
+    if wander > 0s and round.slowest_trip > 0s {
+      ample = min(ample, ample_trip * @window / round.slowest_trip)
+    }
+
     @window = ample.clamp(@window, min(@window * 3 / 2, max_window))
   }
 }
 
-// Returns whether a round's quickest trip shows a queue. A cut in the window takes two rounds to
-// shorten one, so a delay that has hardly fallen by then may be the path's own.
+// Returns whether a round's quickest trip shows a queue. A real one keeps the path at its full
+// speed, so if that has collapsed, the delay may be the path's own. A probe takes time that the
+// forecast doesn't allow for, so a steady path mustn't get one.
 fn Flow.watch_queue(edit self, quickest_trip: Duration?, now: Duration) -> Bool {
   trip = quickest_trip else return false
-  earlier = replace(edit @queued_trips, [])
   if not @delay.shows_queue(trip) { return false }
-  if @delay.may_wander_more() or (earlier[..] is [_, last] and trip > last * 7 / 8) {
+  if @speed < @best_speed / 3 or @delay.may_wander_more() {
     @delay.probe(trip, now)
-  } else {
-    @queued_trips = earlier.last_items(1) + [trip]
+    @best_speed = min(@best_speed, @speed * 2)
   }
 
   true
 }
 
-fn Round.speed(self) -> Speed {
+// A delay that falls brings in pieces from beyond the round. This allows for a fall of up to
+// `wander`.
+fn Round.speed(self, wander: Duration = 0s) -> Speed {
   require @busy_time >= min_round
 
   pieces = u32.of(@delivered) else panic("a round has only a few windows' worth of pieces")
-  Int(pieces) * 1000 / @busy_time.ms()
+  fall = max(min(@slowest_trip - (@quickest_trip else 0s), wander), 0s)
+  Int(pieces) * 1000 / (@busy_time + fall).ms()
 }
 
 // How many more pieces the path can take in this tick.
@@ -184,6 +189,7 @@ pub fn Flow.measure_afresh(edit self, holdings: Holdings) {
   @in_flight.retain((piece, _) => holdings.lacks(piece))
   @round = Round {}
   @speed = 0
+  @best_speed = 0
 }
 
 // The window keeps its size in bytes. The speed was of other pieces, and of another share of the

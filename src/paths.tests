@@ -160,7 +160,7 @@ test "a slow path isn't flooded, and carries it all, however its delay wanders" 
   link = Link { delay: 10ms, pieces_per_second: speed, queue: 5s, wander: wandering.wander() }
   _ = call_with_ann_on(edit studio, link, 8, seed)
   studio.play_out()
-  expect studio.heard_all(ann, 32s) and longest_round_trip(studio) <= 1s
+  expect studio.heard_all(ann, 32s) and longest_round_trip(studio) <= 1s + 1ms * wandering.most
 }
 
 test "a path that begins to wander in the middle of a passage still carries it all" {
@@ -171,4 +171,15 @@ test "a path that begins to wander in the middle of a passage still carries it a
   studio.player(ann).link.wander = each(Wander.rising(300ms, 4s), :random(300ms))
   studio.play_out()
   expect studio.heard_all(ann, 180s)
+}
+
+test "steady paths whose queues are slow to shorten aren't taken to wander" {
+  var studio = company_for(track_of("dance", 32, cd), dancers: 2, capacity: 2)
+  for dancer in [ann, bo] {
+    studio.join(dancer, Link { pieces_per_second: 78, delay: 78ms })
+  }
+
+  _ = studio.start(play("dance", 1, 8))
+  studio.play_out()
+  for dancer in [ann, bo] { expect studio.heard_all(dancer, 32s) }
 }

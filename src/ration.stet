@@ -15,8 +15,8 @@ import ./stage { Stage }
 // So is one that's being waited for, until it has been measured as fast enough.
 const lead = 8s
 
-// Any other is due a percentage of the music's pace. The first allows for ticks that come late. The
-// second is for a device that has yet to be given its entry, and is enough to satisfy the forecast.
+// Any other is due a percentage of the music's pace. The first is a required dancer's once the
+// start is announced, and allows for ticks that come late. The second is enough for the forecast.
 const to_keep_up = 105
 const to_get_in = 150
 

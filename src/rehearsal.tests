@@ -71,6 +71,8 @@ fn expect_sustained(links: [Link], capacity: Megabits) {
 
 test "dancers on steady paths at a third of the music's speed hear all of a passage" {
   expect_sustained([Link { pieces_per_second: 10, delay: 1ms }; 2], 1)
+  far = [Link { pieces_per_second: 10, delay: 296ms }, Link { pieces_per_second: 16, delay: 299ms }]
+  expect_sustained(far, 1)
 }
 
 type SteadySpeed = Int where 10 <= it <= 60
