@@ -8,8 +8,8 @@ const max_queue_delay = 100ms
 // No more than this is allowed for, since a slow path's queue can grow by as much.
 const max_wander = 300ms
 
-// Wander that isn't seen again fades over about this many echoes.
-const echoes_remembered = 512
+// Wander that isn't seen again fades over about this many such cues.
+const cues_remembered = 512
 
 // A probe leaves the path alone for a round trip, so that it empties, and then for this long.
 const probe_time = 500ms
@@ -35,8 +35,9 @@ pub fn PathDelay.note_piece(edit self, now: Duration) {
 pub fn PathDelay.note_round_trip(edit self, sent: Duration, trip: Duration, now: Duration) {
   least = min(trip, @least else trip)
   @least = least
-  @longest_alone -= max(@longest_alone - least, 0s) / echoes_remembered
-  if @empty_from <= sent <= (@empty_until else now) { @longest_alone = max(@longest_alone, trip) }
+  if @empty_from <= sent <= (@empty_until else now) {
+    @longest_alone = max(trip, @longest_alone - (@longest_alone - least) / cues_remembered)
+  }
 
   // A piece that's given up for lost may still be in the queue, but not once a later cue is out.
   if @empty_until is not none and sent > @last_piece {

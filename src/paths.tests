@@ -183,3 +183,11 @@ test "steady paths whose queues are slow to shorten aren't taken to wander" {
   studio.play_out()
   for dancer in [ann, bo] { expect studio.heard_all(dancer, 32s) }
 }
+
+test "wander isn't forgotten while a slow path is kept full for minutes" {
+  var studio = company_for(track_of("dance", 32, cd), dancers: 2)
+  link = Link { delay: 10ms, pieces_per_second: 40, queue: 5s, wander: :rising(259ms, 7386ms) }
+  _ = call_with_ann_on(edit studio, link, 8)
+  studio.play_out()
+  expect studio.heard_all(ann, 32s)
+}
