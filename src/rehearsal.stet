@@ -449,17 +449,22 @@ fn Rehearsal.review(edit self, now: Duration) {
     and every at, member in @members { follows(member, (old @members)[at], @stage, @tracks) }
 
   @stage.review(@members, now)
-  for done, edit member in @members {
-    // Everyone who was waited for gets a seat here, so a new playback isn't taken to be deserted.
-    invariant every at in 0..done {
-      follows(@members[at], (old @members)[at], @stage, @tracks)
-        and opens_if_ready(@members[at], (old @members)[at], @stage, now)
-    }
+  all_follow_stage(edit @members, @stage, @tracks, now)
+  @stage.hold_if_deserted(@members, now)
+}
 
-    follow_stage(edit member, @stage, @tracks, now)
+fn all_follow_stage(edit members: [Member], stage: Stage, tracks: [Track], now: Duration) {
+  proved require every member in members {
+    if member.device is some(device) { has_valid_seat(device, stage) }
   }
 
-  @stage.hold_if_deserted(@members, now)
+  // Everyone who was waited for gets a seat here, so a new playback isn't taken to be deserted.
+  claim every at, member in members {
+    follows(member, (old members)[at], stage, tracks)
+      and opens_if_ready(member, (old members)[at], stage, now)
+  }
+
+  for edit member in members { follow_stage(edit member, stage, tracks, now) }
 }
 
 fn follow_stage(edit member: Member, stage: Stage, tracks: [Track], now: Duration) {
