@@ -158,8 +158,8 @@ Twice a second, a choreographer is sent a row for each person, four to a page. T
 | `absent`, `silent`, `setting_clock` | They have no session, haven't echoed for two seconds, or have only just joined |
 | `connected` | Nothing has been called |
 | `full_speed_only` | The call has a `speed` or a `build`, and their device can't follow it |
-| `lacks_opening`, `too_slow` | They haven't confirmed the opening, or they have but would run out later. They could start in about `wait_ms`, if anything is getting through |
+| `lacks_opening`, `too_slow` | They haven't confirmed the opening, or they have but would run out later. If anything is getting through, `wait_ms` is about the head start that they'd need to hear it all, hurried or not |
 | `ready` | They could start now |
 | `playing` | They're in |
 | `rejoining` | They're expected to enter in `wait_ms`, in this `eight`, however far off that is. While the uplink has no room for them, it's the last phrase, unless the passage loops |
-| `sitting_out` | There's no phrase left that they could keep up from |
+| `sitting_out` | There's no phrase left that they could keep up from, or the passage loops and the uplink has no room for them yet. The row has no `eight` and no `wait_ms` |

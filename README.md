@@ -26,7 +26,7 @@ show/tracks.json, where `first_count` is the frame that the first count falls on
        "changes": [{"eight": 5, "bpm": 96.5}, {"eight": 9, "count": 5, "bpm": 132}]}
     ]}
 
-Then start it. `--uplink` is how many megabits a second of music it may send in all, in mono or stereo, which is 50 if you don't say. It fills about four fifths of that with music, and leaves the rest for headers and cues. A device needs about 2 to keep up with CD-quality music.
+Then start it. `--uplink` is how many megabits a second of music it may send in all, in mono or stereo, which is 50 if you don't say. It fills 82% of that with music, and leaves the rest for headers and cues. A device needs about 2 to keep up with CD-quality music.
 
     tmp/main --listen 0.0.0.0:9000 --folder show --uplink 20
 
@@ -49,7 +49,7 @@ To get going without waiting for a slow connection, add `"hurry":true` to a `pla
 
     {"do":"play","track":"waltz","from":{"eight":1},"to":{"eight":8},"hurry":true}
 
-Nobody gets a head start. Every required dancer enters at the first frame, and one who then runs out sits out, and rejoins at a later phrase if she can. To hurry a call that's already waiting, make it again with `hurry`.
+Nobody gets a head start. Every required dancer enters at the first frame, and one who then runs out sits out, and rejoins at a later phrase if she can. To hurry a call that's already waiting, make it again with `hurry`, since a `resume` is refused unless something is paused.
 
 It still waits until each required dancer has the first four seconds, and for one who is absent, silent, setting her clock or unable to play at its speed. The board marks just those as holding up. In simulation, 32 seconds of new music at CD quality over 1 megabit a second starts after about 27 seconds, or 8 if it's hurried. Once she has the opening, a hurried call starts within 2.
 
