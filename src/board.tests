@@ -1,11 +1,15 @@
 import json
 import ./envelope { Envelope }
 import ./messages { Notice }
-import ./studio { Link, Studio, ann, bo, cleo, dead, pause, play, studio_with, vic }
+import ./studio {
+  Link, Studio, ann, bo, cleo, company_for, dead, megabits, pause, play, resume, studio_for,
+  studio_of, studio_with, track_of, vic,
+}
 
-fn board_of(studio: Studio, member: Size = cleo) -> Page? {
+// The latest page with this number that a member has been sent.
+fn board_of(studio: Studio, member: Size = cleo, number: Int = 1) -> Page? {
   for (_, payload) in reverse studio.player(member).received {
-    if payload is :notice(:board(page)) { return page }
+    if payload is :notice(:board(page)) and page.page == number { return page }
   }
 
   none
@@ -99,6 +103,72 @@ test "she can start without a dancer, but can't make anyone wait for a viewer" {
   studio.command(play("tango", 1, 1))
   studio.run(3s)
   expect holding_up(studio) == ["bo"]
+}
+
+test "a viewer whom the uplink has no room for is down for the last eight, unless it loops" {
+  set_time_limit(120s)
+  var studio = company_for(track_of("dance", 240, 44_100), dancers: 6, capacity: 20)
+  studio.join(vic, megabits(30))
+  loops = each(false, true)
+  _ = studio.start(play("dance", 1, 60, loops))
+  studio.run(20s)
+  row = row_of(studio, vic)
+  expect row.percent == 0
+  if loops {
+    expect row.status == :sitting_out and row.eight is none and row.wait_ms is none
+  } else {
+    expect row.status == :rejoining and row.eight == 60
+  }
+}
+
+test "a far choreographer hears the first phrase only if she requires herself" {
+  var studio =
+    studio_for([("cleo", :choreographer), ("ann", :dancer)], [track_of("waltz", 8, 44_100)], 50)
+  studio.join(cleo, Link { ..megabits(30), delay: 350ms })
+  studio.join(ann, megabits(30))
+  studio.run_until(30s, it => [cleo, ann].all(member => it.player(member).pieces.size == 1379))
+  studio.run(2s)
+  is_required = each(true, false)
+  if is_required { studio.command(`{"do": "require", "name": "cleo"}`) }
+  _ = studio.start(play("waltz", 1, 1))
+  studio.play_out()
+  expect row_of(studio, cleo).required == is_required and studio.heard_all(ann, 4s)
+  expect if is_required { studio.heard_all(cleo, 4s) } else { studio.player(cleo).heard.is_empty() }
+}
+
+test "two choreographers number their own commands, and each gets the board" {
+  var studio = studio_for(
+    [("cleo", :choreographer), ("ann", :dancer), ("dee", :choreographer)],
+    [track_of("waltz", 8, 44_100)],
+    50,
+  )
+  dee = 2
+  for member in [cleo, ann, dee] { studio.join(member, megabits(30)) }
+  studio.run(5s)
+  studio.command(play("waltz", 1, 2, loops: true), number: 1)
+  studio.run(3s)
+  studio.command(pause, from: dee, number: 1)
+  studio.run(2s)
+  expect studio.player(dee).cue?.answer is some(it) and it.number == 1 and it.refusal is none
+  for member in [cleo, dee] { expect board_of(studio, member)?.activity == :paused }
+
+  studio.command(resume, number: 2)
+  studio.run(3s)
+  for member in [cleo, ann, dee] { expect studio.player(member).heard.last()?.0 == studio.now }
+  expect board_of(studio, ann) is none
+}
+
+test "nine people take three pages, in the order that they were invited" {
+  var studio = studio_of([track_of("waltz", 8, 44_100)], 50, dancers: 7)
+  studio.join(cleo, megabits(30))
+  studio.run(1s)
+  expected = ["cleo, ann, bo, vic", "dancer 3, dancer 4, dancer 5, dancer 6", "dancer 7"]
+  for at, names in expected {
+    page = board_of(studio, number: at + 1) else panic("she was sent each page")
+    expect page.pages == 3 and page.rows.map(row => row.name).join(", ") == names
+  }
+
+  expect board_of(studio, number: 4) is none
 }
 
 test "the largest page fits in a datagram" {

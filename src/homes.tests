@@ -3,9 +3,11 @@
 import json { Json }
 import net
 import tasks
+import ./board { Row }
 import ./envelope { Envelope, Kind }
 import ./messages { Cue, Echo, Have, Join, Notice, PlayCue, Playing, Request }
 import ./roster { Key, Name }
+import ./studio { adding }
 
 pub const server_port = 8090
 
@@ -22,6 +24,7 @@ pub data Client {
   name: Name,
   model: Model,
   instance: Text?,
+  speeds: Text? = none,  // the JSON that its joins give for that field
   nonce: u64,
   waiting_since: Duration,  // for a cue
   session: u64? = none,
@@ -31,6 +34,7 @@ pub data Client {
   sent: List<List<u8>> = [],
   received: List<List<u8>> = [],
   cue: Cue? = none,
+  rows: List<Row> = [],  // of the board's latest page
   is_replaced: Bool = false,
   plays: List<PlayCue?> = [],  // each different thing that it has been told to play
   given: Given = Given {},
@@ -67,7 +71,10 @@ fn Client.hear(edit self, datagram: [u8], now: Duration) {
     @request(:have(Have { track: body[..16].utf8_lossy(), runs: [(piece, piece + 1)] }))
   } else if kind is :notice and session == @session {
     match json.decode<Notice>(body) {
-      :board(_) => @given.boards += 1
+      :board(page) => {
+        @given.boards += 1
+        @rows = page.rows
+      }
       :cue(cue) => {
         Verdict { replaced } = json.decode<Verdict>(body)
         if not replaced { @given.sessions.add(session) }
@@ -98,11 +105,13 @@ fn Client.stay_connected(edit self, now: Duration) {
   }
 
   if now.ms() % 250 != 0 { return }
-  if @session is none {
-    @send(:hello, @nonce, [u8(0); 8])
-  } else if not @has_joined {
-    @request(:join(Join { instance: @instance, playing: @playing() }))
-  }
+  if @session is none { @send(:hello, @nonce, [u8(0); 8]) } else if not @has_joined { @join() }
+}
+
+fn Client.join(edit self) {
+  var join = json.encode(Request.join(Join { instance: @instance, playing: @playing() }))
+  if @speeds is some(value) { join = adding("\"speeds\": {value}", join) }
+  @send(:request, @session else return, join)
 }
 
 fn Client.step(edit self, socket: net.Socket, now: Duration) {

@@ -29,10 +29,12 @@ const tracks = """
 
 const have_it_all = `{"type":"have","track":"10fb737876a4e5fe","runs":[[0,63]]}`
 
-fn with_server(scenario: fn()) {
+fn with_server(uplink: Str? = none, scenario: fn()) {
+  var settings: List<Str> = ["--listen", "127.0.0.1:8090", "--folder", "show"]
+  if uplink is some(megabits) { settings += ["--uplink", megabits] }
   scenarios.run(
     main,
-    settings: ["--listen", "127.0.0.1:8090", "--folder", "show"],
+    settings: settings,
     files: [
       ("show/people.json", people),
       ("show/tracks.json", tracks),
@@ -400,6 +402,11 @@ test "a track that can't be loaded is refused" {
     ("waltz.wav", "../waltz.wav", "inside the folder"),
     ("waltz.wav", "people.json", "track waltz: it isn't a WAV file"),
     (tracks, `{"tracks": []}`, "has no tracks"),
+    (
+      "]}\n]}",
+      `]}, {"name": "waltz", "file": "waltz.wav", "bpm": 90}]}`,
+      "two tracks have the same name",
+    ),
     ("800", "16000", "it ends before its first count"),
     ("120", "0", "bpm"),
     (`"eight": 1`, `"eight": 2`, "a tempo change is past its end"),
@@ -415,6 +422,20 @@ test "a track that can't be loaded is refused" {
     ("show/waltz.wav", samples.wav(2)),
   ])
   expect printed.contains(message)
+}
+
+test "the server starts with an uplink of 1 to 100,000 megabits" {
+  with_server(uplink: each("1", "100000"), () => {
+    expect Caller("ann", "home").join() is not none
+  })
+}
+
+test "any other uplink is refused" {
+  with_server(() => {
+    uplink = each("0", "100001", "2.5")
+    result = run_command("--listen 127.0.0.1:8091 --folder show --uplink {uplink}")
+    expect result.exit_code == 2 and result.stderr.contains("--uplink")
+  })
 }
 
 test "the server stops at once when it's told to" {

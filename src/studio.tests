@@ -272,6 +272,10 @@ pub fn studio_of(take tracks: List<Track>, capacity: Megabits, dancers: Size = 2
     ("vic", :viewer),
   ]
   for number in 3..=dancers { cast.push(("dancer {number}", :dancer)) }
+  studio_for(cast, tracks, capacity)
+}
+
+pub fn studio_for(cast: [(Name, Role)], take tracks: List<Track>, capacity: Megabits) -> Studio {
   people = cast.map(((name, role)) => Person { name, role, key: "a key that isn't used" })
   Studio { server: Rehearsal(people, tracks, capacity) }
 }
