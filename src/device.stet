@@ -8,7 +8,7 @@ import ./pace { Pace }
 import ./seat { Seat }
 
 // On a path that's always full, every cue waits behind pieces and the estimate of the clock goes
-// stale. So this often, the path is left empty for long enough to let a cue through.
+// stale. So this often the path rests: it's left empty for long enough to let a cue through.
 const rest_interval = 15s
 const max_rest = 2s
 
@@ -69,13 +69,23 @@ pub fn Device.change_track(edit self, take holdings: Holdings, from: Channels, t
   @flow.change_track(@holdings, from, to)
 }
 
-// Taking the runs in order means that a datagram costs one pass over the track, however many it
-// has. A device that lists a piece that it wasn't sent is saying what it had already, which may
-// include some that are still on their way.
 pub fn Device.confirm(edit self, runs: [Run]) {
   claim @holdings.adds_to(old @holdings, runs)
 
-  var done: Piece = 0, had_some = false
+  // What it had already may include pieces that are still on their way, which would make its path
+  // look faster than it is.
+  if @add_pieces(runs) is :had_already { @flow.measure_afresh(@holdings) }
+}
+
+// A device that lists a piece that it wasn't sent is saying what it had already.
+type Origin = all_sent | had_already
+
+// Taking the runs in order means that a datagram costs one pass over the track, however many it
+// has.
+fn Device.add_pieces(edit self, runs: [Run]) -> Origin {
+  claim @holdings.adds_to(old @holdings, runs)
+
+  var done: Piece = 0, origin = Origin.all_sent
   in_order = runs.sorted()
   for at, (from, to) in in_order {
     invariant @holdings.adds_to(old @holdings, in_order[..at])
@@ -86,12 +96,12 @@ pub fn Device.confirm(edit self, runs: [Run]) {
     first = max(from, done)
     if to <= first { continue }
     run = Span { from: first * frames_per_piece, to: to * frames_per_piece }
-    had_some = had_some or not @may_have(run)
+    if origin is :all_sent and not @may_have(run) { origin = :had_already }
     @holdings.confirm(first, to)
     done = @holdings.first_missing(every_frame, to) else break
   }
 
-  if had_some { @flow.measure_afresh(@holdings) }
+  origin
 }
 
 // A piece that was sent may have arrived, though its confirmation didn't.
@@ -129,12 +139,14 @@ pub fn Device.offer(edit self, wanted: [Span], now: Duration) -> List<Piece> {
 
 // Nothing is offered until the clock is known, so that it's first measured on an empty path.
 pub fn Device.takes_pieces(self, now: Duration) -> Bool {
-  not @clock.is_silent(now) and @clock.estimate() is not none and not @is_resting(now)
+  not @clock.is_silent(now)
+    and @clock.estimate() is not none
+    and not @is_resting(now)
+    and not @flow.is_probing(now)
 }
 
 fn Device.is_resting(self, now: Duration) -> Bool {
   now.round_up(rest_interval) - now < min(@clock.round_trip + 150ms, max_rest)
-    or now < @flow.delay.probe_ends
 }
 
 pub fn Device.note_sent(edit self, piece: Piece, serial: Int, now: Duration) {

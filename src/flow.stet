@@ -19,6 +19,14 @@ const min_round = 300ms
 // A piece is given this long beyond two round trips, for the device's delay in confirming it.
 const confirmation_delay = 100ms
 
+// A round that's faster than the speed so far closes one part in this many of the gap. There's one
+// more part for each step of wander, since that bunches pieces up.
+const rise_parts = 2
+const wander_step = 200ms
+
+// A speed has collapsed once it's less than the best divided by this.
+const collapse_divisor = 3
+
 type Window = Int where min_window <= it <= max_window
 
 // In pieces a second, of the track that's being sent.
@@ -34,6 +42,29 @@ type Round {
   slowest_trip: Duration = 0s,
 }
 
+fn Round.is_untried(self) -> Bool { @delivered == 0 and @lost == 0 }
+
+fn Round.is_lossy(self) -> Bool { @lost > @delivered / 4 }
+
+// A delay that falls brings in pieces from beyond the round. This allows for a fall of up to
+// `wander`.
+fn Round.speed(self, wander: Duration = 0s) -> Speed {
+  require @busy_time >= min_round
+
+  pieces = u32.of(@delivered) else panic("a round has only a few windows' worth of pieces")
+  fall = max(min(@slowest_trip - (@quickest_trip else 0s), wander), 0s)
+  Int(pieces) * 1000 / (@busy_time + fall).ms()
+}
+
+// Moves the speed so far toward this round's. Bad news is believed sooner than good.
+fn Round.smooth(self, so_far: Speed, wander: Duration) -> Speed {
+  require @busy_time >= min_round, wander >= 0s
+
+  measured = @speed()
+  if measured < so_far { return (so_far + 3 * measured) / 4 }
+  so_far + max(@speed(wander) - so_far, 0).ceil_div(rise_parts + wander / wander_step)
+}
+
 pub type Flow {
   in_flight: Map<Piece, Duration> = Map(),  // when each was sent
   ever_sent: BitSet = BitSet(),
@@ -42,6 +73,8 @@ pub type Flow {
   pub readonly delay: PathDelay = PathDelay(),
   busy_since: Duration? = none,
   pub readonly speed: Speed = 0,
+  // The highest speed so far, by which a collapse is noticed. Each probe lowers it, so that a path
+  // that has really slowed isn't probed for ever.
   best_speed: Speed = 0,
   // The uplink has had no room for it lately, so its speed says nothing about its path.
   pub readonly is_crowded_out: Bool = false,
@@ -79,61 +112,56 @@ fn Flow.end_round(edit self, now: Duration) {
   require @round.busy_time >= min_round
 
   round = replace(edit @round, Round {})
-  measured = round.speed()
-  wander = @delay.wander()
-  is_untried = round.delivered == 0 and round.lost == 0
-  @is_crowded_out = is_untried and (@is_crowded_out or @in_flight.is_empty())
-
-  // Bad news is believed sooner than good. That's more so with wander, which bunches pieces up.
-  if measured < @speed {
-    @speed = (@speed + 3 * measured) / 4
-  } else {
-    @speed += max(round.speed(wander) - @speed, 0).ceil_div(2 + wander / 200ms)
-  }
-
+  @is_crowded_out = round.is_untried() and (@is_crowded_out or @in_flight.is_empty())
+  @speed = round.smooth(@speed, @delay.wander())
   @best_speed = max(@best_speed, @speed)
-  is_queueing = @watch_queue(round.quickest_trip, now)
-  if is_queueing or round.lost > round.delivered / 4 {
-    // A delay that outlasts the smallest window isn't of our making: the route has changed.
-    if @window == min_window { @delay.change_route(round.quickest_trip) }
-    @window = max(@window * 3 / 4, min_window)
-  } else if round.filled_window and round.quickest_trip is some(trip) {
-    // A full queue drops cues, and its losses show only rounds later. So the window grows only
-    // after an echo, and only to twice what the measured speed needs.
-    ample_trip = ((@delay.least else trip) + confirmation_delay) * 2 + wander
-    var ample = ample_trip * measured / 1s
 
-    // Wander can make a round's speed look high, and one trip quick, though there's a queue.
-    if wander > 0s and round.slowest_trip > 0s {
-      ample = min(ample, ample_trip * @window / round.slowest_trip)
-    }
-
-    @window = ample.clamp(@window, min(@window * 3 / 2, max_window))
+  if round.quickest_trip is some(trip) and @delay.shows_queue(trip) {
+    if @may_be_wandering() { @start_probe(trip, now) }
+    @shrink_window(round)
+  } else if round.is_lossy() {
+    @shrink_window(round)
+  } else if round.filled_window {
+    @grow_window(round)
   }
 }
 
-// Returns whether a round's quickest trip shows a queue. A real one keeps the path at its full
-// speed, so if that has collapsed, the delay may be the path's own. A probe takes time that the
-// forecast doesn't allow for, so a steady path mustn't get one.
-fn Flow.watch_queue(edit self, quickest_trip: Duration?, now: Duration) -> Bool {
-  trip = quickest_trip else return false
-  if not @delay.shows_queue(trip) { return false }
-  if @speed < @best_speed / 3 or @delay.may_wander_more() {
-    @delay.probe(trip, now)
-    @best_speed = min(@best_speed, @speed * 2)
-  }
-
-  true
+// What looks like a queue may be the path's own delay, since a real one keeps the path at its full
+// speed. A probe takes time that the forecast doesn't allow for, so a steady path mustn't get one.
+fn Flow.may_be_wandering(self) -> Bool {
+  @speed < @best_speed / collapse_divisor or @delay.may_wander_more()
 }
 
-// A delay that falls brings in pieces from beyond the round. This allows for a fall of up to
-// `wander`.
-fn Round.speed(self, wander: Duration = 0s) -> Speed {
-  require @busy_time >= min_round
+fn Flow.start_probe(edit self, trip: Duration, now: Duration) {
+  @delay.probe(trip, now)
+  @best_speed = min(@best_speed, @speed * 2)
+}
 
-  pieces = u32.of(@delivered) else panic("a round has only a few windows' worth of pieces")
-  fall = max(min(@slowest_trip - (@quickest_trip else 0s), wander), 0s)
-  Int(pieces) * 1000 / (@busy_time + fall).ms()
+// The path is being left empty, so that its own delay can be measured.
+pub fn Flow.is_probing(self, now: Duration) -> Bool { now < @delay.probe_ends }
+
+fn Flow.shrink_window(edit self, round: Round) {
+  // A delay that outlasts the smallest window isn't of our making: the route has changed.
+  if @window == min_window { @delay.change_route(round.quickest_trip) }
+  @window = max(@window * 3 / 4, min_window)
+}
+
+// A full queue drops cues, and its losses show only rounds later. So the window grows only after an
+// echo, and only to twice what the measured speed needs.
+fn Flow.grow_window(edit self, round: Round) {
+  require round.busy_time >= min_round
+
+  trip = round.quickest_trip else return
+  wander = @delay.wander()
+  ample_trip = ((@delay.least else trip) + confirmation_delay) * 2 + wander
+  var ample = ample_trip * round.speed() / 1s
+
+  // Wander can make a round's speed look high, and one trip quick, though there's a queue.
+  if wander > 0s and round.slowest_trip > 0s {
+    ample = min(ample, ample_trip * @window / round.slowest_trip)
+  }
+
+  @window = ample.clamp(@window, min(@window * 3 / 2, max_window))
 }
 
 // How many more pieces the path can take in this tick.
