@@ -3,7 +3,7 @@ import ./audio { Channels, Piece, frames_per_piece }
 import ./clock_sync { DeviceClock, Exchange }
 import ./flow { Flow }
 import ./holdings { Holdings, Span, every_frame }
-import ./messages { Answer, Command, Echo, Run }
+import ./messages { Answer, Command, Echo, Join, Run }
 import ./pace { Pace }
 import ./seat { Seat }
 
@@ -35,9 +35,10 @@ pub fn Device.new(take holdings: Holdings, now: Duration, take instance: Text? =
   Device { instance, last_contact: now, clock: DeviceClock(now), holdings }
 }
 
-// It may be on another path now, so that's measured afresh.
-pub fn Device.reconnect(edit self, now: Duration) {
+// One that comes back may be on another path now, so that's measured afresh.
+pub fn Device.open_session(edit self, join: Join, now: Duration) {
   @last_contact = now
+  @changes_speed = join.speeds == true
   @flow = Flow()
 }
 

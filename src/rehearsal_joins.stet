@@ -99,32 +99,32 @@ pub fn Rehearsal.connect(edit self, member: Size, join: Join, now: Duration) {
   if join.instance is not none
       and edit @member(member).device is some(device)
       and device.instance == join.instance {
-    welcome_back(edit device, join, playback, now)
+    device.open_session(join, now)
+    if playback is some(current) { welcome_back(edit device, join.playing, current, now) }
   } else {
     var device = Device(@no_holdings(), now, join.instance)
-    device.changes_speed = join.speeds == true
+    device.open_session(join, now)
     @member(member).change_device(device)
   }
 }
 
-fn welcome_back(edit device: Device, join: Join, current: Playback?, now: Duration) {
+// `playing` is what the device says that it has been playing meanwhile.
+fn welcome_back(edit device: Device, playing: Playing?, playback: Playback, now: Duration) {
   claim device.clock == old device.clock and device.answer == old device.answer
 
-  device.reconnect(now)
-  device.changes_speed = join.speeds == true
-  playback = current else return
-  can_follow = device.can_follow(playback.call.passage.pace)
-  if not can_follow { device.seat = :out }
-
-  // Until it has echoed, its `number` may be from before the server restarted.
-  if device.clock.estimate() is none { return }
+  // Until its clock is set, its `number` may be from before the server restarted.
+  is_believed = device.clock.estimate() is not none
   var followed: Position? = none
-  if join.playing is some(Playing { number, enter, runs }) and number == playback.number {
+  if is_believed
+      and playing is some(Playing { number, enter, runs })
+      and number == playback.number {
     device.confirm(runs)
     followed = enter
   }
 
-  if can_follow {
+  if not device.can_follow(playback.call.passage.pace) {
+    device.seat = :out
+  } else if is_believed {
     device.seat = seat_on_return(device, playback, followed, now)
   }
 }
