@@ -157,31 +157,37 @@ pub fn next_seat(device: Device, is_required: Bool, playback: Playback, now: Dur
     result == if is_out { Seat.out } else { device.seat }
   }
 
+  if not device.can_follow(playback.call.passage.pace) { return :out }
+  match device.seat {
+    :too_late(number) if number == playback.number => device.seat
+    :seated(number, enter) if number == playback.number => keep_seat(device, enter, playback, now)
+    :in_doubt(number, since) if number == playback.number =>
+      resolve_doubt(device, since, playback, now)
+    else => find_seat(device, is_required, playback, now)
+  }
+}
+
+// A device that has an entry keeps it for as long as it has confirmed its reserve.
+fn keep_seat(device: Device, enter: Position, playback: Playback, now: Duration) -> Seat {
   passage = playback.call.passage
-  if not device.can_follow(passage.pace) { return :out }
-  if device.seat == :too_late(playback.number) { return device.seat }
-  if device.seat.entry_in(playback) is some(enter) {
-    next = max(enter, playback.position_at(now))
-    if has_stretch(device.holdings, passage, next, passage.frames_in(next, reserve)) {
-      return device.seat
-    }
-
-    return if may_have_reserve(device, playback, now) {
-      :in_doubt(playback.number, now)
-    } else {
-      :out
-    }
+  next = max(enter, playback.position_at(now))
+  if has_stretch(device.holdings, passage, next, passage.frames_in(next, reserve)) {
+    device.seat
+  } else if may_have_reserve(device, playback, now) {
+    :in_doubt(playback.number, now)
+  } else {
+    :out
   }
+}
 
-  if device.seat is :in_doubt(number, since) and number == playback.number {
-    has_answered = device.clock.last_sent >= since
-    return if has_answered or not may_have_reserve(device, playback, now) {
-      :out
-    } else {
-      device.seat
-    }
-  }
+// `since` is when the device was first told to sit out.
+fn resolve_doubt(device: Device, since: Duration, playback: Playback, now: Duration) -> Seat {
+  has_answered = device.clock.last_sent >= since
+  if has_answered or not may_have_reserve(device, playback, now) { :out } else { device.seat }
+}
 
+// Looks for a phrase for a device that isn't in this playback.
+fn find_seat(device: Device, is_required: Bool, playback: Playback, now: Duration) -> Seat {
   if device.clock.is_silent(now) or device.clock.estimate() is none { return :out }
   if is_required and can_hurry_in(device, playback, now) {
     return :seated(playback.number, playback.call.opens)
@@ -189,7 +195,7 @@ pub fn next_seat(device: Device, is_required: Bool, playback: Playback, now: Dur
 
   phrase = first_sustainable_phrase(device, playback, now) else return :out
   is_near = phrase == playback.call.opens or playback.time_of(phrase) - now <= max_head_start
-  if is_near and has_opening(device.holdings, passage, phrase) {
+  if is_near and has_opening(device.holdings, playback.call.passage, phrase) {
     :seated(playback.number, phrase)
   } else {
     :aiming(playback.number, phrase)
