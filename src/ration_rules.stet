@@ -1,4 +1,4 @@
-// The terms that the claims about the company's ration use.
+// The terms that the claims about the ration use.
 part of ration
 
 // A member's device takes pieces, and has yet to confirm some that it will play. This is the frames

@@ -4,7 +4,7 @@ part uplink_rules
 import ./audio { Channels, Piece }
 import ./holdings { Span }
 import ./member { Member }
-import ./ration { ration }
+import ./ration { ration_of }
 import ./stage { Stage }
 
 // A megabit a second is one stereo piece, or two mono ones, in each tick of 10 ms. That's 0.82 of
@@ -16,10 +16,12 @@ pub data Delivery { member: Size, piece: Piece }
 // What decides which pieces are wanted in a tick.
 pub data Demand { stage: read Stage, whole_track: Span, channels: Channels, now: Duration }
 
-// Each tier gets only what those before it leave, except that the company has a ration ahead of
-// them all. The company is everyone but the viewers, and stocking up is sending the rest of the
-// track, for passages that may be called later.
-type Tier = required | company | stocking_up | viewers
+// The company is everyone but the viewers. The passage goes to those of them who are required, and
+// then to the rest. Stocking up is sending them all the rest of the track, for later calls.
+//
+// Each tier gets only what those before it leave, except that the rest of the company has a ration
+// ahead of them all.
+type Tier = required | rest_of_company | stocking_up | viewers
 
 fn Tier.wanted(self, member: Member, demand: Demand) -> List<Span> {
   Demand { stage, whole_track, now, .. } = demand
@@ -31,7 +33,7 @@ fn Tier.wanted(self, member: Member, demand: Demand) -> List<Span> {
     } else {
       []
     }
-    :company => if member.is_required { [] } else { stage.needed(seat, now) }
+    :rest_of_company => if member.is_required { [] } else { stage.needed(seat, now) }
     :stocking_up => [whole_track]
     :viewers => stage.needed(seat, now) + [whole_track]
   }
@@ -53,11 +55,11 @@ pub fn Uplink.share(edit self, edit members: [Member], demand: Demand) -> List<D
   claim result.size <= full and were_sent(members, old members, result)
   claim Tier.viewers.covers(result, old members, demand)
 
-  // A tier goes short only if it, those before it and the company's ration have filled the uplink.
-  spec rationed = ration(old members, demand.stage, full, demand.now)
+  // A tier goes short only if it, those before it and the ration have filled the uplink.
+  spec ration = ration_of(old members, demand.stage, full, demand.now)
   claim every tier: Tier {
     tier.is_served(result, old members, demand)
-      or (result.size == full and tier.covers_all_but(rationed, result, old members, demand))
+      or (result.size == full and tier.covers_all_but(ration, result, old members, demand))
   }
 
   // No viewer is sent a piece while anyone else could have taken one more.
@@ -72,12 +74,11 @@ pub fn Uplink.share(edit self, edit members: [Member], demand: Demand) -> List<D
   }
 
   limit = @pieces_per_tick(demand.channels)
-  early = ration(members, demand.stage, limit, demand.now)
-  var deliveries = if early > 0 { @serve(:company, early, edit members, demand) } else { [] }
+  var deliveries = @serve_ration(limit, edit members, demand)
   for done, tier in Tier.all {
     invariant were_sent(members, old members, deliveries)
     invariant every later: Tier {
-      later.rank() < done - 1 or later.covers_all_but(early, deliveries, old members, demand)
+      later.rank() < done - 1 or later.covers_all_but(ration, deliveries, old members, demand)
     }
 
     invariant Tier.viewers.covers(deliveries, old members, demand)
@@ -85,7 +86,7 @@ pub fn Uplink.share(edit self, edit members: [Member], demand: Demand) -> List<D
       earlier.rank() >= done
         or earlier.is_served(deliveries, old members, demand)
         or (deliveries.size == limit
-          and earlier.covers_all_but(early, deliveries, old members, demand))
+          and earlier.covers_all_but(ration, deliveries, old members, demand))
     }
 
     spec so_far = deliveries
@@ -96,6 +97,16 @@ pub fn Uplink.share(edit self, edit members: [Member], demand: Demand) -> List<D
   }
 
   deliveries
+}
+
+fn Uplink.serve_ration(
+  edit self,
+  limit: Size,
+  edit members: [Member],
+  demand: Demand,
+) -> List<Delivery> {
+  ration = ration_of(members, demand.stage, limit, demand.now)
+  if ration > 0 { @serve(:rest_of_company, ration, edit members, demand) } else { [] }
 }
 
 // `room` is how many pieces the tiers before this one have left.

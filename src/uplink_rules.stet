@@ -16,7 +16,7 @@ spec fn tier_of(piece: Piece, member: Member, demand: Demand) -> Tier? {
   if not awaits(member, piece, now) or not (is_needed or whole_track.touches(piece)) { return none }
   if member.role is :viewer { return :viewers }
   if not is_needed { return :stocking_up }
-  if member.is_required { :required } else { :company }
+  if member.is_required { :required } else { :rest_of_company }
 }
 
 // The piece is in this tier, or in one before it.
@@ -28,7 +28,7 @@ spec fn Tier.is_owed(self, piece: Piece, member: Member, demand: Demand) -> Bool
 spec fn Tier.rank(self) -> Int {
   match self {
     :required => 0
-    :company => 1
+    :rest_of_company => 1
     :stocking_up => 2
     :viewers => 3
   }
@@ -40,10 +40,10 @@ spec fn Tier.covers(self, deliveries: [Delivery], members: [Member], demand: Dem
   }
 }
 
-// The first few may be of the passage, for anyone in the company.
+// The first `ration` deliveries may be of the passage, for anyone in the company.
 spec fn Tier.covers_all_but(
   self,
-  few: Int,
+  ration: Int,
   deliveries: [Delivery],
   members: [Member],
   demand: Demand,
@@ -51,7 +51,7 @@ spec fn Tier.covers_all_but(
   every at, delivery in deliveries {
     members.get(delivery.member) is some(member)
       and (@is_owed(delivery.piece, member, demand)
-        or (at < few and Tier.company.is_owed(delivery.piece, member, demand)))
+        or (at < ration and Tier.rest_of_company.is_owed(delivery.piece, member, demand)))
   }
 }
 
