@@ -108,7 +108,7 @@ fn playing_row(member: Member, playback: Playback, track: Track, now: Duration) 
   if row.status is not :connected { return row }
   if not device.can_follow(passage.pace) { return Row { ..row, status: :full_speed_only } }
 
-  expected = device.seat.next_position(playback, now) else last_hope(device, playback, now)
+  expected = device.seat.next_position(playback, now) else provisional_entry(device, playback, now)
   next = expected else return Row { ..row, status: :sitting_out }
   if device.seat.is_in(playback) and next == playback.position_at(now) {
     return Row { ..row, status: :playing }
@@ -123,7 +123,8 @@ fn playing_row(member: Member, playback: Playback, track: Track, now: Duration) 
 }
 
 // A device that's waiting its turn for the uplink can't be measured yet, so it isn't written off.
-fn last_hope(device: Device, playback: Playback, now: Duration) -> Position? {
+// Until then it's shown at the last phrase, which has no effect on what it's sent.
+fn provisional_entry(device: Device, playback: Playback, now: Duration) -> Position? {
   if device.flow.is_crowded_out { playback.last_phrase_after(now) } else { none }
 }
 

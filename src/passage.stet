@@ -10,7 +10,7 @@ import ./track { Track }
 pub type Position = Int where 0 <= it <= 1 << 47
 
 pub fn position(frames: Int) -> Position {
-  Position.of(frames) else panic("no take lasts for 20 years")
+  Position.of(frames) else panic("no playback lasts for 20 years")
 }
 
 // A phrase starts at the top of the passage, and at each count of one within it. `phrases` has

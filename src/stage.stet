@@ -147,6 +147,9 @@ fn is_deserted(playback: Playback, members: [Member]) -> Bool {
 }
 
 // Whatever state the viewers' devices are in, the music is held, or not, in just the same way.
+//
+// Nothing calls this: it's here for its claim. It can't be a `proof fn`, as its sibling
+// viewers_never_move_the_start is, because a claim can't call a method that edits the stage.
 pub fn viewers_never_stop_the_music(
   stage: Stage,
   members: [Member],
@@ -238,8 +241,6 @@ pub fn Stage.last_chance(self, seat: Seat, now: Duration) -> List<Span> {
   claim result.is_empty() or @playback?.call.is_hurried == true
 
   playback = @playback else return []
-  Call { passage, is_hurried, .. } = playback.call
-  if not is_hurried or passage.loops or seat is not :out or @plan is not :nothing { return [] }
-  last = passage.phrase_around(passage.length() - 1)
-  if playback.position_at(now) < last { passage.lap_from(last) } else { [] }
+  if not playback.call.is_hurried or seat is not :out or @plan is not :nothing { return [] }
+  playback.call.passage.lap_from(playback.last_phrase_after(now) else return [])
 }
