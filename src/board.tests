@@ -1,9 +1,10 @@
 import json
+import ./actions { excuse, insist_on, pause, play, resume }
 import ./envelope { Envelope }
 import ./messages { Notice }
 import ./studio {
-  Link, Studio, ann, bo, cleo, company_for, dead, megabits, pause, play, resume, studio_for,
-  studio_of, studio_with, track_of, vic,
+  Link, Studio, ann, bo, cleo, company_for, dead, megabits, studio_for, studio_of, studio_with,
+  track_of, vic,
 }
 
 // The latest page with this number that a member has been sent.
@@ -91,15 +92,15 @@ test "the board doesn't show someone as playing during a count-in that they aren
 test "she can start without a dancer, but can't make anyone wait for a viewer" {
   var studio = studio_with([cleo, ann])
   studio.command(play("tango", 1, 1))
-  studio.command(`{"do": "require", "name": "vic"}`)
+  studio.command(insist_on("vic"))
   studio.run(3s)
   expect studio.player(cleo).cue?.answer?.refusal == :is_viewer and holding_up(studio) == ["bo"]
 
-  studio.command(`{"do": "excuse", "name": "bo"}`)
+  studio.command(excuse("bo"))
   studio.run(6s)
   expect studio.player(ann).heard.size == 400 and not row_of(studio, bo).required
 
-  studio.command(`{"do": "require", "name": "bo"}`)
+  studio.command(insist_on("bo"))
   studio.command(play("tango", 1, 1))
   studio.run(3s)
   expect holding_up(studio) == ["bo"]
@@ -129,7 +130,7 @@ test "a far choreographer hears the first phrase only if she requires herself" {
   studio.run_until(30s, it => [cleo, ann].all(member => it.player(member).pieces.size == 1379))
   studio.run(2s)
   is_required = each(true, false)
-  if is_required { studio.command(`{"do": "require", "name": "cleo"}`) }
+  if is_required { studio.command(insist_on("cleo")) }
   _ = studio.start(play("waltz", 1, 1))
   studio.play_out()
   expect row_of(studio, cleo).required == is_required and studio.heard_all(ann, 4s)

@@ -1,7 +1,8 @@
 // Those who aren't waited for hear what the uplink can carry, at no cost to those who are.
+import ./actions { adding, excuse, play }
 import ./pace { Percent }
 import ./studio {
-  Link, Studio, adding, ann, cleo, company_for, entrances, first_dancers, megabits, play, track_of,
+  Link, Studio, ann, cleo, company_for, entrances, first_dancers, megabits, track_of,
 }
 
 const cd = 44_100
@@ -19,7 +20,7 @@ test "the choreographer and an excused dancer soon hear a long new passage" {
   set_time_limit(120s)
   var studio = company_for(track_of("dance", 240, cd), dancers: 6, capacity: each(20, 50))
   is_ann_excused = each(false, true)
-  if is_ann_excused { studio.command(`{"do": "excuse", "name": "ann"}`) }
+  if is_ann_excused { studio.command(excuse("ann")) }
   expect studio.start(play("dance", 1, 60)) <= 5s
   studio.play_out()
   for member in [cleo] + first_dancers(6) {
@@ -70,11 +71,7 @@ fn Cast.gather(self, capacity: Int) -> Studio {
     studio.join(ann, Link { pieces_per_second, delay: 1ms * ms })
   }
 
-  for member in @others()[1..] {
-    name = if member == 2 { "bo" } else { "dancer {member - 1}" }
-    studio.command("\{\"do\": \"excuse\", \"name\": \"{name}\"}")
-  }
-
+  for member in @others()[1..] { studio.command(excuse(studio.names[member])) }
   studio.run(1s)
   studio
 }
@@ -124,7 +121,7 @@ test "a slow dancer who is excused keeps her place, while the rest are still bei
   set_time_limit(120s)
   var studio = company_for(track_of("dance", 240, cd), dancers: 6, capacity: 15)
   studio.join(ann, megabits(1))
-  studio.command(`{"do": "excuse", "name": "ann"}`)
+  studio.command(excuse("ann"))
   _ = studio.start(play("dance", 1, 60))
   studio.play_out()
   expect_soon_in(studio, cleo, 60)

@@ -1,8 +1,8 @@
 // Which joins the door lets in.
 import fake_net
+import ./actions { adding, play }
 import ./homes { Homes }
 import ./main { while_serving }
-import ./studio { adding, play }
 
 with fake_net
 

@@ -3,11 +3,11 @@
 import json { Json }
 import net
 import tasks
+import ./actions { adding }
 import ./board { Row }
 import ./envelope { Envelope, Kind }
 import ./messages { Cue, Echo, Have, Join, Notice, PlayCue, Playing, Request }
 import ./roster { Key, Name }
-import ./studio { adding }
 
 pub const server_port = 8090
 

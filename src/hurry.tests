@@ -1,16 +1,16 @@
 // Starts that don't wait for a slow connection.
+import ./actions { adding, excuse, hurried, insist_on, pause, play, resume }
 import ./board { holding_up, row_of }
 import ./commands { Refusal }
 import ./studio {
-  Link, Studio, adding, ann, await_start, bo, cd_studio, cleo, dead, entrances, hurried, is_in_step,
-  pause, play, resume, studio_with, told, vic,
+  Link, Studio, ann, await_start, bo, cd_studio, cleo, dead, entrances, is_in_step, studio_with,
+  told, vic,
 }
 
 const eight = 176_400
 const tick = 441
 const pieces = 5513
 const everyone: List<Size> = [cleo, ann, bo, vic]
-const excuse_bo = `{"do": "excuse", "name": "bo"}`
 
 fn whole_tango() -> Text { play("tango", 1, 8) }
 
@@ -96,7 +96,7 @@ test "a resume can be hurried, and the next one waits again" {
 
 test "hurried music that stops by itself waits as long as the dancer needs to start again" {
   var studio = kept_waiting()
-  studio.command(excuse_bo)
+  studio.command(excuse("bo"))
   expect_prompt_start(edit studio, hurried(whole_tango()))
   studio.run_until(30s, it => it.player(ann).cue?.play is none)
   (_, reached) = studio.player(ann).heard.last() else panic("she was in")
@@ -121,7 +121,7 @@ fn held_up_by_an_older_device() -> Studio {
 
 test "a device that can't change speed holds up a hurried call, which is still hurried afterward" {
   var studio = held_up_by_an_older_device()
-  expect_prompt_start(edit studio, excuse_bo)
+  expect_prompt_start(edit studio, excuse("bo"))
   studio.run(5s)
   expect told(studio, ann).speed == 120 and studio.player(bo).heard.is_empty()
 }
@@ -129,7 +129,7 @@ test "a device that can't change speed holds up a hurried call, which is still h
 test "a pause or another call ends the hurry of a call that's waiting" {
   var studio = held_up_by_an_older_device()
   call = adding(`"speed": 120`, whole_tango())
-  actions: List<Text> = each([pause, excuse_bo, resume], [call, excuse_bo])
+  actions: List<Text> = each([pause, excuse("bo"), resume], [call, excuse("bo")])
   for action in actions { studio.command(action) }
   studio.run(2s)
   expect_waiting_for_ann(studio)
@@ -225,13 +225,13 @@ test "a hurried count-in leaves out even a short head start" {
 
 test "a slow dancer is hurried in only if she's required while there's time to tell her" {
   var studio = kept_waiting()
-  studio.command(`{"do": "excuse", "name": "ann"}`)
+  studio.command(excuse("ann"))
   studio.command(hurried(whole_tango()))
   _ = await_start(edit studio, 1)
   (delay, is_in_time) = each((200ms, true), (700ms, false))
   studio.run(delay)
   expect told(studio, ann).enter is none
-  studio.command(`{"do": "require", "name": "ann"}`)
+  studio.command(insist_on("ann"))
   studio.run(33s)
   expect entrances(studio.player(ann)).first() is some(first) and (first <= tick) == is_in_time
 }

@@ -1,7 +1,8 @@
 // Generated rehearsals, in which someone who is invited sends requests that no real device would.
+import ./actions { Practice, excuse, insist_on, paced, pause, play, resume }
 import ./messages { Echo, Have, Join, Micros, Playing, Run }
 import ./passage { Position }
-import ./studio { Practice, Studio, ann, bo, cleo, paced, pause, play, resume, studio_with, vic }
+import ./studio { Studio, ann, bo, cleo, studio_with, vic }
 
 // Only an entry at the top of an eight is believed, so those are drawn as well.
 type Eights = Int where 0 <= it <= (1 << 47) / 32_000
@@ -24,8 +25,8 @@ fn Order.action(self) -> Text {
     :play => play("waltz", 1, 1)
     :pause => pause
     :resume => resume
-    :excuse => `{"do": "excuse", "name": "bo"}`
-    :insist => `{"do": "require", "name": "cleo"}`
+    :excuse => excuse("bo")
+    :insist => insist_on("cleo")
   }
 }
 

@@ -1,8 +1,8 @@
 // Rehearsals in which a connection goes dead, and comes back.
+import ./actions { excuse, pause, play, resume }
 import ./messages { Answer, Join, Playing }
 import ./studio {
-  Link, Studio, ann, bo, cleo, dead, entrances, is_in_step, is_top_of_eight, pause, play, resume,
-  studio_with,
+  Link, Studio, ann, bo, cleo, dead, entrances, is_in_step, is_top_of_eight, studio_with,
 }
 
 const only_ann: List<Size> = [ann]
@@ -102,7 +102,7 @@ test "dancers who have the music keep it, though the outage took their last conf
 test "the music doesn't stop when an outage takes the only dancer's last confirmation" {
   var studio = studio_with([cleo, bo])
   studio.join(ann, Link { pieces_per_second: 45 })
-  studio.command(`{"do": "excuse", "name": "bo"}`)
+  studio.command(excuse("bo"))
   studio.command(play("tango", 1, 2, loops: true))
   studio.run_until(10s, it => it.player(ann).has(249))
   studio.player(ann).outbound.clear()

@@ -1,7 +1,6 @@
 // A dancer hears all that her path can carry, whatever was called before.
-import ./studio {
-  Link, Studio, Wander, ann, bo, cleo, company_for, hurried, megabits, play, studio_of, track_of,
-}
+import ./actions { hurried, play }
+import ./studio { Link, Studio, Wander, ann, bo, cleo, company_for, megabits, studio_of, track_of }
 
 const cd = 44_100
 

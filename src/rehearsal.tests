@@ -1,7 +1,5 @@
-import ./studio {
-  Link, Practice, Studio, ann, bo, cleo, duet, entrances, paced, pause, play, resume, studio_with,
-  vic,
-}
+import ./actions { Practice, excuse, paced, pause, play, resume }
+import ./studio { Link, Studio, ann, bo, cleo, duet, entrances, studio_with, vic }
 
 test "a start waits for a dancer who is absent, and then for her opening" {
   var studio = studio_with([cleo, ann])
@@ -133,7 +131,7 @@ test "a command that makes no sense is refused with a reason" {
     (play("waltz", 0, 1), Refusal.invalid),
     (play("waltz", 1, 1).replace("loops", "loop"), Refusal.invalid),
     (resume, Refusal.nothing_paused),
-    (`{"do": "excuse", "name": "zed"}`, Refusal.no_such_person),
+    (excuse("zed"), Refusal.no_such_person),
     (`{"do": "dance"}`, Refusal.invalid),
   )
   studio.command(action)

@@ -1,11 +1,12 @@
 import random
+import ./actions { adding, play }
 import ./audio { Piece }
 import ./board { row_of }
 import ./messages { Echo }
 import ./pace { Build, Pace }
 import ./studio {
-  Link, Studio, adding, ann, bo, cleo, dead, duet, entrances, is_in_step, is_top_of_eight, play,
-  studio_of, studio_with, track_of, vic,
+  Link, ann, bo, cleo, dead, duet, entrances, is_in_step, is_top_of_eight, studio_of, studio_with,
+  track_of, vic,
 }
 
 const modest = Link { pieces_per_second: 45 }

@@ -1,11 +1,12 @@
 // Rehearsals at other speeds than the recording's, and builds up to it.
 import json
+import ./actions { adding, excuse, pause, play, resume }
 import ./board { holding_up, row_of }
 import ./messages { Notice, PlayCue }
 import ./pace { Build }
 import ./studio {
-  Link, Studio, adding, ann, await_start, bo, cd_studio, cleo, duet, entrances, is_in_step, pause,
-  play, resume, studio_with, told, vic,
+  Link, Studio, ann, await_start, bo, cd_studio, cleo, duet, entrances, is_in_step, studio_with,
+  told, vic,
 }
 
 const eight = 176_400
@@ -197,7 +198,7 @@ test "devices that can't change speed stay silent at 80, and enter with the rest
   expect studio.player(cleo).cue?.play is none and holding_up(studio) == ["bo"]
   for member in [bo, vic] { expect row_of(studio, member).status == :full_speed_only }
 
-  studio.command(`{"do": "excuse", "name": "bo"}`)
+  studio.command(excuse("bo"))
   _ = await_start(edit studio, 1)
   run_to(edit studio, 12s)
   for member in [cleo, ann] { expect lap_times(studio, member) == [0s, 10s] }
@@ -216,7 +217,7 @@ test "devices that can't change speed stay silent at 80, and enter with the rest
 
 test "the music stops when the only dancer moves to an older device, and starts again at 80" {
   var studio = stocked()
-  studio.command(`{"do": "excuse", "name": "bo"}`)
+  studio.command(excuse("bo"))
   studio.command(adding(`"speed": 80`, play("waltz", 1, 2, loops: true)))
   _ = await_start(edit studio, 1)
   run_to(edit studio, 7s)

@@ -1,5 +1,6 @@
+import ./actions { excuse, pause, play, resume }
 import ./messages { Echo }
-import ./studio { Link, ann, bo, cleo, entrances, pause, play, resume, studio_with }
+import ./studio { Link, ann, bo, cleo, entrances, studio_with }
 
 test "a pause in a passage's last moments holds, though every dancer then drops out" {
   var studio = studio_with([cleo, ann, bo])
@@ -20,7 +21,7 @@ test "a second pause that falls sooner than the first keeps the call that's held
   studio.join(bo, Link { delay: 300ms })
   studio.command(play("waltz", 1, 2, loops: true))
   studio.run_until(20s, it => it.player(cleo).heard.size == 100)
-  for action in [play("waltz", 5, 5), pause, `{"do": "excuse", "name": "bo"}`, pause, resume] {
+  for action in [play("waltz", 5, 5), pause, excuse("bo"), pause, resume] {
     studio.command(action)
     studio.run(100ms)
   }

@@ -1,9 +1,7 @@
 // Generated rehearsals, in which paths come and go while the choreographer keeps calling.
+import ./actions { Practice, adding, hurried, paced, pause, play, resume }
 import ./pace { Percent }
-import ./studio {
-  Link, Practice, Studio, adding, ann, bo, cleo, dead, hurried, paced, pause, play, resume,
-  studio_with, vic,
-}
+import ./studio { Link, Studio, ann, bo, cleo, dead, studio_with, vic }
 
 type Weather = clear | far | narrow | lossy | down
 

@@ -2,12 +2,12 @@
 // written from PROTOCOL.md, and share none of the server's arithmetic.
 import json
 import random
+import ./actions { excuse, play }
 import ./audio
 import ./messages { Cue, Echo, Have, Join, Parcel, PlayCue, Playing, Request, Run, TrackFormat }
-import ./pace { Percent, Rise }
 import ./rehearsal { Outgoing, Payload, Rehearsal, tick_interval }
 import ./roster { Name, Person, Role }
-import ./samples
+import ./samples { wav }
 import ./tempo { TempoMap }
 import ./track { Track }
 import ./uplink { Megabits }
@@ -256,6 +256,7 @@ pub const vic = 3
 
 pub data Studio {
   server: Rehearsal,
+  names: List<Name>,  // of those who are invited
   players: Map<Int, Player> = Map(),
   now: Duration = 0s,
   devices_started: Int = 0,
@@ -277,7 +278,7 @@ pub fn studio_of(take tracks: List<Track>, capacity: Megabits, dancers: Size = 2
 
 pub fn studio_for(cast: [(Name, Role)], take tracks: List<Track>, capacity: Megabits) -> Studio {
   people = cast.map(((name, role)) => Person { name, role, key: "a key that isn't used" })
-  Studio { server: Rehearsal(people, tracks, capacity) }
+  Studio { server: Rehearsal(people, tracks, capacity), names: people.map(person => person.name) }
 }
 
 pub fn Studio.new(capacity: Megabits = 50) -> Studio {
@@ -293,7 +294,7 @@ pub fn cd_studio() -> Studio {
 pub fn duet() -> Studio {
   var studio = cd_studio()
   for member in [cleo, ann] { studio.join(member) }
-  studio.command(`{"do": "excuse", "name": "bo"}`)
+  studio.command(excuse("bo"))
   studio
 }
 
@@ -404,33 +405,6 @@ pub fn Studio.command(edit self, action: Str, from: Size = cleo, number: Int? = 
   text = "\{\"type\": \"command\", \"number\": {number else @player(from).commands}, \"action\": {action}}"
   @server.receive(from, json.decode<Request>(text), @now)
 }
-
-pub fn play(track: Str, from: Int, to: Int, loops: Bool = false) -> Text {
-  """
-    \{"do": "play", "track": "{track}", "loops": {loops},
-     "from": \{"eight": {from}}, "to": \{"eight": {to}}}
-    """
-}
-
-// Adds fields, such as `"speed": 80`, to an action.
-pub fn adding(fields: Str, action: Str) -> Text { "\{{fields}, {action.trim_prefix("\{")}" }
-
-pub fn hurried(action: Str, hurry: Bool = true) -> Text {
-  if hurry { adding(`"hurry": true`, action) } else { action }
-}
-
-// A pace for a test to draw. It builds from the lower speed to the higher, if the call loops.
-pub data Practice { speeds: (Percent, Percent), by: Rise }
-
-pub fn paced(practice: Practice?, call: Str) -> Text {
-  Practice { speeds: (one, other), by } = practice else return call
-  if one == other or call.contains(`"loops": false`) { return adding("\"speed\": {one}", call) }
-  build = "\{\"by\": {by}, \"to\": {max(one, other)}}"
-  adding("\"speed\": {min(one, other)}, \"build\": {build}", call)
-}
-
-pub const pause = `{"do": "pause"}`
-pub const resume = `{"do": "resume"}`
 
 pub fn Studio.run_until(edit self, limit: Duration, is_done: fn(Studio) -> Bool) {
   deadline = @now + limit

@@ -1,8 +1,8 @@
 // Rehearsals in which one person has several devices running.
 import fake_net
+import ./actions { pause, play }
 import ./homes { Client, Homes, Model }
 import ./main { while_serving }
-import ./studio { pause, play }
 
 with fake_net
 

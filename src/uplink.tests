@@ -1,9 +1,9 @@
+import ./actions { play }
 import ./audio { Channels, SampleRate }
 import ./messages { Have }
 import ./roster { Name }
 import ./studio {
-  Link, Studio, ann, bo, cleo, company_for, dead, first_dancers, megabits, play, studio_of,
-  track_of, vic,
+  Link, Studio, ann, bo, cleo, company_for, dead, first_dancers, megabits, studio_of, track_of, vic,
 }
 
 const waltz_pieces = 2000
