@@ -2,9 +2,9 @@ import json
 import ./actions { excuse, insist_on, pause, play, resume }
 import ./envelope { Envelope }
 import ./messages { Notice }
+import ./samples { cd_rate, track_of }
 import ./studio {
-  Link, Studio, ann, bo, cleo, company_for, dead, megabits, studio_for, studio_of, studio_with,
-  track_of, vic,
+  Link, Studio, ann, bo, cleo, company_for, dead, megabits, studio_for, studio_of, studio_with, vic,
 }
 
 // The latest page with this number that a member has been sent.
@@ -108,7 +108,7 @@ test "she can start without a dancer, but can't make anyone wait for a viewer" {
 
 test "a viewer whom the uplink has no room for is down for the last eight, unless it loops" {
   set_time_limit(120s)
-  var studio = company_for(track_of("dance", 240, 44_100), dancers: 6, capacity: 20)
+  var studio = company_for(track_of("dance", 240, cd_rate), dancers: 6, capacity: 20)
   studio.join(vic, megabits(30))
   loops = each(false, true)
   _ = studio.start(play("dance", 1, 60, loops))
@@ -124,7 +124,7 @@ test "a viewer whom the uplink has no room for is down for the last eight, unles
 
 test "a far choreographer hears the first phrase only if she requires herself" {
   var studio =
-    studio_for([("cleo", :choreographer), ("ann", :dancer)], [track_of("waltz", 8, 44_100)], 50)
+    studio_for([("cleo", :choreographer), ("ann", :dancer)], [track_of("waltz", 8, cd_rate)], 50)
   studio.join(cleo, Link { ..megabits(30), delay: 350ms })
   studio.join(ann, megabits(30))
   studio.run_until(30s, it => [cleo, ann].all(member => it.player(member).pieces.size == 1379))
@@ -140,7 +140,7 @@ test "a far choreographer hears the first phrase only if she requires herself" {
 test "two choreographers number their own commands, and each gets the board" {
   var studio = studio_for(
     [("cleo", :choreographer), ("ann", :dancer), ("dee", :choreographer)],
-    [track_of("waltz", 8, 44_100)],
+    [track_of("waltz", 8, cd_rate)],
     50,
   )
   dee = 2
@@ -160,7 +160,7 @@ test "two choreographers number their own commands, and each gets the board" {
 }
 
 test "nine people take three pages, in the order that they were invited" {
-  var studio = studio_of([track_of("waltz", 8, 44_100)], 50, dancers: 7)
+  var studio = studio_of([track_of("waltz", 8, cd_rate)], 50, dancers: 7)
   studio.join(cleo, megabits(30))
   studio.run(1s)
   expected = ["cleo, ann, bo, vic", "dancer 3, dancer 4, dancer 5, dancer 6", "dancer 7"]

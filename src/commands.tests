@@ -1,4 +1,4 @@
-import ./studio { track_of }
+import ./samples { track_of }
 
 // The tango has two eights and four counts, of 4,000 frames each.
 fn frames_of(from: Str, to: Str, track: Str = "tango") -> (Int, Int) {

@@ -1,24 +1,19 @@
 // Those who aren't waited for hear what the uplink can carry, at no cost to those who are.
 import ./actions { adding, excuse, play }
 import ./pace { Percent }
-import ./studio {
-  Link, Studio, ann, cleo, company_for, entrances, first_dancers, megabits, track_of,
-}
-
-const cd = 44_100
-const eight = 4 * cd
-const tick = cd / 100
+import ./samples { cd_eight, cd_rate, cd_tick, track_of }
+import ./studio { Link, Studio, ann, cleo, company_for, entrances, first_dancers, megabits }
 
 // They came in by the top of eight 4, and stayed to the end.
 fn expect_soon_in(studio: Studio, member: Size, eights: Int) {
   player = studio.player(member)
-  expect entrances(player)[..] is [first] and first <= 3 * eight + 2 * tick
-  expect player.heard.last() is some((_, last)) and last >= eights * eight - 2 * tick
+  expect entrances(player)[..] is [first] and first <= 3 * cd_eight + 2 * cd_tick
+  expect player.heard.last() is some((_, last)) and last >= eights * cd_eight - 2 * cd_tick
 }
 
 test "the choreographer and an excused dancer soon hear a long new passage" {
   set_time_limit(120s)
-  var studio = company_for(track_of("dance", 240, cd), dancers: 6, capacity: each(20, 50))
+  var studio = company_for(track_of("dance", 240, cd_rate), dancers: 6, capacity: each(20, 50))
   is_ann_excused = each(false, true)
   if is_ann_excused { studio.command(excuse("ann")) }
   expect studio.start(play("dance", 1, 60)) <= 5s
@@ -33,14 +28,14 @@ test "the choreographer and an excused dancer soon hear a long new passage" {
 }
 
 test "an uplink that can't carry everyone carries those who are required" {
-  var studio = company_for(track_of("dance", 60, cd), dancers: 6, capacity: 11)
+  var studio = company_for(track_of("dance", 60, cd_rate), dancers: 6, capacity: 11)
   expect studio.start(play("dance", 1, 15)) <= 19s
   studio.play_out()
   for dancer in first_dancers(6) { expect studio.heard_all(dancer, 60s) }
 }
 
 test "while a slow dancer gets her head start, the choreographer gets the music too" {
-  var studio = company_for(track_of("dance", 60, cd), dancers: 6, capacity: 20)
+  var studio = company_for(track_of("dance", 60, cd_rate), dancers: 6, capacity: 20)
   studio.join(ann, megabits(1))
   studio.run(500ms)
   expect 47s <= studio.start(play("dance", 1, 15)) <= 49s
@@ -66,7 +61,7 @@ fn Cast.others(self) -> List<Size> {
 fn Cast.size(self) -> Size { @required + @others().size }
 
 fn Cast.gather(self, capacity: Int) -> Studio {
-  var studio = company_for(track_of("dance", 60, cd), @size() - 1, capacity)
+  var studio = company_for(track_of("dance", 60, cd_rate), @size() - 1, capacity)
   if @anns_path is some((pieces_per_second, ms)) {
     studio.join(ann, Link { pieces_per_second, delay: 1ms * ms })
   }
@@ -104,9 +99,11 @@ test "however narrow the uplink, the others cost a required dancer no music, and
 
   // Here the others have the track already, so they take none of the uplink.
   var unshared = copy studio
-  id = track_of("dance", 60, cd).id
+  id = track_of("dance", 60, cd_rate).id
   for member in cast.others() {
-    for piece in 0..(15 * eight).ceil_div(256) { unshared.player(member).pieces.add((id, piece)) }
+    for piece in 0..(15 * cd_eight).ceil_div(256) {
+      unshared.player(member).pieces.add((id, piece))
+    }
   }
 
   // On a slow path, a piece that's a tick early or late can move a head start by seconds, either
@@ -119,13 +116,13 @@ test "however narrow the uplink, the others cost a required dancer no music, and
 
 test "a slow dancer who is excused keeps her place, while the rest are still being sent theirs" {
   set_time_limit(120s)
-  var studio = company_for(track_of("dance", 240, cd), dancers: 6, capacity: 15)
+  var studio = company_for(track_of("dance", 240, cd_rate), dancers: 6, capacity: 15)
   studio.join(ann, megabits(1))
   studio.command(excuse("ann"))
   _ = studio.start(play("dance", 1, 60))
   studio.play_out()
   expect_soon_in(studio, cleo, 60)
   player = studio.player(ann)
-  expect entrances(player)[..] is [first] and first <= 30 * eight
-  expect player.heard.last() is some((_, last)) and last >= 60 * eight - 2 * tick
+  expect entrances(player)[..] is [first] and first <= 30 * cd_eight
+  expect player.heard.last() is some((_, last)) and last >= 60 * cd_eight - 2 * cd_tick
 }

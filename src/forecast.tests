@@ -1,6 +1,6 @@
 import ./audio { Piece }
 import ./pace { Build, Pace, Percent, Rise }
-import ./studio { track_of }
+import ./samples { track_of }
 
 // This lasts 16 seconds, and has pieces 125 to 624.
 fn four_eights(loops: Bool) -> Passage {

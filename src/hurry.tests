@@ -2,26 +2,18 @@
 import ./actions { adding, excuse, hurried, insist_on, pause, play, resume }
 import ./board { holding_up, row_of }
 import ./commands { Refusal }
+import ./samples { cd_eight, cd_tick }
 import ./studio {
-  Link, Studio, ann, await_start, bo, cd_studio, cleo, dead, entrances, is_in_step, studio_with,
-  told, vic,
+  Link, Studio, ann, bo, cd_pieces, cleo, dead, entrances, everyone, is_in_step, stocked,
+  studio_with, told, vic,
 }
-
-const eight = 176_400
-const tick = 441
-const pieces = 5513
-const everyone: List<Size> = [cleo, ann, bo, vic]
 
 fn whole_tango() -> Text { play("tango", 1, 8) }
 
-// Everyone has all of the waltz, at CD quality, and none of the tango.
 fn with_slow_paths() -> Studio {
-  var studio = cd_studio()
-  for member in everyone { studio.join(member) }
-  studio.run_until(20s, it => everyone.all(member => it.player(member).pieces.size == pieces))
+  var studio = stocked()
   studio.player(ann).link = Link { pieces_per_second: 113 }  // 1 megabit a second
   studio.player(vic).link = Link { pieces_per_second: 34 }
-  studio.run(1s)
   studio
 }
 
@@ -43,7 +35,7 @@ fn kept_waiting() -> Studio {
 fn expect_prompt_start(edit studio: Studio, action: Str) {
   called = studio.now
   studio.command(action)
-  cue = await_start(edit studio, 1)
+  cue = studio.await_start(1)
   expect 1us * cue.zero - called <= 2s
   studio.run_until(2s, it => it.now >= 1us * cue.zero)
   expect told(studio, ann).enter == 0
@@ -60,8 +52,8 @@ test "a hurried call starts with the slow dancer in, and plays on when she runs 
   studio.run(33s)
   for member in [cleo, bo] { expect studio.player(member).heard.size == 3200 }
   player = studio.player(ann)
-  expect player.heard[0].1 <= tick and player.heard[800].0 - player.heard[0].0 == 8s
-  expect is_in_step(player, studio.player(bo), 8 * eight) and row_of(studio, ann).required
+  expect player.heard[0].1 <= cd_tick and player.heard[800].0 - player.heard[0].0 == 8s
+  expect is_in_step(player, studio.player(bo), 8 * cd_eight) and row_of(studio, ann).required
 }
 
 // A megabit is 110 to 116 pieces a second, depending on whether headers and cues are counted.
@@ -75,9 +67,11 @@ test "a hurried dancer who runs out comes back in step, though the forecast give
   expect_prompt_start(edit studio, hurried(whole_tango()))
   studio.run(33s)
   player = studio.player(ann)
-  expect entrances(player)[..] is [_, again] and again > 2 * eight and again % eight <= tick
-  expect player.heard.last() is some((_, last)) and last >= 8 * eight - tick
-  expect player.starved == 0 and is_in_step(player, studio.player(bo), 8 * eight)
+  expect entrances(player)[..] is [_, again]
+    and again > 2 * cd_eight
+    and again % cd_eight <= cd_tick
+  expect player.heard.last() is some((_, last)) and last >= 8 * cd_eight - cd_tick
+  expect player.starved == 0 and is_in_step(player, studio.player(bo), 8 * cd_eight)
 }
 
 test "a resume can be hurried, and the next one waits again" {
@@ -100,18 +94,18 @@ test "hurried music that stops by itself waits as long as the dancer needs to st
   expect_prompt_start(edit studio, hurried(whole_tango()))
   studio.run_until(30s, it => it.player(ann).cue?.play is none)
   (_, reached) = studio.player(ann).heard.last() else panic("she was in")
-  top = reached.round_down(eight)
+  top = reached.round_down(cd_eight)
   studio.player(ann).heard.clear()
-  expect await_start(edit studio, 2).enter == top
+  expect studio.await_start(2).enter == top
   studio.run(40s)
-  expect entrances(studio.player(ann))[..] is [first] and top <= first <= top + tick
-  expect studio.player(ann).heard.size == (8 * eight - top) / tick
+  expect entrances(studio.player(ann))[..] is [first] and top <= first <= top + cd_tick
+  expect studio.player(ann).heard.size == (8 * cd_eight - top) / cd_tick
 }
 
 fn held_up_by_an_older_device() -> Studio {
   var studio = kept_waiting()
   studio.join(bo, speeds: none)
-  studio.run_until(20s, it => it.player(bo).pieces.size == pieces)
+  studio.run_until(20s, it => it.player(bo).pieces.size == cd_pieces)
   studio.command(hurried(adding(`"speed": 120`, whole_tango())))
   studio.run(1s)
   expect studio.player(cleo).cue?.play is none and holding_up(studio) == ["bo"]
@@ -139,7 +133,7 @@ test "a call whose `hurry` is false goes on waiting, and the slow dancer hears a
   var studio = kept_waiting()
   first_called = studio.now - 10s
   studio.command(adding(`"hurry": false`, whole_tango()))
-  cue = await_start(edit studio, 1)
+  cue = studio.await_start(1)
   expect 26s <= 1us * cue.zero - first_called <= 28s
   studio.run(38s)
   expect studio.player(ann).heard.size == 3200
@@ -166,7 +160,7 @@ test "hurrying music that everyone has changes nothing that's sent" {
 test "a hurry that isn't allowed is refused, and the loop plays on" {
   var studio = with_slow_paths()
   studio.command(hurried(building_loop()))
-  cue = await_start(edit studio, 1)
+  cue = studio.await_start(1)
   var attempts: List<(Size, Text, Refusal)> = [
     (ann, hurried(whole_tango()), :not_allowed),
     (cleo, hurried(resume), :nothing_paused),
@@ -190,7 +184,7 @@ test "a hurried call waits for the opening, and no longer" {
   studio.command(hurried(whole_tango()))
   studio.run(3s)
   expect row_of(studio, ann).status == :lacks_opening and holding_up(studio) == ["ann"]
-  studio.run_until(5s, it => it.player(ann).has(eight / 256))
+  studio.run_until(5s, it => it.player(ann).has(cd_eight / 256))
   expect studio.player(ann).last_sent?.play is none
   studio.run(300ms)
   expect told(studio, ann).enter == 0
@@ -219,7 +213,7 @@ test "a hurried count-in leaves out even a short head start" {
   var hasty = copy plain
   called = plain.now
   plain.command(whole_tango())
-  expect 1us * await_start(edit plain, 1).zero - called > 3s
+  expect 1us * plain.await_start(1).zero - called > 3s
   expect_prompt_start(edit hasty, hurried(whole_tango()))
 }
 
@@ -227,11 +221,11 @@ test "a slow dancer is hurried in only if she's required while there's time to t
   var studio = kept_waiting()
   studio.command(excuse("ann"))
   studio.command(hurried(whole_tango()))
-  _ = await_start(edit studio, 1)
+  _ = studio.await_start(1)
   (delay, is_in_time) = each((200ms, true), (700ms, false))
   studio.run(delay)
   expect told(studio, ann).enter is none
   studio.command(insist_on("ann"))
   studio.run(33s)
-  expect entrances(studio.player(ann)).first() is some(first) and (first <= tick) == is_in_time
+  expect entrances(studio.player(ann)).first() is some(first) and (first <= cd_tick) == is_in_time
 }

@@ -7,8 +7,7 @@ import ./envelope { Envelope, Kind }
 import ./homes { key_of, server_port }
 import ./messages { Cue, Echo, Notice, Request, TrackFormat }
 import ./roster { Name, Roster }
-import ./samples
-import ./studio { track_of }
+import ./samples { track_of }
 
 with scenarios
 

@@ -1,5 +1,5 @@
 import ./pace { Build }
-import ./studio { track_of }
+import ./samples { track_of }
 
 // A count is 4,000 frames. This has counts 7 and 8 of the first eight, all of the second, and
 // count 1 of the third.

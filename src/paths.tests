@@ -1,8 +1,8 @@
-// A dancer hears all that her path can carry, whatever was called before.
+// A dancer hears all that her path can carry, whatever was called before and however its delay
+// wanders.
 import ./actions { hurried, play }
-import ./studio { Link, Studio, Wander, ann, bo, cleo, company_for, megabits, studio_of, track_of }
-
-const cd = 44_100
+import ./samples { cd_rate, track_of }
+import ./studio { Link, Studio, Wander, ann, bo, cleo, company_for, megabits, studio_of }
 
 // Calls the dance, changes to the warm-up while that's still waiting, and then calls it again.
 // Returns how long the last call waited, having checked that both dancers heard all of it.
@@ -20,7 +20,7 @@ fn call_again(edit studio: Studio, first_wait: Duration, warm_eights: Int) -> Du
 }
 
 test "a head start suits a slow dancer after a mono track" {
-  var studio = studio_of([track_of("warm", 32, cd, 1), track_of("dance", 32, cd)], 50)
+  var studio = studio_of([track_of("warm", 32, cd_rate, 1), track_of("dance", 32, cd_rate)], 50)
   for member in [cleo, bo] { studio.join(member, megabits(30)) }
   studio.join(ann, megabits(1))
   studio.run(500ms)
@@ -29,7 +29,7 @@ test "a head start suits a slow dancer after a mono track" {
 
 test "a head start suits a far, slow dancer who has part of the track from an earlier call" {
   set_time_limit(120s)
-  var studio = studio_of([track_of("warm", 4, cd), track_of("dance", 32, cd)], 50)
+  var studio = studio_of([track_of("warm", 4, cd_rate), track_of("dance", 32, cd_rate)], 50)
   studio.join(cleo, megabits(30))
   studio.join(bo, megabits(3))
   studio.join(ann, Link { ..megabits(1), delay: each(100ms, 300ms), queue: each(500ms, 5s) })
@@ -68,7 +68,7 @@ test "dancers on any steady paths hear all of a plain call, whatever was called 
   is_uplink_narrow: Bool,
 ) {
   set_time_limit(120s)
-  tracks = Tune.all.map(tune => track_of(tune.name, 4 * tune.eights, cd, tune.channels))
+  tracks = Tune.all.map(tune => track_of(tune.name, 4 * tune.eights, cd_rate, tune.channels))
   var studio = studio_of(tracks, if is_uplink_narrow { 2 } else { 50 })
   studio.join(cleo)
   for at, dancer in [ann, bo] { paths[at].connect(edit studio, dancer) }
@@ -91,7 +91,7 @@ fn call_with_ann_on(edit studio: Studio, link: Link, eights: Int, seed: u64 = 0)
 
 test "a fast path whose delay wanders starts promptly, and carries it all" {
   set_time_limit(120s)
-  var studio = company_for(track_of("dance", 180, cd), dancers: 2)
+  var studio = company_for(track_of("dance", 180, cd_rate), dancers: 2)
   wander = each(Wander.rising(300ms, 4s), :random(300ms))
   expect call_with_ann_on(edit studio, Link { ..megabits(20), wander }, 45) <= 8s
   studio.play_out()
@@ -111,7 +111,7 @@ fn longest_round_trip(studio: Studio) -> Duration {
 }
 
 test "a slow path with a deep queue isn't flooded" {
-  var studio = company_for(track_of("dance", 32, cd), dancers: 2)
+  var studio = company_for(track_of("dance", 32, cd_rate), dancers: 2)
   expect 26s <= call_with_ann_on(edit studio, Link { ..megabits(1), queue: 5s }, 8) <= 28s
   studio.play_out()
   expect studio.heard_all(ann, 32s) and longest_round_trip(studio) <= 500ms
@@ -139,7 +139,7 @@ test "a fast path that wanders by up to 300 ms serves about as well as one that'
   seed: u64,
 ) {
   set_time_limit(120s)
-  var studio = company_for(track_of("dance", 60, cd), dancers: 2)
+  var studio = company_for(track_of("dance", 60, cd_rate), dancers: 2)
   studio.run(100ms * joins_after)
   var steady = copy studio
   usual = call_with_ann_on(edit steady, Link { ..megabits(speed), delay: 160ms }, 15)
@@ -155,7 +155,7 @@ test "a slow path isn't flooded, and carries it all, however its delay wanders" 
   seed: u64,
 ) {
   set_time_limit(120s)
-  var studio = company_for(track_of("dance", 32, cd), dancers: 2)
+  var studio = company_for(track_of("dance", 32, cd_rate), dancers: 2)
   link = Link { delay: 10ms, pieces_per_second: speed, queue: 5s, wander: wandering.wander() }
   _ = call_with_ann_on(edit studio, link, 8, seed)
   studio.play_out()
@@ -164,7 +164,7 @@ test "a slow path isn't flooded, and carries it all, however its delay wanders" 
 
 test "a path that begins to wander in the middle of a passage still carries it all" {
   set_time_limit(120s)
-  var studio = company_for(track_of("dance", 180, cd), dancers: 2)
+  var studio = company_for(track_of("dance", 180, cd_rate), dancers: 2)
   _ = call_with_ann_on(edit studio, megabits(3), 45)
   studio.run(2s)
   studio.player(ann).link.wander = each(Wander.rising(300ms, 4s), :random(300ms))
@@ -173,7 +173,7 @@ test "a path that begins to wander in the middle of a passage still carries it a
 }
 
 test "steady paths whose queues are slow to shorten aren't taken to wander" {
-  var studio = company_for(track_of("dance", 32, cd), dancers: 2, capacity: 2)
+  var studio = company_for(track_of("dance", 32, cd_rate), dancers: 2, capacity: 2)
   for dancer in [ann, bo] {
     studio.join(dancer, Link { pieces_per_second: 78, delay: 78ms })
   }
@@ -184,7 +184,7 @@ test "steady paths whose queues are slow to shorten aren't taken to wander" {
 }
 
 test "wander isn't forgotten while a slow path is kept full for minutes" {
-  var studio = company_for(track_of("dance", 32, cd), dancers: 2)
+  var studio = company_for(track_of("dance", 32, cd_rate), dancers: 2)
   link = Link { delay: 10ms, pieces_per_second: 40, queue: 5s, wander: :rising(259ms, 7386ms) }
   _ = call_with_ann_on(edit studio, link, 8)
   studio.play_out()

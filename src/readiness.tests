@@ -2,7 +2,7 @@ import ./audio { Piece }
 import ./holdings { Holdings }
 import ./messages { Echo }
 import ./roster { Person, Role }
-import ./studio { track_of }
+import ./samples { track_of }
 
 // Its opening is pieces 0 to 124, and it ends with piece 249.
 fn two_eights() -> Passage {

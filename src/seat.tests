@@ -4,9 +4,10 @@ import ./audio { Piece }
 import ./board { row_of }
 import ./messages { Echo }
 import ./pace { Build, Pace }
+import ./samples { track_of }
 import ./studio {
-  Link, ann, bo, cleo, dead, duet, entrances, is_in_step, is_top_of_eight, studio_of, studio_with,
-  track_of, vic,
+  Link, ann, bo, cd_pieces, cleo, dead, duet, entrances, is_in_step, is_top_of_eight, studio_of,
+  studio_with, vic,
 }
 
 const modest = Link { pieces_per_second: 45 }
@@ -91,7 +92,7 @@ test "when every dancer has run out, the music waits and starts again from that 
 
 test "the music stops when the only dancer runs out, though she was sent all of another track" {
   var studio = duet()
-  studio.run_until(20s, it => [cleo, ann].all(member => it.player(member).pieces.size == 5513))
+  studio.run_until(20s, it => [cleo, ann].all(member => it.player(member).pieces.size == cd_pieces))
   studio.player(ann).link = Link { pieces_per_second: 283 }  // 2.5 megabits a second
   studio.command(play("tango", 1, 8))
   studio.run_until(20s, it => it.player(ann).heard.size == 100)

@@ -4,27 +4,13 @@ import ./actions { adding, excuse, pause, play, resume }
 import ./board { holding_up, row_of }
 import ./messages { Notice, PlayCue }
 import ./pace { Build }
+import ./samples { cd_eight }
 import ./studio {
-  Link, Studio, ann, await_start, bo, cd_studio, cleo, duet, entrances, is_in_step, studio_with,
-  told, vic,
+  Link, Studio, ann, bo, cd_pieces, cleo, duet, entrances, everyone, is_in_step, stocked,
+  studio_with, told, vic,
 }
 
-const eight = 176_400
-const pieces = 5513
-const everyone: List<Size> = [cleo, ann, bo, vic]
 const building = `"speed": 50, "build": {"by": 30, "to": 100}`
-
-// Everyone has all of the waltz, at CD quality. The devices of `older` can't change speed.
-fn stocked(older: [Size] = []) -> Studio {
-  var studio = cd_studio()
-  for member in everyone {
-    studio.join(member, speeds: if older.has(member) { none } else { some(true) })
-  }
-
-  studio.run_until(20s, it => everyone.all(member => it.player(member).pieces.size == pieces))
-  studio.run(1s)
-  studio
-}
 
 fn cue_text(studio: Studio) -> Text {
   json.encode(Notice.cue(studio.player(cleo).cue else panic("she has had a cue")))
@@ -54,12 +40,12 @@ fn lap_times(studio: Studio, member: Size) -> List<Duration> {
 test "a loop at 80 has the same frames and pieces, and a restarted device rejoins it at an eight" {
   var studio = stocked()
   studio.command(adding(`"speed": 80`, play("waltz", 3, 4, loops: true)))
-  cue = await_start(edit studio, 1)
+  cue = studio.await_start(1)
   expect cue.from == 352_800 and cue.to == 705_600 and cue.speed == 80 and cue.build is none
   run_to(edit studio, 25s)
   for member in everyone {
     player = studio.player(member)
-    expect told(studio, member) == cue and player.pieces_received() == pieces
+    expect told(studio, member) == cue and player.pieces_received() == cd_pieces
     expect lap_times(studio, member) == [0s, 10s, 20s]
     expect position_of(studio, member, 25s) == 882_000
     expect position_of(studio, member, 10_000s) == 1000 * 352_800
@@ -68,17 +54,17 @@ test "a loop at 80 has the same frames and pieces, and a restarted device rejoin
 
   studio.join(bo)
   run_to(edit studio, 35s)
-  expect told(studio, bo).enter == 6 * eight and lap_times(studio, bo) == [30s]
+  expect told(studio, bo).enter == 6 * cd_eight and lap_times(studio, bo) == [30s]
   expect studio.player(bo).heard.size == 501
 
   // His clock's offset is still being measured, on a path that's full of pieces.
-  expect is_in_step(studio.player(bo), studio.player(ann), 2 * eight)
+  expect is_in_step(studio.player(bo), studio.player(ann), 2 * cd_eight)
 }
 
 test "one cue takes a dancer through a whole build, even in an outage" {
   var studio = stocked()
   studio.command(adding(building, play("waltz", 1, 1, loops: true)))
-  cue = await_start(edit studio, 1)
+  cue = studio.await_start(1)
   expect cue_text(studio).contains(`"speed":50,"build":{"by":30,"to":100}`)
   run_to(edit studio, 5s)
   studio.cut_off([ann], 20s)
@@ -99,7 +85,7 @@ test "a cue leaves out a speed of 100, even in a build" {
     (`"build": {"by": 50, "to": 101}`, `"loops":true,"build":{"by":50,"to":101},"zero"`),
   )
   studio.command(adding(fields, play("tango", 1, 1, loops: true)))
-  _ = await_start(edit studio, 1)
+  _ = studio.await_start(1)
   expect cue_text(studio).contains(expected)
 }
 
@@ -107,7 +93,7 @@ test "a speed or a build that isn't allowed is refused, and the loop plays on" {
   var studio = studio_with([cleo, ann, bo])
   looping = play("tango", 1, 2, loops: true)
   studio.command(looping)
-  cue = await_start(edit studio, 1)
+  cue = studio.await_start(1)
   speeds = ["49", "121", "75.5", "80.0", "null", `"80"`, "-80", "99999999999999999999"]
   builds = [
     `{"by": 0, "to": 100}`,
@@ -141,12 +127,12 @@ test "a speed or a build that isn't allowed is refused, and the loop plays on" {
 // Returns how long after the call the music began, having checked that Ann heard all of it.
 fn wait_on_a_slow_path(speed: Int) -> Duration {
   var studio = duet()
-  studio.run_until(20s, it => it.player(ann).pieces.size == pieces)
+  studio.run_until(20s, it => it.player(ann).pieces.size == cd_pieces)
   studio.player(ann).link = Link { pieces_per_second: 136 }  // 1.2 megabits a second
   studio.run(1s)
   called = studio.now
   studio.command(adding("\"speed\": {speed}", play("tango", 1, 8)))
-  cue = await_start(edit studio, 1)
+  cue = studio.await_start(1)
   expect cue.stop == 1_411_200
   studio.run_until(80s, it => it.player(ann).cue?.play is none and it.now > 1us * cue.zero)
   expect entrances(studio.player(ann)).size == 1 and studio.player(ann).starved == 0
@@ -168,7 +154,7 @@ test "a start needs just the pieces of its first four seconds on the clock" {
   studio.player(ann).never_gets = withheld
   studio.command(adding("\"speed\": {speed}", play("tango", 1, 8)))
   studio.run_until(20s, it => {
-    it.player(ann).pieces.size == pieces - 1 or it.player(ann).cue?.play is not none
+    it.player(ann).pieces.size == cd_pieces - 1 or it.player(ann).cue?.play is not none
   })
 
   studio.run(1s)
@@ -179,7 +165,7 @@ test "a start needs just the pieces of its first four seconds on the clock" {
 test "the board's wait for a rejoin is by the clock" {
   var studio = studio_with([cleo, ann, bo])
   studio.command(adding(building, play("tango", 1, 1, loops: true)))
-  _ = await_start(edit studio, 1)
+  _ = studio.await_start(1)
   run_to(edit studio, 8s)
   studio.join(vic)
   run_to(edit studio, 10s)
@@ -199,7 +185,7 @@ test "devices that can't change speed stay silent at 80, and enter with the rest
   for member in [bo, vic] { expect row_of(studio, member).status == :full_speed_only }
 
   studio.command(excuse("bo"))
-  _ = await_start(edit studio, 1)
+  _ = studio.await_start(1)
   run_to(edit studio, 12s)
   for member in [cleo, ann] { expect lap_times(studio, member) == [0s, 10s] }
   for member in [bo, vic] {
@@ -208,7 +194,7 @@ test "devices that can't change speed stay silent at 80, and enter with the rest
   }
 
   studio.command(adding(`"speed": 100`, looping))
-  cue = await_start(edit studio, 2)
+  cue = studio.await_start(2)
   expect cue.speed is none and cue.build is none and cue.enter == 0
   run_to(edit studio, 1s)
   for member in everyone { expect told(studio, member) == cue }
@@ -219,10 +205,10 @@ test "the music stops when the only dancer moves to an older device, and starts 
   var studio = stocked()
   studio.command(excuse("bo"))
   studio.command(adding(`"speed": 80`, play("waltz", 1, 2, loops: true)))
-  _ = await_start(edit studio, 1)
+  _ = studio.await_start(1)
   run_to(edit studio, 7s)
   studio.join(ann, speeds: none)
-  studio.run_until(20s, it => it.player(ann).pieces.size == pieces)
+  studio.run_until(20s, it => it.player(ann).pieces.size == cd_pieces)
   studio.run(5s)
   expect studio.player(ann).received.all(((_, payload)) => {
     not (payload is :notice(:cue(cue)) and cue.play?.enter is not none)
@@ -232,9 +218,9 @@ test "the music stops when the only dancer moves to an older device, and starts 
   expect row_of(studio, ann).status == :full_speed_only and holding_up(studio) == ["ann"]
 
   studio.join(ann)
-  cue = await_start(edit studio, 2)
+  cue = studio.await_start(2)
   studio.run(1s)
-  expect cue.speed == 80 and cue.enter == eight and told(studio, ann) == cue
+  expect cue.speed == 80 and cue.enter == cd_eight and told(studio, ann) == cue
 }
 
 test "a device that can't change speed is out of a build, even in its laps at 100" {
@@ -279,7 +265,7 @@ test "a device that comes back is taken at its latest word about speeds" {
 fn paused_in_a_build() -> Studio {
   var studio = stocked()
   studio.command(adding(building, play("waltz", 1, 2, loops: true)))
-  _ = await_start(edit studio, 1)
+  _ = studio.await_start(1)
   run_to(edit studio, 22s)
   expect lap_times(studio, ann) == [0s, 16s]
   called = studio.now
@@ -295,16 +281,16 @@ test "a build resumes at the speed of the phrase that was cut off, and builds on
   var studio = paused_in_a_build()
   studio.player(ann).heard.clear()
   studio.command(resume)
-  cue = await_start(edit studio, 2)
-  expect cue.speed == 80 and cue.build == Build { by: 30, to: 100 } and cue.enter == eight
+  cue = studio.await_start(2)
+  expect cue.speed == 80 and cue.build == Build { by: 30, to: 100 } and cue.enter == cd_eight
   run_to(edit studio, 12s)
   expect lap_times(studio, ann) == [5s, 10s]
-  expect position_of(studio, ann, 11s) == 2 * eight + 44_100
+  expect position_of(studio, ann, 11s) == 2 * cd_eight + 44_100
   for member in everyone { expect told(studio, member) == cue }
 
   studio.command(pause)
   studio.command(resume)
-  again = await_start(edit studio, 3)
+  again = studio.await_start(3)
   expect again.speed is none and again.build is none and again.enter == 0
 }
 
@@ -313,8 +299,8 @@ test "a resume with a speed plays at that, and stops building, through later pau
   speed = each(60, 80, 100)
   studio.command(adding("\"speed\": {speed}", resume))
   for number in [2, 3] {
-    cue = await_start(edit studio, number)
-    expect (cue.speed else 100) == speed and cue.build is none and cue.enter == eight
+    cue = studio.await_start(number)
+    expect (cue.speed else 100) == speed and cue.build is none and cue.enter == cd_eight
     studio.command(pause)
     studio.command(resume)
   }
@@ -330,27 +316,27 @@ test "a resume with a speed that isn't allowed, or with a build, leaves the call
   }
 
   studio.command(resume)
-  expect await_start(edit studio, 2).speed == 80
+  expect studio.await_start(2).speed == 80
 }
 
 test "a pause near the end of a lap resumes at the speed of the lap that it fell in" {
   var studio = studio_with([cleo, ann, bo])
   studio.command(adding(building, play("tango", 1, 2, loops: true)))
-  _ = await_start(edit studio, 1)
+  _ = studio.await_start(1)
   (called, speed, enter) = each((15.5s, 50, 32_000), (15.6s, 80, 0))
   run_to(edit studio, called)
   studio.command(pause)
   studio.command(resume)
-  cue = await_start(edit studio, 2)
+  cue = studio.await_start(2)
   expect cue.speed == speed and cue.enter == enter
 }
 
 test "a build that every dancer drops out of starts again from the speed that it had reached" {
   var studio = studio_with([cleo, ann, bo])
   studio.command(adding(building, play("tango", 1, 2, loops: true)))
-  _ = await_start(edit studio, 1)
+  _ = studio.await_start(1)
   run_to(edit studio, 22s)
   for dancer in [ann, bo] { studio.join(dancer) }
-  cue = await_start(edit studio, 2)
+  cue = studio.await_start(2)
   expect cue.speed == 80 and cue.build == Build { by: 30, to: 100 } and cue.enter == 32_000
 }

@@ -2,13 +2,11 @@
 // written from PROTOCOL.md, and share none of the server's arithmetic.
 import json
 import random
-import ./actions { excuse, play }
-import ./audio
+import ./actions { excuse }
 import ./messages { Cue, Echo, Have, Join, Parcel, PlayCue, Playing, Request, Run, TrackFormat }
 import ./rehearsal { Outgoing, Payload, Rehearsal, tick_interval }
 import ./roster { Name, Person, Role }
-import ./samples { wav }
-import ./tempo { TempoMap }
+import ./samples { cd_rate, track_of }
 import ./track { Track }
 import ./uplink { Megabits }
 
@@ -240,19 +238,11 @@ fn Player.listen(edit self, now: Duration) {
   @lost_entry = entry
 }
 
-// At 120 counts a minute, an eight lasts 4 seconds, or 32,000 frames, or 125 pieces.
-pub fn track_of(name: Name, seconds: Size, rate: u32 = 8000, channels: u16 = 2) -> Track {
-  tempo = TempoMap { first_count: 0, bpm: 120, changes: Map() }
-  var wav = samples.wav(seconds, rate, channels)
-  wav[wav.size - 1] = name[0]  // so that tracks of one length have different ids
-  recording = audio.read_wav(wav) catch _ { panic("the sample is a WAV file") }
-  Track.of(name, recording, tempo) else panic("the sample has counts")
-}
-
 pub const cleo = 0
 pub const ann = 1
 pub const bo = 2
 pub const vic = 3
+pub const everyone: List<Size> = [cleo, ann, bo, vic]
 
 pub data Studio {
   server: Rehearsal,
@@ -260,6 +250,7 @@ pub data Studio {
   players: Map<Int, Player> = Map(),
   now: Duration = 0s,
   devices_started: Int = 0,
+  last_start: Int = 0,         // the number of the latest that was announced
   music_sent: List<Int> = [],  // the bytes of samples in each tick
 }
 
@@ -286,15 +277,31 @@ pub fn Studio.new(capacity: Megabits = 50) -> Studio {
 }
 
 // Two tracks of 32 seconds at CD quality, which takes 172 pieces a second.
-pub fn cd_studio() -> Studio {
-  studio_of([track_of("waltz", 32, 44_100, 2), track_of("tango", 32, 44_100, 2)], 50)
+fn cd_studio() -> Studio {
+  studio_of([track_of("waltz", 32, cd_rate), track_of("tango", 32, cd_rate)], 50)
 }
+
+// How many pieces each of those tracks has.
+pub const cd_pieces = 5513
 
 // Cleo and Ann alone, at CD quality.
 pub fn duet() -> Studio {
   var studio = cd_studio()
   for member in [cleo, ann] { studio.join(member) }
   studio.command(excuse("bo"))
+  studio
+}
+
+// Everyone has all of the waltz, at CD quality, and none of the tango. The devices of `older`
+// can't change speed.
+pub fn stocked(older: [Size] = []) -> Studio {
+  var studio = cd_studio()
+  for member in everyone {
+    studio.join(member, speeds: if older.has(member) { none } else { some(true) })
+  }
+
+  studio.run_until(20s, it => everyone.all(member => it.player(member).pieces.size == cd_pieces))
+  studio.run(1s)
   studio
 }
 
@@ -359,6 +366,7 @@ pub fn Studio.run(edit self, time: Duration) {
     var bytes = 0
     for outgoing in @server.tick(@now) {
       if outgoing.payload is :piece(parcel) { bytes += parcel.samples.size }
+      if outgoing.payload is :notice(:cue(cue)) { @last_start = cue.play?.number else @last_start }
       @player(outgoing.member).carry(outgoing.payload, @now)
     }
 
@@ -418,12 +426,6 @@ pub fn told(studio: Studio, member: Size) -> PlayCue {
   studio.player(member).cue?.play else panic("their cue has no `play`")
 }
 
-// Runs until Cleo hears of this start, and returns what she's told.
-pub fn await_start(edit studio: Studio, number: Int) -> PlayCue {
-  studio.run_until(60s, it => it.player(cleo).cue?.play?.number == number)
-  told(studio, cleo)
-}
-
 // Ann, Bo and those who are invited after Vic.
 pub fn first_dancers(count: Size) -> List<Size> {
   List.filled_by(count, at => if at < 2 { ann + at } else { vic + at - 1 })
@@ -437,12 +439,17 @@ pub fn company_for(take track: Track, dancers: Size, capacity: Megabits = 50) ->
   studio
 }
 
-// Makes a call, and runs until its first frame. Returns how long that took.
+// Runs until Cleo hears of the start with this number, and returns what she's told.
+pub fn Studio.await_start(edit self, number: Int, limit: Duration = 60s) -> PlayCue {
+  @run_until(limit, it => it.player(cleo).cue?.play?.number == number)
+  told(self, cleo)
+}
+
+// Makes a call, and runs on through its count-in to its first frame. Returns how long that took.
 pub fn Studio.start(edit self, call: Str) -> Duration {
-  (called, earlier) = (@now, @player(cleo).last_sent?.play?.number else 0)
+  called = @now
   @command(call)
-  @run_until(10m, it => it.player(cleo).cue?.play is some(play) and play.number > earlier)
-  zero = 1us * told(self, cleo).zero
+  zero = 1us * @await_start(@last_start + 1, limit: 10m).zero
   for _, edit player in @players { player.heard.clear() }
   @run(zero - @now)
   zero - called

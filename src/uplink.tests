@@ -2,8 +2,9 @@ import ./actions { play }
 import ./audio { Channels, SampleRate }
 import ./messages { Have }
 import ./roster { Name }
+import ./samples { track_of }
 import ./studio {
-  Link, Studio, ann, bo, cleo, company_for, dead, first_dancers, megabits, studio_of, track_of, vic,
+  Link, Studio, ann, bo, cleo, company_for, dead, first_dancers, megabits, studio_of, vic,
 }
 
 const waltz_pieces = 2000
@@ -62,7 +63,7 @@ fn arrivals(studio: Studio, member: Size, is_counted: fn(Piece) -> Bool) -> (Dur
 
 fn is_in_second_eight(piece: Piece) -> Bool { 125 <= piece < 250 }
 
-test "a full uplink finishes each tier before it starts on the next" {
+test "an uplink with no room for a ration finishes each tier before it starts on the next" {
   var studio = Studio(capacity: 1)
   for member in [vic, cleo, ann] { studio.join(member) }
   studio.command(play("tango", 2, 2))
