@@ -1,11 +1,10 @@
 import json
 import ./actions { excuse, insist_on, pause, play, resume }
+import ./connection { Link, dead, megabits }
 import ./envelope { Envelope }
 import ./messages { Notice }
 import ./samples { cd_rate, track_of }
-import ./studio {
-  Link, Studio, ann, bo, cleo, company_for, dead, megabits, studio_for, studio_of, studio_with, vic,
-}
+import ./studio { Studio, ann, bo, cleo, company_for, studio_for, studio_of, studio_with, vic }
 
 // The latest page with this number that a member has been sent.
 fn board_of(studio: Studio, member: Size = cleo, number: Int = 1) -> Page? {
@@ -57,7 +56,7 @@ test "the board follows a dancer who is holding up the start" {
   expect row_of(studio, bo).percent is some(percent) and (held - 20) / 10 <= percent <= held / 10
   expect row_of(studio, bo).wait_ms is some(ms) and 10_000 < ms < 25_000
 
-  studio.player(bo).link = dead
+  studio.connection(bo).link = dead
   studio.run(4s)
   expect row_of(studio, bo).status == :silent and holding_up(studio) == ["bo"]
 }

@@ -1,8 +1,10 @@
 // Those who aren't waited for hear what the uplink can carry, at no cost to those who are.
 import ./actions { adding, excuse, play }
+import ./connection { Link, megabits }
 import ./pace { Percent }
+import ./player { entrances }
 import ./samples { cd_eight, cd_rate, cd_tick, track_of }
-import ./studio { Link, Studio, ann, cleo, company_for, entrances, first_dancers, megabits }
+import ./studio { Studio, ann, cleo, company_for, first_dancers }
 
 // They came in by the top of eight 4, and stayed to the end.
 fn expect_soon_in(studio: Studio, member: Size, eights: Int) {

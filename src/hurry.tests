@@ -2,18 +2,17 @@
 import ./actions { adding, excuse, hurried, insist_on, pause, play, resume }
 import ./board { holding_up, row_of }
 import ./commands { Refusal }
+import ./connection { Link, dead }
+import ./player { entrances, is_in_step }
 import ./samples { cd_eight, cd_tick }
-import ./studio {
-  Link, Studio, ann, bo, cd_pieces, cleo, dead, entrances, everyone, is_in_step, stocked,
-  studio_with, told, vic,
-}
+import ./studio { Studio, ann, bo, cd_pieces, cleo, everyone, stocked, studio_with, told, vic }
 
 fn whole_tango() -> Text { play("tango", 1, 8) }
 
 fn with_slow_paths() -> Studio {
   var studio = stocked()
-  studio.player(ann).link = Link { pieces_per_second: 113 }  // 1 megabit a second
-  studio.player(vic).link = Link { pieces_per_second: 34 }
+  studio.connection(ann).link = Link { pieces_per_second: 113 }  // 1 megabit a second
+  studio.connection(vic).link = Link { pieces_per_second: 34 }
   studio
 }
 
@@ -60,7 +59,7 @@ test "a hurried call starts with the slow dancer in, and plays on when she runs 
 test "a hurried dancer who runs out comes back in step, though the forecast gives up on her" {
   set_time_limit(120s)
   var studio = with_slow_paths()
-  studio.player(ann).link.pieces_per_second = each(110, 113, 116)
+  studio.connection(ann).link.pieces_per_second = each(110, 113, 116)
   studio.run(each(0s, 6s, 12s))  // Her path rests at a different point in each.
   studio.command(whole_tango())
   studio.run(10s)

@@ -1,9 +1,9 @@
 // Rehearsals in which a connection goes dead, and comes back.
 import ./actions { excuse, pause, play, resume }
+import ./connection { Link, dead }
 import ./messages { Answer, Join, Playing }
-import ./studio {
-  Link, Studio, ann, bo, cleo, dead, entrances, is_in_step, is_top_of_eight, studio_with,
-}
+import ./player { entrances, is_in_step, is_top_of_eight }
+import ./studio { Studio, ann, bo, cleo, studio_with }
 
 const only_ann: List<Size> = [ann]
 const dancers: List<Size> = [ann, bo]
@@ -62,7 +62,7 @@ test "no outages of under 30 seconds cost anyone a frame of music that they have
   for outage in outages {
     var dropped = List<Size>()
     for member in company {
-      studio.player(member).link = (outage.routes[member] else continue).link()
+      studio.connection(member).link = (outage.routes[member] else continue).link()
       dropped.push(member)
     }
 
@@ -87,11 +87,11 @@ test "dancers who have the music keep it, though the outage took their last conf
   set_time_limit(120s)
   members = if is_only_ann { only_ann } else { dancers }
   var studio = studio_with(company)
-  for member in members { studio.player(member).link = Link { pieces_per_second } }
+  for member in members { studio.connection(member).link = Link { pieces_per_second } }
   studio.command(play("tango", 1, 2, loops: true))
   for piece in first_unconfirmed..250 {
     studio.run_until(20s, it => it.player(ann).has(piece))
-    for member in members { studio.player(member).outbound.clear() }
+    for member in members { studio.connection(member).outbound.clear() }
   }
 
   studio.cut_off(members, 1ms * ms)
@@ -105,7 +105,7 @@ test "the music doesn't stop when an outage takes the only dancer's last confirm
   studio.command(excuse("bo"))
   studio.command(play("tango", 1, 2, loops: true))
   studio.run_until(10s, it => it.player(ann).has(249))
-  studio.player(ann).outbound.clear()
+  studio.connection(ann).outbound.clear()
   studio.cut_off(only_ann, 10s)
   studio.run(5s)
   for member in company { expect_unbroken(studio, member) }
@@ -120,7 +120,7 @@ test "dancers whose last pieces were sent, but never came, start again together 
 
   studio.command(play("tango", 1, 2, loops: true))
   studio.run_until(20s, it => it.player(ann).has(247))
-  for member in dancers { studio.player(member).inbound.clear() }
+  for member in dancers { studio.connection(member).inbound.clear() }
   studio.cut_off(dancers, 6s)
   expect studio.player(ann).starved == 1 and studio.player(cleo).cue?.play?.number == 1
   studio.run(8s)
@@ -182,9 +182,9 @@ test "a dancer who ran out in an outage rejoins at an eight whose opening she ha
   studio.join(ann, Link { pieces_per_second: 45 })
   studio.command(play("waltz", 1, 8, loops: true))
   studio.run_until(10s, it => it.player(ann).has(249))  // which ends the first eight seconds
-  studio.player(ann).link = dead
+  studio.connection(ann).link = dead
   studio.run_until(15s, it => it.player(bo).heard.size == 1050)
-  studio.player(ann).link = Link {}
+  studio.connection(ann).link = Link {}
   studio.run_until(10s, it => it.player(ann).cue?.play?.enter is some(enter) and enter != 0)
 
   enter = studio.player(ann).cue?.play?.enter else panic("she has just been given one")
@@ -203,7 +203,7 @@ test "a dancer who ran out, and has only the ending, doesn't sit out until the e
   studio.command(play("waltz", 1, 16))
   studio.run(8s)
   studio.cut_off(only_ann, 10s)  // which ends in the fourth eight
-  studio.player(ann).link = Link {}
+  studio.connection(ann).link = Link {}
   studio.player(ann).heard.clear()
   studio.run(10s)
   expect entrances(studio.player(ann))[..] is [again] and is_top_of_eight(again) and again < 192_000

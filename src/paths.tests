@@ -1,8 +1,9 @@
 // A dancer hears all that her path can carry, whatever was called before and however its delay
 // wanders.
 import ./actions { hurried, play }
+import ./connection { Link, Wander, megabits }
 import ./samples { cd_rate, track_of }
-import ./studio { Link, Studio, Wander, ann, bo, cleo, company_for, megabits, studio_of }
+import ./studio { Studio, ann, bo, cleo, company_for, studio_of }
 
 // Calls the dance, changes to the warm-up while that's still waiting, and then calls it again.
 // Returns how long the last call waited, having checked that both dancers heard all of it.
@@ -167,7 +168,7 @@ test "a path that begins to wander in the middle of a passage still carries it a
   var studio = company_for(track_of("dance", 180, cd_rate), dancers: 2)
   _ = call_with_ann_on(edit studio, megabits(3), 45)
   studio.run(2s)
-  studio.player(ann).link.wander = each(Wander.rising(300ms, 4s), :random(300ms))
+  studio.connection(ann).link.wander = each(Wander.rising(300ms, 4s), :random(300ms))
   studio.play_out()
   expect studio.heard_all(ann, 180s)
 }

@@ -1,5 +1,7 @@
 import ./actions { Practice, excuse, paced, pause, play, resume }
-import ./studio { Link, Studio, ann, bo, cleo, duet, entrances, studio_with, vic }
+import ./connection { Link }
+import ./player { entrances }
+import ./studio { Studio, ann, bo, cleo, duet, studio_with, vic }
 
 test "a start waits for a dancer who is absent, and then for her opening" {
   var studio = studio_with([cleo, ann])

@@ -2,13 +2,12 @@ import random
 import ./actions { adding, play }
 import ./audio { Piece }
 import ./board { row_of }
+import ./connection { Link, dead }
 import ./messages { Echo }
 import ./pace { Build, Pace }
+import ./player { entrances, is_in_step, is_top_of_eight }
 import ./samples { track_of }
-import ./studio {
-  Link, ann, bo, cd_pieces, cleo, dead, duet, entrances, is_in_step, is_top_of_eight, studio_of,
-  studio_with, vic,
-}
+import ./studio { ann, bo, cd_pieces, cleo, duet, studio_of, studio_with, vic }
 
 const modest = Link { pieces_per_second: 45 }
 
@@ -17,10 +16,10 @@ test "a dancer who runs out sits out, and rejoins in step at the top of an eight
   studio.join(bo, modest)
   studio.command(play("waltz", 1, 12, loops: each(true, false)))
   studio.run_until(20s, it => it.player(bo).heard.size == 200)
-  studio.player(bo).link = Link { pieces_per_second: 4 }
+  studio.connection(bo).link = Link { pieces_per_second: 4 }
   studio.run(15s)
   expect studio.player(bo).cue?.play is some(play) and play.enter is none
-  studio.player(bo).link = modest
+  studio.connection(bo).link = modest
   studio.run(35s)
 
   expect entrances(studio.player(ann)).size == 1
@@ -77,12 +76,12 @@ test "when every dancer has run out, the music waits and starts again from that 
   for dancer in [ann, bo] { studio.join(dancer, modest) }
   studio.command(play("waltz", 1, 12))
   studio.run_until(20s, it => it.player(ann).heard.size == 200)
-  for dancer in [ann, bo] { studio.player(dancer).link = dead }
+  for dancer in [ann, bo] { studio.connection(dancer).link = dead }
   studio.run(15s)
   expect studio.player(cleo).cue?.play is none
   last = studio.player(ann).heard.last()?.1 else panic("she heard something")
 
-  for dancer in [ann, bo] { studio.player(dancer).link = modest }
+  for dancer in [ann, bo] { studio.connection(dancer).link = modest }
   studio.run(15s)
   expect entrances(studio.player(ann))[..] is [_, again]
     and is_top_of_eight(again)
@@ -93,7 +92,7 @@ test "when every dancer has run out, the music waits and starts again from that 
 test "the music stops when the only dancer runs out, though she was sent all of another track" {
   var studio = duet()
   studio.run_until(20s, it => [cleo, ann].all(member => it.player(member).pieces.size == cd_pieces))
-  studio.player(ann).link = Link { pieces_per_second: 283 }  // 2.5 megabits a second
+  studio.connection(ann).link = Link { pieces_per_second: 283 }  // 2.5 megabits a second
   studio.command(play("tango", 1, 8))
   studio.run_until(20s, it => it.player(ann).heard.size == 100)
   studio.cut_off([ann], 12s)
@@ -110,9 +109,9 @@ test "a device that goes quiet with all of the passage isn't made to sit out" {
   var studio = studio_with([cleo, ann, bo])
   studio.command(play("tango", 1, 2, loops: true))
   studio.run(5s)
-  studio.player(bo).link = dead
+  studio.connection(bo).link = dead
   studio.run(10s)
-  studio.player(bo).link = Link {}
+  studio.connection(bo).link = Link {}
   studio.run(5s)
   expect entrances(studio.player(bo)).size == 1
 }

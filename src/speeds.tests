@@ -2,12 +2,13 @@
 import json
 import ./actions { adding, excuse, pause, play, resume }
 import ./board { holding_up, row_of }
+import ./connection { Link }
 import ./messages { Notice, PlayCue }
 import ./pace { Build }
+import ./player { entrances, is_in_step }
 import ./samples { cd_eight }
 import ./studio {
-  Link, Studio, ann, bo, cd_pieces, cleo, duet, entrances, everyone, is_in_step, stocked,
-  studio_with, told, vic,
+  Studio, ann, bo, cd_pieces, cleo, duet, everyone, stocked, studio_with, told, vic,
 }
 
 const building = `"speed": 50, "build": {"by": 30, "to": 100}`
@@ -128,7 +129,7 @@ test "a speed or a build that isn't allowed is refused, and the loop plays on" {
 fn wait_on_a_slow_path(speed: Int) -> Duration {
   var studio = duet()
   studio.run_until(20s, it => it.player(ann).pieces.size == cd_pieces)
-  studio.player(ann).link = Link { pieces_per_second: 136 }  // 1.2 megabits a second
+  studio.connection(ann).link = Link { pieces_per_second: 136 }  // 1.2 megabits a second
   studio.run(1s)
   called = studio.now
   studio.command(adding("\"speed\": {speed}", play("tango", 1, 8)))

@@ -1,6 +1,8 @@
 import ./actions { excuse, pause, play, resume }
+import ./connection { Link }
 import ./messages { Echo }
-import ./studio { Link, ann, bo, cleo, entrances, studio_with }
+import ./player { entrances }
+import ./studio { ann, bo, cleo, studio_with }
 
 test "a pause in a passage's last moments holds, though every dancer then drops out" {
   var studio = studio_with([cleo, ann, bo])

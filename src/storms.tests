@@ -1,7 +1,8 @@
 // Generated rehearsals, in which paths come and go while the choreographer keeps calling.
 import ./actions { Practice, adding, hurried, paced, pause, play, resume }
+import ./connection { Link, dead }
 import ./pace { Percent }
-import ./studio { Link, Studio, ann, bo, cleo, dead, studio_with, vic }
+import ./studio { Studio, ann, bo, cleo, studio_with, vic }
 
 type Weather = clear | far | narrow | lossy | down
 
@@ -37,7 +38,7 @@ fn Event.apply(self, edit studio: Studio, seed: u64) {
     :pause => studio.command(pause)
     :resume(hurry) => studio.command(hurried(resume, hurry))
     :resume_at(speed, hurry) => studio.command(hurried(adding("\"speed\": {speed}", resume), hurry))
-    :weather(who, weather) => studio.player(who).link = weather.link()
+    :weather(who, weather) => studio.connection(who).link = weather.link()
     :restart(who, weather) => studio.join(who, weather.link(), seed)
     :lull => {}
   }
@@ -116,7 +117,7 @@ test "once the weather clears, everyone ends up playing in step" (
   set_time_limit(120s)
   var studio = studio_with([cleo, ann, bo, vic])
   weather_out(edit studio, events, seed, _ => {})
-  for who in [ann, bo, vic] { studio.player(who).link = Link {} }
+  for who in [ann, bo, vic] { studio.connection(who).link = Link {} }
   studio.command(paced(practice, play("tango", 1, 2, loops: true)))
   studio.run(20s)
 

@@ -1,11 +1,10 @@
 import ./actions { play }
 import ./audio { Channels, SampleRate }
+import ./connection { Link, dead, megabits }
 import ./messages { Have }
 import ./roster { Name }
 import ./samples { track_of }
-import ./studio {
-  Link, Studio, ann, bo, cleo, company_for, dead, first_dancers, megabits, studio_of, vic,
-}
+import ./studio { Studio, ann, bo, cleo, company_for, first_dancers, studio_of, vic }
 
 const waltz_pieces = 2000
 
@@ -82,9 +81,9 @@ test "delivery carries on after an outage" {
   var studio = Studio()
   studio.join(ann)
   studio.run(1s)
-  studio.player(ann).link = dead
+  studio.connection(ann).link = dead
   studio.run(10s)
-  studio.player(ann).link = Link {}
+  studio.connection(ann).link = Link {}
   studio.run(10s)
   expect studio.player(ann).pieces.size == waltz_pieces
 }
