@@ -1,7 +1,7 @@
 #!/usr/bin/env python3
 """Whole passages in real time, over paths with a set speed and delay. All of them take about an hour.
 
-    PROGRAM=tmp/main PORT=0 python3 slow/connections.py [CASE ...]
+    PROGRAM=tmp/main python3 slow/connections.py [CASE ...]
 """
 import collections
 import contextlib
@@ -13,14 +13,14 @@ import time
 
 sys.dont_write_bytecode = True
 sys.path.insert(0, str(pathlib.Path(__file__).parent.parent / "test"))
-from device import Device, run_until, server_of
+from harness import Guest, Track, run_until, server, wait
 
 
-class Home(Device):
+class Home(Guest):
     """A device at the end of a path that keeps datagrams in order, and whose queue holds five seconds."""
 
     def __init__(self, name, port, megabits=30, round_trip=0.02, wander=lambda now: 0):
-        super().__init__(name, port=port)
+        super().__init__(name, port)
         self.socket.setsockopt(socket.SOL_SOCKET, socket.SO_RCVBUF, 1 << 22)
         self.megabits, self.delay, self.wander = megabits, round_trip / 2, wander
         self.busy_until, self.inbound, self.outbound = 0, collections.deque(), collections.deque()
@@ -46,7 +46,7 @@ class Home(Device):
 
 
 def recording(name, seconds, channels=2, rate=44100):
-    return {"name": name, "bpm": 120}, channels, rate, random.Random(name).randbytes(2 * channels * rate) * seconds
+    return Track(name, random.Random(name).randbytes(2 * channels * rate) * seconds, channels, rate)
 
 
 @contextlib.contextmanager
@@ -55,7 +55,7 @@ def rehearsal(dance, dancers=2, uplink=50, warm=recording("warm", 4), **paths):
     roles = {"cleo": "choreographer", "ann": "dancer", **{f"dancer {n}": "dancer" for n in range(1, dancers)}}
     if "vic" in paths:
         roles["vic"] = "viewer"
-    with server_of(roles, [warm, dance], ["--uplink", str(uplink)]) as port:
+    with server(roles, [warm, dance], ["--uplink", str(uplink)]) as port:
         homes = [Home(name, port, **paths.get(name, {})) for name in roles]
         run_until(homes, lambda: all("offset" in (home.cue or {}) for home in homes))
         yield homes
@@ -65,11 +65,6 @@ def call(track, eights):
     return {"do": "play", "track": track, "from": {"eight": 1}, "to": {"eight": eights}}
 
 
-def run_for(homes, seconds):
-    end = time.monotonic() + seconds
-    run_until(homes, lambda: time.monotonic() >= end)
-
-
 def play_through(homes, track, eights, watch=lambda: None):
     """Returns how many seconds the call waited."""
     cleo, called = homes[0], time.monotonic()
@@ -77,10 +72,10 @@ def play_through(homes, track, eights, watch=lambda: None):
         home.heard.clear()
     cleo.command(call(track, eights))
     run_until(homes, lambda: watch() or cleo.play(), seconds=200)
-    wait = cleo.real_time_of(0) / 1e6 - called
+    waited = cleo.real_time_of(0) / 1e6 - called
     run_until(homes, lambda: watch() or not any(home.play() for home in homes), seconds=4 * eights + 10)
-    print(f"  {track} waited {wait:.1f} s, and they came in at {[entrance(home, eights) for home in homes]}", flush=True)
-    return wait
+    print(f"  {track} waited {waited:.1f} s, and they came in at {[entrance(home, eights) for home in homes]}", flush=True)
+    return waited
 
 
 def entrance(home, eights):
@@ -108,11 +103,11 @@ def called_again():
     for warm, round_trip, longest in [((32, 1), 0.02, 22), ((4, 2), 0.2, 30), ((4, 2), 0.6, 30)]:
         path = {"megabits": 1, "round_trip": round_trip}
         with rehearsal(recording("dance", 32), warm=recording("warm", *warm), ann=path) as homes:
-            run_for(homes, 12)
+            wait(homes, 12)
             homes[0].command(call("dance", 8))
-            run_for(homes, 10)
+            wait(homes, 10)
             play_through(homes, "warm", warm[0] // 4)
-            run_for(homes, 1)
+            wait(homes, 1)
             assert 14 <= play_through(homes, "dance", 8) <= longest
             assert all(entrance(home, 8) == 0 for home in homes[1:])
 

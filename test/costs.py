@@ -5,7 +5,8 @@ import json
 import random
 import time
 
-from device import HELLO, REQUEST, WELCOME, Device, run_until, server
+from device import HELLO, REQUEST, WELCOME
+from harness import Guest, Track, run_until, server
 
 PIECES = 620_157
 roles = {"cleo": "choreographer", "vic": "viewer"}
@@ -14,7 +15,7 @@ luck = random.Random(1)
 
 def cost_of(port, held, runs):
     """Returns how long these runs keep the server busy, from a viewer who has confirmed `held`."""
-    vic = Device("vic", port=port)
+    vic = Guest("vic", port)
     run_until([vic], lambda: vic.cue)
     have = {"type": "have", "track": vic.cue["track"]["id"]}
     vic.request(**have, runs=held)
@@ -42,7 +43,7 @@ def check(port, held, runs):
     assert cost < 5 * one_pass, f"{cost / one_pass:.0f} times as long for {runs} after {held}"
 
 
-with server(roles, {"name": "suite", "bpm": 120}, bytes(3600 * 44100 * 4)) as port:
+with server(roles, [Track("suite", bytes(3600 * 44100 * 4))]) as port:
     check(port, [[200, PIECES]], [[200, end] for end in range(1, 111)])
 
     # Runs may overlap, repeat, or be empty or backward, and start or end on either side of a gap.

@@ -1,26 +1,18 @@
-"""A device written from PROTOCOL.md alone, and what the scripts need to run it against the server."""
-import contextlib
+"""A sample device, written from PROTOCOL.md alone. It works out what it would play, but makes no sound.
+
+Call `receive` whenever its socket has a datagram, and `tick` every few milliseconds.
+"""
 import hmac
 import json
 import math
 import os
-import random
-import selectors
 import socket
 import struct
-import subprocess
-import tempfile
 import time
-import wave
 import zlib
 
 HELLO, WELCOME, REQUEST, NOTICE, PIECE = 1, 2, 3, 4, 5
-PORT = int(os.environ["PORT"])
 MAX_RUNS = 40  # This many always fit in a datagram.
-
-
-def key_of(name):
-    return f"the secret key of {name}"
 
 
 def real_time():
@@ -40,12 +32,10 @@ def runs_of(pieces):
 class Device:
     abilities = {"speeds": True}
 
-    def __init__(self, name, loss=0.0, port=PORT):
-        self.name, self.loss = name, loss
-        self.luck = random.Random(name)
-        self.skew = self.luck.randrange(10**12)  # Each device's clock has its own zero.
+    def __init__(self, name, key, address):
+        self.name, self.key = name, key.encode()
         self.socket = socket.socket(socket.AF_INET, socket.SOCK_DGRAM)
-        self.socket.connect(("127.0.0.1", port))
+        self.socket.connect(address)
         self.socket.setblocking(False)
         self.instance, self.cue = os.urandom(16).hex(), None
         self.tracks, self.pieces, self.unconfirmed, self.rows = {}, {}, set(), {}
@@ -54,13 +44,16 @@ class Device:
         self.stretch, self.has_run_out = None, False
         self.start_again()
 
+    def clock(self):
+        """Returns the time in microseconds, which needn't have the server's zero."""
+        return real_time()
+
     def sign(self, data):
-        return hmac.digest(key_of(self.name).encode(), data, "sha256")[:16]
+        return hmac.digest(self.key, data, "sha256")[:16]
 
     def send(self, kind, session, body):
         data = bytes([kind]) + session + bytes([len(self.name)]) + self.name.encode() + body
-        if self.luck.random() >= self.loss:
-            self.socket.send(data + self.sign(data))
+        self.socket.send(data + self.sign(data))
 
     def request(self, **fields):
         self.send(REQUEST, self.session, json.dumps(fields).encode())
@@ -108,11 +101,11 @@ class Device:
         self.take_in(self.socket.recv(2000))
 
     def take_in(self, data):
-        received = real_time() + self.skew
+        received = self.clock()
         assert len(data) <= 1200 and data[-16:] == self.sign(data[:-16])
-        kind, session, body = data[0], data[1:9], data[10 + data[9]:-16]
-        if self.luck.random() < self.loss:
-            return
+        self.hear(data[0], data[1:9], data[10 + data[9]:-16], received)
+
+    def hear(self, kind, session, body, received):
         if kind == WELCOME and session == self.nonce and not self.session:
             self.session, self.waiting_since = body, real_time()
         elif kind == PIECE and session == self.session and self.has_joined:
@@ -130,7 +123,7 @@ class Device:
                 if self.is_replaced():
                     self.action, self.unconfirmed = None, set()
                     return
-                replied = real_time() + self.skew
+                replied = self.clock()
                 self.request(type="echo", stamp=notice["stamp"], received=received, replied=replied)
 
     def disputes(self, cue):
@@ -186,7 +179,7 @@ class Device:
         return self.position_after(self.time_to(position) + 4_000_000)
 
     def position(self):
-        return self.position_after(real_time() + self.skew - self.cue["offset"] - self.play()["zero"])
+        return self.position_after(self.clock() - self.cue["offset"] - self.play()["zero"])
 
     def frame_at(self, position):
         play = self.play()
@@ -207,58 +200,3 @@ class Device:
                 self.has_run_out = True
                 return
             self.stretch[1] += min(256 - frame % 256, play["to"] - frame, due - self.stretch[1])
-
-    def real_time_of(self, position):
-        """Returns when this device would play a position, on the machine's own clock."""
-        return self.play()["zero"] + self.time_to(position) + self.cue["offset"] - self.skew
-
-    def samples(self, start, end):
-        size = 2 * self.cue["track"]["channels"]
-        pieces = b"".join(self.pieces[n] for n in range(start // 256, (end + 255) // 256))
-        return pieces[start % 256 * size:][:(end - start) * size]
-
-
-def run_until(devices, is_done, seconds=40):
-    deadline = time.monotonic() + seconds
-    with selectors.DefaultSelector() as selector:
-        for device in devices:
-            selector.register(device.socket, selectors.EVENT_READ, device)
-        while not is_done():
-            assert time.monotonic() < deadline, "it didn't happen in time"
-            for key, _ in selector.select(0.005):
-                with contextlib.suppress(BlockingIOError):
-                    for _ in range(64):
-                        key.data.receive()
-            for device in devices:
-                device.tick()
-
-
-def server(roles, track, samples, options=(), port=PORT):
-    """Runs the server on one stereo track at 44.1 kHz."""
-    return server_of(roles, [(track, 2, 44100, samples)], options, port)
-
-
-@contextlib.contextmanager
-def server_of(roles, recordings, options=(), port=PORT):
-    """Runs the server on each (track, channels, rate, samples), yields its port, and checks that it stops cleanly."""
-    with tempfile.TemporaryDirectory() as folder:
-        people = [{"name": name, "role": role, "key": key_of(name)} for name, role in roles.items()]
-        with open(f"{folder}/people.json", "w") as file:
-            json.dump({"people": people}, file)
-        with open(f"{folder}/tracks.json", "w") as file:
-            json.dump({"tracks": [{**track, "file": f"{track['name']}.wav"} for track, *_ in recordings]}, file)
-        for track, channels, rate, samples in recordings:
-            with wave.open(f"{folder}/{track['name']}.wav", "wb") as file:
-                file.setparams((channels, 2, rate, 0, "NONE", ""))
-                file.writeframes(samples)
-
-        command = [os.environ["PROGRAM"], "--listen", f"127.0.0.1:{port}", "--folder", folder, *options]
-        process = subprocess.Popen(command, stdout=subprocess.PIPE)
-        try:
-            line = process.stdout.readline()
-            assert line.startswith(b"listening on")
-            yield int(line.rpartition(b":")[2])
-            process.terminate()
-            assert process.wait(10) == 0
-        finally:
-            process.kill()

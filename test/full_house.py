@@ -6,7 +6,8 @@ import random
 import statistics
 import time
 
-from device import REQUEST, Device, run_until, server
+from device import REQUEST
+from harness import Guest, Track, run_until, server
 
 dancers = [f"dancer {n}" for n in range(98)]
 roles = {"cleo": "choreographer", "vic": "viewer", **{name: "dancer" for name in dancers}}
@@ -31,8 +32,8 @@ def has_started():
     return all(device.play() for device in devices if device is not vic)
 
 
-with server(roles, {"name": "suite", "bpm": 120}, samples, ["--uplink", "300"]):
-    devices = [Device(name) for name in roles]
+with server(roles, [Track("suite", samples)], ["--uplink", "300"]) as port:
+    devices = [Guest(name, port) for name in roles]
     cleo, vic = devices[:2]
     began = time.monotonic()
     cleo.command({"do": "play", "track": "suite", "from": {"eight": 900}, "to": {"eight": 900}})
@@ -48,8 +49,8 @@ with server(roles, {"name": "suite", "bpm": 120}, samples, ["--uplink", "300"]):
 # The uplink can't feed all of these viewers, so at each cue the server looks through the whole hour
 # for a phrase that each could rejoin at.
 roles = {"cleo": "choreographer", "ann": "dancer", **{f"viewer {n}": "viewer" for n in range(98)}}
-with server(roles, {"name": "suite", "bpm": 120}, samples):
-    devices = [Device(name) for name in roles]
+with server(roles, [Track("suite", samples)]) as port:
+    devices = [Guest(name, port) for name in roles]
     cleo, ann = devices[:2]
     cleo.command({"do": "play", "track": "suite", "from": {"eight": 1}, "to": {"eight": 900}, "loops": True})
     run_until(devices, lambda: ann.play().get("enter") == 0)

@@ -2,7 +2,8 @@
 """A hurried call of an hour-long track, for 99 dancers whom the uplink can't keep up with."""
 import random
 
-from device import Device, real_time, run_until, server
+from device import real_time
+from harness import Guest, Track, run_until, server
 
 OPENING = 4 * 44_100
 CALL = {"do": "play", "track": "suite", "from": {"eight": 1}, "to": {"eight": 900}}
@@ -28,8 +29,8 @@ def hurry(action, number):
     return top
 
 
-with server(roles, {"name": "suite", "bpm": 120}, samples, ["--uplink", "80"]):
-    everyone = cleo, *dancers = [Device(name) for name in roles]
+with server(roles, [Track("suite", samples)], ["--uplink", "80"]) as port:
+    everyone = cleo, *dancers = [Guest(name, port) for name in roles]
     cleo.command(CALL)
     run_until(everyone, are_all_too_slow)
     assert hurry(CALL, 1) == 0

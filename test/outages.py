@@ -1,65 +1,11 @@
 #!/usr/bin/env python3
 """Connections that go dead and come back. The cases run side by side, each with its own server."""
 import multiprocessing
-import random
 
-from device import Device, real_time, run_until, server
+from harness import Guest, cut_off, run_until, server, wait
+from waltz import EIGHT, LOOP, PIECES, SECOND, WALTZ, Watched, mid_loop, stocked
 
-SECOND, EIGHT, PIECES = 44_100, 176_400, 5513
-LOOP = {"do": "play", "track": "waltz", "from": {"eight": 1}, "to": {"eight": 8}, "loops": True}
 roles = {"cleo": "choreographer", "ann": "dancer", "bo": "dancer"}
-samples = random.Random(1).randbytes(32 * SECOND * 4)
-
-
-class Watched(Device):
-    """Remembers what it sends and what it's told to play, and checks each entry that it's given."""
-
-    def __init__(self, name, port, room=PIECES):
-        super().__init__(name, port=port)
-        self.room, self.sent, self.plays = room, [], []
-
-    def send(self, *datagram):
-        self.sent.append(datagram)
-        super().send(*datagram)
-
-    def keep(self, number, samples):
-        if number < self.room:
-            super().keep(number, samples)
-
-    def follow(self, cue):
-        super().follow(cue)
-        play = self.play()
-        if play != (self.plays[-1] if self.plays else {}):
-            self.plays.append(play)
-            if "enter" in play:
-                opening = range(play["enter"], play["enter"] + 4 * SECOND)
-                assert all(self.frame_at(at) // 256 in self.pieces for at in [*opening[::100], opening[-1]])
-
-
-def wait(devices, seconds):
-    end = real_time() + seconds * 1_000_000
-    run_until(devices, lambda: real_time() >= end, seconds + 10)
-
-
-def cut_off(devices, dropped, seconds):
-    for device in dropped:
-        device.loss = 1
-    wait(devices, seconds)
-    for device in dropped:
-        device.loss = 0
-
-
-def stocked(port, names=roles):
-    devices = [Watched(name, port) for name in names]
-    run_until(devices, lambda: all(len(device.pieces) == PIECES for device in devices))
-    return devices
-
-
-def mid_loop(devices):
-    cleo = devices[0]
-    cleo.command(LOOP)
-    run_until(devices, lambda: cleo.play() and cleo.position() >= 4.5 * SECOND)
-    return devices
 
 
 def check_unbroken(devices):
@@ -75,7 +21,7 @@ def check_unbroken(devices):
 
 
 def plays_through(port, names, seconds):
-    everyone = mid_loop(stocked(port))
+    everyone = mid_loop(stocked(port, roles))
     cut_off(everyone, [device for device in everyone if device.name in names], seconds)
     wait(everyone, 10)
     assert all(device.has_joined for device in everyone)
@@ -83,9 +29,9 @@ def plays_through(port, names, seconds):
 
 
 def moves_and_is_replayed(port):
-    everyone = _, ann, _ = mid_loop(stocked(port))
+    everyone = _, ann, _ = mid_loop(stocked(port, roles))
     cut_off(everyone, [ann], 5)
-    replayer = Device("ann", port=port)
+    replayer = Guest("ann", port)
     replayer.socket, ann.socket = ann.socket, replayer.socket
     run_until(everyone, lambda: ann.has_joined)
     session = ann.session
@@ -98,7 +44,7 @@ def moves_and_is_replayed(port):
 
 
 def misses_a_pause(port):
-    everyone = cleo, ann, _ = mid_loop(stocked(port))
+    everyone = cleo, ann, _ = mid_loop(stocked(port, roles))
     cut_off(everyone, [ann], 1)
     cleo.command({"do": "pause"})
     cut_off(everyone, [ann], 5)
@@ -143,7 +89,7 @@ def loses_confirmations(port, seconds):
 
 
 def is_replaced(port):
-    cleo, old, bo = stocked(port)
+    cleo, old, bo = stocked(port, roles)
     ann = Watched("ann", port, room=0)
     ann.socket, ann.skew = old.socket, old.skew + 3_600_000_000
     everyone = [cleo, ann, bo]
@@ -159,7 +105,7 @@ def is_replaced(port):
 
 
 def run(case, *arguments):
-    with server(roles, {"name": "waltz", "bpm": 120}, samples, port=0) as port:
+    with server(roles, [WALTZ]) as port:
         case(port, *arguments)
     print(case.__name__, *arguments, flush=True)
 

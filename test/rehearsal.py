@@ -1,11 +1,13 @@
 #!/usr/bin/env python3
-"""A short rehearsal with the built server, on real sockets and a real clock."""
+"""A short rehearsal with the built server, on real sockets and a real clock. It listens on PORT, if that's set."""
+import os
 import random
 
-from device import Device, real_time, run_until, server
+from device import real_time
+from harness import Guest, Track, run_until, server
 
 roles = {"cleo": "choreographer", "ann": "dancer", "bo": "dancer", "vic": "viewer"}
-track = {"name": "waltz", "first_count": 4410, "bpm": 120, "changes": [{"eight": 3, "bpm": 150}]}
+tempo = {"first_count": 4410, "bpm": 120, "changes": [{"eight": 3, "bpm": 150}]}
 samples = random.Random(1).randbytes(60 * 44100 * 4)
 
 # The second eight has counts of 22,050 frames, and the third has counts of 17,640.
@@ -22,15 +24,15 @@ def spread_ms(devices, position):
     return (max(times) - min(times)) / 1000
 
 
-with server(roles, track, samples):
-    cleo, ann, vic = Device("cleo"), Device("ann"), Device("vic", loss=0.7)
+with server(roles, [Track("waltz", samples, tempo=tempo)], port=int(os.environ.get("PORT", 0))) as port:
+    cleo, ann, vic = Guest("cleo", port), Guest("ann", port), Guest("vic", port, loss=0.7)
     print("Cleo calls eights 2 to 3, on a loop. Vic, a viewer, loses 70% of all datagrams.")
     cleo.command({"do": "play", "track": "waltz", "from": {"eight": 2}, "to": {"eight": 3}, "loops": True})
     run_until([cleo, ann, vic], lambda: holding_up() == ["bo"])
     assert not ann.play()
     print(f"Her board says that Bo is holding things up, and is {cleo.rows['bo']['status']}.")
 
-    bo = Device("bo", loss=0.05)
+    bo = Guest("bo", port, loss=0.05)
     everyone, company = [cleo, ann, bo, vic], [cleo, ann, bo]
     run_until(everyone, lambda: all(device.play().get("enter") == 0 for device in company))
     for device in company:

@@ -2,7 +2,7 @@
 """A build with the built server, beside a viewer whose device can't change speed."""
 import random
 
-from device import Device, run_until, server
+from harness import Guest, Track, run_until, server
 
 roles = {"cleo": "choreographer", "ann": "dancer", "vic": "viewer"}
 samples = random.Random(1).randbytes(8 * 44100 * 4)
@@ -10,12 +10,12 @@ LAP = 44_100  # Two counts take a second at full speed.
 BUILD = {"by": 30, "to": 100}
 
 
-class FullSpeedOnly(Device):
+class FullSpeedOnly(Guest):
     abilities = {}
 
 
-with server(roles, {"name": "waltz", "bpm": 120}, samples):
-    everyone = cleo, ann, vic = Device("cleo"), Device("ann"), FullSpeedOnly("vic")
+with server(roles, [Track("waltz", samples)]) as port:
+    everyone = cleo, ann, vic = Guest("cleo", port), Guest("ann", port), FullSpeedOnly("vic", port)
     cleo.command({"do": "play", "track": "waltz", "from": {"eight": 1}, "to": {"eight": 1, "count": 2},
                   "loops": True, "speed": 50, "build": BUILD})
     run_until(everyone, lambda: ann.play() and ann.position() > 3.5 * LAP)

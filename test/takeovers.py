@@ -6,8 +6,8 @@ The argument is how many seconds Ann's laptop and phone first run together, whic
 import multiprocessing
 import sys
 
-from device import run_until, server
-from outages import PIECES, Watched, cut_off, mid_loop, samples, wait
+from harness import cut_off, run_until, server, wait
+from waltz import PIECES, WALTZ, Watched, mid_loop, stocked
 
 TOGETHER = int(sys.argv[1]) if sys.argv[1:] else 6
 
@@ -20,9 +20,7 @@ class Older(Watched):
 
 
 def looping(port, model):
-    devices = [model(name, port) for name in ["cleo", "ann"]]
-    run_until(devices, lambda: all(len(device.pieces) == PIECES for device in devices))
-    return mid_loop(devices)
+    return mid_loop(stocked(port, ["cleo", "ann"], model))
 
 
 def is_silenced(device):
@@ -74,7 +72,7 @@ def cleo_has_three(port, model):
 
 
 def run(case, model):
-    with server({"cleo": "choreographer", "ann": "dancer"}, {"name": "waltz", "bpm": 120}, samples, port=0) as port:
+    with server({"cleo": "choreographer", "ann": "dancer"}, [WALTZ]) as port:
         case(port, model)
     print(case.__name__, model.__name__, flush=True)
 
