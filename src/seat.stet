@@ -8,7 +8,7 @@ import ./forecast {
 import ./holdings { Holdings }
 import ./passage { Passage, Position, position }
 import ./playback { Call, Playback }
-import ./readiness { max_head_start, readiness_of, short_notice, wait_for }
+import ./readiness { max_head_start, short_notice, wait_for }
 
 // A device sits out unless it has confirmed this much of what's about to play.
 const reserve = 500ms

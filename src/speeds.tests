@@ -3,7 +3,7 @@ import json
 import ./actions { adding, excuse, pause, play, resume }
 import ./board { holding_up, row_of }
 import ./connection { Link }
-import ./messages { Notice, PlayCue }
+import ./messages { Notice }
 import ./pace { Build }
 import ./player { entrances, is_in_step }
 import ./samples { cd_eight }
