@@ -59,12 +59,27 @@ A hurry is for that one start, and a pause or another call ends it. So a plain `
 If a person has several devices running, the one that she started last stays. The others are told that they were replaced, and fall silent. To go back to one, she restarts it. If her current device doesn't answer for 35 seconds (30 if it has no `instance`), it's forgotten, and a replaced one that's still trying gets in.
 
 ## Limits
-- The server remembers a person's last eight replaced devices, until it restarts. Any other counts as freshly started, and takes over.
-- A device with no `instance` can't be recognized, so it takes over whenever it joins.
-- A head start allows for a connection's speed, but not for its losses. In simulation, a dancer whose connection is slower than the music, and loses 15% each way, misses part of about one passage in seven. She rejoins at a phrase.
-- The choreographer and excused dancers aren't waited for, so they can miss the top of music that's new to them. In simulation, with six dancers and four minutes at CD quality, she comes in at eight 2 with the default `--uplink`, eight 3 at 20 and eight 7 at 13. With less than that there isn't room for all seven, and she misses half or more.
+**Slow and unsteady connections**
+- A fast connection that loses 20% of its datagrams each way counts as slow, and can hold up a call for minutes. Hurry the call, or excuse that dancer.
+- A head start allows for a connection's speed, and adds nothing for its losses. In simulation, a dancer whose connection is slower than the music, and loses 15% each way, misses part of about one passage in seven. She rejoins at a phrase.
 - A connection's delay may wander by up to 300 ms. With much more, a fast one is treated as slow. In simulation, 20 megabits that wanders by 300 ms starts a call in about 4 seconds, and took over 8 once in 800 calls that came just as she joined. A slow one that wanders is allowed a longer queue, so its round trip can reach 1.3 seconds, where a steady megabit's stays near 0.2.
+- A start doesn't wait for an accurate clock, so 400 ms of extra delay one way puts a dancer 200 ms out of step. The board's `clock_error_ms` shows how far out she could be, and the only cure is a better connection.
+- A dancer who is cut off for three seconds just as one eight is called can miss all of it, and it doesn't start again for her. Call it again, or call it as a loop.
+
+**People who aren't waited for**
+- The choreographer and excused dancers can miss the top of music that's new to them. In simulation, with six dancers and four minutes at CD quality, she comes in at eight 2 with the default `--uplink`, eight 3 at 20 and eight 7 at 13. With less than that there isn't room for all seven, and she misses half or more.
+- A choreographer with a round trip of 700 ms misses the first phrase even if she has the music, since the count-in is timed for the dancers. She hears it if she requires herself.
+- A viewer may hear nothing until the company has the whole track. With that company and `--uplink 20`, that takes two and a half minutes. Raise `--uplink`, or call the track and pause it well before it's needed.
+
+**Devices and restarts**
+- A device that changes address, while its old one still receives, is shown as `silent` and holds up a start for 35 seconds. Restart it, or excuse her.
+- Nothing is saved, so after the server restarts, the excused are required again and a replaced device can take over. So can one that's older than her last eight replaced devices. Excuse them again, and close any device that isn't in use.
+- A device with no `instance` can't be recognized, so it takes over whenever it joins. If the only required dancer has two of them running, they keep restarting the music for everyone. Close one.
 - A lost datagram that's replayed soon enough counts as a slow one. For an echo that's three seconds from its cue, so a dancer can look present for five seconds of an outage instead of two, and a call can start without her. For a new device's join it's ten seconds, and it replaces her old device, which stays out until she restarts it or the new one is forgotten.
+
+**Tracks**
+- A track's `file` can't begin with `./`. Write `waltz.wav`, and not `./waltz.wav`.
+- A hundred devices on an hour of music at 192 kHz, or two hours at 96, slow the server so much that some can be shown as `silent`. Split the track, or use a lower rate. An hour at 96 kHz is fine.
 
 ## What's proved
 A *cue* tells a device what to play, ten times a second, and its *entry* is where that device comes in. The device answers with an *echo*, and *confirms* each *piece* of music that it gets. The *forecast* is the server's guess at how long a head start a connection needs. PROTOCOL.md has the other terms.
